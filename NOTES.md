@@ -1,0 +1,38 @@
+# Notes
+
+## Open questions
+1. **Does a household that hasn't joined count toward the agreed number?** Here it doesn't. The steward knows who has joined, so "one of six households" would name a writer whose five neighbors have no accounts. The price is that nobody can write until the agreed number of households have joined.
+2. **May a broad byline hint that a narrow one was too small?** If "floors 4–6" is only ever given to the two households on floor 6, a sharp reader can guess. The brief asks for the most specific byline that fits, so that's what is given. But anyone may ask for a band outright, so a guess is never certain, and a writer is warned when too few households would be given the same byline.
+3. **How is the number agreed?** Here the tenants settle it among themselves, and a steward records it, in public.
+4. **How far is the steward trusted?** Not with who wrote what, but with keeping a true register. A steward who lets in made-up neighbors makes every crowd smaller than it looks, and one who puts a made-up neighbor in a real flat can find out whether it supports a complaint. So neighbors can see every change to the register, and who is in their own household.
+
+## Who may do what
+- **A visitor** can create an account and sign in.
+- **A newcomer** can say which flat they live in. They see nothing else until a steward lets them in.
+- **A neighbor** has been let into a household. They read the board and the register, post complaints, reply, give and take back support, and withdraw their own words.
+- **A steward** keeps the register, lets people in and moves them out, records the agreed number, says how a complaint stands, takes down a post, and appoints other stewards. They read the board, but only write or support as a neighbor if they're in a household too.
+
+## Rules that always hold
+1. When I post, all the bylines under my alias, taken together, fit at least the agreed number of households.
+2. My byline is true of my home, and shows nothing that I didn't choose to show. Of the bylines that are safe, it's the one that fits the fewest households.
+3. I'm never posted under a byline or an alias other than the one that I was shown.
+4. An alias belongs to one person and one thread. Nobody else can write under mine.
+5. No screen, even the steward's, names a writer or connects their aliases across threads.
+6. A household counts once in support of a complaint, and only I can give or take back my support.
+7. Nobody rewrites a post. Its writer can withdraw its words, or a steward can take them down, and everyone sees that it happened.
+8. Only a steward changes the register or the agreed number, and every change is listed for all neighbors to see.
+9. Someone who hasn't been let in, or has moved out, can't read or write anything on the board.
+
+## Other rules
+- The agreed number is from 3 to 50, and starts at 5. A band has from 2 to 10 floors, and starts at 3.
+- Bands are counted from the register's lowest floor. Floors that are left over at the top join the band below.
+- Only households that were on the board, at their present floor and stairwell, when an alias was first used count toward it. A later arrival can't have been its writer.
+- If an alias no longer fits enough households, or no longer fits its writer's home, their next reply in that thread gets a new alias. They're told first.
+- The byline of a post that has been withdrawn or taken down still shows, and still counts.
+- A complaint whose first post has gone loses its title too, and takes no more replies or support.
+- Posts show a day, and never a time. The day is the server's.
+- Each member of a household has their own aliases, and is shown only their own support.
+- Nothing lists a person's own posts, even for them, since that screen would connect their aliases.
+- Support stays with the household that it was given from, even if its giver moves.
+- A flat is known by its name, whatever its capitals. It can't be removed while someone in it is on the board.
+- The register holds up to 1,000 households, on floors 0 (the ground floor) to 200.
