@@ -4,11 +4,11 @@
 1. **Does a household that hasn't joined count toward the agreed number?** Here it doesn't. The steward knows who has joined, so "one of six households" would name a writer whose five neighbors have no accounts. The price is that nobody can write until the agreed number of households have joined.
 2. **May a broad byline hint that a narrow one was too small?** If "floors 4–6" is only ever given to the two households on floor 6, a sharp reader can guess. The brief asks for the most specific byline that fits, so that's what is given. But anyone may ask for a band outright, so a guess is never certain, and a writer is warned when too few households would be given the same byline.
 3. **How is the number agreed?** Here the tenants settle it among themselves, and a steward records it, in public.
-4. **How far is the steward trusted?** Not with who wrote what, but with keeping a true register. A steward who lets in made-up neighbors makes every crowd smaller than it looks, and one who puts a made-up neighbor in a real flat can find out whether it supports a complaint. So neighbors can see every change to the register, and who is in their own household.
+4. **How far is the steward trusted?** Not with who wrote what, but with keeping a true register. A steward who lets in made-up neighbors makes every crowd smaller than it looks, and one who puts a made-up neighbor in a real apartment can find out whether it supports a complaint. So neighbors can see every change to the register, and who is in their own household.
 
 ## Who may do what
 - **A visitor** can create an account and sign in.
-- **A newcomer** can say which flat they live in. They see nothing else until a steward lets them in.
+- **A newcomer** can say which apartment they live in. They see nothing else until a steward lets them in.
 - **A neighbor** has been let into a household. They read the board and the register, post complaints, reply, give and take back support, and withdraw their own words.
 - **A steward** keeps the register, lets people in and moves them out, records the agreed number, says how a complaint stands, takes down a post, and appoints other stewards. They read the board, but only write or support as a neighbor if they're in a household too.
 
@@ -34,5 +34,5 @@
 - Each member of a household has their own aliases, and is shown only their own support.
 - Nothing lists a person's own posts, even for them, since that screen would connect their aliases.
 - Support stays with the household that it was given from, even if its giver moves.
-- A flat is known by its name, whatever its capitals. It can't be removed while someone in it is on the board.
+- An apartment is known by its name, whatever its capitals. It can't be removed while someone in it is on the board.
 - The register holds up to 1,000 households, on floors 0 (the ground floor) to 200.
