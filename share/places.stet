@@ -1,0 +1,21 @@
+// Where a home is in the tower.
+
+// A form shows the message that follows each `where`.
+pub type Floor = Int where 0 <= it <= 200, "Enter a floor from 0 to 200."
+
+pub type Stairwell = Text
+  where not it.is_blank() and it.char_count() <= 12, "Name the stairwell in up to 12 characters."
+
+pub type Apartment = Text
+  where not it.is_blank() and it.char_count() <= 12, "Name the apartment in up to 12 characters."
+
+pub data Place { floor: Floor, stairwell: Stairwell }
+
+pub fn floor_label(floor: Int) -> Text {
+  if floor == 0 { "the ground floor" } else { "floor {floor}" }
+}
+
+pub fn Place.label(self) -> Text { "{floor_label(@floor)}, stairwell {@stairwell}" }
+
+expect Place { floor: 7, stairwell: "B" }.label() == "floor 7, stairwell B"
+expect Place { floor: 0, stairwell: "East" }.label() == "the ground floor, stairwell East"

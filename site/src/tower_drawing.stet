@@ -1,0 +1,33 @@
+// The tower from the street, with a window for each household.
+import extra/text_order
+import ../../src/tower { Home }
+
+pub view TowerDrawing(homes: List<Home>) {
+  live floors = Set.of(homes.map(home => home.place.floor)).keys().sorted().reversed()
+  live stairwells = stairwells_of(homes)
+
+  <div class="tower" role="img" aria-label="The tower, with a window for each household">
+    <div class="facade" style.--stairwells="{@stairwells.size}">
+      for floor in @floors {
+        <span class="floor-number">
+          {if floor == 0 { "G" } else { "{floor}" }}
+        </span>
+        for stairwell in @stairwells {
+          <div class="landing">
+            for home in homes if home.place.floor == floor and home.place.stairwell == stairwell {
+              <span class="window">{home.apartment}</span>
+            }
+          </div>
+        }
+      }
+      <span></span>
+      for stairwell in @stairwells { <span class="door">{stairwell}</span> }
+    </div>
+  </div>
+}
+
+fn stairwells_of(homes: [Home]) -> List<Text> {
+  var names = Set.of(homes.map(home => Text(home.place.stairwell))).keys()
+  text_order.sort_by(edit names, name => name)
+  names
+}
