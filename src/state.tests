@@ -20,15 +20,15 @@ fn is_allowed(user_id: Str, role: Int = 0, make_edit: fn(edit State)) -> Bool {
   tx.broken_rule is none
 }
 
-test "only staff can set someone else's name" {
+test "nobody sets someone else's name" {
   expect is_allowed("ann", current => current.names.put("ann", "Ann"))
   expect not is_allowed("bo", current => current.names.put("ann", "Ann"))
-  expect is_allowed("bo", Role.staff.rank(), current => current.names.put("ann", "Ann"))
+  expect not is_allowed("bo", Role.steward.rank(), current => current.names.put("ann", "Ann"))
 }
 
 test "only a steward changes the register" {
   id = each("101", "102")
-  expect is_allowed("sam", Role.staff.rank(), db => db.households.put(id, household("102", 2)))
+  expect is_allowed("sam", Role.steward.rank(), db => db.households.put(id, household("102", 2)))
   expect not is_allowed("ann", db => db.households.put(id, household("102", 2)))
   expect not is_allowed("ann", db => db.households.remove("101"))
 }

@@ -1,5 +1,6 @@
 // What the screens share.
 import icons { Icon }
+import widgets/dialog
 import ./sign_in { SignInAgain }
 
 // Goes around every screen, including the sign-in form.
@@ -29,6 +30,7 @@ pub view Shell(children: view()) in Layout {
     </header>
     <main class="flow">children()</main>
   </div>
+  <dialog.ConfirmDialog/>
 }
 
 // Goes around the screens that a visitor can open.

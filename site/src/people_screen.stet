@@ -1,77 +1,77 @@
-// The staff's list of accounts. For anyone else the query is refused, and they get the error page.
-import ../../src/account
+// The stewards' list of accounts. For anyone else the query is refused, and they get the error
+// page.
+import icons { Icon }
+import extra/data_table { DataTable }
+import widgets/dialog
+import widgets/menus { Menu, MenuItem }
 import ../../src/people { Person }
-import ../../src/roles { Role }
-import ./layout { Field, Shell }
+import ./layout { Shell }
 
 view PeopleScreen() at "/people" in Shell {
   live everyone = await Server.people.list()
-  live is_admin = await Server.account.is_admin()
+  live columns = [
+    data_table.column("name", "Name"),
+    data_table.column("email", "Email"),
+    data_table.actions_column("Change"),
+  ]
+  live table = data_table.table(@everyone, person => person.id, @columns, default_sort: "name")
 
   <title>"People"</title>
-  <nav><a href="/account">"Back"</a></nav>
   <h1>"People"</h1>
-  <ul class="list">
-    for person in @everyone { <PersonRow person={person} is_admin={@is_admin}/> }
-  </ul>
-  <h2>"Invite someone"</h2>
-  <form
-    class="card"
-    on.submit={
-      await Server.people.invite(form)
-      form.reset()
+  <DataTable table={@table} label="Accounts">
+    view cell(person, field) {
+      match field {
+        "name" => <PersonName person={person}/>
+        "actions" => if not person.is_me { <PersonMenu person={person}/> }
+        else => "{@table.cell_text(person, field)}"
+      }
     }
-  >
-    <Field label="Their name" name="name" required autocomplete="off"/>
-    <Field label="Their email" name="email" type="email" required autocomplete="off"/>
-    <label>
-      "Their role"
-      <select name="role">
-        for role in Role.all.filter(it => @is_admin or it is :member) key role {
-          <option value={role}>{role.name}</option>
-        }
-      </select>
-    </label>
-    if @is_admin {
-      <p class="muted">"An admin can demote or disable any other admin, including you."</p>
-    }
-    <button class="primary">"Invite"</button>
-  </form>
+  </DataTable>
 }
 
-view PersonRow(person: Person, is_admin: Bool) {
-  <li tabindex="-1">
-    <div>
-      "{person.name} ({person.email})"
-      <small>
-        {person.role.name}
-        if person.is_invited { ", invited" }
-      </small>
-    </div>
-    if person.may_change {
-      for role in Role.all.filter(it => is_admin and it != person.role) key role {
-        <button
-          aria-label="Make {person.email} {role.name}"
-          on.click={await Server.people.set_role(person.id, role)}
-        >
-          "Make {role.name}"
-        </button>
-      }
-      verb = if person.is_disabled { "Enable" } else { "Disable" }
-      <button
-        aria-label="{verb} {person.email}"
-        on.click={await Server.people.set_disabled(person.id, not person.is_disabled)}
-      >
-        {verb}
-      </button>
-      if person.is_invited {
-        <button
-          aria-label="Delete {person.email}"
-          on.click={await Server.people.withdraw(person.id)}
-        >
-          "Delete"
-        </button>
-      }
+view PersonName(person: Person) {
+  <span class="row">
+    {person.name}
+    if person.role is :steward { <span class="badge primary">"Steward"</span> }
+    if person.is_blocked { <span class="badge danger">"Blocked"</span> }
+  </span>
+}
+
+view PersonMenu(person: Person) {
+  action appoint() {
+    skip if running
+
+    detail = "A steward keeps the register, and can step down or block any other, including you."
+    if await dialog.confirm("Make {person.name} a steward?", detail: detail, accept: "Appoint") {
+      await Server.people.set_role(person.id, :steward)
     }
-  </li>
+  }
+
+  action block() {
+    skip if running
+
+    is_sure = await dialog.confirm(
+      "Block {person.name}?",
+      detail: "They'll be signed out, and won't be able to sign in.",
+      accept: "Block",
+      is_destructive: true,
+    )
+    if is_sure { await Server.people.set_blocked(person.id, true) }
+  }
+
+  <Menu class="ghost icon small" aria-label="Change {person.email}">
+    view label() { <Icon name={icons.ellipsis}/> }
+    if person.role is :steward {
+      <MenuItem on.click={await Server.people.set_role(person.id, :tenant)}>
+        "Step down as steward"
+      </MenuItem>
+    } else {
+      <MenuItem on.click={appoint()}>"Make a steward"</MenuItem>
+    }
+    if person.is_blocked {
+      <MenuItem on.click={await Server.people.set_blocked(person.id, false)}>"Unblock"</MenuItem>
+    } else {
+      <MenuItem on.click={block()}>"Block this account"</MenuItem>
+    }
+  </Menu>
 }
