@@ -12,3 +12,7 @@
 .sign-in-again > .row { order: -1 }
 .sign-in-again::backdrop { background: var(--background) }
 fieldset[name=code] { display: contents }
+
+/* A short message that has the screen to itself. */
+.notice { width: min(28rem, 100% - 2rem); margin: 3rem auto }
+.notice > svg { width: 2.25rem; height: 2.25rem; color: var(--primary-text) }

@@ -40,8 +40,11 @@ fn set_up_users(name: Str) -> Customer {
   Customer {
     people: [user],
     staff: [copy steward],
-    staff_only: ["/_calls/people/* /_calls/register/*"],
-    refused: [(signed_out, "/_calls/account/my_name")],
+    staff_only: [
+      "/_calls/people/* /_calls/register/*",
+      "/_calls/residents/* except /_calls/residents/ask",
+    ],
+    refused: [(signed_out, "/_calls/account/me")],
     leavers: [(leaver, steward.new_call(blocking))],
   }
 }

@@ -1,16 +1,40 @@
 // Joining, signing in, and a user's own account.
 import server/backend { Password, Session, User }
 import ./account_mail
-import ./roles { Role }
+import ./access
+import ../share/places { Apartment }
 import ./state { database, State }
 
 pub type UserName = state.UserName
 
 pub fn name_of(db: State, user_id: Str) -> Text { db.names.get(user_id) else "" }
 
-export query my_name(user: User, db: State) -> Text { name_of(db, user.id) }
+// What the page needs in order to offer the right things. `asked_for` is the apartment that a
+// newcomer has said is theirs.
+pub data Me { is_steward: Bool, is_neighbor: Bool, asked_for: Apartment? }
 
-export query is_steward(user: User) -> Bool { user.role >= Role.steward.rank() }
+export query me(user: User, db: State) -> Me {
+  Me {
+    is_steward: access.is_steward(user),
+    is_neighbor: db.residents.has(user.id),
+    asked_for: db.requests.get(user.id),
+  }
+}
+
+// `housemates` lets a household notice a stranger who has been put in it.
+pub data Profile { name: Text, address: Text?, housemates: List<Text> }
+
+export query profile(user: User, db: State) -> Profile {
+  name = name_of(db, user.id)
+  resident = db.residents.get(user.id) else return Profile { name, address: none, housemates: [] }
+  everyone = db.residents.all_with_key(it => it.household, resident.household_id).keys()
+  Profile {
+    name,
+    address: db.households.get(resident.household_id)
+      .map(it => "{it.apartment}: {it.place.label()}"),
+    housemates: everyone.filter(id => id != user.id).map(id => name_of(db, id)).sorted(),
+  }
+}
 
 // The page calls this twice: the first call mails a code, and the second brings it. Without that, a
 // stranger could take someone's address, and be let in by a steward who goes by it. The

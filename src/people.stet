@@ -7,6 +7,8 @@ import fields
 import server/backend { Staff, Tx }
 import server/members
 import ./account
+import ./residents
+import ./residents { Lodging }
 import ./roles
 import ./roles { Role }
 import ./state { database, State }
@@ -23,18 +25,34 @@ pub fn add_first_steward() {
   )
 }
 
-pub data Person { key id: Text, name: Text, email: Text, role: Role, is_blocked: Bool, is_me: Bool }
+// `apartment` is "" for someone who isn't in a household.
+pub data Person {
+  key id: Text,
+  name: Text,
+  email: Text,
+  apartment: Text,
+  lodging: Lodging,
+  role: Role,
+  is_blocked: Bool,
+  is_me: Bool,
+}
 
 pub Person is fields.Fields
 
 export query list(steward: Staff) -> List<Person> {
-  database.members().list().items.map(member => Person {
-    id: member.id,
-    name: account.name_of(database.state(), member.id),
-    email: member.name,
-    role: roles.with_rank(member.role),
-    is_blocked: member.disabled,
-    is_me: member.id == steward.id,
+  db = database.state()
+  database.members().list().items.map(member => {
+    lodging = residents.lodging_of(db, member.id)
+    Person {
+      id: member.id,
+      name: account.name_of(db, member.id),
+      email: member.name,
+      apartment: db.households.get(lodging.household_id else "")?.apartment else "",
+      lodging,
+      role: roles.with_rank(member.role),
+      is_blocked: member.disabled,
+      is_me: member.id == steward.id,
+    }
   })
 }
 
@@ -42,16 +60,18 @@ export mutation set_role(steward: Staff, edit _db: State, edit tx: Tx, id: Text,
   members.set_role(edit tx, id, role.rank(), members.as_staff(steward), database)
 }
 
-// Someone who is blocked is signed out, and can't sign in.
+// Someone who is blocked is signed out, and can't sign in. They also leave their household, since
+// they could no longer be the writer of anything.
 export mutation set_blocked(
   steward: Staff,
-  edit _db: State,
+  edit db: State,
   edit tx: Tx,
   id: Text,
   is_blocked: Bool,
 ) {
   if is_blocked {
     members.disable(edit tx, id, members.as_staff(steward), database)
+    residents.move_out(edit db, id)
   } else {
     members.enable(edit tx, id, members.as_staff(steward), database)
   }

@@ -29,7 +29,7 @@ test "a steward appoints another, steps them down, and blocks them" with scenari
 
     office.click("Change ann@example.com")
     office.click("Unblock")
-    expect signed_in("ann").send(Server.account.my_name()) == "ann"
+    expect signed_in("ann").send(Server.account.profile()).name == "ann"
   })
 }
 

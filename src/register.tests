@@ -12,7 +12,7 @@ test "the tower is drawn from the top floor down, by stairwell" with scenarios, 
     steward.send(Server.register.add("2A-10", 2, "A"))
     steward.send(Server.register.add("2A-9", 2, "A"))
     steward.send(Server.register.add("Lodge", 0, "B"))
-    tab = steward.open_tab("/")
+    tab = steward.open_tab("/tower")
     expect tab.texts(css(".floor-number")) == ["10", "2", "G"]
     expect tab.texts(css(".landing")) == ["10A", "", "2A-9 2A-10", "2B", "", "Lodge"]
     expect tab.texts(css(".door")) == ["A", "B"]

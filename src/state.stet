@@ -12,11 +12,24 @@ pub type UserName = Text
 
 pub data Household { apartment: Apartment, place: Place }
 
+// Someone whom a steward has let into a household.
+pub data Resident { household_id: Text }
+
+pub data ResidentIndexes { household: store.Index<Text> }
+
+pub ResidentIndexes is store.Indexes<Text, Resident> {
+  fn add_keys(edit self, _id: Text, resident: Resident) { @household.add(resident.household_id) }
+}
+
 pub type State {
   pub names: store.Table<Text, UserName> = store.Table(),  // by account id
 
   // A household's id is the `name_key` of its apartment, so no apartment can be entered twice.
   pub households: store.Table<Text, Household> = store.Table(),
+
+  // These are by account id. A request has the apartment that a newcomer says is theirs.
+  pub requests: store.Table<Text, Apartment> = store.Table(),
+  pub residents: store.Table<Text, Resident, store.InMemory, ResidentIndexes> = store.Table(),
 }
 
 pub State is store.Tables
@@ -41,15 +54,27 @@ pub State is saved_state.Stored {
   // nothing is saved.
   fn rules(before: State, after: State, edit tx: saved_state.Tx) {
     // A new table won't compile until it's listed here.
-    State { names, households } = after
+    State { names, households, requests, residents } = after
     is_steward = tx.role >= Role.steward.rank()
 
     only_own_name = names.all_changes(before.names, (member_id, _, _) => member_id == tx.user_id)
     tx.guard_rule("nobody sets someone else's name", only_own_name)
 
+    only_own_request = requests.all_changes(before.requests, (member_id, _, request) => {
+      member_id == tx.user_id or (is_steward and request is none)
+    })
+
+    tx.guard_rule("nobody asks to be let in for someone else", only_own_request)
+
     is_register_unchanged = households.all_changes(before.households, (_, _, _) => false)
+      and residents.all_changes(before.residents, (_, _, _) => false)
     kept_register =
       tx.keeps_rule("only a steward changes the register", is_steward or is_register_unchanged)
     proved require kept_register
   }
+}
+
+// A household is on the board once someone in it has been let in.
+pub fn State.is_on_board(self, household_id: Str) -> Bool {
+  @residents.count_by(it => it.household, household_id) > 0
 }

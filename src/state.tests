@@ -32,3 +32,14 @@ test "only a steward changes the register" {
   expect not is_allowed("ann", db => db.households.put(id, household("102", 2)))
   expect not is_allowed("ann", db => db.households.remove("101"))
 }
+
+test "only a steward lets someone in" {
+  resident = Resident { household_id: "101" }
+  expect is_allowed("sam", Role.steward.rank(), db => db.residents.put("ann", resident))
+  expect not is_allowed("ann", db => db.residents.put("ann", resident))
+}
+
+test "nobody asks to be let in for someone else" {
+  expect is_allowed("ann", db => db.requests.put("ann", "101"))
+  expect not is_allowed("sam", each(0, Role.steward.rank()), db => db.requests.put("ann", "101"))
+}

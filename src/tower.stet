@@ -2,15 +2,17 @@
 import extra/text_order
 import server/backend { User }
 import ../share/places { Apartment, Place }
-import ./state { State }
+import ./access
+import ./state { Household, State }
 
-pub data Home { key id: Text, apartment: Apartment, place: Place }
+pub data Home { key id: Text, apartment: Apartment, place: Place, is_on_board: Bool }
 
 // Lists the households from the lowest floor up.
-export query homes(_: User, db: State) -> List<Home> {
+export query homes(user: User, db: State) -> List<Home> {
+  _ = access.reader(db, user)
   var listed = db.households.all().map(row => {
-    household = row.value()
-    Home { id: row.key(), apartment: household.apartment, place: household.place }
+    (id, Household { apartment, place }) = (row.key(), row.value())
+    Home { id, apartment, place, is_on_board: db.is_on_board(id) }
   })
 
   text_order.sort_by(edit listed, home => home.apartment)

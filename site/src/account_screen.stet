@@ -3,15 +3,32 @@ import ../../src/account
 import ./layout { Field, Shell }
 
 view AccountScreen() at "/account" in Shell {
-  live is_steward = await Server.account.is_steward()
-  var is_changed = false
+  live profile = await Server.account.profile()
 
   <title>"Your account"</title>
-  <nav class="row">
-    <a href="/">"Back"</a>
-    if @is_steward { <a href="/people">"People"</a> }
-  </nav>
   <h1>"Your account"</h1>
+  <div class="columns">
+    <section class="card stack">
+      <h2>{@profile.name}</h2>
+      if @profile.address is some(address) {
+        <p>"You live in apartment {address}."</p>
+        if @profile.housemates.is_empty() {
+          <p>"Nobody else in your household has an account."</p>
+        } else {
+          <p>"Also in your household: {@profile.housemates.join(", ")}."</p>
+        }
+        <p class="muted">"If any of that is wrong, tell a steward before you write."</p>
+      } else {
+        <p>"You haven't been let into a household."</p>
+      }
+    </section>
+    <PasswordForm/>
+  </div>
+}
+
+view PasswordForm() {
+  var is_changed = false
+
   <form
     class="card"
     on.submit={

@@ -8,6 +8,7 @@ import ./people_screen
 import ./reset_screens
 import ./tower_screen
 import ./sign_in { SignInForm }
+import ./waiting_room { WaitingRoom }
 
 // The page's settings, which an ordinary app leaves as they are.
 const config = site.Config {}
@@ -18,10 +19,12 @@ view ErrorPage(error: CallError) at else in Layout {
   // If a session has just ended, the layout is already offering a sign-in.
   if error.kind is :signed_out and not Server.session_ended {
     <SignInForm/>
+  } else if error.code == "not_let_in" {
+    <WaitingRoom/>
   } else {
-    <main class="flow narrow">
+    <section class="notice stack">
       <h1>{error.message}</h1>
       <a href="/">"Go to the board"</a>
-    </main>
+    </section>
   }
 }

@@ -1,6 +1,8 @@
 // What the screens share.
 import icons { Icon }
+import router
 import widgets/dialog
+import ../../src/account
 import ./sign_in { SignInAgain }
 
 // Goes around every screen, including the sign-in form.
@@ -18,12 +20,22 @@ pub view Layout(children: view()) {
 // Goes around the screens that need an account. It leaves out the person's name, so that no
 // screen has that beside one of their aliases.
 pub view Shell(children: view()) in Layout {
+  live me = await Server.account.me()
+
   task live { await Server.follow_changes() }
 
   <div class="shell">
     <header>
       <a class="brand" href="/"><Icon name={icons.building}/>"A Neighbor Upstairs"</a>
-      <nav><a href="/account"><Icon name={icons.circle_user}/>"Account"</a></nav>
+      <nav>
+        <a href="/tower" aria-current={if_at("tower")}><Icon name={icons.building_2}/>"Tower"</a>
+        if @me.is_steward {
+          <a href="/people" aria-current={if_at("people")}><Icon name={icons.users}/>"People"</a>
+        }
+        <a href="/account" aria-current={if_at("account")}>
+          <Icon name={icons.circle_user}/>"Account"
+        </a>
+      </nav>
       <div class="row">
         <button class="ghost small" on.click={Server.sign_out("/")}>"Sign out"</button>
       </div>
@@ -31,6 +43,10 @@ pub view Shell(children: view()) in Layout {
     <main class="flow">children()</main>
   </div>
   <dialog.ConfirmDialog/>
+}
+
+fn if_at(segment: Str) -> Literal? {
+  if (router.segments().first() else "") == segment { "page" } else { none }
 }
 
 // Goes around the screens that a visitor can open.

@@ -1,32 +1,73 @@
 // The stewards' list of accounts. For anyone else the query is refused, and they get the error
 // page.
-import icons { Icon }
+import calls
 import extra/data_table { DataTable }
-import widgets/dialog
-import widgets/menus { Menu, MenuItem }
 import ../../src/people { Person }
+import ../../src/residents
+import ../../src/tower
 import ./layout { Shell }
+import ./person_menu { PersonMenu }
+import ./place_dialog { PlaceDialog }
 
 view PeopleScreen() at "/people" in Shell {
   live everyone = await Server.people.list()
+  live homes = await Server.tower.homes()
+  live waiting = @everyone.filter(person => person.lodging.asked_for is not none)
   live columns = [
     data_table.column("name", "Name"),
     data_table.column("email", "Email"),
+    data_table.column("apartment", "Apartment"),
     data_table.actions_column("Change"),
   ]
   live table = data_table.table(@everyone, person => person.id, @columns, default_sort: "name")
+  var placing_id: Text? = none
 
   <title>"People"</title>
-  <h1>"People"</h1>
+  <hgroup>
+    <h1>"People"</h1>
+    <p>"Tenants create their own accounts, and you let them into their households."</p>
+  </hgroup>
+  if not @waiting.is_empty() {
+    <section class="waiting card stack">
+      <h2>"At the door"</h2>
+      <ul class="list">
+        for person in @waiting {
+          <NewcomerRow person={person} on.place={@placing_id = person.id}/>
+        }
+      </ul>
+    </section>
+  }
   <DataTable table={@table} label="Accounts">
     view cell(person, field) {
       match field {
         "name" => <PersonName person={person}/>
-        "actions" => if not person.is_me { <PersonMenu person={person}/> }
+        "actions" => <PersonMenu person={person} on.place={@placing_id = person.id}/>
         else => "{@table.cell_text(person, field)}"
       }
     }
   </DataTable>
+  if @everyone.first_where(person => person.id == @placing_id) is some(person) {
+    <PlaceDialog key={person.id} person={person} homes={@homes} on.close={@placing_id = none}/>
+  }
+}
+
+view NewcomerRow(person: Person, on.place) {
+  live decision = calls.deciding_on(person.lodging)
+
+  <li>
+    <div>
+      {person.name}
+      <small>"{person.email} · says they live in {person.lodging.asked_for else ""}"</small>
+    </div>
+    <button
+      class="ghost"
+      aria-label="Turn {person.email} away"
+      on.click={await Server.residents.remove(@decision.seen)}
+    >
+      "Turn away"
+    </button>
+    <button aria-label="Let {person.email} in" on.click={on.place()}>"Let in"</button>
+  </li>
 }
 
 view PersonName(person: Person) {
@@ -35,43 +76,4 @@ view PersonName(person: Person) {
     if person.role is :steward { <span class="badge primary">"Steward"</span> }
     if person.is_blocked { <span class="badge danger">"Blocked"</span> }
   </span>
-}
-
-view PersonMenu(person: Person) {
-  action appoint() {
-    skip if running
-
-    detail = "A steward keeps the register, and can step down or block any other, including you."
-    if await dialog.confirm("Make {person.name} a steward?", detail: detail, accept: "Appoint") {
-      await Server.people.set_role(person.id, :steward)
-    }
-  }
-
-  action block() {
-    skip if running
-
-    is_sure = await dialog.confirm(
-      "Block {person.name}?",
-      detail: "They'll be signed out, and won't be able to sign in.",
-      accept: "Block",
-      is_destructive: true,
-    )
-    if is_sure { await Server.people.set_blocked(person.id, true) }
-  }
-
-  <Menu class="ghost icon small" aria-label="Change {person.email}">
-    view label() { <Icon name={icons.ellipsis}/> }
-    if person.role is :steward {
-      <MenuItem on.click={await Server.people.set_role(person.id, :tenant)}>
-        "Step down as steward"
-      </MenuItem>
-    } else {
-      <MenuItem on.click={appoint()}>"Make a steward"</MenuItem>
-    }
-    if person.is_blocked {
-      <MenuItem on.click={await Server.people.set_blocked(person.id, false)}>"Unblock"</MenuItem>
-    } else {
-      <MenuItem on.click={block()}>"Block this account"</MenuItem>
-    }
-  </Menu>
 }

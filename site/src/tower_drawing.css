@@ -47,6 +47,8 @@
   white-space: nowrap;
 }
 
+.window.lit { background: #ffd27d; color: #3d2a05; box-shadow: 0 0 8px #ffc45c66 }
+
 .door {
   justify-self: center;
   min-width: 1.7rem;

@@ -15,7 +15,7 @@ pub view TowerDrawing(homes: List<Home>) {
         for stairwell in @stairwells {
           <div class="landing">
             for home in homes if home.place.floor == floor and home.place.stairwell == stairwell {
-              <span class="window">{home.apartment}</span>
+              <span class="window" class.lit={home.is_on_board}>{home.apartment}</span>
             }
           </div>
         }

@@ -3,7 +3,7 @@ import ../../src/tower
 import ./layout { Shell }
 import ./tower_drawing { TowerDrawing }
 
-view TowerScreen() at "/" in Shell {
+view TowerScreen() at "/tower" in Shell {
   live homes = await Server.tower.homes()
 
   <title>"The tower"</title>
@@ -14,3 +14,5 @@ view TowerScreen() at "/" in Shell {
     <TowerDrawing homes={@homes}/>
   }
 }
+
+view FrontScreen() at "/" in Shell { <a href="/tower">"See the tower"</a> }
