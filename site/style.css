@@ -16,3 +16,6 @@ fieldset[name=code] { display: contents }
 /* A short message that has the screen to itself. */
 .notice { width: min(28rem, 100% - 2rem); margin: 3rem auto }
 .notice > svg { width: 2.25rem; height: 2.25rem; color: var(--primary-text) }
+
+/* Fields that sit side by side. */
+.pair { display: grid; grid-template-columns: 1fr 1fr; gap: 1rem }

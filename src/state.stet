@@ -72,6 +72,21 @@ pub State is saved_state.Stored {
       tx.keeps_rule("only a steward changes the register", is_steward or is_register_unchanged)
     proved require kept_register
   }
+
+  // This runs after every change too, and a release tests it on the rows that it starts with.
+  fn invariants(before: State, after: State, edit checks: saved_state.Checks) {
+    State { households, residents, .. } = after
+    has_household = residents.all_new_values(
+      before.residents,
+      it => it.household_id,
+      id => households.has(id),
+    )
+      and households.all_changes(before.households, (id, _, _) => {
+        households.has(id) or not after.is_on_board(id)
+      })
+
+    checks.guard_rule("every neighbor's household is in the register", has_household)
+  }
 }
 
 // A household is on the board once someone in it has been let in.

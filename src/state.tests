@@ -8,6 +8,8 @@ fn household(apartment: Apartment, floor: Int) -> Household {
 fn sample_state() -> State {
   var sample = State {}
   sample.households.insert("101", household("101", 1))
+  sample.households.insert("103", household("103", 1))
+  sample.residents.insert("bo", Resident { household_id: "103" })
   sample
 }
 
@@ -42,4 +44,13 @@ test "only a steward lets someone in" {
 test "nobody asks to be let in for someone else" {
   expect is_allowed("ann", db => db.requests.put("ann", "101"))
   expect not is_allowed("sam", each(0, Role.steward.rank()), db => db.requests.put("ann", "101"))
+}
+
+test "every neighbor's household is in the register" {
+  steward = Role.steward.rank()
+  expect is_allowed("sam", steward, db => db.households.remove("101"))
+  expect not is_allowed("sam", steward, db => db.households.remove("103"))
+  expect not is_allowed("sam", steward, db => db.residents.put("ann", Resident {
+    household_id: "9",
+  }))
 }

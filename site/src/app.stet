@@ -5,6 +5,7 @@ import site
 import ./layout { Layout }
 import ./account_screen
 import ./people_screen
+import ./register_screen
 import ./reset_screens
 import ./tower_screen
 import ./sign_in { SignInForm }

@@ -30,6 +30,9 @@ pub view Shell(children: view()) in Layout {
       <nav>
         <a href="/tower" aria-current={if_at("tower")}><Icon name={icons.building_2}/>"Tower"</a>
         if @me.is_steward {
+          <a href="/register" aria-current={if_at("register")}>
+            <Icon name={icons.book_open}/>"Register"
+          </a>
           <a href="/people" aria-current={if_at("people")}><Icon name={icons.users}/>"People"</a>
         }
         <a href="/account" aria-current={if_at("account")}>
@@ -55,3 +58,11 @@ pub view Lobby(children: view()) in Layout { <main class="flow narrow">children(
 // An input and its label. If what's typed is refused, Stet puts the reason after the label, inside
 // the div.
 pub view Field(label: Str, ...input) {<div><label>{label} <input .../></label></div>}
+
+// The end of a form that's in a dialog.
+pub view DialogButtons(accept: Str, on.cancel) {
+  <footer>
+    <button type="button" on.click={on.cancel()}>"Cancel"</button>
+    <button class="primary">{accept}</button>
+  </footer>
+}

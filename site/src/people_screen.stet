@@ -4,14 +4,14 @@ import calls
 import extra/data_table { DataTable }
 import ../../src/people { Person }
 import ../../src/residents
-import ../../src/tower
+import ../../src/register
 import ./layout { Shell }
 import ./person_menu { PersonMenu }
 import ./place_dialog { PlaceDialog }
 
 view PeopleScreen() at "/people" in Shell {
   live everyone = await Server.people.list()
-  live homes = await Server.tower.homes()
+  live homes = await Server.register.homes()
   live waiting = @everyone.filter(person => person.lodging.asked_for is not none)
   live columns = [
     data_table.column("name", "Name"),

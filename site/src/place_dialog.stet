@@ -6,6 +6,7 @@ import widgets/dialog { Dialog }
 import ../../src/people { Person }
 import ../../src/residents
 import ../../src/tower { Home }
+import ./layout { DialogButtons }
 
 pub view PlaceDialog(person: Person, homes: List<Home>, on.close) {
   live decision = calls.deciding_on(person.lodging)
@@ -38,10 +39,7 @@ pub view PlaceDialog(person: Person, homes: List<Home>, on.close) {
           required
         />
       </label>
-      <footer>
-        <button type="button" on.click={on.close()}>"Cancel"</button>
-        <button class="primary">"Confirm"</button>
-      </footer>
+      <DialogButtons accept="Confirm" on.cancel={on.close()}/>
     </form>
   </Dialog>
 }
