@@ -15,6 +15,11 @@ pub fn floor_label(floor: Int) -> Text {
   if floor == 0 { "the ground floor" } else { "floor {floor}" }
 }
 
+pub fn floors_label(low: Int, high: Int) -> Text {
+  if low == high { return floor_label(low) }
+  if low == 0 { "the ground floor to floor {high}" } else { "floors {low}–{high}" }
+}
+
 pub fn Place.label(self) -> Text { "{floor_label(@floor)}, stairwell {@stairwell}" }
 
 expect Place { floor: 7, stairwell: "B" }.label() == "floor 7, stairwell B"

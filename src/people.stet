@@ -71,7 +71,7 @@ export mutation set_blocked(
 ) {
   if is_blocked {
     members.disable(edit tx, id, members.as_staff(steward), database)
-    residents.move_out(edit db, id)
+    residents.move_out(edit db, tx, id)
   } else {
     members.enable(edit tx, id, members.as_staff(steward), database)
   }

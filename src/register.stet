@@ -1,7 +1,9 @@
 // The steward's changes to the register of households.
 import calls { Edit, Seen }
 import unicode
-import server/backend { Staff }
+import server/backend { Staff, Tx }
+import ../share/agreement { Agreement }
+import ../share/places
 import ../share/places { Apartment, Floor, Place, Stairwell }
 import ./state { Household, State }
 import ./tower
@@ -16,11 +18,14 @@ export query homes(_: Staff, db: State) -> List<Home> { tower.list_homes(db) }
 export mutation add(
   _: Staff,
   edit db: State,
+  edit tx: Tx,
   apartment: Apartment,
   floor: Floor,
   stairwell: Stairwell,
 ) {
-  enter(edit db, apartment, Place { floor, stairwell: as_registered(db, stairwell) })
+  place = Place { floor, stairwell: as_registered(db, stairwell) }
+  enter(edit db, apartment, place)
+  db.record(tx, "{unicode.trim(apartment)} was added on {place.label()}.")
 }
 
 // Adds whole floors that are laid out alike. `stairwells` has commas between its names. Floor 7's
@@ -28,6 +33,7 @@ export mutation add(
 export mutation add_floors(
   _: Staff,
   edit db: State,
+  edit tx: Tx,
   lowest: Floor,
   highest: Floor,
   stairwells: Text,
@@ -45,18 +51,30 @@ export mutation add_floors(
       enter(edit db, "{prefix}{(index + 1).zero_pad(2)}", place)
     }
   }
+
+  added = (highest - lowest + 1) * names.size * per_landing
+  subject = added.with_noun("household was", "households were")
+  db.record(tx, "{subject} added on {places.floors_label(lowest, highest)}.")
 }
 
 // Mends a floor or a stairwell that was entered wrongly.
-export mutation correct(_: Staff, edit db: State, id: Text, change: Edit<Place>) -> Place {
+export mutation correct(
+  _: Staff,
+  edit db: State,
+  edit tx: Tx,
+  id: Text,
+  change: Edit<Place>,
+) -> Place {
   saved = find(db, id)
   typed = change.over(saved.place)
   place = Place { floor: typed.floor, stairwell: as_registered(db, typed.stairwell) }
+  if place == saved.place { return place }
   db.households.put(id, Household { ..saved, place })
+  db.record(tx, "{saved.apartment} was corrected from {saved.place.label()} to {place.label()}.")
   place
 }
 
-export mutation remove(_: Staff, edit db: State, seen: Seen<Home>) {
+export mutation remove(_: Staff, edit db: State, edit tx: Tx, seen: Seen<Home>) {
   id = seen.value.id
   saved = find(db, id)
   seen.check_unchanged(tower.home(db, id, saved))
@@ -65,6 +83,20 @@ export mutation remove(_: Staff, edit db: State, seen: Seen<Home>) {
   }
 
   db.households.remove(id)
+  db.record(tx, "{saved.apartment} was removed.")
+}
+
+export mutation agree(_: Staff, edit db: State, edit tx: Tx, change: Edit<Agreement>) -> Agreement {
+  earlier = db.agreement()
+  agreed = change.over(earlier)
+  if agreed == earlier { return agreed }
+  (db.agreed_households, db.band_floors) = (agreed.households, agreed.band_floors)
+  terms = "{agreed.households} households, and a band is {agreed.band_floors} floors"
+  db.record(
+    tx,
+    "A byline must now fit {terms}. It was {earlier.households} and {earlier.band_floors}.",
+  )
+  agreed
 }
 
 fn find(db: State, id: Str) -> Household {

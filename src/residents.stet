@@ -35,22 +35,25 @@ export mutation place(
   }
 
   seen.check_unchanged(lodging_of(db, id))
-  if not db.households.has(household_id) {
-    fail calls.invalid("That apartment isn't in the register.", field: "household_id")
-  }
+  household = db.households.get(household_id)
+    else fail calls.invalid("That apartment isn't in the register.", field: "household_id")
 
-  db.requests.remove(id)
+  if db.residents.get(id)?.household_id == household_id { return }
+  move_out(edit db, tx, id)
   db.residents.put(id, Resident { household_id })
+  db.record(tx, "Someone was let into {household.apartment}.")
 }
 
 // Takes a neighbor off the board, or turns a newcomer away.
-export mutation remove(_: Staff, edit db: State, seen: Seen<Lodging>) {
+export mutation remove(_: Staff, edit db: State, edit tx: Tx, seen: Seen<Lodging>) {
   id = seen.value.person_id
   seen.check_unchanged(lodging_of(db, id))
-  move_out(edit db, id)
+  move_out(edit db, tx, id)
 }
 
-pub fn move_out(edit db: State, person_id: Str) {
+pub fn move_out(edit db: State, tx: Tx, person_id: Str) {
   db.requests.remove(person_id)
+  resident = db.residents.get(person_id) else return
   db.residents.remove(person_id)
+  db.record(tx, "Someone in {db.household_of(resident).apartment} left the board.")
 }

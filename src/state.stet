@@ -3,6 +3,7 @@
 import server/members
 import server/saved_state
 import server/store
+import ../share/agreement { Agreement, BandSize, CrowdSize }
 import ../share/places { Apartment, Place }
 import ./roles { Role }
 
@@ -21,8 +22,15 @@ pub ResidentIndexes is store.Indexes<Text, Resident> {
   fn add_keys(edit self, _id: Text, resident: Resident) { @household.add(resident.household_id) }
 }
 
+// One line of the register's history, which every neighbor can read.
+pub data RegisterChange { at: Moment, text: Text }
+
 pub type State {
-  pub names: store.Table<Text, UserName> = store.Table(),  // by account id
+  // A writer's bylines have to fit this many households.
+  pub agreed_households: CrowdSize = 5,
+  pub band_floors: BandSize = 3,
+  pub history: store.Table<Int, RegisterChange> = store.Table(),  // numbered from 0
+  pub names: store.Table<Text, UserName> = store.Table(),         // by account id
 
   // A household's id is the `name_key` of its apartment, so no apartment can be entered twice.
   pub households: store.Table<Text, Household> = store.Table(),
@@ -54,7 +62,8 @@ pub State is saved_state.Stored {
   // nothing is saved.
   fn rules(before: State, after: State, edit tx: saved_state.Tx) {
     // A new table won't compile until it's listed here.
-    State { names, households, requests, residents } = after
+    State { agreed_households, band_floors, history, names, households, requests, residents } =
+      after
     is_steward = tx.role >= Role.steward.rank()
 
     only_own_name = names.all_changes(before.names, (member_id, _, _) => member_id == tx.user_id)
@@ -66,11 +75,20 @@ pub State is saved_state.Stored {
 
     tx.guard_rule("nobody asks to be let in for someone else", only_own_request)
 
-    is_register_unchanged = households.all_changes(before.households, (_, _, _) => false)
+    is_register_unchanged = (agreed_households, band_floors)
+        == (before.agreed_households, before.band_floors)
+      and households.all_changes(before.households, (_, _, _) => false)
       and residents.all_changes(before.residents, (_, _, _) => false)
     kept_register =
       tx.keeps_rule("only a steward changes the register", is_steward or is_register_unchanged)
     proved require kept_register
+
+    is_recorded = is_register_unchanged or history.size() > before.history.size()
+    kept_history = tx.keeps_rule(
+      "every change to the register is added to its history, and stays there",
+      is_recorded and history.all_old_rows(before.history, _ => false),
+    )
+    proved require kept_history
   }
 
   // This runs after every change too, and a release tests it on the rows that it starts with.
@@ -89,7 +107,19 @@ pub State is saved_state.Stored {
   }
 }
 
+pub fn State.agreement(self) -> Agreement {
+  Agreement { households: @agreed_households, band_floors: @band_floors }
+}
+
 // A household is on the board once someone in it has been let in.
 pub fn State.is_on_board(self, household_id: Str) -> Bool {
   @residents.count_by(it => it.household, household_id) > 0
+}
+
+pub fn State.household_of(self, resident: Resident) -> Household {
+  @households.get(resident.household_id) else panic("an invariant keeps it in the register")
+}
+
+pub fn State.record(edit self, tx: saved_state.Tx, text: Str) {
+  @history.insert(@history.size(), RegisterChange { at: tx.now, text })
 }

@@ -10,6 +10,7 @@ fn sample_state() -> State {
   sample.households.insert("101", household("101", 1))
   sample.households.insert("103", household("103", 1))
   sample.residents.insert("bo", Resident { household_id: "103" })
+  sample.history.insert(0, RegisterChange { at: Moment.epoch(), text: "101 was added." })
   sample
 }
 
@@ -28,17 +29,39 @@ test "nobody sets someone else's name" {
   expect not is_allowed("bo", Role.steward.rank(), current => current.names.put("ann", "Ann"))
 }
 
-test "only a steward changes the register" {
-  id = each("101", "102")
-  expect is_allowed("sam", Role.steward.rank(), db => db.households.put(id, household("102", 2)))
-  expect not is_allowed("ann", db => db.households.put(id, household("102", 2)))
-  expect not is_allowed("ann", db => db.households.remove("101"))
+// Like `is_allowed`, but adds a line to the register's history as well.
+fn is_allowed_on_record(role: Role, make_edit: fn(edit State)) -> Bool {
+  is_allowed("sam", role.rank(), db => {
+    make_edit(edit db)
+    db.history.insert(1, RegisterChange { at: Moment.epoch(), text: "Something changed." })
+  })
 }
 
-test "only a steward lets someone in" {
-  resident = Resident { household_id: "101" }
-  expect is_allowed("sam", Role.steward.rank(), db => db.residents.put("ann", resident))
-  expect not is_allowed("ann", db => db.residents.put("ann", resident))
+type RegisterEdit = add | correct | remove | let_in | move_out | agree
+
+fn apply(edit db: State, change: RegisterEdit) {
+  match change {
+    :add => db.households.put("102", household("102", 1))
+    :correct => db.households.put("101", household("101", 2))
+    :remove => db.households.remove("101")
+    :let_in => db.residents.put("sam", Resident { household_id: "101" })
+    :move_out => db.residents.remove("bo")
+    :agree => db.agreed_households = 4
+  }
+}
+
+test "only a steward changes the register, and only on the record" {
+  for change in RegisterEdit.all {
+    expect is_allowed_on_record(:steward, db => apply(edit db, change))
+    expect not is_allowed_on_record(:tenant, db => apply(edit db, change))
+    expect not is_allowed("sam", Role.steward.rank(), db => apply(edit db, change))
+  }
+}
+
+test "the register's history is never rewritten" {
+  rewritten = RegisterChange { at: Moment.epoch(), text: "Nothing happened." }
+  expect not is_allowed_on_record(:steward, db => db.history.put(0, rewritten))
+  expect not is_allowed_on_record(:steward, db => db.history.remove(0))
 }
 
 test "nobody asks to be let in for someone else" {
@@ -47,10 +70,8 @@ test "nobody asks to be let in for someone else" {
 }
 
 test "every neighbor's household is in the register" {
-  steward = Role.steward.rank()
-  expect is_allowed("sam", steward, db => db.households.remove("101"))
-  expect not is_allowed("sam", steward, db => db.households.remove("103"))
-  expect not is_allowed("sam", steward, db => db.residents.put("ann", Resident {
+  expect not is_allowed_on_record(:steward, db => db.households.remove("103"))
+  expect not is_allowed_on_record(:steward, db => db.residents.put("ann", Resident {
     household_id: "9",
   }))
 }

@@ -2,8 +2,10 @@
 import fields
 import extra/text_order
 import server/backend { User }
+import ../share/agreement { Agreement }
 import ../share/places { Apartment, Place }
 import ./access
+import ./paging
 import ./state { Household, State }
 
 pub data Home { key id: Text, apartment: Apartment, place: Place, is_on_board: Bool }
@@ -30,4 +32,23 @@ pub fn list_homes(db: State) -> List<Home> {
 export query homes(user: User, db: State) -> List<Home> {
   _ = access.reader(db, user)
   list_homes(db)
+}
+
+export query agreement(user: User, db: State) -> Agreement {
+  _ = access.reader(db, user)
+  db.agreement()
+}
+
+pub data Change { key number: Int, at: Moment, text: Text }
+pub data History { changes: List<Change>, page: Size, page_count: Size }
+
+// Gives the latest changes first.
+export query history(user: User, db: State, page: Int) -> History {
+  _ = access.reader(db, user)
+  total = db.history.size()
+  shown = paging.page(page, total, 10)
+  rows = db.history.all().from(total - shown.end).before(total - shown.start).reversed()
+  changes =
+    rows.map(row => Change { number: row.key(), at: row.value().at, text: row.value().text })
+  History { changes, page: shown.number, page_count: shown.count }
 }
