@@ -13,6 +13,10 @@ pub type FloorDetail = floor | band | hidden
 // The most that a writer is willing to show.
 pub data Facts { floor: FloorDetail, shows_stairwell: Bool }
 
+pub const every_choice: List<Facts> = FloorDetail.all.flat_map(floor => {
+  [Facts { floor, shows_stairwell: true }, Facts { floor, shows_stairwell: false }]
+})
+
 // Whether someone who lives at `place` could truthfully sign with this.
 pub fn Byline.fits(self, place: Place) -> Bool {
   if @floors is some(floors) and not floors.low <= place.floor <= floors.high { return false }
@@ -21,7 +25,11 @@ pub fn Byline.fits(self, place: Place) -> Bool {
 
 // Whether this says all that `other` does.
 pub fn Byline.implies(self, other: Byline) -> Bool {
-  claim if result { every place: Place { if @fits(place) { other.fits(place) } } }
+  claim if result {
+    every place: Place {
+      if @fits(place) { other.fits(place) }
+    }
+  }
 
   if other.stairwell is not none and other.stairwell != @stairwell { return false }
   outer = other.floors else return true
@@ -33,6 +41,7 @@ pub fn Byline.together_with(self, other: Byline) -> Byline? {
   claim every place: Place {
     (result is some(both) and both.fits(place)) == (@fits(place) and other.fits(place))
   }
+
   claim if result is some(both) { both.implies(self) and both.implies(other) }
 
   if @stairwell is some(mine) and other.stairwell is some(theirs) and mine != theirs { return none }

@@ -1,12 +1,23 @@
 // Who may see and do what. Queries and mutations start here, and don't test the user themselves.
 import calls { CallError }
 import server/backend { User }
+import ../share/places { Place }
+import ./rows { Thread }
 import ./roles { Role }
 import ./state { State }
 
 // Someone who may read the board and the register. Only this module can make one, so a function
 // that takes one can't be reached by a stranger.
 pub check Reader { pub readonly id: Text }
+
+// Someone who lives in the tower, and so may write and give support. They've lived at `home` since
+// the alias with the number `since`.
+pub check Neighbor {
+  pub readonly reader: Reader,
+  pub readonly household_id: Text,
+  pub readonly home: Place,
+  pub readonly since: Size,
+}
 
 pub fn is_steward(user: User) -> Bool { user.role >= Role.steward.rank() }
 
@@ -16,6 +27,21 @@ pub fn reader(db: State, user: User) -> Reader {
 
   if not (is_steward(user) or db.residents.has(user.id)) { fail not_let_in() }
   Reader { id: user.id }
+}
+
+pub fn neighbor(db: State, user: User) -> Neighbor {
+  resident = db.residents.get(user.id) else fail not_let_in()
+  household = db.household_of(resident)
+  Neighbor {
+    reader: Reader { id: user.id },
+    household_id: resident.household_id,
+    home: household.place,
+    since: max(resident.since, household.since),
+  }
+}
+
+pub fn thread(db: State, _reader: Reader, number: Int) -> Thread {
+  db.threads.get(number) else fail calls.not_found("There's no complaint with that number.")
 }
 
 fn not_let_in() -> CallError {

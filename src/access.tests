@@ -4,6 +4,10 @@ import server/two_worlds
 import ./account { joined, signed_in }
 import ./main { play }
 import ./people { id_of }
+import ./residents { let_in }
+import ./sample
+import ./tower { agree_on }
+import ./register
 
 // This fails if a user can see or change what's another's, or use what's only for stewards. It
 // finds each export by itself.
@@ -13,6 +17,8 @@ test "each route keeps users apart" with scenarios {
     :shared("/_calls/account/join"),
     :shared("/_calls/reset/*"),
     :shared("/_calls/tower/*"),
+    :shared("/_calls/threads/read"),
+    :shared("/_calls/writing/*"),
   ])
 }
 
@@ -33,9 +39,17 @@ test "only a steward can tell anything about someone else's account" with scenar
 
 // This is called for each of two users, on one server.
 fn set_up_users(name: Str) -> Customer {
-  (user, signed_out, steward) = (joined(name), joined("old-{name}"), signed_in("admin"))
+  steward = signed_in("admin")
+  agree_on(steward, 3)
+  neighbors = ["", "old-", "left-", "up-"].map(prefix => {
+    steward.send(Server.register.add("{prefix}{name}", 1, "A"))
+    let_in(steward, "{prefix}{name}", "{prefix}{name}")
+  })
+
+  [user, signed_out, leaver, _] = neighbors else never
+  number = sample.complain(user, sample.everything, name)
+  for writer in [copy user, copy leaver] { sample.reply(writer, number, sample.everything) }
   expect signed_out.post("/_calls/sign_out", "").status() == 204
-  leaver = joined("left-{name}")
   blocking = Server.people.set_blocked(id_of(steward, "left-{name}"), true)
   Customer {
     people: [user],
@@ -44,7 +58,16 @@ fn set_up_users(name: Str) -> Customer {
       "/_calls/people/* /_calls/register/*",
       "/_calls/residents/* except /_calls/residents/ask",
     ],
-    refused: [(signed_out, "/_calls/account/me")],
+    refused: [
+      (signed_out, "/_calls/account/me"),
+      (joined("new-{name}"), "/_calls/* except {open_to_newcomers}"),
+    ],
     leavers: [(leaver, steward.new_call(blocking))],
   }
 }
+
+// Any route that's added later is tested as closed to them. The last three are the library's.
+const open_to_newcomers = """
+  /_calls/account/* /_calls/reset/* /_calls/residents/ask
+  /_calls/sign_out /_calls/live /_calls/session
+  """

@@ -90,6 +90,8 @@ pub fn Cover.choose(self, home: Place, facts: Facts) -> Candidate? {
       and is_permitted(chosen.byline, @bands, home, facts)
       and chosen.households == @crowd(chosen.byline)
       and chosen.households >= @needed
+      and chosen.together == @shown.together_with(chosen.byline)
+      and chosen.households == count_fitting(@homes, chosen.together)
   }
 
   claim if result is some(chosen) {

@@ -5,7 +5,8 @@ import server/backend { Staff, Tx }
 import ../share/agreement { Agreement }
 import ../share/places
 import ../share/places { Apartment, Floor, Place, Stairwell }
-import ./state { Household, State }
+import ./rows { Household }
+import ./state { State }
 import ./tower
 import ./tower { Home }
 
@@ -69,7 +70,7 @@ export mutation correct(
   typed = change.over(saved.place)
   place = Place { floor: typed.floor, stairwell: as_registered(db, typed.stairwell) }
   if place == saved.place { return place }
-  db.households.put(id, Household { ..saved, place })
+  db.households.put(id, Household { ..saved, place, since: db.next_alias() })
   db.record(tx, "{saved.apartment} was corrected from {saved.place.label()} to {place.label()}.")
   place
 }
@@ -114,7 +115,7 @@ fn enter(edit db: State, typed: Str, place: Place) {
     fail calls.invalid("The register holds up to 1,000 households.")
   }
 
-  db.households.insert(id, Household { apartment, place })
+  db.households.insert(id, Household { apartment, place, since: db.next_alias() })
 }
 
 fn read_stairwells(db: State, list: Str) -> List<Stairwell> {

@@ -2,7 +2,8 @@
 import calls { Seen }
 import server/backend { Staff, Tx, User }
 import ../share/places { Apartment }
-import ./state { Resident, State }
+import ./rows { Resident }
+import ./state { State }
 
 // Where someone was when a steward decided what to do with them.
 pub data Lodging { person_id: Text, household_id: Text?, asked_for: Apartment? }
@@ -40,7 +41,7 @@ export mutation place(
 
   if db.residents.get(id)?.household_id == household_id { return }
   move_out(edit db, tx, id)
-  db.residents.put(id, Resident { household_id })
+  db.residents.put(id, Resident { household_id, since: db.next_alias() })
   db.record(tx, "Someone was let into {household.apartment}.")
 }
 

@@ -5,24 +5,25 @@ import ./account
 import ./account_mail
 import ./register
 import ./residents
+import ./threads
 import ./tower
+import ./writing
 import ./people
 import ./reset
 import ./state { database }
 
-// To keep one user from filling the server, add `calls_per_tenant` (`stet doc OVERLOAD`).
-pub fn config() -> http.Config {
-  http.Config {
-    logged_params: ["id"],  // The log shows each mutation's id, so it mustn't be a secret.
-  }
-}
+// The usual audit line names the caller of each write and gives its time, so anyone who read the
+// log could tell who had posted.
+pub fn config() -> http.Config { http.Config { audit_before_write: false } }
 
 // A file's add_routes serves its queries and mutations.
 pub fn add(edit router: backend.Router) {
   account.add_routes(edit router)
   register.add_routes(edit router)
   residents.add_routes(edit router)
+  threads.add_routes(edit router)
   tower.add_routes(edit router)
+  writing.add_routes(edit router)
   people.add_routes(edit router)
   reset.add_routes(edit router)
   backend.add_sign_out(edit router, database)

@@ -1,29 +1,22 @@
 // What the server saves, and the rules that it follows. Rows are held in memory, and each change is
 // synced to a log on disk before the reply is sent.
+part rules
+part secrets
+
 import server/members
 import server/saved_state
 import server/store
 import ../share/agreement { Agreement, BandSize, CrowdSize }
+import ../share/bylines { Byline }
 import ../share/places { Apartment, Place }
+import ./access { Reader }
+import ./broadening
+import ./rows { Alias, Held, Household, Post, RegisterChange, Resident, ResidentIndexes, Thread }
 import ./roles { Role }
 
 // A form shows the message that follows each `where`.
 pub type UserName = Text
   where not it.is_blank() and it.char_count() <= 100, "Enter a name of up to 100 characters."
-
-pub data Household { apartment: Apartment, place: Place }
-
-// Someone whom a steward has let into a household.
-pub data Resident { household_id: Text }
-
-pub data ResidentIndexes { household: store.Index<Text> }
-
-pub ResidentIndexes is store.Indexes<Text, Resident> {
-  fn add_keys(edit self, _id: Text, resident: Resident) { @household.add(resident.household_id) }
-}
-
-// One line of the register's history, which every neighbor can read.
-pub data RegisterChange { at: Moment, text: Text }
 
 pub type State {
   // A writer's bylines have to fit this many households.
@@ -38,6 +31,13 @@ pub type State {
   // These are by account id. A request has the apartment that a newcomer says is theirs.
   pub requests: store.Table<Text, Apartment> = store.Table(),
   pub residents: store.Table<Text, Resident, store.InMemory, ResidentIndexes> = store.Table(),
+
+  pub threads: store.Table<Int, Thread> = store.Table(),     // numbered from 1
+  pub posts: store.Table<(Int, Int), Post> = store.Table(),  // by thread, and position from 0
+  pub aliases: store.Table<Int, Alias> = store.Table(),      // numbered from 0
+
+  // By account id and thread. Only secrets.stet reads this.
+  holders: store.Table<(Text, Int), Held> = store.Table(),
 }
 
 pub State is store.Tables
@@ -62,8 +62,20 @@ pub State is saved_state.Stored {
   // nothing is saved.
   fn rules(before: State, after: State, edit tx: saved_state.Tx) {
     // A new table won't compile until it's listed here.
-    State { agreed_households, band_floors, history, names, households, requests, residents } =
-      after
+    State {
+      names,
+      requests,
+      history,
+      posts,
+      threads,
+      agreed_households: _,
+      band_floors: _,
+      households: _,
+      residents: _,
+      aliases: _,
+      holders: _,
+    } = after
+
     is_steward = tx.role >= Role.steward.rank()
 
     only_own_name = names.all_changes(before.names, (member_id, _, _) => member_id == tx.user_id)
@@ -75,20 +87,43 @@ pub State is saved_state.Stored {
 
     tx.guard_rule("nobody asks to be let in for someone else", only_own_request)
 
-    is_register_unchanged = (agreed_households, band_floors)
-        == (before.agreed_households, before.band_floors)
-      and households.all_changes(before.households, (_, _, _) => false)
-      and residents.all_changes(before.residents, (_, _, _) => false)
+    is_same_register = is_register_unchanged(before, after)
     kept_register =
-      tx.keeps_rule("only a steward changes the register", is_steward or is_register_unchanged)
+      tx.keeps_rule("only a steward changes the register", is_steward or is_same_register)
     proved require kept_register
 
-    is_recorded = is_register_unchanged or history.size() > before.history.size()
+    is_recorded = is_same_register or history.size() > before.history.size()
     kept_history = tx.keeps_rule(
       "every change to the register is added to its history, and stays there",
       is_recorded and history.all_old_rows(before.history, _ => false),
     )
     proved require kept_history
+
+    kept_cover = tx.keeps_rule(
+      "an alias's bylines, taken together, fit enough households when posted",
+      has_enough_cover(before, after) and aliases_forget_nothing(before, after),
+    )
+    proved require kept_cover
+
+    kept_aliases = tx.keeps_rule(
+      "an alias belongs to one person and one thread",
+      aliases_are_not_shared(before, after, tx.user_id),
+    )
+    proved require kept_aliases
+
+    kept_honest = tx.keeps_rule(
+      "a neighbor posts under their own alias, with a byline that's true",
+      posts_are_honest(before, after, tx.user_id),
+    )
+    proved require kept_honest
+
+    is_unedited = posts.all_old_rows(before.posts, _ => false)
+      and threads.all_changes(before.threads, (_, old_thread, new_thread) => {
+        old_thread is none or new_thread?.title == old_thread?.title
+      })
+
+    kept_posts = tx.keeps_rule("nobody rewrites a post", is_unedited)
+    proved require kept_posts
   }
 
   // This runs after every change too, and a release tests it on the rows that it starts with.
@@ -115,6 +150,30 @@ pub fn State.agreement(self) -> Agreement {
 pub fn State.is_on_board(self, household_id: Str) -> Bool {
   @residents.count_by(it => it.household, household_id) > 0
 }
+
+// The ids of the households that could have been behind an alias ever since it was first used.
+pub fn State.households_behind(self, alias: Size) -> List<Text> {
+  @households.all().keys().filter(id => @is_behind(id, alias))
+}
+
+// Where those households are.
+pub fn State.homes_behind(self, alias: Size) -> List<Place> {
+  var homes = List<Place>()
+  for row in @households.all() {
+    if @is_behind(row.key(), alias) { homes.push(row.value().place) }
+  }
+
+  homes
+}
+
+fn State.is_behind(self, household_id: Str, alias: Size) -> Bool {
+  household = @households.get(household_id) else return false
+  residents = @residents.all_with_key(it => it.household, household_id).values()
+  household.since <= alias and residents.any(resident => resident.since <= alias)
+}
+
+pub fn State.next_alias(self) -> Size { @aliases.size() }
+pub fn State.next_thread(self) -> Int { @threads.size() + 1 }
 
 pub fn State.household_of(self, resident: Resident) -> Household {
   @households.get(resident.household_id) else panic("an invariant keeps it in the register")

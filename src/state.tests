@@ -1,17 +1,39 @@
 // These tests break each rule in `State.rules` on purpose. The mutations never do, so nothing else
 // would notice if a rule were weakened or removed.
 
-fn household(apartment: Apartment, floor: Int) -> Household {
-  Household { apartment, place: Place { floor, stairwell: "A" } }
+import time
+import ../share/bylines { Floors }
+import ./rows { Signature }
+
+fn household(apartment: Apartment, floor: Int, stairwell: Str = "A") -> Household {
+  Household { apartment, place: Place { floor, stairwell }, since: 0 }
 }
 
+const on_floor_2 = Byline { floors: Floors { low: 2, high: 2 } }
+const in_stairwell_a = Byline { stairwell: "A" }
+
+// Three households have to fit. Ann, Bo and Cy are on floor 2, and all but Cy are in stairwell A,
+// as Di is. Nobody lives in 101. Ann has begun thread 1 as alias 0, "on floor 2".
 fn sample_state() -> State {
-  var sample = State {}
+  var sample = State { agreed_households: 3 }
   sample.households.insert("101", household("101", 1))
-  sample.households.insert("103", household("103", 1))
-  sample.residents.insert("bo", Resident { household_id: "103" })
+  for (id, floor, stairwell) in [("ann", 2, "A"), ("bo", 2, "A"), ("cy", 2, "B"), ("di", 1, "A")] {
+    sample.households.insert(id, household(id, floor, stairwell))
+    sample.residents.insert(id, Resident { household_id: id, since: 0 })
+  }
+
   sample.history.insert(0, RegisterChange { at: Moment.epoch(), text: "101 was added." })
+  sample.threads.insert(1, Thread { title: "No heat", topic: :heating, active_on: some_day })
+  sample.aliases.insert(0, Alias { thread: 1, shown: on_floor_2 })
+  sample.holders.insert(("ann", 1), Held { current: 0, retired: [] })
+  sample.posts.insert((1, 0), post(0, on_floor_2, 3))
   sample
+}
+
+const some_day = time.date(Moment.epoch())
+
+fn post(alias: Size, byline: Byline, households: Size) -> Post {
+  Post { day: some_day, signature: Signature { alias, byline, households }, message: "It's cold." }
 }
 
 // Returns whether the rules let `user_id` make this edit.
@@ -44,7 +66,7 @@ fn apply(edit db: State, change: RegisterEdit) {
     :add => db.households.put("102", household("102", 1))
     :correct => db.households.put("101", household("101", 2))
     :remove => db.households.remove("101")
-    :let_in => db.residents.put("sam", Resident { household_id: "101" })
+    :let_in => db.residents.put("sam", Resident { household_id: "101", since: 0 })
     :move_out => db.residents.remove("bo")
     :agree => db.agreed_households = 4
   }
@@ -70,8 +92,62 @@ test "nobody asks to be let in for someone else" {
 }
 
 test "every neighbor's household is in the register" {
-  expect not is_allowed_on_record(:steward, db => db.households.remove("103"))
+  expect not is_allowed_on_record(:steward, db => db.households.remove("bo"))
   expect not is_allowed_on_record(:steward, db => db.residents.put("ann", Resident {
     household_id: "9",
+    since: 0,
   }))
+}
+
+// Adds a reply to thread 1 under a new alias, with none of the mutations' checks.
+fn join_in(edit db: State, user_id: Str, byline: Byline, households: Size) {
+  db.aliases.put(1, Alias { thread: 1, shown: byline })
+  db.holders.put((user_id, 1), Held { current: 1, retired: [] })
+  db.posts.put((1, 1), post(1, byline, households))
+}
+
+const too_narrow = Byline { ..on_floor_2, stairwell: "A" }
+
+test "a byline fits enough households, and says truly how many" {
+  expect is_allowed("bo", db => join_in(edit db, "bo", in_stairwell_a, 3))
+  expect not is_allowed("bo", db => join_in(edit db, "bo", in_stairwell_a, 4))
+  expect not is_allowed("bo", db => join_in(edit db, "bo", too_narrow, each(2, 3)))
+}
+
+test "an alias's bylines are taken together" {
+  expect is_allowed("ann", db => db.posts.put((1, 1), post(0, Byline {}, 3)))
+  (shown, households) = each((on_floor_2, 3), (in_stairwell_a, 3), (too_narrow, 2))
+  expect not is_allowed("ann", db => {
+    db.aliases.put(0, Alias { thread: 1, shown })
+    db.posts.put((1, 1), post(0, in_stairwell_a, households))
+  })
+}
+
+test "a byline is a neighbor's, and is true of their home" {
+  expect not is_allowed("cy", db => join_in(edit db, "cy", in_stairwell_a, 3))
+  expect not is_allowed("sam", Role.steward.rank(), db => join_in(edit db, "sam", Byline {}, 4))
+}
+
+test "an alias belongs to one person and one thread" {
+  anns_alias = Held { current: 0, retired: [] }
+  expect not is_allowed("bo", db => db.posts.put((1, 1), post(0, on_floor_2, 3)))
+  expect not is_allowed("bo", db => db.holders.put(("bo", 1), anns_alias))
+  expect not is_allowed("ann", db => db.holders.put(("ann", 2), anns_alias))
+  expect not is_allowed("ann", db => db.posts.put((2, 0), post(0, on_floor_2, 3)))
+  expect not is_allowed("bo", db => {
+    join_in(edit db, "bo", on_floor_2, 3)
+    db.holders.put(("bo", 1), Held { current: 1, retired: [0] })
+  })
+}
+
+test "nobody rewrites a post" {
+  (user_id, role) = each(("ann", 0), ("sam", Role.steward.rank()))
+  expect not is_allowed(user_id, role, db => db.posts.remove((1, 0)))
+  expect not is_allowed(user_id, role, db => {
+    db.posts.put((1, 0), Post { ..post(0, on_floor_2, 3), message: "It's fine." })
+  })
+
+  expect not is_allowed(user_id, role, db => {
+    _ = db.threads.update(1, thread => { thread.title = "All is well" })
+  })
 }

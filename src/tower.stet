@@ -6,7 +6,8 @@ import ../share/agreement { Agreement }
 import ../share/places { Apartment, Place }
 import ./access
 import ./paging
-import ./state { Household, State }
+import ./rows { Household }
+import ./state { State }
 
 pub data Home { key id: Text, apartment: Apartment, place: Place, is_on_board: Bool }
 

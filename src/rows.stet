@@ -1,0 +1,44 @@
+// The rows of the store's tables.
+import time
+import server/store
+import ../share/bylines { Byline }
+import ../share/complaints { Message, Title, Topic }
+import ../share/places { Apartment, Place }
+
+// ## The register
+// A row's `since` is the number that the next alias was to get when the row took its present form.
+// Its household can't be behind any earlier alias.
+
+pub data Household { apartment: Apartment, place: Place, since: Size }
+
+// Someone whom a steward has let into a household.
+pub data Resident { household_id: Text, since: Size }
+
+pub data ResidentIndexes { household: store.Index<Text> }
+
+pub ResidentIndexes is store.Indexes<Text, Resident> {
+  fn add_keys(edit self, _id: Text, resident: Resident) { @household.add(resident.household_id) }
+}
+
+// One line of the register's history, which every neighbor can read.
+pub data RegisterChange { at: Moment, text: Text }
+
+// ## The board
+// None of these says who wrote anything.
+
+pub data Thread { title: Title, topic: Topic, active_on: time.Date }
+
+// `shown` is what all of the alias's bylines say, taken together.
+pub data Alias { thread: Int, shown: Byline }
+
+// `households` is how many fitted the alias's bylines, including this one, when it was posted.
+pub data Signature { alias: Size, byline: Byline, households: Size }
+
+// It has a day and no time, since neighbors know who is home when.
+pub data Post { day: time.Date, signature: Signature, message: Message }
+
+// ## Secrets
+
+// One person's aliases in one thread. They only have more than one if the register has changed
+// under them.
+pub data Held { current: Size, retired: List<Size> }

@@ -1,0 +1,53 @@
+// The rules that every change has to follow, whichever mutation made it. `State.rules` lists them.
+part of state
+
+// Whether the households, who is in them, and what's agreed are all as they were.
+fn is_register_unchanged(before: State, after: State) -> Bool {
+  before.agreement() == after.agreement()
+    and after.households.all_changes(before.households, (_, _, _) => false)
+    and after.residents.all_changes(before.residents, (_, _, _) => false)
+}
+
+// Each new post's byline is part of what its alias has shown, and enough households fit all of
+// that.
+fn has_enough_cover(before: State, after: State) -> Bool {
+  after.posts.all_changes(before.posts, (_, old_post, new_post) => {
+    if old_post is not none { return true }
+    signature = new_post?.signature else return true
+    alias = after.aliases.get(signature.alias) else return false
+    fitting = broadening.count_fitting(before.homes_behind(signature.alias), alias.shown)
+    alias.shown.implies(signature.byline)
+      and fitting >= before.agreed_households
+      and fitting == signature.households
+  })
+}
+
+fn aliases_forget_nothing(before: State, after: State) -> Bool {
+  after.aliases.all_changes(before.aliases, (_, old_alias, new_alias) => {
+    earlier = old_alias else return true
+    new_alias is some(alias) and alias.shown.implies(earlier.shown)
+  })
+}
+
+// A person only gains an alias that's brand new, and is for that thread.
+fn aliases_are_not_shared(before: State, after: State, user_id: Str) -> Bool {
+  after.holders.all_changes(before.holders, ((holder, thread), old_held, new_held) => {
+    held = new_held else return false
+    holder == user_id
+      and not before.aliases.has(held.current)
+      and after.aliases.get(held.current)?.thread == thread
+      and held.retired == all_of(old_held)
+  })
+}
+
+// A new post is by a neighbor, under their own alias in that thread, and is true of their home.
+fn posts_are_honest(before: State, after: State, user_id: Str) -> Bool {
+  after.posts.all_changes(before.posts, ((thread, _), old_post, new_post) => {
+    if old_post is not none { return true }
+    signature = new_post?.signature else return true
+    resident = before.residents.get(user_id) else return false
+    household = before.households.get(resident.household_id) else return false
+    after.holders.get((user_id, thread))?.current == signature.alias
+      and signature.byline.fits(household.place)
+  })
+}

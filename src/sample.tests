@@ -1,0 +1,76 @@
+// A small tower for scenes, in which a byline has to fit 3 households and a band is 2 floors.
+//
+//     floor 4   401      402    |  403 flo   404
+//     floor 3   301      302    |  303 ed    304
+//     floor 2   201 ann  202 bo |  203 cy    204
+//     floor 1   101 di   102    |  103       104
+//               stairwell A     |  stairwell B
+import calls { Edit, ExportCall, Seen }
+import server/scenarios { TestClient }
+import ../share/agreement { Agreement }
+import ../share/bylines { Facts }
+import ./account { signed_in }
+import ./register
+import ./residents { let_in }
+import ./threads
+import ./tower
+import ./writing
+
+pub data Block {
+  steward: TestClient,
+  ann: TestClient,
+  bo: TestClient,
+  cy: TestClient,
+  di: TestClient,
+  ed: TestClient,
+  flo: TestClient,
+}
+
+pub fn block() -> Block {
+  steward = signed_in("admin")
+  steward.send(Server.register.add_floors(1, 4, "A, B", 2))
+  agreed =
+    Edit.of(steward.send(Server.tower.agreement()), Agreement { households: 3, band_floors: 2 })
+  _ = steward.send(Server.register.agree(agreed))
+  Block {
+    ann: let_in(steward, "ann", "201"),
+    bo: let_in(steward, "bo", "202"),
+    cy: let_in(steward, "cy", "203"),
+    di: let_in(steward, "di", "101"),
+    ed: let_in(steward, "ed", "303"),
+    flo: let_in(steward, "flo", "403"),
+    steward,
+  }
+}
+
+pub const everything = Facts { floor: :floor, shows_stairwell: true }
+pub const floor_only = Facts { floor: :floor, shows_stairwell: false }
+pub const band_only = Facts { floor: :band, shows_stairwell: false }
+pub const stairwell_only = Facts { floor: :hidden, shows_stairwell: true }
+pub const no_facts = Facts { floor: :hidden, shows_stairwell: false }
+
+// The call that the writer's page would make now, to be sent then or later.
+pub fn complaint(writer: TestClient, facts: Facts, title: Str = "No heat") -> ExportCall<Int> {
+  seen = Seen.of(writer.send(Server.writing.terms(none)))
+  Server.writing.complain(seen, facts, :heating, title, "It's cold.")
+}
+
+pub fn answer(writer: TestClient, number: Int, facts: Facts) -> ExportCall<()> {
+  seen = Seen.of(writer.send(Server.writing.terms(number)))
+  Server.writing.reply(number, seen, facts, "Here too.")
+}
+
+pub fn complain(writer: TestClient, facts: Facts, title: Str = "No heat") -> Int {
+  writer.send(complaint(writer, facts, title))
+}
+
+pub fn reply(writer: TestClient, number: Int, facts: Facts) {
+  writer.send(answer(writer, number, facts))
+}
+
+// Each post's alias, its byline, and how many households it fitted.
+pub fn signatures(reader: TestClient, number: Int) -> List<Text> {
+  reader.send(Server.threads.read(number)).letters.map(letter => {
+    "{letter.alias} {letter.byline.whereabouts()}: {letter.households}"
+  })
+}

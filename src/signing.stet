@@ -1,0 +1,38 @@
+// Decides which alias a neighbor writes under, and among which households they can hide.
+import ../share/bylines { Byline, Floors }
+import ./access { Neighbor }
+import ./broadening
+import ./broadening { Bands, Cover }
+import ./state { State }
+
+// `is_new` says that the alias has yet to be issued.
+pub data Pen { alias: Size, is_new: Bool, cover: Cover }
+
+// An alias goes on for as long as it's both true and safe. After that, even "a neighbor in the
+// building" would be read along with its earlier bylines, so the writer gets a new one.
+pub fn pen_for(db: State, writer: Neighbor, thread: Int) -> Pen {
+  claim result.cover.homes == db.homes_behind(result.alias)
+  claim result.cover.needed == db.agreed_households and result.cover.shown.fits(writer.home)
+
+  if db.held_by(writer.reader, thread) is some(held)
+      and db.aliases.get(held.current) is some(alias)
+      and writer.since <= held.current
+      and alias.shown.fits(writer.home) {
+    cover = cover_of(db, held.current, alias.shown)
+    if broadening.count_fitting(cover.homes, cover.shown) >= cover.needed {
+      return Pen { alias: held.current, is_new: false, cover }
+    }
+  }
+
+  Pen { alias: db.next_alias(), is_new: true, cover: cover_of(db, db.next_alias(), Byline {}) }
+}
+
+fn cover_of(db: State, alias: Size, shown: Byline) -> Cover {
+  Cover { homes: db.homes_behind(alias), shown, needed: db.agreed_households, bands: bands_of(db) }
+}
+
+fn bands_of(db: State) -> Bands {
+  floors = db.households.all().values().map(household => household.place.floor)
+  (low, high) = (floors.min() else 0, floors.max() else 0)
+  Bands { tower: Floors { low, high }, size: db.band_floors }
+}
