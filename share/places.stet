@@ -1,4 +1,5 @@
 // Where a home is in the tower.
+import extra/text_order
 
 // A form shows the message that follows each `where`.
 pub type Floor = Int where 0 <= it <= 200, "Enter a floor from 0 to 200."
@@ -21,6 +22,13 @@ pub fn floors_label(low: Int, high: Int) -> Text {
 }
 
 pub fn Place.label(self) -> Text { "{floor_label(@floor)}, stairwell {@stairwell}" }
+
+// The stairwells that these places are in, in the order that they're drawn.
+pub fn stairwells(places: [Place]) -> List<Text> {
+  var names = Set.of(places.map(place => Text(place.stairwell))).keys()
+  text_order.sort_by(edit names, name => name)
+  names
+}
 
 expect Place { floor: 7, stairwell: "B" }.label() == "floor 7, stairwell B"
 expect Place { floor: 0, stairwell: "East" }.label() == "the ground floor, stairwell East"

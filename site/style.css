@@ -19,3 +19,9 @@ fieldset[name=code] { display: contents }
 
 /* Fields that sit side by side. */
 .pair { display: grid; grid-template-columns: 1fr 1fr; gap: 1rem }
+
+.byline { color: var(--primary-text); font-family: var(--font-heading); font-style: italic }
+.back { display: inline-flex; gap: 0.35rem; align-items: center; text-decoration: none }
+
+/* A line of small details. */
+.facts { display: flex; flex-wrap: wrap; gap: 0.2rem 0.9rem; align-items: center; font-size: 0.85rem }

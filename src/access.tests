@@ -16,6 +16,7 @@ test "each route keeps users apart" with scenarios {
   access_test.run(play, set_up_users, [
     :shared("/_calls/account/join"),
     :shared("/_calls/reset/*"),
+    :shared("/_calls/board/list"),
     :shared("/_calls/tower/*"),
     :shared("/_calls/threads/read"),
     :shared("/_calls/writing/*"),
@@ -34,8 +35,11 @@ test "only a steward can tell anything about someone else's account" with scenar
       outsiders: [bo, anonymous()],
       () => steward.post_call(Server.people.set_role(ann_id, :steward)),
     )
-  })
+  }, except: signing_in)
 }
+
+// The test would send the steward's own password here, from the scene, and so be no outsider.
+const signing_in: [Str] = ["POST /_calls/account/sign_in"]
 
 // This is called for each of two users, on one server.
 fn set_up_users(name: Str) -> Customer {
@@ -49,10 +53,12 @@ fn set_up_users(name: Str) -> Customer {
   [user, signed_out, leaver, _] = neighbors else never
   number = sample.complain(user, sample.everything, name)
   for writer in [copy user, copy leaver] { sample.reply(writer, number, sample.everything) }
+  newcomer = joined("new-{name}")
+  newcomer.send(Server.residents.ask(name))
   expect signed_out.post("/_calls/sign_out", "").status() == 204
   blocking = Server.people.set_blocked(id_of(steward, "left-{name}"), true)
   Customer {
-    people: [user],
+    people: [user, copy newcomer],
     staff: [copy steward],
     staff_only: [
       "/_calls/people/* /_calls/register/*",
@@ -60,7 +66,7 @@ fn set_up_users(name: Str) -> Customer {
     ],
     refused: [
       (signed_out, "/_calls/account/me"),
-      (joined("new-{name}"), "/_calls/* except {open_to_newcomers}"),
+      (newcomer, "/_calls/* except {open_to_newcomers}"),
     ],
     leavers: [(leaver, steward.new_call(blocking))],
   }

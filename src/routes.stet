@@ -8,6 +8,7 @@ import ./residents
 import ./threads
 import ./tower
 import ./writing
+import ./board
 import ./people
 import ./reset
 import ./state { database }
@@ -24,6 +25,7 @@ pub fn add(edit router: backend.Router) {
   threads.add_routes(edit router)
   tower.add_routes(edit router)
   writing.add_routes(edit router)
+  board.add_routes(edit router)
   people.add_routes(edit router)
   reset.add_routes(edit router)
   backend.add_sign_out(edit router, database)

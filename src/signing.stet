@@ -1,5 +1,5 @@
 // Decides which alias a neighbor writes under, and among which households they can hide.
-import ../share/bylines { Byline, Floors }
+import ../share/bylines { Byline }
 import ./access { Neighbor }
 import ./broadening
 import ./broadening { Bands, Cover }
@@ -28,11 +28,6 @@ pub fn pen_for(db: State, writer: Neighbor, thread: Int) -> Pen {
 }
 
 fn cover_of(db: State, alias: Size, shown: Byline) -> Cover {
-  Cover { homes: db.homes_behind(alias), shown, needed: db.agreed_households, bands: bands_of(db) }
-}
-
-fn bands_of(db: State) -> Bands {
-  floors = db.households.all().values().map(household => household.place.floor)
-  (low, high) = (floors.min() else 0, floors.max() else 0)
-  Bands { tower: Floors { low, high }, size: db.band_floors }
+  bands = Bands { tower: db.floors(), size: db.band_floors }
+  Cover { homes: db.homes_behind(alias), shown, needed: db.agreed_households, bands }
 }

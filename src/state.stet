@@ -7,7 +7,7 @@ import server/members
 import server/saved_state
 import server/store
 import ../share/agreement { Agreement, BandSize, CrowdSize }
-import ../share/bylines { Byline }
+import ../share/bylines { Byline, Floors }
 import ../share/places { Apartment, Place }
 import ./access { Reader }
 import ./broadening
@@ -174,6 +174,16 @@ fn State.is_behind(self, household_id: Str, alias: Size) -> Bool {
 
 pub fn State.next_alias(self) -> Size { @aliases.size() }
 pub fn State.next_thread(self) -> Int { @threads.size() + 1 }
+
+pub fn State.opening(self, thread: Int) -> Post {
+  @posts.get((thread, 0)) else panic("a thread is saved with its first post")
+}
+
+// The lowest floor in the register, and the highest.
+pub fn State.floors(self) -> Floors {
+  floors = @households.all().values().map(household => household.place.floor)
+  Floors { low: floors.min() else 0, high: floors.max() else 0 }
+}
 
 pub fn State.household_of(self, resident: Resident) -> Household {
   @households.get(resident.household_id) else panic("an invariant keeps it in the register")

@@ -2,7 +2,6 @@
 // would notice if a rule were weakened or removed.
 
 import time
-import ../share/bylines { Floors }
 import ./rows { Signature }
 
 fn household(apartment: Apartment, floor: Int, stairwell: Str = "A") -> Household {

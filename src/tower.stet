@@ -3,6 +3,8 @@ import fields
 import extra/text_order
 import server/backend { User }
 import ../share/agreement { Agreement }
+import ../share/bylines { Floors }
+import ../share/places
 import ../share/places { Apartment, Place }
 import ./access
 import ./paging
@@ -33,6 +35,15 @@ pub fn list_homes(db: State) -> List<Home> {
 export query homes(user: User, db: State) -> List<Home> {
   _ = access.reader(db, user)
   list_homes(db)
+}
+
+// The tower's shape, which is enough to draw a thumbnail of it.
+pub data Outline { floors: Floors, stairwells: List<Text> }
+
+export query outline(user: User, db: State) -> Outline {
+  _ = access.reader(db, user)
+  households = db.households.all().values()
+  Outline { floors: db.floors(), stairwells: places.stairwells(households.map(it => it.place)) }
 }
 
 export query agreement(user: User, db: State) -> Agreement {

@@ -4,6 +4,8 @@ import calls { CallError }
 import site
 import ./layout { Layout }
 import ./account_screen
+import ./board_screen
+import ./thread_screen
 import ./people_screen
 import ./register_screen
 import ./reset_screens

@@ -28,6 +28,7 @@ pub view Shell(children: view()) in Layout {
     <header>
       <a class="brand" href="/"><Icon name={icons.building}/>"A Neighbor Upstairs"</a>
       <nav>
+        <a href="/" aria-current={if_at("")}><Icon name={icons.messages_square}/>"Board"</a>
         <a href="/tower" aria-current={if_at("tower")}><Icon name={icons.building_2}/>"Tower"</a>
         if @me.is_steward {
           <a href="/register" aria-current={if_at("register")}>

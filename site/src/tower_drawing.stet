@@ -1,10 +1,10 @@
 // The tower from the street, with a window for each household.
-import extra/text_order
+import ../../share/places
 import ../../src/tower { Home }
 
 pub view TowerDrawing(homes: List<Home>) {
   live floors = Set.of(homes.map(home => home.place.floor)).keys().sorted().reversed()
-  live stairwells = stairwells_of(homes)
+  live stairwells = places.stairwells(homes.map(home => home.place))
 
   <div class="tower" role="img" aria-label="The tower, with a window for each household">
     <div class="facade" style.--stairwells="{@stairwells.size}">
@@ -24,10 +24,4 @@ pub view TowerDrawing(homes: List<Home>) {
       for stairwell in @stairwells { <span class="door">{stairwell}</span> }
     </div>
   </div>
-}
-
-fn stairwells_of(homes: [Home]) -> List<Text> {
-  var names = Set.of(homes.map(home => Text(home.place.stairwell))).keys()
-  text_order.sort_by(edit names, name => name)
-  names
 }

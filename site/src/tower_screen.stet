@@ -64,5 +64,3 @@ view TowerScreen(edit page: Int = 1) at "/tower" in Shell {
     <AgreementDialog agreement={@agreement} on.close={@is_editing = false}/>
   }
 }
-
-view FrontScreen() at "/" in Shell { <a href="/tower">"See the tower"</a> }

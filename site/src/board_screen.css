@@ -1,0 +1,15 @@
+.filters input { flex: 1 1 12rem; width: auto }
+.filters select { flex: 0 1 auto; width: auto }
+
+.complaints { display: grid; gap: 0.75rem; padding: 0; list-style: none }
+.complaints > li { position: relative; display: flex; gap: 1.1rem; align-items: start }
+.complaints > li:hover { border-color: var(--primary) }
+
+.gist { display: grid; flex: 1; gap: 0.35rem; min-width: 0; overflow-wrap: anywhere }
+.gist h2 { font-size: 1.25rem }
+.gist a { color: inherit; text-decoration: none }
+
+/* The title's link covers its whole card. */
+.gist a::after { content: ""; position: absolute; inset: 0 }
+
+.excerpt { display: -webkit-box; overflow: hidden; -webkit-box-orient: vertical; -webkit-line-clamp: 2 }

@@ -1,0 +1,74 @@
+// The first screen, which lists the complaints.
+import locale
+import extra/data_table/pagination { Pagination }
+import ../../share/complaints { Topic }
+import ../../src/board { Filter, Summary }
+import ../../src/tower { Outline }
+import ./byline_mark { BylineMark }
+import ./layout { Shell }
+
+view BoardScreen(
+  edit search: Text = "",
+  edit topic: Topic? = none,
+  edit page: Int = 1,
+) at "/" in Shell {
+  live listing = await Server.board.list(Filter { search: @search, topic: @topic, page: @page })
+  live outline = await Server.tower.outline()
+
+  <title>"The board"</title>
+  <header>
+    <hgroup>
+      <h1>"The board"</h1>
+      <p>"What's wrong in the tower, from the people who live with it."</p>
+    </hgroup>
+  </header>
+  <div class="filters row">
+    <input
+      type="search"
+      aria-label="Search"
+      placeholder="Search complaints"
+      value={edit @search}
+      on.input={@page = 1}
+    />
+    <select aria-label="Topic" value={edit @topic} on.change={@page = 1}>
+      <option value="">"Every topic"</option>
+      for choice in Topic.all { <option value={choice.name}>{choice.label}</option> }
+    </select>
+  </div>
+  if @listing.complaints.is_empty() {
+    <p class="empty">
+      if @search.is_blank() and @topic is none {
+        "There are no complaints here."
+      } else {
+        "No complaint matches that."
+      }
+    </p>
+  }
+  <ul class="complaints">
+    for complaint in @listing.complaints {
+      <ComplaintRow complaint={complaint} outline={@outline}/>
+    }
+  </ul>
+  if @listing.page_count > 1 {
+    <Pagination page={@listing.page} page_count={@listing.page_count} on.change={@page = value}/>
+  }
+}
+
+view ComplaintRow(complaint: Summary, outline: Outline) {
+  <li class="card">
+    <BylineMark byline={complaint.byline} outline={outline}/>
+    <div class="gist">
+      <h2><a href="/complaints/{complaint.number}">{complaint.title}</a></h2>
+      <p class="excerpt">
+        <em class="byline">"A neighbor {complaint.byline.whereabouts()} writes:"</em>
+        " {complaint.excerpt}"
+      </p>
+      <p class="facts muted">
+        <span>"No. {complaint.number}"</span>
+        <span>{complaint.topic.label}</span>
+        <span>{complaint.replies.with_noun("reply", "replies")}</span>
+        <span>{locale.date(complaint.active_on)}</span>
+      </p>
+    </div>
+  </li>
+}

@@ -1,0 +1,5 @@
+.letter { display: flex; gap: 1.1rem; align-items: start }
+.sheet { display: grid; flex: 1; gap: 0.75rem; min-width: 0 }
+.sheet h2 { margin-bottom: 0.2rem; font-size: 1.15rem; font-weight: normal }
+.sheet strong { color: var(--foreground) }
+.message { line-height: 1.6; white-space: pre-wrap; overflow-wrap: anywhere }

@@ -1,0 +1,59 @@
+// The list of complaints, which looks the same to every reader.
+import text_search
+import time
+import server/backend { User }
+import ../share/bylines { Byline }
+import ../share/complaints { Topic }
+import ./access
+import ./paging
+import ./rows { Thread }
+import ./state { State }
+
+pub data Filter { search: Text = "", topic: Topic? = none, page: Int = 1 }
+
+pub data Summary {
+  key number: Int,
+  title: Text,
+  topic: Topic,
+  byline: Byline,
+  excerpt: Text,
+  replies: Int,
+  active_on: time.Date,
+}
+
+pub data Listing { complaints: List<Summary>, page: Size, page_count: Size }
+
+const page_size = 15
+
+// Gives the complaints that were last written on first.
+export query list(user: User, db: State, filter: Filter) -> Listing {
+  _ = access.reader(db, user)
+  var found = db.threads.all().reversed().to_list()
+  found.retain(((number, thread)) => matches(db, number, thread, filter))
+  found.sort_with((a, b) => a.1.active_on > b.1.active_on)
+
+  page = paging.page(filter.page, found.size, page_size)
+  complaints = found[page.start..page.end].map(((number, thread)) => summary(db, number, thread))
+  Listing { complaints, page: page.number, page_count: page.count }
+}
+
+// A search looks for each of its words in the title and the first post.
+fn matches(db: State, number: Int, thread: Thread, filter: Filter) -> Bool {
+  if filter.topic is some(topic) and topic != thread.topic { return false }
+  if filter.search.is_blank() { return true }
+  text = text_search.fold("{thread.title} {db.opening(number).message}")
+  text_search.fold(filter.search).split(' ').list().all(word => text.contains(word))
+}
+
+fn summary(db: State, number: Int, thread: Thread) -> Summary {
+  opening = db.opening(number)
+  Summary {
+    number,
+    title: thread.title,
+    topic: thread.topic,
+    byline: opening.signature.byline,
+    excerpt: opening.message.first_bytes(400),
+    replies: db.posts.count_under(number) - 1,
+    active_on: thread.active_on,
+  }
+}

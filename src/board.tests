@@ -1,0 +1,57 @@
+import calls { Seen }
+import test_tabs { css }
+import server/scenarios { becomes_true, wait }
+import ./main { play }
+import ./sample
+import ./sample { block, everything, floor_only, no_facts }
+import ./writing
+
+with scenarios, test_tabs
+
+test "the board lists each complaint, with the last one written on first" {
+  play(() => {
+    b = block()
+    tab = b.flo.open_tab("/")
+    expect tab.is_visible("There are no complaints here.")
+    leak = sample.complain(b.di, everything, "A leak")
+    _ = sample.complain(b.ann, floor_only, "No heat")
+    _ = sample.complain(b.ed, no_facts, "Mice")
+    expect becomes_true(5s, () => tab.texts(css("li h2")) == ["Mice", "No heat", "A leak"])
+
+    tab.close()
+    wait(24h)
+    sample.reply(b.bo, leak, no_facts)
+    later = b.flo.open_tab("/")
+    expect later.texts(css("li .excerpt")) == [
+      "A neighbor on floors 1–2, stairwell A writes: It's cold.",
+      "A neighbor in the building writes: It's cold.",
+      "A neighbor on floor 2 writes: It's cold.",
+    ]
+    expect later.texts(css("li .facts")) == [
+      "No. 1 Heating 1 reply Mar 2, 2027",
+      "No. 3 Heating 0 replies Mar 1, 2027",
+      "No. 2 Heating 0 replies Mar 1, 2027",
+    ]
+  })
+}
+
+test "a reader searches, picks a topic, and turns the page" {
+  play(() => {
+    b = block()
+    for i in 1..=16 { _ = sample.complain(b.ann, no_facts, "Radiator {i}") }
+    seen = Seen.of(b.bo.send(Server.writing.terms(none)))
+    _ = b.bo.send(Server.writing.complain(seen, no_facts, :pests, "Mice", "By the café's bins."))
+
+    tab = b.cy.open_tab("/")
+    expect tab.count(css("li h2")) == 15
+    tab.click("Next page")
+    expect tab.texts(css("li h2")) == ["Radiator 2", "Radiator 1"]
+    tab.type("Search", "CAFE mice")
+    expect becomes_true(2s, () => tab.texts(css("li h2")) == ["Mice"])
+    tab.type("Topic", "heating")
+    expect tab.is_visible("No complaint matches that.")
+    tab.type("Search", "")
+    tab.type("Topic", "pests")
+    expect tab.texts(css("li h2")) == ["Mice"]
+  })
+}
