@@ -21,6 +21,10 @@ pub check Neighbor {
 
 pub fn is_steward(user: User) -> Bool { user.role >= Role.steward.rank() }
 
+pub fn is_only_a_steward(db: State, user: User) -> Bool {
+  is_steward(user) and not db.residents.has(user.id)
+}
+
 pub fn reader(db: State, user: User) -> Reader {
   claim succeeds == (user.role >= Role.steward.rank() or db.residents.row(user.id) is not none)
   claim if succeeds { result.id == user.id }

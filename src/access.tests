@@ -17,6 +17,7 @@ test "each route keeps users apart" with scenarios {
     :shared("/_calls/account/join"),
     :shared("/_calls/reset/*"),
     :shared("/_calls/board/list"),
+    :shared("/_calls/desk/open"),
     :shared("/_calls/tower/*"),
     :shared("/_calls/threads/read"),
     :shared("/_calls/writing/*"),

@@ -2,7 +2,7 @@
 import server/backend { Password, Session, User }
 import ./account_mail
 import ./access
-import ../share/places { Apartment }
+import ../share/places { Apartment, Place }
 import ./state { database, State }
 
 pub type UserName = state.UserName
@@ -22,18 +22,16 @@ export query me(user: User, db: State) -> Me {
 }
 
 // `housemates` lets a household notice a stranger who has been put in it.
-pub data Profile { name: Text, address: Text?, housemates: List<Text> }
+pub data Profile { name: Text, apartment: Text?, place: Place?, housemates: List<Text> }
 
 export query profile(user: User, db: State) -> Profile {
   name = name_of(db, user.id)
-  resident = db.residents.get(user.id) else return Profile { name, address: none, housemates: [] }
+  resident = db.residents.get(user.id)
+    else return Profile { name, apartment: none, place: none, housemates: [] }
+  household = db.household_of(resident)
   everyone = db.residents.all_with_key(it => it.household, resident.household_id).keys()
-  Profile {
-    name,
-    address: db.households.get(resident.household_id)
-      .map(it => "{it.apartment}: {it.place.label()}"),
-    housemates: everyone.filter(id => id != user.id).map(id => name_of(db, id)).sorted(),
-  }
+  housemates = everyone.filter(id => id != user.id).map(id => name_of(db, id)).sorted()
+  Profile { name, apartment: household.apartment, place: household.place, housemates }
 }
 
 // The page calls this twice: the first call mails a code, and the second brings it. Without that, a

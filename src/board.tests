@@ -39,7 +39,7 @@ test "a reader searches, picks a topic, and turns the page" {
   play(() => {
     b = block()
     for i in 1..=16 { _ = sample.complain(b.ann, no_facts, "Radiator {i}") }
-    seen = Seen.of(b.bo.send(Server.writing.terms(none)))
+    seen = sample.seen_terms(b.bo, none)
     _ = b.bo.send(Server.writing.complain(seen, no_facts, :pests, "Mice", "By the café's bins."))
 
     tab = b.cy.open_tab("/")

@@ -9,6 +9,7 @@ import ./threads
 import ./tower
 import ./writing
 import ./board
+import ./desk
 import ./people
 import ./reset
 import ./state { database }
@@ -26,6 +27,7 @@ pub fn add(edit router: backend.Router) {
   tower.add_routes(edit router)
   writing.add_routes(edit router)
   board.add_routes(edit router)
+  desk.add_routes(edit router)
   people.add_routes(edit router)
   reset.add_routes(edit router)
   backend.add_sign_out(edit router, database)

@@ -10,6 +10,8 @@ import server/scenarios { TestClient }
 import ../share/agreement { Agreement }
 import ../share/bylines { Facts }
 import ./account { signed_in }
+import ./desk
+import ./signing { Terms }
 import ./register
 import ./residents { let_in }
 import ./threads
@@ -49,15 +51,18 @@ pub const band_only = Facts { floor: :band, shows_stairwell: false }
 pub const stairwell_only = Facts { floor: :hidden, shows_stairwell: true }
 pub const no_facts = Facts { floor: :hidden, shows_stairwell: false }
 
+pub fn seen_terms(writer: TestClient, thread: Int?) -> Seen<Terms> {
+  :open(offer) = writer.send(Server.desk.open(thread)) else panic("they can't write")
+  Seen.of(offer.terms)
+}
+
 // The call that the writer's page would make now, to be sent then or later.
 pub fn complaint(writer: TestClient, facts: Facts, title: Str = "No heat") -> ExportCall<Int> {
-  seen = Seen.of(writer.send(Server.writing.terms(none)))
-  Server.writing.complain(seen, facts, :heating, title, "It's cold.")
+  Server.writing.complain(seen_terms(writer, none), facts, :heating, title, "It's cold.")
 }
 
 pub fn answer(writer: TestClient, number: Int, facts: Facts) -> ExportCall<()> {
-  seen = Seen.of(writer.send(Server.writing.terms(number)))
-  Server.writing.reply(number, seen, facts, "Here too.")
+  Server.writing.reply(number, seen_terms(writer, number), facts, "Here too.")
 }
 
 pub fn complain(writer: TestClient, facts: Facts, title: Str = "No heat") -> Int {

@@ -1,6 +1,8 @@
 // Decides which alias a neighbor writes under, and among which households they can hide.
+import ../share/bylines
 import ../share/bylines { Byline }
 import ./access { Neighbor }
+import ./alias_names
 import ./broadening
 import ./broadening { Bands, Cover }
 import ./state { State }
@@ -30,4 +32,21 @@ pub fn pen_for(db: State, writer: Neighbor, thread: Int) -> Pen {
 fn cover_of(db: State, alias: Size, shown: Byline) -> Cover {
   bands = Bands { tower: db.floors(), size: db.band_floors }
   Cover { homes: db.homes_behind(alias), shown, needed: db.agreed_households, bands }
+}
+
+// What a writer agrees to by posting. `alias` is none if they'll get a new one, and `bylines` has
+// one for each of `bylines.every_choice`.
+pub data Terms { alias: Text?, needed: Size, bylines: List<Byline> }
+
+pub fn Pen.terms(self, writer: Neighbor) -> Terms {
+  Terms {
+    alias: if @is_new { none } else { alias_names.name(@alias) },
+    needed: @cover.needed,
+    bylines: bylines.every_choice.filter_map(facts => @cover.choose(writer.home, facts)?.byline),
+  }
+}
+
+pub fn Pen.why_too_few(self) -> Text {
+  joined = @cover.homes.size.with_noun("household has", "households have")
+  "Only {joined} joined, and a byline has to fit {@cover.needed}. Nobody can write safely until more do."
 }

@@ -1,35 +1,15 @@
-// Posting a complaint or a reply, and seeing first how it would be signed.
+// Posting a complaint or a reply.
 import calls { Seen }
 import time
 import server/backend { ServerZone, Tx, User }
-import ../share/bylines
-import ../share/bylines { Byline, Facts }
+import ../share/bylines { Facts }
 import ../share/complaints { Message, Title, Topic }
 import ./access
 import ./access { Neighbor }
-import ./alias_names
 import ./rows { Alias, Post, Signature, Thread }
 import ./signing
-import ./signing { Pen }
+import ./signing { Terms }
 import ./state { State }
-
-// What a writer agrees to by posting. `alias` is none if they'll get a new one, and `bylines` has
-// one for each of `bylines.every_choice`.
-pub data Terms { alias: Text?, needed: Size, bylines: List<Byline> }
-
-fn terms_of(pen: Pen, writer: Neighbor) -> Terms {
-  Terms {
-    alias: if pen.is_new { none } else { alias_names.name(pen.alias) },
-    needed: pen.cover.needed,
-    bylines: bylines.every_choice.filter_map(facts => pen.cover.choose(writer.home, facts)?.byline),
-  }
-}
-
-// `thread` is none for a new complaint.
-export query terms(user: User, db: State, thread: Int?) -> Terms {
-  writer = access.neighbor(db, user)
-  terms_of(signing.pen_for(db, writer, thread else db.next_thread()), writer)
-}
 
 // Returns the new complaint's number.
 export mutation complain(
@@ -76,8 +56,8 @@ fn publish(
   message: Message,
 ) {
   pen = signing.pen_for(db, writer, thread)
-  chosen = pen.cover.choose(writer.home, facts) else fail calls.invalid(too_few(pen))
-  seen.check_unchanged(terms_of(pen, writer), message: changed_terms)
+  chosen = pen.cover.choose(writer.home, facts) else fail calls.invalid(pen.why_too_few())
+  seen.check_unchanged(pen.terms(writer), message: changed_terms)
 
   if pen.is_new {
     db.issue_alias(tx, thread, chosen.together)
@@ -91,8 +71,3 @@ fn publish(
 
 const changed_terms =
   "How this would be signed has changed, so it wasn't posted. Check the byline, and post again."
-
-fn too_few(pen: Pen) -> Text {
-  joined = pen.cover.homes.size.with_noun("household has", "households have")
-  "Only {joined} joined, and a byline has to fit {pen.cover.needed}. Nobody can write safely until more do."
-}

@@ -61,8 +61,9 @@ test "three people in one household count as one, and each has their own alias" 
 test "nobody can write until enough households have joined" {
   play(() => {
     b = block()
+    call = complaint(b.ann, no_facts)
     agree_on(b.steward, 7)
-    expect sample.complain(b.ann, no_facts) fails e
+    expect b.ann.send(call) fails e
       and e.message.starts_with("Only 6 households have joined, and a byline has to fit 7.")
     agree_on(b.steward, 6)
     expect sample.complain(b.ann, no_facts) == 1

@@ -10,8 +10,8 @@ view AccountScreen() at "/account" in Shell {
   <div class="columns">
     <section class="card stack">
       <h2>{@profile.name}</h2>
-      if @profile.address is some(address) {
-        <p>"You live in apartment {address}."</p>
+      if @profile.apartment is some(apartment) and @profile.place is some(place) {
+        <p>"You live in apartment {apartment}: {place.label()}."</p>
         if @profile.housemates.is_empty() {
           <p>"Nobody else in your household has an account."</p>
         } else {

@@ -6,6 +6,7 @@ import ./layout { Layout }
 import ./account_screen
 import ./board_screen
 import ./thread_screen
+import ./write_screen
 import ./people_screen
 import ./register_screen
 import ./reset_screens

@@ -1,7 +1,9 @@
 // The first screen, which lists the complaints.
+import icons { Icon }
 import locale
 import extra/data_table/pagination { Pagination }
 import ../../share/complaints { Topic }
+import ../../src/account
 import ../../src/board { Filter, Summary }
 import ../../src/tower { Outline }
 import ./byline_mark { BylineMark }
@@ -13,6 +15,7 @@ view BoardScreen(
   edit page: Int = 1,
 ) at "/" in Shell {
   live listing = await Server.board.list(Filter { search: @search, topic: @topic, page: @page })
+  live me = await Server.account.me()
   live outline = await Server.tower.outline()
 
   <title>"The board"</title>
@@ -21,6 +24,9 @@ view BoardScreen(
       <h1>"The board"</h1>
       <p>"What's wrong in the tower, from the people who live with it."</p>
     </hgroup>
+    if @me.is_neighbor {
+      <a class="button primary" href="/write"><Icon name={icons.pen_line}/>"Write a complaint"</a>
+    }
   </header>
   <div class="filters row">
     <input

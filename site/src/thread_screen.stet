@@ -1,13 +1,18 @@
 // One complaint, and the replies to it.
 import icons { Icon }
+import ../../src/account
+import ../../src/desk
 import ../../src/threads
 import ../../src/tower
+import ./composer { ReplyForm }
 import ./layout { Shell }
 import ./letter { LetterCard }
 
 view ThreadScreen(number: Int) at "/complaints/{number}" in Shell {
   live thread = await Server.threads.read(number)
   live outline = await Server.tower.outline()
+  live me = await Server.account.me()
+  var is_replying = false
 
   <title>{@thread.title}</title>
   <a class="back" href="/"><Icon name={icons.arrow_left}/>"The board"</a>
@@ -18,4 +23,32 @@ view ThreadScreen(number: Int) at "/complaints/{number}" in Shell {
   <div class="stack">
     for letter in @thread.letters { <LetterCard letter={letter} outline={@outline}/> }
   </div>
+  if @is_replying {
+    <ReplyDesk number={number} on.close={@is_replying = false}/>
+  } else if @me.is_neighbor {
+    <div class="row">
+      <button on.click={@is_replying = true}><Icon name={icons.reply}/>"Write a reply"</button>
+    </div>
+  }
+}
+
+// This is only drawn once it's asked for, since it shows the writer's alias and where they live.
+view ReplyDesk(number: Int, on.close) {
+  live desk = Server.desk.open(number)
+  live homes = Server.tower.homes()
+
+  match (@desk, @homes) {
+    (some(:closed(reason)), _) => <p class="empty">{reason}</p>
+    (some(:open(offer)), some(homes)) => <ReplyForm
+      number={number}
+      offer={offer}
+      homes={homes}
+      on.close={on.close()}
+    />
+    else => if @desk.failure is some(error) {
+      <p class="empty">{error.message}</p>
+    } else {
+      <p class="skeleton" aria-busy="true"></p>
+    }
+  }
 }

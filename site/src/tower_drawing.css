@@ -47,6 +47,7 @@
   white-space: nowrap;
 }
 
+.window.joined { background: #575068 }
 .window.lit { background: #ffd27d; color: #3d2a05; box-shadow: 0 0 8px #ffc45c66 }
 
 .door {
@@ -60,3 +61,8 @@
   font-weight: 600;
   text-align: center;
 }
+
+.small { padding-top: 1.75rem }
+.small .facade { gap: 2px 10px; padding-top: 10px; font-size: 0.6rem }
+.small .window { position: relative; min-width: 1.1rem; height: 0.6rem; padding: 0 }
+.small .door { padding-top: 0.2rem; padding-bottom: 0.1rem }

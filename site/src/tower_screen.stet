@@ -12,6 +12,7 @@ view TowerScreen(edit page: Int = 1) at "/tower" in Shell {
   live homes = await Server.tower.homes()
   live agreement = await Server.tower.agreement()
   live history = await Server.tower.history(@page)
+  live joined = @homes.filter(home => home.is_on_board)
   var is_editing = false
 
   <title>"The tower"</title>
@@ -26,7 +27,7 @@ view TowerScreen(edit page: Int = 1) at "/tower" in Shell {
   </header>
   <dl class="stats">
     <div><dt>"Households"</dt><dd>{@homes.size}</dd></div>
-    <div><dt>"On the board"</dt><dd>{@homes.count(home => home.is_on_board)}</dd></div>
+    <div><dt>"On the board"</dt><dd>{@joined.size}</dd></div>
     <div><dt>"A byline fits at least"</dt><dd>{@agreement.households}</dd></div>
     <div><dt>"Floors in a band"</dt><dd>{@agreement.band_floors}</dd></div>
   </dl>
@@ -35,7 +36,11 @@ view TowerScreen(edit page: Int = 1) at "/tower" in Shell {
       if @homes.is_empty() {
         <p class="empty">"The register has no households yet."</p>
       } else {
-        <TowerDrawing homes={@homes}/>
+        <TowerDrawing
+          homes={@homes}
+          lit={@joined}
+          label="The tower, with a window for each household"
+        />
         <p class="muted">
           "A lit window is a household with someone on the board. Only those count, since nobody else could have written."
         </p>

@@ -1,0 +1,28 @@
+// A byline can't protect someone who signs their own text.
+import text_search
+
+// Returns the writer's apartment and the parts of their name that `text` has as whole words.
+pub fn find(text: Str, name: Str, apartment: Str) -> List<Text> {
+  written = spaced(text)
+  var clues = name.split(' ').list().filter(part => part.char_count() > 1).map(part => Text(part))
+  clues.push(apartment)
+  Set.of(clues)
+    .keys()
+    .filter(clue => not spaced(clue).is_blank() and written.contains(spaced(clue)))
+}
+
+const punctuation = ".,;:!?()[]#/\\\"'’“”–—-\n\t"
+
+// Puts one space on each side of every word.
+fn spaced(text: Str) -> Text {
+  var plain = ""
+  for char in text_search.fold(text).chars {
+    plain.push_char(if punctuation.contains("{char}") { ' ' } else { char })
+  }
+
+  " {plain.split(' ').list().filter(word => not word.is_empty()).join(" ")} "
+}
+
+expect find("Come to #7b.\nThanks, zoe", "Zoë Okafor", "7B") == ["Zoë", "7B"]
+expect find("The planning for 17B", "Ann Lee", "7B").is_empty()
+expect find("A leak", "A Tenant", "").is_empty() and find("", "Ann", "").is_empty()

@@ -1,0 +1,69 @@
+// Shows a writer how they'd be signed, before they post.
+import server/backend { User }
+import ../share/bylines
+import ../share/bylines { Byline, Facts }
+import ./access
+import ./access { Neighbor }
+import ./alias_names
+import ./broadening { Candidate }
+import ./signing
+import ./signing { Pen, Terms }
+import ./state { State }
+
+// What would come of one choice of facts. `too_narrow` has the bylines that were passed over.
+pub data Preview { facts: Facts, chosen: Candidate, too_narrow: List<Candidate>, is_telling: Bool }
+
+pub data Offer {
+  terms: Terms,
+  previews: List<Preview>,
+  usual_facts: Facts,   // These add nothing to what the writer has shown in this thread.
+  counted: List<Text>,  // the ids of the households that give cover
+  retired_alias: Text?,
+}
+
+pub type Desk = open(Offer) | closed(reason: Text)
+
+// `thread` is none for a new complaint.
+export query open(user: User, db: State, thread: Int?) -> Desk {
+  if access.is_only_a_steward(db, user) {
+    return :closed("Only someone who lives in the tower can write as a neighbor.")
+  }
+
+  writer = access.neighbor(db, user)
+  number = thread else db.next_thread()
+  pen = signing.pen_for(db, writer, number)
+  previews = bylines.every_choice.filter_map(facts => preview(pen, writer, facts))
+  if previews.is_empty() { return :closed(pen.why_too_few()) }
+
+  latest = db.held_by(writer.reader, number)?.current
+  shown = if latest is some(alias) { db.aliases.get(alias)?.shown } else { none }
+  :open(Offer {
+    terms: pen.terms(writer),
+    previews,
+    usual_facts: shown.map(facts_in) else Facts { floor: :floor, shows_stairwell: true },
+    counted: db.households_behind(pen.alias),
+    retired_alias: if pen.is_new { latest.map(alias_names.name) } else { none },
+  })
+}
+
+fn preview(pen: Pen, writer: Neighbor, facts: Facts) -> Preview? {
+  chosen = try pen.cover.choose(writer.home, facts)
+  var too_narrow = List<Candidate>()
+  for candidate in pen.cover.candidates(writer.home, facts) {
+    is_listed = too_narrow.any(other => other.together == candidate.together)
+    if candidate.households < pen.cover.needed and not is_listed { too_narrow.push(candidate) }
+  }
+
+  too_narrow.sort_by(candidate => candidate.households)
+  Preview { facts, chosen, too_narrow, is_telling: pen.cover.is_telling(chosen, facts) }
+}
+
+fn facts_in(shown: Byline) -> Facts {
+  Facts {
+    floor: match shown.floors {
+      none => :hidden
+      some(floors) => if floors.low == floors.high { :floor } else { :band }
+    },
+    shows_stairwell: shown.stairwell is not none,
+  }
+}

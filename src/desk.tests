@@ -1,0 +1,142 @@
+// Writing through the page. sample.tests has a plan of the tower.
+import test_tabs { BrowserTab, css }
+import server/scenarios { becomes_true, wait }
+import ./main { play }
+import ./residents { let_in }
+import ./sample
+import ./sample { band_only, block, floor_only, no_facts, signatures }
+import ./tower { agree_on }
+import ./board
+
+with scenarios, test_tabs
+
+fn verdict(tab: BrowserTab) -> List<Text> {
+  tab.texts(css(".verdict .byline, .crowd, .passed-over li"))
+}
+
+fn lit_windows(tab: BrowserTab) -> List<Text> { tab.texts(css(".picker .window.lit")) }
+
+fn fill_in(tab: BrowserTab, message: Str) {
+  tab.type("What's wrong?", "Mice")
+  tab.type("Topic", "pests")
+  tab.type("Tell your neighbors more", message)
+}
+
+test "a writer sees their byline broaden, and is posted under the one that they saw" {
+  play(() => {
+    b = block()
+    tab = b.di.open_tab("/")
+    tab.click("Write a complaint")
+    expect verdict(tab) == [
+      "A neighbor on floors 1–2, stairwell A",
+      "That fits 3 households. The agreed number is 3.",
+      "on floor 1, stairwell A only 1",
+      "on floor 1 only 1",
+    ]
+    expect lit_windows(tab) == ["201", "202", "101"]
+    expect tab.has_text(css(".verdict"), "a sharp reader might rule them out")
+
+    tab.click("A band")
+    tab.click("My stairwell")
+    expect verdict(tab)
+      == ["A neighbor on floors 1–2", "That fits 4 households. The agreed number is 3."]
+    expect lit_windows(tab) == ["201", "202", "203", "101"]
+    expect tab.count(css(".verdict .alert")) == 0
+
+    fill_in(tab, "In the bin room.")
+    tab.click("Post the complaint")
+    expect tab.address() == "/complaints/1" and tab.is_visible("In the bin room.")
+    expect signatures(b.bo, 1) == ["Amber Wren on floors 1–2: 4"]
+  })
+}
+
+test "a reply starts from what its alias has shown, and is counted along with that" {
+  play(() => {
+    b = block()
+    number = sample.complain(b.cy, band_only)
+    _ = let_in(b.steward, "gus", "103")
+    tab = b.cy.open_tab("/complaints/{number}")
+    tab.click("Write a reply")
+    expect tab.is_visible("In this thread you're Amber Wren.")
+    expect verdict(tab)[0] == "A neighbor on floors 1–2"
+
+    tab.click("No floor")
+    tab.click("My stairwell")
+    expect verdict(tab) == [
+      "A neighbor in the building",
+      "Your earlier bylines here put you on floors 1–2, which fits 4 households. The agreed number is 3.",
+      "on floors 1–2, stairwell B only 1",
+    ]
+    expect lit_windows(tab) == ["201", "202", "203", "101"]
+    tab.type("Your reply", "Still cold.")
+    tab.click("Post the reply")
+    expect tab.is_visible("Still cold.") and tab.is_visible("Write a reply")
+    expect signatures(b.bo, number)[1] == "Amber Wren in the building: 4"
+  })
+}
+
+test "if the byline changes while someone is writing, their first press posts nothing" {
+  play(() => {
+    b = block()
+    number = sample.complain(b.ann, floor_only)
+    tab = b.ann.open_tab("/complaints/{number}")
+    tab.click("Write a reply")
+    tab.type("Your reply", "Still cold.")
+    agree_on(b.steward, 4)
+    expect becomes_true(
+      5s,
+      () => tab.has_text(css(".alias-note"), "Amber Wren can no longer hide you"),
+    )
+    wait(1s)
+    tab.click("Post the reply")
+    expect signatures(b.bo, number).size == 1 and tab.value("Your reply") == "Still cold."
+    wait(1s)
+    tab.click("Post the reply")
+    expect signatures(b.bo, number)[1] == "Slate Heron on floors 1–2: 4"
+  })
+}
+
+test "a complaint is posted once, whatever the network does" {
+  play(() => {
+    b = block()
+    tab = b.ann.open_tab("/write")
+    fill_in(tab, "In the bin room.")
+    tab.set_network(each(:lost_request(1), :lost_reply(1), :repeat(5s)))
+    tab.click("Post the complaint")
+    wait(45s)
+    expect tab.address() == "/complaints/1"
+    expect b.bo.send(Server.board.list(board.Filter {})).complaints.size == 1
+  })
+}
+
+test "a writer is warned about their own name or apartment, and a draft isn't kept on the device" {
+  play(() => {
+    tab = block().ann.open_tab("/write")
+    fill_in(tab, "Ask in 202.")
+    expect tab.count(css(".giveaways")) == 0
+    fill_in(tab, "Knock at 201. Thanks, Ann")
+    expect tab.is_visible("You've written “ann” and “201”, which could give you away.")
+    tab.reload()
+    expect tab.value("Tell your neighbors more") == "" and not tab.screen().contains("Knock")
+  })
+}
+
+test "a blank message is explained, and the rest of what was typed stays" {
+  play(() => {
+    tab = block().ann.open_tab("/write")
+    fill_in(tab, "  ")
+    tab.click("Post the complaint")
+    expect tab.is_visible("Write up to 4,000 characters.") and tab.value("What's wrong?") == "Mice"
+  })
+}
+
+test "someone who can't write yet is told why" {
+  play(() => {
+    b = block()
+    expect not b.steward.open_tab("/").is_visible("Write a complaint")
+    expect b.steward.open_tab("/write")
+      .is_visible("Only someone who lives in the tower can write as a neighbor.")
+    agree_on(b.steward, 8)
+    expect b.ann.open_tab("/write").has_text(css(".empty"), "Only 6 households have joined")
+  })
+}
