@@ -25,3 +25,10 @@ fieldset[name=code] { display: contents }
 
 /* A line of small details. */
 .facts { display: flex; flex-wrap: wrap; gap: 0.2rem 0.9rem; align-items: center; font-size: 0.85rem }
+
+/* A main column, with a narrow one beside it where there's room. */
+.with-aside { display: grid; grid-template-columns: minmax(0, 1fr); gap: 1rem 1.5rem; align-items: start }
+
+@media (width >= 52rem) {
+  .with-aside { grid-template-columns: minmax(0, 1fr) 18rem }
+}

@@ -18,6 +18,7 @@ test "each route keeps users apart" with scenarios {
     :shared("/_calls/reset/*"),
     :shared("/_calls/board/list"),
     :shared("/_calls/desk/open"),
+    :shared("/_calls/support/*"),
     :shared("/_calls/tower/*"),
     :shared("/_calls/threads/read"),
     :shared("/_calls/writing/*"),

@@ -9,7 +9,8 @@ import ./paging
 import ./rows { Thread }
 import ./state { State }
 
-pub data Filter { search: Text = "", topic: Topic? = none, page: Int = 1 }
+pub type Order = latest | support
+pub data Filter { search: Text = "", topic: Topic? = none, order: Order = :latest, page: Int = 1 }
 
 pub data Summary {
   key number: Int,
@@ -18,6 +19,7 @@ pub data Summary {
   byline: Byline,
   excerpt: Text,
   replies: Int,
+  supporters: Int,
   active_on: time.Date,
 }
 
@@ -25,12 +27,13 @@ pub data Listing { complaints: List<Summary>, page: Size, page_count: Size }
 
 const page_size = 15
 
-// Gives the complaints that were last written on first.
+// Of two complaints that are otherwise equal, the one that was last written on comes first.
 export query list(user: User, db: State, filter: Filter) -> Listing {
   _ = access.reader(db, user)
   var found = db.threads.all().reversed().to_list()
   found.retain(((number, thread)) => matches(db, number, thread, filter))
   found.sort_with((a, b) => a.1.active_on > b.1.active_on)
+  if filter.order is :support { found.sort_by(((number, _)) => -db.supporters(number)) }
 
   page = paging.page(filter.page, found.size, page_size)
   complaints = found[page.start..page.end].map(((number, thread)) => summary(db, number, thread))
@@ -54,6 +57,7 @@ fn summary(db: State, number: Int, thread: Thread) -> Summary {
     byline: opening.signature.byline,
     excerpt: opening.message.first_bytes(400),
     replies: db.posts.count_under(number) - 1,
+    supporters: db.supporters(number),
     active_on: thread.active_on,
   }
 }

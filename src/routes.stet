@@ -5,6 +5,7 @@ import ./account
 import ./account_mail
 import ./register
 import ./residents
+import ./support
 import ./threads
 import ./tower
 import ./writing
@@ -23,6 +24,7 @@ pub fn add(edit router: backend.Router) {
   account.add_routes(edit router)
   register.add_routes(edit router)
   residents.add_routes(edit router)
+  support.add_routes(edit router)
   threads.add_routes(edit router)
   tower.add_routes(edit router)
   writing.add_routes(edit router)

@@ -42,3 +42,9 @@ pub data Post { day: time.Date, signature: Signature, message: Message }
 // One person's aliases in one thread. They only have more than one if the register has changed
 // under them.
 pub data Held { current: Size, retired: List<Size> }
+
+// One person's support for a complaint, and the household that they gave it from.
+pub data Backing { thread: Int, household_id: Text }
+
+// How many people in a household support a complaint. With none, it has no row.
+pub type Backers = Size where it >= 1

@@ -51,3 +51,12 @@ fn posts_are_honest(before: State, after: State, user_id: Str) -> Bool {
       and signature.byline.fits(household.place)
   })
 }
+
+fn backings_are_own(before: State, after: State, user_id: Str) -> Bool {
+  after.backings.all_changes(before.backings, ((backer, thread), _, new_backing) => {
+    backing = new_backing else return backer == user_id
+    backer == user_id
+      and backing.thread == thread
+      and before.residents.get(user_id)?.household_id == backing.household_id
+  })
+}

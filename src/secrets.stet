@@ -1,5 +1,5 @@
-// The only way to the table that ties people to their aliases. It's private to this module, keys
-// and all, and these functions only ever look under the caller's own id.
+// The only way to the tables that tie people to their aliases and their support. Those are private
+// to this module, keys and all, and these functions only ever look under the caller's own id.
 part of state
 
 pub fn State.held_by(self, reader: Reader, thread: Int) -> Held? {
@@ -16,4 +16,25 @@ pub fn State.issue_alias(edit self, tx: saved_state.Tx, thread: Int, shown: Byli
 
 pub fn all_of(held: Held?) -> List<Size> {
   if held is some(aliases) { aliases.retired + [aliases.current] } else { [] }
+}
+
+// How many households support a complaint.
+pub fn State.supporters(self, thread: Int) -> Int { @support.count_under(thread) }
+
+pub fn State.is_backed_by(self, reader: Reader, thread: Int) -> Bool {
+  @backings.has((reader.id, thread))
+}
+
+pub fn State.back(edit self, tx: saved_state.Tx, thread: Int, household_id: Str) {
+  if @backings.has((tx.user_id, thread)) { return }
+  @backings.insert((tx.user_id, thread), Backing { thread, household_id })
+  @support.put((thread, household_id), (@support.get((thread, household_id)) else 0) + 1)
+}
+
+pub fn State.stop_backing(edit self, tx: saved_state.Tx, thread: Int) {
+  backing = @backings.get((tx.user_id, thread)) else return
+  @backings.remove((tx.user_id, thread))
+  key = (backing.thread, backing.household_id)
+  backers = @support.get(key) else panic("an invariant counts each backing")
+  if backers == 1 { @support.remove(key) } else { @support.put(key, backers - 1) }
 }

@@ -11,7 +11,9 @@ import ../share/bylines { Byline, Floors }
 import ../share/places { Apartment, Place }
 import ./access { Reader }
 import ./broadening
-import ./rows { Alias, Held, Household, Post, RegisterChange, Resident, ResidentIndexes, Thread }
+import ./rows {
+  Alias, Backers, Backing, Held, Household, Post, RegisterChange, Resident, ResidentIndexes, Thread,
+}
 import ./roles { Role }
 
 // A form shows the message that follows each `where`.
@@ -36,8 +38,11 @@ pub type State {
   pub posts: store.Table<(Int, Int), Post> = store.Table(),  // by thread, and position from 0
   pub aliases: store.Table<Int, Alias> = store.Table(),      // numbered from 0
 
-  // By account id and thread. Only secrets.stet reads this.
-  holders: store.Table<(Text, Int), Held> = store.Table(),
+  // Even the keys of these are secret, which a `Private` row's aren't. So they aren't `pub`, and
+  // other modules have to go through secrets.stet.
+  holders: store.Table<(Text, Int), Held> = store.Table(),      // by account id and thread
+  backings: store.Table<(Text, Int), Backing> = store.Table(),  // by account id and thread
+  support: store.Table<(Int, Text), Backers> = store.Table(),   // by thread and household id
 }
 
 pub State is store.Tables
@@ -74,6 +79,8 @@ pub State is saved_state.Stored {
       residents: _,
       aliases: _,
       holders: _,
+      backings: _,
+      support: _,
     } = after
 
     is_steward = tx.role >= Role.steward.rank()
@@ -117,6 +124,12 @@ pub State is saved_state.Stored {
     )
     proved require kept_honest
 
+    kept_backings = tx.keeps_rule(
+      "a neighbor gives only their own support, from their own household",
+      backings_are_own(before, after, tx.user_id),
+    )
+    proved require kept_backings
+
     is_unedited = posts.all_old_rows(before.posts, _ => false)
       and threads.all_changes(before.threads, (_, old_thread, new_thread) => {
         old_thread is none or new_thread?.title == old_thread?.title
@@ -128,7 +141,7 @@ pub State is saved_state.Stored {
 
   // This runs after every change too, and a release tests it on the rows that it starts with.
   fn invariants(before: State, after: State, edit checks: saved_state.Checks) {
-    State { households, residents, .. } = after
+    State { households, residents, backings, support, .. } = after
     has_household = residents.all_new_values(
       before.residents,
       it => it.household_id,
@@ -139,6 +152,19 @@ pub State is saved_state.Stored {
       })
 
     checks.guard_rule("every neighbor's household is in the register", has_household)
+
+    // A complaint's total is its number of rows in `support`, whose key is the household.
+    is_counted = backings.totals_match(
+      before.backings,
+      key: backing => (backing.thread, copy backing.household_id),
+      amount: _ => 1,
+      totals: support,
+      totals_before: before.support,
+      total: backers => backers,
+    )
+    kept_support =
+      checks.keeps_rule("a household counts once, and only while it supports", is_counted)
+    proved require kept_support
   }
 }
 

@@ -150,3 +150,24 @@ test "nobody rewrites a post" {
     _ = db.threads.update(1, thread => { thread.title = "All is well" })
   })
 }
+
+// Records support for thread 1, with none of the mutation's checks.
+fn force_support(edit db: State, backer: Str, household_id: Str) {
+  db.backings.put((backer, 1), Backing { thread: 1, household_id })
+  db.support.put((1, household_id), 1)
+}
+
+test "a neighbor gives only their own support, from their own household" {
+  expect is_allowed("bo", db => force_support(edit db, "bo", "bo"))
+  expect not is_allowed("bo", db => force_support(edit db, "cy", each("bo", "cy")))
+  expect not is_allowed("bo", db => force_support(edit db, "bo", "101"))
+  expect not is_allowed("sam", db => force_support(edit db, "sam", "101"))
+}
+
+test "a household counts only while someone in it supports" {
+  expect not is_allowed("bo", db => db.support.put((1, "101"), 1))
+  expect not is_allowed("bo", db => {
+    force_support(edit db, "bo", "bo")
+    db.support.put((1, "cy"), 1)
+  })
+}

@@ -16,7 +16,13 @@ pub data Letter {
   message: Text,
 }
 
-pub data Discussion { number: Int, title: Text, topic: Topic, letters: List<Letter> }
+pub data Discussion {
+  number: Int,
+  title: Text,
+  topic: Topic,
+  supporters: Int,
+  letters: List<Letter>,
+}
 
 export query read(user: User, db: State, number: Int) -> Discussion {
   thread = access.thread(db, access.reader(db, user), number)
@@ -32,5 +38,11 @@ export query read(user: User, db: State, number: Int) -> Discussion {
     }
   })
 
-  Discussion { number, title: thread.title, topic: thread.topic, letters }
+  Discussion {
+    number,
+    title: thread.title,
+    topic: thread.topic,
+    supporters: db.supporters(number),
+    letters,
+  }
 }

@@ -13,3 +13,7 @@
 .gist a::after { content: ""; position: absolute; inset: 0 }
 
 .excerpt { display: -webkit-box; overflow: hidden; -webkit-box-orient: vertical; -webkit-line-clamp: 2 }
+
+.tally { flex: none; width: 4.75rem; color: var(--muted-foreground); font-size: 0.8rem; text-align: center }
+.tally strong { display: block; color: var(--primary-text); font: 700 2rem / 1.1 var(--font-heading) }
+.unsupported strong { color: inherit; font-weight: normal }

@@ -4,7 +4,7 @@ import locale
 import extra/data_table/pagination { Pagination }
 import ../../share/complaints { Topic }
 import ../../src/account
-import ../../src/board { Filter, Summary }
+import ../../src/board { Filter, Order, Summary }
 import ../../src/tower { Outline }
 import ./byline_mark { BylineMark }
 import ./layout { Shell }
@@ -12,9 +12,11 @@ import ./layout { Shell }
 view BoardScreen(
   edit search: Text = "",
   edit topic: Topic? = none,
+  edit order: Order = :latest,
   edit page: Int = 1,
 ) at "/" in Shell {
-  live listing = await Server.board.list(Filter { search: @search, topic: @topic, page: @page })
+  live listing =
+    await Server.board.list(Filter { search: @search, topic: @topic, order: @order, page: @page })
   live me = await Server.account.me()
   live outline = await Server.tower.outline()
 
@@ -39,6 +41,10 @@ view BoardScreen(
     <select aria-label="Topic" value={edit @topic} on.change={@page = 1}>
       <option value="">"Every topic"</option>
       for choice in Topic.all { <option value={choice.name}>{choice.label}</option> }
+    </select>
+    <select aria-label="Order" value={edit @order} on.change={@page = 1}>
+      <option value="latest">"Latest first"</option>
+      <option value="support">"Most supported"</option>
     </select>
   </div>
   if @listing.complaints.is_empty() {
@@ -76,5 +82,9 @@ view ComplaintRow(complaint: Summary, outline: Outline) {
         <span>{locale.date(complaint.active_on)}</span>
       </p>
     </div>
+    <p class="tally" class.unsupported={complaint.supporters == 0}>
+      <strong>{complaint.supporters}</strong>
+      {if complaint.supporters == 1 { " household" } else { " households" }}
+    </p>
   </li>
 }

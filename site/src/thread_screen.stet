@@ -2,15 +2,18 @@
 import icons { Icon }
 import ../../src/account
 import ../../src/desk
+import ../../src/support
 import ../../src/threads
 import ../../src/tower
 import ./composer { ReplyForm }
 import ./layout { Shell }
 import ./letter { LetterCard }
+import ./support_card { SupportCard }
 
 view ThreadScreen(number: Int) at "/complaints/{number}" in Shell {
   live thread = await Server.threads.read(number)
   live outline = await Server.tower.outline()
+  live is_supporting = await Server.support.is_mine(number)
   live me = await Server.account.me()
   var is_replying = false
 
@@ -20,15 +23,26 @@ view ThreadScreen(number: Int) at "/complaints/{number}" in Shell {
     <h1>{@thread.title}</h1>
     <p class="facts"><span>"No. {number}"</span><span>{@thread.topic.label}</span></p>
   </hgroup>
-  <div class="stack">
-    for letter in @thread.letters { <LetterCard letter={letter} outline={@outline}/> }
+  <div class="with-aside">
+    <div class="stack">
+      for letter in @thread.letters { <LetterCard letter={letter} outline={@outline}/> }
+      if @me.is_neighbor and not @is_replying {
+        <div class="row">
+          <button on.click={@is_replying = true}><Icon name={icons.reply}/>"Write a reply"</button>
+        </div>
+      }
+    </div>
+    <aside class="stack">
+      <SupportCard
+        number={number}
+        households={@thread.supporters}
+        is_supporting={@is_supporting}
+        may_support={@me.is_neighbor}
+      />
+    </aside>
   </div>
   if @is_replying {
     <ReplyDesk number={number} on.close={@is_replying = false}/>
-  } else if @me.is_neighbor {
-    <div class="row">
-      <button on.click={@is_replying = true}><Icon name={icons.reply}/>"Write a reply"</button>
-    </div>
   }
 }
 

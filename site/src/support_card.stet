@@ -1,0 +1,24 @@
+// How many households are behind a complaint, and the button to join them.
+import icons { Icon }
+import ../../src/support
+
+pub view SupportCard(number: Int, households: Int, is_supporting: Bool, may_support: Bool) {
+  <section class="support card stack">
+    <p class="tally">
+      <strong>{households}</strong>
+      {if households == 1 { " household supports this" } else { " households support this" }}
+    </p>
+    if may_support {
+      <button
+        class.primary={not is_supporting}
+        on.click={await Server.support.set(number, not is_supporting)}
+      >
+        <Icon name={if is_supporting { icons.check } else { icons.hand }}/>
+        {if is_supporting { "Take back my support" } else { "Add my support" }}
+      </button>
+      <small class="muted">
+        "A household counts once, however many of you press. Only the total is shown."
+      </small>
+    }
+  </section>
+}

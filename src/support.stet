@@ -1,0 +1,20 @@
+// Adding a household's weight to a complaint. Others are only ever shown the number of households.
+import server/backend { Tx, User }
+import ./access
+import ./state { State }
+
+// This says nothing of housemates, whose support is their own business.
+export query is_mine(user: User, db: State, number: Int) -> Bool {
+  db.is_backed_by(access.reader(db, user), number)
+}
+
+// It takes the new value and doesn't toggle, since the screen may be out of date.
+export mutation set(user: User, edit db: State, edit tx: Tx, number: Int, is_supporting: Bool) {
+  neighbor = access.neighbor(db, user)
+  _ = access.thread(db, neighbor.reader, number)
+  if is_supporting {
+    db.back(tx, number, neighbor.household_id)
+  } else {
+    db.stop_backing(tx, number)
+  }
+}

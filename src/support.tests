@@ -1,0 +1,92 @@
+import tasks
+import test_tabs { css }
+import server/scenarios { TestClient, becomes_true }
+import ./account { joined }
+import ./main { play }
+import ./residents { let_in, move, seen_lodging }
+import ./sample
+import ./sample { block, no_facts }
+import ./threads
+
+with scenarios
+
+fn households(reader: TestClient) -> Int { reader.send(Server.threads.read(1)).supporters }
+
+test "a household counts once, for as long as anyone in it supports the complaint" with test_tabs {
+  play(() => {
+    b = block()
+    _ = sample.complain(b.ann, no_facts)
+    (di, gus) = (b.di.open_tab("/complaints/1"), let_in(b.steward, "gus", "101").open_tab("/"))
+    expect di.texts(css(".tally")) == ["0 households support this"]
+    di.click("Add my support")
+    expect di.texts(css(".tally")) == ["1 household supports this"]
+
+    // Gus isn't told what Di has done.
+    gus.visit("/complaints/1")
+    gus.click("Add my support")
+    b.bo.send(Server.support.set(1, true))
+    expect becomes_true(5s, () => gus.texts(css(".tally")) == ["2 households support this"])
+    scenarios.wait(1s)
+    di.click("Take back my support")
+    expect di.texts(css(".tally")) == ["2 households support this"]
+    gus.click("Take back my support")
+    expect gus.texts(css(".tally")) == ["1 household supports this"]
+  })
+}
+
+test "housemates who press at once, and twice, still count once" {
+  play(() => {
+    simulate(only: [], () => {
+      b = block()
+      _ = sample.complain(b.ann, no_facts)
+      home = [copy b.di, let_in(b.steward, "gus", "101")]
+      _ = tasks.map_index(4, i => home[i % 2].send(Server.support.set(1, true)))
+      expect households(b.bo) == 1
+      _ = tasks.map_index(4, i => home[i % 2].send(Server.support.set(1, false)))
+      expect households(b.bo) == 0
+    })
+  })
+}
+
+// Otherwise a steward could learn who supports what, by moving people and watching the totals.
+test "moving someone changes no total, and doesn't let them count twice" {
+  play(() => {
+    b = block()
+    _ = sample.complain(b.ann, no_facts)
+    for neighbor in [copy b.di, copy b.bo] { neighbor.send(Server.support.set(1, true)) }
+    move(b.steward, "di", "104")
+    b.di.send(Server.support.set(1, true))
+    b.steward.send(Server.residents.remove(seen_lodging(b.steward, "bo")))
+    expect households(b.ann) == 2
+    b.di.send(Server.support.set(1, false))
+    expect households(b.ann) == 1
+  })
+}
+
+test "only a neighbor gives support, and only to a complaint that exists" with test_tabs {
+  play(() => {
+    b = block()
+    expect b.bo.send(Server.support.set(1, true)) fails e and e.kind is :not_found
+    _ = sample.complain(b.ann, no_facts)
+    expect not b.steward.open_tab("/complaints/1").is_visible("Add my support")
+    for outsider in [joined("mal"), copy b.steward] {
+      expect outsider.send(Server.support.set(1, true)) fails e and e.code == "not_let_in"
+    }
+  })
+}
+
+test "the board shows each complaint's households, and can put the most first" with test_tabs {
+  play(() => {
+    b = block()
+    for title in ["Mice", "No heat", "A leak"] { _ = sample.complain(b.ann, no_facts, title) }
+    for neighbor in [copy b.di, let_in(b.steward, "gus", "101")] {
+      neighbor.send(Server.support.set(2, true))
+    }
+
+    for neighbor in [copy b.bo, copy b.cy] { neighbor.send(Server.support.set(1, true)) }
+    tab = b.ed.open_tab("/")
+    expect tab.texts(css("li .tally")) == ["0 households", "1 household", "2 households"]
+    tab.type("Order", "support")
+    expect tab.texts(css("li h2")) == ["Mice", "No heat", "A leak"]
+  })
+}
