@@ -17,3 +17,9 @@ pub table Topic | label: Str {
   rent          | "Rent and charges"
   other         | "Something else"
 }
+
+pub table Status | label: Str {
+  open           | "Open"
+  raised         | "With the landlord"
+  fixed          | "Fixed"
+}

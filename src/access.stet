@@ -1,6 +1,6 @@
 // Who may see and do what. Queries and mutations start here, and don't test the user themselves.
 import calls { CallError }
-import server/backend { User }
+import server/backend { Staff, User }
 import ../share/places { Place }
 import ./rows { Thread }
 import ./roles { Role }
@@ -32,6 +32,8 @@ pub fn reader(db: State, user: User) -> Reader {
   if not (is_steward(user) or db.residents.has(user.id)) { fail not_let_in() }
   Reader { id: user.id }
 }
+
+pub fn steward(staff: Staff) -> Reader { Reader { id: staff.id } }
 
 pub fn neighbor(db: State, user: User) -> Neighbor {
   resident = db.residents.get(user.id) else fail not_let_in()

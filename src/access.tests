@@ -63,7 +63,7 @@ fn set_up_users(name: Str) -> Customer {
     people: [user, copy newcomer],
     staff: [copy steward],
     staff_only: [
-      "/_calls/people/* /_calls/register/*",
+      "/_calls/people/* /_calls/register/* /_calls/stewarding/*",
       "/_calls/residents/* except /_calls/residents/ask",
     ],
     refused: [

@@ -3,19 +3,28 @@ import text_search
 import time
 import server/backend { User }
 import ../share/bylines { Byline }
-import ../share/complaints { Topic }
+import ../share/complaints { Status, Topic }
 import ./access
 import ./paging
 import ./rows { Thread }
 import ./state { State }
 
 pub type Order = latest | support
-pub data Filter { search: Text = "", topic: Topic? = none, order: Order = :latest, page: Int = 1 }
+pub type Shelf = unresolved | closed
+
+pub data Filter {
+  shelf: Shelf = :unresolved,
+  search: Text = "",
+  topic: Topic? = none,
+  order: Order = :latest,
+  page: Int = 1,
+}
 
 pub data Summary {
   key number: Int,
   title: Text,
   topic: Topic,
+  status: Status,
   byline: Byline,
   excerpt: Text,
   replies: Int,
@@ -23,7 +32,14 @@ pub data Summary {
   active_on: time.Date,
 }
 
-pub data Listing { complaints: List<Summary>, page: Size, page_count: Size }
+// The counts are of the complaints on each shelf that match the rest of the filter.
+pub data Listing {
+  complaints: List<Summary>,
+  unresolved_count: Size,
+  closed_count: Size,
+  page: Size,
+  page_count: Size,
+}
 
 const page_size = 15
 
@@ -32,12 +48,19 @@ export query list(user: User, db: State, filter: Filter) -> Listing {
   _ = access.reader(db, user)
   var found = db.threads.all().reversed().to_list()
   found.retain(((number, thread)) => matches(db, number, thread, filter))
+  closed_count = found.count(((_, thread)) => shelf_of(thread) is :closed)
+  unresolved_count = found.size - closed_count
+  found.retain(((_, thread)) => shelf_of(thread) == filter.shelf)
   found.sort_with((a, b) => a.1.active_on > b.1.active_on)
   if filter.order is :support { found.sort_by(((number, _)) => -db.supporters(number)) }
 
   page = paging.page(filter.page, found.size, page_size)
   complaints = found[page.start..page.end].map(((number, thread)) => summary(db, number, thread))
-  Listing { complaints, page: page.number, page_count: page.count }
+  Listing { complaints, unresolved_count, closed_count, page: page.number, page_count: page.count }
+}
+
+fn shelf_of(thread: Thread) -> Shelf {
+  if thread.status is :fixed { :closed } else { :unresolved }
 }
 
 // A search looks for each of its words in the title and the first post.
@@ -54,7 +77,8 @@ fn summary(db: State, number: Int, thread: Thread) -> Summary {
     number,
     title: thread.title,
     topic: thread.topic,
-    byline: opening.signature.byline,
+    status: thread.status,
+    byline: (opening.signature else panic("a neighbor begins each thread")).byline,
     excerpt: opening.message.first_bytes(400),
     replies: db.posts.count_under(number) - 1,
     supporters: db.supporters(number),

@@ -28,9 +28,9 @@ test "the board lists each complaint, with the last one written on first" {
       "A neighbor on floor 2 writes: It's cold.",
     ]
     expect later.texts(css("li .facts")) == [
-      "No. 1 Heating 1 reply Mar 2, 2027",
-      "No. 3 Heating 0 replies Mar 1, 2027",
-      "No. 2 Heating 0 replies Mar 1, 2027",
+      "Open No. 1 Heating 1 reply Mar 2, 2027",
+      "Open No. 3 Heating 0 replies Mar 1, 2027",
+      "Open No. 2 Heating 0 replies Mar 1, 2027",
     ]
   })
 }

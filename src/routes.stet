@@ -5,6 +5,7 @@ import ./account
 import ./account_mail
 import ./register
 import ./residents
+import ./stewarding
 import ./support
 import ./threads
 import ./tower
@@ -24,6 +25,7 @@ pub fn add(edit router: backend.Router) {
   account.add_routes(edit router)
   register.add_routes(edit router)
   residents.add_routes(edit router)
+  stewarding.add_routes(edit router)
   support.add_routes(edit router)
   threads.add_routes(edit router)
   tower.add_routes(edit router)

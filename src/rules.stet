@@ -60,3 +60,12 @@ fn backings_are_own(before: State, after: State, user_id: Str) -> Bool {
       and before.residents.get(user_id)?.household_id == backing.household_id
   })
 }
+
+// Every new post is signed with an alias, and no complaint is given any status but open.
+fn speaks_only_as_neighbor(before: State, after: State) -> Bool {
+  after.posts.all_new_values(
+    before.posts,
+    post => post.signature is none,
+    is_update => not is_update,
+  ) and after.threads.all_new_values(before.threads, thread => thread.status, it => it is :open)
+}

@@ -76,6 +76,7 @@ pub fn reply(writer: TestClient, number: Int, facts: Facts) {
 // Each post's alias, its byline, and how many households it fitted.
 pub fn signatures(reader: TestClient, number: Int) -> List<Text> {
   reader.send(Server.threads.read(number)).letters.map(letter => {
-    "{letter.alias} {letter.byline.whereabouts()}: {letter.households}"
+    writer = letter.writer else return "the steward"
+    "{writer.alias} {writer.byline.whereabouts()}: {writer.households}"
   })
 }

@@ -130,6 +130,12 @@ pub State is saved_state.Stored {
     )
     proved require kept_backings
 
+    kept_updates = tx.keeps_rule(
+      "only a steward posts an update or closes a complaint",
+      is_steward or speaks_only_as_neighbor(before, after),
+    )
+    proved require kept_updates
+
     is_unedited = posts.all_old_rows(before.posts, _ => false)
       and threads.all_changes(before.threads, (_, old_thread, new_thread) => {
         old_thread is none or new_thread?.title == old_thread?.title
@@ -200,6 +206,14 @@ fn State.is_behind(self, household_id: Str, alias: Size) -> Bool {
 
 pub fn State.next_alias(self) -> Size { @aliases.size() }
 pub fn State.next_thread(self) -> Int { @threads.size() + 1 }
+
+// Adds a post to the end of a thread.
+pub fn State.add_post(edit self, number: Int, take post: Post) {
+  thread = @threads.get(number) else panic("the caller has found or made the thread")
+  status = post.new_status else thread.status
+  @threads.put(number, Thread { ..thread, status, active_on: post.day })
+  @posts.insert((number, @posts.count_under(number)), post)
+}
 
 pub fn State.opening(self, thread: Int) -> Post {
   @posts.get((thread, 0)) else panic("a thread is saved with its first post")

@@ -22,7 +22,13 @@ fn sample_state() -> State {
   }
 
   sample.history.insert(0, RegisterChange { at: Moment.epoch(), text: "101 was added." })
-  sample.threads.insert(1, Thread { title: "No heat", topic: :heating, active_on: some_day })
+  sample.threads.insert(1, Thread {
+    title: "No heat",
+    topic: :heating,
+    status: :raised,
+    active_on: some_day,
+  })
+
   sample.aliases.insert(0, Alias { thread: 1, shown: on_floor_2 })
   sample.holders.insert(("ann", 1), Held { current: 0, retired: [] })
   sample.posts.insert((1, 0), post(0, on_floor_2, 3))
@@ -32,7 +38,12 @@ fn sample_state() -> State {
 const some_day = time.date(Moment.epoch())
 
 fn post(alias: Size, byline: Byline, households: Size) -> Post {
-  Post { day: some_day, signature: Signature { alias, byline, households }, message: "It's cold." }
+  Post {
+    day: some_day,
+    signature: Signature { alias, byline, households },
+    new_status: none,
+    message: "It's cold.",
+  }
 }
 
 // Returns whether the rules let `user_id` make this edit.
@@ -170,4 +181,14 @@ test "a household counts only while someone in it supports" {
     force_support(edit db, "bo", "bo")
     db.support.put((1, "cy"), 1)
   })
+}
+
+test "only a steward posts an update or closes a complaint" {
+  update = Post { ..post(0, on_floor_2, 3), signature: none }
+  for (role, may) in [(Role.steward, true), (Role.tenant, false)] {
+    expect is_allowed("ann", role.rank(), db => db.posts.put((1, 1), update)) == may
+    expect may == is_allowed("ann", role.rank(), db => {
+      _ = db.threads.update(1, thread => { thread.status = :fixed })
+    })
+  }
 }

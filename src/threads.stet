@@ -2,47 +2,64 @@
 import time
 import server/backend { User }
 import ../share/bylines { Byline }
-import ../share/complaints { Topic }
+import ../share/complaints { Status, Topic }
 import ./access
 import ./alias_names
+import ./rows { Post, Signature }
 import ./state { State }
 
+// `together` is what the alias's bylines add up to, as far as this one, and `households` is how
+// many fitted that. `is_opener` says that this alias began the thread.
+pub data Writer { alias: Text, byline: Byline, together: Byline, households: Size, is_opener: Bool }
+
+// `writer` is none for a steward's update.
 pub data Letter {
   key position: Int,
   day: time.Date,
-  alias: Text,
-  byline: Byline,
-  households: Size,
+  writer: Writer?,
+  new_status: Status?,
   message: Text,
 }
 
 pub data Discussion {
-  number: Int,
   title: Text,
   topic: Topic,
+  status: Status,
   supporters: Int,
   letters: List<Letter>,
 }
 
 export query read(user: User, db: State, number: Int) -> Discussion {
   thread = access.thread(db, access.reader(db, user), number)
-  letters = db.posts.all().under(number).map(row => {
-    post = row.value()
-    Letter {
-      position: row.key().1,
-      day: post.day,
-      alias: alias_names.name(post.signature.alias),
-      byline: post.signature.byline,
-      households: post.signature.households,
-      message: post.message,
-    }
-  })
-
   Discussion {
-    number,
     title: thread.title,
     topic: thread.topic,
+    status: thread.status,
     supporters: db.supporters(number),
-    letters,
+    letters: letters_of(db.posts.all().under(number).values()),
   }
+}
+
+fn letters_of(posts: [Post]) -> List<Letter> {
+  var letters = List<Letter>(), shown = Map<Int, Byline>()
+  for position, post in posts {
+    var writer: Writer? = none
+    if post.signature is some(Signature { alias, byline, households }) {
+      together = byline.together_with(shown.get(alias) else Byline {})
+        else panic("an alias's bylines are all true of one home")
+      shown[alias] = together
+      is_opener = posts[0].signature?.alias == alias
+      writer = Writer { alias: alias_names.name(alias), byline, together, households, is_opener }
+    }
+
+    letters.push(Letter {
+      position,
+      day: post.day,
+      writer,
+      new_status: post.new_status,
+      message: post.message,
+    })
+  }
+
+  letters
 }

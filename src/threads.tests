@@ -22,7 +22,7 @@ test "a thread shows each post's byline, alias and crowd, and lights that part o
     expect tab.texts(css(".letter .facts")) == [
       "Amber Wren One of 3 households Mar 1, 2027",
       "Slate Heron One of 3 households Mar 1, 2027",
-      "Amber Wren One of 3 households Mar 1, 2027",
+      "Amber Wren, who began this One of 3 households on floor 2 Mar 1, 2027",
     ]
     expect tab.texts(css(".letter .message")) == ["It's cold.", "Here too.", "Here too."]
     expect [1, 2, 3].map(n => tab.attribute(css(".letter:nth-child({n}) .glow"), "style") else "")

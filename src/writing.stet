@@ -1,9 +1,8 @@
 // Posting a complaint or a reply.
 import calls { Seen }
-import time
 import server/backend { ServerZone, Tx, User }
 import ../share/bylines { Facts }
-import ../share/complaints { Message, Title, Topic }
+import ../share/complaints { Message, Status, Title, Topic }
 import ./access
 import ./access { Neighbor }
 import ./rows { Alias, Post, Signature, Thread }
@@ -23,12 +22,14 @@ export mutation complain(
   title: Title,
   message: Message,
 ) -> Int {
-  (number, today) = (db.next_thread(), zone.to_local(tx.now).date)
-  publish(edit db, tx, access.neighbor(db, user), number, seen, facts, today, message)
-  db.threads.insert(number, Thread { title, topic, active_on: today })
+  (number, day) = (db.next_thread(), zone.to_local(tx.now).date)
+  signature = sign(edit db, tx, access.neighbor(db, user), number, seen, facts)
+  db.threads.insert(number, Thread { title, topic, status: :open, active_on: day })
+  db.add_post(number, Post { day, signature, new_status: none, message })
   number
 }
 
+// With `reopens`, a complaint that was said to be fixed is open again.
 export mutation reply(
   user: User,
   edit db: State,
@@ -38,23 +39,24 @@ export mutation reply(
   seen: Seen<Terms>,
   facts: Facts,
   message: Message,
+  reopens: Bool = false,
 ) {
-  (writer, today) = (access.neighbor(db, user), zone.to_local(tx.now).date)
+  writer = access.neighbor(db, user)
   thread = access.thread(db, writer.reader, number)
-  publish(edit db, tx, writer, number, seen, facts, today, message)
-  db.threads.put(number, Thread { ..thread, active_on: today })
+  signature = sign(edit db, tx, writer, number, seen, facts)
+  new_status = if reopens and thread.status is :fixed { some(Status.open) } else { none }
+  db.add_post(number, Post { day: zone.to_local(tx.now).date, signature, new_status, message })
 }
 
-fn publish(
+// Chooses a post's byline, and adds that to what its alias has shown.
+fn sign(
   edit db: State,
   tx: Tx,
   writer: Neighbor,
   thread: Int,
   seen: Seen<Terms>,
   facts: Facts,
-  day: time.Date,
-  message: Message,
-) {
+) -> Signature {
   pen = signing.pen_for(db, writer, thread)
   chosen = pen.cover.choose(writer.home, facts) else fail calls.invalid(pen.why_too_few())
   seen.check_unchanged(pen.terms(writer), message: changed_terms)
@@ -65,8 +67,7 @@ fn publish(
     db.aliases.put(pen.alias, Alias { thread, shown: chosen.together })
   }
 
-  signature = Signature { alias: pen.alias, byline: chosen.byline, households: chosen.households }
-  db.posts.insert((thread, db.posts.count_under(thread)), Post { day, signature, message })
+  Signature { alias: pen.alias, byline: chosen.byline, households: chosen.households }
 }
 
 const changed_terms =

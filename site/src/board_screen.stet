@@ -2,21 +2,30 @@
 import icons { Icon }
 import locale
 import extra/data_table/pagination { Pagination }
+import widgets/tabs
 import ../../share/complaints { Topic }
 import ../../src/account
-import ../../src/board { Filter, Order, Summary }
+import ../../src/board { Filter, Order, Shelf, Summary }
 import ../../src/tower { Outline }
 import ./byline_mark { BylineMark }
 import ./layout { Shell }
+import ./status { StatusBadge }
 
 view BoardScreen(
+  edit shelf: Shelf = :unresolved,
   edit search: Text = "",
   edit topic: Topic? = none,
   edit order: Order = :latest,
   edit page: Int = 1,
 ) at "/" in Shell {
-  live listing =
-    await Server.board.list(Filter { search: @search, topic: @topic, order: @order, page: @page })
+  live listing = await Server.board.list(Filter {
+    shelf: @shelf,
+    search: @search,
+    topic: @topic,
+    order: @order,
+    page: @page,
+  })
+
   live me = await Server.account.me()
   live outline = await Server.tower.outline()
 
@@ -47,23 +56,39 @@ view BoardScreen(
       <option value="support">"Most supported"</option>
     </select>
   </div>
-  if @listing.complaints.is_empty() {
-    <p class="empty">
-      if @search.is_blank() and @topic is none {
-        "There are no complaints here."
-      } else {
-        "No complaint matches that."
+  <tabs.Tabs
+    id="shelves"
+    aria-label="Which complaints"
+    items={Shelf.all}
+    selected={@shelf}
+    on.select={(@shelf, @page) = (value, 1)}
+  >
+    view label(choice) {
+      match choice {
+        :unresolved => "Unresolved {@listing.unresolved_count}"
+        :closed => "Closed {@listing.closed_count}"
       }
-    </p>
-  }
-  <ul class="complaints">
-    for complaint in @listing.complaints {
-      <ComplaintRow complaint={complaint} outline={@outline}/>
     }
-  </ul>
-  if @listing.page_count > 1 {
-    <Pagination page={@listing.page} page_count={@listing.page_count} on.change={@page = value}/>
-  }
+  </tabs.Tabs>
+  <tabs.Panel id="shelves" class="stack">
+    if @listing.complaints.is_empty() {
+      <p class="empty">
+        if @search.is_blank() and @topic is none {
+          "There are no complaints here."
+        } else {
+          "No complaint matches that."
+        }
+      </p>
+    }
+    <ul class="complaints">
+      for complaint in @listing.complaints {
+        <ComplaintRow complaint={complaint} outline={@outline}/>
+      }
+    </ul>
+    if @listing.page_count > 1 {
+      <Pagination page={@listing.page} page_count={@listing.page_count} on.change={@page = value}/>
+    }
+  </tabs.Panel>
 }
 
 view ComplaintRow(complaint: Summary, outline: Outline) {
@@ -76,6 +101,7 @@ view ComplaintRow(complaint: Summary, outline: Outline) {
         " {complaint.excerpt}"
       </p>
       <p class="facts muted">
+        <StatusBadge status={complaint.status}/>
         <span>"No. {complaint.number}"</span>
         <span>{complaint.topic.label}</span>
         <span>{complaint.replies.with_noun("reply", "replies")}</span>

@@ -41,7 +41,7 @@ pub view ComplaintForm(offer: Offer, homes: List<Home>, on.posted: Int) {
   </form>
 }
 
-pub view ReplyForm(number: Int, offer: Offer, homes: List<Home>, on.close) {
+pub view ReplyForm(number: Int, is_fixed: Bool, offer: Offer, homes: List<Home>, on.close) {
   live decision = calls.deciding_on(offer.terms)
   var facts = offer.usual_facts
   var message = ""
@@ -57,6 +57,9 @@ pub view ReplyForm(number: Int, offer: Offer, homes: List<Home>, on.close) {
   >
     <div class="fields stack">
       <MessageField label="Your reply" autofocus on.input={@message = value}/>
+      if is_fixed {
+        <label><input type="checkbox" name="reopens"/> "It isn't fixed, so reopen it"</label>
+      }
       <Giveaways text={@message}/>
       <AliasNote offer={offer}/>
     </div>

@@ -3,3 +3,16 @@
 .sheet h2 { margin-bottom: 0.2rem; font-size: 1.15rem; font-weight: normal }
 .sheet strong { color: var(--foreground) }
 .message { line-height: 1.6; white-space: pre-wrap; overflow-wrap: anywhere }
+
+.official { background: var(--muted) }
+
+.seal {
+  display: grid;
+  flex: none;
+  place-items: center;
+  width: 2.25rem;
+  height: 2.25rem;
+  border-radius: 50%;
+  background: var(--primary);
+  color: var(--primary-foreground);
+}

@@ -1,22 +1,45 @@
 // One post in a thread.
+import icons { Icon }
 import locale
-import ../../src/threads { Letter }
+import ../../src/threads { Letter, Writer }
 import ../../src/tower { Outline }
 import ./byline_mark { BylineMark }
+import ./status { StatusBadge }
 
 pub view LetterCard(letter: Letter, outline: Outline) {
-  <article class="letter card">
-    <BylineMark byline={letter.byline} outline={outline}/>
+  <article class="letter card" class.official={letter.writer is none}>
+    if letter.writer is some(writer) {
+      <BylineMark byline={writer.byline} outline={outline}/>
+    } else {
+      <span class="seal"><Icon name={icons.key_round}/></span>
+    }
     <div class="sheet">
       <div>
-        <h2 class="byline">"A neighbor {letter.byline.whereabouts()} writes"</h2>
+        if letter.writer is some(writer) {
+          <h2 class="byline">"A neighbor {writer.byline.whereabouts()} writes"</h2>
+        } else {
+          <h2 class="byline">"The steward writes"</h2>
+        }
         <p class="facts muted">
-          <strong>{letter.alias}</strong>
-          <span>"One of {letter.households} households"</span>
+          if letter.writer is some(writer) {
+            <WriterFacts writer={writer} is_reply={letter.position > 0}/>
+          }
           <span>{locale.date(letter.day)}</span>
+          if letter.new_status is some(status) { <StatusBadge status={status}/> }
         </p>
       </div>
       <p class="message">{letter.message}</p>
     </div>
   </article>
+}
+
+view WriterFacts(writer: Writer, is_reply: Bool) {
+  <span>
+    <strong>{writer.alias}</strong>
+    if writer.is_opener and is_reply { ", who began this" }
+  </span>
+  <span>
+    "One of {writer.households} households"
+    if writer.together != writer.byline { " {writer.together.whereabouts()}" }
+  </span>
 }

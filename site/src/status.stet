@@ -1,0 +1,38 @@
+// How a complaint stands, and the steward's form for changing that.
+import calls
+import widgets/dialog { Dialog }
+import ../../share/complaints { Status }
+import ../../src/stewarding
+import ./layout { DialogButtons }
+
+table tone(status: Status) -> Literal {
+  :open   => "warning"
+  :raised => "hue-1"
+  :fixed  => "success"
+}
+
+pub view StatusBadge(status: Status) { <span class="badge {tone(status)}">{status.label}</span> }
+
+pub view UpdateDialog(number: Int, status: Status, on.close) {
+  live decision = calls.deciding_on(status)
+
+  <Dialog aria-label="Post an update" on.close={on.close()}>
+    <form
+      on.submit={
+        await Server.stewarding.update(number, @decision.seen, form)
+        await on.close()
+      }
+    >
+      <h2>"Post an update"</h2>
+      <p class="muted">"This is signed “the steward”, and isn't anonymous."</p>
+      <label>
+        "How it stands"
+        <select name="status" value={status.name}>
+          for choice in Status.all { <option value={choice.name}>{choice.label}</option> }
+        </select>
+      </label>
+      <label>"What has happened?" <textarea name="message" required/></label>
+      <DialogButtons accept="Post the update" on.cancel={on.close()}/>
+    </form>
+  </Dialog>
+}
