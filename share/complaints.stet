@@ -6,6 +6,23 @@ pub type Title = Text
 pub type Message = Text
   where not it.is_blank() and it.char_count() <= 4_000, "Write up to 4,000 characters."
 
+pub type Reason = Text
+  where not it.is_blank() and it.char_count() <= 200, "Give a reason, in up to 200 characters."
+
+pub type Words = written(Message) | withdrawn | taken_down(Reason)
+
+// What's shown for a post, which says why if its own words have gone.
+pub fn Words.text(self) -> Text {
+  match self {
+    :written(message) => message
+    :withdrawn => "Withdrawn by its writer."
+    :taken_down(reason) => "Taken down by the steward: {reason}"
+  }
+}
+
+// What's shown in place of the title of a complaint whose first post has gone.
+pub const removed_title = "A complaint that was removed"
+
 pub table Topic | label: Str {
   heating       | "Heating"
   water         | "Water and damp"

@@ -32,3 +32,8 @@ fieldset[name=code] { display: contents }
 @media (width >= 52rem) {
   .with-aside { grid-template-columns: minmax(0, 1fr) 18rem }
 }
+
+/* A thread can be printed for the landlord, with no trace of who printed it. */
+@media print {
+  .screen-only, .back { display: none }
+}

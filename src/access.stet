@@ -2,7 +2,7 @@
 import calls { CallError }
 import server/backend { Staff, User }
 import ../share/places { Place }
-import ./rows { Thread }
+import ./rows { Post, Thread }
 import ./roles { Role }
 import ./state { State }
 
@@ -48,6 +48,29 @@ pub fn neighbor(db: State, user: User) -> Neighbor {
 
 pub fn thread(db: State, _reader: Reader, number: Int) -> Thread {
   db.threads.get(number) else fail calls.not_found("There's no complaint with that number.")
+}
+
+// A thread that may be added to.
+pub fn standing_thread(db: State, reader: Reader, number: Int) -> Thread {
+  found = thread(db, reader, number)
+  if found.title is none {
+    fail calls.invalid("That complaint has been removed, so nothing can be added to it.")
+  }
+
+  found
+}
+
+pub fn post(db: State, _reader: Reader, number: Int, position: Int) -> Post {
+  db.posts.get((number, position)) else fail calls.not_found("There's no such post.")
+}
+
+pub fn own_post(db: State, reader: Reader, number: Int, position: Int) -> Post {
+  found = post(db, reader, number, position)
+  if not state.is_signed_by(found, db.held_by(reader, number)) {
+    fail calls.forbidden("You can only withdraw your own posts.")
+  }
+
+  found
 }
 
 fn not_let_in() -> CallError {

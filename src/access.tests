@@ -4,6 +4,7 @@ import server/two_worlds
 import ./account { joined, signed_in }
 import ./main { play }
 import ./people { id_of }
+import ./removal
 import ./residents { let_in }
 import ./sample
 import ./tower { agree_on }
@@ -18,6 +19,7 @@ test "each route keeps users apart" with scenarios {
     :shared("/_calls/reset/*"),
     :shared("/_calls/board/list"),
     :shared("/_calls/desk/open"),
+    :shared("/_calls/removal/mine"),
     :shared("/_calls/support/*"),
     :shared("/_calls/tower/*"),
     :shared("/_calls/threads/read"),
@@ -55,6 +57,7 @@ fn set_up_users(name: Str) -> Customer {
   [user, signed_out, leaver, _] = neighbors else never
   number = sample.complain(user, sample.everything, name)
   for writer in [copy user, copy leaver] { sample.reply(writer, number, sample.everything) }
+  user.send(Server.removal.withdraw(number, 1))
   newcomer = joined("new-{name}")
   newcomer.send(Server.residents.ask(name))
   expect signed_out.post("/_calls/sign_out", "").status() == 204
@@ -64,6 +67,7 @@ fn set_up_users(name: Str) -> Customer {
     staff: [copy steward],
     staff_only: [
       "/_calls/people/* /_calls/register/* /_calls/stewarding/*",
+      "/_calls/removal/take_down",
       "/_calls/residents/* except /_calls/residents/ask",
     ],
     refused: [

@@ -22,7 +22,7 @@ pub data Filter {
 
 pub data Summary {
   key number: Int,
-  title: Text,
+  title: Text?,  // none once the complaint has been removed
   topic: Topic,
   status: Status,
   byline: Byline,
@@ -60,14 +60,14 @@ export query list(user: User, db: State, filter: Filter) -> Listing {
 }
 
 fn shelf_of(thread: Thread) -> Shelf {
-  if thread.status is :fixed { :closed } else { :unresolved }
+  if thread.status is :fixed or thread.title is none { :closed } else { :unresolved }
 }
 
 // A search looks for each of its words in the title and the first post.
 fn matches(db: State, number: Int, thread: Thread, filter: Filter) -> Bool {
   if filter.topic is some(topic) and topic != thread.topic { return false }
   if filter.search.is_blank() { return true }
-  text = text_search.fold("{thread.title} {db.opening(number).message}")
+  text = text_search.fold("{thread.title else ""} {db.opening(number).words.text()}")
   text_search.fold(filter.search).split(' ').list().all(word => text.contains(word))
 }
 
@@ -79,7 +79,7 @@ fn summary(db: State, number: Int, thread: Thread) -> Summary {
     topic: thread.topic,
     status: thread.status,
     byline: (opening.signature else panic("a neighbor begins each thread")).byline,
-    excerpt: opening.message.first_bytes(400),
+    excerpt: opening.words.text().first_bytes(400),
     replies: db.posts.count_under(number) - 1,
     supporters: db.supporters(number),
     active_on: thread.active_on,

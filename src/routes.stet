@@ -13,6 +13,7 @@ import ./writing
 import ./board
 import ./desk
 import ./people
+import ./removal
 import ./reset
 import ./state { database }
 
@@ -33,6 +34,7 @@ pub fn add(edit router: backend.Router) {
   board.add_routes(edit router)
   desk.add_routes(edit router)
   people.add_routes(edit router)
+  removal.add_routes(edit router)
   reset.add_routes(edit router)
   backend.add_sign_out(edit router, database)
   router.background(() => account_mail.send_codes(database))

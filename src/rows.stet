@@ -2,7 +2,7 @@
 import time
 import server/store
 import ../share/bylines { Byline }
-import ../share/complaints { Message, Status, Title, Topic }
+import ../share/complaints { Status, Title, Topic, Words }
 import ../share/places { Apartment, Place }
 
 // ## The register
@@ -26,7 +26,8 @@ pub data RegisterChange { at: Moment, text: Text }
 // ## The board
 // None of these says who wrote anything.
 
-pub data Thread { title: Title, topic: Topic, status: Status, active_on: time.Date }
+// The title goes when the first post's words do.
+pub data Thread { title: Title?, topic: Topic, status: Status, active_on: time.Date }
 
 // `shown` is what all of the alias's bylines say, taken together.
 pub data Alias { thread: Int, shown: Byline }
@@ -36,7 +37,7 @@ pub data Signature { alias: Size, byline: Byline, households: Size }
 
 // It has a day and no time, since neighbors know who is home when. A steward's update has no
 // signature, and `new_status` is only there if the post changed how the complaint stands.
-pub data Post { day: time.Date, signature: Signature?, new_status: Status?, message: Message }
+pub data Post { day: time.Date, signature: Signature?, new_status: Status?, words: Words }
 
 // ## Secrets
 

@@ -69,3 +69,29 @@ fn speaks_only_as_neighbor(before: State, after: State) -> Bool {
     is_update => not is_update,
   ) and after.threads.all_new_values(before.threads, thread => thread.status, it => it is :open)
 }
+
+fn posts_stand(before: State, after: State, user_id: Str, is_steward: Bool) -> Bool {
+  after.posts.all_changes(before.posts, ((thread, _), old_post, new_post) => {
+    earlier = old_post else return true
+    post = new_post else return false
+    if earlier.words is not :written(_) or post != (Post { ..earlier, words: post.words }) {
+      return false
+    }
+
+    match post.words {
+      :written(_) => post == earlier
+      :withdrawn => is_signed_by(earlier, before.holders.get((user_id, thread)))
+      :taken_down(_) => is_steward
+    }
+  })
+}
+
+// A title is never changed, and only goes once its first post's words have.
+fn titles_stand(before: State, after: State) -> Bool {
+  after.threads.all_changes(before.threads, (number, old_thread, new_thread) => {
+    earlier = old_thread else return true
+    thread = new_thread else return false
+    is_removed = after.posts.get((number, 0)) is some(opening) and opening.words is not :written(_)
+    thread.title == earlier.title or (thread.title is none and is_removed)
+  })
+}

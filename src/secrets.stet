@@ -14,7 +14,13 @@ pub fn State.issue_alias(edit self, tx: saved_state.Tx, thread: Int, shown: Byli
   @holders.put((tx.user_id, thread), Held { current: alias, retired: all_of(earlier) })
 }
 
-pub fn all_of(held: Held?) -> List<Size> {
+pub fn is_signed_by(post: Post, held: Held?) -> Bool {
+  post.signature is some(signature)
+    and held is some(aliases)
+    and (aliases.current == signature.alias or aliases.retired.has(signature.alias))
+}
+
+fn all_of(held: Held?) -> List<Size> {
   if held is some(aliases) { aliases.retired + [aliases.current] } else { [] }
 }
 

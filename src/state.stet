@@ -71,8 +71,8 @@ pub State is saved_state.Stored {
       names,
       requests,
       history,
-      posts,
-      threads,
+      posts: _,
+      threads: _,
       agreed_households: _,
       band_floors: _,
       households: _,
@@ -136,12 +136,10 @@ pub State is saved_state.Stored {
     )
     proved require kept_updates
 
-    is_unedited = posts.all_old_rows(before.posts, _ => false)
-      and threads.all_changes(before.threads, (_, old_thread, new_thread) => {
-        old_thread is none or new_thread?.title == old_thread?.title
-      })
-
-    kept_posts = tx.keeps_rule("nobody rewrites a post", is_unedited)
+    kept_posts = tx.keeps_rule(
+      "nobody rewrites a post, and only its writer or a steward removes its words",
+      posts_stand(before, after, tx.user_id, is_steward) and titles_stand(before, after),
+    )
     proved require kept_posts
   }
 

@@ -2,6 +2,7 @@
 // would notice if a rule were weakened or removed.
 
 import time
+import ../share/complaints { Title, Words }
 import ./rows { Signature }
 
 fn household(apartment: Apartment, floor: Int, stairwell: Str = "A") -> Household {
@@ -42,7 +43,7 @@ fn post(alias: Size, byline: Byline, households: Size) -> Post {
     day: some_day,
     signature: Signature { alias, byline, households },
     new_status: none,
-    message: "It's cold.",
+    words: :written("It's cold."),
   }
 }
 
@@ -152,13 +153,14 @@ test "an alias belongs to one person and one thread" {
 
 test "nobody rewrites a post" {
   (user_id, role) = each(("ann", 0), ("sam", Role.steward.rank()))
+  title: Title? = each(none, some("All is well"))
   expect not is_allowed(user_id, role, db => db.posts.remove((1, 0)))
   expect not is_allowed(user_id, role, db => {
-    db.posts.put((1, 0), Post { ..post(0, on_floor_2, 3), message: "It's fine." })
+    db.posts.put((1, 0), Post { ..post(0, on_floor_2, 3), words: :written("It's fine.") })
   })
 
   expect not is_allowed(user_id, role, db => {
-    _ = db.threads.update(1, thread => { thread.title = "All is well" })
+    _ = db.threads.update(1, thread => { thread.title = title })
   })
 }
 
@@ -191,4 +193,18 @@ test "only a steward posts an update or closes a complaint" {
       _ = db.threads.update(1, thread => { thread.status = :fixed })
     })
   }
+}
+
+test "only its writer withdraws a post, only a steward takes one down, and its byline stays" {
+  (user_id, role, words, may) = each(
+    ("ann", Role.tenant, Words.withdrawn, true),
+    ("bo", Role.tenant, Words.withdrawn, false),
+    ("sam", Role.steward, Words.withdrawn, false),
+    ("sam", Role.steward, Words.taken_down("Rude."), true),
+    ("ann", Role.tenant, Words.taken_down("Rude."), false),
+  )
+  (emptied, resigned) =
+    (Post { ..post(0, on_floor_2, 3), words }, Post { ..post(0, Byline {}, 3), words })
+  expect is_allowed(user_id, role.rank(), db => db.posts.put((1, 0), emptied)) == may
+  expect not is_allowed(user_id, role.rank(), db => db.posts.put((1, 0), resigned))
 }

@@ -18,13 +18,13 @@ export mutation update(
   status: Status,
   message: Message,
 ) {
-  thread = access.thread(db, access.steward(steward), number)
+  thread = access.standing_thread(db, access.steward(steward), number)
   seen.check_unchanged(thread.status)
   new_status = if status == thread.status { none } else { some(status) }
   db.add_post(number, Post {
     day: zone.to_local(tx.now).date,
     signature: none,
     new_status,
-    message,
+    words: :written(message),
   })
 }

@@ -11,7 +11,7 @@ export query is_mine(user: User, db: State, number: Int) -> Bool {
 // It takes the new value and doesn't toggle, since the screen may be out of date.
 export mutation set(user: User, edit db: State, edit tx: Tx, number: Int, is_supporting: Bool) {
   neighbor = access.neighbor(db, user)
-  _ = access.thread(db, neighbor.reader, number)
+  _ = access.standing_thread(db, neighbor.reader, number)
   if is_supporting {
     db.back(tx, number, neighbor.household_id)
   } else {

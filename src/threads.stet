@@ -2,7 +2,7 @@
 import time
 import server/backend { User }
 import ../share/bylines { Byline }
-import ../share/complaints { Status, Topic }
+import ../share/complaints { Status, Topic, Words }
 import ./access
 import ./alias_names
 import ./rows { Post, Signature }
@@ -18,11 +18,11 @@ pub data Letter {
   day: time.Date,
   writer: Writer?,
   new_status: Status?,
-  message: Text,
+  words: Words,
 }
 
 pub data Discussion {
-  title: Text,
+  title: Text?,  // none once the complaint has been removed
   topic: Topic,
   status: Status,
   supporters: Int,
@@ -57,7 +57,7 @@ fn letters_of(posts: [Post]) -> List<Letter> {
       day: post.day,
       writer,
       new_status: post.new_status,
-      message: post.message,
+      words: post.words,
     })
   }
 

@@ -25,7 +25,7 @@ export mutation complain(
   (number, day) = (db.next_thread(), zone.to_local(tx.now).date)
   signature = sign(edit db, tx, access.neighbor(db, user), number, seen, facts)
   db.threads.insert(number, Thread { title, topic, status: :open, active_on: day })
-  db.add_post(number, Post { day, signature, new_status: none, message })
+  db.add_post(number, Post { day, signature, new_status: none, words: :written(message) })
   number
 }
 
@@ -42,10 +42,15 @@ export mutation reply(
   reopens: Bool = false,
 ) {
   writer = access.neighbor(db, user)
-  thread = access.thread(db, writer.reader, number)
+  thread = access.standing_thread(db, writer.reader, number)
   signature = sign(edit db, tx, writer, number, seen, facts)
   new_status = if reopens and thread.status is :fixed { some(Status.open) } else { none }
-  db.add_post(number, Post { day: zone.to_local(tx.now).date, signature, new_status, message })
+  db.add_post(number, Post {
+    day: zone.to_local(tx.now).date,
+    signature,
+    new_status,
+    words: :written(message),
+  })
 }
 
 // Chooses a post's byline, and adds that to what its alias has shown.

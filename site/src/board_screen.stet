@@ -3,7 +3,7 @@ import icons { Icon }
 import locale
 import extra/data_table/pagination { Pagination }
 import widgets/tabs
-import ../../share/complaints { Topic }
+import ../../share/complaints { Topic, removed_title }
 import ../../src/account
 import ../../src/board { Filter, Order, Shelf, Summary }
 import ../../src/tower { Outline }
@@ -95,13 +95,15 @@ view ComplaintRow(complaint: Summary, outline: Outline) {
   <li class="card">
     <BylineMark byline={complaint.byline} outline={outline}/>
     <div class="gist">
-      <h2><a href="/complaints/{complaint.number}">{complaint.title}</a></h2>
+      <h2><a href="/complaints/{complaint.number}">{complaint.title else removed_title}</a></h2>
       <p class="excerpt">
-        <em class="byline">"A neighbor {complaint.byline.whereabouts()} writes:"</em>
+        <em class="byline">
+          "A neighbor {complaint.byline.whereabouts()}{if complaint.title is none { "." } else { " writes:" }}"
+        </em>
         " {complaint.excerpt}"
       </p>
       <p class="facts muted">
-        <StatusBadge status={complaint.status}/>
+        if complaint.title is not none { <StatusBadge status={complaint.status}/> }
         <span>"No. {complaint.number}"</span>
         <span>{complaint.topic.label}</span>
         <span>{complaint.replies.with_noun("reply", "replies")}</span>

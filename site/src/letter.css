@@ -16,3 +16,5 @@
   background: var(--primary);
   color: var(--primary-foreground);
 }
+
+.removed { color: var(--muted-foreground); font-style: italic }

@@ -6,7 +6,7 @@ import ../../src/tower { Outline }
 import ./byline_mark { BylineMark }
 import ./status { StatusBadge }
 
-pub view LetterCard(letter: Letter, outline: Outline) {
+pub view LetterCard(letter: Letter, outline: Outline, children: view()) {
   <article class="letter card" class.official={letter.writer is none}>
     if letter.writer is some(writer) {
       <BylineMark byline={writer.byline} outline={outline}/>
@@ -28,7 +28,8 @@ pub view LetterCard(letter: Letter, outline: Outline) {
           if letter.new_status is some(status) { <StatusBadge status={status}/> }
         </p>
       </div>
-      <p class="message">{letter.message}</p>
+      <p class="message" class.removed={letter.words is not :written(_)}>{letter.words.text()}</p>
+      children()
     </div>
   </article>
 }

@@ -10,13 +10,14 @@ pub view SupportCard(number: Int, households: Int, is_supporting: Bool, may_supp
     </p>
     if may_support {
       <button
+        class="screen-only"
         class.primary={not is_supporting}
         on.click={await Server.support.set(number, not is_supporting)}
       >
         <Icon name={if is_supporting { icons.check } else { icons.hand }}/>
         {if is_supporting { "Take back my support" } else { "Add my support" }}
       </button>
-      <small class="muted">
+      <small class="muted screen-only">
         "A household counts once, however many of you press. Only the total is shown."
       </small>
     }

@@ -1,40 +1,62 @@
 // One complaint, and the replies to it.
 import icons { Icon }
+import ../../share/complaints { removed_title }
 import ../../src/account
 import ../../src/desk
+import ../../src/removal
 import ../../src/support
-import ../../src/threads
+import ../../src/threads { Discussion, Letter }
 import ../../src/tower
 import ./composer { ReplyForm }
 import ./layout { Shell }
 import ./letter { LetterCard }
+import ./removal_buttons { TakeDownButton, WithdrawButton }
 import ./status { StatusBadge, UpdateDialog }
 import ./support_card { SupportCard }
 
 view ThreadScreen(number: Int) at "/complaints/{number}" in Shell {
   live thread = await Server.threads.read(number)
   live outline = await Server.tower.outline()
+  live my_positions = await Server.removal.mine(number)
   live is_supporting = await Server.support.is_mine(number)
   live me = await Server.account.me()
+  live is_standing = @thread.title is not none
   var is_replying = false
   var is_updating = false
 
-  <title>{@thread.title}</title>
+  // Until they ask, nothing tells someone who looks over a reader's shoulder which posts are
+  // theirs.
+  var is_marking = false
+
+  <title>{@thread.title else removed_title}</title>
   <a class="back" href="/"><Icon name={icons.arrow_left}/>"The board"</a>
-  <hgroup>
-    <h1>{@thread.title}</h1>
-    <p class="facts">
-      <StatusBadge status={@thread.status}/>
-      <span>"No. {number}"</span>
-      <span>{@thread.topic.label}</span>
-    </p>
-  </hgroup>
+  <Heading number={number} thread={@thread}/>
   <div class="with-aside">
     <div class="stack">
-      for letter in @thread.letters { <LetterCard letter={letter} outline={@outline}/> }
-      if @me.is_neighbor and not @is_replying {
-        <div class="row">
-          <button on.click={@is_replying = true}><Icon name={icons.reply}/>"Write a reply"</button>
+      for letter in @thread.letters {
+        <LetterCard letter={letter} outline={@outline}>
+          <LetterButtons
+            number={number}
+            letter={letter}
+            is_marked={@is_marking and @my_positions.has(letter.position)}
+            is_steward={@me.is_steward}
+          />
+        </LetterCard>
+      }
+      if @me.is_neighbor {
+        <div class="row screen-only">
+          if @is_standing and not @is_replying {
+            <button on.click={@is_replying = true}>
+              <Icon name={icons.reply}/>"Write a reply"
+            </button>
+          }
+          <label class="end">
+            <input type="checkbox" role="switch" checked={edit @is_marking} data-never-store=""/>
+            "Mark my posts"
+          </label>
+          if @is_marking and @my_positions.is_empty() {
+            <small class="muted">"You have none here."</small>
+          }
         </div>
       }
     </div>
@@ -43,10 +65,10 @@ view ThreadScreen(number: Int) at "/complaints/{number}" in Shell {
         number={number}
         households={@thread.supporters}
         is_supporting={@is_supporting}
-        may_support={@me.is_neighbor}
+        may_support={@me.is_neighbor and @is_standing}
       />
-      if @me.is_steward {
-        <button on.click={@is_updating = true}>
+      if @me.is_steward and @is_standing {
+        <button class="screen-only" on.click={@is_updating = true}>
           <Icon name={icons.key_round}/>"Post an update"
         </button>
       }
@@ -57,6 +79,35 @@ view ThreadScreen(number: Int) at "/complaints/{number}" in Shell {
   }
   if @is_updating {
     <UpdateDialog number={number} status={@thread.status} on.close={@is_updating = false}/>
+  }
+}
+
+view Heading(number: Int, thread: Discussion) {
+  <hgroup>
+    <h1>{thread.title else removed_title}</h1>
+    <p class="facts">
+      if thread.title is not none { <StatusBadge status={thread.status}/> }
+      <span>"No. {number}"</span>
+      <span>{thread.topic.label}</span>
+    </p>
+  </hgroup>
+}
+
+view LetterButtons(number: Int, letter: Letter, is_marked: Bool, is_steward: Bool) {
+  live has_words = letter.words is :written(_)
+
+  if is_marked or (is_steward and @has_words) {
+    <div class="row screen-only">
+      if is_marked {
+        <span class="badge primary yours">"Yours"</span>
+        if @has_words {
+          <WithdrawButton number={number} position={letter.position}/>
+        }
+      }
+      if is_steward and @has_words {
+        <TakeDownButton number={number} position={letter.position}/>
+      }
+    </div>
   }
 }
 

@@ -1,0 +1,58 @@
+// The buttons that remove a post's words.
+import widgets/dialog
+import widgets/dialog { Dialog }
+import ../../src/removal
+import ./layout { DialogButtons, Field }
+
+fn consequence(position: Int) -> Str {
+  if position == 0 {
+    "Its words and title will go for good, and the complaint will be closed. Its byline and the replies stay."
+  } else {
+    "Its words will go for good. Its byline stays."
+  }
+}
+
+pub view WithdrawButton(number: Int, position: Int) {
+  action withdraw() {
+    skip if running
+
+    is_sure = await dialog.confirm(
+      "Withdraw this post?",
+      detail: consequence(position),
+      accept: "Withdraw",
+      is_destructive: true,
+    )
+    if is_sure { await Server.removal.withdraw(number, position) }
+  }
+
+  <button class="small" aria-label="Withdraw post {position + 1}" on.click={withdraw()}>
+    "Withdraw"
+  </button>
+}
+
+pub view TakeDownButton(number: Int, position: Int) {
+  var is_asking = false
+
+  <button
+    class="ghost small"
+    aria-label="Take down post {position + 1}"
+    on.click={@is_asking = true}
+  >
+    "Take down"
+  </button>
+  if @is_asking {
+    <Dialog aria-label="Take down this post?" on.close={@is_asking = false}>
+      <form
+        on.submit={
+          await Server.removal.take_down(number, position, form)
+          @is_asking = false
+        }
+      >
+        <h2>"Take down this post?"</h2>
+        <p class="muted">"{consequence(position)} Everyone will see your reason."</p>
+        <Field label="Reason" name="reason" placeholder="It named a neighbor." required/>
+        <DialogButtons accept="Take it down" on.cancel={@is_asking = false}/>
+      </form>
+    </Dialog>
+  }
+}

@@ -1,0 +1,40 @@
+// Removing a post's words. Its byline stays, since readers have seen it and it still counts.
+import calls
+import server/backend { Staff, User }
+import ../share/complaints { Reason, Words }
+import ./access
+import ./rows { Post }
+import ./state { State }
+
+// The positions of the posts in one thread that are the user's own. Nothing lists them across
+// threads, since that would connect the user's aliases.
+export query mine(user: User, db: State, number: Int) -> List<Int> {
+  held = db.held_by(access.reader(db, user), number)
+  posts = db.posts.all().under(number).to_list()
+  posts.filter(((_, post)) => state.is_signed_by(post, held)).map(((key, _)) => key.1)
+}
+
+export mutation withdraw(user: User, edit db: State, number: Int, position: Int) {
+  post = access.own_post(db, access.reader(db, user), number, position)
+  replace_words(edit db, number, position, post, :withdrawn)
+}
+
+// For a post that names someone, or is abusive. Everyone sees the reason in its place.
+export mutation take_down(
+  steward: Staff,
+  edit db: State,
+  number: Int,
+  position: Int,
+  reason: Reason,
+) {
+  post = access.post(db, access.steward(steward), number, position)
+  replace_words(edit db, number, position, post, :taken_down(reason))
+}
+
+fn replace_words(edit db: State, number: Int, position: Int, post: Post, words: Words) {
+  if post.words is not :written(_) { fail calls.invalid("That post has already been removed.") }
+  db.posts.put((number, position), Post { ..post, words })
+  if position == 0 {
+    _ = db.threads.update(number, thread => { thread.title = none })
+  }
+}

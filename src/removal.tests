@@ -1,0 +1,101 @@
+import test_tabs { css }
+import server/scenarios
+import ./board { Filter }
+import ./main { play }
+import ./residents { let_in }
+import ./sample
+import ./sample { answer, block, floor_only, no_facts, signatures, stairwell_only }
+import ./stewarding
+import ./support
+import ./tower { agree_on }
+
+with scenarios
+
+test "a writer's posts are only marked when they ask, and they can withdraw one" with test_tabs {
+  play(() => {
+    b = block()
+    _ = sample.complain(b.ann, no_facts)
+    sample.reply(b.cy, 1, floor_only)
+    sample.reply(b.bo, 1, no_facts)
+    tab = b.cy.open_tab("/complaints/1")
+    expect tab.screen() == b.flo.open_tab("/complaints/1").screen()
+
+    tab.click("Mark my posts")
+    expect tab.texts(css(".letter:has(.yours) strong")) == ["Slate Heron"]
+    expect not tab.is_visible("Withdraw post 1") and not tab.is_visible("Take down post 2")
+    tab.click("Withdraw post 2")
+    tab.click(css("dialog button", text: "Withdraw"))
+    expect tab.texts(css(".message")) == ["It's cold.", "Withdrawn by its writer.", "Here too."]
+
+    // Readers have seen "floor 2", so the stairwell still can't be added to it.
+    sample.reply(b.cy, 1, stairwell_only)
+    expect signatures(b.ann, 1)[3] == "Slate Heron in the building: 3"
+  })
+}
+
+test "a complaint that's taken down loses its title, and shows why" with test_tabs {
+  play(() => {
+    b = block()
+    _ = sample.complain(b.ann, no_facts, "Flo is noisy")
+    office = b.steward.open_tab("/complaints/1")
+    office.click("Take down post 1")
+    office.type("Reason", "It named a neighbor.")
+    office.click("Take it down")
+    expect not office.is_visible("Post an update")
+
+    tab = b.bo.open_tab("/?shelf=closed")
+    expect tab.texts(css("[role=tab]")) == ["Unresolved 0", "Closed 1"]
+    tab.click("A complaint that was removed")
+    expect tab.texts(css(".message")) == ["Taken down by the steward: It named a neighbor."]
+    expect not tab.is_visible("Write a reply") and not tab.is_visible("Add my support")
+    for search in ["noisy", "cold"] {
+      expect b.bo.send(Server.board.list(Filter { shelf: :closed, search })).closed_count == 0
+    }
+  })
+}
+
+test "a complaint that has been withdrawn takes nothing more" {
+  play(() => {
+    b = block()
+    _ = sample.complain(b.ann, no_facts)
+    sample.reply(b.bo, 1, no_facts)
+    late_reply = answer(b.cy, 1, no_facts)
+    b.ann.send(Server.removal.withdraw(1, 0))
+    closed = "That complaint has been removed, so nothing can be added to it."
+    expect b.cy.send(late_reply) fails e and e.message == closed
+    expect b.cy.send(Server.support.set(1, true)) fails e and e.message == closed
+    expect b.steward.send(
+      Server.stewarding.update(1, calls.Seen.of(complaints.Status.open), :fixed, "Done.")
+    ) fails e and e.message == closed
+    expect b.steward.send(Server.removal.take_down(1, 0, "Rude.")) fails e
+      and e.message == "That post has already been removed."
+    b.bo.send(Server.removal.withdraw(1, 1))
+  })
+}
+
+test "nobody withdraws another's post, even a housemate or a steward" {
+  play(() => {
+    b = block()
+    _ = sample.complain(b.ann, no_facts)
+    sample.reply(b.bo, 1, no_facts)
+    for other in [copy b.bo, let_in(b.steward, "gus", "201"), copy b.steward] {
+      expect other.send(Server.removal.withdraw(1, 0)) fails e
+        and e.message == "You can only withdraw your own posts."
+    }
+
+    expect b.bo.send(Server.removal.take_down(1, 0, "Rude.")) fails e and e.kind is :forbidden
+    expect b.bo.send(Server.removal.withdraw(1, 9)) fails e and e.kind is :not_found
+  })
+}
+
+test "a post under a retired alias can still be withdrawn" {
+  play(() => {
+    b = block()
+    _ = sample.complain(b.di, no_facts)
+    sample.reply(b.ann, 1, floor_only)
+    agree_on(b.steward, 4)
+    sample.reply(b.ann, 1, no_facts)
+    expect b.ann.send(Server.removal.mine(1)) == [1, 2]
+    b.ann.send(Server.removal.withdraw(1, 1))
+  })
+}
