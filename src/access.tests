@@ -43,7 +43,7 @@ test "only a steward can tell anything about someone else's account" with scenar
 }
 
 // The test would send the steward's own password here, from the scene, and so be no outsider.
-const signing_in: [Str] = ["POST /_calls/account/sign_in"]
+pub const signing_in: [Str] = ["POST /_calls/account/sign_in"]
 
 // This is called for each of two users, on one server.
 fn set_up_users(name: Str) -> Customer {

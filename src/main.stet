@@ -13,6 +13,7 @@ import server/http
 import server/saved_state
 import ./people
 import ./routes
+import ./secrecy  // so that a release proves it
 import ./state { database }
 
 fn main() {

@@ -1,5 +1,7 @@
+import calls { Seen }
 import test_tabs { css }
 import server/scenarios
+import ../share/complaints { Status }
 import ./board { Filter }
 import ./main { play }
 import ./residents { let_in }
@@ -65,7 +67,7 @@ test "a complaint that has been withdrawn takes nothing more" {
     expect b.cy.send(late_reply) fails e and e.message == closed
     expect b.cy.send(Server.support.set(1, true)) fails e and e.message == closed
     expect b.steward.send(
-      Server.stewarding.update(1, calls.Seen.of(complaints.Status.open), :fixed, "Done.")
+      Server.stewarding.update(1, Seen.of(Status.open), :fixed, "Done.")
     ) fails e and e.message == closed
     expect b.steward.send(Server.removal.take_down(1, 0, "Rude.")) fails e
       and e.message == "That post has already been removed."

@@ -44,3 +44,13 @@ pub fn State.stop_backing(edit self, tx: saved_state.Tx, thread: Int) {
   backers = @support.get(key) else panic("an invariant counts each backing")
   if backers == 1 { @support.remove(key) } else { @support.put(key, backers - 1) }
 }
+
+// Any change at all to one person's aliases and support in one thread.
+pub data Swap { person_id: Text, thread: Int, held: Held?, backing: Backing? }
+
+// This is for the proofs in secrecy.stet. The rules would stop a mutation from using it.
+pub fn State.swap_secrets(edit self, swap: Swap) {
+  key = (copy swap.person_id, swap.thread)
+  if swap.held is some(held) { @holders.put(key, held) } else { @holders.remove(key) }
+  if swap.backing is some(backing) { @backings.put(key, backing) } else { @backings.remove(key) }
+}

@@ -1,0 +1,76 @@
+// Each of these plays a scene twice, changing only who did something. The outsiders then make every
+// call that the server has, and the test fails if any reply differs between the two.
+import server/scenarios { anonymous, checkpoint, wait }
+import server/two_worlds
+import ./access { signing_in }
+import ./main { play }
+import ./people { id_of }
+import ./residents { let_in }
+import ./tower { agree_on }
+import ./sample
+import ./sample { answer, block, complaint, floor_only, no_facts }
+
+with scenarios
+
+test "nobody can tell who wrote a complaint, not even the steward or a housemate" {
+  set_time_limit(5m)
+  two_worlds.run(play, except: signing_in, worlds => {
+    b = block()
+    housemate = let_in(b.steward, "gus", "201")
+    (by_ann, by_cy) = (complaint(b.ann, floor_only), complaint(b.cy, floor_only))
+    _ = worlds.secretly_either(
+      owner: b.ann,
+      outsiders: [copy b.steward, copy housemate, copy b.bo, anonymous()],
+      () => b.ann.post_call(by_ann),
+      () => b.cy.post_call(by_cy),
+    )
+    for outsider in [copy housemate, copy b.bo] { sample.reply(outsider, 1, floor_only) }
+    _ = b.steward.post_call(Server.removal.take_down(1, 0, "Rude."))
+  })
+}
+
+test "nobody can tell whether aliases in two threads are the same person's" {
+  set_time_limit(5m)
+  two_worlds.run(play, except: signing_in, worlds => {
+    b = block()
+    _ = (sample.complain(b.ann, floor_only), sample.complain(b.di, no_facts))
+    (by_ann, by_bo) = (answer(b.ann, 2, floor_only), answer(b.bo, 2, floor_only))
+    _ = worlds.secretly_either(
+      owner: b.ann,
+      outsiders: [copy b.steward, copy b.di],
+      () => b.ann.post_call(by_ann),
+      () => b.bo.post_call(by_bo),
+    )
+    _ = b.steward.post_call(Server.people.set_blocked(id_of(b.steward, "bo"), true))
+  })
+}
+
+test "nobody outside a household can tell that it's the one supporting a complaint" {
+  set_time_limit(5m)
+  two_worlds.run(play, except: signing_in, worlds => {
+    b = block()
+    _ = sample.complain(b.ann, no_facts)
+    _ = worlds.secretly_either(
+      owner: b.di,
+      outsiders: [copy b.steward, copy b.ann],
+      () => b.di.post_call(Server.support.set(1, true)),
+      () => b.flo.post_call(Server.support.set(1, true)),
+    )
+    sample.reply(b.ann, 1, no_facts)
+  })
+}
+
+test "the server's log doesn't name a writer, even one whose first try was refused" {
+  play(() => {
+    b = block()
+    (ann_id, out_of_date) = (id_of(b.steward, "ann"), complaint(b.ann, floor_only))
+    agree_on(b.steward, 4)
+    since = checkpoint()
+    expect b.ann.send(out_of_date) fails _
+    number = sample.complain(b.ann, floor_only)
+    b.ann.send(Server.support.set(number, true))
+    b.ann.send(Server.removal.withdraw(number, 0))
+    wait(5m)
+    expect not since.log_lines().any(line => line.contains(ann_id[..8]) or line.contains("ann@"))
+  })
+}
