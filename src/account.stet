@@ -10,14 +10,15 @@ pub type UserName = state.UserName
 pub fn name_of(db: State, user_id: Str) -> Text { db.names.get(user_id) else "" }
 
 // What the page needs in order to offer the right things. `asked_for` is the apartment that a
-// newcomer has said is theirs.
-pub data Me { is_steward: Bool, is_neighbor: Bool, asked_for: Apartment? }
+// newcomer has said is theirs, and `at_the_door` is how many a steward has waiting.
+pub data Me { is_steward: Bool, is_neighbor: Bool, asked_for: Apartment?, at_the_door: Size }
 
 export query me(user: User, db: State) -> Me {
   Me {
     is_steward: access.is_steward(user),
     is_neighbor: db.residents.has(user.id),
     asked_for: db.requests.get(user.id),
+    at_the_door: if access.is_steward(user) { db.requests.size() } else { 0 },
   }
 }
 

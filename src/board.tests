@@ -1,6 +1,8 @@
 import calls { Seen }
 import test_tabs { css }
 import server/scenarios { becomes_true, wait }
+import ./account { signed_in }
+import ./tower { agree_on }
 import ./main { play }
 import ./sample
 import ./sample { block, everything, floor_only, no_facts }
@@ -53,5 +55,18 @@ test "a reader searches, picks a topic, and turns the page" {
     tab.type("Search", "")
     tab.type("Topic", "pests")
     expect tab.texts(css("li h2")) == ["Mice"]
+  })
+}
+
+test "the board says how many households have joined, and how many more are needed" {
+  play(() => {
+    expect signed_in("admin").open_tab("/").is_visible("Fill in the register")
+    b = block()
+    tab = b.ann.open_tab("/")
+    expect tab.texts(css(".guide h2")) == ["6 of 16 households on the board"]
+    expect tab.texts(css(".guide .lit")) == ["403", "303", "201", "202", "203", "101"]
+    expect tab.has_text(css(".guide"), "until at least 3 of them fit")
+    agree_on(b.steward, 8)
+    expect becomes_true(5s, () => tab.has_text(css(".guide"), "opens once 2 more have joined"))
   })
 }

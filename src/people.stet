@@ -21,7 +21,7 @@ pub fn add_first_steward() {
     "ADMIN_PASSWORD",
     database,
     Role.steward.rank(),
-    (draft, steward) => { draft.state.names.insert(steward.id, "First steward") },
+    (draft, steward) => { draft.state.names.insert(steward.id, "Steward") },
   )
 }
 

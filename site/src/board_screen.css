@@ -6,7 +6,9 @@
 .complaints > li:hover { border-color: var(--primary) }
 
 .gist { display: grid; flex: 1; gap: 0.35rem; min-width: 0; overflow-wrap: anywhere }
-.gist h2 { font-size: 1.25rem }
+.gist > * { margin: 0 }
+.gist h2 { font-size: 1.3rem; line-height: 1.25 }
+.byline { font-size: 1.05em }
 .gist a { color: inherit; text-decoration: none }
 
 /* The title's link covers its whole card. */
@@ -17,3 +19,11 @@
 .tally { flex: none; width: 4.75rem; color: var(--muted-foreground); font-size: 0.8rem; text-align: center }
 .tally strong { display: block; color: var(--primary-text); font: 700 2rem / 1.1 var(--font-heading) }
 .unsupported strong { color: inherit; font-weight: normal }
+
+@media (width < 36rem) {
+  .filters input { flex-basis: 100% }
+  .filters select { flex: 1 1 0; min-width: 0 }
+  .complaints > li { display: grid; grid-template-columns: auto 1fr; gap: 0.4rem 0.9rem }
+  .tally { grid-column: 2; width: auto; margin: 0; text-align: start }
+  .tally strong { display: inline; font-size: 1.25rem }
+}

@@ -5,8 +5,9 @@ import extra/data_table/pagination { Pagination }
 import widgets/tabs
 import ../../share/complaints { Topic, removed_title }
 import ../../src/account
-import ../../src/board { Filter, Order, Shelf, Summary }
+import ../../src/board { Filter, Listing, Order, Shelf, Summary }
 import ../../src/tower { Outline }
+import ./board_guide { BoardGuide }
 import ./byline_mark { BylineMark }
 import ./layout { Shell }
 import ./status { StatusBadge }
@@ -28,6 +29,8 @@ view BoardScreen(
 
   live me = await Server.account.me()
   live outline = await Server.tower.outline()
+  live homes = await Server.tower.homes()
+  live agreement = await Server.tower.agreement()
 
   <title>"The board"</title>
   <header>
@@ -39,56 +42,71 @@ view BoardScreen(
       <a class="button primary" href="/write"><Icon name={icons.pen_line}/>"Write a complaint"</a>
     }
   </header>
+  <div class="with-aside">
+    <div class="stack">
+      <tabs.Tabs
+        id="shelves"
+        aria-label="Which complaints"
+        items={Shelf.all}
+        selected={@shelf}
+        on.select={(@shelf, @page) = (value, 1)}
+      >
+        view label(choice) {
+          match choice {
+            :unresolved => "Unresolved {@listing.unresolved_count}"
+            :closed => "Closed {@listing.closed_count}"
+          }
+        }
+      </tabs.Tabs>
+      <Filters search={edit @search} topic={edit @topic} order={edit @order} on.change={@page = 1}/>
+      <tabs.Panel id="shelves" class="stack">
+        <Complaints
+          listing={@listing}
+          outline={@outline}
+          is_filtered={not @search.is_blank() or @topic is not none}
+        />
+        if @listing.page_count > 1 {
+          <Pagination
+            page={@listing.page}
+            page_count={@listing.page_count}
+            on.change={@page = value}
+          />
+        }
+      </tabs.Panel>
+    </div>
+    <BoardGuide homes={@homes} needed={@agreement.households} is_steward={@me.is_steward}/>
+  </div>
+}
+
+view Filters(edit search: Text, edit topic: Topic?, edit order: Order, on.change) {
   <div class="filters row">
     <input
       type="search"
       aria-label="Search"
       placeholder="Search complaints"
       value={edit @search}
-      on.input={@page = 1}
+      on.input={on.change()}
     />
-    <select aria-label="Topic" value={edit @topic} on.change={@page = 1}>
+    <select aria-label="Topic" value={edit @topic} on.change={on.change()}>
       <option value="">"Every topic"</option>
       for choice in Topic.all { <option value={choice.name}>{choice.label}</option> }
     </select>
-    <select aria-label="Order" value={edit @order} on.change={@page = 1}>
+    <select aria-label="Order" value={edit @order} on.change={on.change()}>
       <option value="latest">"Latest first"</option>
       <option value="support">"Most supported"</option>
     </select>
   </div>
-  <tabs.Tabs
-    id="shelves"
-    aria-label="Which complaints"
-    items={Shelf.all}
-    selected={@shelf}
-    on.select={(@shelf, @page) = (value, 1)}
-  >
-    view label(choice) {
-      match choice {
-        :unresolved => "Unresolved {@listing.unresolved_count}"
-        :closed => "Closed {@listing.closed_count}"
-      }
-    }
-  </tabs.Tabs>
-  <tabs.Panel id="shelves" class="stack">
-    if @listing.complaints.is_empty() {
-      <p class="empty">
-        if @search.is_blank() and @topic is none {
-          "There are no complaints here."
-        } else {
-          "No complaint matches that."
-        }
-      </p>
-    }
-    <ul class="complaints">
-      for complaint in @listing.complaints {
-        <ComplaintRow complaint={complaint} outline={@outline}/>
-      }
-    </ul>
-    if @listing.page_count > 1 {
-      <Pagination page={@listing.page} page_count={@listing.page_count} on.change={@page = value}/>
-    }
-  </tabs.Panel>
+}
+
+view Complaints(listing: Listing, outline: Outline, is_filtered: Bool) {
+  if listing.complaints.is_empty() {
+    <p class="empty">
+      if is_filtered { "No complaint matches that." } else { "There are no complaints here." }
+    </p>
+  }
+  <ul class="complaints">
+    for complaint in listing.complaints { <ComplaintRow complaint={complaint} outline={outline}/> }
+  </ul>
 }
 
 view ComplaintRow(complaint: Summary, outline: Outline) {

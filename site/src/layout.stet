@@ -28,13 +28,19 @@ pub view Shell(children: view()) in Layout {
     <header>
       <a class="brand" href="/"><Icon name={icons.building}/>"A Neighbor Upstairs"</a>
       <nav>
-        <a href="/" aria-current={if_at("")}><Icon name={icons.messages_square}/>"Board"</a>
+        <a href="/" aria-current={if_at("") else if_at("complaints") else if_at("write")}>
+          <Icon name={icons.messages_square}/>"Board"
+        </a>
         <a href="/tower" aria-current={if_at("tower")}><Icon name={icons.building_2}/>"Tower"</a>
         if @me.is_steward {
           <a href="/register" aria-current={if_at("register")}>
             <Icon name={icons.book_open}/>"Register"
           </a>
-          <a href="/people" aria-current={if_at("people")}><Icon name={icons.users}/>"People"</a>
+          <a href="/people" aria-current={if_at("people")}>
+            <Icon name={icons.users}/>
+            "People"
+            if @me.at_the_door > 0 { <span class="badge primary">{@me.at_the_door}</span> }
+          </a>
         }
         <a href="/account" aria-current={if_at("account")}>
           <Icon name={icons.circle_user}/>"Account"

@@ -7,8 +7,13 @@ pub view SignInForm() {
   var is_joining = false
 
   <div class="card stack sign-in">
-    <h1>"Welcome"</h1>
+    <h2>
+      {if @is_joining { "Join your neighbors" } else { "Welcome back" }}
+    </h2>
     if @is_joining {
+      <p class="muted">
+        "Your name is never shown on the board. A steward needs it to let you in."
+      </p>
       <JoinForm/>
     } else {
       <form on.submit={await Server.account.sign_in(form)}>
