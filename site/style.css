@@ -43,3 +43,7 @@ fieldset[name=code] { display: contents }
 @media print {
   .screen-only, .back { display: none }
 }
+
+/* The look cuts a long row short, but every word of these matters. */
+.list > li > div, .list > li small { white-space: normal; overflow-wrap: anywhere }
+.list > li > small { flex: none }

@@ -9,7 +9,7 @@ pub fn id_of(steward: TestClient, name: Str) -> Text {
   copy (everyone.first_where(it => it.email == "{name}@example.com") else panic("not listed")).id
 }
 
-test "a steward appoints another, steps them down, and blocks them" with scenarios, test_tabs {
+test "a steward appoints another, removes them, and blocks them" with scenarios, test_tabs {
   play(() => {
     (ann, office) = (joined("ann"), signed_in("admin").open_tab("/people"))
     office.click("Change ann@example.com")
@@ -19,7 +19,7 @@ test "a steward appoints another, steps them down, and blocks them" with scenari
     expect office.count(css(".badge", text: "Steward")) == 2
 
     office.click("Change ann@example.com")
-    office.click("Step down as steward")
+    office.click("Remove as steward")
     expect ann.send(Server.people.list()) fails e and e.kind is :forbidden
 
     office.click("Change ann@example.com")

@@ -25,6 +25,7 @@ test "a writer's posts are only marked when they ask, and they can withdraw one"
     tab.click("Mark my posts")
     expect tab.texts(css(".letter:has(.yours) strong")) == ["Slate Heron"]
     expect not tab.is_visible("Withdraw post 1") and not tab.is_visible("Take down post 2")
+    expect tab.is_visible("You have 1 post here.")
     tab.click("Withdraw post 2")
     tab.click(css("dialog button", text: "Withdraw"))
     expect tab.texts(css(".message")) == ["It's cold.", "Withdrawn by its writer.", "Here too."]

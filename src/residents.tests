@@ -40,7 +40,7 @@ test "a newcomer waits at the door until a steward lets them in" with scenarios,
     expect tab.count(css(".window")) == 0
 
     office = steward.open_tab("/people")
-    expect office.texts(css(".waiting li > div")) == ["ann ann@example.com · says they live in 7b"]
+    expect office.texts(css(".waiting li > div")) == ["ann says they live in 7b ann@example.com"]
     expect office.texts(css("nav .badge")) == ["1"]
     office.click("Let ann@example.com in")
     expect office.value("Apartment") == "7B (floor 7, stairwell B)"

@@ -85,7 +85,8 @@ test "the board shows each complaint's households, and can put the most first" w
 
     for neighbor in [copy b.bo, copy b.cy] { neighbor.send(Server.support.set(1, true)) }
     tab = b.ed.open_tab("/")
-    expect tab.texts(css("li .tally")) == ["0 households", "1 household", "2 households"]
+    expect tab.texts(css("li .tally"))
+      == ["0 households in support", "1 household in support", "2 households in support"]
     tab.type("Order", "support")
     expect tab.texts(css("li h2")) == ["Mice", "No heat", "A leak"]
   })

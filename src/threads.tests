@@ -3,6 +3,7 @@ import server/scenarios
 import ./main { play }
 import ./sample
 import ./sample { block, everything, floor_only, no_facts }
+import ./support
 
 with scenarios, test_tabs
 
@@ -25,12 +26,16 @@ test "a thread shows each post's byline, alias and crowd, and lights that part o
       "Amber Wren, who began this One of 3 households on floor 2 Mar 1, 2027",
     ]
     expect tab.texts(css(".letter .message")) == ["It's cold.", "Here too.", "Here too."]
-    expect [1, 2, 3].map(n => tab.attribute(css(".letter:nth-child({n}) .glow"), "style") else "")
-      == [
-        "--bottom: 1; --height: 1; --left: 0; --width: 2;",
-        "--bottom: 0; --height: 4; --left: 1; --width: 1;",
-        "--bottom: 0; --height: 4; --left: 0; --width: 2;",
-      ]
+    letters = [
+      css(".thread > .letter .glow"),
+      css(".stack > .letter:nth-child(1) .glow"),
+      css(".stack > .letter:nth-child(2) .glow"),
+    ]
+    expect letters.map(glow => tab.attribute(glow, "style") else "") == [
+      "--bottom: 1; --height: 1; --left: 0; --width: 2;",
+      "--bottom: 0; --height: 4; --left: 1; --width: 1;",
+      "--bottom: 0; --height: 4; --left: 0; --width: 2;",
+    ]
   })
 }
 
@@ -39,5 +44,18 @@ test "a link to a complaint that doesn't exist says so" {
     expect block().ann
       .open_tab("/complaints/7")
       .is_visible("There's no complaint with that number.")
+  })
+}
+
+test "a printed thread has no trace of who printed it" {
+  play(() => {
+    b = block()
+    _ = sample.complain(b.ann, floor_only)
+    b.ann.send(Server.support.set(1, true))
+    (writer, reader) = (b.ann.open_tab("/complaints/1"), b.flo.open_tab("/complaints/1"))
+    writer.click("Mark my posts")
+    writer.click("Write a reply")
+    for tab in [copy writer, copy reader] { tab.set_printing(true) }
+    expect writer.screen() == reader.screen() and writer.is_visible("It's cold.")
   })
 }

@@ -130,7 +130,7 @@ view ComplaintRow(complaint: Summary, outline: Outline) {
     </div>
     <p class="tally" class.unsupported={complaint.supporters == 0}>
       <strong>{complaint.supporters}</strong>
-      {if complaint.supporters == 1 { " household" } else { " households" }}
+      {if complaint.supporters == 1 { " household in support" } else { " households in support" }}
     </p>
   </li>
 }

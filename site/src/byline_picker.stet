@@ -32,8 +32,8 @@ pub view BylinePicker(offer: Offer, homes: List<Home>, edit facts: Facts) {
       </label>
     </div>
     if offer.previews.first_where(preview => preview.facts == @facts) is some(preview) {
-      <Crowd offer={offer} homes={homes} preview={preview}/>
       <Verdict offer={offer} preview={preview}/>
+      <Crowd offer={offer} homes={homes} preview={preview}/>
     }
   </aside>
 }

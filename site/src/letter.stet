@@ -14,7 +14,7 @@ pub view LetterCard(letter: Letter, outline: Outline, children: view()) {
       <span class="seal"><Icon name={icons.key_round}/></span>
     }
     <div class="sheet">
-      <div>
+      <div class="signature">
         if letter.writer is some(writer) {
           <h2 class="byline">"A neighbor {writer.byline.whereabouts()} writes"</h2>
         } else {
@@ -28,8 +28,8 @@ pub view LetterCard(letter: Letter, outline: Outline, children: view()) {
           if letter.new_status is some(status) { <StatusBadge status={status}/> }
         </p>
       </div>
+      <div class="buttons row screen-only">children()</div>
       <p class="message" class.removed={letter.words is not :written(_)}>{letter.words.text()}</p>
-      children()
     </div>
   </article>
 }

@@ -56,8 +56,8 @@ view NewcomerRow(person: Person, on.place) {
 
   <li>
     <div>
-      {person.name}
-      <small>"{person.email} · says they live in {person.lodging.asked_for else ""}"</small>
+      "{person.name} says they live in {person.lodging.asked_for else ""}"
+      <small>{person.email}</small>
     </div>
     <button
       class="ghost"

@@ -24,7 +24,7 @@ pub view PersonMenu(person: Person, on.place) {
   action appoint() {
     skip if running
 
-    detail = "A steward keeps the register, and can step down or block any other, including you."
+    detail = "A steward keeps the register, and can remove or block any other, including you."
     if await dialog.confirm("Make {person.name} a steward?", detail: detail, accept: "Appoint") {
       await Server.people.set_role(person.id, :steward)
     }
@@ -53,7 +53,7 @@ pub view PersonMenu(person: Person, on.place) {
     if not person.is_me {
       if person.role is :steward {
         <MenuItem on.click={await Server.people.set_role(person.id, :tenant)}>
-          "Step down as steward"
+          "Remove as steward"
         </MenuItem>
       } else {
         <MenuItem on.click={appoint()}>"Make a steward"</MenuItem>

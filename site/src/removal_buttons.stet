@@ -34,7 +34,7 @@ pub view TakeDownButton(number: Int, position: Int) {
   var is_asking = false
 
   <button
-    class="ghost small"
+    class="ghost small muted"
     aria-label="Take down post {position + 1}"
     on.click={@is_asking = true}
   >

@@ -1,5 +1,6 @@
 // How a complaint stands, and the steward's form for changing that.
 import calls
+import icons { Icon }
 import widgets/dialog { Dialog }
 import ../../share/complaints { Status }
 import ../../src/stewarding
@@ -13,7 +14,18 @@ table tone(status: Status) -> Literal {
 
 pub view StatusBadge(status: Status) { <span class="badge {tone(status)}">{status.label}</span> }
 
-pub view UpdateDialog(number: Int, status: Status, on.close) {
+pub view UpdateButton(number: Int, status: Status) {
+  var is_open = false
+
+  <button class="screen-only" on.click={@is_open = true}>
+    <Icon name={icons.key_round}/>"Post an update"
+  </button>
+  if @is_open {
+    <UpdateDialog number={number} status={status} on.close={@is_open = false}/>
+  }
+}
+
+view UpdateDialog(number: Int, status: Status, on.close) {
   live decision = calls.deciding_on(status)
 
   <Dialog aria-label="Post an update" on.close={on.close()}>

@@ -1,17 +1,17 @@
 // One complaint, and the replies to it.
 import icons { Icon }
 import ../../share/complaints { removed_title }
-import ../../src/account
+import ../../src/account { Me }
 import ../../src/desk
 import ../../src/removal
 import ../../src/support
 import ../../src/threads { Discussion, Letter }
-import ../../src/tower
+import ../../src/tower { Outline }
 import ./composer { ReplyForm }
 import ./layout { Shell }
 import ./letter { LetterCard }
 import ./removal_buttons { TakeDownButton, WithdrawButton }
-import ./status { StatusBadge, UpdateDialog }
+import ./status { StatusBadge, UpdateButton }
 import ./support_card { SupportCard }
 
 view ThreadScreen(number: Int) at "/complaints/{number}" in Shell {
@@ -22,44 +22,23 @@ view ThreadScreen(number: Int) at "/complaints/{number}" in Shell {
   live me = await Server.account.me()
   live is_standing = @thread.title is not none
   var is_replying = false
-  var is_updating = false
 
   // Until they ask, nothing tells someone who looks over a reader's shoulder which posts are
   // theirs.
   var is_marking = false
+  live marked: List<Int> = if @is_marking { @my_positions } else { [] }
 
   <title>{@thread.title else removed_title}</title>
   <a class="back" href="/"><Icon name={icons.arrow_left}/>"The board"</a>
   <Heading number={number} thread={@thread}/>
-  <div class="with-aside">
-    <div class="stack">
-      for letter in @thread.letters {
-        <LetterCard letter={letter} outline={@outline}>
-          <LetterButtons
-            number={number}
-            letter={letter}
-            is_marked={@is_marking and @my_positions.has(letter.position)}
-            is_steward={@me.is_steward}
-          />
-        </LetterCard>
-      }
-      if @me.is_neighbor {
-        <div class="row screen-only">
-          if @is_standing and not @is_replying {
-            <button on.click={@is_replying = true}>
-              <Icon name={icons.reply}/>"Write a reply"
-            </button>
-          }
-          <label class="end">
-            <input type="checkbox" role="switch" checked={edit @is_marking} data-never-store=""/>
-            "Mark my posts"
-          </label>
-          if @is_marking and @my_positions.is_empty() {
-            <small class="muted">"You have none here."</small>
-          }
-        </div>
-      }
-    </div>
+  <div class="thread with-aside">
+    <Letters
+      number={number}
+      letters={@thread.letters[..1]}
+      outline={@outline}
+      marked={@marked}
+      me={@me}
+    />
     <aside class="stack">
       <SupportCard
         number={number}
@@ -67,18 +46,30 @@ view ThreadScreen(number: Int) at "/complaints/{number}" in Shell {
         is_supporting={@is_supporting}
         may_support={@me.is_neighbor and @is_standing}
       />
-      if @me.is_steward and @is_standing {
-        <button class="screen-only" on.click={@is_updating = true}>
-          <Icon name={icons.key_round}/>"Post an update"
-        </button>
-      }
+      if @me.is_steward and @is_standing { <UpdateButton number={number} status={@thread.status}/> }
     </aside>
+    <div class="stack">
+      <Letters
+        number={number}
+        letters={@thread.letters[1..]}
+        outline={@outline}
+        marked={@marked}
+        me={@me}
+      />
+      if @me.is_neighbor {
+        <div class="row screen-only">
+          if @is_standing and not @is_replying {
+            <button on.click={@is_replying = true}>
+              <Icon name={icons.reply}/>"Write a reply"
+            </button>
+          }
+          <MarkingSwitch is_on={edit @is_marking} count={@marked.size}/>
+        </div>
+      }
+    </div>
   </div>
   if @is_replying {
     <ReplyDesk number={number} is_fixed={@thread.status is :fixed} on.close={@is_replying = false}/>
-  }
-  if @is_updating {
-    <UpdateDialog number={number} status={@thread.status} on.close={@is_updating = false}/>
   }
 }
 
@@ -93,22 +84,31 @@ view Heading(number: Int, thread: Discussion) {
   </hgroup>
 }
 
-view LetterButtons(number: Int, letter: Letter, is_marked: Bool, is_steward: Bool) {
-  live has_words = letter.words is :written(_)
-
-  if is_marked or (is_steward and @has_words) {
-    <div class="row screen-only">
-      if is_marked {
+view Letters(number: Int, letters: [Letter], outline: Outline, marked: [Int], me: Me) {
+  for letter in letters {
+    has_words = letter.words is :written(_)
+    <LetterCard letter={letter} outline={outline}>
+      if marked.has(letter.position) {
         <span class="badge primary yours">"Yours"</span>
-        if @has_words {
+        if has_words {
           <WithdrawButton number={number} position={letter.position}/>
         }
       }
-      if is_steward and @has_words {
+      if me.is_steward and has_words {
         <TakeDownButton number={number} position={letter.position}/>
       }
-    </div>
+    </LetterCard>
   }
+}
+
+view MarkingSwitch(edit is_on: Bool, count: Int) {
+  <small class="muted end" role="status">
+    if @is_on { "You have {count.with_noun("post", "posts")} here." }
+  </small>
+  <label>
+    <input type="checkbox" role="switch" checked={edit @is_on} data-never-store=""/>
+    "Mark my posts"
+  </label>
 }
 
 // This is only drawn once it's asked for, since it shows the writer's alias and where they live.

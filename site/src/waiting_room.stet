@@ -24,8 +24,13 @@ pub view WaitingRoom() {
         form.reset()
       }
     >
-      <Field label="Your apartment" name="apartment" required autocomplete="off"/>
-      <button class="primary">"Ask to be let in"</button>
+      if @me?.asked_for is none {
+        <Field label="Your apartment" name="apartment" required autocomplete="off"/>
+        <button class="primary">"Ask to be let in"</button>
+      } else {
+        <Field label="Is it another apartment?" name="apartment" required autocomplete="off"/>
+        <button>"Correct it"</button>
+      }
     </form>
     <p class="muted">"Stewards see who lives where. They're never shown who wrote what."</p>
   </section>

@@ -13,4 +13,4 @@
 h1 { font-size: clamp(2rem, 5vw, 3rem); line-height: 1.05 }
 .lead { font-size: 1.1rem; line-height: 1.55 }
 figure { --gap: 0.6rem; margin: 0 }
-.byline { font-size: 1.1rem }
+.byline { display: block; font-size: 1.1rem }
