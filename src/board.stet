@@ -47,7 +47,9 @@ const page_size = 15
 export query list(user: User, db: State, filter: Filter) -> Listing {
   _ = access.reader(db, user)
   var found = db.threads.all().reversed().to_list()
-  found.retain(((number, thread)) => matches(db, number, thread, filter))
+  words = words_of(filter.search)
+  found.retain(((_, thread)) => filter.topic is none or filter.topic == thread.topic)
+  found.retain(((number, thread)) => has_words(db, number, thread, words))
   closed_count = found.count(((_, thread)) => shelf_of(thread) is :closed)
   unresolved_count = found.size - closed_count
   found.retain(((_, thread)) => shelf_of(thread) == filter.shelf)
@@ -63,12 +65,17 @@ fn shelf_of(thread: Thread) -> Shelf {
   if thread.status is :fixed or thread.title is none { :closed } else { :unresolved }
 }
 
-// A search looks for each of its words in the title and the first post.
-fn matches(db: State, number: Int, thread: Thread, filter: Filter) -> Bool {
-  if filter.topic is some(topic) and topic != thread.topic { return false }
-  if filter.search.is_blank() { return true }
+// Every complaint is searched for every word, so only the start of a very long search is used.
+fn words_of(search: Str) -> List<Text> {
+  folded = text_search.fold(search.first_bytes(200))
+  folded.split(' ').list().filter(word => not word.is_empty()).map(word => Text(word))
+}
+
+// A search looks in the title and the first post.
+fn has_words(db: State, number: Int, thread: Thread, words: [Text]) -> Bool {
+  if words.is_empty() { return true }
   text = text_search.fold("{thread.title else ""} {db.opening(number).words.text()}")
-  text_search.fold(filter.search).split(' ').list().all(word => text.contains(word))
+  words.all(word => text.contains(word))
 }
 
 fn summary(db: State, number: Int, thread: Thread) -> Summary {

@@ -188,15 +188,30 @@ pub fn State.households_behind(self, alias: Size) -> List<Text> {
 
 // Where those households are.
 pub fn State.homes_behind(self, alias: Size) -> List<Place> {
+  // No household is counted twice, or left out.
+  claim result.size == @households.entries().count(((id, _)) => @is_behind(id, alias))
+
   var homes = List<Place>()
-  for row in @households.all() {
-    if @is_behind(row.key(), alias) { homes.push(row.value().place) }
+  registered = @households.all().to_list()
+  for done, (household_id, household) in registered {
+    invariant homes.size == registered[..done].count(((id, _)) => @is_behind(id, alias))
+
+    if @is_behind(household_id, alias) { homes.push(household.place) }
   }
 
   homes
 }
 
 fn State.is_behind(self, household_id: Str, alias: Size) -> Bool {
+  // An empty apartment gives no cover, and nor does one whose people all came later.
+  claim if result {
+    any person_id: Text {
+      @residents.row(person_id) is some(it)
+        and it.household_id == household_id
+        and it.since <= alias
+    }
+  }
+
   household = @households.get(household_id) else return false
   residents = @residents.all_with_key(it => it.household, household_id).values()
   household.since <= alias and residents.any(resident => resident.since <= alias)
