@@ -1,0 +1,103 @@
+#!/usr/bin/env python3
+"""Runs the built server with a full register, the highest agreed number and a busy board."""
+import http.client
+import json
+import os
+import re
+import subprocess
+import time
+import uuid
+
+PORT = int(os.environ["PORT"])
+NEIGHBORS = int(os.environ.get("NEIGHBORS", "100"))
+COMPLAINTS = 300
+EVERYTHING = {"floor": "floor", "shows_stairwell": True}
+slowest = {}
+
+
+class Client:
+    cookie = ""
+
+    def call(self, route, /, **arguments):
+        headers = {
+            "content-type": "application/json",
+            "origin": f"http://127.0.0.1:{PORT}",
+            "idempotency-key": uuid.uuid4().hex,
+            "cookie": self.cookie,
+        }
+        started = time.monotonic()
+        connection = http.client.HTTPConnection("127.0.0.1", PORT, timeout=30)
+        connection.request("POST", f"/_calls/{route}", json.dumps(arguments), headers)
+        reply = connection.getresponse()
+        body = reply.read()
+        connection.close()
+        slowest[route] = max(slowest.get(route, 0), time.monotonic() - started)
+        assert reply.status == 200, (route, reply.status, body)
+        self.cookie = reply.getheader("set-cookie", self.cookie).split(";")[0]
+        return json.loads(body)
+
+
+def wait_for_log(pattern):
+    for _ in range(3000):
+        with open("server.log") as log:
+            if found := re.search(pattern, log.read()):
+                return found
+        time.sleep(0.01)
+    raise TimeoutError(pattern)
+
+
+def joined(email):
+    client = Client()
+    details = {"name": "A tenant", "email": email, "password": "a-password"}
+    client.call("account/join", **details)
+    code = wait_for_log(rf'to "{email}".*\n.*mail: +(\S+)')[1]
+    client.call("account/join", code=code, **details)
+    return client
+
+
+def fill_the_tower():
+    """Fifty floors have twenty homes each, and neighbors join from the bottom up."""
+    steward = Client()
+    steward.call("account/sign_in", email="steward@example.com", password="a-password")
+    steward.call("register/add_floors", lowest=1, highest=50, stairwells="A, B", per_landing=10)
+    agreed = steward.call("tower/agreement")
+    steward.call("register/agree", change={"was": agreed, "now": {**agreed, "households": 50}})
+    homes = steward.call("tower/homes")
+    assert len(homes) == 1000
+    neighbors = [joined(f"tenant{i}@example.com") for i in range(NEIGHBORS)]
+    for person, home in zip(steward.call("people/list")[1:], homes):
+        steward.call("residents/place", seen=person["lodging"], household_id=home["id"])
+    return neighbors
+
+
+def use_the_board(neighbors):
+    for i in range(COMPLAINTS):
+        writer = neighbors[i % len(neighbors)]
+        terms = writer.call("desk/open")["open"]["terms"]
+        post = {"topic": "heating", "title": f"Radiator {i}", "message": "Cold. " * 666}
+        writer.call("writing/complain", seen=terms, facts=EVERYTHING, **post)
+    for neighbor in neighbors:
+        neighbor.call("support/set", number=1, is_supporting=True)
+
+    listing = neighbors[0].call("board/list", filter={"search": "cold", "order": "support"})
+    assert listing["unresolved_count"] == COMPLAINTS
+    first = listing["complaints"][0]
+    assert (first["number"], first["supporters"]) == (1, NEIGHBORS), first
+    writer = neighbors[0].call("threads/read", number=1)["letters"][0]["writer"]
+    assert writer["households"] >= 50, writer
+
+
+settings = {"SMTP": "log", "ADMIN_EMAIL": "steward@example.com", "ADMIN_PASSWORD": "a-password"}
+with open("server.log", "w") as log:
+    server = subprocess.Popen(
+        [os.environ["PROGRAM"]], env={**os.environ, **settings}, stdout=log, stderr=log
+    )
+try:
+    wait_for_log("ready")
+    use_the_board(fill_the_tower())
+finally:
+    server.terminate()
+    server.wait()
+
+for route, seconds in slowest.items():
+    print(f"{route}: {seconds * 1000:.0f} ms at worst")
