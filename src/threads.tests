@@ -59,3 +59,13 @@ test "a printed thread has no trace of who printed it" {
     expect writer.screen() == reader.screen() and writer.is_visible("It's cold.")
   })
 }
+
+test "a post's day is the one in the server's time zone" {
+  play(() => {
+    b = block()
+    scenarios.kill()
+    scenarios.start(["TZ=HST10"])
+    _ = sample.complain(b.ann, no_facts)
+    expect b.bo.open_tab("/complaints/1").has_text(css(".letter .facts"), "Feb 28, 2027")
+  })
+}

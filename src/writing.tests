@@ -84,6 +84,39 @@ test "a household that joins later gives no cover to an older alias" {
   })
 }
 
+test "nor does one that's corrected onto its floor" {
+  play(() => {
+    b = block()
+    number = sample.complain(b.ann, floor_only)
+    moving = Edit.of(Place { floor: 1, stairwell: "A" }, Place { floor: 2, stairwell: "A" })
+    _ = b.steward.send(Server.register.correct("101", moving))
+    sample.reply(b.ann, number, everything)
+    expect signatures(b.di, number)[1] == "Amber Wren on floor 2: 3"
+  })
+}
+
+test "a writer who moves gets a new alias, even if the old one's bylines are still true" {
+  play(() => {
+    b = block()
+    number = sample.complain(b.ann, no_facts)
+    move(b.steward, "ann", "204")
+    sample.reply(b.ann, number, no_facts)
+    expect signatures(b.di, number)[1] == "Slate Heron in the building: 6"
+  })
+}
+
+test "saving the register as it already is costs nobody their alias" {
+  play(() => {
+    b = block()
+    number = sample.complain(b.ann, floor_only)
+    move(b.steward, "ann", "201")
+    place = Place { floor: 2, stairwell: "A" }
+    _ = b.steward.send(Server.register.correct("201", Edit.of(place, place)))
+    sample.reply(b.ann, number, floor_only)
+    expect signatures(b.di, number)[1] == "Amber Wren on floor 2: 3"
+  })
+}
+
 type Upset =
   | neighbor_leaves
   | neighbor_is_replaced
