@@ -2,8 +2,8 @@
 import calls { CallError }
 import server/backend { Staff, User }
 import ../share/places { Place }
-import ./rows { Post, Thread }
 import ./roles { Role }
+import ./rows { Post, Thread }
 import ./state { State }
 
 // Someone who may read the board and the register. Only this module can make one, so a function

@@ -4,11 +4,11 @@ import server/two_worlds
 import ./account { joined, signed_in }
 import ./main { play }
 import ./people { id_of }
+import ./register
 import ./removal
 import ./residents { let_in }
 import ./sample
 import ./tower { agree_on }
-import ./register
 
 // This fails if a user can see or change what's another's, or use what's only for stewards. It
 // finds each export by itself.

@@ -1,8 +1,8 @@
 // Joining, signing in, and a user's own account.
 import server/backend { Password, Session, User }
-import ./account_mail
-import ./access
 import ../share/places { Apartment, Place }
+import ./access
+import ./account_mail
 import ./state { database, State }
 
 pub type UserName = state.UserName

@@ -62,6 +62,7 @@ fn on_offer(bands: Bands, home: Place, facts: Facts) -> List<Byline> {
   offers
 }
 
+// It's none if the byline contradicts what the alias has shown.
 fn Cover.weigh(self, byline: Byline) -> Candidate? {
   claim if result is some(weighed) {
     weighed.byline == byline

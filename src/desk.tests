@@ -1,12 +1,12 @@
 // Writing through the page. sample.tests has a plan of the tower.
 import test_tabs { BrowserTab, css }
 import server/scenarios { becomes_true, wait }
+import ./board
 import ./main { play }
 import ./residents { let_in }
 import ./sample
 import ./sample { band_only, block, floor_only, no_facts, signatures }
 import ./tower { agree_on }
-import ./board
 
 with scenarios, test_tabs
 

@@ -3,8 +3,8 @@ import server/scenarios { TestClient, becomes_true, wait }
 import ./account { join_by_form, joined, signed_in }
 import ./main { play }
 import ./people { id_of }
-import ./tower
 import ./register
+import ./tower
 
 pub fn seen_lodging(steward: TestClient, name: Str) -> Seen<Lodging> {
   id = id_of(steward, name)

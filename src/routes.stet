@@ -3,19 +3,19 @@ import server/backend
 import server/http
 import ./account
 import ./account_mail
+import ./board
+import ./desk
+import ./people
 import ./register
+import ./removal
+import ./reset
 import ./residents
+import ./state { database }
 import ./stewarding
 import ./support
 import ./threads
 import ./tower
 import ./writing
-import ./board
-import ./desk
-import ./people
-import ./removal
-import ./reset
-import ./state { database }
 
 // The usual audit line names the caller of each write and gives its time, so anyone who read the
 // log could tell who had posted.

@@ -11,9 +11,9 @@ import ../share/agreement { Agreement }
 import ../share/bylines { Facts }
 import ./account { signed_in }
 import ./desk
-import ./signing { Terms }
 import ./register
 import ./residents { let_in }
+import ./signing { Terms }
 import ./threads
 import ./tower
 import ./writing

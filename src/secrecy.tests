@@ -6,9 +6,9 @@ import ./access { signing_in }
 import ./main { play }
 import ./people { id_of }
 import ./residents { let_in }
-import ./tower { agree_on }
 import ./sample
 import ./sample { answer, block, complaint, floor_only, no_facts }
+import ./tower { agree_on }
 
 with scenarios
 

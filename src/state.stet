@@ -11,10 +11,10 @@ import ../share/bylines { Byline, Floors }
 import ../share/places { Apartment, Place }
 import ./access { Reader }
 import ./broadening
+import ./roles { Role }
 import ./rows {
   Alias, Backers, Backing, Held, Household, Post, RegisterChange, Resident, ResidentIndexes, Thread,
 }
-import ./roles { Role }
 
 // A form shows the message that follows each `where`.
 pub type UserName = Text

@@ -4,14 +4,14 @@ import server/scenarios { anonymous, kill, start }
 import ../share/places { Place }
 import ./account { joined, signed_in }
 import ./main { play }
+import ./register
 import ./residents { let_in, move, seen_lodging }
 import ./sample
 import ./sample {
   answer, band_only, block, complaint, everything, floor_only, no_facts, signatures, stairwell_only,
 }
-import ./tower { agree_on }
-import ./register
 import ./threads
+import ./tower { agree_on }
 
 with scenarios
 

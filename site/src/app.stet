@@ -2,19 +2,19 @@
 // import that file here.
 import calls { CallError }
 import site
-import ./layout { Layout }
 import ./account_screen
 import ./board_screen
-import ./thread_screen
-import ./write_screen
+import ./layout { Layout }
 import ./people_screen
 import ./register_screen
 import ./reset_screens
+import ./thread_screen
 import ./tower_screen
 import ./waiting_room { WaitingRoom }
 import ./welcome { Welcome }
+import ./write_screen
 
-// The page's settings, which an ordinary app leaves as they are.
+// The page's settings.
 const config = site.Config {}
 
 // This takes a screen's place if there's no such address, or if a query that the screen awaits is

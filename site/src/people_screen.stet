@@ -3,8 +3,8 @@
 import calls
 import extra/data_table { DataTable }
 import ../../src/people { Person }
-import ../../src/residents
 import ../../src/register
+import ../../src/residents
 import ./layout { Shell }
 import ./person_menu { PersonMenu }
 import ./place_dialog { PlaceDialog }
