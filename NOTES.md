@@ -9,8 +9,8 @@
 ## Who may do what
 - **A visitor** can create an account and sign in.
 - **A newcomer** can say which apartment they live in. They see nothing else until a steward lets them in.
-- **A neighbor** has been let into a household. They read the board and the register, post complaints, reply, give and take back support, and withdraw their own words.
-- **A steward** keeps the register, lets people in and moves them out, records the agreed number, says how a complaint stands, takes down a post, and appoints other stewards. They read the board, but only write or support as a neighbor if they're in a household too.
+- **A neighbor** has been let into a household. They read the board and the register, post complaints, reply, reopen a complaint that isn't fixed, give and take back support, and withdraw their own words.
+- **A steward** keeps the register, lets people in and moves them out, records the agreed number, says how a complaint stands, takes down a post, blocks an account, and appoints other stewards. They read the board, but only write or support as a neighbor if they're in a household too.
 
 ## Rules that always hold
 1. When I post, all the bylines under my alias, taken together, fit at least the agreed number of households.
@@ -27,12 +27,17 @@
 - The agreed number is from 3 to 50, and starts at 5. A band has from 2 to 10 floors, and starts at 3.
 - Bands are counted from the register's lowest floor. Floors that are left over at the top join the band below.
 - Only households that were on the board, at their present floor and stairwell, when an alias was first used count toward it. A later arrival can't have been its writer.
-- If an alias no longer fits enough households, or no longer fits its writer's home, their next reply in that thread gets a new alias. They're told first.
+- If an alias no longer fits enough households, or its writer's home has changed in the register, their next reply in that thread gets a new alias. They're told first.
+- A writer offers their floor, its band or no floor, and their stairwell or not. The form starts by offering both floor and stairwell, or in a thread where they've written, just what they've shown there. Of two bylines that fit equally many households, the more detailed is given.
+- A writer is warned if their text has their own name or apartment in it, but may still post it. Drafts aren't stored on the device.
+- A complaint is open, with the landlord, or fixed. A steward's updates are signed "the steward", and never with a name.
 - The byline of a post that has been withdrawn or taken down still shows, and still counts.
 - A complaint whose first post has gone loses its title too, and takes no more replies or support.
 - Posts show a day, and never a time. The day is the server's.
-- Each member of a household has their own aliases, and is shown only their own support.
-- Nothing lists a person's own posts, even for them, since that screen would connect their aliases.
+- Each member of a household has their own aliases, and is shown only their own support. Someone whose press doesn't raise the total can still work out that a housemate has pressed.
+- Nothing lists a person's own posts, even for them, since that screen would connect their aliases. Within one thread they can ask to have theirs marked, and a printout never has the marks.
 - Support stays with the household that it was given from, even if its giver moves.
+- Neighbors see which apartments are on the board, but only stewards and housemates see names.
+- Blocking an account also takes it out of its household. A steward can't block or demote themselves.
 - An apartment is known by its name, whatever its capitals. It can't be removed while someone in it is on the board.
 - The register holds up to 1,000 households, on floors 0 (the ground floor) to 200.
