@@ -19,6 +19,10 @@ pub const every_choice: List<Facts> = FloorDetail.all.flat_map(floor => {
 
 // Whether someone who lives at `place` could truthfully sign with this.
 pub fn Byline.fits(self, place: Place) -> Bool {
+  // The rules and the code both count with this, so only these claims would notice a mistake in it.
+  claim if result and @floors is some(shown) { shown.low <= place.floor <= shown.high }
+  claim if result and @stairwell is some(shown) { shown == place.stairwell }
+
   if @floors is some(floors) and not floors.low <= place.floor <= floors.high { return false }
   @stairwell is none or @stairwell == place.stairwell
 }

@@ -188,13 +188,15 @@ pub fn State.households_behind(self, alias: Size) -> List<Text> {
 
 // Where those households are.
 pub fn State.homes_behind(self, alias: Size) -> List<Place> {
-  // No household is counted twice, or left out.
-  claim result.size == @households.entries().count(((id, _)) => @is_behind(id, alias))
+  // No household is counted twice, left out, or put in the wrong place.
+  claim result
+    == @households.entries().filter(((id, _)) => @is_behind(id, alias)).map(((_, it)) => it.place)
 
   var homes = List<Place>()
   registered = @households.all().to_list()
   for done, (household_id, household) in registered {
-    invariant homes.size == registered[..done].count(((id, _)) => @is_behind(id, alias))
+    invariant homes
+      == registered[..done].filter(((id, _)) => @is_behind(id, alias)).map(((_, it)) => it.place)
 
     if @is_behind(household_id, alias) { homes.push(household.place) }
   }
