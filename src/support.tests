@@ -36,10 +36,10 @@ test "a household counts once, for as long as anyone in it supports the complain
 
 test "housemates who press at once, and twice, still count once" {
   play(() => {
+    b = block()
+    _ = sample.complain(b.ann, no_facts)
+    home = [copy b.di, let_in(b.steward, "gus", "101")]
     simulate(only: [], () => {
-      b = block()
-      _ = sample.complain(b.ann, no_facts)
-      home = [copy b.di, let_in(b.steward, "gus", "101")]
       _ = tasks.map_index(4, i => home[i % 2].send(Server.support.set(1, true)))
       expect households(b.bo) == 1
       _ = tasks.map_index(4, i => home[i % 2].send(Server.support.set(1, false)))

@@ -171,10 +171,10 @@ test "a post isn't given a narrower byline than its writer saw" {
 
 test "two replies sent at once can't each give away half of a home" {
   play(() => {
+    b = block()
+    number = sample.complain(b.cy, no_facts)
+    replies = [answer(b.cy, number, floor_only), answer(b.cy, number, stairwell_only)]
     simulate(only: [], () => {
-      b = block()
-      number = sample.complain(b.cy, no_facts)
-      replies = [answer(b.cy, number, floor_only), answer(b.cy, number, stairwell_only)]
       _ = tasks.map_index(2, i => b.cy.post_call(replies[i]))
       later = copy signatures(b.di, number)[1..]
       expect later == ["Amber Wren on floor 2: 3"] or later == ["Amber Wren in stairwell B: 3"]
@@ -184,10 +184,10 @@ test "two replies sent at once can't each give away half of a home" {
 
 test "neighbors who write at once each get their own number and alias" {
   play(() => {
+    b = block()
+    writers = [copy b.ann, copy b.bo, copy b.cy]
+    calls = writers.map(writer => complaint(writer, no_facts))
     simulate(only: [], () => {
-      b = block()
-      writers = [copy b.ann, copy b.bo, copy b.cy]
-      calls = writers.map(writer => complaint(writer, no_facts))
       expect tasks.map_index(3, i => writers[i].send(calls[i])).sorted() == [1, 2, 3]
       expect Set.of([1, 2, 3].flat_map(number => signatures(b.di, number))).size == 3
     })
