@@ -5,6 +5,7 @@
 2. **May a broad byline hint that a narrow one was too small?** If "floors 4–6" is only ever given to the two households on floor 6, a sharp reader can guess. The brief asks for the most specific byline that fits, so that's what is given. But anyone may ask for a band outright, so a guess is never certain, and a writer is warned when too few households would be given the same byline.
 3. **How is the number agreed?** Here the tenants settle it among themselves, and a steward records it, in public.
 4. **How far is the steward trusted?** Not with who wrote what, but with keeping a true register. A steward who lets in made-up neighbors makes every crowd smaller than it looks, and one who puts a made-up neighbor in a real apartment can find out whether it supports a complaint. So neighbors can see every change to the register, and who is in their own household.
+5. **Should aliases from the first release be renamed?** Their names came in one order across the board, so a reader who knows it can tell in what order they first wrote. Here they keep those names, since replies may quote them.
 
 ## Who may do what
 - **A visitor** can create an account and sign in.
@@ -27,6 +28,7 @@
 - The agreed number is from 3 to 50, and starts at 5. A band has from 2 to 10 floors, and starts at 3.
 - Bands are counted from the register's lowest floor. Floors that are left over at the top join the band below.
 - Only households that were on the board, at their present floor and stairwell, when an alias was first used count toward it. A later arrival can't have been its writer.
+- An alias's name has three words, and comes only from its thread and the position of its first post there. No two aliases have the same name.
 - If an alias no longer fits enough households, or its writer's home has changed in the register, their next reply in that thread gets a new alias. They're told first.
 - A writer offers their floor, its band or no floor, and their stairwell or not. The form starts by offering both floor and stairwell, or in a thread where they've written, just what they've shown there. Of two bylines that fit equally many households, the more detailed is given.
 - A writer is warned if their text has their own name or apartment in it, but may still post it. Drafts aren't stored on the device.

@@ -1,5 +1,17 @@
-// Turns an alias's number into a name. Aliases are numbered as they're first used, so a name says
-// nothing about its holder, and no name is ever seen in two threads.
+// Names an alias after where it first wrote: its thread, and the position of its first post there.
+// A reader can see both already, so a name adds nothing. An alias's number is never shown, since it
+// would tell in what order people wrote across the board.
+import server/store
+import ../share/bylines { Byline }
+import ./rows { Alias }
+
+const moods: List<Text> = [
+  "Quiet", "Brisk", "Gentle", "Bold", "Merry", "Calm", "Keen", "Nimble", "Steady", "Bright",
+  "Patient", "Lively", "Modest", "Hardy", "Candid", "Eager", "Mellow", "Plucky", "Earnest", "Spry",
+  "Humble", "Jaunty", "Kindly", "Lucky", "Noble", "Placid", "Ready", "Serene", "Tidy", "Upright",
+  "Valiant", "Wise", "Zesty", "Able", "Cheery", "Dapper", "Fair", "Genial", "Honest", "Jolly",
+  "Loyal",
+]
 
 const shades: List<Text> = [
   "Amber", "Slate", "Olive", "Coral", "Indigo", "Hazel", "Pearl", "Russet", "Teal", "Ivory",
@@ -15,16 +27,49 @@ const birds: List<Text> = [
   "Kingfisher", "Dunlin", "Falcon", "Pipit", "Lapwing", "Siskin", "Quail", "Harrier", "Wagtail",
 ]
 
-// The lists' sizes have no common factor, so every pair comes up once before any is repeated. The
-// names then come round again with a number after them.
-pub fn name(alias: Size) -> Text {
-  pair: Text = "{shades[alias % shades.size]} {birds[alias % birds.size]}"
-  round = alias / (shades.size * birds.size)
-  if round == 0 { pair } else { "{pair} {round + 1}" }
+pub fn name_of(aliases: store.Table<Int, Alias>, number: Size) -> Text {
+  alias = aliases.get(number) else panic("an alias is saved with its first post, and stays")
+  if alias.first_post is some(position) { name(alias.thread, position) } else { early_name(number) }
 }
 
-expect name(0) == "Amber Wren" and name(1) == "Slate Heron" and name(31 * 37) == "Amber Wren 2"
+// The lists' sizes have no common factor, so every three words come up once before any are
+// repeated. The names then come round again with a number after them.
+fn name(thread: Int, position: Size) -> Text {
+  slot = slot_of(thread - 1, position)
+  words = "{moods[slot % moods.size]} {pair_of(slot)}"
+  numbered(words, slot / (moods.size * shades.size * birds.size))
+}
+
+// Counts the cells of a grid in ever larger squares, so no two have the same slot.
+fn slot_of(row: Size, column: Size) -> Size {
+  if row < column { column * column + row } else { row * row + row + column }
+}
+
+// The first release named aliases by their numbers. They keep those names, which replies may quote.
+fn early_name(number: Size) -> Text {
+  numbered(pair_of(number), number / (shades.size * birds.size))
+}
+
+fn pair_of(slot: Size) -> Text { "{shades[slot % shades.size]} {birds[slot % birds.size]}" }
+
+fn numbered(words: Str, round: Size) -> Text {
+  if round == 0 { words } else { "{words} {round + 1}" }
+}
+
+test "an alias is named by its first post, unless it was named before that was saved" {
+  var aliases = store.Table<Int, Alias>()
+  for number in [0, 1, 31 * 37] { aliases.put(number, Alias { thread: 1, shown: Byline {} }) }
+  aliases.put(2, Alias { thread: 1, shown: Byline {}, first_post: 0 })
+  aliases.put(3, Alias { thread: 300, shown: Byline {}, first_post: 0 })
+  expect [0, 1, 31 * 37, 2, 3].map(number => name_of(aliases, number))
+    == ["Amber Wren", "Slate Heron", "Amber Wren 2", "Quiet Amber Wren", "Able Flint Egret 2"]
+}
 
 test "no two aliases have the same name" {
-  expect Set.of(List.filled_by(5_000, alias => name(alias))).size == 5_000
+  var names = Set.of(List.filled_by(5_000, number => early_name(number)))
+  for thread in 1..=320 {
+    for position in 0..320 { names.add(name(thread, position)) }
+  }
+
+  expect names.size == 5_000 + 320 * 320
 }

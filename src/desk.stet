@@ -38,11 +38,15 @@ export query open(user: User, db: State, thread: Int?) -> Desk {
   latest = db.held_by(writer.reader, number)?.current
   shown = if latest is some(alias) { db.aliases.get(alias)?.shown } else { none }
   :open(Offer {
-    terms: pen.terms(writer),
+    terms: pen.terms(db, writer),
     previews,
     usual_facts: shown.map(facts_in) else Facts { floor: :floor, shows_stairwell: true },
     counted: db.households_behind(pen.alias),
-    retired_alias: if pen.is_new { latest.map(alias_names.name) } else { none },
+    retired_alias: if pen.is_new {
+      latest.map(it => alias_names.name_of(db.aliases, it))
+    } else {
+      none
+    },
   })
 }
 

@@ -46,7 +46,7 @@ test "a writer sees their byline broaden, and is posted under the one that they 
     fill_in(tab, "In the bin room.")
     tab.click("Post the complaint")
     expect tab.address() == "/complaints/1" and tab.is_visible("In the bin room.")
-    expect signatures(b.bo, 1) == ["Amber Wren on floors 1–2: 4"]
+    expect signatures(b.bo, 1) == ["Quiet Amber Wren on floors 1–2: 4"]
   })
 }
 
@@ -57,7 +57,7 @@ test "a reply starts from what its alias has shown, and is counted along with th
     _ = let_in(b.steward, "gus", "103")
     tab = b.cy.open_tab("/complaints/{number}")
     tab.click("Write a reply")
-    expect tab.is_visible("In this thread you're Amber Wren.")
+    expect tab.is_visible("In this thread you're Quiet Amber Wren.")
     expect verdict(tab)[0] == "A neighbor on floors 1–2"
 
     tab.click("No floor")
@@ -71,7 +71,7 @@ test "a reply starts from what its alias has shown, and is counted along with th
     tab.type("Your reply", "Still cold.")
     tab.click("Post the reply")
     expect tab.is_visible("Still cold.") and tab.is_visible("Write a reply")
-    expect signatures(b.bo, number)[1] == "Amber Wren in the building: 4"
+    expect signatures(b.bo, number)[1] == "Quiet Amber Wren in the building: 4"
   })
 }
 
@@ -85,14 +85,14 @@ test "if the byline changes while someone is writing, their first press posts no
     agree_on(b.steward, 4)
     expect becomes_true(
       5s,
-      () => tab.has_text(css(".alias-note"), "Amber Wren can no longer hide you"),
+      () => tab.has_text(css(".alias-note"), "Quiet Amber Wren can no longer hide you"),
     )
     wait(1s)
     tab.click("Post the reply")
     expect signatures(b.bo, number).size == 1 and tab.value("Your reply") == "Still cold."
     wait(1s)
     tab.click("Post the reply")
-    expect signatures(b.bo, number)[1] == "Slate Heron on floors 1–2: 4"
+    expect signatures(b.bo, number)[1] == "Brisk Slate Heron on floors 1–2: 4"
   })
 }
 

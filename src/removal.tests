@@ -23,7 +23,7 @@ test "a writer's posts are only marked when they ask, and they can withdraw one"
     expect tab.screen() == b.flo.open_tab("/complaints/1").screen()
 
     tab.click("Mark my posts")
-    expect tab.texts(css(".letter:has(.yours) strong")) == ["Slate Heron"]
+    expect tab.texts(css(".letter:has(.yours) strong")) == ["Brisk Slate Heron"]
     expect not tab.is_visible("Withdraw post 1") and not tab.is_visible("Take down post 2")
     expect tab.is_visible("You have 1 post here.")
     tab.click("Withdraw post 2")
@@ -32,7 +32,7 @@ test "a writer's posts are only marked when they ask, and they can withdraw one"
 
     // Readers have seen "floor 2", so the stairwell still can't be added to it.
     sample.reply(b.cy, 1, stairwell_only)
-    expect signatures(b.ann, 1)[3] == "Slate Heron in the building: 3"
+    expect signatures(b.ann, 1)[3] == "Brisk Slate Heron in the building: 3"
   })
 }
 

@@ -29,8 +29,9 @@ pub data RegisterChange { at: Moment, text: Text }
 // The title goes when the first post's words do.
 pub data Thread { title: Title?, topic: Topic, status: Status, active_on: time.Date }
 
-// `shown` is what all of the alias's bylines say, taken together.
-pub data Alias { thread: Int, shown: Byline }
+// `shown` is what all of the alias's bylines say, taken together. `first_post` is the position that
+// it's named after, and is none for an alias from the first release.
+pub data Alias { thread: Int, shown: Byline, first_post: Size? = none }
 
 // `households` is how many fitted the alias's bylines, including this one, when it was posted.
 pub data Signature { alias: Size, byline: Byline, households: Size }

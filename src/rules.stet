@@ -40,6 +40,17 @@ fn aliases_are_not_shared(before: State, after: State, user_id: Str) -> Bool {
   })
 }
 
+// A name is made from an alias's thread and first post, so it's new if that post is.
+fn aliases_keep_their_names(before: State, after: State) -> Bool {
+  after.aliases.all_changes(before.aliases, (number, old_alias, new_alias) => {
+    alias = new_alias else return false
+    if old_alias is some(earlier) { return alias == Alias { ..earlier, shown: alias.shown } }
+    position = alias.first_post else return false
+    not before.posts.has((alias.thread, position))
+      and after.posts.get((alias.thread, position))?.signature?.alias == number
+  })
+}
+
 // A new post is by a neighbor, under their own alias in that thread, and is true of their home.
 fn posts_are_honest(before: State, after: State, user_id: Str) -> Bool {
   after.posts.all_changes(before.posts, ((thread, _), old_post, new_post) => {

@@ -1,6 +1,7 @@
 // Each of these plays a scene twice, changing only who did something. The outsiders then make every
 // call that the server has, and the test fails if any reply differs between the two.
-import server/scenarios { anonymous, checkpoint, wait }
+import calls { ExportCall }
+import server/scenarios { Reply, TestClient, anonymous, checkpoint, wait }
 import server/two_worlds
 import ./access { signing_in }
 import ./main { play }
@@ -43,6 +44,32 @@ test "nobody can tell whether aliases in two threads are the same person's" {
     )
     _ = b.steward.post_call(Server.people.set_blocked(id_of(b.steward, "bo"), true))
   })
+}
+
+// If the order showed, three new aliases in a row would look like one person's sitting.
+test "nobody can tell in what order a day's replies were written in different threads" {
+  set_time_limit(5m)
+  two_worlds.run(play, except: signing_in, worlds => {
+    b = block()
+    for _ in 1..=3 { _ = sample.complain(b.di, no_facts) }
+    in_one_sitting = [1, 2, 3].map(number => (copy b.ann, answer(b.ann, number, floor_only)))
+    scattered = [(copy b.bo, 3), (copy b.ann, 1), (copy b.cy, 2)].map(((writer, number)) => {
+      (copy writer, answer(writer, number, floor_only))
+    })
+
+    _ = worlds.secretly_either(
+      owner: b.ann,
+      outsiders: [copy b.steward, copy b.di],
+      () => send_in_order(in_one_sitting),
+      () => send_in_order(scattered),
+    )
+    expect [1, 2, 3].all(number => sample.signatures(b.di, number).size == 2)
+  })
+}
+
+// Returns the last reply.
+fn send_in_order(calls: [(TestClient, ExportCall<()>)]) -> Reply {
+  calls.map(((writer, call)) => writer.post_call(call)).last() else panic("there's no call")
 }
 
 test "nobody outside a household can tell that it's the one supporting a complaint" {

@@ -6,10 +6,10 @@ pub fn State.held_by(self, reader: Reader, thread: Int) -> Held? {
   @holders.get((reader.id, thread))
 }
 
-// Gives the caller a new alias in a thread, and retires any that they had there.
+// Gives the caller a new alias for a thread's next post, and retires any that they had there.
 pub fn State.issue_alias(edit self, tx: saved_state.Tx, thread: Int, shown: Byline) {
   alias = @next_alias()
-  @aliases.insert(alias, Alias { thread, shown })
+  @aliases.insert(alias, Alias { thread, shown, first_post: @posts.count_under(thread) })
   earlier = @holders.get((tx.user_id, thread))
   @holders.put((tx.user_id, thread), Held { current: alias, retired: all_of(earlier) })
 }

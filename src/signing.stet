@@ -38,9 +38,9 @@ fn cover_of(db: State, alias: Size, shown: Byline) -> Cover {
 // one for each of `bylines.every_choice`.
 pub data Terms { alias: Text?, needed: Size, bylines: List<Byline> }
 
-pub fn Pen.terms(self, writer: Neighbor) -> Terms {
+pub fn Pen.terms(self, db: State, writer: Neighbor) -> Terms {
   Terms {
-    alias: if @is_new { none } else { alias_names.name(@alias) },
+    alias: if @is_new { none } else { alias_names.name_of(db.aliases, @alias) },
     needed: @cover.needed,
     bylines: bylines.every_choice.filter_map(facts => @cover.choose(writer.home, facts)?.byline),
   }

@@ -118,6 +118,12 @@ pub State is saved_state.Stored {
     )
     proved require kept_aliases
 
+    kept_names = tx.keeps_rule(
+      "an alias is named after its first post, and keeps that name",
+      aliases_keep_their_names(before, after),
+    )
+    proved require kept_names
+
     kept_honest = tx.keeps_rule(
       "a neighbor posts under their own alias, with a byline that's true",
       posts_are_honest(before, after, tx.user_id),

@@ -30,7 +30,7 @@ fn sample_state() -> State {
     active_on: some_day,
   })
 
-  sample.aliases.insert(0, Alias { thread: 1, shown: on_floor_2 })
+  sample.aliases.insert(0, Alias { thread: 1, shown: on_floor_2, first_post: 0 })
   sample.holders.insert(("ann", 1), Held { current: 0, retired: [] })
   sample.posts.insert((1, 0), post(0, on_floor_2, 3))
   sample
@@ -112,7 +112,7 @@ test "every neighbor's household is in the register" {
 
 // Adds a reply to thread 1 under a new alias, with none of the mutations' checks.
 fn join_in(edit db: State, user_id: Str, byline: Byline, households: Size) {
-  db.aliases.put(1, Alias { thread: 1, shown: byline })
+  db.aliases.put(1, Alias { thread: 1, shown: byline, first_post: 1 })
   db.holders.put((user_id, 1), Held { current: 1, retired: [] })
   db.posts.put((1, 1), post(1, byline, households))
 }
@@ -129,7 +129,7 @@ test "an alias's bylines are taken together" {
   expect is_allowed("ann", db => db.posts.put((1, 1), post(0, Byline {}, 3)))
   (shown, households) = each((on_floor_2, 3), (in_stairwell_a, 3), (too_narrow, 2))
   expect not is_allowed("ann", db => {
-    db.aliases.put(0, Alias { thread: 1, shown })
+    db.aliases.put(0, Alias { thread: 1, shown, first_post: 0 })
     db.posts.put((1, 1), post(0, in_stairwell_a, households))
   })
 }
@@ -149,6 +149,22 @@ test "an alias belongs to one person and one thread" {
     join_in(edit db, "bo", on_floor_2, 3)
     db.holders.put(("bo", 1), Held { current: 1, retired: [0] })
   })
+}
+
+test "an alias is named after its first post, and keeps that name" {
+  for first_post in [none, some(0), some(1), some(2)] {
+    expect (first_post == 1) == is_allowed("bo", db => {
+      join_in(edit db, "bo", on_floor_2, 3)
+      db.aliases.put(1, Alias { thread: 1, shown: on_floor_2, first_post })
+    })
+  }
+
+  (thread, first_post) = each((2, some(0)), (1, some(1)), (1, none))
+  expect not is_allowed("ann", db => db.aliases.put(0, Alias {
+    thread,
+    shown: on_floor_2,
+    first_post,
+  }))
 }
 
 test "nobody rewrites a post" {

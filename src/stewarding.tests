@@ -64,6 +64,6 @@ test "a steward who lives in the tower has an alias that their updates don't use
     move(b.steward, "admin", "404")
     _ = sample.complain(b.steward, no_facts)
     b.steward.send(Server.stewarding.update(1, Seen.of(Status.open), :raised, "I've written."))
-    expect signatures(b.ann, 1) == ["Amber Wren in the building: 7", "the steward"]
+    expect signatures(b.ann, 1) == ["Quiet Amber Wren in the building: 7", "the steward"]
   })
 }

@@ -1,11 +1,12 @@
 // One complaint and its replies, which look the same to every reader.
 import time
 import server/backend { User }
+import server/store
 import ../share/bylines { Byline }
 import ../share/complaints { Status, Topic, Words }
 import ./access
 import ./alias_names
-import ./rows { Post, Signature }
+import ./rows { Alias, Post, Signature }
 import ./state { State }
 
 // `together` is what the alias's bylines add up to, as far as this one, and `households` is how
@@ -36,11 +37,11 @@ export query read(user: User, db: State, number: Int) -> Discussion {
     topic: thread.topic,
     status: thread.status,
     supporters: db.supporters(number),
-    letters: letters_of(db.posts.all().under(number).values()),
+    letters: letters_of(db.posts.all().under(number).values(), db.aliases),
   }
 }
 
-fn letters_of(posts: [Post]) -> List<Letter> {
+fn letters_of(posts: [Post], aliases: store.Table<Int, Alias>) -> List<Letter> {
   var letters = List<Letter>(), shown = Map<Int, Byline>()
   for position, post in posts {
     var writer: Writer? = none
@@ -49,7 +50,8 @@ fn letters_of(posts: [Post]) -> List<Letter> {
         else panic("an alias's bylines are all true of one home")
       shown[alias] = together
       is_opener = posts[0].signature?.alias == alias
-      writer = Writer { alias: alias_names.name(alias), byline, together, households, is_opener }
+      name = alias_names.name_of(aliases, alias)
+      writer = Writer { alias: name, byline, together, households, is_opener }
     }
 
     letters.push(Letter {

@@ -21,9 +21,9 @@ test "a thread shows each post's byline, alias and crowd, and lights that part o
       "A neighbor in the building writes",
     ]
     expect tab.texts(css(".letter .facts")) == [
-      "Amber Wren One of 3 households Mar 1, 2027",
-      "Slate Heron One of 3 households Mar 1, 2027",
-      "Amber Wren, who began this One of 3 households on floor 2 Mar 1, 2027",
+      "Quiet Amber Wren One of 3 households Mar 1, 2027",
+      "Brisk Slate Heron One of 3 households Mar 1, 2027",
+      "Quiet Amber Wren, who began this One of 3 households on floor 2 Mar 1, 2027",
     ]
     expect tab.texts(css(".letter .message")) == ["It's cold.", "Here too.", "Here too."]
     letters = [

@@ -5,7 +5,7 @@ import ../share/bylines { Facts }
 import ../share/complaints { Message, Status, Title, Topic }
 import ./access
 import ./access { Neighbor }
-import ./rows { Alias, Post, Signature, Thread }
+import ./rows { Post, Signature, Thread }
 import ./signing
 import ./signing { Terms }
 import ./state { State }
@@ -64,12 +64,12 @@ fn sign(
 ) -> Signature {
   pen = signing.pen_for(db, writer, thread)
   chosen = pen.cover.choose(writer.home, facts) else fail calls.invalid(pen.why_too_few())
-  seen.check_unchanged(pen.terms(writer), message: changed_terms)
+  seen.check_unchanged(pen.terms(db, writer), message: changed_terms)
 
   if pen.is_new {
     db.issue_alias(tx, thread, chosen.together)
   } else {
-    db.aliases.put(pen.alias, Alias { thread, shown: chosen.together })
+    _ = db.aliases.update(pen.alias, alias => { alias.shown = chosen.together })
   }
 
   Signature { alias: pen.alias, byline: chosen.byline, households: chosen.households }

@@ -24,11 +24,11 @@ test "each writer gets the most specific byline that fits enough households" {
     sample.reply(b.flo, number, floor_only)
     sample.reply(b.bo, number, band_only)
     expect signatures(b.steward, number) == [
-      "Amber Wren on floor 2: 3",
-      "Slate Heron on floors 1–2, stairwell A: 3",
-      "Olive Finch in stairwell B: 3",
-      "Coral Magpie in the building: 6",
-      "Indigo Swift on floors 1–2: 4",
+      "Quiet Amber Wren on floor 2: 3",
+      "Brisk Slate Heron on floors 1–2, stairwell A: 3",
+      "Merry Indigo Swift in stairwell B: 3",
+      "Bright Ivory Tern in the building: 6",
+      "Mellow Lilac Raven on floors 1–2: 4",
     ]
   })
 }
@@ -38,12 +38,13 @@ test "an alias lasts through one thread, and its bylines are counted together" {
     b = block()
     first = sample.complain(b.cy, floor_only)
     sample.reply(b.cy, first, stairwell_only)
-    expect signatures(b.di, first) == ["Amber Wren on floor 2: 3", "Amber Wren in the building: 3"]
+    expect signatures(b.di, first)
+      == ["Quiet Amber Wren on floor 2: 3", "Quiet Amber Wren in the building: 3"]
 
     second = sample.complain(b.cy, stairwell_only)
     sample.reply(b.cy, second, floor_only)
     expect signatures(b.di, second)
-      == ["Slate Heron in stairwell B: 3", "Slate Heron in the building: 3"]
+      == ["Gentle Olive Finch in stairwell B: 3", "Gentle Olive Finch in the building: 3"]
   })
 }
 
@@ -54,7 +55,7 @@ test "three people in one household count as one, and each has their own alias" 
     number = sample.complain(b.di, floor_only)
     sample.reply(gus, number, floor_only)
     expect signatures(b.di, number)
-      == ["Amber Wren on floors 1–2: 4", "Slate Heron on floors 1–2: 4"]
+      == ["Quiet Amber Wren on floors 1–2: 4", "Brisk Slate Heron on floors 1–2: 4"]
   })
 }
 
@@ -80,7 +81,7 @@ test "a household that joins later gives no cover to an older alias" {
     sample.reply(b.ann, number, everything)
     sample.reply(b.bo, number, everything)
     expect signatures(b.di, number)[1..]
-      == ["Amber Wren on floor 2: 3", "Slate Heron on floor 2, stairwell A: 3"]
+      == ["Quiet Amber Wren on floor 2: 3", "Merry Indigo Swift on floor 2, stairwell A: 3"]
   })
 }
 
@@ -91,7 +92,7 @@ test "nor does one that's corrected onto its floor" {
     moving = Edit.of(Place { floor: 1, stairwell: "A" }, Place { floor: 2, stairwell: "A" })
     _ = b.steward.send(Server.register.correct("101", moving))
     sample.reply(b.ann, number, everything)
-    expect signatures(b.di, number)[1] == "Amber Wren on floor 2: 3"
+    expect signatures(b.di, number)[1] == "Quiet Amber Wren on floor 2: 3"
   })
 }
 
@@ -101,7 +102,7 @@ test "a writer who moves gets a new alias, even if the old one's bylines are sti
     number = sample.complain(b.ann, no_facts)
     move(b.steward, "ann", "204")
     sample.reply(b.ann, number, no_facts)
-    expect signatures(b.di, number)[1] == "Slate Heron in the building: 6"
+    expect signatures(b.di, number)[1] == "Brisk Slate Heron in the building: 6"
   })
 }
 
@@ -113,7 +114,7 @@ test "saving the register as it already is costs nobody their alias" {
     place = Place { floor: 2, stairwell: "A" }
     _ = b.steward.send(Server.register.correct("201", Edit.of(place, place)))
     sample.reply(b.ann, number, floor_only)
-    expect signatures(b.di, number)[1] == "Amber Wren on floor 2: 3"
+    expect signatures(b.di, number)[1] == "Quiet Amber Wren on floor 2: 3"
   })
 }
 
@@ -155,7 +156,8 @@ test "an alias that's no longer safe or true is retired, once its writer has bee
     upset(b, what)
     expect b.ann.send(from_old_screen) fails e and e.code == "changed_elsewhere"
     sample.reply(b.ann, number, floor_only)
-    expect signatures(b.di, number) == ["Amber Wren on floor 2: 3", "Slate Heron {expected}"]
+    expect signatures(b.di, number)
+      == ["Quiet Amber Wren on floor 2: 3", "Brisk Slate Heron {expected}"]
   })
 }
 
@@ -177,7 +179,8 @@ test "two replies sent at once can't each give away half of a home" {
     simulate(only: [], () => {
       _ = tasks.map_index(2, i => b.cy.post_call(replies[i]))
       later = copy signatures(b.di, number)[1..]
-      expect later == ["Amber Wren on floor 2: 3"] or later == ["Amber Wren in stairwell B: 3"]
+      expect later == ["Quiet Amber Wren on floor 2: 3"]
+        or later == ["Quiet Amber Wren in stairwell B: 3"]
     })
   })
 }
@@ -203,7 +206,8 @@ test "a complaint is posted once through a crash, and its alias outlasts a resta
     kill()
     start([])
     sample.reply(b.cy, 1, stairwell_only)
-    expect signatures(b.di, 1) == ["Amber Wren on floor 2: 3", "Amber Wren in the building: 3"]
+    expect signatures(b.di, 1)
+      == ["Quiet Amber Wren on floor 2: 3", "Quiet Amber Wren in the building: 3"]
     expect b.di.send(Server.threads.read(2)) fails e and e.kind is :not_found
   })
 }
