@@ -47,24 +47,27 @@ fn post(alias: Size, byline: Byline, households: Size) -> Post {
   }
 }
 
-// Returns whether the rules let `user_id` make this edit.
-fn is_allowed(user_id: Str, role: Int = 0, make_edit: fn(edit State)) -> Bool {
+// Returns the name of the first rule that `user_id` would break by making this edit. The tests say
+// which they expect, or a second rule could hide that the first had been weakened.
+fn verdict(user_id: Str, role: Role = :tenant, make_edit: fn(edit State)) -> Text {
   before = sample_state()
-  var after = copy before, tx = saved_state.fake_tx(user_id, Moment.epoch(), role)
+  var after = copy before, tx = saved_state.fake_tx(user_id, Moment.epoch(), role.rank())
   make_edit(edit after)
   saved_state.run_rules(before, after, edit tx)
-  tx.broken_rule is none
+  if tx.broken_rule is some(rule) { rule.text() } else { allowed }
 }
+
+const allowed = "allowed"
 
 test "nobody sets someone else's name" {
-  expect is_allowed("ann", current => current.names.put("ann", "Ann"))
-  expect not is_allowed("bo", current => current.names.put("ann", "Ann"))
-  expect not is_allowed("bo", Role.steward.rank(), current => current.names.put("ann", "Ann"))
+  expect verdict("ann", db => db.names.put("ann", "Ann")) == allowed
+  expect verdict("bo", each(Role.tenant, Role.steward), db => db.names.put("ann", "Ann"))
+    == "nobody sets someone else's name"
 }
 
-// Like `is_allowed`, but adds a line to the register's history as well.
-fn is_allowed_on_record(role: Role, make_edit: fn(edit State)) -> Bool {
-  is_allowed("sam", role.rank(), db => {
+// Like `verdict`, but adds a line to the register's history as well.
+fn verdict_on_record(role: Role, make_edit: fn(edit State)) -> Text {
+  verdict("sam", role, db => {
     make_edit(edit db)
     db.history.insert(1, RegisterChange { at: Moment.epoch(), text: "Something changed." })
   })
@@ -83,31 +86,34 @@ fn apply(edit db: State, change: RegisterEdit) {
   }
 }
 
+const history_rule = "every change to the register is added to its history, and stays there"
+
 test "only a steward changes the register, and only on the record" {
   for change in RegisterEdit.all {
-    expect is_allowed_on_record(:steward, db => apply(edit db, change))
-    expect not is_allowed_on_record(:tenant, db => apply(edit db, change))
-    expect not is_allowed("sam", Role.steward.rank(), db => apply(edit db, change))
+    expect verdict_on_record(:steward, db => apply(edit db, change)) == allowed
+    expect verdict_on_record(:tenant, db => apply(edit db, change))
+      == "only a steward changes the register"
+    expect verdict("sam", :steward, db => apply(edit db, change)) == history_rule
   }
 }
 
 test "the register's history is never rewritten" {
   rewritten = RegisterChange { at: Moment.epoch(), text: "Nothing happened." }
-  expect not is_allowed_on_record(:steward, db => db.history.put(0, rewritten))
-  expect not is_allowed_on_record(:steward, db => db.history.remove(0))
+  expect verdict_on_record(:steward, db => db.history.put(0, rewritten)) == history_rule
+  expect verdict_on_record(:steward, db => db.history.remove(0)) == history_rule
 }
 
 test "nobody asks to be let in for someone else" {
-  expect is_allowed("ann", db => db.requests.put("ann", "101"))
-  expect not is_allowed("sam", each(0, Role.steward.rank()), db => db.requests.put("ann", "101"))
+  expect verdict("ann", db => db.requests.put("ann", "101")) == allowed
+  expect verdict("sam", each(Role.tenant, Role.steward), db => db.requests.put("ann", "101"))
+    == "nobody asks to be let in for someone else"
 }
 
 test "every neighbor's household is in the register" {
-  expect not is_allowed_on_record(:steward, db => db.households.remove("bo"))
-  expect not is_allowed_on_record(:steward, db => db.residents.put("ann", Resident {
-    household_id: "9",
-    since: 0,
-  }))
+  rule = "every neighbor's household is in the register"
+  homeless = Resident { household_id: "9", since: 0 }
+  expect verdict_on_record(:steward, db => db.households.remove("bo")) == rule
+  expect verdict_on_record(:steward, db => db.residents.put("ann", homeless)) == rule
 }
 
 // Adds a reply to thread 1 under a new alias, with none of the mutations' checks.
@@ -118,64 +124,67 @@ fn join_in(edit db: State, user_id: Str, byline: Byline, households: Size) {
 }
 
 const too_narrow = Byline { ..on_floor_2, stairwell: "A" }
+const cover_rule = "an alias's bylines, taken together, fit enough households when posted"
 
 test "a byline fits enough households, and says truly how many" {
-  expect is_allowed("bo", db => join_in(edit db, "bo", in_stairwell_a, 3))
-  expect not is_allowed("bo", db => join_in(edit db, "bo", in_stairwell_a, 4))
-  expect not is_allowed("bo", db => join_in(edit db, "bo", too_narrow, each(2, 3)))
+  expect verdict("bo", db => join_in(edit db, "bo", in_stairwell_a, 3)) == allowed
+  expect verdict("bo", db => join_in(edit db, "bo", in_stairwell_a, 4)) == cover_rule
+  expect verdict("bo", db => join_in(edit db, "bo", too_narrow, each(2, 3))) == cover_rule
 }
 
 test "an alias's bylines are taken together" {
-  expect is_allowed("ann", db => db.posts.put((1, 1), post(0, Byline {}, 3)))
+  expect verdict("ann", db => db.posts.put((1, 1), post(0, Byline {}, 3))) == allowed
   (shown, households) = each((on_floor_2, 3), (in_stairwell_a, 3), (too_narrow, 2))
-  expect not is_allowed("ann", db => {
+  expect cover_rule == verdict("ann", db => {
     db.aliases.put(0, Alias { thread: 1, shown, first_post: 0 })
     db.posts.put((1, 1), post(0, in_stairwell_a, households))
   })
 }
 
+const honesty_rule = "a neighbor posts under their own alias, with a byline that's true"
+
 test "a byline is a neighbor's, and is true of their home" {
-  expect not is_allowed("cy", db => join_in(edit db, "cy", in_stairwell_a, 3))
-  expect not is_allowed("sam", Role.steward.rank(), db => join_in(edit db, "sam", Byline {}, 4))
+  expect verdict("cy", db => join_in(edit db, "cy", in_stairwell_a, 3)) == honesty_rule
+  expect verdict("sam", :steward, db => join_in(edit db, "sam", Byline {}, 4)) == honesty_rule
 }
 
 test "an alias belongs to one person and one thread" {
+  rule = "an alias belongs to one person and one thread"
   anns_alias = Held { current: 0, retired: [] }
-  expect not is_allowed("bo", db => db.posts.put((1, 1), post(0, on_floor_2, 3)))
-  expect not is_allowed("bo", db => db.holders.put(("bo", 1), anns_alias))
-  expect not is_allowed("ann", db => db.holders.put(("ann", 2), anns_alias))
-  expect not is_allowed("ann", db => db.posts.put((2, 0), post(0, on_floor_2, 3)))
-  expect not is_allowed("bo", db => {
+  expect verdict("bo", db => db.posts.put((1, 1), post(0, on_floor_2, 3))) == honesty_rule
+  expect verdict("bo", db => db.holders.put(("bo", 1), anns_alias)) == rule
+  expect verdict("ann", db => db.holders.put(("ann", 2), anns_alias)) == rule
+  expect verdict("ann", db => db.posts.put((2, 0), post(0, on_floor_2, 3))) == honesty_rule
+  expect rule == verdict("bo", db => {
     join_in(edit db, "bo", on_floor_2, 3)
     db.holders.put(("bo", 1), Held { current: 1, retired: [0] })
   })
 }
 
 test "an alias is named after its first post, and keeps that name" {
-  for first_post in [none, some(0), some(1), some(2)] {
-    expect (first_post == 1) == is_allowed("bo", db => {
+  rule = "an alias is named after its first post, and keeps that name"
+  for first_post in [none, some(0), some(2)] {
+    expect rule == verdict("bo", db => {
       join_in(edit db, "bo", on_floor_2, 3)
       db.aliases.put(1, Alias { thread: 1, shown: on_floor_2, first_post })
     })
   }
 
-  (thread, first_post) = each((2, some(0)), (1, some(1)), (1, none))
-  expect not is_allowed("ann", db => db.aliases.put(0, Alias {
-    thread,
-    shown: on_floor_2,
-    first_post,
-  }))
+  for (thread, first_post) in [(2, some(0)), (1, some(1)), (1, none)] {
+    renamed = Alias { thread, shown: on_floor_2, first_post }
+    expect verdict("ann", db => db.aliases.put(0, renamed)) == rule
+  }
 }
 
-test "nobody rewrites a post" {
-  (user_id, role) = each(("ann", 0), ("sam", Role.steward.rank()))
-  title: Title? = each(none, some("All is well"))
-  expect not is_allowed(user_id, role, db => db.posts.remove((1, 0)))
-  expect not is_allowed(user_id, role, db => {
-    db.posts.put((1, 0), Post { ..post(0, on_floor_2, 3), words: :written("It's fine.") })
-  })
+const posts_rule = "nobody rewrites a post, and only its writer or a steward removes its words"
 
-  expect not is_allowed(user_id, role, db => {
+test "nobody rewrites a post" {
+  (user_id, role) = each(("ann", Role.tenant), ("sam", Role.steward))
+  title: Title? = each(none, some("All is well"))
+  reworded = Post { ..post(0, on_floor_2, 3), words: :written("It's fine.") }
+  expect verdict(user_id, role, db => db.posts.remove((1, 0))) == posts_rule
+  expect verdict(user_id, role, db => db.posts.put((1, 0), reworded)) == posts_rule
+  expect posts_rule == verdict(user_id, role, db => {
     _ = db.threads.update(1, thread => { thread.title = title })
   })
 }
@@ -186,16 +195,19 @@ fn force_support(edit db: State, backer: Str, household_id: Str) {
   db.support.put((1, household_id), 1)
 }
 
+const backing_rule = "a neighbor gives only their own support, from their own household"
+
 test "a neighbor gives only their own support, from their own household" {
-  expect is_allowed("bo", db => force_support(edit db, "bo", "bo"))
-  expect not is_allowed("bo", db => force_support(edit db, "cy", each("bo", "cy")))
-  expect not is_allowed("bo", db => force_support(edit db, "bo", "101"))
-  expect not is_allowed("sam", db => force_support(edit db, "sam", "101"))
+  expect verdict("bo", db => force_support(edit db, "bo", "bo")) == allowed
+  expect verdict("bo", db => force_support(edit db, "cy", each("bo", "cy"))) == backing_rule
+  expect verdict("bo", db => force_support(edit db, "bo", "101")) == backing_rule
+  expect verdict("sam", db => force_support(edit db, "sam", "101")) == backing_rule
 }
 
 test "a household counts only while someone in it supports" {
-  expect not is_allowed("bo", db => db.support.put((1, "101"), 1))
-  expect not is_allowed("bo", db => {
+  rule = "a household counts once, and only while it supports"
+  expect verdict("bo", db => db.support.put((1, "101"), 1)) == rule
+  expect rule == verdict("bo", db => {
     force_support(edit db, "bo", "bo")
     db.support.put((1, "cy"), 1)
   })
@@ -203,24 +215,26 @@ test "a household counts only while someone in it supports" {
 
 test "only a steward posts an update or closes a complaint" {
   update = Post { ..post(0, on_floor_2, 3), signature: none }
-  for (role, may) in [(Role.steward, true), (Role.tenant, false)] {
-    expect is_allowed("ann", role.rank(), db => db.posts.put((1, 1), update)) == may
-    expect may == is_allowed("ann", role.rank(), db => {
-      _ = db.threads.update(1, thread => { thread.status = :fixed })
-    })
-  }
+  (role, expected) = each(
+    (Role.steward, allowed),
+    (Role.tenant, "only a steward posts an update or closes a complaint"),
+  )
+  expect verdict("ann", role, db => db.posts.put((1, 1), update)) == expected
+  expect expected == verdict("ann", role, db => {
+    _ = db.threads.update(1, thread => { thread.status = :fixed })
+  })
 }
 
 test "only its writer withdraws a post, only a steward takes one down, and its byline stays" {
-  (user_id, role, words, may) = each(
-    ("ann", Role.tenant, Words.withdrawn, true),
-    ("bo", Role.tenant, Words.withdrawn, false),
-    ("sam", Role.steward, Words.withdrawn, false),
-    ("sam", Role.steward, Words.taken_down("Rude."), true),
-    ("ann", Role.tenant, Words.taken_down("Rude."), false),
+  (user_id, role, words, expected) = each(
+    ("ann", Role.tenant, Words.withdrawn, allowed),
+    ("bo", Role.tenant, Words.withdrawn, posts_rule),
+    ("sam", Role.steward, Words.withdrawn, posts_rule),
+    ("sam", Role.steward, Words.taken_down("Rude."), allowed),
+    ("ann", Role.tenant, Words.taken_down("Rude."), posts_rule),
   )
   (emptied, resigned) =
     (Post { ..post(0, on_floor_2, 3), words }, Post { ..post(0, Byline {}, 3), words })
-  expect is_allowed(user_id, role.rank(), db => db.posts.put((1, 0), emptied)) == may
-  expect not is_allowed(user_id, role.rank(), db => db.posts.put((1, 0), resigned))
+  expect verdict(user_id, role, db => db.posts.put((1, 0), emptied)) == expected
+  expect verdict(user_id, role, db => db.posts.put((1, 0), resigned)) == posts_rule
 }
