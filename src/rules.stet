@@ -97,12 +97,63 @@ fn posts_stand(before: State, after: State, user_id: Str, is_steward: Bool) -> B
   })
 }
 
-// A title is never changed, and only goes once its first post's words have.
+// A title is never changed, and goes just when its first post's words do.
 fn titles_stand(before: State, after: State) -> Bool {
+  goes_with_words = after.posts.all_changes(before.posts, ((number, position), _, post) => {
+    position != 0 or post?.words is some(:written(_)) or not is_standing(after, number)
+  })
+
+  goes_with_words
+    and after.threads.all_changes(before.threads, (number, old_thread, new_thread) => {
+      earlier = old_thread else return true
+      thread = new_thread else return false
+      is_removed =
+        after.posts.get((number, 0)) is some(opening) and opening.words is not :written(_)
+      thread.title == earlier.title or (thread.title is none and is_removed)
+    })
+}
+
+fn is_standing(state: State, thread: Int) -> Bool {
+  state.threads.get(thread) is some(found) and found.title is not none
+}
+
+// A new post has its words, and goes at the end. A title never comes back, so a thread that stands
+// after a change also stood before it, unless it's new.
+fn posts_extend_standing_threads(before: State, after: State) -> Bool {
+  after.posts.all_changes(before.posts, ((thread, position), old_post, new_post) => {
+    if old_post is not none { return true }
+    is_standing(after, thread)
+      and position == before.posts.count_under(thread)
+      and new_post?.words is some(:written(_))
+  })
+}
+
+fn backings_are_for_standing_threads(before: State, after: State) -> Bool {
+  after.backings.all_changes(before.backings, ((_, thread), _, new_backing) => {
+    new_backing is none or is_standing(after, thread)
+  })
+}
+
+// A thread begins open, with a neighbor's post. Apart from losing its title, it then only changes
+// along with a new post, so its day can't show when it was supported.
+fn threads_follow_their_posts(before: State, after: State) -> Bool {
   after.threads.all_changes(before.threads, (number, old_thread, new_thread) => {
-    earlier = old_thread else return true
     thread = new_thread else return false
-    is_removed = after.posts.get((number, 0)) is some(opening) and opening.words is not :written(_)
-    thread.title == earlier.title or (thread.title is none and is_removed)
+    next = (number, before.posts.count_under(number))
+    added = if before.posts.has(next) { none } else { after.posts.get(next) }
+    earlier = old_thread else return thread.status is :open and added?.signature is not none
+    thread.topic == earlier.topic
+      and thread.status == (added?.new_status else earlier.status)
+      and thread.active_on == (added?.day else earlier.active_on)
+  })
+}
+
+// A status that a post gives takes effect, and a neighbor's only reopens what was said to be fixed.
+fn statuses_are_as_posted(before: State, after: State) -> Bool {
+  after.posts.all_changes(before.posts, ((thread, _), old_post, new_post) => {
+    if old_post is not none { return true }
+    status = new_post?.new_status else return true
+    is_reopening = status is :open and before.threads.get(thread)?.status is some(:fixed)
+    after.threads.get(thread)?.status == status and (new_post?.signature is none or is_reopening)
   })
 }

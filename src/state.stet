@@ -147,6 +147,19 @@ pub State is saved_state.Stored {
       posts_stand(before, after, tx.user_id, is_steward) and titles_stand(before, after),
     )
     proved require kept_posts
+
+    kept_standing = tx.keeps_rule(
+      "posts and support are only added to a complaint that stands",
+      posts_extend_standing_threads(before, after)
+        and backings_are_for_standing_threads(before, after),
+    )
+    proved require kept_standing
+
+    kept_threads = tx.keeps_rule(
+      "a complaint keeps its topic, and only a post that says so changes how it stands",
+      threads_follow_their_posts(before, after) and statuses_are_as_posted(before, after),
+    )
+    proved require kept_threads
   }
 
   // This runs after every change too, and a release tests it on the rows that it starts with.

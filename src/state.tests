@@ -2,7 +2,7 @@
 // would notice if a rule were weakened or removed.
 
 import time
-import ../share/complaints { Title, Words }
+import ../share/complaints { Status, Title, Words }
 import ./rows { Signature }
 
 fn household(apartment: Apartment, floor: Int, stairwell: Str = "A") -> Household {
@@ -50,7 +50,10 @@ fn post(alias: Size, byline: Byline, households: Size) -> Post {
 // Returns the name of the first rule that `user_id` would break by making this edit. The tests say
 // which they expect, or a second rule could hide that the first had been weakened.
 fn verdict(user_id: Str, role: Role = :tenant, make_edit: fn(edit State)) -> Text {
-  before = sample_state()
+  verdict_from(sample_state(), user_id, role, make_edit)
+}
+
+fn verdict_from(before: State, user_id: Str, role: Role, make_edit: fn(edit State)) -> Text {
   var after = copy before, tx = saved_state.fake_tx(user_id, Moment.epoch(), role.rank())
   make_edit(edit after)
   saved_state.run_rules(before, after, edit tx)
@@ -220,9 +223,10 @@ test "only a steward posts an update or closes a complaint" {
     (Role.tenant, "only a steward posts an update or closes a complaint"),
   )
   expect verdict("ann", role, db => db.posts.put((1, 1), update)) == expected
-  expect expected == verdict("ann", role, db => {
-    _ = db.threads.update(1, thread => { thread.status = :fixed })
-  })
+  expect expected
+    == verdict("ann", role, db => db.add_post(1, Post { ..update, new_status: Status.fixed }))
+  expect verdict("ann", db => set_status(edit db, :fixed))
+    == "only a steward posts an update or closes a complaint"
 }
 
 test "only its writer withdraws a post, only a steward takes one down, and its byline stays" {
@@ -235,6 +239,82 @@ test "only its writer withdraws a post, only a steward takes one down, and its b
   )
   (emptied, resigned) =
     (Post { ..post(0, on_floor_2, 3), words }, Post { ..post(0, Byline {}, 3), words })
-  expect verdict(user_id, role, db => db.posts.put((1, 0), emptied)) == expected
-  expect verdict(user_id, role, db => db.posts.put((1, 0), resigned)) == posts_rule
+  expect verdict(user_id, role, db => remove_opening(edit db, emptied)) == expected
+  expect verdict(user_id, role, db => remove_opening(edit db, resigned)) == posts_rule
+
+  // The title can't stay behind.
+  expect verdict(user_id, role, db => db.posts.put((1, 0), emptied)) == posts_rule
+}
+
+fn remove_opening(edit db: State, emptied: Post) {
+  db.posts.put((1, 0), emptied)
+  _ = db.threads.update(1, thread => { thread.title = none })
+}
+
+const standing_rule = "posts and support are only added to a complaint that stands"
+
+test "a complaint that has been removed takes no post and no support" {
+  var removed = sample_state()
+  remove_opening(edit removed, Post { ..post(0, on_floor_2, 3), words: :withdrawn })
+  update = Post { ..post(0, on_floor_2, 3), signature: none }
+  expect verdict_from(removed, "bo", :tenant, db => join_in(edit db, "bo", on_floor_2, 3))
+    == standing_rule
+  expect verdict_from(removed, "sam", :steward, db => db.add_post(1, update)) == standing_rule
+  expect verdict_from(removed, "bo", :tenant, db => force_support(edit db, "bo", "bo"))
+    == standing_rule
+}
+
+test "a post goes at the end of a thread that exists, and has its words" {
+  update = Post { ..post(0, on_floor_2, 3), signature: none }
+  for key in [(1, -1), (1, 2), (2, 0)] {
+    expect verdict("sam", :steward, db => db.posts.put(key, update)) == standing_rule
+  }
+
+  expect verdict("sam", :steward, db => db.add_post(1, Post { ..update, words: :withdrawn }))
+    == standing_rule
+}
+
+const thread_rule =
+  "a complaint keeps its topic, and only a post that says so changes how it stands"
+
+fn set_status(edit db: State, status: Status) {
+  _ = db.threads.update(1, thread => { thread.status = status })
+}
+
+test "a complaint's topic never changes, and its status and day only do with a post" {
+  (user_id, role) = each(("ann", Role.tenant), ("sam", Role.steward))
+  saved = sample_state().threads.get(1) else never
+  for changed in [
+    Thread { ..saved, topic: :noise },
+    Thread { ..saved, status: :open },
+    Thread { ..saved, active_on: some_day.plus_days(1) else never },
+  ] {
+    expect verdict(user_id, role, db => db.threads.put(1, changed)) == thread_rule
+  }
+}
+
+test "a neighbor only reopens a complaint that was fixed, even if they're a steward too" {
+  role = each(Role.tenant, Role.steward)
+  reopening = Post { ..post(0, on_floor_2, 3), new_status: Status.open }
+  var fixed = sample_state()
+  set_status(edit fixed, :fixed)
+  expect verdict_from(fixed, "ann", role, db => db.add_post(1, reopening)) == allowed
+  expect verdict_from(fixed, "ann", role, db => db.posts.put((1, 1), reopening)) == thread_rule
+  expect verdict("ann", role, db => db.add_post(1, reopening)) == thread_rule
+}
+
+test "a complaint begins open, with a neighbor's post" {
+  (status, is_signed, expected) = each(
+    (Status.open, true, allowed),
+    (Status.open, false, thread_rule),
+    (Status.fixed, true, thread_rule),
+  )
+  expect expected == verdict("bo", :steward, db => {
+    db.threads.put(2, Thread { title: "Mice", topic: :pests, status, active_on: some_day })
+    if is_signed {
+      db.aliases.put(1, Alias { thread: 2, shown: on_floor_2, first_post: 0 })
+      db.holders.put(("bo", 2), Held { current: 1, retired: [] })
+      db.add_post(2, post(1, on_floor_2, 3))
+    }
+  })
 }
