@@ -8,6 +8,30 @@ fn is_register_unchanged(before: State, after: State) -> Bool {
     and after.residents.all_changes(before.residents, (_, _, _) => false)
 }
 
+// A row that's saved dates from now, unless it stays where it was and keeps its date.
+fn arrivals_are_dated(before: State, after: State) -> Bool {
+  homes_are_dated = after.households.all_changes(before.households, (_, old_home, new_home) => {
+    home = new_home else return true
+    home.since == after.next_alias()
+      or (old_home?.place == home.place and old_home?.since == home.since)
+  })
+
+  homes_are_dated and after.residents.all_changes(before.residents, (_, _, resident) => {
+    resident is none or resident?.since == after.next_alias()
+  })
+}
+
+// Once an alias has been used, it gets no cover from a household that didn't give it cover already,
+// in the same place. So one that's added, joins or is corrected onto its floor gives none.
+spec fn no_crowd_gains_a_household(before: State, after: State) -> Bool {
+  every alias: Int, id: Text {
+    if alias < after.next_alias() and after.gives_cover(id, alias) {
+      before.gives_cover(id, alias)
+        and before.households.row(id)?.place == after.households.row(id)?.place
+    }
+  }
+}
+
 // Each new post's byline is part of what its alias has shown, and enough households fit all of
 // that.
 fn has_enough_cover(before: State, after: State) -> Bool {
@@ -52,14 +76,17 @@ fn aliases_keep_their_names(before: State, after: State) -> Bool {
 }
 
 // A new post is by a neighbor, under their own alias in that thread, and is true of their home.
+// They've lived there since the alias was first used, so they're among those that it counts.
 fn posts_are_honest(before: State, after: State, user_id: Str) -> Bool {
   after.posts.all_changes(before.posts, ((thread, _), old_post, new_post) => {
     if old_post is not none { return true }
     signature = new_post?.signature else return true
     resident = before.residents.get(user_id) else return false
     household = before.households.get(resident.household_id) else return false
+    is_new = not before.aliases.has(signature.alias)
     after.holders.get((user_id, thread))?.current == signature.alias
       and signature.byline.fits(household.place)
+      and (is_new or max(resident.since, household.since) <= signature.alias)
   })
 }
 

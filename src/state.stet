@@ -106,6 +106,17 @@ pub State is saved_state.Stored {
     )
     proved require kept_history
 
+    kept_arrivals = tx.keeps_rule(
+      "a household or a resident is saved with when it came to its place",
+      arrivals_are_dated(before, after),
+    )
+    proved require kept_arrivals
+
+    // The harm that those dates prevent. A test's bad changes skip this, as they do `keeps_rule`.
+    if not tx.skips_proof {
+      proved require no_crowd_gains_a_household(before, after)
+    }
+
     kept_cover = tx.keeps_rule(
       "an alias's bylines, taken together, fit enough households when posted",
       has_enough_cover(before, after) and aliases_forget_nothing(before, after),
@@ -164,7 +175,7 @@ pub State is saved_state.Stored {
 
   // This runs after every change too, and a release tests it on the rows that it starts with.
   fn invariants(before: State, after: State, edit checks: saved_state.Checks) {
-    State { households, residents, backings, support, .. } = after
+    State { households, residents, aliases, backings, support, .. } = after
     has_household = residents.all_new_values(
       before.residents,
       it => it.household_id,
@@ -175,6 +186,14 @@ pub State is saved_state.Stored {
       })
 
     checks.guard_rule("every neighbor's household is in the register", has_household)
+
+    // Otherwise a `since` of `next_alias()` wouldn't be later than every alias.
+    is_numbered = aliases.all_changes(before.aliases, (number, old_alias, new_alias) => {
+      new_alias is not none and (old_alias is not none or 0 <= number < after.next_alias())
+    })
+
+    kept_numbers = checks.keeps_rule("aliases are numbered from 0, with no gaps", is_numbered)
+    proved require kept_numbers
 
     // A complaint's total is its number of rows in `support`, whose key is the household.
     is_counted = backings.totals_match(
@@ -223,15 +242,15 @@ pub fn State.homes_behind(self, alias: Size) -> List<Place> {
   homes
 }
 
-fn State.is_behind(self, household_id: Str, alias: Size) -> Bool {
-  // An empty apartment gives no cover, and nor does one whose people all came later.
-  claim if result {
-    any person_id: Text {
-      @residents.row(person_id) is some(it)
-        and it.household_id == household_id
-        and it.since <= alias
-    }
+// An empty apartment gives no cover, and nor does one that came later, or whose people all did.
+spec fn State.gives_cover(self, household_id: Str, alias: Int) -> Bool {
+  @households.row(household_id) is some(home) and home.since <= alias and any person_id: Text {
+    @residents.row(person_id) is some(it) and it.household_id == household_id and it.since <= alias
   }
+}
+
+fn State.is_behind(self, household_id: Str, alias: Size) -> Bool {
+  claim result == @gives_cover(household_id, alias)
 
   household = @households.get(household_id) else return false
   residents = @residents.all_with_key(it => it.household, household_id).values()

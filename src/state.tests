@@ -5,8 +5,8 @@ import time
 import ../share/complaints { Status, Title, Words }
 import ./rows { Signature }
 
-fn household(apartment: Apartment, floor: Int, stairwell: Str = "A") -> Household {
-  Household { apartment, place: Place { floor, stairwell }, since: 0 }
+fn household(apartment: Apartment, floor: Int, stairwell: Str = "A", since: Size = 0) -> Household {
+  Household { apartment, place: Place { floor, stairwell }, since }
 }
 
 const on_floor_2 = Byline { floors: Floors { low: 2, high: 2 } }
@@ -72,18 +72,23 @@ test "nobody sets someone else's name" {
 fn verdict_on_record(role: Role, make_edit: fn(edit State)) -> Text {
   verdict("sam", role, db => {
     make_edit(edit db)
-    db.history.insert(1, RegisterChange { at: Moment.epoch(), text: "Something changed." })
+    add_to_history(edit db)
   })
 }
 
-type RegisterEdit = add | correct | remove | let_in | move_out | agree
+fn add_to_history(edit db: State) {
+  db.history.insert(1, RegisterChange { at: Moment.epoch(), text: "Something changed." })
+}
 
-fn apply(edit db: State, change: RegisterEdit) {
+type RegisterEdit = add | correct | remove | let_in | move | move_out | agree
+
+fn apply(edit db: State, change: RegisterEdit, since: Size = 1) {
   match change {
-    :add => db.households.put("102", household("102", 1))
-    :correct => db.households.put("101", household("101", 2))
+    :add => db.households.put("102", household("102", 1, since: since))
+    :correct => db.households.put("101", household("101", 2, since: since))
     :remove => db.households.remove("101")
-    :let_in => db.residents.put("sam", Resident { household_id: "101", since: 0 })
+    :let_in => db.residents.put("sam", Resident { household_id: "101", since })
+    :move => db.residents.put("bo", Resident { household_id: "101", since })
     :move_out => db.residents.remove("bo")
     :agree => db.agreed_households = 4
   }
@@ -100,6 +105,30 @@ test "only a steward changes the register, and only on the record" {
   }
 }
 
+const arrivals_rule = "a household or a resident is saved with when it came to its place"
+
+test "an arrival is dated neither early nor late" {
+  for change in [RegisterEdit.add, :correct, :let_in, :move] {
+    expect verdict_on_record(:steward, db => apply(edit db, change, each(0, 2))) == arrivals_rule
+  }
+}
+
+test "a row that stays where it is can't be backdated" {
+  var late = sample_state()
+  late.households.put("bo", household("bo", 2, since: 1))
+  late.residents.put("bo", Resident { household_id: "bo", since: 1 })
+  is_household = each(true, false)
+  expect arrivals_rule == verdict_from(late, "sam", :steward, db => {
+    if is_household {
+      db.households.put("bo", household("bo", 2))
+    } else {
+      db.residents.put("bo", Resident { household_id: "bo", since: 0 })
+    }
+
+    add_to_history(edit db)
+  })
+}
+
 test "the register's history is never rewritten" {
   rewritten = RegisterChange { at: Moment.epoch(), text: "Nothing happened." }
   expect verdict_on_record(:steward, db => db.history.put(0, rewritten)) == history_rule
@@ -114,7 +143,7 @@ test "nobody asks to be let in for someone else" {
 
 test "every neighbor's household is in the register" {
   rule = "every neighbor's household is in the register"
-  homeless = Resident { household_id: "9", since: 0 }
+  homeless = Resident { household_id: "9", since: 1 }
   expect verdict_on_record(:steward, db => db.households.remove("bo")) == rule
   expect verdict_on_record(:steward, db => db.residents.put("ann", homeless)) == rule
 }
@@ -149,6 +178,28 @@ const honesty_rule = "a neighbor posts under their own alias, with a byline that
 test "a byline is a neighbor's, and is true of their home" {
   expect verdict("cy", db => join_in(edit db, "cy", in_stairwell_a, 3)) == honesty_rule
   expect verdict("sam", :steward, db => join_in(edit db, "sam", Byline {}, 4)) == honesty_rule
+}
+
+test "a writer who has moved since an alias began can't go on under it" {
+  var moved = sample_state()
+  moved.households.put("204", household("204", 2))
+  moved.residents.put("ed", Resident { household_id: "204", since: 0 })
+  if each(true, false) {
+    moved.households.put("ann", household("ann", 2, "B", since: 1))
+  } else {
+    moved.residents.put("ann", Resident { household_id: "bo", since: 1 })
+  }
+
+  expect verdict_from(moved, "ann", :tenant, db => db.add_post(1, post(0, on_floor_2, 3)))
+    == honesty_rule
+}
+
+test "aliases are numbered with no gaps" {
+  expect "aliases are numbered from 0, with no gaps" == verdict("bo", db => {
+    db.aliases.put(2, Alias { thread: 1, shown: on_floor_2, first_post: 1 })
+    db.holders.put(("bo", 1), Held { current: 2, retired: [] })
+    db.add_post(1, post(2, on_floor_2, 3))
+  })
 }
 
 test "an alias belongs to one person and one thread" {
