@@ -34,6 +34,7 @@ Everything else, including the whole page, which routes a newcomer or a stranger
 - A writer's own words can give them away, and so can the moment that a post appears to someone who is watching.
 - A byline is counted when it's posted. Its crowd can shrink afterward, as people move out.
 - A steward who falsifies the register weakens everyone's cover (NOTES.md, question 4).
+- Whoever is in a household can tell whether it supports a complaint, by pressing support and watching the total. A steward can't try that from apartment to apartment with their own account. They still can with a second account or a willing tenant's, or in one apartment that they entered before the complaint was posted. Each such move is listed in the register's history.
 
 ## Reading the code
 Start with share/bylines.stet and src/broadening.stet, then src/rows.stet and src/state.stet. src/access.stet says who may do what, and src/secrets.stet is the only way to the tables that tie people to aliases. The screens are in site/src/.

@@ -60,6 +60,16 @@ pub fn standing_thread(db: State, reader: Reader, number: Int) -> Thread {
   found
 }
 
+// A press that doesn't raise a total shows that the household has pressed already. A steward can
+// put their own account in any household, so they could find every supporter that way.
+pub fn check_may_support(db: State, user: User, number: Int) {
+  if is_steward(user) and not db.lived_there_before(user.id, number) {
+    fail calls.forbidden(
+      "A steward can only support complaints that were posted since they joined their household."
+    )
+  }
+}
+
 pub fn post(db: State, _reader: Reader, number: Int, position: Int) -> Post {
   db.posts.get((number, position)) else fail calls.not_found("There's no such post.")
 }

@@ -90,12 +90,22 @@ fn posts_are_honest(before: State, after: State, user_id: Str) -> Bool {
   })
 }
 
+// Support that has been given is never moved to another household.
 fn backings_are_own(before: State, after: State, user_id: Str) -> Bool {
-  after.backings.all_changes(before.backings, ((backer, thread), _, new_backing) => {
+  after.backings.all_changes(before.backings, ((backer, thread), old_backing, new_backing) => {
     backing = new_backing else return backer == user_id
     backer == user_id
+      and old_backing is none
       and backing.thread == thread
       and before.residents.get(user_id)?.household_id == backing.household_id
+  })
+}
+
+fn backings_are_from_before(before: State, after: State) -> Bool {
+  after.backings.all_changes(before.backings, ((backer, thread), _, new_backing) => {
+    if new_backing is none { return true }
+    resident = before.residents.get(backer) else return false
+    before.posts.get((thread, 0))?.signature is some(opener) and resident.since <= opener.alias
   })
 }
 

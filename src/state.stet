@@ -147,6 +147,12 @@ pub State is saved_state.Stored {
     )
     proved require kept_backings
 
+    kept_probes = tx.keeps_rule(
+      "a steward only supports a complaint from where they lived when it was posted",
+      not is_steward or backings_are_from_before(before, after),
+    )
+    proved require kept_probes
+
     kept_updates = tx.keeps_rule(
       "only a steward posts an update or closes a complaint",
       is_steward or speaks_only_as_neighbor(before, after),
@@ -270,6 +276,12 @@ pub fn State.add_post(edit self, number: Int, take post: Post) {
 
 pub fn State.opening(self, thread: Int) -> Post {
   @posts.get((thread, 0)) else panic("a thread is saved with its first post")
+}
+
+// Whether someone was already in their present household when a complaint was posted.
+pub fn State.lived_there_before(self, person_id: Str, thread: Int) -> Bool {
+  resident = @residents.get(person_id) else return false
+  @posts.get((thread, 0))?.signature is some(opener) and resident.since <= opener.alias
 }
 
 // The lowest floor in the register, and the highest.

@@ -258,6 +258,40 @@ test "a neighbor gives only their own support, from their own household" {
   expect verdict("sam", db => force_support(edit db, "sam", "101")) == backing_rule
 }
 
+test "only its giver takes support back, and it doesn't follow them when they move" {
+  var moved = sample_state()
+  force_support(edit moved, "bo", "101")
+  (user_id, role, expected) = each(
+    ("bo", Role.tenant, allowed),
+    ("cy", Role.tenant, backing_rule),
+    ("sam", Role.steward, backing_rule),
+  )
+  expect expected == verdict_from(moved, user_id, role, db => {
+    db.backings.remove(("bo", 1))
+    db.support.remove((1, "101"))
+  })
+
+  expect backing_rule == verdict_from(moved, "bo", :tenant, db => {
+    db.support.remove((1, "101"))
+    force_support(edit db, "bo", "bo")
+  })
+}
+
+test "a steward only supports a complaint from where they lived when it was posted" {
+  (role, since, expected) = each(
+    (Role.steward, 0, allowed),
+    (
+      Role.steward,
+      1,
+      "a steward only supports a complaint from where they lived when it was posted",
+    ),
+    (Role.tenant, 1, allowed),
+  )
+  var joined = sample_state()
+  joined.residents.put("sam", Resident { household_id: "bo", since })
+  expect verdict_from(joined, "sam", role, db => force_support(edit db, "sam", "bo")) == expected
+}
+
 test "a household counts only while someone in it supports" {
   rule = "a household counts once, and only while it supports"
   expect verdict("bo", db => db.support.put((1, "101"), 1)) == rule

@@ -63,6 +63,37 @@ test "moving someone changes no total, and doesn't let them count twice" {
   })
 }
 
+// A press that didn't raise the total would tell them that the household had pressed already.
+test "a steward can't find the supporters by moving their own account and pressing" {
+  play(() => {
+    b = block()
+    _ = sample.complain(b.ann, no_facts)
+    b.di.send(Server.support.set(1, true))
+    for apartment in ["101", "102"] {
+      move(b.steward, "admin", apartment)
+      expect b.steward.send(Server.support.set(1, true)) fails e
+        and e.message.starts_with("A steward can only support complaints that were posted since")
+      expect households(b.steward) == 1
+    }
+  })
+}
+
+test "a steward supports what's posted once they've moved in, and a newcomer anything" {
+  play(() => {
+    b = block()
+    move(b.steward, "admin", "404")
+    _ = sample.complain(b.ann, no_facts)
+    for neighbor in [copy b.steward, let_in(b.steward, "gus", "102")] {
+      neighbor.send(Server.support.set(1, true))
+    }
+
+    expect households(b.bo) == 2
+    move(b.steward, "admin", "401")
+    b.steward.send(Server.support.set(1, false))
+    expect households(b.bo) == 1
+  })
+}
+
 test "only a neighbor gives support, and only to a complaint that exists" with test_tabs {
   play(() => {
     b = block()
