@@ -8,6 +8,33 @@ fn is_register_unchanged(before: State, after: State) -> Bool {
     and after.residents.all_changes(before.residents, (_, _, _) => false)
 }
 
+// Whether the posts, the support, and who is behind them are all as they were.
+fn is_board_unchanged(before: State, after: State) -> Bool {
+  after.threads.all_changes(before.threads, (_, _, _) => false)
+    and after.posts.all_changes(before.posts, (_, _, _) => false)
+    and after.aliases.all_changes(before.aliases, (_, _, _) => false)
+    and after.holders.all_changes(before.holders, (_, _, _) => false)
+    and after.backings.all_changes(before.backings, (_, _, _) => false)
+    and after.support.all_changes(before.support, (_, _, _) => false)
+}
+
+// Whether people's names, their requests and the register's history are all as they were.
+fn are_records_unchanged(before: State, after: State) -> Bool {
+  after.names.all_changes(before.names, (_, _, _) => false)
+    and after.requests.all_changes(before.requests, (_, _, _) => false)
+    and after.history.all_changes(before.history, (_, _, _) => false)
+}
+
+// Only a steward adds a line, with the true time. It's numbered next, or no page would list it.
+fn history_only_grows(before: State, after: State, now: Moment, is_steward: Bool) -> Bool {
+  after.history.all_changes(before.history, (number, old_line, new_line) => {
+    is_steward
+      and old_line is none
+      and new_line?.at == now
+      and before.history.size() <= number < after.history.size()
+  })
+}
+
 // A row that's saved dates from now, unless it stays where it was and keeps its date.
 fn arrivals_are_dated(before: State, after: State) -> Bool {
   homes_are_dated = after.households.all_changes(before.households, (_, old_home, new_home) => {

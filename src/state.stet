@@ -86,13 +86,15 @@ pub State is saved_state.Stored {
     is_steward = tx.role >= Role.steward.rank()
 
     only_own_name = names.all_changes(before.names, (member_id, _, _) => member_id == tx.user_id)
-    tx.guard_rule("nobody sets someone else's name", only_own_name)
+    kept_name = tx.keeps_rule("nobody sets someone else's name", only_own_name)
+    proved require kept_name
 
     only_own_request = requests.all_changes(before.requests, (member_id, _, request) => {
       member_id == tx.user_id or (is_steward and request is none)
     })
 
-    tx.guard_rule("nobody asks to be let in for someone else", only_own_request)
+    kept_request = tx.keeps_rule("nobody asks to be let in for someone else", only_own_request)
+    proved require kept_request
 
     is_same_register = is_register_unchanged(before, after)
     kept_register =
@@ -102,7 +104,7 @@ pub State is saved_state.Stored {
     is_recorded = is_same_register or history.size() > before.history.size()
     kept_history = tx.keeps_rule(
       "every change to the register is added to its history, and stays there",
-      is_recorded and history.all_old_rows(before.history, _ => false),
+      is_recorded and history_only_grows(before, after, tx.now, is_steward),
     )
     proved require kept_history
 
@@ -177,6 +179,20 @@ pub State is saved_state.Stored {
       threads_follow_their_posts(before, after) and statuses_are_as_posted(before, after),
     )
     proved require kept_threads
+
+    is_same_board = is_board_unchanged(before, after)
+    kept_out = tx.keeps_rule(
+      "only a neighbor or a steward changes anything on the board",
+      is_same_board or is_steward or before.residents.has(tx.user_id),
+    )
+    proved require kept_out
+
+    // A mark on a writer's own row, or a line with a time, would show a steward who had posted.
+    kept_unmarked = tx.keeps_rule(
+      "a change to the board leaves no mark on an account or the register",
+      is_same_board or (is_same_register and are_records_unchanged(before, after)),
+    )
+    proved require kept_unmarked
   }
 
   // This runs after every change too, and a release tests it on the rows that it starts with.

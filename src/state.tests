@@ -135,6 +135,17 @@ test "the register's history is never rewritten" {
   expect verdict_on_record(:steward, db => db.history.remove(0)) == history_rule
 }
 
+test "a line of history is a steward's, has the true time, and is numbered next" {
+  (role, number, at) = each(
+    (Role.tenant, 1, Moment.epoch()),
+    (Role.steward, 1, Moment.epoch() + 1h),
+    (Role.steward, 2, Moment.epoch()),
+    (Role.steward, -1, Moment.epoch()),
+  )
+  line = RegisterChange { at, text: "Something changed." }
+  expect verdict("sam", role, db => db.history.put(number, line)) == history_rule
+}
+
 test "nobody asks to be let in for someone else" {
   expect verdict("ann", db => db.requests.put("ann", "101")) == allowed
   expect verdict("sam", each(Role.tenant, Role.steward), db => db.requests.put("ann", "101"))
@@ -400,6 +411,38 @@ test "a complaint begins open, with a neighbor's post" {
       db.aliases.put(1, Alias { thread: 2, shown: on_floor_2, first_post: 0 })
       db.holders.put(("bo", 2), Held { current: 1, retired: [] })
       db.add_post(2, post(1, on_floor_2, 3))
+    }
+  })
+}
+
+test "someone who has moved out can't withdraw a post or take back support" {
+  var left = sample_state()
+  force_support(edit left, "ann", "ann")
+  left.residents.remove("ann")
+  rule = "only a neighbor or a steward changes anything on the board"
+  withdrawn = Post { ..post(0, on_floor_2, 3), words: :withdrawn }
+  expect verdict_from(left, "ann", :tenant, db => remove_opening(edit db, withdrawn)) == rule
+  expect rule == verdict_from(left, "ann", :tenant, db => {
+    db.backings.remove(("ann", 1))
+    db.support.remove((1, "ann"))
+  })
+}
+
+type Mark = name | request | history | register
+
+test "posting or supporting leaves no mark on an account or the register" {
+  (is_post, mark) = (each(true, false), each(Mark.name, Mark.request, Mark.history, Mark.register))
+  rule = "a change to the board leaves no mark on an account or the register"
+  expect rule == verdict("bo", :steward, db => {
+    if is_post { join_in(edit db, "bo", on_floor_2, 3) } else { force_support(edit db, "bo", "bo") }
+    match mark {
+      :name => db.names.put("bo", "Bo, who has written")
+      :request => db.requests.put("bo", "202")
+      :history => add_to_history(edit db)
+      :register => {
+        db.residents.remove("di")
+        add_to_history(edit db)
+      }
     }
   })
 }
