@@ -2,11 +2,12 @@
 import text_search
 import time
 import server/backend { User }
+import server/store
 import ../share/bylines { Byline }
 import ../share/complaints { Status, Topic }
 import ./access
 import ./paging
-import ./rows { Thread }
+import ./rows { Post, Thread }
 import ./state { State }
 
 pub type Order = latest | support
@@ -43,21 +44,42 @@ pub data Listing {
 
 const page_size = 15
 
-// Of two complaints that are otherwise equal, the one that was last written on comes first.
+type Posts = store.Table<(Int, Int), Post>
+
+// A complaint that matches the search and the topic.
+data Found { number: Int, thread: Thread, supporters: Int }
+
+// The helpers aren't given `db`, so that secrecy.stet can prove that only the totals of support
+// make a difference.
 export query list(user: User, db: State, filter: Filter) -> Listing {
   _ = access.reader(db, user)
-  var found = db.threads.all().reversed().to_list()
+  found = matching(db.threads, db.posts, filter)
+    .map(((number, thread)) => Found { number, thread, supporters: db.supporters(number) })
+  arrange(found, db.posts, filter)
+}
+
+fn matching(
+  threads: store.Table<Int, Thread>,
+  posts: Posts,
+  filter: Filter,
+) -> List<(Int, Thread)> {
+  var found = threads.all().reversed().to_list()
   words = words_of(filter.search)
   found.retain(((_, thread)) => filter.topic is none or filter.topic == thread.topic)
-  found.retain(((number, thread)) => has_words(db, number, thread, words))
-  closed_count = found.count(((_, thread)) => shelf_of(thread) is :closed)
+  found.retain(((number, thread)) => has_words(posts, number, thread, words))
+  found
+}
+
+// Of two complaints that are otherwise equal, the one that was last written on comes first.
+fn arrange(take found: List<Found>, posts: Posts, filter: Filter) -> Listing {
+  closed_count = found.count(it => shelf_of(it.thread) is :closed)
   unresolved_count = found.size - closed_count
-  found.retain(((_, thread)) => shelf_of(thread) == filter.shelf)
-  found.sort_with((a, b) => a.1.active_on > b.1.active_on)
-  if filter.order is :support { found.sort_by(((number, _)) => -db.supporters(number)) }
+  found.retain(it => shelf_of(it.thread) == filter.shelf)
+  found.sort_with((a, b) => a.thread.active_on > b.thread.active_on)
+  if filter.order is :support { found.sort_by(it => -it.supporters) }
 
   page = paging.page(filter.page, found.size, page_size)
-  complaints = found[page.start..page.end].map(((number, thread)) => summary(db, number, thread))
+  complaints = found[page.start..page.end].map(it => summary(posts, it))
   Listing { complaints, unresolved_count, closed_count, page: page.number, page_count: page.count }
 }
 
@@ -72,14 +94,15 @@ fn words_of(search: Str) -> List<Text> {
 }
 
 // A search looks in the title and the first post.
-fn has_words(db: State, number: Int, thread: Thread, words: [Text]) -> Bool {
+fn has_words(posts: Posts, number: Int, thread: Thread, words: [Text]) -> Bool {
   if words.is_empty() { return true }
-  text = text_search.fold("{thread.title else ""} {db.opening(number).words.text()}")
+  text = text_search.fold("{thread.title else ""} {opening_of(posts, number).words.text()}")
   words.all(word => text.contains(word))
 }
 
-fn summary(db: State, number: Int, thread: Thread) -> Summary {
-  opening = db.opening(number)
+fn summary(posts: Posts, found: Found) -> Summary {
+  Found { number, thread, supporters } = found
+  opening = opening_of(posts, number)
   Summary {
     number,
     title: thread.title,
@@ -87,8 +110,12 @@ fn summary(db: State, number: Int, thread: Thread) -> Summary {
     status: thread.status,
     byline: (opening.signature else panic("a neighbor begins each thread")).byline,
     excerpt: opening.words.text().first_bytes(400),
-    replies: db.posts.count_under(number) - 1,
-    supporters: db.supporters(number),
+    replies: posts.count_under(number) - 1,
+    supporters,
     active_on: thread.active_on,
   }
+}
+
+fn opening_of(posts: Posts, thread: Int) -> Post {
+  posts.get((thread, 0)) else panic("a thread is saved with its first post")
 }

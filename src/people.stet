@@ -41,19 +41,21 @@ pub Person is fields.Fields
 
 export query list(steward: Staff) -> List<Person> {
   db = database.state()
-  database.members().list().items.map(member => {
-    lodging = residents.lodging_of(db, member.id)
-    Person {
-      id: member.id,
-      name: account.name_of(db, member.id),
-      email: member.name,
-      apartment: db.households.get(lodging.household_id else "")?.apartment else "",
-      lodging,
-      role: roles.with_rank(member.role),
-      is_blocked: member.disabled,
-      is_me: member.id == steward.id,
-    }
-  })
+  database.members().list().items.map(member => describe(steward, db, member))
+}
+
+pub fn describe(steward: Staff, db: State, member: members.Member) -> Person {
+  lodging = residents.lodging_of(db, member.id)
+  Person {
+    id: member.id,
+    name: account.name_of(db, member.id),
+    email: member.name,
+    apartment: db.households.get(lodging.household_id else "")?.apartment else "",
+    lodging,
+    role: roles.with_rank(member.role),
+    is_blocked: member.disabled,
+    is_me: member.id == steward.id,
+  }
 }
 
 export mutation set_role(steward: Staff, edit _db: State, edit tx: Tx, id: Text, role: Role) {

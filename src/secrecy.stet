@@ -1,13 +1,19 @@
 // Proves that what the board sends one person, even a steward, doesn't depend on which aliases are
-// anyone else's. Nothing calls these. Each asks a query, changes someone else's secrets, and asks
-// again.
-import server/backend { User }
+// anyone else's, or on which households support a complaint. Nothing calls these. Each asks a
+// query, changes those secrets, and asks again.
+import server/backend { Staff, User }
+import server/members
+import ./account
 import ./board
 import ./desk
+import ./people
+import ./register
 import ./removal
+import ./roles { Role }
 import ./state { State, Swap }
 import ./support
 import ./threads
+import ./tower
 
 // A refusal can give a secret away too.
 type Outcome<T, E> = replied(T) | refused(E)
@@ -18,6 +24,7 @@ fn outcome<T, E>(ask: fn() -> T fails E) -> Outcome<T, E> {
 
 pub fn thread_keeps_secrets(edit db: State, user: User, number: Int, swap: Swap) -> ProofOnly<Bool>
     fails nothing {
+  proved require swap.keeps_totals(db)
   claim result
 
   before = outcome(() => threads.read(user, db, number))
@@ -32,6 +39,7 @@ pub fn board_keeps_secrets(
   filter: board.Filter,
   swap: Swap,
 ) -> ProofOnly<Bool> fails nothing {
+  proved require swap.keeps_totals(db)
   claim result
 
   before = outcome(() => board.list(user, db, filter))
@@ -42,6 +50,7 @@ pub fn board_keeps_secrets(
 
 pub fn marks_keep_secrets(edit db: State, user: User, number: Int, swap: Swap) -> ProofOnly<Bool>
     fails nothing {
+  proved require swap.keeps_totals(db)
   claim result
 
   if swap.person_id == user.id { return proof_only(true) }
@@ -53,6 +62,7 @@ pub fn marks_keep_secrets(edit db: State, user: User, number: Int, swap: Swap) -
 
 pub fn desk_keeps_secrets(edit db: State, user: User, thread: Int?, swap: Swap) -> ProofOnly<Bool>
     fails nothing {
+  proved require swap.keeps_totals(db)
   claim result
 
   if swap.person_id == user.id { return proof_only(true) }
@@ -60,4 +70,78 @@ pub fn desk_keeps_secrets(edit db: State, user: User, thread: Int?, swap: Swap) 
   db.swap_secrets(swap)
   after = outcome(() => desk.open(user, db, thread))
   proof_only(identical(before, after))
+}
+
+// The other queries have no business with the secrets at all, and these two proofs keep it so.
+pub fn register_keeps_secrets(
+  edit db: State,
+  user: User,
+  staff: Staff,
+  page: Int,
+  swap: Swap,
+) -> ProofOnly<Bool> fails nothing {
+  claim result
+
+  before = (
+    outcome(() => tower.homes(user, db)),
+    outcome(() => tower.outline(user, db)),
+    outcome(() => tower.agreement(user, db)),
+    outcome(() => tower.history(user, db, page)),
+    outcome(() => register.homes(staff, db)),
+  )
+  db.swap_secrets(swap)
+  after = (
+    outcome(() => tower.homes(user, db)),
+    outcome(() => tower.outline(user, db)),
+    outcome(() => tower.agreement(user, db)),
+    outcome(() => tower.history(user, db, page)),
+    outcome(() => register.homes(staff, db)),
+  )
+  proof_only(identical(before, after))
+}
+
+pub fn accounts_keep_secrets(
+  edit db: State,
+  user: User,
+  staff: Staff,
+  member: members.Member,
+  swap: Swap,
+) -> ProofOnly<Bool> fails nothing {
+  claim result
+
+  before = (
+    outcome(() => account.me(user, db)),
+    outcome(() => account.profile(user, db)),
+    people.describe(staff, db, member),
+  )
+  db.swap_secrets(swap)
+  after = (
+    outcome(() => account.me(user, db)),
+    outcome(() => account.profile(user, db)),
+    people.describe(staff, db, member),
+  )
+  proof_only(identical(before, after))
+}
+
+// Nor is anything on the board or in the register sent to someone who hasn't been let in.
+pub fn outsiders_are_refused(
+  db: State,
+  user: User,
+  filter: board.Filter,
+  number: Int,
+  thread: Int?,
+  page: Int,
+) -> Bool fails nothing {
+  claim result
+
+  if user.role >= Role.steward.rank() or db.residents.has(user.id) { return true }
+  outcome(() => board.list(user, db, filter)) is :refused(_)
+    and outcome(() => threads.read(user, db, number)) is :refused(_)
+    and outcome(() => removal.mine(user, db, number)) is :refused(_)
+    and outcome(() => support.is_mine(user, db, number)) is :refused(_)
+    and outcome(() => desk.open(user, db, thread)) is :refused(_)
+    and outcome(() => tower.homes(user, db)) is :refused(_)
+    and outcome(() => tower.outline(user, db)) is :refused(_)
+    and outcome(() => tower.agreement(user, db)) is :refused(_)
+    and outcome(() => tower.history(user, db, page)) is :refused(_)
 }

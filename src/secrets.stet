@@ -45,12 +45,27 @@ pub fn State.stop_backing(edit self, tx: saved_state.Tx, thread: Int) {
   if backers == 1 { @support.remove(key) } else { @support.put(key, backers - 1) }
 }
 
-// Any change at all to one person's aliases and support in one thread.
-pub data Swap { person_id: Text, thread: Int, held: Held?, backing: Backing? }
+// Any change at all to one person's aliases and support in one thread, and a whole other table of
+// which households support what.
+pub data Swap {
+  person_id: Text,
+  thread: Int,
+  held: Held?,
+  backing: Backing?,
+  support: store.Table<(Int, Text), Backers>,
+}
+
+// The totals are public, so they're all that has to stay the same.
+pub spec fn Swap.keeps_totals(self, db: State) -> Bool {
+  every thread: Int {
+    @support.count_in(:under(thread)) == db.support.count_in(:under(thread))
+  }
+}
 
 // This is for the proofs in secrecy.stet. The rules would stop a mutation from using it.
 pub fn State.swap_secrets(edit self, swap: Swap) {
   key = (copy swap.person_id, swap.thread)
   if swap.held is some(held) { @holders.put(key, held) } else { @holders.remove(key) }
   if swap.backing is some(backing) { @backings.put(key, backing) } else { @backings.remove(key) }
+  @support = copy swap.support
 }

@@ -290,10 +290,6 @@ pub fn State.add_post(edit self, number: Int, take post: Post) {
   @posts.insert((number, @posts.count_under(number)), post)
 }
 
-pub fn State.opening(self, thread: Int) -> Post {
-  @posts.get((thread, 0)) else panic("a thread is saved with its first post")
-}
-
 // Whether someone was already in their present household when a complaint was posted.
 pub fn State.lived_there_before(self, person_id: Str, thread: Int) -> Bool {
   resident = @residents.get(person_id) else return false
