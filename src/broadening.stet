@@ -125,7 +125,7 @@ spec fn Cover.crowd(self, byline: Byline) -> Int {
 }
 
 // Whether a byline shows only what the writer chose to.
-spec fn is_permitted(byline: Byline, bands: Bands, home: Place, facts: Facts) -> Bool {
+pub spec fn is_permitted(byline: Byline, bands: Bands, home: Place, facts: Facts) -> Bool {
   (byline.stairwell is none or (facts.shows_stairwell and byline.stairwell == home.stairwell))
     and (byline.floors is none
       or (facts.floor != :hidden and byline.floors == bands.around(home.floor))

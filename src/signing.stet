@@ -1,6 +1,6 @@
 // Decides which alias a neighbor writes under, and among which households they can hide.
 import ../share/bylines
-import ../share/bylines { Byline }
+import ../share/bylines { Byline, Facts }
 import ./access { Neighbor }
 import ./alias_names
 import ./broadening
@@ -14,6 +14,13 @@ pub data Pen { alias: Size, is_new: Bool, cover: Cover }
 // building" would be read along with its earlier bylines, so the writer gets a new one.
 pub fn pen_for(db: State, writer: Neighbor, thread: Int) -> Pen {
   claim result.cover.homes == db.homes_behind(result.alias)
+  claim result.cover.bands == Bands { tower: db.floors(), size: db.band_floors }
+  claim if result.is_new {
+    result.alias == db.next_alias() and result.cover.shown == Byline {}
+  } else {
+    db.aliases.row(result.alias)?.shown == result.cover.shown
+  }
+
   claim result.cover.needed == db.agreed_households and result.cover.shown.fits(writer.home)
 
   if db.held_by(writer.reader, thread) is some(held)
@@ -36,13 +43,23 @@ fn cover_of(db: State, alias: Size, shown: Byline) -> Cover {
 
 // What a writer agrees to by posting. `alias` is none if they'll get a new one, and `bylines` has
 // one for each of `bylines.every_choice`.
-pub data Terms { alias: Text?, needed: Size, bylines: List<Byline> }
+pub data Terms { alias: Text?, needed: Size, bylines: List<Byline?> }
+
+pub fn Terms.byline_for(self, facts: Facts) -> Byline? {
+  try @bylines.get(try bylines.every_choice.find(facts))
+}
 
 pub fn Pen.terms(self, db: State, writer: Neighbor) -> Terms {
+  require @cover.shown.fits(writer.home)
+  claim result.alias == if @is_new { none } else { some(alias_names.name_of(db.aliases, @alias)) }
+  claim every facts: Facts {
+    result.byline_for(facts) == @cover.choose(writer.home, facts)?.byline
+  }
+
   Terms {
     alias: if @is_new { none } else { alias_names.name_of(db.aliases, @alias) },
     needed: @cover.needed,
-    bylines: bylines.every_choice.filter_map(facts => @cover.choose(writer.home, facts)?.byline),
+    bylines: bylines.every_choice.map(facts => @cover.choose(writer.home, facts)?.byline),
   }
 }
 

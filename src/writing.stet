@@ -5,6 +5,7 @@ import ../share/bylines { Facts }
 import ../share/complaints { Message, Status, Title, Topic }
 import ./access
 import ./access { Neighbor }
+import ./fair_signing
 import ./rows { Post, Signature, Thread }
 import ./signing
 import ./signing { Terms }
@@ -22,6 +23,12 @@ export mutation complain(
   title: Title,
   message: Message,
 ) -> Int {
+  claim if succeeds {
+    fair_signing.of_new_post(old db, db, result) is some(saved)
+      and fair_signing.is_as_chosen(saved, old db, user.id, facts)
+      and fair_signing.is_as_shown(saved, old db, seen.value, facts)
+  }
+
   (number, day) = (db.next_thread(), zone.to_local(tx.now).date)
   signature = sign(edit db, tx, access.neighbor(db, user), number, seen, facts)
   db.threads.insert(number, Thread { title, topic, status: :open, active_on: day })
@@ -41,6 +48,12 @@ export mutation reply(
   message: Message,
   reopens: Bool = false,
 ) {
+  claim if succeeds {
+    fair_signing.of_new_post(old db, db, number) is some(saved)
+      and fair_signing.is_as_chosen(saved, old db, user.id, facts)
+      and fair_signing.is_as_shown(saved, old db, seen.value, facts)
+  }
+
   writer = access.neighbor(db, user)
   thread = access.standing_thread(db, writer.reader, number)
   signature = sign(edit db, tx, writer, number, seen, facts)
