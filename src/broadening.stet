@@ -12,6 +12,13 @@ pub data Bands { tower: Floors, size: BandSize }
 pub fn Bands.around(self, floor: Floor) -> Floors {
   claim result.low <= floor <= result.high
   claim result.high - result.low + 1 >= min(@size, @tower.high - @tower.low + 1)
+  claim if @tower.low <= floor <= @tower.high {
+    height = result.high - result.low + 1
+    @tower.low <= result.low
+      and result.high <= @tower.high
+      and (result.low - @tower.low) % @size == 0
+      and (height == @size or (result.high == @tower.high and height < 2 * @size))
+  }
 
   (lowest, highest) = (min(@tower.low, floor), max(@tower.high, floor))
   last = max(0, (highest - lowest + 1) / @size - 1)

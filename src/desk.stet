@@ -25,6 +25,11 @@ pub type Desk = open(Offer) | closed(reason: Text)
 
 // `thread` is none for a new complaint.
 export query open(user: User, db: State, thread: Int?) -> Desk {
+  // The page draws the previews and sends back the terms, so the two have to agree.
+  claim if succeeds and result is :open(offer) {
+    every it in offer.previews { offer.terms.byline_for(it.facts) == it.chosen.byline }
+  }
+
   if access.is_only_a_steward(db, user) {
     return :closed("Only someone who lives in the tower can write as a neighbor.")
   }

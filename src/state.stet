@@ -298,6 +298,12 @@ pub fn State.lived_there_before(self, person_id: Str, thread: Int) -> Bool {
 
 // The lowest floor in the register, and the highest.
 pub fn State.floors(self) -> Floors {
+  claim every _, it in @households.contents() { result.low <= it.place.floor <= result.high }
+  claim @households.size() == 0
+    or any _, it in @households.contents() { it.place.floor == result.low }
+  claim @households.size() == 0
+    or any _, it in @households.contents() { it.place.floor == result.high }
+
   floors = @households.all().values().map(household => household.place.floor)
   Floors { low: floors.min() else 0, high: floors.max() else 0 }
 }

@@ -42,8 +42,14 @@ export query read(user: User, db: State, number: Int) -> Discussion {
 }
 
 fn letters_of(posts: [Post], aliases: store.Table<Int, Alias>) -> List<Letter> {
+  claim result.size == posts.size
+  claim every position, post in posts { shows(result[position], post, aliases) }
+
   var letters = List<Letter>(), shown = Map<Int, Byline>()
   for position, post in posts {
+    invariant letters.size == position
+    invariant every done in 0..position { shows(letters[done], posts[done], aliases) }
+
     var writer: Writer? = none
     if post.signature is some(Signature { alias, byline, households }) {
       together = byline.together_with(shown.get(alias) else Byline {})
@@ -64,4 +70,15 @@ fn letters_of(posts: [Post], aliases: store.Table<Int, Alias>) -> List<Letter> {
   }
 
   letters
+}
+
+// Whether a letter has the words and the signature that its post was saved with.
+spec fn shows(letter: Letter, post: Post, aliases: store.Table<Int, Alias>) -> Bool {
+  letter.words == post.words and match (letter.writer, post.signature) {
+    (some(writer), some(signature)) => writer.byline == signature.byline
+      and writer.households == signature.households
+      and writer.alias == alias_names.name_of(aliases, signature.alias)
+    (none, none) => true
+    else => false
+  }
 }

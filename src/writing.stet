@@ -75,6 +75,11 @@ fn sign(
   seen: Seen<Terms>,
   facts: Facts,
 ) -> Signature {
+  spec pen_then = signing.pen_for(old db, writer, thread)
+  claim succeeds
+    == (pen_then.cover.choose(writer.home, facts) is not none
+      and seen.value == pen_then.terms(old db, writer))
+
   pen = signing.pen_for(db, writer, thread)
   chosen = pen.cover.choose(writer.home, facts) else fail calls.invalid(pen.why_too_few())
   seen.check_unchanged(pen.terms(db, writer), message: changed_terms)
@@ -90,3 +95,30 @@ fn sign(
 
 const changed_terms =
   "How this would be signed has changed, so it wasn't posted. Check the byline, and post again."
+
+// A server that refused every post would keep all of the rules. This proves that a neighbor's
+// complaint is taken if enough households have joined, and nothing has changed since they looked.
+pub fn a_complaint_is_taken(
+  user: User,
+  edit db: State,
+  edit tx: Tx,
+  zone: ServerZone,
+  facts: Facts,
+  topic: Topic,
+  title: Title,
+  message: Message,
+) -> Bool fails nothing {
+  claim result
+
+  if not db.residents.has(user.id) { return true }
+  writer = access.neighbor(db, user) catch _ { return false }
+  pen = signing.pen_for(db, writer, db.next_thread())
+  if pen.is_new and db.homes_behind(db.next_alias()).size < db.agreed_households { return true }
+  prove pen.cover.choose(writer.home, facts) is not none
+  seen = Seen.of(pen.terms(db, writer))
+  _ = complain(user, edit db, edit tx, zone, seen, facts, topic, title, message) catch _ {
+    return false
+  }
+
+  true
+}
