@@ -1,0 +1,270 @@
+// Draws long histories that mix posts and support with changes to the register, and compares the
+// server with model.tests after each step.
+import calls { Edit, Seen }
+import random { Rng }
+import server/scenarios { TestClient, kill, start }
+import ../share/agreement { Agreement }
+import ../share/bylines
+import ../share/complaints { Status }
+import ../share/places { Place }
+import ./account { joined, signed_in }
+import ./board
+import ./desk
+import ./main { play }
+import ./model { Complaint, Entry, Model }
+import ./register
+import ./removal
+import ./residents { move, seen_lodging }
+import ./signing { Terms }
+import ./stewarding
+import ./support
+import ./threads
+import ./tower
+import ./writing
+
+table Step  | weight: F64 {
+  complain  | 1.0
+  reply     | 12.0
+  support   | 6.0
+  withdraw  | 2.0
+  take_down | 0.3
+  update    | 1.0
+  move      | 3.0
+  move_out  | 0.7
+  correct   | 1.5
+  add       | 0.5
+  remove    | 0.5
+  agree     | 1.0
+  restart   | 0.1
+}
+
+// The steward is "admin", and moves in and out like anyone else.
+const people: List<Text> = ["admin", "ann", "bo", "cy", "di", "ed", "flo", "gus", "hal", "ivy"]
+
+// `names` has the name that each of the model's pens was first seen under.
+data History { rng: Rng, clients: Map<Text, TestClient>, model: Model, names: List<Text> = [] }
+
+test "the server agrees with a plain model through a long history" (seed: u32) with scenarios {
+  set_time_limit(5m)
+  play(() => {
+    var history = begin(seed)
+    for _ in 0..200 {
+      step = Step.all[history.rng.weighted(Step.all.map(it => it.weight)) else never]
+      history.take_step(step)
+      history.compare_board()
+    }
+
+    for number in 1..=history.model.complaints.size { history.compare_thread(number) }
+    expect Set.of(history.names).size == history.model.pens.size
+  })
+}
+
+fn begin(seed: u32) -> History {
+  clients = Map.of(
+    people,
+    name => (copy name, if name == "admin" { signed_in(name) } else { joined(name) }),
+  )
+  var history = History {
+    rng: random.new(seed),
+    clients,
+    model: Model { needed: 5, band_floors: 3 },
+  }
+
+  for _ in 0..12 { history.add_home() }
+  for person in people { history.move(person) }
+  history.agree()
+  history
+}
+
+fn History.take_step(edit self, step: Step) {
+  person = @rng.choice(people) else never
+
+  // Most steps go to the latest few complaints, so that people come back to their aliases.
+  number = @model.complaints.size - min(@rng.below(6), @rng.below(6))
+  match step {
+    :move => @move(person)
+    :move_out => {
+      @steward().send(Server.residents.remove(seen_lodging(@steward(), person)))
+      @model.move(person, none)
+    }
+    :correct => @correct()
+    :add => @add_home()
+    :remove => @remove_home()
+    :agree => @agree()
+    :restart => {
+      kill()
+      start([])
+    }
+    :complain => @complain(person)
+    _ if number < 1 => @complain(person)
+    :reply => @reply(person, number)
+    :support => @support(person, number)
+    :withdraw => @withdraw(person, number)
+    :take_down => @take_down(number)
+    :update => @update(number)
+  }
+
+  if number >= 1 { @compare_thread(number) }
+}
+
+fn History.client(self, person: Str) -> TestClient { @clients.get(person) else never }
+fn History.steward(self) -> TestClient { @client("admin") }
+
+// ## The register
+fn History.any_apartment(edit self) -> Text { @rng.choice(@model.homes.keys()) else never }
+
+// Most homes are on two floors, so that some floors give enough cover by themselves.
+fn History.any_place(edit self) -> Place {
+  floor = if @rng.chance(0.6) { @rng.between(2, 3) } else { @rng.between(0, 7) }
+  Place { floor, stairwell: if @rng.chance(0.7) { "A" } else { "B" } }
+}
+
+// The name may be that of an apartment that was removed.
+fn History.add_home(edit self) {
+  (apartment, place) = (Text("{@rng.below(30)}"), @any_place())
+  reply = @steward().post_call(Server.register.add(apartment, place.floor, place.stairwell))
+  expect (reply.status() == 200) == (not @model.homes.has(apartment))
+  _ = @model.homes.get_or_insert(apartment, place)
+}
+
+fn History.remove_home(edit self) {
+  home = @rng.choice(@steward().send(Server.tower.homes())) else never
+  is_empty = not @model.lodgings.values().has(home.id)
+  expect (@steward().post_call(Server.register.remove(Seen.of(home))).status() == 200) == is_empty
+  if is_empty { _ = @model.homes.swap_remove(home.id) }
+}
+
+fn History.correct(edit self) {
+  (apartment, place) = (@any_apartment(), @any_place())
+  change = Edit.of(@model.homes.get(apartment) else never, place)
+  _ = @steward().send(Server.register.correct(apartment, change))
+  @model.correct(apartment, place)
+}
+
+fn History.move(edit self, person: Str) {
+  apartment = @any_apartment()
+  move(@steward(), person, apartment)
+  @model.move(person, apartment)
+}
+
+fn History.agree(edit self) {
+  earlier = Agreement { households: @model.needed, band_floors: @model.band_floors }
+  @model.needed = @rng.choice([3, 3, 3, 4, 4, 6]) else never
+  @model.band_floors = @rng.between(2, 4)
+  agreed = Agreement { households: @model.needed, band_floors: @model.band_floors }
+  _ = @steward().send(Server.register.agree(Edit.of(earlier, agreed)))
+}
+
+// ## The board
+// Someone who is offered no terms makes some up, since the server has to refuse them all the same.
+fn History.terms(self, person: Str, thread: Int?) -> Seen<Terms> {
+  made_up = Seen.of(Terms { alias: none, needed: 3, bylines: [] })
+  offered = @client(person).send(Server.desk.open(thread)) catch _ { return made_up }
+  if offered is :open(offer) { Seen.of(offer.terms) } else { made_up }
+}
+
+fn History.complain(edit self, person: Str) {
+  (number, facts) = (@model.complaints.size + 1, @rng.choice(bylines.every_choice) else never)
+  call = Server.writing.complain(@terms(person, none), facts, :heating, "No heat", "It's cold.")
+  expected = @model.sign(person, number, facts)
+  expect (@client(person).post_call(call).status() == 200) == (expected is not none)
+  entry = expected else return
+  @model.complaints.push(Complaint { entries: [entry], witnesses: @model.lodgings.keys() })
+  @compare_thread(number)
+}
+
+fn History.reply(edit self, person: Str, number: Int) {
+  (facts, reopens) = (@rng.choice(bylines.every_choice) else never, @rng.chance(0.3))
+  call = Server.writing.reply(number, @terms(person, number), facts, "Here too.", reopens)
+  expected = if @model.complaints[number - 1].stands() {
+    @model.sign(person, number, facts)
+  } else {
+    none
+  }
+
+  expect (@client(person).post_call(call).status() == 200) == (expected is not none)
+  edit complaint = @model.complaints[number - 1]
+  complaint.entries.push(expected else return)
+  if reopens and complaint.status is :fixed { complaint.status = :open }
+}
+
+fn History.support(edit self, person: Str, number: Int) {
+  is_supporting = @rng.chance(0.7)
+  reply = @client(person).post_call(Server.support.set(number, is_supporting))
+  edit complaint = @model.complaints[number - 1]
+  is_prying = is_supporting and person == "admin" and not complaint.witnesses.has(person)
+  may = @model.lodgings.has(person) and complaint.stands() and not is_prying
+  expect (reply.status() == 200) == may
+  if not may { return }
+  if is_supporting {
+    _ = complaint.supporters.get_or_insert(person, @model.lodgings.get(person) else never)
+  } else {
+    _ = complaint.supporters.swap_remove(person)
+  }
+
+  expect @client(person).send(Server.support.is_mine(number)) == is_supporting
+}
+
+fn History.withdraw(edit self, person: Str, number: Int) {
+  edit entries = @model.complaints[number - 1].entries
+  own = List
+    .filled_by(entries.size, it => it)
+    .filter(it => entries[it].pen is some(pen) and @model.pens[pen].writer == person)
+  may_read = person == "admin" or @model.lodgings.has(person)
+  client = @clients.get(person) else never
+  if may_read { expect client.send(Server.removal.mine(number)) == own }
+
+  position = @rng.choice(own + [@rng.below(entries.size)]) else never
+  may = may_read and own.has(position) and entries[position].has_words
+  expect (client.post_call(Server.removal.withdraw(number, position)).status() == 200) == may
+  if may { entries[position].has_words = false }
+}
+
+fn History.take_down(edit self, number: Int) {
+  position = @rng.below(@model.complaints[number - 1].entries.size)
+  reply = @steward().post_call(Server.removal.take_down(number, position, "Rude."))
+  edit entry = @model.complaints[number - 1].entries[position]
+  expect (reply.status() == 200) == entry.has_words
+  entry.has_words = false
+}
+
+fn History.update(edit self, number: Int) {
+  (seen, status) =
+    (Seen.of(@model.complaints[number - 1].status), @rng.choice(Status.all) else never)
+  reply = @steward().post_call(Server.stewarding.update(number, seen, status, "News."))
+  edit complaint = @model.complaints[number - 1]
+  expect (reply.status() == 200) == complaint.stands()
+  if complaint.stands() {
+    complaint.entries.push(Entry { pen: none })
+    complaint.status = status
+  }
+}
+
+// ## Comparing
+fn History.compare_thread(edit self, number: Int) {
+  (shown, expected) =
+    (@steward().send(Server.threads.read(number)), copy @model.complaints[number - 1])
+  expect shown.letters.size == expected.entries.size and shown.status == expected.status
+  expect shown.supporters == expected.households()
+    and (shown.title is not none) == expected.stands()
+  for position, letter in shown.letters {
+    entry = expected.entries[position]
+    expect (letter.words is :written(_)) == entry.has_words
+    expect (letter.writer is none) == (entry.pen is none)
+    (some(writer), some(pen)) = (letter.writer, entry.pen) else continue
+    if pen == @names.size { @names.push(writer.alias) }
+    expect (writer.alias, writer.byline, writer.households)
+      == (@names[pen], entry.byline, entry.households)
+  }
+}
+
+fn History.compare_board(self) {
+  listing = @steward().send(Server.board.list(board.Filter {}))
+  closed = @model.complaints.count(it => it.status is :fixed or not it.stands())
+  expect (listing.unresolved_count, listing.closed_count)
+    == (@model.complaints.size - closed, closed)
+  for shown in listing.complaints {
+    expected = @model.complaints[shown.number - 1]
+    expect (shown.byline, shown.supporters) == (expected.entries[0].byline, expected.households())
+  }
+}

@@ -1,0 +1,118 @@
+// A slow, plain version of the board, written from NOTES.md, which histories.tests compares with
+// the server. It shares none of the server's logic, and has no `since`. Each alias lists the people
+// who could be behind it, and crosses off whoever moves.
+import ../share/bylines { Byline, Facts, Floors }
+import ../share/complaints { Status }
+import ../share/places { Place }
+
+pub data Pen { writer: Text, thread: Int, suspects: List<Text>, bylines: List<Byline> }
+
+// `pen` is a position in `Model.pens`, and is none for a steward's update.
+pub data Entry {
+  pen: Int?,
+  byline: Byline = Byline {},
+  households: Int = 0,
+  has_words: Bool = true,
+}
+
+pub data Complaint {
+  entries: List<Entry> = [],
+  status: Status = :open,
+  witnesses: List<Text>,                // who has lived where they do now since it was posted
+  supporters: Map<Text, Text> = Map(),  // each one's apartment when they pressed
+}
+
+pub data Model {
+  needed: Int,
+  band_floors: Int,
+  homes: Map<Text, Place> = Map(),    // by apartment
+  lodgings: Map<Text, Text> = Map(),  // each neighbor's apartment
+  pens: List<Pen> = [],
+  complaints: List<Complaint> = [],  // The first is number 1.
+}
+
+// With no apartment, they move out.
+pub fn Model.move(edit self, person: Str, apartment: Text?) {
+  if @lodgings.get(person) == apartment { return }
+  for edit pen in @pens { pen.suspects.retain(it => it != person) }
+  for edit complaint in @complaints { complaint.witnesses.retain(it => it != person) }
+  if apartment is some(new_one) {
+    @lodgings[person] = new_one
+  } else {
+    _ = @lodgings.swap_remove(person)
+  }
+}
+
+pub fn Model.correct(edit self, apartment: Str, place: Place) {
+  if @homes.get(apartment) == place { return }
+  @homes[apartment] = place
+  for edit pen in @pens { pen.suspects.retain(it => @lodgings.get(it) != apartment) }
+}
+
+// The apartments that a reader can't rule out.
+fn Model.crowd(self, suspects: [Text], bylines: [Byline]) -> Size {
+  @homes.count((apartment, place) => {
+    suspects.any(it => @lodgings.get(it) == apartment) and bylines.all(it => is_true_of(it, place))
+  })
+}
+
+fn is_true_of(byline: Byline, place: Place) -> Bool {
+  (byline.floors?.low else 0) <= place.floor <= (byline.floors?.high else 200)
+    and (byline.stairwell else place.stairwell) == place.stairwell
+}
+
+fn Model.band_of(self, floor: Int) -> Floors {
+  floors = @homes.values().map(it => it.floor)
+  top = floors.max() else never
+  var low = floors.min() else never
+  loop {
+    next = low + @band_floors
+    if next + @band_floors - 1 > top { return Floors { low, high: top } }
+    if floor < next { return Floors { low, high: next - 1 } }
+    low = next
+  }
+}
+
+// The most detailed come first.
+fn Model.offers(self, home: Place, facts: Facts) -> List<Byline> {
+  ladder = [some(Floors { low: home.floor, high: home.floor }), some(@band_of(home.floor)), none]
+  var offers = List<Byline>()
+  for floors in ladder[Int(facts.floor)..] {
+    if facts.shows_stairwell { offers.push(Byline { floors, stairwell: home.stairwell }) }
+    offers.push(Byline { floors })
+  }
+
+  offers
+}
+
+// Returns the entry that a post would get, or none if it has to be refused.
+pub fn Model.sign(edit self, writer: Str, thread: Int, facts: Facts) -> Entry? {
+  home = @homes.get(try @lodgings.get(writer)) else never
+  var index =
+    @pens.find_last_where(it => it.writer == writer and it.thread == thread) else @pens.size
+  goes_on = @pens.get(index) is some(pen)
+    and pen.suspects.has(writer)
+    and @crowd(pen.suspects, pen.bylines) >= @needed
+
+  if not goes_on {
+    if @crowd(@lodgings.keys(), []) < @needed { return none }
+    index = @pens.size
+    @pens.push(Pen { writer, thread, suspects: @lodgings.keys(), bylines: [] })
+  }
+
+  var best: Entry? = none
+  for byline in @offers(home, facts) {
+    households = @crowd(@pens[index].suspects, @pens[index].bylines + [byline])
+    if @needed <= households < (best?.households else 1_000) {
+      best = Entry { pen: index, byline, households }
+    }
+  }
+
+  entry = best else never
+  @pens[index].bylines.push(entry.byline)
+  entry
+}
+
+pub fn Complaint.stands(self) -> Bool { @entries[0].has_words }
+
+pub fn Complaint.households(self) -> Size { Set.of(@supporters.values()).size }
