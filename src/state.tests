@@ -224,6 +224,12 @@ test "an alias belongs to one person and one thread" {
     join_in(edit db, "bo", on_floor_2, 3)
     db.holders.put(("bo", 1), Held { current: 1, retired: [0] })
   })
+
+  // Nor is a new alias held by a second person, or in a second thread.
+  expect rule == verdict("bo", db => {
+    join_in(edit db, "bo", on_floor_2, 3)
+    db.holders.put(each(("cy", 1), ("bo", 2)), Held { current: 1, retired: [] })
+  })
 }
 
 test "an alias is named after its first post, and keeps that name" {
@@ -267,6 +273,10 @@ test "a neighbor gives only their own support, from their own household" {
   expect verdict("bo", db => force_support(edit db, "cy", each("bo", "cy"))) == backing_rule
   expect verdict("bo", db => force_support(edit db, "bo", "101")) == backing_rule
   expect verdict("sam", db => force_support(edit db, "sam", "101")) == backing_rule
+  expect backing_rule == verdict("bo", db => {
+    db.backings.put(("bo", 1), Backing { thread: 2, household_id: "bo" })
+    db.support.put((2, "bo"), 1)
+  })
 }
 
 test "only its giver takes support back, and it doesn't follow them when they move" {
@@ -397,6 +407,9 @@ test "a neighbor only reopens a complaint that was fixed, even if they're a stew
   expect verdict_from(fixed, "ann", role, db => db.add_post(1, reopening)) == allowed
   expect verdict_from(fixed, "ann", role, db => db.posts.put((1, 1), reopening)) == thread_rule
   expect verdict("ann", role, db => db.add_post(1, reopening)) == thread_rule
+
+  raising = Post { ..reopening, new_status: Status.raised }
+  expect verdict_from(fixed, "ann", :steward, db => db.add_post(1, raising)) == thread_rule
 }
 
 test "a complaint begins open, with a neighbor's post" {
