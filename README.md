@@ -11,27 +11,44 @@ Open http://127.0.0.1:8081 and sign in with those, as the steward. Under Registe
 The checks are `stet prove --thorough` and `stet test --thorough --scripts`.
 
 ## What's proved
-For every mutation, including any that's added later (src/state.stet and src/rules.stet):
-- When someone posts, all the bylines under their alias, taken together, fit at least the agreed number of households. An empty apartment isn't counted, and none is counted twice. Leaving out households that arrived after the alias did is only tested.
-- A byline is true of its writer's home. An alias belongs to one person and one thread, and only they can post under it.
-- A household counts once in support of a complaint, and only while someone who gave support from it hasn't taken that back. Nobody gives or takes back another's support.
-- Nobody rewrites a post. Only its writer can withdraw its words, and only a steward can take them down, post an update, or give a complaint any status but open.
+**For every mutation, including any that's added later** (src/state.stet and src/rules.stet):
+- When someone posts, all the bylines under their alias, taken together, fit at least the agreed number of households. An empty apartment isn't counted, and none is counted twice. A household that's added, joins or is corrected onto a floor gives no cover to an older alias.
+- A byline is true of its writer's home. An alias belongs to one person and one thread. Only they can post under it, and not once they've moved.
+- A new alias is saved with its thread and its first post, which its name is made from, and those never change. That different ones give different names is only tested.
+- A household counts once in support of a complaint, and only while someone who gave support from it hasn't taken that back. Nobody gives or takes back another's support. A steward only gives it from where they lived when the complaint was posted.
+- Nobody rewrites a post. Only its writer can withdraw its words, and only a steward can take them down or post an update.
+- A complaint keeps its topic, and only a new post changes how it stands. A neighbor's post can only reopen one that's fixed. One that has been removed loses its title, and takes no more posts or support.
 - Only a steward changes the register or the agreed number, and each change adds a line to a history that's never edited. What the line says is only tested.
+- Nobody but a neighbor or a steward changes anything on the board. A change to the board never touches anyone's name or request, the register or its history.
+- Nobody sets another's name, or asks to be let in for them.
 
-For the function that chooses a byline (src/broadening.stet):
-- It shows only facts that the writer offered, and no other safe choice fits fewer households. It only gives up if even the whole building is too few. That it's passed the writer's own choice, and that they're posted under the byline that they saw, are only tested.
+**For posting a complaint or a reply** (src/writing.stet and src/fair_signing.stet). A new mutation that posts would have to claim these too.
+- The byline that's saved shows only facts that the writer chose, and no other safe choice fits fewer households. Bands are counted from the register's lowest floor. Which of two equal bylines is given is only tested.
+- The post is saved under the byline and the alias that the writer's page sent back as shown, or under a new alias if that's what it said. The previews that the server sends have those same bylines. That the page draws them, and sends back what it drew, is only tested.
+- A thread's posts are turned into what readers are sent with their words, bylines and counts as saved. Fetching the right posts, and the board's excerpts, are only tested.
+- A neighbor's complaint is taken if enough households have joined, and how it would be signed hasn't changed since they looked. That other valid requests are taken is only tested.
 
-For the queries behind the board, a thread and the writing form (src/secrecy.stet):
-- What one person is sent, even a steward, doesn't depend on the record of which aliases are anyone else's. That no other route gives a writer away, and that posting leaves no other trace of them, are only tested.
+**For each of today's queries** (src/secrecy.stet). A new query has to be added there.
+- What one person is sent, even a steward, doesn't depend on the record of which aliases or support are anyone else's. Nor does it depend on which households support a complaint, but only on how many. That includes refusals. For the stewards' list of people, it's proved of each row.
+- The queries that neighbors read the board and the tower with refuse anyone who is neither a steward nor in a household.
 
-The proofs take the word of Stet's store and accounts.
+**Where the proofs stop.** They take the word of Stet's store and accounts, and say nothing of a call that panics, or of how long one takes. The rules are about changes, and not about rows that an earlier release saved. The secrecy proofs are about what a query reads, so they don't cover a mutation's reply, or a secret that a mutation copies into a post or into the accounts.
+
+## What's checked as it runs
+That every neighbor's household is in the register is checked on each change, and isn't proved. A new release also checks that on the rows that it starts with, along with the totals of support and the numbering of aliases.
 
 ## What's only tested
-Everything else, including the whole page, which routes a newcomer or a stranger is refused, and that no two aliases have the same name. The scenes cover screens that are out of date, people acting at once, lost replies and crashes. For secrecy, src/secrecy.tests plays each scene with two different writers or supporters, and compares every reply that an outsider gets. test/full_tower.py runs the built server with 1,000 households in the register.
+Everything else, including the whole page, and that only a steward can list people or change their accounts.
+- src/histories.tests draws histories of 200 steps, which mix posts, support and withdrawals with moves, corrections, restarts and changes to the agreed number and the band. After each step it compares the server with a plain model.
+- src/secrecy.tests plays each scene twice, with different writers or supporters or in a different order, and compares every reply that an outsider gets. That's the check that nothing shows in what order replies were written across threads. Another test there reads the server's log.
+- src/state.tests breaks the rules on purpose, and expects the right one to object.
+- Other scenes cover screens that are out of date, people acting at once, lost replies and crashes. test/full_tower.py runs the built server with 1,000 households in the register.
 
 ## What it doesn't hide
 - **Whoever can read the server's disk or its backups can tell who wrote what,** and may find words that have been withdrawn. A proxy's access log would show who posted when. So don't let the landlord host it, or a steward whom tenants wouldn't trust with that.
 - A writer's own words can give them away, and so can the moment that a post appears to someone who is watching.
+- Complaints are numbered in order, and so are a thread's posts. A post's count of households can also show whether it came before or after a change to the register, whose time is listed.
+- Aliases from the first release, whose names have two words, still show in what order they first wrote (NOTES.md, question 5).
 - A byline is counted when it's posted. Its crowd can shrink afterward, as people move out.
 - A steward who falsifies the register weakens everyone's cover (NOTES.md, question 4).
 - Whoever is in a household can tell whether it supports a complaint, by pressing support and watching the total. A steward can't try that from apartment to apartment with their own account. They still can with a second account or a willing tenant's, or in one apartment that they entered before the complaint was posted. Each such move is listed in the register's history.
