@@ -63,6 +63,22 @@ test "moving someone changes no total, and doesn't let them count twice" {
   })
 }
 
+test "a household that has moved to another apartment still counts once" {
+  play(() => {
+    b = block()
+    gus = let_in(b.steward, "gus", "101")
+    _ = sample.complain(b.ann, no_facts)
+    b.di.send(Server.support.set(1, true))
+    for name in ["di", "gus"] { move(b.steward, name, "104") }
+    gus.send(Server.support.set(1, true))
+    expect households(b.ann) == 1
+    b.di.send(Server.support.set(1, false))
+    expect households(b.ann) == 1
+    gus.send(Server.support.set(1, false))
+    expect households(b.ann) == 0
+  })
+}
+
 // A press that didn't raise the total would tell them that the household had pressed already.
 test "a steward can't find the supporters by moving their own account and pressing" {
   play(() => {
