@@ -128,6 +128,17 @@ fn backings_are_own(before: State, after: State, user_id: Str) -> Bool {
   })
 }
 
+// Wherever they've moved, a press adds nothing if someone in the same household supports already.
+fn housemates_count_once(before: State, after: State) -> Bool {
+  after.backings.all_changes(before.backings, ((backer, thread), _, new_backing) => {
+    if new_backing is none { return true }
+    resident = before.residents.get(backer) else return false
+    everyone = before.residents.all_with_key(it => it.household, resident.household_id).keys()
+    not everyone.any(id => before.backings.has((id, thread)))
+      or after.supporters(thread) == before.supporters(thread)
+  })
+}
+
 fn backings_are_from_before(before: State, after: State) -> Bool {
   after.backings.all_changes(before.backings, ((backer, thread), _, new_backing) => {
     if new_backing is none { return true }

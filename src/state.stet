@@ -149,6 +149,12 @@ pub State is saved_state.Stored {
     )
     proved require kept_backings
 
+    kept_once = tx.keeps_rule(
+      "a press doesn't raise the total if a housemate supports already",
+      housemates_count_once(before, after),
+    )
+    proved require kept_once
+
     kept_probes = tx.keeps_rule(
       "a steward only supports a complaint from where they lived when it was posted",
       not is_steward or backings_are_from_before(before, after),

@@ -298,6 +298,15 @@ test "only its giver takes support back, and it doesn't follow them when they mo
   })
 }
 
+test "a press doesn't raise the total if a housemate supports, even from an earlier home" {
+  var moved = sample_state()
+  force_support(edit moved, "bo", "101")
+  moved.residents.put("gus", Resident { household_id: "bo", since: 0 })
+  expect verdict_from(moved, "gus", :tenant, db => force_support(edit db, "gus", "bo"))
+    == "a press doesn't raise the total if a housemate supports already"
+  expect verdict_from(moved, "cy", :tenant, db => force_support(edit db, "cy", "cy")) == allowed
+}
+
 test "a steward only supports a complaint from where they lived when it was posted" {
   (role, since, expected) = each(
     (Role.steward, 0, allowed),
