@@ -4,7 +4,7 @@
 1. **Does a household that hasn't joined count toward the agreed number?** Here it doesn't. The steward knows who has joined, so "one of six households" would name a writer whose five neighbors have no accounts. The price is that nobody can write until the agreed number of households have joined.
 2. **May a broad byline hint that a narrow one was too small?** If "floors 4–6" is only ever given to the two households on floor 6, a sharp reader can guess. The brief asks for the most specific byline that fits, so that's what is given. But anyone may ask for a band outright, so a guess is never certain, and a writer is warned when too few households would be given the same byline.
 3. **How is the number agreed?** Here the tenants settle it among themselves, and a steward records it, in public.
-4. **How far is the steward trusted?** Not with who wrote what, but with keeping a true register. A steward who lets in made-up neighbors makes every crowd smaller than it looks. And whoever is in a household can find out whether it supports a complaint, by pressing support and watching the total. A steward could do that in every apartment by moving their own account, so a steward can't support a complaint that's older than their place in their household. They can still do it by moving a second account or a willing tenant's, or in one apartment by putting themselves there before the complaint is posted. So neighbors can see every change to the register, and who is in their own household.
+4. **How far is the steward trusted?** Not with who wrote what, but with keeping a true register. A steward who lets in made-up neighbors makes every crowd smaller than it looks. And whoever is in a household can find out whether it supports a complaint, by pressing support and watching the total. A steward could do that by moving their own account into every apartment, or every neighbor into theirs, so a steward can't support a complaint that's older than anyone's place in their household. They can still do it by moving a second account or a willing tenant's, or in one apartment by putting themselves there before the complaint is posted. So neighbors can see every change to the register, and who is in their own household.
 5. **Should aliases from the first release be renamed?** Their names came in one order across the board, so a reader who knows it can tell in what order they first wrote. Here they keep those names, since replies may quote them.
 
 ## Who may do what
@@ -38,8 +38,8 @@
 - Posts show a day, and never a time. The day is the server's.
 - Each member of a household has their own aliases, and is shown only their own support. Someone whose press doesn't raise the total can still work out that a housemate has pressed, or someone who lived there before.
 - Nothing lists a person's own posts, even for them, since that screen would connect their aliases. Within one thread they can ask to have theirs marked, and a printout never has the marks.
-- Support stays with the household that it was given from, even if its giver moves.
-- A steward can only support complaints that were posted since they joined their present household. They can take back support that they gave before.
+- Support stays with the apartment that it was given from, even if its giver moves. A housemate who presses later is counted along with them, and doesn't raise the total.
+- A steward can only support complaints that were posted since anyone, including themselves, last joined their household. They can take back support that they gave before.
 - Neighbors see which apartments are on the board, but only stewards and housemates see names.
 - Blocking an account also takes it out of its household. A steward can't block or demote themselves.
 - An apartment is known by its name, whatever its capitals. It can't be removed while someone in it is on the board.

@@ -15,7 +15,7 @@ The checks are `stet prove --thorough` and `stet test --thorough --scripts`.
 - When someone posts, all the bylines under their alias, taken together, fit at least the agreed number of households. An empty apartment isn't counted, and none is counted twice. A household that's added, joins or is corrected onto a floor gives no cover to an older alias.
 - A byline is true of its writer's home. An alias belongs to one person and one thread. Only they can post under it, and not once they've moved.
 - A new alias is saved with its thread and its first post, which its name is made from, and those never change. That different ones give different names is only tested.
-- A household counts once in support of a complaint, and only while someone who gave support from it hasn't taken that back. Nobody gives or takes back another's support. A steward only gives it from where they lived when the complaint was posted.
+- An apartment counts once in support of a complaint, and only while someone who is counted under it hasn't taken their support back. A press never raises the total if a housemate supports already, even from an earlier home. Two people who both pressed before they moved in together still count as two. Nobody gives or takes back another's support. A steward only gives it if everyone in their household was there when the complaint was posted.
 - Nobody rewrites a post. Only its writer can withdraw its words, and only a steward can take them down or post an update.
 - A complaint keeps its topic, and only a new post changes how it stands. A neighbor's post can only reopen one that's fixed. One that has been removed loses its title, and takes no more posts or support.
 - Only a steward changes the register or the agreed number, and each change adds a line to a history that's never edited. What the line says is only tested.

@@ -61,11 +61,11 @@ pub fn standing_thread(db: State, reader: Reader, number: Int) -> Thread {
 }
 
 // A press that doesn't raise a total shows that the household has pressed already. A steward can
-// put their own account in any household, so they could find every supporter that way.
-pub fn check_may_support(db: State, user: User, number: Int) {
-  if is_steward(user) and not db.lived_there_before(user.id, number) {
+// put their own account in any household, or anyone in theirs, and so find every supporter.
+pub fn check_may_support(db: State, user: User, household_id: Str, number: Int) {
+  if is_steward(user) and not db.all_lived_there_before(household_id, number) {
     fail calls.forbidden(
-      "A steward can only support complaints that were posted since they joined their household."
+      "A steward can only support complaints that were posted since anyone last joined their household."
     )
   }
 }

@@ -30,7 +30,7 @@ export query profile(user: User, db: State) -> Profile {
   resident = db.residents.get(user.id)
     else return Profile { name, apartment: none, place: none, housemates: [] }
   household = db.household_of(resident)
-  everyone = db.residents.all_with_key(it => it.household, resident.household_id).keys()
+  everyone = db.people_in(resident.household_id)
   housemates = everyone.filter(id => id != user.id).map(id => name_of(db, id)).sorted()
   Profile { name, apartment: household.apartment, place: household.place, housemates }
 }

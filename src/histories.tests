@@ -191,13 +191,19 @@ fn History.reply(edit self, person: Str, number: Int) {
 fn History.support(edit self, person: Str, number: Int) {
   is_supporting = @rng.chance(0.7)
   reply = @client(person).post_call(Server.support.set(number, is_supporting))
+  household = @model.household_of(person)
   edit complaint = @model.complaints[number - 1]
-  is_prying = is_supporting and person == "admin" and not complaint.witnesses.has(person)
+  is_prying =
+    is_supporting and person == "admin" and not household.all(it => complaint.witnesses.has(it))
   may = @model.lodgings.has(person) and complaint.stands() and not is_prying
   expect (reply.status() == 200) == may
   if not may { return }
   if is_supporting {
-    _ = complaint.supporters.get_or_insert(person, @model.lodgings.get(person) else never)
+    joined = household.filter_map(it => copy complaint.supporters.get(it)).min()
+    _ = complaint.supporters.get_or_insert(
+      person,
+      joined else @model.lodgings.get(person) else never,
+    )
   } else {
     _ = complaint.supporters.swap_remove(person)
   }

@@ -19,7 +19,7 @@ pub data Complaint {
   entries: List<Entry> = [],
   status: Status = :open,
   witnesses: List<Text>,                // who has lived where they do now since it was posted
-  supporters: Map<Text, Text> = Map(),  // each one's apartment when they pressed
+  supporters: Map<Text, Text> = Map(),  // the apartment that each is counted under
 }
 
 pub data Model {
@@ -47,6 +47,11 @@ pub fn Model.correct(edit self, apartment: Str, place: Place) {
   if @homes.get(apartment) == place { return }
   @homes[apartment] = place
   for edit pen in @pens { pen.suspects.retain(it => @lodgings.get(it) != apartment) }
+}
+
+// Everyone who lives with this person, including themselves.
+pub fn Model.household_of(self, person: Str) -> List<Text> {
+  @lodgings.keys().filter(it => @lodgings.get(it) == @lodgings.get(person))
 }
 
 // The apartments that a reader can't rule out.

@@ -46,7 +46,7 @@ pub data Post { day: time.Date, signature: Signature?, new_status: Status?, word
 // under them.
 pub data Held { current: Size, retired: List<Size> }
 
-// One person's support for a complaint, and the household that they gave it from.
+// One person's support for a complaint, and the household that it's counted under.
 pub data Backing { thread: Int, household_id: Text }
 
 // How many people in a household support a complaint. With none, it has no row.

@@ -117,14 +117,20 @@ fn posts_are_honest(before: State, after: State, user_id: Str) -> Bool {
   })
 }
 
-// Support that has been given is never moved to another household.
+// Support is counted under its giver's household, or along with a housemate's. Once given, it's
+// never moved.
 fn backings_are_own(before: State, after: State, user_id: Str) -> Bool {
   after.backings.all_changes(before.backings, ((backer, thread), old_backing, new_backing) => {
     backing = new_backing else return backer == user_id
+    home_id = before.residents.get(user_id)?.household_id else return false
+    is_with_housemate = before.people_in(home_id).any(id => {
+      before.backings.get((id, thread))?.household_id == backing.household_id
+    })
+
     backer == user_id
       and old_backing is none
       and backing.thread == thread
-      and before.residents.get(user_id)?.household_id == backing.household_id
+      and (backing.household_id == home_id or is_with_housemate)
   })
 }
 
@@ -133,17 +139,19 @@ fn housemates_count_once(before: State, after: State) -> Bool {
   after.backings.all_changes(before.backings, ((backer, thread), _, new_backing) => {
     if new_backing is none { return true }
     resident = before.residents.get(backer) else return false
-    everyone = before.residents.all_with_key(it => it.household, resident.household_id).keys()
-    not everyone.any(id => before.backings.has((id, thread)))
+    not before.people_in(resident.household_id).any(id => before.backings.has((id, thread)))
       or after.supporters(thread) == before.supporters(thread)
   })
 }
 
+// Everyone in the giver's household was there when the complaint was posted.
 fn backings_are_from_before(before: State, after: State) -> Bool {
   after.backings.all_changes(before.backings, ((backer, thread), _, new_backing) => {
     if new_backing is none { return true }
     resident = before.residents.get(backer) else return false
-    before.posts.get((thread, 0))?.signature is some(opener) and resident.since <= opener.alias
+    opener = before.posts.get((thread, 0))?.signature else return false
+    everyone = before.residents.all_with_key(it => it.household, resident.household_id).values()
+    everyone.all(it => it.since <= opener.alias)
   })
 }
 

@@ -1,5 +1,5 @@
 // The only way to the tables that tie people to their aliases and their support. Those are private
-// to this module, keys and all, and these functions only ever look under the caller's own id.
+// to this module, keys and all, and these functions only ever return what's under the caller's id.
 part of state
 
 pub fn State.held_by(self, reader: Reader, thread: Int) -> Held? {
@@ -31,10 +31,16 @@ pub fn State.is_backed_by(self, reader: Reader, thread: Int) -> Bool {
   @backings.has((reader.id, thread))
 }
 
-pub fn State.back(edit self, tx: saved_state.Tx, thread: Int, household_id: Str) {
+// Support stays where it was given, so a housemate's may be counted under an earlier home. The
+// caller's then joins it there.
+pub fn State.back(edit self, tx: saved_state.Tx, thread: Int, home_id: Str) {
   if @backings.has((tx.user_id, thread)) { return }
+  joined = @people_in(home_id).filter_map(id => @backings.get((id, thread))?.household_id).min()
+  household_id = joined else home_id
+  backers = @support.get((thread, household_id)) else 0
+  if joined is not none and backers == 0 { panic("an invariant counts each backing") }
   @backings.insert((tx.user_id, thread), Backing { thread, household_id })
-  @support.put((thread, household_id), (@support.get((thread, household_id)) else 0) + 1)
+  @support.put((thread, household_id), backers + 1)
 }
 
 pub fn State.stop_backing(edit self, tx: saved_state.Tx, thread: Int) {

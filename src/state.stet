@@ -156,7 +156,7 @@ pub State is saved_state.Stored {
     proved require kept_once
 
     kept_probes = tx.keeps_rule(
-      "a steward only supports a complaint from where they lived when it was posted",
+      "a steward only supports a complaint if nobody has joined their household since",
       not is_steward or backings_are_from_before(before, after),
     )
     proved require kept_probes
@@ -247,6 +247,11 @@ pub fn State.is_on_board(self, household_id: Str) -> Bool {
   @residents.count_by(it => it.household, household_id) > 0
 }
 
+// The ids of the accounts that have been let into a household.
+pub fn State.people_in(self, household_id: Str) -> List<Text> {
+  @residents.all_with_key(it => it.household, household_id).keys()
+}
+
 // The ids of the households that could have been behind an alias ever since it was first used.
 pub fn State.households_behind(self, alias: Size) -> List<Text> {
   @households.all().keys().filter(id => @is_behind(id, alias))
@@ -296,10 +301,10 @@ pub fn State.add_post(edit self, number: Int, take post: Post) {
   @posts.insert((number, @posts.count_under(number)), post)
 }
 
-// Whether someone was already in their present household when a complaint was posted.
-pub fn State.lived_there_before(self, person_id: Str, thread: Int) -> Bool {
-  resident = @residents.get(person_id) else return false
-  @posts.get((thread, 0))?.signature is some(opener) and resident.since <= opener.alias
+// Whether everyone in a household was already there when a complaint was posted.
+pub fn State.all_lived_there_before(self, household_id: Str, thread: Int) -> Bool {
+  opener = @posts.get((thread, 0))?.signature else return false
+  @people_in(household_id).all(id => @residents.get(id) is some(it) and it.since <= opener.alias)
 }
 
 // The lowest floor in the register, and the highest.

@@ -305,20 +305,22 @@ test "a press doesn't raise the total if a housemate supports, even from an earl
   expect verdict_from(moved, "gus", :tenant, db => force_support(edit db, "gus", "bo"))
     == "a press doesn't raise the total if a housemate supports already"
   expect verdict_from(moved, "cy", :tenant, db => force_support(edit db, "cy", "cy")) == allowed
+
+  // Only a housemate's support may be joined.
+  (user_id, expected) = each(("gus", allowed), ("cy", backing_rule))
+  expect expected == verdict_from(moved, user_id, :tenant, db => {
+    force_support(edit db, user_id, "101")
+    db.support.put((1, "101"), 2)
+  })
 }
 
-test "a steward only supports a complaint from where they lived when it was posted" {
-  (role, since, expected) = each(
-    (Role.steward, 0, allowed),
-    (
-      Role.steward,
-      1,
-      "a steward only supports a complaint from where they lived when it was posted",
-    ),
-    (Role.tenant, 1, allowed),
-  )
+test "a steward only supports a complaint if nobody has joined their household since" {
+  rule = "a steward only supports a complaint if nobody has joined their household since"
+  (role, since, expected) =
+    each((Role.steward, 0, allowed), (Role.steward, 1, rule), (Role.tenant, 1, allowed))
   var joined = sample_state()
-  joined.residents.put("sam", Resident { household_id: "bo", since })
+  joined.residents.put("sam", Resident { household_id: "bo", since: 0 })
+  joined.residents.put(each("sam", "gus"), Resident { household_id: "bo", since })
   expect verdict_from(joined, "sam", role, db => force_support(edit db, "sam", "bo")) == expected
 }
 

@@ -13,7 +13,7 @@ export mutation set(user: User, edit db: State, edit tx: Tx, number: Int, is_sup
   neighbor = access.neighbor(db, user)
   _ = access.standing_thread(db, neighbor.reader, number)
   if is_supporting {
-    access.check_may_support(db, user, number)
+    access.check_may_support(db, user, neighbor.household_id, number)
     db.back(tx, number, neighbor.household_id)
   } else {
     db.stop_backing(tx, number)

@@ -94,6 +94,23 @@ test "a steward can't find the supporters by moving their own account and pressi
   })
 }
 
+test "nor by moving a neighbor in with themselves and pressing" {
+  play(() => {
+    b = block()
+    move(b.steward, "admin", "404")
+    _ = sample.complain(b.ann, no_facts)
+    b.di.send(Server.support.set(1, true))
+    for name in ["di", "bo"] {
+      move(b.steward, name, "404")
+      expect b.steward.send(Server.support.set(1, true)) fails e and e.kind is :forbidden
+      move(b.steward, name, "102")
+    }
+
+    b.steward.send(Server.support.set(1, true))
+    expect households(b.steward) == 2
+  })
+}
+
 test "a steward supports what's posted once they've moved in, and a newcomer anything" {
   play(() => {
     b = block()
