@@ -1,10 +1,10 @@
 import calls { Seen }
 import test_tabs { css }
-import server/scenarios
+import server/scenarios { TestClient }
 import ../share/complaints { Status }
 import ./board { Filter }
 import ./main { play }
-import ./residents { let_in }
+import ./residents { let_in, seen_lodging }
 import ./sample
 import ./sample { answer, block, floor_only, no_facts, signatures, stairwell_only }
 import ./stewarding
@@ -100,5 +100,29 @@ test "a post under a retired alias can still be withdrawn" {
     sample.reply(b.ann, 1, no_facts)
     expect b.ann.send(Server.removal.mine(1)) == [1, 2]
     b.ann.send(Server.removal.withdraw(1, 1))
+  })
+}
+
+const exposure_warning = "withdrawing it could point to you"
+
+// Returns whether they're warned when they press Withdraw on a post in the first thread.
+fn is_warned(writer: TestClient, position: Int) -> Bool {
+  tab = writer.open_tab("/complaints/1")
+  tab.click("Mark my posts")
+  tab.click("Withdraw post {position + 1}")
+  expect tab.is_visible("Withdraw this post?")
+  tab.has_text(css("dialog"), exposure_warning)
+}
+
+// Bo and Cy can't withdraw anything, so "Withdrawn by its writer" would name Ann.
+test "the last of a byline's crowd is warned before withdrawing" with test_tabs {
+  play(() => {
+    b = block()
+    _ = sample.complain(b.ann, floor_only)
+    for name in ["bo", "cy"] {
+      b.steward.send(Server.residents.remove(seen_lodging(b.steward, name)))
+    }
+
+    expect is_warned(b.ann, 0)
   })
 }
