@@ -2,6 +2,7 @@
 // server with model.tests after each step.
 import calls { Edit, Seen }
 import random { Rng }
+import test_tabs
 import server/scenarios { TestClient, kill, start }
 import ../share/agreement { Agreement }
 import ../share/bylines
@@ -13,7 +14,7 @@ import ./desk
 import ./main { play }
 import ./model { Complaint, Entry, Model }
 import ./register
-import ./removal
+import ./removal { is_warned }
 import ./residents { move, seen_lodging }
 import ./signing { Terms }
 import ./stewarding
@@ -44,7 +45,8 @@ const people: List<Text> = ["admin", "ann", "bo", "cy", "di", "ed", "flo", "gus"
 // `names` has the name that each of the model's pens was first seen under.
 data History { rng: Rng, clients: Map<Text, TestClient>, model: Model, names: List<Text> = [] }
 
-test "the server agrees with a plain model through a long history" (seed: u32) with scenarios {
+test "the server agrees with a plain model through a long history" (seed: u32)
+    with scenarios, test_tabs {
   set_time_limit(5m)
   play(() => {
     var history = begin(seed)
@@ -212,7 +214,7 @@ fn History.support(edit self, person: Str, number: Int) {
 }
 
 fn History.withdraw(edit self, person: Str, number: Int) {
-  edit entries = @model.complaints[number - 1].entries
+  entries = copy @model.complaints[number - 1].entries
   own = List
     .filled_by(entries.size, it => it)
     .filter(it => entries[it].pen is some(pen) and @model.pens[pen].writer == person)
@@ -222,8 +224,15 @@ fn History.withdraw(edit self, person: Str, number: Int) {
 
   position = @rng.choice(own + [@rng.below(entries.size)]) else never
   may = may_read and own.has(position) and entries[position].has_words
+  if may and @model.lodgings.has(person) {
+    pen = @model.pens[entries[position].pen else never]
+    expect is_warned(client, number, position) == not @model.has_cover(pen)
+  }
+
   expect (client.post_call(Server.removal.withdraw(number, position)).status() == 200) == may
-  if may { entries[position].has_words = false }
+  if may {
+    @model.complaints[number - 1].entries[position].has_words = false
+  }
 }
 
 fn History.take_down(edit self, number: Int) {

@@ -61,6 +61,9 @@ fn Model.crowd(self, suspects: [Text], bylines: [Byline]) -> Size {
   })
 }
 
+// Whether enough households could still be behind an alias.
+pub fn Model.has_cover(self, pen: Pen) -> Bool { @crowd(pen.suspects, pen.bylines) >= @needed }
+
 fn is_true_of(byline: Byline, place: Place) -> Bool {
   (byline.floors?.low else 0) <= place.floor <= (byline.floors?.high else 200)
     and (byline.stairwell else place.stairwell) == place.stairwell
@@ -95,10 +98,7 @@ pub fn Model.sign(edit self, writer: Str, thread: Int, facts: Facts) -> Entry? {
   home = @homes.get(try @lodgings.get(writer)) else never
   var index =
     @pens.find_last_where(it => it.writer == writer and it.thread == thread) else @pens.size
-  goes_on = @pens.get(index) is some(pen)
-    and pen.suspects.has(writer)
-    and @crowd(pen.suspects, pen.bylines) >= @needed
-
+  goes_on = @pens.get(index) is some(pen) and pen.suspects.has(writer) and @has_cover(pen)
   if not goes_on {
     if @crowd(@lodgings.keys(), []) < @needed { return none }
     index = @pens.size

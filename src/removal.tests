@@ -103,15 +103,15 @@ test "a post under a retired alias can still be withdrawn" {
   })
 }
 
-const exposure_warning = "withdrawing it could point to you"
-
-// Returns whether they're warned when they press Withdraw on a post in the first thread.
-fn is_warned(writer: TestClient, position: Int) -> Bool {
-  tab = writer.open_tab("/complaints/1")
+// Returns whether they're warned when they press Withdraw. They don't go through with it.
+pub fn is_warned(writer: TestClient, number: Int, position: Int) -> Bool {
+  tab = writer.open_tab("/complaints/{number}")
   tab.click("Mark my posts")
   tab.click("Withdraw post {position + 1}")
   expect tab.is_visible("Withdraw this post?")
-  tab.has_text(css("dialog"), exposure_warning)
+  has_warning = tab.has_text(css("dialog"), "withdrawing it could point to you")
+  tab.close()
+  has_warning
 }
 
 // Bo and Cy can't withdraw anything, so "Withdrawn by its writer" would name Ann.
@@ -123,6 +123,6 @@ test "the last of a byline's crowd is warned before withdrawing" with test_tabs 
       b.steward.send(Server.residents.remove(seen_lodging(b.steward, name)))
     }
 
-    expect is_warned(b.ann, 0)
+    expect is_warned(b.ann, 1, 0)
   })
 }
