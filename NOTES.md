@@ -33,6 +33,7 @@
 - A writer offers their floor, its band or no floor, and their stairwell or not. The form starts by offering both floor and stairwell, or in a thread where they've written, just what they've shown there. Of two bylines that fit equally many households, the more detailed is given.
 - A writer is warned if their text has their own name or apartment in it, but may still post it. Drafts aren't stored on the device.
 - A complaint keeps the topic that it was posted with. It is open, with the landlord, or fixed. A steward's updates are signed "the steward", and never with a name.
+- A writer who is about to withdraw a post is warned if its alias no longer fits the agreed number of households, since only those who are still on the board could withdraw it. They may still do so.
 - The byline of a post that has been withdrawn or taken down still shows, and still counts.
 - A complaint whose first post has gone loses its title too, and takes no more replies or support.
 - Posts show a day, and never a time. The day is the server's.

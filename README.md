@@ -49,7 +49,7 @@ Everything else, including the whole page, and that only a steward can list peop
 - A writer's own words can give them away, and so can the moment that a post appears to someone who is watching.
 - Complaints are numbered in order, and so are a thread's posts. A post's count of households can also show whether it came before or after a change to the register, whose time is listed.
 - Aliases from the first release, whose names have two words, still show in what order they first wrote (NOTES.md, question 5).
-- A byline is counted when it's posted. Its crowd can shrink afterward, as people move out.
+- A byline is counted when it's posted. Its crowd can shrink afterward, as people move out. Withdrawing the post then shows that its writer is one of those who stayed, so they're warned first.
 - A steward who falsifies the register weakens everyone's cover (NOTES.md, question 4).
 - Whoever is in a household can tell whether it supports a complaint, by pressing support and watching the total. A steward can't try that from apartment to apartment with their own account. They still can with a second account or a willing tenant's, or in one apartment that they entered before the complaint was posted. Each such move is listed in the register's history.
 

@@ -3,6 +3,7 @@ import calls
 import server/backend { Staff, User }
 import ../share/complaints { Reason, Words }
 import ./access
+import ./broadening
 import ./rows { Post }
 import ./state { State }
 
@@ -12,6 +13,16 @@ export query mine(user: User, db: State, number: Int) -> List<Int> {
   held = db.held_by(access.reader(db, user), number)
   posts = db.posts.all().under(number).to_list()
   posts.filter(((_, post)) => state.is_signed_by(post, held)).map(((key, _)) => key.1)
+}
+
+// Only someone who is still on the board can withdraw a post, so doing that rules out everyone who
+// has left. This says whether it would leave the writer among fewer than the agreed number.
+export query would_expose(user: User, db: State, number: Int, position: Int) -> Bool {
+  post = access.own_post(db, access.reader(db, user), number, position)
+  alias = post.signature?.alias else panic("it's signed by the user")
+  shown =
+    db.aliases.get(alias)?.shown else panic("an alias is saved with its first post, and stays")
+  broadening.count_fitting(db.homes_behind(alias), shown) < db.agreed_households
 }
 
 export mutation withdraw(user: User, edit db: State, number: Int, position: Int) {

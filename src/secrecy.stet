@@ -60,6 +60,22 @@ pub fn marks_keep_secrets(edit db: State, user: User, number: Int, swap: Swap) -
   proof_only(identical(before, after))
 }
 
+pub fn warning_keeps_secrets(
+  edit db: State,
+  user: User,
+  number: Int,
+  position: Int,
+  swap: Swap,
+) -> ProofOnly<Bool> fails nothing {
+  claim result
+
+  if swap.person_id == user.id { return proof_only(true) }
+  before = outcome(() => removal.would_expose(user, db, number, position))
+  db.swap_secrets(swap)
+  after = outcome(() => removal.would_expose(user, db, number, position))
+  proof_only(identical(before, after))
+}
+
 pub fn desk_keeps_secrets(edit db: State, user: User, thread: Int?, swap: Swap) -> ProofOnly<Bool>
     fails nothing {
   proved require swap.keeps_totals(db)
@@ -129,6 +145,7 @@ pub fn outsiders_are_refused(
   user: User,
   filter: board.Filter,
   number: Int,
+  position: Int,
   thread: Int?,
   page: Int,
 ) -> Bool fails nothing {
@@ -138,6 +155,7 @@ pub fn outsiders_are_refused(
   outcome(() => board.list(user, db, filter)) is :refused(_)
     and outcome(() => threads.read(user, db, number)) is :refused(_)
     and outcome(() => removal.mine(user, db, number)) is :refused(_)
+    and outcome(() => removal.would_expose(user, db, number, position)) is :refused(_)
     and outcome(() => support.is_mine(user, db, number)) is :refused(_)
     and outcome(() => desk.open(user, db, thread)) is :refused(_)
     and outcome(() => tower.homes(user, db)) is :refused(_)

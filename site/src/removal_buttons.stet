@@ -12,13 +12,20 @@ fn consequence(position: Int) -> Str {
   }
 }
 
+const exposure = "Too few households on the board still fit its byline, and only they can withdraw a post, so withdrawing it could point to you."
+
 pub view WithdrawButton(number: Int, position: Int) {
   action withdraw() {
     skip if running
 
+    would_expose = await Server.removal.would_expose(number, position)
     is_sure = await dialog.confirm(
       "Withdraw this post?",
-      detail: consequence(position),
+      detail: if would_expose {
+        "{exposure} {consequence(position)}"
+      } else {
+        consequence(position)
+      },
       accept: "Withdraw",
       is_destructive: true,
     )
