@@ -1,8 +1,11 @@
 // Writing through the page. sample.tests has a plan of the tower.
+import calls { Edit }
 import test_tabs { BrowserTab, css }
 import server/scenarios { becomes_true, wait }
+import ../share/agreement { Agreement }
 import ./board
 import ./main { play }
+import ./register
 import ./residents { let_in }
 import ./sample
 import ./sample { band_only, block, floor_only, no_facts, signatures }
@@ -72,6 +75,23 @@ test "a reply starts from what its alias has shown, and is counted along with th
     tab.click("Post the reply")
     expect tab.is_visible("Still cold.") and tab.is_visible("Write a reply")
     expect signatures(b.bo, number)[1] == "Quiet Amber Wren in the building: 4"
+  })
+}
+
+test "a reply that's left as it starts shows nothing new, even once the bands have changed" {
+  play(() => {
+    b = block()
+    (low, high) =
+      (Agreement { households: 3, band_floors: 2 }, Agreement { households: 3, band_floors: 4 })
+    _ = b.steward.send(Server.register.agree(Edit.of(low, high)))
+    number = sample.complain(b.ann, band_only)
+    _ = b.steward.send(Server.register.agree(Edit.of(high, low)))
+    tab = b.ann.open_tab("/complaints/{number}")
+    tab.click("Write a reply")
+    tab.type("Your reply", "Still cold.")
+    tab.click("Post the reply")
+    expect signatures(b.bo, number)
+      == ["Quiet Amber Wren on floors 1–4: 6", "Quiet Amber Wren in the building: 6"]
   })
 }
 
