@@ -30,6 +30,13 @@ export query open(user: User, db: State, thread: Int?) -> Desk {
     every it in offer.previews { offer.terms.byline_for(it.facts) == it.chosen.byline }
   }
 
+  // Someone who goes on under an alias, and leaves the form as it starts, gives nothing more away.
+  claim if succeeds and result is :open(offer) and offer.terms.alias is not none {
+    db.shown_by(user.id, thread else db.next_thread()) is some(shown)
+      and offer.terms.byline_for(offer.usual_facts) is some(byline)
+      and shown.implies(byline)
+  }
+
   if access.is_only_a_steward(db, user) {
     return :closed("Only someone who lives in the tower can write as a neighbor.")
   }

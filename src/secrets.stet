@@ -6,6 +6,11 @@ pub fn State.held_by(self, reader: Reader, thread: Int) -> Held? {
   @holders.get((reader.id, thread))
 }
 
+// All that someone's present alias in a thread has shown. Only a claim can call this.
+pub spec fn State.shown_by(self, person_id: Str, thread: Int) -> Byline? {
+  @aliases.row(try @holders.row((person_id, thread))?.current)?.shown
+}
+
 // Gives the caller a new alias for a thread's next post, and retires any that they had there.
 pub fn State.issue_alias(edit self, tx: saved_state.Tx, thread: Int, shown: Byline) {
   alias = @next_alias()

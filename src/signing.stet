@@ -19,6 +19,7 @@ pub fn pen_for(db: State, writer: Neighbor, thread: Int) -> Pen {
     result.alias == db.next_alias() and result.cover.shown == Byline {}
   } else {
     db.aliases.row(result.alias)?.shown == result.cover.shown
+      and db.shown_by(writer.reader.id, thread) == result.cover.shown
       and broadening.count_fitting(result.cover.homes, result.cover.shown) >= result.cover.needed
   }
 
