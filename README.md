@@ -25,6 +25,7 @@ The checks are `stet prove --thorough` and `stet test --thorough --scripts`.
 **For posting a complaint or a reply** (src/writing.stet and src/fair_signing.stet). A new mutation that posts would have to claim these too.
 - The byline that's saved shows only facts that the writer chose, and no other safe choice fits fewer households. Bands are counted from the register's lowest floor. Which of two equal bylines is given is only tested.
 - The post is saved under the byline and the alias that the writer's page sent back as shown, or under a new alias if that's what it said. The previews that the server sends have those same bylines. That the page draws them, and sends back what it drew, is only tested.
+- A writer who goes on under an alias is first offered a byline that adds nothing to what it has shown. That the form starts with that choice is only tested.
 - A thread's posts are turned into what readers are sent with their words, bylines and counts as saved. Fetching the right posts, and the board's excerpts, are only tested.
 - A neighbor's complaint is taken if enough households have joined, and how it would be signed hasn't changed since they looked. That other valid requests are taken is only tested.
 

@@ -1,7 +1,7 @@
 // Shows a writer how they'd be signed, before they post.
 import server/backend { User }
 import ../share/bylines
-import ../share/bylines { Byline, Facts }
+import ../share/bylines { Byline, Facts, Floors }
 import ./access
 import ./access { Neighbor }
 import ./alias_names
@@ -49,10 +49,12 @@ export query open(user: User, db: State, thread: Int?) -> Desk {
 
   latest = db.held_by(writer.reader, number)?.current
   shown = if latest is some(alias) { db.aliases.get(alias)?.shown } else { none }
+  band = pen.cover.bands.around(writer.home.floor)
   :open(Offer {
     terms: pen.terms(db, writer),
     previews,
-    usual_facts: shown.map(facts_in) else Facts { floor: :floor, shows_stairwell: true },
+    usual_facts: shown.map(it => facts_in(it, band))
+      else Facts { floor: :floor, shows_stairwell: true },
     counted: db.households_behind(pen.alias),
     retired_alias: if pen.is_new {
       latest.map(it => alias_names.name_of(db.aliases, it))
@@ -74,11 +76,14 @@ fn preview(pen: Pen, writer: Neighbor, facts: Facts) -> Preview? {
   Preview { facts, chosen, too_narrow, is_telling: pen.cover.is_telling(chosen, facts) }
 }
 
-fn facts_in(shown: Byline) -> Facts {
+// The most that can be offered without adding to `shown`. The writer's band may have been redrawn
+// since, and would then cut across the one that they showed.
+fn facts_in(shown: Byline, band: Floors) -> Facts {
   Facts {
     floor: match shown.floors {
-      none => :hidden
-      some(floors) => if floors.low == floors.high { :floor } else { :band }
+      some(floors) if floors.low == floors.high => :floor
+      some(floors) if band.low <= floors.low and floors.high <= band.high => :band
+      else => :hidden
     },
     shows_stairwell: shown.stairwell is not none,
   }
