@@ -26,3 +26,10 @@ fn spaced(text: Str) -> Text {
 expect find("Come to #7b.\nThanks, zoe", "Zoë Okafor", "7B") == ["Zoë", "7B"]
 expect find("The planning for 17B", "Ann Lee", "7B").is_empty()
 expect find("A leak", "A Tenant", "").is_empty() and find("", "Ann", "").is_empty()
+
+expect ["Write to ann@example.com", "Thanks! ~Ann", "Love, Ann🙂", "From Ann&Bo"].all(text => {
+  find(text, "Ann Lee", "7B") == ["Ann"]
+})
+
+expect ["Apt7B", "apt. 7-B", "Knock at 7 b"].all(text => find(text, "Ann Lee", "7B") == ["7B"])
+expect find("Thanks, Marie", "Anne-Marie Lee", "7B") == ["Marie"]
