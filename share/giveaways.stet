@@ -1,5 +1,6 @@
 // A byline can't protect someone who signs their own text.
 import text_search
+import unicode
 
 // Returns the writer's apartment and the parts of their name that `text` has as whole words.
 pub fn find(text: Str, name: Str, apartment: Str) -> List<Text> {
@@ -33,3 +34,13 @@ expect ["Write to ann@example.com", "Thanks! ~Ann", "Love, Ann🙂", "From Ann&B
 
 expect ["Apt7B", "apt. 7-B", "Knock at 7 b"].all(text => find(text, "Ann Lee", "7B") == ["7B"])
 expect find("Thanks, Marie", "Anne-Marie Lee", "7B") == ["Marie"]
+
+test "a name or an apartment is found between any marks, and not inside a longer one" (
+  before: Char,
+  after: Char,
+) {
+  if unicode.is_word_char(before) or unicode.is_word_char(after) { return }
+  expect find("Thanks{before}Ann{after}bye", "Ann Lee", "7B") == ["Ann"]
+  expect find("In{before}7B{after}now", "Ann Lee", "7B") == ["7B"]
+  expect find("{before}Joanne{after}{before}17B{after}", "Ann Lee", "7B").is_empty()
+}
