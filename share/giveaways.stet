@@ -5,32 +5,49 @@ import unicode
 // Returns the writer's apartment and the parts of their name that `text` has as whole words.
 pub fn find(text: Str, name: Str, apartment: Str) -> List<Text> {
   written = spaced(text)
-  var clues = name.split(' ').list().filter(part => part.char_count() > 1).map(part => Text(part))
+  var clues = words_in(name).filter(part => part.char_count() > 1)
   clues.push(apartment)
   Set.of(clues)
     .keys()
     .filter(clue => not spaced(clue).is_blank() and written.contains(spaced(clue)))
 }
 
-const punctuation = ".,;:!?()[]#/\\\"'’“”–—-\n\t"
+// Puts one space on each side of every word, and drops capitals and accents.
+fn spaced(text: Str) -> Text { " {text_search.fold(words_in(text).join(" "))} " }
 
-// Puts one space on each side of every word.
-fn spaced(text: Str) -> Text {
-  var plain = ""
-  for char in text_search.fold(text).chars {
-    plain.push_char(if punctuation.contains("{char}") { ' ' } else { char })
+type Run = letters | digits | gap
+
+// A word is a run of letters or a run of digits, so "7B", "7-B" and "7 B" have the same two.
+fn words_in(text: Str) -> List<Text> {
+  var words = List<Text>(), run = Run.gap
+  for char in text.chars {
+    next = run_after(run, char)
+    if next is not :gap {
+      if next != run { words.push("") }
+      words[words.size - 1].push_char(char)
+    }
+
+    run = next
   }
 
-  " {plain.split(' ').list().filter(word => not word.is_empty()).join(" ")} "
+  words
+}
+
+fn run_after(run: Run, char: Char) -> Run {
+  if unicode.is_letter(char) { return :letters }
+  if unicode.is_digit(char) { return :digits }
+
+  // An accent or an emoji's selector belongs to whatever came before it.
+  if unicode.is_word_char(char) { run } else { :gap }
 }
 
 expect find("Come to #7b.\nThanks, zoe", "Zoë Okafor", "7B") == ["Zoë", "7B"]
 expect find("The planning for 17B", "Ann Lee", "7B").is_empty()
 expect find("A leak", "A Tenant", "").is_empty() and find("", "Ann", "").is_empty()
 
-expect ["Write to ann@example.com", "Thanks! ~Ann", "Love, Ann🙂", "From Ann&Bo"].all(text => {
-  find(text, "Ann Lee", "7B") == ["Ann"]
-})
+expect ["Write to ann@example.com", "Thanks! ~Ann", "Love, Ann🙂", "❤️Ann", "From Ann&Bo"].all(
+  text => { find(text, "Ann Lee", "7B") == ["Ann"] }
+)
 
 expect ["Apt7B", "apt. 7-B", "Knock at 7 b"].all(text => find(text, "Ann Lee", "7B") == ["7B"])
 expect find("Thanks, Marie", "Anne-Marie Lee", "7B") == ["Marie"]
