@@ -141,6 +141,36 @@ test "a writer is warned about their own name or apartment, and a draft isn't ke
   })
 }
 
+// A draft isn't stored, so leaving is the end of it.
+test "a writer is asked before they leave what they haven't posted, and only then" {
+  (path, field, button) = each(
+    ("/write", "Tell your neighbors more", "Post the complaint"),
+    ("/complaints/1", "Your reply", "Post the reply"),
+  )
+  play(() => {
+    b = block()
+    _ = sample.complain(b.di, no_facts)
+    tab = b.ann.open_tab(path)
+    if path == "/write" { fill_in(tab, "") } else { tab.click("Write a reply") }
+    tab.type(field, "A long story.")
+    tab.click("Tower")
+    expect tab.address() == path and tab.value(field) == "A long story."
+
+    tab.click(button)
+    tab.click("Tower")
+    expect tab.address() == "/tower"
+  })
+}
+
+test "a writer is asked before a reload loses what they've typed" {
+  play(() => {
+    tab = block().ann.open_tab("/write")
+    fill_in(tab, "A long story.")
+    tab.reload()
+    expect tab.browser_messages().any(it => it.contains("Leave site?"))
+  })
+}
+
 test "a blank message is explained, and the rest of what was typed stays" {
   play(() => {
     tab = block().ann.open_tab("/write")
