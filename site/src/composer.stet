@@ -1,7 +1,8 @@
 // The forms for a complaint and for a reply. What's typed in them is never stored on the device,
-// where a housemate might find it.
+// where a housemate might find it, so they ask before it's left.
 import calls
 import icons { Icon }
+import router
 import ../../share/complaints { Topic }
 import ../../share/giveaways
 import ../../src/account
@@ -37,6 +38,7 @@ pub view ComplaintForm(offer: Offer, homes: List<Home>, on.posted: Int) {
       <AliasNote offer={offer}/>
     </div>
     <BylinePicker offer={offer} homes={homes} facts={edit @facts}/>
+    <LeavingGuard has_text={not (@title.is_blank() and @message.is_blank())}/>
     <footer><button class="primary">"Post the complaint"</button></footer>
   </form>
 }
@@ -64,11 +66,20 @@ pub view ReplyForm(number: Int, is_fixed: Bool, offer: Offer, homes: List<Home>,
       <AliasNote offer={offer}/>
     </div>
     <BylinePicker offer={offer} homes={homes} facts={edit @facts}/>
+    <LeavingGuard has_text={not @message.is_blank()}/>
     <footer>
       <button class="primary">"Post the reply"</button>
       <button type="button" class="ghost" on.click={on.close()}>"Cancel"</button>
     </footer>
   </form>
+}
+
+view LeavingGuard(has_text: Bool) {
+  task asking {
+    run while has_text
+
+    await router.ask_before_leaving("Leave without posting? What you've written will be lost.")
+  }
 }
 
 view MessageField(label: Str, ...textarea) {
