@@ -10,6 +10,7 @@ import uuid
 
 PORT = int(os.environ["PORT"])
 NEIGHBORS = int(os.environ.get("NEIGHBORS", "100"))
+FLOOD = int(os.environ.get("FLOOD", "500"))
 COMPLAINTS = 300
 EVERYTHING = {"floor": "floor", "shows_stairwell": True}
 slowest = {}
@@ -87,6 +88,17 @@ def use_the_board(neighbors):
     assert writer["households"] >= 50, writer
 
 
+def flood_a_thread(flooder, reader):
+    """However much one neighbor writes, the others mustn't have to fetch it all at once."""
+    terms = flooder.call("desk/open", thread=2)["open"]["terms"]
+    for _ in range(FLOOD):
+        flooder.call("writing/reply", number=2, seen=terms, facts=EVERYTHING, message="🙂" * 4000)
+    thread = reader.call("threads/read", number=2)
+    size = len(json.dumps(thread, ensure_ascii=False).encode())
+    assert size < 2_000_000, size
+    assert reader.call("removal/mine", number=2) == []
+
+
 settings = {"SMTP": "log", "ADMIN_EMAIL": "steward@example.com", "ADMIN_PASSWORD": "a-password"}
 with open("server.log", "w") as log:
     server = subprocess.Popen(
@@ -94,7 +106,9 @@ with open("server.log", "w") as log:
     )
 try:
     wait_for_log("ready")
-    use_the_board(fill_the_tower())
+    neighbors = fill_the_tower()
+    use_the_board(neighbors)
+    flood_a_thread(flooder=neighbors[1], reader=neighbors[0])
 finally:
     server.terminate()
     server.wait()
