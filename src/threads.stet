@@ -31,6 +31,9 @@ pub data Discussion {
 }
 
 export query read(user: User, db: State, number: Int) -> Discussion {
+  // However much is written, a reader is only sent the first post and a hundred replies at once.
+  claim if succeeds { result.letters.size <= 101 }
+
   thread = access.thread(db, access.reader(db, user), number)
   Discussion {
     title: thread.title,
