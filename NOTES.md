@@ -36,6 +36,7 @@
 - A writer who is about to withdraw a post is warned if its alias no longer fits the agreed number of households, since only those who are still on the board could withdraw it. They may still do so.
 - The byline of a post that has been withdrawn or taken down still shows, and still counts.
 - A complaint whose first post has gone loses its title too, and takes no more replies or support.
+- A thread shows its first post and 100 replies at a time, and a printout has the page that's showing. Someone who replies is taken to the last page.
 - Posts show a day, and never a time. The day is the server's.
 - Each member of a household has their own aliases, and is shown only their own support. Someone whose press doesn't raise the total can still work out that a housemate has pressed, or someone who lived there before.
 - Nothing lists a person's own posts, even for them, since that screen would connect their aliases. Within one thread they can ask to have theirs marked, and a printout never has the marks.

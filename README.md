@@ -26,7 +26,7 @@ The checks are `stet prove --thorough` and `stet test --thorough --scripts`.
 - The byline that's saved shows only facts that the writer chose, and no other safe choice fits fewer households. Bands are counted from the register's lowest floor. Which of two equal bylines is given is only tested.
 - The post is saved under the byline and the alias that the writer's page sent back as shown, or under a new alias if that's what it said. The previews that the server sends have those same bylines. That the page draws them, and sends back what it drew, is only tested.
 - A writer who goes on under an alias is first offered a byline that adds nothing to what it has shown. That the form starts with that choice is only tested.
-- A thread's posts are turned into what readers are sent with their words, bylines and counts as saved. Fetching the right posts, and the board's excerpts, are only tested.
+- A thread's posts are turned into what readers are sent with their words, bylines and counts as saved, and no more than 101 at once. Which page is fetched, what a post's bylines are said to add up to, and the board's excerpts are only tested.
 - A neighbor's complaint is taken if enough households have joined, and how it would be signed hasn't changed since they looked. That other valid requests are taken is only tested.
 
 **For each of today's queries** (src/secrecy.stet). A new query has to be added there.
@@ -43,7 +43,7 @@ Everything else, including the whole page, and that only a steward can list peop
 - src/histories.tests draws histories of 200 steps, which mix posts, support and withdrawals with moves, corrections, restarts and changes to the agreed number and the band. After each step it compares the server with a plain model.
 - src/secrecy.tests plays each scene twice, with different writers or supporters or in a different order, and compares every reply that an outsider gets. That's the check that nothing shows in what order replies were written across threads. Another test there reads the server's log.
 - src/state.tests breaks the rules on purpose, and expects the right one to object.
-- Other scenes cover screens that are out of date, people acting at once, lost replies and crashes. test/full_tower.py runs the built server with 1,000 households in the register.
+- Other scenes cover screens that are out of date, people acting at once, lost replies and crashes. test/full_tower.py runs the built server with 1,000 households in the register, and floods one thread.
 
 ## What it doesn't hide
 - **Whoever can read the server's disk or its backups can tell who wrote what,** and may find words that have been withdrawn. A proxy's access log would show who posted when. So don't let the landlord host it, or a steward whom tenants wouldn't trust with that.

@@ -6,7 +6,7 @@ pub data Page { number: Size, count: Size, start: Size, end: Size }
 // A number that's out of range gets the nearest page. An empty list still has one.
 pub fn page(wanted: Int, total: Size, page_size: Size) -> Page {
   require page_size > 0
-  claim result.start <= result.end <= total
+  claim result.start <= result.end <= total and result.end - result.start <= page_size
 
   count = max(1, total.ceil_div(page_size))
   number = wanted.clamp(1, count)

@@ -1,18 +1,28 @@
 // Removing a post's words. Its byline stays, since readers have seen it and it still counts.
 import calls
 import server/backend { Staff, User }
+import server/store
 import ../share/complaints { Reason, Words }
 import ./access
 import ./broadening
-import ./rows { Post }
+import ./rows { Held, Post }
 import ./state { State }
 
 // The positions of the posts in one thread that are the user's own. Nothing lists them across
 // threads, since that would connect the user's aliases.
 export query mine(user: User, db: State, number: Int) -> List<Int> {
   held = db.held_by(access.reader(db, user), number)
-  posts = db.posts.all().under(number).to_list()
-  posts.filter(((_, post)) => state.is_signed_by(post, held)).map(((key, _)) => key.1)
+  positions_of(db.posts, number, held)
+}
+
+// This reads one post at a time, since a thread may be too long to hold.
+fn positions_of(posts: store.Table<(Int, Int), Post>, number: Int, held: Held?) -> List<Int> {
+  var positions = List<Int>()
+  for row in posts.all().under(number) {
+    if state.is_signed_by(row.value(), held) { positions.push(row.key().1) }
+  }
+
+  positions
 }
 
 // Only someone who is still on the board can withdraw a post, so doing that rules out everyone who

@@ -22,14 +22,19 @@ fn outcome<T, E>(ask: fn() -> T fails E) -> Outcome<T, E> {
   :replied(ask() catch failure { return :refused(failure) })
 }
 
-pub fn thread_keeps_secrets(edit db: State, user: User, number: Int, swap: Swap) -> ProofOnly<Bool>
-    fails nothing {
+pub fn thread_keeps_secrets(
+  edit db: State,
+  user: User,
+  number: Int,
+  page: Int,
+  swap: Swap,
+) -> ProofOnly<Bool> fails nothing {
   proved require swap.keeps_totals(db)
   claim result
 
-  before = outcome(() => threads.read(user, db, number))
+  before = outcome(() => threads.read(user, db, number, page: page))
   db.swap_secrets(swap)
-  after = outcome(() => threads.read(user, db, number))
+  after = outcome(() => threads.read(user, db, number, page: page))
   proof_only(identical(before, after))
 }
 
@@ -153,7 +158,7 @@ pub fn outsiders_are_refused(
 
   if user.role >= Role.steward.rank() or db.residents.has(user.id) { return true }
   outcome(() => board.list(user, db, filter)) is :refused(_)
-    and outcome(() => threads.read(user, db, number)) is :refused(_)
+    and outcome(() => threads.read(user, db, number, page: page)) is :refused(_)
     and outcome(() => removal.mine(user, db, number)) is :refused(_)
     and outcome(() => removal.would_expose(user, db, number, position)) is :refused(_)
     and outcome(() => support.is_mine(user, db, number)) is :refused(_)

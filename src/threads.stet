@@ -6,6 +6,7 @@ import ../share/bylines { Byline }
 import ../share/complaints { Status, Topic, Words }
 import ./access
 import ./alias_names
+import ./paging
 import ./rows { Alias, Post, Signature }
 import ./state { State }
 
@@ -27,40 +28,64 @@ pub data Discussion {
   topic: Topic,
   status: Status,
   supporters: Int,
-  letters: List<Letter>,
+  letters: List<Letter>,  // the first post, and then one page of the replies
+  page: Size,
+  page_count: Size,
 }
 
-export query read(user: User, db: State, number: Int) -> Discussion {
+const page_size = 100
+
+type Posts = store.Table<(Int, Int), Post>
+type Aliases = store.Table<Int, Alias>
+
+export query read(user: User, db: State, number: Int, page: Int = 1) -> Discussion {
   // However much is written, a reader is only sent the first post and a hundred replies at once.
   claim if succeeds { result.letters.size <= 101 }
 
   thread = access.thread(db, access.reader(db, user), number)
+  replies = paging.page(page, db.posts.count_under(number) - 1, page_size)
   Discussion {
     title: thread.title,
     topic: thread.topic,
     status: thread.status,
     supporters: db.supporters(number),
-    letters: letters_of(db.posts.all().under(number).values(), db.aliases),
+    letters: letters_of(db.posts, db.aliases, number, 0, 1)
+      + letters_of(db.posts, db.aliases, number, replies.start + 1, replies.end + 1),
+    page: replies.number,
+    page_count: replies.count,
   }
 }
 
-fn letters_of(posts: [Post], aliases: store.Table<Int, Alias>) -> List<Letter> {
-  claim result.size == posts.size
-  claim every position, post in posts { shows(result[position], post, aliases) }
+// A thread's posts from position `start` up to `end`.
+fn letters_of(posts: Posts, aliases: Aliases, number: Int, start: Size, end: Size) -> List<Letter> {
+  require start <= end
+  claim result.size == end - start
+  claim every i, letter in result {
+    letter.position == start + i and shows(letter, posts.row((number, start + i)), aliases)
+  }
 
+  opener = posts.get((number, 0))?.signature?.alias
   var letters = List<Letter>(), shown = Map<Int, Byline>()
-  for position, post in posts {
-    invariant letters.size == position
-    invariant every done in 0..position { shows(letters[done], posts[done], aliases) }
+  for row in posts.all().under(number).limit(start) {
+    if row.value().signature is some(signature) { _ = add_byline(edit shown, signature) }
+  }
 
+  for position in start..end {
+    invariant letters.size == position - start
+    invariant every i, letter in letters {
+      letter.position == start + i and shows(letter, posts.row((number, start + i)), aliases)
+    }
+
+    post = posts.get((number, position)) else panic("a thread's positions have no gaps")
     var writer: Writer? = none
-    if post.signature is some(Signature { alias, byline, households }) {
-      together = byline.together_with(shown.get(alias) else Byline {})
-        else panic("an alias's bylines are all true of one home")
-      shown[alias] = together
-      is_opener = posts[0].signature?.alias == alias
-      name = alias_names.name_of(aliases, alias)
-      writer = Writer { alias: name, byline, together, households, is_opener }
+    if post.signature is some(signature) {
+      writer = Writer {
+        alias: alias_names.name_of(aliases, signature.alias),
+        byline: signature.byline,
+        together: add_byline(edit shown, signature),
+        households: signature.households,
+        is_opener: signature.alias == opener,
+      }
     }
 
     letters.push(Letter {
@@ -75,8 +100,17 @@ fn letters_of(posts: [Post], aliases: store.Table<Int, Alias>) -> List<Letter> {
   letters
 }
 
+// Adds a post's byline to what each alias has shown so far, and returns that for its own.
+fn add_byline(edit shown: Map<Int, Byline>, signature: Signature) -> Byline {
+  together = signature.byline.together_with(shown.get(signature.alias) else Byline {})
+    else panic("an alias's bylines are all true of one home")
+  shown[signature.alias] = together
+  together
+}
+
 // Whether a letter has the words and the signature that its post was saved with.
-spec fn shows(letter: Letter, post: Post, aliases: store.Table<Int, Alias>) -> Bool {
+spec fn shows(letter: Letter, saved: Post?, aliases: Aliases) -> Bool {
+  post = saved else return false
   letter.words == post.words and match (letter.writer, post.signature) {
     (some(writer), some(signature)) => writer.byline == signature.byline
       and writer.households == signature.households

@@ -39,6 +39,33 @@ test "a thread shows each post's byline, alias and crowd, and lights that part o
   })
 }
 
+test "a long thread comes a page at a time, and a writer is taken to their reply" {
+  play(() => {
+    b = block()
+    _ = sample.complain(b.ann, no_facts)
+    sample.reply(b.ann, 1, floor_only)
+    for _ in 2..=100 { sample.reply(b.bo, 1, no_facts) }
+    tab = b.ann.open_tab("/complaints/1")
+    expect tab.count(css(".letter")) == 101 and not tab.is_visible("Next page")
+
+    tab.click("Write a reply")
+    tab.click("No floor")
+    tab.type("Your reply", "Still cold.")
+    tab.click("Post the reply")
+    expect tab.texts(css(".letter .message")) == ["It's cold.", "Still cold."]
+
+    // A byline on an earlier page still counts.
+    expect tab.texts(css(".letter .facts")) == [
+      "Quiet Amber Wren One of 6 households Mar 1, 2027",
+      "Quiet Amber Wren, who began this One of 3 households on floor 2 Mar 1, 2027",
+    ]
+    tab.click("Mark my posts")
+    expect tab.is_visible("You have 3 posts here.") and tab.is_visible("Withdraw post 102")
+    tab.click("Previous page")
+    expect tab.count(css(".letter")) == 101 and tab.is_visible("Withdraw post 2")
+  })
+}
+
 test "a link to a complaint that doesn't exist says so" {
   play(() => {
     expect block().ann

@@ -96,6 +96,8 @@ def flood_a_thread(flooder, reader):
     thread = reader.call("threads/read", number=2)
     size = len(json.dumps(thread, ensure_ascii=False).encode())
     assert size < 2_000_000, size
+    last = reader.call("threads/read", number=2, page=thread["page_count"])
+    assert last["letters"][-1]["position"] == FLOOD
     assert reader.call("removal/mine", number=2) == []
 
 

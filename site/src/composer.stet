@@ -43,7 +43,14 @@ pub view ComplaintForm(offer: Offer, homes: List<Home>, on.posted: Int) {
   </form>
 }
 
-pub view ReplyForm(number: Int, is_fixed: Bool, offer: Offer, homes: List<Home>, on.close) {
+pub view ReplyForm(
+  number: Int,
+  is_fixed: Bool,
+  offer: Offer,
+  homes: List<Home>,
+  on.posted,
+  on.cancel,
+) {
   live decision = calls.deciding_on(offer.terms)
   var facts = offer.usual_facts
   var message = ""
@@ -54,7 +61,7 @@ pub view ReplyForm(number: Int, is_fixed: Bool, offer: Offer, homes: List<Home>,
     autocomplete="off"
     on.submit={
       await Server.writing.reply(number, @decision.seen, @facts, form)
-      await on.close()
+      await on.posted()
     }
   >
     <div class="fields stack">
@@ -69,7 +76,7 @@ pub view ReplyForm(number: Int, is_fixed: Bool, offer: Offer, homes: List<Home>,
     <LeavingGuard has_text={not @message.is_blank()}/>
     <footer>
       <button class="primary">"Post the reply"</button>
-      <button type="button" class="ghost" on.click={on.close()}>"Cancel"</button>
+      <button type="button" class="ghost" on.click={on.cancel()}>"Cancel"</button>
     </footer>
   </form>
 }

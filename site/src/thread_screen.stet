@@ -1,5 +1,6 @@
 // One complaint, and the replies to it.
 import icons { Icon }
+import extra/data_table/pagination { Pagination }
 import ../../share/complaints { removed_title }
 import ../../src/account { Me }
 import ../../src/desk
@@ -14,8 +15,8 @@ import ./removal_buttons { TakeDownButton, WithdrawButton }
 import ./status { StatusBadge, UpdateButton }
 import ./support_card { SupportCard }
 
-view ThreadScreen(number: Int) at "/complaints/{number}" in Shell {
-  live thread = await Server.threads.read(number)
+view ThreadScreen(number: Int, edit page: Int = 1) at "/complaints/{number}" in Shell {
+  live thread = await Server.threads.read(number, page: @page)
   live outline = await Server.tower.outline()
   live my_positions = await Server.removal.mine(number)
   live is_supporting = await Server.support.is_mine(number)
@@ -56,6 +57,9 @@ view ThreadScreen(number: Int) at "/complaints/{number}" in Shell {
         marked={@marked}
         me={@me}
       />
+      if @thread.page_count > 1 {
+        <Pagination page={@thread.page} page_count={@thread.page_count} on.change={@page = value}/>
+      }
       if @me.is_neighbor {
         <div class="row screen-only">
           if @is_standing and not @is_replying {
@@ -69,7 +73,12 @@ view ThreadScreen(number: Int) at "/complaints/{number}" in Shell {
     </div>
   </div>
   if @is_replying {
-    <ReplyDesk number={number} is_fixed={@thread.status is :fixed} on.close={@is_replying = false}/>
+    <ReplyDesk
+      number={number}
+      is_fixed={@thread.status is :fixed}
+      on.posted={(@is_replying, @page) = (false, @thread.page_count)}
+      on.cancel={@is_replying = false}
+    />
   }
 }
 
@@ -112,7 +121,7 @@ view MarkingSwitch(edit is_on: Bool, count: Int) {
 }
 
 // This is only drawn once it's asked for, since it shows the writer's alias and where they live.
-view ReplyDesk(number: Int, is_fixed: Bool, on.close) {
+view ReplyDesk(number: Int, is_fixed: Bool, on.posted, on.cancel) {
   live desk = Server.desk.open(number)
   live homes = Server.tower.homes()
 
@@ -123,7 +132,8 @@ view ReplyDesk(number: Int, is_fixed: Bool, on.close) {
       is_fixed={is_fixed}
       offer={offer}
       homes={homes}
-      on.close={on.close()}
+      on.posted={on.posted()}
+      on.cancel={on.cancel()}
     />
     else => if @desk.failure is some(error) {
       <p class="empty">{error.message}</p>
