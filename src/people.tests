@@ -1,3 +1,4 @@
+import tasks
 import test_tabs { css }
 import server/scenarios { TestClient }
 import ./account { joined, signed_in }
@@ -52,5 +53,24 @@ test "a steward can block another, even the first, but not themselves" with scen
     expect first.send(Server.people.list()) fails e and e.kind is :signed_out
     expect ann.send(Server.people.set_blocked(ann_id, true)) fails e and e.kind is :forbidden
     expect ann.send(Server.people.set_role(ann_id, :tenant)) fails e and e.kind is :forbidden
+  })
+}
+
+test "two stewards who block or demote each other at once leave one standing" with scenarios {
+  is_block = each(true, false)
+  play(() => {
+    stewards = [signed_in("admin"), joined("ann")]
+    others = ["ann", "admin"].map(name => id_of(stewards[0], name))
+    stewards[0].send(Server.people.set_role(others[0], :steward))
+    calls = others.map(id => if is_block {
+      Server.people.set_blocked(id, true)
+    } else {
+      Server.people.set_role(id, :tenant)
+    })
+
+    simulate(only: [], () => {
+      _ = tasks.map_index(2, i => stewards[i].post_call(calls[i]))
+      expect stewards.count(it => it.post_call(Server.people.list()).status() == 200) == 1
+    })
   })
 }
