@@ -35,8 +35,10 @@ The checks are `stet prove --thorough` and `stet test --thorough --scripts`.
 
 **Where the proofs stop.** They take the word of Stet's store and accounts, and say nothing of a call that panics, or of how long one takes. The rules are about changes, and not about rows that an earlier release saved. The secrecy proofs are about what a query reads, so they don't cover a mutation's reply, or a secret that a mutation copies into a post or into the accounts.
 
-## What's checked as it runs
-That every neighbor's household is in the register is checked on each change, and isn't proved. A new release also checks that on the rows that it starts with, along with the totals of support and the numbering of aliases.
+## What's checked
+That every neighbor's household is in the register is checked on each change as the server runs, and isn't proved. A new release also checks that on the rows that it starts with, along with the totals of support and the numbering of aliases.
+
+The compiler also refuses any code that sets someone's password or address for them (package.stet), since whoever could do that could sign in as a writer.
 
 ## What's only tested
 Everything else, including the whole page, and that only a steward can list people or change their accounts.

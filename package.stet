@@ -9,6 +9,8 @@ limits src/main.stet
   may edit ($DATA or data) including $MORE_DATA
   // So that no mutation is left out of the proofs in src/state.stet.
   nobody may use saved_state.Tx.skip_proof
+  // Whoever sets another's password or address can sign in as them, and find their aliases.
+  nobody may use members.set_password, members.set_name
 
 // The sites that the page may load from or send to. It checks each address against this as it runs (stet doc NEEDS, Pages).
 limits site
