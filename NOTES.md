@@ -6,6 +6,10 @@
 3. **How is the number agreed?** Here the tenants settle it among themselves, and a steward records it, in public.
 4. **How far is the steward trusted?** Not with who wrote what, but with keeping a true register. A steward who lets in made-up neighbors makes every crowd smaller than it looks. And whoever is in a household can find out whether it supports a complaint, by pressing support and watching the total. A steward could do that by moving their own account into every apartment, or every neighbor into theirs, so a steward can't support a complaint that's older than anyone's place in their household. They can still do it by moving a second account or a willing tenant's, or in one apartment by putting themselves there before the complaint is posted. So neighbors can see every change to the register, and who is in their own household.
 5. **Should aliases from the first release be renamed?** Their names came in one order across the board, so a reader who knows it can tell in what order they first wrote. Here they keep those names, since replies may quote them.
+6. **Should other people's aliases count against a byline?** Each alias is counted by itself, as the brief says. But a person has one alias in a thread, so if floor 2 has three accounts and three aliases there sign "floor 2", all three have written. A fourth that signs "floors 1–2, one of 4 households" is then the one account on floor 1. A steward knows how many accounts each household has. The alternative is to leave out of a crowd whoever must be behind another alias, which gives vaguer bylines, and refuses the last few writers in a busy thread.
+7. **Should support follow people when the register changes?** Here no move changes a total, or a steward could find the supporters by moving people and watching it. So two people who both pressed and were then put in one household count as two. A tenant who has left, or an impostor who has been blocked, still counts, and the next household in that apartment adds nothing. The alternative is exact totals, and support that a steward can uncover.
+8. **May support be taken back from a complaint that has been removed?** Here it can't, so a complaint that's taken down as abusive goes on showing its total.
+9. **How much may one account post?** Here there's no limit but the server's own, of 100,000 changes a day. That's 1.6 GB of the longest posts, which would fill a small server, and no steward could tell whom to block. A daily limit would stop it, but a saved count would be one more record of who writes.
 
 ## Who may do what
 - **A visitor** can create an account and sign in.
@@ -31,6 +35,7 @@
 - An alias's name has three words, and comes only from its thread and the position of its first post there. No two aliases have the same name.
 - If an alias no longer fits enough households, or its writer's home has changed in the register, their next reply in that thread gets a new alias. They're told first.
 - A writer offers their floor, its band or no floor, and their stairwell or not. The form starts by offering both floor and stairwell, or in a thread where they've written, no more than they've shown there, even if the bands have been redrawn since. Of two bylines that fit equally many households, the more detailed is given.
+- If the bands have been redrawn, offering the new one can narrow what an alias has shown, even to one floor. The writer sees that before they post, and enough households still have to fit.
 - A writer is warned if their text has their apartment or a part of their name in it, as whole words, but may still post it. Drafts aren't stored on the device, so a writer is asked before they leave one.
 - A complaint keeps the topic that it was posted with. It is open, with the landlord, or fixed. A steward's updates are signed "the steward", and never with a name.
 - A writer who is about to withdraw a post is warned if its alias no longer fits the agreed number of households, since only those who are still on the board could withdraw it. They may still do so.

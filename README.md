@@ -23,8 +23,8 @@ The checks are `stet prove --thorough` and `stet test --thorough --scripts`.
 - Nobody sets another's name, or asks to be let in for them.
 
 **For posting a complaint or a reply** (src/writing.stet and src/fair_signing.stet). A new mutation that posts would have to claim these too.
-- The byline that's saved shows only facts that the writer chose, and no other safe choice fits fewer households. Bands are counted from the register's lowest floor. Which of two equal bylines is given is only tested.
-- The post is saved under the byline and the alias that the writer's page sent back as shown, or under a new alias if that's what it said. The previews that the server sends have those same bylines. That the page draws them, and sends back what it drew, is only tested.
+- The byline that's saved shows only facts that the writer chose, and no other safe choice fits fewer households. Along with the alias's earlier bylines it may say more, if the bands have been redrawn. Bands are counted from the register's lowest floor. Which of two equal bylines is given is only tested.
+- The post is saved under the byline and the alias that the writer's page sent back as shown, or under a new alias if that's what it said. That a writer keeps their alias for as long as it's safe is only tested. The previews that the server sends have those same bylines. That the page draws them, and sends back what it drew, is only tested.
 - A writer who goes on under an alias is first offered a byline that adds nothing to what it has shown. That the form starts with that choice is only tested.
 - A thread's posts are turned into what readers are sent with their words, bylines and counts as saved, and no more than 101 at once. Which page is fetched, what a post's bylines are said to add up to, and the board's excerpts are only tested.
 - A neighbor's complaint is taken if enough households have joined, and how it would be signed hasn't changed since they looked. That other valid requests are taken is only tested.
@@ -33,7 +33,7 @@ The checks are `stet prove --thorough` and `stet test --thorough --scripts`.
 - What one person is sent, even a steward, doesn't depend on the record of which aliases or support are anyone else's. Nor does it depend on which households support a complaint, but only on how many. That includes refusals. For the stewards' list of people, it's proved of each row.
 - The queries that neighbors read the board and the tower with refuse anyone who is neither a steward nor in a household.
 
-**Where the proofs stop.** They take the word of Stet's store and accounts, and say nothing of a call that panics, or of how long one takes. The rules are about changes, and not about rows that an earlier release saved. The secrecy proofs are about what a query reads, so they don't cover a mutation's reply, or a secret that a mutation copies into a post or into the accounts.
+**Where the proofs stop.** They take the word of Stet's store and accounts, and say nothing of a call that panics, or of how long one takes. The rules are about changes, and not about rows that an earlier release saved. No rule says that a post's day is the true one. The secrecy proofs are about what a query reads, so they don't cover a mutation's reply, or a secret that a mutation copies into a post or into the accounts.
 
 ## What's checked
 That every neighbor's household is in the register is checked on each change as the server runs, and isn't proved. A new release also checks that on the rows that it starts with, along with the totals of support and the numbering of aliases.
@@ -42,7 +42,7 @@ The compiler also refuses any code that sets someone's password or address for t
 
 ## What's only tested
 Everything else, including the whole page, and that only a steward can list people or change their accounts.
-- src/histories.tests draws histories of 200 steps, which mix posts, support and withdrawals with moves, corrections, restarts and changes to the agreed number and the band. After each step it compares the server with a plain model.
+- src/histories.tests draws histories of 200 steps, which mix posts, support and withdrawals with moves, corrections, restarts and changes to the agreed number and the band. After each step it compares the server with a plain model, and it checks the page's warning before each withdrawal.
 - src/secrecy.tests plays each scene twice, with different writers or supporters or in a different order, and compares every reply that an outsider gets. That's the check that nothing shows in what order replies were written across threads. Another test there reads the server's log.
 - src/state.tests breaks the rules on purpose, and expects the right one to object.
 - Other scenes cover screens that are out of date, people acting at once, lost replies and crashes. test/full_tower.py runs the built server with 1,000 households in the register, and floods one thread.
@@ -53,8 +53,9 @@ Everything else, including the whole page, and that only a steward can list peop
 - Complaints are numbered in order, and so are a thread's posts. A post's count of households can also show whether it came before or after a change to the register, whose time is listed.
 - Aliases from the first release, whose names have two words, still show in what order they first wrote (NOTES.md, question 5).
 - A byline is counted when it's posted. Its crowd can shrink afterward, as people move out. Withdrawing the post then shows that its writer is one of those who stayed, so they're warned first.
+- Each alias is counted by itself. In a thread where nearly everyone on a floor has written, a reader who knows who has an account can rule people out, and even name a writer (NOTES.md, question 6).
 - A steward who falsifies the register weakens everyone's cover (NOTES.md, question 4).
-- Whoever is in a household can tell whether it supports a complaint, by pressing support and watching the total. A steward can't try that from apartment to apartment with their own account. They still can with a second account or a willing tenant's, or in one apartment that they entered before the complaint was posted. Each such move is listed in the register's history.
+- Whoever is in a household can tell whether it supports a complaint, by pressing support and watching the total. A steward can't try that from apartment to apartment with their own account. They still can with a second account or a willing tenant's, or for a household that they entered or made up before the complaint was posted. Each such move is listed in the register's history.
 
 ## Reading the code
 Start with share/bylines.stet and src/broadening.stet, then src/rows.stet and src/state.stet. src/access.stet says who may do what, and src/secrets.stet is the only way to the tables that tie people to aliases. The screens are in site/src/.
