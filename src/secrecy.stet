@@ -89,6 +89,13 @@ pub fn desk_keeps_secrets(edit db: State, user: User, thread: Int?, swap: Swap) 
   if swap.person_id == user.id { return proof_only(true) }
   before = outcome(() => desk.open(user, db, thread))
   db.swap_secrets(swap)
+
+  // The households that give cover come from the register alone.
+  prove every alias: Size {
+    identical(db.homes_behind(alias), (old db).homes_behind(alias))
+      and identical(db.households_behind(alias), (old db).households_behind(alias))
+  }
+
   after = outcome(() => desk.open(user, db, thread))
   proof_only(identical(before, after))
 }
