@@ -8,7 +8,7 @@ import ./main { play }
 import ./register
 import ./residents { let_in }
 import ./sample
-import ./sample { band_only, block, floor_only, no_facts, signatures }
+import ./sample { band_only, block, floor_only, no_facts, signatures, walkup }
 import ./tower { agree_on }
 
 with scenarios, test_tabs
@@ -23,6 +23,46 @@ fn fill_in(tab: BrowserTab, message: Str) {
   tab.type("What's wrong?", "Mice")
   tab.type("Topic", "pests")
   tab.type("Tell your neighbors more", message)
+}
+
+// How much of their floor the form offers, and whether it offers their stairwell.
+fn choice(tab: BrowserTab) -> (Text, Bool) {
+  (tab.texts(css(".picker [aria-pressed=true]")).join(", "), tab.is_checked("My stairwell"))
+}
+
+test "everyone's complaint starts on a band, so an untouched form singles nobody out" {
+  play(() => {
+    for apartment, neighbor in walkup().neighbors {
+      tab = neighbor.open_tab("/write")
+      expect choice(tab) == ("A band", false) and tab.count(css(".verdict .alert")) == 0
+      expect verdict(tab)
+        == ["A neighbor on floors 1–3", "That fits 7 households. The agreed number is 3."]
+      if apartment == "301" {
+        tab.click("My floor")
+        expect verdict(tab)[0] == "A neighbor on floors 1–3"
+        expect tab.has_text(css(".verdict"), "a sharp reader might rule them out")
+      }
+
+      tab.close()
+    }
+  })
+}
+
+test "a first reply starts on a band too, and a later one on what its writer has shown" {
+  play(() => {
+    w = walkup()
+    opener = w.at("101").open_tab("/write")
+    opener.click("My floor")
+    fill_in(opener, "In the bin room.")
+    opener.click("Post the complaint")
+    expect signatures(w.steward, 1) == ["Quiet Amber Wren on floor 1: 3"]
+    opener.click("Write a reply")
+    expect choice(opener) == ("My floor", false)
+
+    other = w.at("201").open_tab("/complaints/1")
+    other.click("Write a reply")
+    expect choice(other) == ("A band", false) and verdict(other)[0] == "A neighbor on floors 1–3"
+  })
 }
 
 test "a writer sees their byline broaden, and is posted under the one that they saw" {

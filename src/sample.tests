@@ -45,6 +45,20 @@ pub fn block() -> Block {
   }
 }
 
+// Another tower, with floors 1 to 3, one stairwell and three apartments on each floor. A byline has
+// to fit 3 households, and a band is 3 floors. Each neighbor is named after their apartment.
+pub data Walkup { steward: TestClient, neighbors: Map<Text, TestClient> }
+
+pub fn walkup() -> Walkup {
+  steward = signed_in("admin")
+  steward.send(Server.register.add_floors(1, 3, "A", 3))
+  tower.agree_on(steward, 3)
+  joined: List<Text> = ["101", "102", "103", "201", "202", "203", "301"]
+  Walkup { neighbors: Map.of(joined, it => (copy it, let_in(steward, it, it))), steward }
+}
+
+pub fn Walkup.at(self, apartment: Str) -> TestClient { @neighbors.get(apartment) else never }
+
 pub const everything = Facts { floor: :floor, shows_stairwell: true }
 pub const floor_only = Facts { floor: :floor, shows_stairwell: false }
 pub const band_only = Facts { floor: :band, shows_stairwell: false }
