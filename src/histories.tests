@@ -6,6 +6,7 @@ import test_tabs
 import server/scenarios { TestClient, kill, start }
 import ../share/agreement { Agreement }
 import ../share/bylines
+import ../share/bylines { Byline }
 import ../share/complaints { Status }
 import ../share/places { Place }
 import ./account { joined, signed_in }
@@ -166,6 +167,7 @@ fn History.terms(self, person: Str, thread: Int?) -> Seen<Terms> {
 }
 
 fn History.complain(edit self, person: Str) {
+  @compare_untouched_forms()
   (number, facts) = (@model.complaints.size + 1, @rng.choice(bylines.every_choice) else never)
   call = Server.writing.complain(@terms(person, none), facts, :heating, "No heat", "It's cold.")
   expected = @model.sign(person, number, facts)
@@ -281,5 +283,20 @@ fn History.compare_board(self) {
   for shown in listing.complaints {
     expected = @model.complaints[shown.number - 1]
     expect (shown.byline, shown.supporters) == (expected.entries[0].byline, expected.households())
+  }
+}
+
+// A reader who guesses that a form was left as it starts can rule out every household whose form
+// starts with another byline. That has to leave the agreed number, unless the band is too empty.
+fn History.compare_untouched_forms(self) {
+  var starts = Map<Text, Byline>()
+  for person, apartment in @model.lodgings {
+    :open(offer) = @client(person).send(Server.desk.open(none)) else continue
+    starts[apartment] = offer.terms.byline_for(offer.usual_facts) else never
+  }
+
+  for apartment, byline in starts {
+    if @model.households_in_band(apartment) < @model.needed { continue }
+    expect starts.count((_, other) => other == byline) >= @model.needed
   }
 }

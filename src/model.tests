@@ -81,6 +81,12 @@ fn Model.band_of(self, floor: Int) -> Floors {
   }
 }
 
+// How many households have joined in this apartment's band.
+pub fn Model.households_in_band(self, apartment: Str) -> Size {
+  band = @band_of(@homes.get(apartment)?.floor else never)
+  @crowd(@lodgings.keys(), [Byline { floors: band }])
+}
+
 // The most detailed come first.
 fn Model.offers(self, home: Place, facts: Facts) -> List<Byline> {
   ladder = [some(Floors { low: home.floor, high: home.floor }), some(@band_of(home.floor)), none]
