@@ -42,7 +42,7 @@ The compiler also refuses any code that sets someone's password or address for t
 
 ## What's only tested
 Everything else, including the whole page, and that only a steward can list people or change their accounts.
-- src/histories.tests draws histories of 200 steps, which mix posts, support and withdrawals with moves, corrections, restarts and changes to the agreed number and the band. After each step it compares the server with a plain model, and it checks the page's warning before each withdrawal.
+- src/histories.tests draws histories of 200 steps, which mix posts, support and withdrawals with moves, corrections, restarts and changes to the agreed number and the band. After each step it compares the server with a plain model, and it checks the page's warning before each withdrawal. Before each complaint, it checks that the agreed number of households would get the same byline from an untouched form, unless their band is too empty.
 - src/secrecy.tests plays each scene twice, with different writers or supporters or in a different order, and compares every reply that an outsider gets. That's the check that nothing shows in what order replies were written across threads. Another test there reads the server's log.
 - src/state.tests breaks the rules on purpose, and expects the right one to object.
 - Other scenes cover screens that are out of date, people acting at once, lost replies and crashes. test/full_tower.py runs the built server with 1,000 households in the register, and floods one thread.
@@ -53,6 +53,7 @@ Everything else, including the whole page, and that only a steward can list peop
 - Complaints are numbered in order, and so are a thread's posts. A post's count of households can also show whether it came before or after a change to the register, whose time is listed.
 - Aliases from the first release, whose names have two words, still show in what order they first wrote (NOTES.md, question 5).
 - A byline is counted when it's posted. Its crowd can shrink afterward, as people move out. Withdrawing the post then shows that its writer is one of those who stayed, so they're warned first.
+- A broad byline can hint that a narrow one was too small. A first form starts on a band, which gives everyone in it the same byline, but a very empty band can still be telling: its few households are broadened to "in the building" while the others aren't. The writer is warned, and may still post.
 - Each alias is counted by itself. In a thread where nearly everyone on a floor has written, a reader who knows who has an account can rule people out, and even name a writer (NOTES.md, question 6).
 - A steward who falsifies the register weakens everyone's cover (NOTES.md, question 4).
 - Whoever is in a household can tell whether it supports a complaint, by pressing support and watching the total. A steward can't try that from apartment to apartment with their own account. They still can with a second account or a willing tenant's, or for a household that they entered or made up before the complaint was posted. Each such move is listed in the register's history.

@@ -23,6 +23,10 @@ pub data Offer {
 
 pub type Desk = open(Offer) | closed(reason: Text)
 
+// Everyone in a band gets the same byline for these. If forms started on more, a broad byline would
+// point to the few who couldn't be given a narrow one.
+const first_facts = Facts { floor: :band, shows_stairwell: false }
+
 // `thread` is none for a new complaint.
 export query open(user: User, db: State, thread: Int?) -> Desk {
   // The page draws the previews and sends back the terms, so the two have to agree.
@@ -53,8 +57,7 @@ export query open(user: User, db: State, thread: Int?) -> Desk {
   :open(Offer {
     terms: pen.terms(db, writer),
     previews,
-    usual_facts: shown.map(it => facts_in(it, band))
-      else Facts { floor: :floor, shows_stairwell: true },
+    usual_facts: shown.map(it => facts_in(it, band)) else first_facts,
     counted: db.households_behind(pen.alias),
     retired_alias: if pen.is_new {
       latest.map(it => alias_names.name_of(db.aliases, it))

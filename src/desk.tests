@@ -70,6 +70,8 @@ test "a writer sees their byline broaden, and is posted under the one that they 
     b = block()
     tab = b.di.open_tab("/")
     tab.click("Write a complaint")
+    tab.click("My floor")
+    tab.click("My stairwell")
     expect verdict(tab) == [
       "A neighbor on floors 1–2, stairwell A",
       "That fits 3 households. The agreed number is 3.",
