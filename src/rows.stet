@@ -46,6 +46,9 @@ pub data Post { day: time.Date, signature: Signature?, new_status: Status?, word
 // under them.
 pub data Held { current: Size, retired: List<Size> }
 
+// How much one person has posted as a neighbor on one day, including what has since been removed.
+pub data Tally { complaints: Size = 0, replies: Size = 0 }
+
 // One person's support for a complaint, and the household that it's counted under.
 pub data Backing { thread: Int, household_id: Text }
 

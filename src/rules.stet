@@ -240,3 +240,31 @@ fn statuses_are_as_posted(before: State, after: State) -> Bool {
     after.threads.get(thread)?.status == status and (new_post?.signature is none or is_reopening)
   })
 }
+
+// A neighbor's post comes by itself, and adds one to their tally for the day that it shows.
+fn posts_are_within_limits(before: State, after: State, user_id: Str) -> Bool {
+  after.posts.all_changes(before.posts, ((thread, _), old_post, new_post) => {
+    (none, some(post)) = (old_post, new_post) else return true
+    if post.signature is none { return true }
+    if after.posts.size() != before.posts.size() + 1 { return false }
+    earlier = before.tallies.get((user_id, post.day)) else Tally {}
+    tally = after.tallies.get((user_id, post.day)) else return false
+    if before.threads.has(thread) {
+      earlier.replies < 100 and tally == Tally { ..earlier, replies: earlier.replies + 1 }
+    } else {
+      earlier.complaints < 10 and tally == Tally { ..earlier, complaints: earlier.complaints + 1 }
+    }
+  })
+}
+
+// A tally only changes when its own account posts, and never goes down.
+fn tallies_only_grow(before: State, after: State, user_id: Str) -> Bool {
+  after.tallies.all_changes(before.tallies, ((writer, _), old_tally, new_tally) => {
+    earlier = old_tally else Tally {}
+    tally = new_tally else return false
+    writer == user_id
+      and after.posts.size() > before.posts.size()
+      and tally.complaints >= earlier.complaints
+      and tally.replies >= earlier.replies
+  })
+}

@@ -3,6 +3,7 @@
 part rules
 part secrets
 
+import time
 import server/members
 import server/saved_state
 import server/store
@@ -13,7 +14,8 @@ import ./access { Reader }
 import ./broadening
 import ./roles { Role }
 import ./rows {
-  Alias, Backers, Backing, Held, Household, Post, RegisterChange, Resident, ResidentIndexes, Thread,
+  Alias, Backers, Backing, Held, Household, Post, RegisterChange, Resident, ResidentIndexes, Tally,
+  Thread,
 }
 
 // A form shows the message that follows each `where`.
@@ -43,6 +45,9 @@ pub type State {
   holders: store.Table<(Text, Int), Held> = store.Table(),      // by account id and thread
   backings: store.Table<(Text, Int), Backing> = store.Table(),  // by account id and thread
   support: store.Table<(Int, Text), Backers> = store.Table(),   // by thread and household id
+
+  // By account id and day. Earlier days are kept, since the clock or the time zone may be put back.
+  tallies: store.Table<(Text, time.Date), Tally> = store.Table(),
 }
 
 pub State is store.Tables
@@ -81,6 +86,7 @@ pub State is saved_state.Stored {
       holders: _,
       backings: _,
       support: _,
+      tallies: _,
     } = after
 
     is_steward = tx.role >= Role.steward.rank()
@@ -199,6 +205,13 @@ pub State is saved_state.Stored {
       is_same_board or (is_same_register and are_records_unchanged(before, after)),
     )
     proved require kept_unmarked
+
+    kept_limits = tx.keeps_rule(
+      "no account posts more than 10 complaints or 100 replies in a day",
+      posts_are_within_limits(before, after, tx.user_id)
+        and tallies_only_grow(before, after, tx.user_id),
+    )
+    proved require kept_limits
   }
 
   // This runs after every change too, and a release tests it on the rows that it starts with.

@@ -1,7 +1,6 @@
 // These tests break each rule in `State.rules` on purpose. The mutations never do, so nothing else
 // would notice if a rule were weakened or removed.
 
-import time
 import ../share/complaints { Status, Title, Words }
 import ./rows { Signature }
 
@@ -164,6 +163,16 @@ fn join_in(edit db: State, user_id: Str, byline: Byline, households: Size) {
   db.aliases.put(1, Alias { thread: 1, shown: byline, first_post: 1 })
   db.holders.put((user_id, 1), Held { current: 1, retired: [] })
   db.posts.put((1, 1), post(1, byline, households))
+  count_reply(edit db, user_id)
+}
+
+fn count_reply(edit db: State, user_id: Str) {
+  db.tallies.put((user_id, some_day), Tally { replies: 1 })
+}
+
+fn add_anns_reply(edit db: State, reply: Post) {
+  db.add_post(1, reply)
+  count_reply(edit db, "ann")
 }
 
 const too_narrow = Byline { ..on_floor_2, stairwell: "A" }
@@ -176,7 +185,7 @@ test "a byline fits enough households, and says truly how many" {
 }
 
 test "an alias's bylines are taken together" {
-  expect verdict("ann", db => db.posts.put((1, 1), post(0, Byline {}, 3))) == allowed
+  expect verdict("ann", db => add_anns_reply(edit db, post(0, Byline {}, 3))) == allowed
   (shown, households) = each((on_floor_2, 3), (in_stairwell_a, 3), (too_narrow, 2))
   expect cover_rule == verdict("ann", db => {
     db.aliases.put(0, Alias { thread: 1, shown, first_post: 0 })
@@ -210,6 +219,7 @@ test "aliases are numbered with no gaps" {
     db.aliases.put(2, Alias { thread: 1, shown: on_floor_2, first_post: 1 })
     db.holders.put(("bo", 1), Held { current: 2, retired: [] })
     db.add_post(1, post(2, on_floor_2, 3))
+    count_reply(edit db, "bo")
   })
 }
 
@@ -415,7 +425,7 @@ test "a neighbor only reopens a complaint that was fixed, even if they're a stew
   reopening = Post { ..post(0, on_floor_2, 3), new_status: Status.open }
   var fixed = sample_state()
   set_status(edit fixed, :fixed)
-  expect verdict_from(fixed, "ann", role, db => db.add_post(1, reopening)) == allowed
+  expect verdict_from(fixed, "ann", role, db => add_anns_reply(edit db, reopening)) == allowed
   expect verdict_from(fixed, "ann", role, db => db.posts.put((1, 1), reopening)) == thread_rule
   expect verdict("ann", role, db => db.add_post(1, reopening)) == thread_rule
 
@@ -431,12 +441,16 @@ test "a complaint begins open, with a neighbor's post" {
   )
   expect expected == verdict("bo", :steward, db => {
     db.threads.put(2, Thread { title: "Mice", topic: :pests, status, active_on: some_day })
-    if is_signed {
-      db.aliases.put(1, Alias { thread: 2, shown: on_floor_2, first_post: 0 })
-      db.holders.put(("bo", 2), Held { current: 1, retired: [] })
-      db.add_post(2, post(1, on_floor_2, 3))
-    }
+    if is_signed { add_bos_opening(edit db) }
   })
+}
+
+// Adds the first post of thread 2.
+fn add_bos_opening(edit db: State) {
+  db.aliases.put(1, Alias { thread: 2, shown: on_floor_2, first_post: 0 })
+  db.holders.put(("bo", 2), Held { current: 1, retired: [] })
+  db.add_post(2, post(1, on_floor_2, 3))
+  db.tallies.put(("bo", some_day), Tally { complaints: 1 })
 }
 
 test "someone who has moved out can't withdraw a post or take back support" {
@@ -468,5 +482,66 @@ test "posting or supporting leaves no mark on an account or the register" {
         add_to_history(edit db)
       }
     }
+  })
+}
+
+const limits_rule = "no account posts more than 10 complaints or 100 replies in a day"
+
+test "a neighbor's post counts once, as what it is, and only up to the limit" {
+  (is_complaint, earlier, later, expected) = each(
+    (true, (9, 100), (10, 100), allowed),
+    (true, (10, 0), (11, 0), limits_rule),
+    (true, (5, 5), (5, 5), limits_rule),
+    (true, (5, 5), (5, 6), limits_rule),
+    (false, (10, 99), (10, 100), allowed),
+    (false, (0, 100), (0, 101), limits_rule),
+    (false, (5, 5), (5, 5), limits_rule),
+    (false, (5, 5), (5, 7), limits_rule),
+  )
+  var busy = sample_state()
+  busy.tallies.put(("bo", some_day), Tally { complaints: earlier.0, replies: earlier.1 })
+  expect expected == verdict_from(busy, "bo", each(Role.tenant, Role.steward), db => {
+    if is_complaint {
+      db.threads.put(2, Thread { title: "Mice", topic: :pests, status: :open, active_on: some_day })
+      add_bos_opening(edit db)
+    } else {
+      join_in(edit db, "bo", on_floor_2, 3)
+    }
+
+    db.tallies.put(("bo", some_day), Tally { complaints: later.0, replies: later.1 })
+  })
+}
+
+test "a post isn't counted under another day, or as one with another post" {
+  reply = post(0, on_floor_2, 3)
+  tomorrows = Post { ..reply, day: some_day.plus_days(1) else never }
+  expect verdict("ann", db => add_anns_reply(edit db, tomorrows)) == limits_rule
+
+  var in_two = sample_state()
+  in_two.threads.put(2, in_two.threads.get(1) else never)
+  in_two.aliases.put(1, Alias { thread: 2, shown: on_floor_2, first_post: 0 })
+  in_two.holders.put(("ann", 2), Held { current: 1, retired: [] })
+  in_two.add_post(2, post(1, on_floor_2, 3))
+  expect limits_rule == verdict_from(in_two, "ann", :tenant, db => {
+    add_anns_reply(edit db, reply)
+    db.add_post(2, post(1, on_floor_2, 3))
+  })
+}
+
+test "a tally only changes when its own account posts, and never goes down" {
+  other_day = some_day.plus_days(1) else never
+  var busy = sample_state()
+  busy.tallies.put(("bo", other_day), Tally { complaints: 5, replies: 5 })
+  expect verdict_from(busy, "bo", :steward, db => count_reply(edit db, "bo")) == limits_rule
+  (id, tally) = each(
+    ("bo", some(Tally { complaints: 4, replies: 5 })),
+    ("bo", some(Tally { complaints: 5, replies: 4 })),
+    ("bo", none),
+    ("cy", some(Tally { complaints: 10 })),
+  )
+  expect limits_rule == verdict_from(busy, "bo", :steward, db => {
+    join_in(edit db, "bo", on_floor_2, 3)
+    db.tallies.remove((id, other_day))
+    if tally is some(changed) { db.tallies.put((id, other_day), changed) }
   })
 }
