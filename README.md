@@ -16,6 +16,7 @@ The checks are `stet prove --thorough` and `stet test --thorough --scripts`.
 - A byline is true of its writer's home. An alias belongs to one person and one thread. Only they can post under it, and not once they've moved.
 - A new alias is saved with its thread and its first post, which its name is made from, and those never change. That different ones give different names is only tested.
 - An apartment counts once in support of a complaint, and only while someone who is counted under it hasn't taken their support back. A press never raises the total if a housemate supports already, even from an earlier home. Two people who both pressed before they moved in together still count as two. Nobody gives or takes back another's support. A steward only gives it if everyone in their household was there when the complaint was posted.
+- No account posts more than 10 complaints or 100 replies as a neighbor that show the same day. A count only changes when its own account posts, and never goes down.
 - Nobody rewrites a post. Only its writer can withdraw its words, and only a steward can take them down or post an update.
 - A complaint keeps its topic, and only a new post changes how it stands. A neighbor's post can only reopen one that's fixed. One that has been removed loses its title, and takes no more posts or support.
 - Only a steward changes the register or the agreed number, and each change adds a line to a history that's never edited. What the line says is only tested.
@@ -27,7 +28,7 @@ The checks are `stet prove --thorough` and `stet test --thorough --scripts`.
 - The post is saved under the byline and the alias that the writer's page sent back as shown, or under a new alias if that's what it said. That a writer keeps their alias for as long as it's safe is only tested. The previews that the server sends have those same bylines. That the page draws them, and sends back what it drew, is only tested.
 - A writer who goes on under an alias is first offered a byline that adds nothing to what it has shown. That the form starts with that choice is only tested.
 - A thread's posts are turned into what readers are sent with their words, bylines and counts as saved, and no more than 101 at once. Which page is fetched, what a post's bylines are said to add up to, and the board's excerpts are only tested.
-- A neighbor's complaint is taken if enough households have joined, and how it would be signed hasn't changed since they looked. That other valid requests are taken is only tested.
+- A neighbor's complaint is taken if enough households have joined, their count for the day is under 10, and how it would be signed hasn't changed since they looked. That other valid requests are taken is only tested.
 
 **For each of today's queries** (src/secrecy.stet). A new query has to be added there.
 - What one person is sent, even a steward, doesn't depend on the record of which aliases or support are anyone else's. Nor does it depend on which households support a complaint, but only on how many. That includes refusals. For the stewards' list of people, it's proved of each row.

@@ -40,7 +40,8 @@ test "the board lists each complaint, with the last one written on first" {
 test "a reader searches, picks a topic, and turns the page" {
   play(() => {
     b = block()
-    for i in 1..=16 { _ = sample.complain(b.ann, no_facts, "Radiator {i}") }
+    for i in 1..=8 { _ = sample.complain(b.ann, no_facts, "Radiator {i}") }
+    for i in 9..=16 { _ = sample.complain(b.di, no_facts, "Radiator {i}") }
     seen = sample.seen_terms(b.bo, none)
     _ = b.bo.send(Server.writing.complain(seen, no_facts, :pests, "Mice", "By the café's bins."))
 

@@ -1,5 +1,6 @@
-// The only way to the tables that tie people to their aliases and their support. Those are private
-// to this module, keys and all, and these functions only ever return what's under the caller's id.
+// The only way to the tables that tie people to their aliases, their support and their tallies.
+// Those are private to this module, keys and all, and these functions only ever return what's under
+// the caller's id.
 part of state
 
 pub fn State.held_by(self, reader: Reader, thread: Int) -> Held? {
@@ -27,6 +28,14 @@ pub fn is_signed_by(post: Post, held: Held?) -> Bool {
 
 fn all_of(held: Held?) -> List<Size> {
   if held is some(aliases) { aliases.retired + [aliases.current] } else { [] }
+}
+
+pub fn State.own_tally(self, tx: saved_state.Tx, day: time.Date) -> Tally {
+  @tallies.get((tx.user_id, day)) else Tally {}
+}
+
+pub fn State.set_own_tally(edit self, tx: saved_state.Tx, day: time.Date, tally: Tally) {
+  @tallies.put((tx.user_id, day), tally)
 }
 
 // How many households support a complaint.

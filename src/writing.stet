@@ -5,6 +5,7 @@ import ../share/bylines { Facts }
 import ../share/complaints { Message, Status, Title, Topic }
 import ./access
 import ./access { Neighbor }
+import ./daily_limits
 import ./fair_signing
 import ./rows { Post, Signature, Thread }
 import ./signing
@@ -30,7 +31,9 @@ export mutation complain(
   }
 
   (number, day) = (db.next_thread(), zone.to_local(tx.now).date)
-  signature = sign(edit db, tx, access.neighbor(db, user), number, seen, facts)
+  writer = access.neighbor(db, user)
+  daily_limits.count_complaint(edit db, tx, day)
+  signature = sign(edit db, tx, writer, number, seen, facts)
   db.threads.insert(number, Thread { title, topic, status: :open, active_on: day })
   db.add_post(number, Post { day, signature, new_status: none, words: :written(message) })
   number
@@ -56,14 +59,11 @@ export mutation reply(
 
   writer = access.neighbor(db, user)
   thread = access.standing_thread(db, writer.reader, number)
+  day = zone.to_local(tx.now).date
+  daily_limits.count_reply(edit db, tx, day)
   signature = sign(edit db, tx, writer, number, seen, facts)
   new_status = if reopens and thread.status is :fixed { some(Status.open) } else { none }
-  db.add_post(number, Post {
-    day: zone.to_local(tx.now).date,
-    signature,
-    new_status,
-    words: :written(message),
-  })
+  db.add_post(number, Post { day, signature, new_status, words: :written(message) })
 }
 
 // Chooses a post's byline, and adds that to what its alias has shown.
@@ -97,7 +97,8 @@ const changed_terms =
   "How this would be signed has changed, so it wasn't posted. Check the byline, and post again."
 
 // A server that refused every post would keep all of the rules. This proves that a neighbor's
-// complaint is taken if enough households have joined, and nothing has changed since they looked.
+// complaint is taken if enough households have joined, they've posted fewer than ten that day, and
+// nothing has changed since they looked.
 pub fn a_complaint_is_taken(
   user: User,
   edit db: State,
@@ -111,6 +112,7 @@ pub fn a_complaint_is_taken(
   claim result
 
   if not db.residents.has(user.id) { return true }
+  if db.own_tally(tx, zone.to_local(tx.now).date).complaints >= 10 { return true }
   writer = access.neighbor(db, user) catch _ { return false }
   pen = signing.pen_for(db, writer, db.next_thread())
   if pen.is_new and db.homes_behind(db.next_alias()).size < db.agreed_households { return true }

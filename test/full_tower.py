@@ -12,6 +12,7 @@ PORT = int(os.environ["PORT"])
 NEIGHBORS = int(os.environ.get("NEIGHBORS", "100"))
 FLOOD = int(os.environ.get("FLOOD", "500"))
 COMPLAINTS = 300
+DAILY_REPLIES = 100
 EVERYTHING = {"floor": "floor", "shows_stairwell": True}
 slowest = {}
 
@@ -19,7 +20,7 @@ slowest = {}
 class Client:
     cookie = ""
 
-    def call(self, route, /, **arguments):
+    def call(self, route, expected_status=200, /, **arguments):
         headers = {
             "content-type": "application/json",
             "origin": f"http://127.0.0.1:{PORT}",
@@ -33,7 +34,7 @@ class Client:
         body = reply.read()
         connection.close()
         slowest[route] = max(slowest.get(route, 0), time.monotonic() - started)
-        assert reply.status == 200, (route, reply.status, body)
+        assert reply.status == expected_status, (route, reply.status, body)
         self.cookie = reply.getheader("set-cookie", self.cookie).split(";")[0]
         return json.loads(body)
 
@@ -88,11 +89,17 @@ def use_the_board(neighbors):
     assert writer["households"] >= 50, writer
 
 
-def flood_a_thread(flooder, reader):
-    """However much one neighbor writes, the others mustn't have to fetch it all at once."""
-    terms = flooder.call("desk/open", thread=2)["open"]["terms"]
-    for _ in range(FLOOD):
-        flooder.call("writing/reply", number=2, seen=terms, facts=EVERYTHING, message="🙂" * 4000)
+def flood_a_thread(flooders, reader):
+    """However much some neighbors write, the others mustn't have to fetch it all at once."""
+
+    def reply(flooder, expected_status=200):
+        terms = flooder.call("desk/open", thread=2)["open"]["terms"]
+        post = {"seen": terms, "facts": EVERYTHING, "message": "🙂" * 4000}
+        return flooder.call("writing/reply", expected_status, number=2, **post)
+
+    for i in range(FLOOD):
+        reply(flooders[i // DAILY_REPLIES])
+    assert "limit of 100 replies" in str(reply(flooders[0], 400))
     thread = reader.call("threads/read", number=2)
     size = len(json.dumps(thread, ensure_ascii=False).encode())
     assert size < 2_000_000, size
@@ -110,7 +117,7 @@ try:
     wait_for_log("ready")
     neighbors = fill_the_tower()
     use_the_board(neighbors)
-    flood_a_thread(flooder=neighbors[1], reader=neighbors[0])
+    flood_a_thread(flooders=neighbors[1:], reader=neighbors[0])
 finally:
     server.terminate()
     server.wait()
