@@ -31,7 +31,7 @@ The checks are `stet prove --thorough` and `stet test --thorough --scripts`.
 - A neighbor's complaint is taken if enough households have joined, their count for the day is under 10, and how it would be signed hasn't changed since they looked. That other valid requests are taken is only tested.
 
 **For each of today's queries** (src/secrecy.stet). A new query has to be added there.
-- What one person is sent, even a steward, doesn't depend on the record of which aliases or support are anyone else's. Nor does it depend on which households support a complaint, but only on how many. That includes refusals. For the stewards' list of people, it's proved of each row.
+- What one person is sent, even a steward, doesn't depend on the record of which aliases or support are anyone else's. Nor does it depend on which households support a complaint, but only on how many, or on anyone's count of posts for the day. That includes refusals. For the stewards' list of people, it's proved of each row.
 - The queries that neighbors read the board and the tower with refuse anyone who is neither a steward nor in a household.
 
 **Where the proofs stop.** They take the word of Stet's store and accounts, and say nothing of a call that panics, or of how long one takes. The rules are about changes, and not about rows that an earlier release saved. No rule says that a post's day is the true one. The secrecy proofs are about what a query reads, so they don't cover a mutation's reply, or a secret that a mutation copies into a post or into the accounts.
@@ -44,13 +44,14 @@ The compiler also refuses any code that sets someone's password or address for t
 ## What's only tested
 Everything else, including the whole page, and that only a steward can list people or change their accounts.
 - src/histories.tests draws histories of 200 steps, which mix posts, support and withdrawals with moves, corrections, restarts and changes to the agreed number and the band. After each step it compares the server with a plain model, and it checks the page's warning before each withdrawal. Before each complaint, it checks that the agreed number of households would get the same byline from an untouched form, unless their band is too empty.
-- src/secrecy.tests plays each scene twice, with different writers or supporters or in a different order, and compares every reply that an outsider gets. That's the check that nothing shows in what order replies were written across threads. Another test there reads the server's log.
+- src/secrecy.tests plays each scene twice, with different writers or supporters or in a different order, and compares every reply that an outsider gets. That's the check that nothing shows in what order replies were written across threads, and that nobody else's mutation shows who has reached a limit. Another test there reads the server's log.
 - src/state.tests breaks the rules on purpose, and expects the right one to object.
 - Other scenes cover screens that are out of date, people acting at once, lost replies and crashes. test/full_tower.py runs the built server with 1,000 households in the register, and floods one thread.
 
 ## What it doesn't hide
 - **Whoever can read the server's disk or its backups can tell who wrote what,** and may find words that have been withdrawn. A proxy's access log would show who posted when. So don't let the landlord host it, or a steward whom tenants wouldn't trust with that.
 - A writer's own words can give them away, and so can the moment that a post appears to someone who is watching.
+- Anyone can count an alias's replies. One that has 100 in a day has reached its limit, so that day's other replies aren't its writer's.
 - Complaints are numbered in order, and so are a thread's posts. A post's count of households can also show whether it came before or after a change to the register, whose time is listed.
 - Aliases from the first release, whose names have two words, still show in what order they first wrote (NOTES.md, question 5).
 - A byline is counted when it's posted. Its crowd can shrink afterward, as people move out. Withdrawing the post then shows that its writer is one of those who stayed, so they're warned first.

@@ -1,6 +1,6 @@
 // Proves that what the board sends one person, even a steward, doesn't depend on which aliases are
-// anyone else's, or on which households support a complaint. Nothing calls these. Each asks a
-// query, changes those secrets, and asks again.
+// anyone else's, on which households support a complaint, or on anyone's tally of posts. Nothing
+// calls these. Each asks a query, changes those secrets, and asks again.
 import server/backend { Staff, User }
 import server/members
 import ./account

@@ -87,6 +87,28 @@ test "nobody outside a household can tell that it's the one supporting a complai
   })
 }
 
+test "nobody can tell that someone has reached a limit, not even the steward or a housemate" {
+  set_time_limit(5m)
+  two_worlds.run(play, except: signing_in, worlds => {
+    b = block()
+    housemate = let_in(b.steward, "gus", "201")
+    (by_ann, by_cy) = (complaint(b.ann, floor_only), complaint(b.cy, floor_only))
+    for _ in 1..=9 { _ = b.ann.send(by_ann) }
+    _ = worlds.secretly_either(
+      owner: b.ann,
+      outsiders: [copy b.steward, copy housemate],
+      () => {
+        tenth = b.ann.post_call(by_ann)
+        expect b.ann.post_call(by_ann).contains("the limit of 10 complaints")
+        tenth
+      },
+      () => b.cy.post_call(by_cy),
+    )
+    _ = sample.complain(housemate, floor_only)
+    sample.reply(housemate, 1, floor_only)
+  })
+}
+
 test "the server's log doesn't name a writer, even one whose first try was refused" {
   play(() => {
     b = block()
@@ -99,5 +121,17 @@ test "the server's log doesn't name a writer, even one whose first try was refus
     b.ann.send(Server.removal.withdraw(number, 0))
     wait(5m)
     expect not since.log_lines().any(line => line.contains(ann_id[..8]) or line.contains("ann@"))
+  })
+}
+
+test "nor does it say that anyone has reached a limit" {
+  play(() => {
+    b = block()
+    (ann_id, call) = (id_of(b.steward, "ann"), complaint(b.ann, floor_only))
+    since = checkpoint()
+    for _ in 1..=10 { _ = b.ann.send(call) }
+    expect b.ann.send(call) fails e and e.message.contains("limit")
+    wait(5m)
+    for clue in [ann_id[..8], "ann@", "limit"] { expect not since.was_logged(clue) }
   })
 }

@@ -65,14 +65,15 @@ pub fn State.stop_backing(edit self, tx: saved_state.Tx, thread: Int) {
   if backers == 1 { @support.remove(key) } else { @support.put(key, backers - 1) }
 }
 
-// Any change at all to one person's aliases and support in one thread, and a whole other table of
-// which households support what.
+// Any change at all to one person's aliases and support in one thread, and whole other tables of
+// which households support what, and of how much everyone has posted.
 pub data Swap {
   person_id: Text,
   thread: Int,
   held: Held?,
   backing: Backing?,
   support: store.Table<(Int, Text), Backers>,
+  tallies: store.Table<(Text, time.Date), Tally>,
 }
 
 // The totals are public, so they're all that has to stay the same.
@@ -88,4 +89,5 @@ pub fn State.swap_secrets(edit self, swap: Swap) {
   if swap.held is some(held) { @holders.put(key, held) } else { @holders.remove(key) }
   if swap.backing is some(backing) { @backings.put(key, backing) } else { @backings.remove(key) }
   @support = copy swap.support
+  @tallies = copy swap.tallies
 }
