@@ -1,16 +1,20 @@
 import tasks
-import test_tabs { css }
+import test_tabs { BrowserTab, css }
 import server/scenarios { TestClient, becomes_true }
 import ./account { joined }
 import ./main { play }
+import ./removal
 import ./residents { let_in, move, seen_lodging }
 import ./sample
-import ./sample { block, no_facts }
+import ./sample { block, no_facts, walkup }
 import ./threads
 
 with scenarios
 
 fn households(reader: TestClient) -> Int { reader.send(Server.threads.read(1)).supporters }
+
+// The total, and any button under it.
+fn card(tab: BrowserTab) -> List<Text> { tab.texts(css(".support strong, .support button")) }
 
 test "a household counts once, for as long as anyone in it supports the complaint" with test_tabs {
   play(() => {
@@ -124,6 +128,47 @@ test "a steward supports what's posted once they've moved in, and a newcomer any
     move(b.steward, "admin", "401")
     b.steward.send(Server.support.set(1, false))
     expect households(b.bo) == 1
+  })
+}
+
+test "support can be taken back from a removed complaint, but not added" with test_tabs {
+  is_withdrawn = each(false, true)
+  play(() => {
+    w = walkup()
+    _ = sample.complain(w.at("101"), no_facts)
+    for apartment in ["102", "201"] { w.at(apartment).send(Server.support.set(1, true)) }
+    if is_withdrawn {
+      w.at("101").send(Server.removal.withdraw(1, 0))
+    } else {
+      w.steward.send(Server.removal.take_down(1, 0, "Rude."))
+    }
+
+    tab = w.at("102").open_tab("/complaints/1")
+    expect card(tab) == ["2", "Take back my support"]
+    tab.click("Take back my support")
+    expect card(tab) == ["1"] and card(w.at("103").open_tab("/complaints/1")) == ["1"]
+    for apartment in ["102", "103"] {
+      expect w.at(apartment).send(Server.support.set(1, true)) fails e
+        and e.message.starts_with("That complaint has been removed")
+    }
+  })
+}
+
+test "a steward can take back support with no household, but not a tenant who left" with test_tabs {
+  play(() => {
+    b = block()
+    move(b.steward, "admin", "404")
+    _ = sample.complain(b.ann, no_facts)
+    for giver in [copy b.steward, copy b.bo] { giver.send(Server.support.set(1, true)) }
+    for name in ["admin", "bo"] {
+      b.steward.send(Server.residents.remove(seen_lodging(b.steward, name)))
+    }
+
+    expect b.bo.send(Server.support.set(1, false)) fails e and e.code == "not_let_in"
+    tab = b.steward.open_tab("/complaints/1")
+    expect card(tab) == ["2", "Take back my support"]
+    tab.click("Take back my support")
+    expect card(tab) == ["1"]
   })
 }
 
