@@ -45,6 +45,11 @@ pub fn State.is_backed_by(self, reader: Reader, thread: Int) -> Bool {
   @backings.has((reader.id, thread))
 }
 
+// The same, of anyone. Only a claim can call this.
+pub spec fn State.has_support_from(self, person_id: Str, thread: Int) -> Bool {
+  @backings.row((person_id, thread)) is not none
+}
+
 // Support stays where it was given, so a housemate's may be counted under an earlier home. The
 // caller's then joins it there.
 pub fn State.back(edit self, tx: saved_state.Tx, thread: Int, home_id: Str) {

@@ -10,6 +10,13 @@ export query is_mine(user: User, db: State, number: Int) -> Bool {
 
 // It takes the new value and doesn't toggle, since the screen may be out of date.
 export mutation set(user: User, edit db: State, edit tx: Tx, number: Int, is_supporting: Bool) {
+  // Anyone who can read a complaint can take back their support, whatever has happened since.
+  spec can_read =
+    (access.is_steward(user) or (old db).residents.has(user.id)) and (old db).threads.has(number)
+  claim if can_read and not is_supporting {
+    succeeds and not db.has_support_from(tx.user_id, number)
+  }
+
   neighbor = access.neighbor(db, user)
   _ = access.standing_thread(db, neighbor.reader, number)
   if is_supporting {
