@@ -8,7 +8,6 @@
 5. **Should aliases from the first release be renamed?** Their names came in one order across the board, so a reader who knows it can tell in what order they first wrote. Here they keep those names, since replies may quote them.
 6. **Should other people's aliases count against a byline?** Each alias is counted by itself, as the brief says. But a person has one alias in a thread, so if floor 2 has three accounts and three aliases there sign "floor 2", all three have written. A fourth that signs "floors 1–2, one of 4 households" is then the one account on floor 1. A steward knows how many accounts each household has. The alternative is to leave out of a crowd whoever must be behind another alias, which gives vaguer bylines, and refuses the last few writers in a busy thread.
 7. **Should support follow people when the register changes?** Here no move changes a total, or a steward could find the supporters by moving people and watching it. So two people who both pressed and were then put in one household count as two. A tenant who has left, or an impostor who has been blocked, still counts, and the next household in that apartment adds nothing. The alternative is exact totals, and support that a steward can uncover.
-8. **May support be taken back from a complaint that has been removed?** Here it can't, so a complaint that's taken down as abusive goes on showing its total.
 
 ## Who may do what
 - **A visitor** can create an account and sign in.
@@ -28,6 +27,7 @@
 9. Someone who hasn't been let in, or has moved out, can't read or write anything on the board.
 10. No account posts more than 10 complaints or 100 replies as a neighbor in a day.
 11. Nobody else, even a steward, is shown my count, or that I've reached a limit.
+12. For as long as I'm on the board, I can take back any support that I've given.
 
 ## Other rules
 - The agreed number is from 3 to 50, and starts at 5. A band has from 2 to 10 floors, and starts at 3.
@@ -41,7 +41,7 @@
 - A complaint keeps the topic that it was posted with. It is open, with the landlord, or fixed. A steward's updates are signed "the steward", and never with a name.
 - A writer who is about to withdraw a post is warned if its alias no longer fits the agreed number of households, since only those who are still on the board could withdraw it. They may still do so.
 - The byline of a post that has been withdrawn or taken down still shows, and still counts.
-- A complaint whose first post has gone loses its title too, and takes no more replies or support.
+- A complaint whose first post has gone loses its title too, and takes no more replies or support. Support can still be taken back, and its total follows.
 - A thread shows its first post and 100 replies at a time, and a printout has the page that's showing. Someone who replies is taken to the last page.
 - Posts show a day, and never a time. The day is the server's.
 - A post counts against its account's limit for the day that it shows, even once it's withdrawn or taken down. A refused one doesn't, and one that's sent again after a lost answer counts once. A restart or a move doesn't reset the count, and housemates each have their own. Posts from before there were limits don't count.
@@ -49,7 +49,7 @@
 - Each member of a household has their own aliases, and is shown only their own support. Someone whose press doesn't raise the total can still work out that a housemate has pressed, or someone who lived there before.
 - Nothing lists a person's own posts, even for them, since that screen would connect their aliases. Within one thread they can ask to have theirs marked, and a printout never has the marks.
 - Support stays with the apartment that it was given from, even if its giver moves. A housemate who presses later is counted along with them, and doesn't raise the total.
-- A steward can only support complaints that were posted since anyone, including themselves, last joined their household. They can take back support that they gave before.
+- A steward can only support complaints that were posted since anyone, including themselves, last joined their household. They can take back support that they gave before, even if they're no longer in a household.
 - Neighbors see which apartments are on the board, but only stewards and housemates see names.
 - Blocking an account also takes it out of its household. A steward can't block or demote themselves.
 - An apartment is known by its name, whatever its capitals. It can't be removed while someone in it is on the board.

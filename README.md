@@ -30,6 +30,9 @@ The checks are `stet prove --thorough` and `stet test --thorough --scripts`.
 - A thread's posts are turned into what readers are sent with their words, bylines and counts as saved, and no more than 101 at once. Which page is fetched, what a post's bylines are said to add up to, and the board's excerpts are only tested.
 - A neighbor's complaint is taken if enough households have joined, their count for the day is under 10, and how it would be signed hasn't changed since they looked. That other valid requests are taken is only tested.
 
+**For support** (src/support.stet):
+- A neighbor or a steward can always take back their support, even from a complaint that has been removed.
+
 **For each of today's queries** (src/secrecy.stet). A new query has to be added there.
 - What one person is sent, even a steward, doesn't depend on the record of which aliases or support are anyone else's. Nor does it depend on which households support a complaint, but only on how many, or on anyone's count of posts for the day. That includes refusals. For the stewards' list of people, it's proved of each row.
 - The queries that neighbors read the board and the tower with refuse anyone who is neither a steward nor in a household.

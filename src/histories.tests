@@ -197,9 +197,10 @@ fn History.support(edit self, person: Str, number: Int) {
   reply = @client(person).post_call(Server.support.set(number, is_supporting))
   household = @model.household_of(person)
   edit complaint = @model.complaints[number - 1]
-  is_prying =
-    is_supporting and person == "admin" and not household.all(it => complaint.witnesses.has(it))
-  may = @model.lodgings.has(person) and complaint.stands() and not is_prying
+  is_prying = person == "admin" and not household.all(it => complaint.witnesses.has(it))
+  may_read = person == "admin" or @model.lodgings.has(person)
+  may_give = @model.lodgings.has(person) and complaint.stands() and not is_prying
+  may = if is_supporting { may_give } else { may_read }
   expect (reply.status() == 200) == may
   if not may { return }
   if is_supporting {

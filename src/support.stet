@@ -17,12 +17,13 @@ export mutation set(user: User, edit db: State, edit tx: Tx, number: Int, is_sup
     succeeds and not db.has_support_from(tx.user_id, number)
   }
 
-  neighbor = access.neighbor(db, user)
-  _ = access.standing_thread(db, neighbor.reader, number)
   if is_supporting {
+    neighbor = access.neighbor(db, user)
+    _ = access.standing_thread(db, neighbor.reader, number)
     access.check_may_support(db, user, neighbor.household_id, number)
     db.back(tx, number, neighbor.household_id)
   } else {
+    _ = access.thread(db, access.reader(db, user), number)
     db.stop_backing(tx, number)
   }
 }

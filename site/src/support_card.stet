@@ -8,7 +8,7 @@ pub view SupportCard(number: Int, households: Int, is_supporting: Bool, may_supp
       <strong>{households}</strong>
       {if households == 1 { " household supports this" } else { " households support this" }}
     </p>
-    if may_support {
+    if may_support or is_supporting {
       <button
         class="screen-only"
         class.primary={not is_supporting}
