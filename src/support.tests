@@ -131,6 +131,33 @@ test "a steward supports what's posted once they've moved in, and a newcomer any
   })
 }
 
+const steward_reason =
+  "A steward can only support complaints that were posted since anyone last joined their household."
+
+test "a steward who can't support a complaint sees why, in place of the button" with test_tabs {
+  play(() => {
+    w = walkup()
+    _ = sample.complain(w.at("101"), no_facts)
+    move(w.steward, "admin", "302")
+    tab = w.steward.open_tab("/complaints/1")
+    expect card(tab) == ["0"] and tab.is_visible(steward_reason)
+
+    _ = sample.complain(w.at("101"), no_facts)
+    tab.visit("/complaints/2")
+    expect not tab.is_visible(steward_reason)
+    tab.click("Add my support")
+    expect card(tab) == ["1", "Take back my support"]
+    _ = let_in(w.steward, "gus", "302")
+    tab.reload()
+    tab.click("Take back my support")
+    expect card(tab) == ["0"] and tab.is_visible(steward_reason)
+
+    // It would show who had printed the page.
+    tab.set_printing(true)
+    expect not tab.is_visible(steward_reason)
+  })
+}
+
 test "support can be taken back from a removed complaint, but not added" with test_tabs {
   is_withdrawn = each(false, true)
   play(() => {
