@@ -2,7 +2,7 @@
 // server with model.tests after each step.
 import calls { Edit, Seen }
 import random { Rng }
-import test_tabs
+import test_tabs { css }
 import server/scenarios { TestClient, kill, start }
 import ../share/agreement { Agreement }
 import ../share/bylines
@@ -194,14 +194,21 @@ fn History.reply(edit self, person: Str, number: Int) {
 
 fn History.support(edit self, person: Str, number: Int) {
   is_supporting = @rng.chance(0.7)
-  reply = @client(person).post_call(Server.support.set(number, is_supporting))
+  client = @client(person)
   household = @model.household_of(person)
   edit complaint = @model.complaints[number - 1]
   is_prying = person == "admin" and not household.all(it => complaint.witnesses.has(it))
   may_read = person == "admin" or @model.lodgings.has(person)
   may_give = @model.lodgings.has(person) and complaint.stands() and not is_prying
+  button = support_button(client, number)
+  if may_read and complaint.supporters.has(person) {
+    expect button == "Take back my support"
+  } else {
+    expect button == if may_give { "Add my support" } else { "" }
+  }
+
   may = if is_supporting { may_give } else { may_read }
-  expect (reply.status() == 200) == may
+  expect (client.post_call(Server.support.set(number, is_supporting)).status() == 200) == may
   if not may { return }
   if is_supporting {
     joined = household.filter_map(it => copy complaint.supporters.get(it)).min()
@@ -213,7 +220,15 @@ fn History.support(edit self, person: Str, number: Int) {
     _ = complaint.supporters.swap_remove(person)
   }
 
-  expect @client(person).send(Server.support.is_mine(number)) == is_supporting
+  expect client.send(Server.support.is_mine(number)) == is_supporting
+}
+
+// It's "" if their page has none.
+fn support_button(client: TestClient, number: Int) -> Text {
+  tab = client.open_tab("/complaints/{number}")
+  label = tab.texts(css(".support button")).join(", ")
+  tab.close()
+  label
 }
 
 fn History.withdraw(edit self, person: Str, number: Int) {
