@@ -49,7 +49,7 @@
 - Each member of a household has their own aliases, and is shown only their own support. Someone whose press doesn't raise the total can still work out that a housemate has pressed, or someone who lived there before.
 - Nothing lists a person's own posts, even for them, since that screen would connect their aliases. Within one thread they can ask to have theirs marked, and a printout never has the marks.
 - Support stays with the apartment that it was given from, even if its giver moves. A housemate who presses later is counted along with them, and doesn't raise the total.
-- A steward can only support complaints that were posted since anyone, including themselves, last joined their household. They can take back support that they gave before, even if they're no longer in a household.
+- A steward can only support complaints that were posted since anyone, including themselves, last joined their household. On any other they see why, in place of the button. They can take back support that they gave before, even if they're no longer in a household.
 - Neighbors see which apartments are on the board, but only stewards and housemates see names.
 - Blocking an account also takes it out of its household. A steward can't block or demote themselves.
 - An apartment is known by its name, whatever its capitals. It can't be removed while someone in it is on the board.

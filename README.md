@@ -46,7 +46,7 @@ The compiler also refuses any code that sets someone's password or address for t
 
 ## What's only tested
 Everything else, including the whole page, and that only a steward can list people or change their accounts.
-- src/histories.tests draws histories of 200 steps, which mix posts, support and withdrawals with moves, corrections, restarts and changes to the agreed number and the band. After each step it compares the server with a plain model, and it checks the page's warning before each withdrawal. Before each complaint, it checks that the agreed number of households would get the same byline from an untouched form, unless their band is too empty.
+- src/histories.tests draws histories of 200 steps, which mix posts, support and withdrawals with moves, corrections, restarts and changes to the agreed number and the band. After each step it compares the server with a plain model, and it checks the page's warning before each withdrawal and its button before each press of support. Before each complaint, it checks that the agreed number of households would get the same byline from an untouched form, unless their band is too empty.
 - src/secrecy.tests plays each scene twice, with different writers or supporters or in a different order, and compares every reply that an outsider gets. That's the check that nothing shows in what order replies were written across threads, and that nobody else's mutation shows who has reached a limit. Another test there reads the server's log.
 - src/state.tests breaks the rules on purpose, and expects the right one to object.
 - Other scenes cover screens that are out of date, people acting at once, lost replies and crashes. test/full_tower.py runs the built server with 1,000 households in the register, and floods one thread.

@@ -62,12 +62,9 @@ pub fn standing_thread(db: State, reader: Reader, number: Int) -> Thread {
 
 // A press that doesn't raise a total shows that the household has pressed already. A steward can
 // put their own account in any household, or anyone in theirs, and so find every supporter.
-pub fn check_may_support(db: State, user: User, household_id: Str, number: Int) {
-  if is_steward(user) and not db.all_lived_there_before(household_id, number) {
-    fail calls.forbidden(
-      "A steward can only support complaints that were posted since anyone last joined their household."
-    )
-  }
+pub fn bar_to_support(db: State, user: User, household_id: Str, number: Int) -> Text? {
+  if not is_steward(user) or db.all_lived_there_before(household_id, number) { return none }
+  "A steward can only support complaints that were posted since anyone last joined their household."
 }
 
 pub fn post(db: State, _reader: Reader, number: Int, position: Int) -> Post {

@@ -65,6 +65,16 @@ pub fn marks_keep_secrets(edit db: State, user: User, number: Int, swap: Swap) -
   proof_only(identical(before, after))
 }
 
+pub fn bar_keeps_secrets(edit db: State, user: User, number: Int, swap: Swap) -> ProofOnly<Bool>
+    fails nothing {
+  claim result
+
+  before = outcome(() => support.why_barred(user, db, number))
+  db.swap_secrets(swap)
+  after = outcome(() => support.why_barred(user, db, number))
+  proof_only(identical(before, after))
+}
+
 pub fn warning_keeps_secrets(
   edit db: State,
   user: User,
@@ -169,6 +179,7 @@ pub fn outsiders_are_refused(
     and outcome(() => removal.mine(user, db, number)) is :refused(_)
     and outcome(() => removal.would_expose(user, db, number, position)) is :refused(_)
     and outcome(() => support.is_mine(user, db, number)) is :refused(_)
+    and outcome(() => support.why_barred(user, db, number)) is :refused(_)
     and outcome(() => desk.open(user, db, thread)) is :refused(_)
     and outcome(() => tower.homes(user, db)) is :refused(_)
     and outcome(() => tower.outline(user, db)) is :refused(_)

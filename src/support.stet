@@ -1,4 +1,5 @@
 // Adding a household's weight to a complaint. Others are only ever shown the number of households.
+import calls
 import server/backend { Tx, User }
 import ./access
 import ./state { State }
@@ -6,6 +7,12 @@ import ./state { State }
 // This says nothing of housemates, whose support is their own business.
 export query is_mine(user: User, db: State, number: Int) -> Bool {
   db.is_backed_by(access.reader(db, user), number)
+}
+
+// Why the user can't support a complaint that other neighbors can, if that's so.
+export query why_barred(user: User, db: State, number: Int) -> Text? {
+  if access.is_only_a_steward(db, user) { return none }
+  access.bar_to_support(db, user, access.neighbor(db, user).household_id, number)
 }
 
 // It takes the new value and doesn't toggle, since the screen may be out of date.
@@ -20,7 +27,10 @@ export mutation set(user: User, edit db: State, edit tx: Tx, number: Int, is_sup
   if is_supporting {
     neighbor = access.neighbor(db, user)
     _ = access.standing_thread(db, neighbor.reader, number)
-    access.check_may_support(db, user, neighbor.household_id, number)
+    if access.bar_to_support(db, user, neighbor.household_id, number) is some(reason) {
+      fail calls.forbidden(reason)
+    }
+
     db.back(tx, number, neighbor.household_id)
   } else {
     _ = access.thread(db, access.reader(db, user), number)

@@ -20,6 +20,7 @@ view ThreadScreen(number: Int, edit page: Int = 1) at "/complaints/{number}" in 
   live outline = await Server.tower.outline()
   live my_positions = await Server.removal.mine(number)
   live is_supporting = await Server.support.is_mine(number)
+  live why_barred = await Server.support.why_barred(number)
   live me = await Server.account.me()
   live is_standing = @thread.title is not none
   var is_replying = false
@@ -46,6 +47,7 @@ view ThreadScreen(number: Int, edit page: Int = 1) at "/complaints/{number}" in 
         households={@thread.supporters}
         is_supporting={@is_supporting}
         may_support={@me.is_neighbor and @is_standing}
+        why_barred={@why_barred}
       />
       if @me.is_steward and @is_standing { <UpdateButton number={number} status={@thread.status}/> }
     </aside>
