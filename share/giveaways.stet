@@ -52,6 +52,20 @@ expect ["Write to ann@example.com", "Thanks! ~Ann", "Love, Ann🙂", "❤️Ann"
 expect ["Apt7B", "apt. 7-B", "Knock at 7 b"].all(text => find(text, "Ann Lee", "7B") == ["7B"])
 expect find("Thanks, Marie", "Anne-Marie Lee", "7B") == ["Marie"]
 
+test "a Chinese, Japanese or Thai name is found in the middle of a sentence" {
+  expect find("我是王芳。", "王芳", "7B") == ["王芳"]
+  expect find("こんにちは、さくらです", "佐々木 さくら", "7B") == ["さくら"]
+  expect find("隣のリーです", "アン・リー", "7B") == ["リー"]
+  expect find("ฉันชื่อปูค่ะ", "ปู ใจดี", "7B") == ["ปู"]
+}
+
+test "any other name, and an apartment, is only found as whole words" {
+  expect find("The planning meeting", "Ann Lee", "7B").is_empty()
+  expect find("The planning meeting", "Ann 王芳", "7B").is_empty()
+  expect find("国王来了", "王 芳", "7B").is_empty() and find("DNA子供", "A子", "7B").is_empty()
+  expect find("东楼31", "王芳", "东楼3").is_empty()
+}
+
 test "a name or an apartment is found between any marks, and not inside a longer one" (
   before: Char,
   after: Char,

@@ -3,10 +3,11 @@ import calls { Edit }
 import test_tabs { BrowserTab, css }
 import server/scenarios { becomes_true, wait }
 import ../share/agreement { Agreement }
+import ./account { joined }
 import ./board
 import ./main { play }
 import ./register
-import ./residents { let_in }
+import ./residents { let_in, move }
 import ./sample
 import ./sample { band_only, block, floor_only, no_facts, signatures, walkup }
 import ./tower { agree_on }
@@ -180,6 +181,16 @@ test "a writer is warned about their own name or apartment, and a draft isn't ke
     expect tab.is_visible("You've written “ann” and “201”, which could give you away.")
     tab.reload()
     expect tab.value("Tell your neighbors more") == "" and not tab.screen().contains("Knock")
+  })
+}
+
+test "a writer is warned about a name in a script that has no spaces" {
+  play(() => {
+    (b, writer) = (block(), joined("fang", full_name: "王芳"))
+    move(b.steward, "fang", "102")
+    tab = writer.open_tab("/write")
+    fill_in(tab, "我是王芳。")
+    expect tab.is_visible("You've written “王芳”, which could give you away.")
   })
 }
 
