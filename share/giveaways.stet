@@ -75,3 +75,19 @@ test "a name or an apartment is found between any marks, and not inside a longer
   expect find("In{before}7B{after}now", "Ann Lee", "7B") == ["7B"]
   expect find("{before}Joanne{after}{before}17B{after}", "Ann Lee", "7B").is_empty()
 }
+
+test "a name in a script with no spaces is found whatever is around it" (
+  before: Text,
+  after: Text,
+  letters: [u16; 2],
+) {
+  // A voicing mark would turn the name's last kana into another.
+  if after.starts_with("\u{3099}") or after.starts_with("\u{309A}") { return }
+
+  // Han, its rarer characters, hiragana, katakana, half-width katakana and Thai.
+  (first, last): (Char, Char) =
+    each(('一', '鿿'), ('𠀀', '𪛟'), ('ぁ', 'ゖ'), ('ァ', 'ヺ'), ('ｦ', 'ﾝ'), ('ก', 'ฮ'))
+  chars = letters.map(it => Char(Int(first) + Int(it) % (Int(last) - Int(first) + 1)))
+  name: Text = "{chars[0]}{chars[1]}"
+  expect find("{before}{name}{after}", "{name} A", "") == [name]
+}
