@@ -37,7 +37,7 @@
 - If an alias no longer fits enough households, or its writer's home has changed in the register, their next reply in that thread gets a new alias. They're told first.
 - A writer offers their floor, its band or no floor, and their stairwell or not. The form starts on a band with no stairwell, or in a thread where they've written, on no more than they've shown there, even if the bands have been redrawn since. Of two bylines that fit equally many households, the more detailed is given.
 - If the bands have been redrawn, offering the new one can narrow what an alias has shown, even to one floor. The writer sees that before they post, and enough households still have to fit.
-- A writer is warned if their text has their apartment or a part of their name in it, as whole words, but may still post it. Drafts aren't stored on the device, so a writer is asked before they leave one.
+- A writer is warned if their text has their apartment or a part of their name in it, as whole words, but may still post it. A part that has two or more Chinese, Japanese or Thai characters is found anywhere in the text. Drafts aren't stored on the device, so a writer is asked before they leave one.
 - A complaint keeps the topic that it was posted with. It is open, with the landlord, or fixed. A steward's updates are signed "the steward", and never with a name.
 - A writer who is about to withdraw a post is warned if its alias no longer fits the agreed number of households, since only those who are still on the board could withdraw it. They may still do so.
 - The byline of a post that has been withdrawn or taken down still shows, and still counts.

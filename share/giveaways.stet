@@ -2,14 +2,27 @@
 import text_search
 import unicode
 
-// Returns the writer's apartment and the parts of their name that `text` has as whole words.
+// Returns the parts of the writer's name that `text` has, and their apartment if it has that.
 pub fn find(text: Str, name: Str, apartment: Str) -> List<Text> {
   written = spaced(text)
-  var clues = words_in(name).filter(part => part.char_count() > 1)
-  clues.push(apartment)
-  Set.of(clues)
-    .keys()
-    .filter(clue => not spaced(clue).is_blank() and written.contains(spaced(clue)))
+  var found =
+    words_in(name).filter(part => part.char_count() > 1 and written.contains(sought(part)))
+  if not spaced(apartment).is_blank() and written.contains(spaced(apartment)) {
+    found.push(apartment)
+  }
+
+  Set.of(found).keys()
+}
+
+// A part of a name has to be a whole word, unless its script puts no spaces between words.
+fn sought(part: Str) -> Text {
+  if part.chars.list().count(is_unspaced) >= 2 { text_search.fold(part) } else { spaced(part) }
+}
+
+// Unicode gives a few Japanese letters no script, such as the one that makes a vowel long.
+fn is_unspaced(char: Char) -> Bool {
+  unicode.script(char) is :han | :bopomofo | :hiragana | :katakana | :thai
+    or char is 'ー' | 'ｰ' | '〆'
 }
 
 // Puts one space on each side of every word, and drops capitals and accents.
