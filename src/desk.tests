@@ -1,9 +1,9 @@
 // Writing through the page. sample.tests has a plan of the tower.
 import calls { Edit }
 import test_tabs { BrowserTab, css }
-import server/scenarios { becomes_true, wait }
+import server/scenarios { TestClient, becomes_true, wait }
 import ../share/agreement { Agreement }
-import ./account { joined }
+import ./account { joined, signed_in }
 import ./board
 import ./main { play }
 import ./register
@@ -93,6 +93,25 @@ test "a writer sees their byline broaden, and is posted under the one that they 
     tab.click("Post the complaint")
     expect tab.address() == "/complaints/1" and tab.is_visible("In the bin room.")
     expect signatures(b.bo, 1) == ["Quiet Amber Wren on floors 1–2: 4"]
+  })
+}
+
+// Six floors from `lowest` up. Returns the three neighbors on each of the lowest two.
+fn lowest_neighbors(lowest: Int, band_floors: Int) -> List<TestClient> {
+  steward = signed_in("admin")
+  steward.send(Server.register.add_floors(lowest, lowest + 5, "A", 3))
+  agreed = Edit.of(steward.send(Server.tower.agreement()), Agreement { households: 3, band_floors })
+  _ = steward.send(Server.register.agree(agreed))
+  steward.send(Server.tower.homes())[..6].map(home => let_in(steward, home.id, home.id))
+}
+
+test "a band from the ground floor begins with G, and that floor alone is spelled out" {
+  play(() => {
+    neighbors = lowest_neighbors(0, 3)
+    expect verdict(neighbors[3].open_tab("/write"))[0] == "A neighbor on floors G–2"
+    tab = neighbors[0].open_tab("/write")
+    tab.click("My floor")
+    expect verdict(tab)[0] == "A neighbor on the ground floor"
   })
 }
 
