@@ -115,6 +115,15 @@ test "a band from the ground floor begins with G, and that floor alone is spelle
   })
 }
 
+test "a band's ends are named as the drawing labels them" {
+  (lowest, band_floors) = (each(0, 1), each(2, 3, 6))
+  play(() => {
+    tab = lowest_neighbors(lowest, band_floors)[0].open_tab("/write")
+    labels = tab.texts(css(".floor-number")).reversed()
+    expect verdict(tab)[0] == "A neighbor on floors {labels[0]}–{labels[band_floors - 1]}"
+  })
+}
+
 test "a reply starts from what its alias has shown, and is counted along with that" {
   play(() => {
     b = block()
