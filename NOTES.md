@@ -32,6 +32,7 @@
 ## Other rules
 - The agreed number is from 3 to 50, and starts at 5. A band has from 2 to 10 floors, and starts at 3.
 - Bands are counted from the register's lowest floor. Floors that are left over at the top join the band below.
+- Several floors from the ground up are written as the drawing labels them, as in "floors G–2", in bylines and in new lines of the register's history. Floor 0 alone is "the ground floor".
 - Only households that were on the board, at their present floor and stairwell, when an alias was first used count toward it. A later arrival can't have been its writer.
 - An alias's name has three words, and comes only from its thread and the position of its first post there. No two aliases have the same name.
 - If an alias no longer fits enough households, or its writer's home has changed in the register, their next reply in that thread gets a new alias. They're told first.

@@ -16,9 +16,12 @@ pub fn floor_label(floor: Int) -> Text {
   if floor == 0 { "the ground floor" } else { "floor {floor}" }
 }
 
+pub fn short_label(floor: Int) -> Text {
+  if floor == 0 { "G" } else { "{floor}" }
+}
+
 pub fn floors_label(low: Int, high: Int) -> Text {
-  if low == high { return floor_label(low) }
-  if low == 0 { "the ground floor to floor {high}" } else { "floors {low}–{high}" }
+  if low == high { floor_label(low) } else { "floors {short_label(low)}–{short_label(high)}" }
 }
 
 pub fn Place.label(self) -> Text { "{floor_label(@floor)}, stairwell {@stairwell}" }

@@ -60,12 +60,8 @@ test "a band is telling if only one small floor would be given it" {
 
 test "bands start at the lowest floor, and take in any that are left over at the top" {
   bands = Bands { tower: Floors { low: 0, high: 7 }, size: 3 }
-  expect [0, 2, 3, 7].map(floor => Byline { floors: bands.around(floor) }.whereabouts()) == [
-    "on the ground floor to floor 2",
-    "on the ground floor to floor 2",
-    "on floors 3–7",
-    "on floors 3–7",
-  ]
+  expect [0, 2, 3, 7].map(floor => Byline { floors: bands.around(floor) }.whereabouts())
+    == ["on floors G–2", "on floors G–2", "on floors 3–7", "on floors 3–7"]
 }
 
 type LowFloor = Int where 1 <= it <= 7

@@ -10,9 +10,7 @@ pub view TowerDrawing(homes: List<Home>, lit: List<Home>, label: Str, is_small: 
   <div class="tower" role="img" class.small={is_small} aria-label={label}>
     <div class="facade" style.--stairwells="{@stairwells.size}">
       for floor in @floors {
-        <span class="floor-number">
-          {if floor == 0 { "G" } else { "{floor}" }}
-        </span>
+        <span class="floor-number">{places.short_label(floor)}</span>
         for stairwell in @stairwells {
           <div class="landing">
             for home in homes if home.place.floor == floor and home.place.stairwell == stairwell {
