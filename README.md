@@ -1,6 +1,6 @@
 # A Neighbor Upstairs Writes
 
-A tenants' board for an apartment tower. Each post is signed with roughly where its writer lives, as in "A neighbor on floors 7–9, stairwell B". The writer chooses which facts to offer, and the app broadens them until enough households fit. Neighbors reply under a new alias in each thread, and add their household's support. A steward keeps the register. NOTES.md has the rules, and the open questions.
+A tenants' board for an apartment tower. Each post is signed with roughly where its writer lives, as in "A neighbor on floors 7–9, stairwell B". The writer chooses which facts to offer, and the app broadens them until enough households fit. Neighbors reply under a new alias in each thread, and add their household's support. An account may post 10 complaints and 100 replies a day. A steward keeps the register. NOTES.md has the rules.
 
 ## Starting it
 
@@ -48,6 +48,7 @@ The compiler also refuses any code that sets someone's password or address for t
 Everything else, including the whole page, and that only a steward can list people or change their accounts.
 - src/histories.tests draws histories of 200 steps, which mix posts, support and withdrawals with moves, corrections, restarts and changes to the agreed number and the band. After each step it compares the server with a plain model, and it checks the page's warning before each withdrawal and its button before each press of support. Before each complaint, it checks that the agreed number of households would get the same byline from an untouched form, unless their band is too empty.
 - src/secrecy.tests plays each scene twice, with different writers or supporters or in a different order, and compares every reply that an outsider gets. That's the check that nothing shows in what order replies were written across threads, and that nobody else's mutation shows who has reached a limit. Another test there reads the server's log.
+- src/daily_limits.tests checks that the limits start again at the tower's midnight, that a refused or repeated post adds nothing to a count, and that a refusal keeps the writer's text.
 - src/state.tests breaks the rules on purpose, and expects the right one to object.
 - Other scenes cover screens that are out of date, people acting at once, lost replies and crashes. test/full_tower.py runs the built server with 1,000 households in the register, and floods one thread.
 
@@ -56,15 +57,17 @@ Everything else, including the whole page, and that only a steward can list peop
 - A writer's own words can give them away, and so can the moment that a post appears to someone who is watching.
 - Anyone can count an alias's replies. One that has 100 in a day has reached its limit, so that day's other replies aren't its writer's.
 - Complaints are numbered in order, and so are a thread's posts. A post's count of households can also show whether it came before or after a change to the register, whose time is listed.
-- Aliases from the first release, whose names have two words, still show in what order they first wrote (NOTES.md, question 5).
+- Aliases from the first release, whose names have two words, still show in what order they first wrote.
 - A byline is counted when it's posted. Its crowd can shrink afterward, as people move out. Withdrawing the post then shows that its writer is one of those who stayed, so they're warned first.
 - A broad byline can hint that a narrow one was too small. A first form starts on a band, which gives everyone in it the same byline, but a very empty band can still be telling: its few households are broadened to "in the building" while the others aren't. The writer is warned, and may still post.
-- Each alias is counted by itself. In a thread where nearly everyone on a floor has written, a reader who knows who has an account can rule people out, and even name a writer (NOTES.md, question 6).
-- A steward who falsifies the register weakens everyone's cover (NOTES.md, question 4).
+- Each alias is counted by itself. In a thread where nearly everyone on a floor has written, a reader who knows who has an account can rule people out, and even name a writer. If all three accounts on floor 2 have signed "floor 2", a fourth alias that's one of 4 households on floors 1–2 is the account on floor 1.
+- A steward is trusted to record the agreed number and keep a true register. One who lets in made-up neighbors makes every crowd smaller than it looks.
 - Whoever is in a household can tell whether it supports a complaint, by pressing support and watching the total. A steward can't try that from apartment to apartment with their own account. They still can with a second account or a willing tenant's, or for a household that they entered or made up before the complaint was posted. Each such move is listed in the register's history.
 
+So that a steward can't uncover supporters by moving people, a total can be a little stale. Someone who has left or been blocked still counts, and the next household in that apartment adds nothing.
+
 ## Reading the code
-Start with share/bylines.stet and src/broadening.stet, then src/rows.stet and src/state.stet. src/access.stet says who may do what, and src/secrets.stet is the only way to the tables that tie people to aliases. The screens are in site/src/.
+Start with share/bylines.stet and src/broadening.stet, then src/rows.stet and src/state.stet. src/access.stet says who may do what, and src/secrets.stet is the only way to the tables that tie people to aliases, or count their posts. The screens are in site/src/.
 
 The page uses Stet's look, data_table, pagination, dialog, menus, tabs, combobox and icons. It leaves out these parts:
 - data_table for the board, whose rows are excerpts to read and not columns to compare.
@@ -81,4 +84,4 @@ For a hosting service, run `stet release --verify --target x86_64-linux-gnu` and
 - DATA is the folder that it saves in, which has to be on a disk that lasts. After the first start, set DATA_THERE=1, so that it won't start empty if that disk is missing. Back it up with `out/backup --from FOLDER --to NEW_FOLDER`, and never with cp.
 - ADMIN_EMAIL and ADMIN_PASSWORD add a steward. Use an address that's yours, since its mail can reset the password. If no steward can sign in, a new address adds another.
 - SMTP is the mail relay's HOST:PORT, and SMTP_LOGIN is user:password@HOST if it needs a login. MAIL_FROM is the sender's address, and SITE_URL is where a mail's links lead.
-- TZ is the tower's time zone, such as Europe/Berlin, which decides the day that a post shows.
+- TZ is the tower's time zone, such as Europe/Berlin, which decides the day that a post shows, and when the daily limits start again.
