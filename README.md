@@ -31,7 +31,7 @@ The checks are `stet prove --thorough` and `stet test --thorough --scripts`.
 - A neighbor's complaint is taken if enough households have joined, their count for the day is under 10, and how it would be signed hasn't changed since they looked. That other valid requests are taken is only tested.
 
 **For support** (src/support.stet):
-- A neighbor or a steward can always take back their support, even from a complaint that has been removed.
+- A neighbor or a steward can always take back their support, even from a complaint that has been removed. That the page offers it is only tested.
 
 **For each of today's queries** (src/secrecy.stet). A new query has to be added there.
 - What one person is sent, even a steward, doesn't depend on the record of which aliases or support are anyone else's. Nor does it depend on which households support a complaint, but only on how many, or on anyone's count of posts for the day. That includes refusals. For the stewards' list of people, it's proved of each row.

@@ -26,6 +26,7 @@ import ./writing
 
 table Step  | weight: F64 {
   complain  | 1.0
+  flood     | 0.1
   reply     | 12.0
   support   | 6.0
   withdraw  | 2.0
@@ -99,6 +100,9 @@ fn History.take_step(edit self, step: Step) {
       start([])
     }
     :complain => @complain(person)
+    :flood => {
+      for _ in 0..11 { @complain(person) }
+    }
     _ if number < 1 => @complain(person)
     :reply => @reply(person, number)
     :support => @support(person, number)

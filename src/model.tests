@@ -99,9 +99,22 @@ fn Model.offers(self, home: Place, facts: Facts) -> List<Byline> {
   offers
 }
 
+// A history takes less than a day, so every post counts, whether or not it still has its words.
+fn Model.has_reached_limit(self, writer: Str, thread: Int) -> Bool {
+  is_complaint = thread > @complaints.size
+  var posted = 0
+  for complaint in @complaints {
+    alike = if is_complaint { complaint.entries[..1] } else { complaint.entries[1..] }
+    posted += alike.count(it => it.pen is some(pen) and @pens[pen].writer == writer)
+  }
+
+  posted >= if is_complaint { 10 } else { 100 }
+}
+
 // Returns the entry that a post would get, or none if it has to be refused.
 pub fn Model.sign(edit self, writer: Str, thread: Int, facts: Facts) -> Entry? {
   home = @homes.get(try @lodgings.get(writer)) else never
+  if @has_reached_limit(writer, thread) { return none }
   var index =
     @pens.find_last_where(it => it.writer == writer and it.thread == thread) else @pens.size
   goes_on = @pens.get(index) is some(pen) and pen.suspects.has(writer) and @has_cover(pen)
