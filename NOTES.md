@@ -6,8 +6,8 @@ There are none.
 ## Who may do what
 - **A visitor** can create an account and sign in.
 - **A newcomer** can say which apartment they live in. They see nothing else until a steward lets them in.
-- **A neighbor** has been let into a household. They read the board and the register, post complaints, reply, reopen a complaint that isn't fixed, give and take back support, and withdraw their own words.
-- **A steward** keeps the register, lets people in and moves them out, records the agreed number, says how a complaint stands, takes down a post, blocks an account, and appoints other stewards. They read the board, but only write or support as a neighbor if they're in a household too.
+- **A neighbor** has been let into a household. They read the board, the register and the letters to the landlord, post complaints, reply, reopen a complaint that isn't fixed, give and take back support, and withdraw their own words.
+- **A steward** keeps the register, lets people in and moves them out, records the agreed number, says how a complaint stands, records and cancels letters to the landlord, takes down a post, blocks an account, and appoints other stewards. They read the board and the letters, but only write or support as a neighbor if they're in a household too.
 
 ## Rules that always hold
 1. When I post, all the bylines under my alias, taken together, fit at least the agreed number of households.
@@ -18,10 +18,13 @@ There are none.
 6. A household counts once in support of a complaint, and only I can give or take back my support.
 7. Nobody rewrites a post. Its writer can withdraw its words, or a steward can take them down, and everyone sees that it happened.
 8. Only a steward changes the register or the agreed number, and every change is listed for all neighbors to see.
-9. Someone who hasn't been let in, or has moved out, can't read or write anything on the board.
+9. Someone who hasn't been let in, or has moved out, can't read or write anything on the board, or read a letter or the list of them.
 10. No account posts more than 10 complaints or 100 replies as a neighbor in a day.
 11. Nobody else, even a steward, is shown my count, or that I've reached a limit.
 12. For as long as I'm on the board, I can take back any support that I've given.
+13. A letter never takes a byline, an alias, a neighbor's title or words, or anyone's name from the board. Nor does it show a total of support that's under the agreed number when it's recorded.
+14. A recorded letter is the one that was previewed. It never changes, unless a steward cancels it for all to see.
+15. Recording a letter never makes a complaint's deadline later.
 
 ## Other rules
 - The tenants settle the agreed number among themselves, and a steward records it, in public.
@@ -54,3 +57,19 @@ There are none.
 - Blocking an account also takes it out of its household. A steward can't block or demote themselves.
 - An apartment is known by its name, whatever its capitals. It can't be removed while someone in it is on the board.
 - The register holds up to 1,000 households, on floors 0 (the ground floor) to 200.
+
+### Letters to the landlord
+- A steward picks 1 to 20 different unresolved complaints, and with each in view writes what the tenants ask, in 1 to 500 characters. "From" and "To" have 1 to 300 each. None may be blank, and line breaks are kept. They allow 1 to 90 days, starting at 14.
+- "From" and "To" start as in the latest letter, and a request as in that complaint's latest, even from before it was fixed. Otherwise they start blank.
+- A letter has its number, the day that it's recorded, From, To and the deadline, and is signed "The steward, for the tenants". It lists its complaints by number. Each has its topic, the request, its total of support if that's at least the agreed number, and the date of each earlier letter about it, even if two share a date.
+- A letter is previewed, and then recorded as sent. If it would now differ, even in its number or its date, or one of its complaints is now fixed or removed, nothing is recorded. The steward is told why, and keeps their text. A change that the letter wouldn't show doesn't stop it.
+- A letter that's sent again, just as it was recorded, is recorded once.
+- Recording sets each complaint to "With the landlord", and adds a steward's update that gives the letter's deadline and links to it. Taking that update down removes its words and its link, and changes neither the letter nor the deadline.
+- The app mails no letter. One prints with none of the app around it. Letters are listed newest first.
+- A steward can cancel a letter for good, with a reason of 1 to 200 characters. Only its number, its date and the reason remain, and its number isn't used again. It no longer counts for deadlines, for a new letter's earlier dates, or for what the form starts with.
+- Each of a cancelled letter's complaints that hasn't been removed gets an update with the reason, and keeps its status. Earlier updates and other letters stay as they were.
+
+### Deadlines
+- A complaint's deadline is the earliest among its letters since it was last marked fixed. A fixed or removed complaint has none, and a reopened one has none until its next letter. Setting "Open" or "With the landlord" by hand neither gives one nor ends one.
+- The board and the thread show the deadline. From the day after it, by the day that posts show, they say how many days overdue the complaint is.
+- The board's "Overdue" tab is always longest overdue first, and then lowest number, so it offers no other order. Search and topic apply to it and to its count. Its complaints are under "Unresolved" too.
