@@ -5,6 +5,7 @@ import ./account
 import ./account_mail
 import ./board
 import ./desk
+import ./letter_writing
 import ./people
 import ./register
 import ./removal
@@ -33,6 +34,7 @@ pub fn add(edit router: backend.Router) {
   writing.add_routes(edit router)
   board.add_routes(edit router)
   desk.add_routes(edit router)
+  letter_writing.add_routes(edit router)
   people.add_routes(edit router)
   removal.add_routes(edit router)
   reset.add_routes(edit router)

@@ -3,6 +3,7 @@ import time
 import server/store
 import ../share/bylines { Byline }
 import ../share/complaints { Status, Title, Topic, Words }
+import ../share/landlord_letters { Body }
 import ../share/places { Apartment, Place }
 
 // ## The register
@@ -39,6 +40,21 @@ pub data Signature { alias: Size, byline: Byline, households: Size }
 // It has a day and no time, since neighbors know who is home when. A steward's update has no
 // signature, and `new_status` is only there if the post changed how the complaint stands.
 pub data Post { day: time.Date, signature: Signature?, new_status: Status?, words: Words }
+
+// ## Letters to the landlord
+
+pub data SavedLetter { day: time.Date, body: Body }
+pub type Letters = store.Table<Int, SavedLetter, store.InMemory, LetterIndexes>
+
+// A letter that has been cancelled is no longer about any complaint.
+pub data LetterIndexes { complaint: store.Index<Int> }
+
+pub LetterIndexes is store.Indexes<Int, SavedLetter> {
+  fn add_keys(edit self, _number: Int, letter: SavedLetter) {
+    contents = letter.body.contents() else return
+    for item in contents.items { @complaint.add(item.complaint) }
+  }
+}
 
 // ## Secrets
 

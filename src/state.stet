@@ -14,8 +14,8 @@ import ./access { Reader }
 import ./broadening
 import ./roles { Role }
 import ./rows {
-  Alias, Backers, Backing, Held, Household, Post, RegisterChange, Resident, ResidentIndexes, Tally,
-  Thread,
+  Alias, Backers, Backing, Held, Household, Letters, Post, RegisterChange, Resident,
+  ResidentIndexes, Tally, Thread,
 }
 
 // A form shows the message that follows each `where`.
@@ -39,6 +39,7 @@ pub type State {
   pub threads: store.Table<Int, Thread> = store.Table(),     // numbered from 1
   pub posts: store.Table<(Int, Int), Post> = store.Table(),  // by thread, and position from 0
   pub aliases: store.Table<Int, Alias> = store.Table(),      // numbered from 0
+  pub letters: Letters = store.Table(),                      // numbered from 1
 
   // Even the keys of these are secret, which a `Private` row's aren't. So they aren't `pub`, and
   // other modules have to go through secrets.stet.
@@ -83,6 +84,7 @@ pub State is saved_state.Stored {
       households: _,
       residents: _,
       aliases: _,
+      letters: _,
       holders: _,
       backings: _,
       support: _,
@@ -305,6 +307,7 @@ fn State.is_behind(self, household_id: Str, alias: Size) -> Bool {
 
 pub fn State.next_alias(self) -> Size { @aliases.size() }
 pub fn State.next_thread(self) -> Int { @threads.size() + 1 }
+pub fn State.next_letter(self) -> Int { @letters.size() + 1 }
 
 // Adds a post to the end of a thread.
 pub fn State.add_post(edit self, number: Int, take post: Post) {

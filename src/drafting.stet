@@ -1,0 +1,57 @@
+// Makes a letter out of what a steward has written. All that it takes from a complaint is its
+// number, its topic and its total of support.
+import calls
+import time
+import server/store
+import ../share/agreement { CrowdSize }
+import ../share/landlord_letters { Address, Contents, DaysAllowed, Item, LandlordLetter, Request }
+import ./rows { Letters, Thread }
+import ./state { State }
+
+pub data Ask { complaint: Int, request: Request }
+pub type Asks = List<Ask> where 1 <= it.size <= 20, "Pick from 1 to 20 complaints."
+pub data Draft { from: Address, to: Address, days: DaysAllowed, asks: Asks }
+
+type Threads = store.Table<Int, Thread>
+
+// The letter as it would be recorded today.
+pub fn compose(db: State, draft: Draft, today: time.Date) -> LandlordLetter {
+  asks = draft.asks.sorted_by(ask => ask.complaint)
+  check_picks(db.threads, asks)
+  items = asks.map(ask => {
+    item(db.threads, db.letters, ask, db.supporters(ask.complaint), db.agreed_households)
+  })
+
+  deadline = today.plus_days(draft.days) else panic("today is far from the calendar's end")
+  contents = Contents { from: draft.from, to: draft.to, deadline, items }
+  LandlordLetter { number: db.next_letter(), day: today, body: :sent(contents) }
+}
+
+fn check_picks(threads: Threads, asks: [Ask]) {
+  for i, ask in asks {
+    number = ask.complaint
+    thread = threads.get(number) else fail calls.not_found("There's no complaint No. {number}.")
+    if asks[..i].any(earlier => earlier.complaint == number) {
+      fail calls.invalid("No. {number} can only be in a letter once.")
+    }
+
+    if thread.title is none {
+      fail calls.invalid("No. {number} has been removed, so leave it out of the letter.")
+    }
+
+    if thread.status is :fixed {
+      fail calls.invalid("No. {number} has been marked fixed, so leave it out of the letter.")
+    }
+  }
+}
+
+// A small total would tell the landlord that someone stands alone.
+fn item(threads: Threads, letters: Letters, ask: Ask, supporters: Int, agreed: CrowdSize) -> Item {
+  Item {
+    complaint: ask.complaint,
+    topic: threads.get(ask.complaint)?.topic else panic("the picks have been checked"),
+    request: ask.request,
+    households: if supporters >= agreed { supporters } else { none },
+    earlier: letters.all_with_key(it => it.complaint, ask.complaint).map(row => row.value().day),
+  }
+}
