@@ -2,6 +2,7 @@ import server/access_test { Customer }
 import server/scenarios { anonymous }
 import server/two_worlds
 import ./account { joined, signed_in }
+import ./elm_street
 import ./main { play }
 import ./people { id_of }
 import ./register
@@ -19,6 +20,7 @@ test "each route keeps users apart" with scenarios {
     :shared("/_calls/reset/*"),
     :shared("/_calls/board/list"),
     :shared("/_calls/desk/open"),
+    :shared("/_calls/letters/*"),
     :shared("/_calls/removal/mine"),
     :shared("/_calls/support/*"),
     :shared("/_calls/tower/*"),
@@ -58,6 +60,7 @@ fn set_up_users(name: Str) -> Customer {
   number = sample.complain(user, sample.everything, name)
   for writer in [copy user, copy leaver] { sample.reply(writer, number, sample.everything) }
   user.send(Server.removal.withdraw(number, 1))
+  _ = elm_street.send_letter(steward, [number])
   newcomer = joined("new-{name}")
   newcomer.send(Server.residents.ask(name))
   expect signed_out.post("/_calls/sign_out", "").status() == 204

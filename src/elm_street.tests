@@ -1,12 +1,13 @@
 // The tower that scenes about letters are played in. It's sample.walkup on March 1, 2027, with
 // three open complaints, which 4, 2 and 3 households support.
-import calls { Seen }
+import calls { ExportCall, Seen }
 import time
-import server/scenarios { TestClient }
+import server/scenarios { TestClient, wait }
 import ../share/complaints { Status, Topic }
 import ../share/landlord_letters { LandlordLetter }
 import ./drafting { Ask, Draft }
 import ./letter_writing
+import ./letters
 import ./residents { let_in }
 import ./sample { Walkup, floor_only, seen_terms, walkup }
 import ./stewarding
@@ -48,7 +49,11 @@ pub const requests: List<Text> = [
 ]
 
 pub fn draft(complaints: [Int], days: Int = 14) -> Draft {
-  asks = complaints.map(complaint => Ask { complaint, request: requests[complaint - 1] })
+  asks = complaints.map(complaint => Ask {
+    complaint,
+    request: requests[(complaint - 1) % requests.size],
+  })
+
   Draft { from: "The tenants of 12 Elm Street", to: "Tower Estates", days, asks }
 }
 
@@ -56,9 +61,39 @@ pub fn Street.preview(self, complaints: [Int], days: Int = 14) -> LandlordLetter
   @steward.send(Server.letter_writing.preview(draft(complaints, days)))
 }
 
+// The call that records a letter as it's previewed now, to be sent then or later.
+pub fn recording(steward: TestClient, letter: Draft) -> ExportCall<Int> {
+  Server.letter_writing.record(letter, Seen.of(steward.send(Server.letter_writing.preview(letter))))
+}
+
+pub fn send_letter(steward: TestClient, complaints: [Int], days: Int = 14) -> Int {
+  steward.send(recording(steward, draft(complaints, days)))
+}
+
+pub fn Street.letter(self, number: Int) -> LandlordLetter {
+  @at("102").send(Server.letters.read(number))
+}
+
+pub fn Street.status(self, number: Int) -> Status {
+  @at("102").send(Server.threads.read(number)).status
+}
+
+// Each of the steward's updates in a thread, and the letter that it's about.
+pub fn Street.updates(self, number: Int) -> List<(Text, Int?)> {
+  posts = @at("102").send(Server.threads.read(number)).letters
+  posts.filter(it => it.writer is none).map(it => (it.words.text(), it.landlord_letter))
+}
+
+// Lets time pass, from one day of March to another.
+pub fn skip(from: Int, to: Int) { wait(24h * (to - from)) }
+
 pub fn march(day: Int) -> time.Date { time.Date.of(2027, 3, day) else never }
 
 // The total of support that a letter gives for each of its complaints.
 pub fn totals(letter: LandlordLetter) -> List<Int?> {
   (letter.body.contents() else never).items.map(item => item.households)
+}
+
+pub fn earlier_dates(letter: LandlordLetter) -> List<List<time.Date>> {
+  (letter.body.contents() else never).items.map(item => item.earlier)
 }

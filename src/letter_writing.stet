@@ -1,8 +1,13 @@
 // How a steward writes to the landlord. The app mails nothing, and only keeps the record.
-import server/backend { Now, ServerZone, Staff }
+import calls { Seen }
+import time
+import zone as zones
+import server/backend { Now, ServerZone, Staff, Tx }
+import ../share/complaints { Message, Status }
 import ../share/landlord_letters { LandlordLetter }
 import ./drafting
 import ./drafting { Draft }
+import ./rows { Post, SavedLetter }
 import ./state { State }
 
 export query preview(
@@ -13,4 +18,58 @@ export query preview(
   draft: Draft,
 ) -> LandlordLetter {
   drafting.compose(db, draft, zone.to_local(now).date)
+}
+
+// Records the letter that was previewed as sent, and returns its number.
+export mutation record(
+  _: Staff,
+  edit db: State,
+  edit tx: Tx,
+  zone: ServerZone,
+  draft: Draft,
+  seen: Seen<LandlordLetter>,
+) -> Int {
+  // If this were refused, a steward whose answer was lost would be led to record a second copy.
+  if db.letter(seen.value.number) == seen.value { return seen.value.number }
+
+  letter = drafting.compose(db, draft, zone.to_local(tx.now).date)
+  reason = what_changed(seen.value, letter)
+  seen.check_unchanged(letter, message: "{reason}, so nothing was recorded. Preview it again.")
+  db.letters.insert(letter.number, SavedLetter { day: letter.day, body: letter.body })
+
+  contents = letter.body.contents() else panic("a new letter has its contents")
+  deadline = zones.format("%b %-d, %Y", contents.deadline.start_of_day())
+  news = update(
+    letter.day,
+    letter.number,
+    "Letter {letter.number} has been sent to the landlord, with a deadline of {deadline}.",
+  )
+  for item in contents.items {
+    is_raised = db.threads.get(item.complaint)?.status is some(:raised)
+    db.add_post(item.complaint, Post {
+      ..news,
+      new_status: if is_raised { none } else { Status.raised },
+    })
+  }
+
+  letter.number
+}
+
+fn what_changed(previewed: LandlordLetter, letter: LandlordLetter) -> Text {
+  if letter.number != previewed.number { return "Another letter has been recorded" }
+  if letter.day != previewed.day { return "The date has changed" }
+  if (previewed.body, letter.body) is (:sent(then), :sent(now)) {
+    for item in now.items {
+      shown = then.items.first_where(it => it.complaint == item.complaint) else continue
+      if item.households != shown.households {
+        return "What the letter says of support for No. {item.complaint} has changed"
+      }
+    }
+  }
+
+  "The letter has changed"
+}
+
+fn update(day: time.Date, landlord_letter: Int, message: Message) -> Post {
+  Post { day, signature: none, new_status: none, words: :written(message), landlord_letter }
 }

@@ -6,6 +6,7 @@ import ./account_mail
 import ./board
 import ./desk
 import ./letter_writing
+import ./letters
 import ./people
 import ./register
 import ./removal
@@ -35,6 +36,7 @@ pub fn add(edit router: backend.Router) {
   board.add_routes(edit router)
   desk.add_routes(edit router)
   letter_writing.add_routes(edit router)
+  letters.add_routes(edit router)
   people.add_routes(edit router)
   removal.add_routes(edit router)
   reset.add_routes(edit router)

@@ -3,7 +3,7 @@ import time
 import server/store
 import ../share/bylines { Byline }
 import ../share/complaints { Status, Title, Topic, Words }
-import ../share/landlord_letters { Body }
+import ../share/landlord_letters { Body, LandlordLetter }
 import ../share/places { Apartment, Place }
 
 // ## The register
@@ -39,12 +39,22 @@ pub data Signature { alias: Size, byline: Byline, households: Size }
 
 // It has a day and no time, since neighbors know who is home when. A steward's update has no
 // signature, and `new_status` is only there if the post changed how the complaint stands.
-pub data Post { day: time.Date, signature: Signature?, new_status: Status?, words: Words }
+pub data Post {
+  day: time.Date,
+  signature: Signature?,
+  new_status: Status?,
+  words: Words,
+  landlord_letter: Int? = none,  // the number of the letter that an update is about
+}
 
 // ## Letters to the landlord
 
 pub data SavedLetter { day: time.Date, body: Body }
 pub type Letters = store.Table<Int, SavedLetter, store.InMemory, LetterIndexes>
+
+pub fn SavedLetter.numbered(self, number: Int) -> LandlordLetter {
+  LandlordLetter { number, day: @day, body: @body }
+}
 
 // A letter that has been cancelled is no longer about any complaint.
 pub data LetterIndexes { complaint: store.Index<Int> }

@@ -268,3 +268,22 @@ fn tallies_only_grow(before: State, after: State, user_id: Str) -> Bool {
       and tally.replies >= earlier.replies
   })
 }
+
+// A letter is numbered next, or no page would list it.
+fn letters_stand(before: State, after: State, is_steward: Bool) -> Bool {
+  after.letters.all_changes(before.letters, (number, old_letter, new_letter) => {
+    letter = new_letter else return false
+    is_steward and old_letter is none and number == before.next_letter() and letter.body is :sent(_)
+  })
+}
+
+fn letters_hide_small_totals(before: State, after: State) -> Bool {
+  after.letters.all_changes(before.letters, (_, _, new_letter) => {
+    letter = new_letter else return true
+    :sent(contents) = letter.body else return true
+    contents.items.all(item => {
+      shown = item.households else return true
+      shown >= before.agreed_households and shown == before.supporters(item.complaint)
+    })
+  })
+}

@@ -9,6 +9,7 @@ import server/saved_state
 import server/store
 import ../share/agreement { Agreement, BandSize, CrowdSize }
 import ../share/bylines { Byline, Floors }
+import ../share/landlord_letters { LandlordLetter }
 import ../share/places { Apartment, Place }
 import ./access { Reader }
 import ./broadening
@@ -214,6 +215,18 @@ pub State is saved_state.Stored {
         and tallies_only_grow(before, after, tx.user_id),
     )
     proved require kept_limits
+
+    kept_letters = tx.keeps_rule(
+      "only a steward records a letter, and it never changes",
+      letters_stand(before, after, is_steward),
+    )
+    proved require kept_letters
+
+    kept_totals = tx.keeps_rule(
+      "a letter only shows a total of support that's true, and is at least the agreed number",
+      letters_hide_small_totals(before, after),
+    )
+    proved require kept_totals
   }
 
   // This runs after every change too, and a release tests it on the rows that it starts with.
@@ -308,6 +321,8 @@ fn State.is_behind(self, household_id: Str, alias: Size) -> Bool {
 pub fn State.next_alias(self) -> Size { @aliases.size() }
 pub fn State.next_thread(self) -> Int { @threads.size() + 1 }
 pub fn State.next_letter(self) -> Int { @letters.size() + 1 }
+
+pub fn State.letter(self, number: Int) -> LandlordLetter? { @letters.get(number)?.numbered(number) }
 
 // Adds a post to the end of a thread.
 pub fn State.add_post(edit self, number: Int, take post: Post) {

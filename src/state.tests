@@ -2,7 +2,8 @@
 // would notice if a rule were weakened or removed.
 
 import ../share/complaints { Status, Title, Words }
-import ./rows { Signature }
+import ../share/landlord_letters { Contents, Item }
+import ./rows { SavedLetter, Signature }
 
 fn household(apartment: Apartment, floor: Int, stairwell: Str = "A", since: Size = 0) -> Household {
   Household { apartment, place: Place { floor, stairwell }, since }
@@ -544,4 +545,39 @@ test "a tally only changes when its own account posts, and never goes down" {
     db.tallies.remove((id, other_day))
     if tally is some(changed) { db.tallies.put((id, other_day), changed) }
   })
+}
+
+fn day(number: Int) -> time.Date { some_day.plus_days(number) else never }
+
+// A letter about thread 1, whose deadline is `days` away.
+fn letter(days: Int = 14, households: Int? = none) -> SavedLetter {
+  item = Item { complaint: 1, topic: :heating, request: "Heat us", households, earlier: [] }
+  contents = Contents { from: "Us", to: "Them", deadline: day(days), items: [item] }
+  SavedLetter { day: some_day, body: :sent(contents) }
+}
+
+const letters_rule = "only a steward records a letter, and it never changes"
+
+test "only a steward records a letter, under the next number" {
+  expect verdict("sam", :steward, db => db.letters.put(1, letter())) == allowed
+  expect verdict("ann", db => db.letters.put(1, letter())) == letters_rule
+  expect verdict("sam", :steward, db => db.letters.put(each(0, 2), letter())) == letters_rule
+}
+
+test "a letter is never rewritten or removed" {
+  var sent = sample_state()
+  sent.letters.put(1, letter())
+  expect verdict_from(sent, "sam", :steward, db => db.letters.remove(1)) == letters_rule
+  for changed in [letter(days: 15), SavedLetter { ..letter(), day: day(1) }] {
+    expect verdict_from(sent, "sam", :steward, db => db.letters.put(1, changed)) == letters_rule
+  }
+}
+
+test "a letter shows no total that's small or false" {
+  rule = "a letter only shows a total of support that's true, and is at least the agreed number"
+  (supporters, shown, expected) = each((3, 3, allowed), (2, 2, rule), (2, 3, rule), (4, 3, rule))
+  var supported = sample_state()
+  for id in ["ann", "bo", "cy", "di"][..supporters] { force_support(edit supported, id, id) }
+  expect expected
+    == verdict_from(supported, "sam", :steward, db => db.letters.put(1, letter(households: shown)))
 }

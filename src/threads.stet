@@ -14,13 +14,14 @@ import ./state { State }
 // many fitted that. `is_opener` says that this alias began the thread.
 pub data Writer { alias: Text, byline: Byline, together: Byline, households: Size, is_opener: Bool }
 
-// `writer` is none for a steward's update.
+// A post, and not a letter to the landlord. `writer` is none for a steward's update.
 pub data Letter {
   key position: Int,
   day: time.Date,
   writer: Writer?,
   new_status: Status?,
   words: Words,
+  landlord_letter: Int?,
 }
 
 pub data Discussion {
@@ -94,6 +95,7 @@ fn letters_of(posts: Posts, aliases: Aliases, number: Int, start: Size, end: Siz
       writer,
       new_status: post.new_status,
       words: post.words,
+      landlord_letter: post.landlord_letter,
     })
   }
 
