@@ -19,6 +19,7 @@ test "each route keeps users apart" with scenarios {
     :shared("/_calls/account/join"),
     :shared("/_calls/reset/*"),
     :shared("/_calls/board/list"),
+    :shared("/_calls/deadlines/read"),
     :shared("/_calls/desk/open"),
     :shared("/_calls/letters/*"),
     :shared("/_calls/removal/mine"),

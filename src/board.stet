@@ -1,17 +1,21 @@
 // The list of complaints, which looks the same to every reader.
 import text_search
 import time
-import server/backend { User }
+import server/backend { Now, ServerZone, User }
 import server/store
 import ../share/bylines { Byline }
 import ../share/complaints { Status, Topic }
 import ./access
+import ./deadlines
+import ./deadlines { Due }
 import ./paging
 import ./rows { Post, Thread }
 import ./state { State }
 
 pub type Order = latest | support
-pub type Shelf = unresolved | closed
+
+// An overdue complaint is on the first shelf too.
+pub type Shelf = unresolved | overdue | closed
 
 pub data Filter {
   shelf: Shelf = :unresolved,
@@ -31,12 +35,14 @@ pub data Summary {
   replies: Int,
   supporters: Int,
   active_on: time.Date,
+  due: Due?,
 }
 
 // The counts are of the complaints on each shelf that match the rest of the filter.
 pub data Listing {
   complaints: List<Summary>,
   unresolved_count: Size,
+  overdue_count: Size,
   closed_count: Size,
   page: Size,
   page_count: Size,
@@ -47,14 +53,27 @@ const page_size = 15
 type Posts = store.Table<(Int, Int), Post>
 
 // A complaint that matches the search and the topic.
-data Found { number: Int, thread: Thread, supporters: Int }
+data Found { number: Int, thread: Thread, supporters: Int, due: Due? }
+
+fn Found.days_overdue(self) -> Size { @due?.days_overdue else 0 }
+
+fn Found.is_on(self, shelf: Shelf) -> Bool {
+  match shelf {
+    :unresolved => @thread.is_unresolved()
+    :overdue => @days_overdue() > 0
+    :closed => not @thread.is_unresolved()
+  }
+}
 
 // The helpers aren't given `db`, so that secrecy.stet can prove that only the totals of support
 // make a difference.
-export query list(user: User, db: State, filter: Filter) -> Listing {
+export query list(user: User, db: State, now: Now, zone: ServerZone, filter: Filter) -> Listing {
   _ = access.reader(db, user)
-  found = matching(db.threads, db.posts, filter)
-    .map(((number, thread)) => Found { number, thread, supporters: db.supporters(number) })
+  today = zone.to_local(now).date
+  found = matching(db.threads, db.posts, filter).map(((number, thread)) => {
+    Found { number, thread, supporters: db.supporters(number), due: deadlines.due(thread, today) }
+  })
+
   arrange(found, db.posts, filter)
 }
 
@@ -70,21 +89,29 @@ fn matching(
   found
 }
 
-// Of two complaints that are otherwise equal, the one that was last written on comes first.
 fn arrange(take found: List<Found>, posts: Posts, filter: Filter) -> Listing {
-  closed_count = found.count(it => shelf_of(it.thread) is :closed)
-  unresolved_count = found.size - closed_count
-  found.retain(it => shelf_of(it.thread) == filter.shelf)
-  found.sort_with((a, b) => a.thread.active_on > b.thread.active_on)
-  if filter.order is :support { found.sort_by(it => -it.supporters) }
+  unresolved_count = found.count(it => it.is_on(:unresolved))
+  overdue_count = found.count(it => it.is_on(:overdue))
+  closed_count = found.count(it => it.is_on(:closed))
+  found.retain(it => it.is_on(filter.shelf))
+  if filter.shelf is :overdue {
+    found.sort_by(it => (-it.days_overdue(), it.number))
+  } else {
+    // Of two complaints that are otherwise equal, the one that was last written on comes first.
+    found.sort_with((a, b) => a.thread.active_on > b.thread.active_on)
+    if filter.order is :support { found.sort_by(it => -it.supporters) }
+  }
 
   page = paging.page(filter.page, found.size, page_size)
   complaints = found[page.start..page.end].map(it => summary(posts, it))
-  Listing { complaints, unresolved_count, closed_count, page: page.number, page_count: page.count }
-}
-
-fn shelf_of(thread: Thread) -> Shelf {
-  if thread.status is :fixed or thread.title is none { :closed } else { :unresolved }
+  Listing {
+    complaints,
+    unresolved_count,
+    overdue_count,
+    closed_count,
+    page: page.number,
+    page_count: page.count,
+  }
 }
 
 // Every complaint is searched for every word, so only the start of a very long search is used.
@@ -101,7 +128,7 @@ fn has_words(posts: Posts, number: Int, thread: Thread, words: [Text]) -> Bool {
 }
 
 fn summary(posts: Posts, found: Found) -> Summary {
-  Found { number, thread, supporters } = found
+  Found { number, thread, supporters, due } = found
   opening = opening_of(posts, number)
   Summary {
     number,
@@ -113,6 +140,7 @@ fn summary(posts: Posts, found: Found) -> Summary {
     replies: posts.count_under(number) - 1,
     supporters,
     active_on: thread.active_on,
+    due,
   }
 }
 

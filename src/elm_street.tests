@@ -5,6 +5,8 @@ import time
 import server/scenarios { TestClient, wait }
 import ../share/complaints { Status, Topic }
 import ../share/landlord_letters { LandlordLetter }
+import ./board { Filter }
+import ./deadlines
 import ./drafting { Ask, Draft }
 import ./letter_writing
 import ./letters
@@ -82,6 +84,16 @@ pub fn Street.status(self, number: Int) -> Status {
 pub fn Street.updates(self, number: Int) -> List<(Text, Int?)> {
   posts = @at("102").send(Server.threads.read(number)).letters
   posts.filter(it => it.writer is none).map(it => (it.words.text(), it.landlord_letter))
+}
+
+pub fn Street.deadline(self, number: Int) -> time.Date? {
+  @at("102").send(Server.deadlines.read(number))?.day
+}
+
+// The numbers of the overdue complaints, in order, each with how many days overdue it is.
+pub fn Street.overdue(self, filter: Filter = Filter {}) -> List<(Int, Int)> {
+  listing = @at("102").send(Server.board.list(Filter { ..filter, shelf: :overdue }))
+  listing.complaints.map(it => (it.number, Int(it.due?.days_overdue else never)))
 }
 
 // Lets time pass, from one day of March to another.

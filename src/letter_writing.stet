@@ -7,7 +7,7 @@ import ../share/complaints { Message, Status }
 import ../share/landlord_letters { LandlordLetter }
 import ./drafting
 import ./drafting { Draft }
-import ./rows { Post, SavedLetter }
+import ./rows { Deadline, Post, SavedLetter }
 import ./state { State }
 
 export query preview(
@@ -38,21 +38,20 @@ export mutation record(
   db.letters.insert(letter.number, SavedLetter { day: letter.day, body: letter.body })
 
   contents = letter.body.contents() else panic("a new letter has its contents")
-  deadline = zones.format("%b %-d, %Y", contents.deadline.start_of_day())
-  news = update(
-    letter.day,
-    letter.number,
-    "Letter {letter.number} has been sent to the landlord, with a deadline of {deadline}.",
-  )
+  deadline = Deadline { letter: letter.number, day: contents.deadline }
+  date = zones.format("%b %-d, %Y", deadline.day.start_of_day())
+  news = "Letter {letter.number} has been sent to the landlord, with a deadline of {date}."
   for item in contents.items {
-    is_raised = db.threads.get(item.complaint)?.status is some(:raised)
-    db.add_post(item.complaint, Post {
-      ..news,
-      new_status: if is_raised { none } else { Status.raised },
-    })
+    raise(edit db, item.complaint, update(letter.day, letter.number, news), deadline)
   }
 
   letter.number
+}
+
+fn raise(edit db: State, number: Int, post: Post, deadline: Deadline) {
+  is_raised = db.threads.get(number)?.status is some(:raised)
+  db.add_post(number, Post { ..post, new_status: if is_raised { none } else { Status.raised } })
+  _ = db.threads.update(number, thread => { thread.deadlines.push(deadline) })
 }
 
 fn what_changed(previewed: LandlordLetter, letter: LandlordLetter) -> Text {

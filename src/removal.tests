@@ -47,7 +47,7 @@ test "a complaint that's taken down loses its title, and shows why" with test_ta
     expect not office.is_visible("Post an update")
 
     tab = b.bo.open_tab("/?shelf=closed")
-    expect tab.texts(css("[role=tab]")) == ["Unresolved 0", "Closed 1"]
+    expect tab.texts(css("[role=tab]")) == ["Unresolved 0", "Overdue 0", "Closed 1"]
     tab.click("A complaint that was removed")
     expect tab.texts(css(".message")) == ["Taken down by the steward: It named a neighbor."]
     expect not tab.is_visible("Write a reply") and not tab.is_visible("Add my support")

@@ -4,6 +4,7 @@ import server/http
 import ./account
 import ./account_mail
 import ./board
+import ./deadlines
 import ./desk
 import ./letter_writing
 import ./letters
@@ -34,6 +35,7 @@ pub fn add(edit router: backend.Router) {
   tower.add_routes(edit router)
   writing.add_routes(edit router)
   board.add_routes(edit router)
+  deadlines.add_routes(edit router)
   desk.add_routes(edit router)
   letter_writing.add_routes(edit router)
   letters.add_routes(edit router)

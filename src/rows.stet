@@ -27,8 +27,24 @@ pub data RegisterChange { at: Moment, text: Text }
 // ## The board
 // None of these says who wrote anything.
 
-// The title goes when the first post's words do.
-pub data Thread { title: Title?, topic: Topic, status: Status, active_on: time.Date }
+// The title goes when the first post's words do. `deadlines` has one for each letter about the
+// complaint since it was last marked fixed.
+pub data Thread {
+  title: Title?,
+  topic: Topic,
+  status: Status,
+  active_on: time.Date,
+  deadlines: List<Deadline> = [],
+}
+
+pub data Deadline { letter: Int, day: time.Date }
+
+pub fn Thread.is_unresolved(self) -> Bool { @title is not none and @status is not :fixed }
+
+// It's the earliest, so a reminder buys the landlord no time.
+pub fn Thread.deadline(self) -> time.Date? {
+  if @is_unresolved() { @deadlines.map(it => it.day).min() } else { none }
+}
 
 // `shown` is what all of the alias's bylines say, taken together. `first_post` is the position that
 // it's named after, and is none for an alias from the first release.

@@ -287,3 +287,19 @@ fn letters_hide_small_totals(before: State, after: State) -> Bool {
     })
   })
 }
+
+fn deadlines_follow_letters(before: State, after: State) -> Bool {
+  after.threads.all_changes(before.threads, (_, old_thread, new_thread) => {
+    thread = new_thread else return false
+    earlier = old_thread else return thread.deadlines.is_empty()
+    if thread.status is :fixed { return thread.deadlines.is_empty() }
+    earlier.deadlines.all(it => thread.deadlines.has(it))
+      and thread.deadlines.all(it => earlier.deadlines.has(it) or is_newly_set(before, after, it))
+  })
+}
+
+fn is_newly_set(before: State, after: State, deadline: Deadline) -> Bool {
+  letter = after.letters.get(deadline.letter) else return false
+  :sent(contents) = letter.body else return false
+  not before.letters.has(deadline.letter) and contents.deadline == deadline.day
+}

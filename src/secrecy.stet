@@ -1,7 +1,7 @@
 // Proves that what the board sends one person, even a steward, doesn't depend on which aliases are
 // anyone else's, on which households support a complaint, or on anyone's tally of posts. Nothing
 // calls these. Each asks a query, changes those secrets, and asks again.
-import server/backend { Staff, User }
+import server/backend { Now, ServerZone, Staff, User }
 import server/members
 import ./account
 import ./board
@@ -41,15 +41,17 @@ pub fn thread_keeps_secrets(
 pub fn board_keeps_secrets(
   edit db: State,
   user: User,
+  now: Now,
+  zone: ServerZone,
   filter: board.Filter,
   swap: Swap,
 ) -> ProofOnly<Bool> fails nothing {
   proved require swap.keeps_totals(db)
   claim result
 
-  before = outcome(() => board.list(user, db, filter))
+  before = outcome(() => board.list(user, db, now, zone, filter))
   db.swap_secrets(swap)
-  after = outcome(() => board.list(user, db, filter))
+  after = outcome(() => board.list(user, db, now, zone, filter))
   proof_only(identical(before, after))
 }
 
@@ -165,6 +167,8 @@ pub fn accounts_keep_secrets(
 pub fn outsiders_are_refused(
   db: State,
   user: User,
+  now: Now,
+  zone: ServerZone,
   filter: board.Filter,
   number: Int,
   position: Int,
@@ -174,7 +178,7 @@ pub fn outsiders_are_refused(
   claim result
 
   if user.role >= Role.steward.rank() or db.residents.has(user.id) { return true }
-  outcome(() => board.list(user, db, filter)) is :refused(_)
+  outcome(() => board.list(user, db, now, zone, filter)) is :refused(_)
     and outcome(() => threads.read(user, db, number, page: page)) is :refused(_)
     and outcome(() => removal.mine(user, db, number)) is :refused(_)
     and outcome(() => removal.would_expose(user, db, number, position)) is :refused(_)

@@ -15,7 +15,7 @@ import ./access { Reader }
 import ./broadening
 import ./roles { Role }
 import ./rows {
-  Alias, Backers, Backing, Held, Household, Letters, Post, RegisterChange, Resident,
+  Alias, Backers, Backing, Deadline, Held, Household, Letters, Post, RegisterChange, Resident,
   ResidentIndexes, Tally, Thread,
 }
 
@@ -227,6 +227,12 @@ pub State is saved_state.Stored {
       letters_hide_small_totals(before, after),
     )
     proved require kept_totals
+
+    kept_deadlines = tx.keeps_rule(
+      "only a new letter gives a deadline, and it lasts until the complaint is fixed",
+      deadlines_follow_letters(before, after),
+    )
+    proved require kept_deadlines
   }
 
   // This runs after every change too, and a release tests it on the rows that it starts with.
@@ -328,7 +334,8 @@ pub fn State.letter(self, number: Int) -> LandlordLetter? { @letters.get(number)
 pub fn State.add_post(edit self, number: Int, take post: Post) {
   thread = @threads.get(number) else panic("the caller has found or made the thread")
   status = post.new_status else thread.status
-  @threads.put(number, Thread { ..thread, status, active_on: post.day })
+  deadlines: List<Deadline> = if status is :fixed { [] } else { thread.deadlines }
+  @threads.put(number, Thread { ..thread, status, active_on: post.day, deadlines })
   @posts.insert((number, @posts.count_under(number)), post)
 }
 

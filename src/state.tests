@@ -581,3 +581,48 @@ test "a letter shows no total that's small or false" {
   expect expected
     == verdict_from(supported, "sam", :steward, db => db.letters.put(1, letter(households: shown)))
 }
+
+const deadlines_rule =
+  "only a new letter gives a deadline, and it lasts until the complaint is fixed"
+
+fn set_deadlines(edit db: State, deadlines: [(Int, Int)]) {
+  listed = deadlines.map(((number, days)) => Deadline { letter: number, day: day(days) })
+  _ = db.threads.update(1, thread => { thread.deadlines = listed })
+}
+
+// Letter 1 has given thread 1 a deadline in 14 days.
+fn state_with_letter() -> State {
+  var sent = sample_state()
+  sent.letters.put(1, letter())
+  set_deadlines(edit sent, [(1, 14)])
+  sent
+}
+
+test "a reminder adds its own deadline, and takes none away" {
+  (deadlines, expected): (List<(Int, Int)>, Str) = each(
+    ([(1, 14), (2, 30)], allowed),
+    ([(2, 30)], deadlines_rule),
+    ([(1, 30), (2, 30)], deadlines_rule),
+    ([(1, 14), (2, 3)], deadlines_rule),
+    ([(1, 14), (3, 30)], deadlines_rule),
+  )
+  expect expected == verdict_from(state_with_letter(), "sam", :steward, db => {
+    db.letters.put(2, letter(days: 30))
+    set_deadlines(edit db, deadlines)
+  })
+}
+
+test "a deadline goes when its complaint is fixed, and doesn't come back" {
+  fixing = Post { ..post(0, on_floor_2, 3), signature: none, new_status: Status.fixed }
+  var sent = state_with_letter()
+  expect verdict_from(sent, "sam", :steward, db => set_deadlines(edit db, [])) == deadlines_rule
+  expect verdict_from(sent, "sam", :steward, db => db.add_post(1, fixing)) == allowed
+  expect deadlines_rule == verdict_from(sent, "sam", :steward, db => {
+    db.add_post(1, fixing)
+    set_deadlines(edit db, [(1, 14)])
+  })
+
+  set_deadlines(edit sent, [])
+  expect verdict_from(sent, "sam", :steward, db => set_deadlines(edit db, [(1, 14)]))
+    == deadlines_rule
+}

@@ -21,7 +21,7 @@ test "a steward says that a complaint is fixed, and a neighbor reopens it" with 
     expect office.texts(css(".letter h2"))[1] == "The steward writes"
 
     tab = b.bo.open_tab("/")
-    expect tab.texts(css("[role=tab]")) == ["Unresolved 1", "Closed 1"]
+    expect tab.texts(css("[role=tab]")) == ["Unresolved 1", "Overdue 0", "Closed 1"]
     expect tab.texts(css("li h2")) == ["Mice"]
     tab.click("Closed 1")
     tab.click("No heat")

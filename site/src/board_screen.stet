@@ -10,7 +10,7 @@ import ../../src/tower { Outline }
 import ./board_guide { BoardGuide }
 import ./byline_mark { BylineMark }
 import ./layout { Shell }
-import ./status { StatusBadge }
+import ./status { DeadlineFacts, StatusBadge }
 
 view BoardScreen(
   edit shelf: Shelf = :unresolved,
@@ -54,11 +54,18 @@ view BoardScreen(
         view label(choice) {
           match choice {
             :unresolved => "Unresolved {@listing.unresolved_count}"
+            :overdue => "Overdue {@listing.overdue_count}"
             :closed => "Closed {@listing.closed_count}"
           }
         }
       </tabs.Tabs>
-      <Filters search={edit @search} topic={edit @topic} order={edit @order} on.change={@page = 1}/>
+      <Filters
+        search={edit @search}
+        topic={edit @topic}
+        order={edit @order}
+        offers_order={@shelf is not :overdue}
+        on.change={@page = 1}
+      />
       <tabs.Panel id="shelves" class="stack">
         <Complaints
           listing={@listing}
@@ -78,7 +85,13 @@ view BoardScreen(
   </div>
 }
 
-view Filters(edit search: Text, edit topic: Topic?, edit order: Order, on.change) {
+view Filters(
+  edit search: Text,
+  edit topic: Topic?,
+  edit order: Order,
+  offers_order: Bool,
+  on.change,
+) {
   <div class="filters row">
     <input
       type="search"
@@ -91,10 +104,12 @@ view Filters(edit search: Text, edit topic: Topic?, edit order: Order, on.change
       <option value="">"Every topic"</option>
       for choice in Topic.all { <option value={choice.name}>{choice.label}</option> }
     </select>
-    <select aria-label="Order" value={edit @order} on.change={on.change()}>
-      <option value="latest">"Latest first"</option>
-      <option value="support">"Most supported"</option>
-    </select>
+    if offers_order {
+      <select aria-label="Order" value={edit @order} on.change={on.change()}>
+        <option value="latest">"Latest first"</option>
+        <option value="support">"Most supported"</option>
+      </select>
+    }
   </div>
 }
 
@@ -126,6 +141,7 @@ view ComplaintRow(complaint: Summary, outline: Outline) {
         <span>{complaint.topic.label}</span>
         <span>{complaint.replies.with_noun("reply", "replies")}</span>
         <span>{locale.date(complaint.active_on)}</span>
+        <DeadlineFacts due={complaint.due}/>
       </p>
     </div>
     <p class="tally" class.unsupported={complaint.supporters == 0}>

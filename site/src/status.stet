@@ -1,8 +1,10 @@
 // How a complaint stands, and the steward's form for changing that.
 import calls
 import icons { Icon }
+import locale
 import widgets/dialog { Dialog }
 import ../../share/complaints { Status }
+import ../../src/deadlines { Due }
 import ../../src/stewarding
 import ./layout { DialogButtons }
 
@@ -13,6 +15,17 @@ table tone(status: Status) -> Literal {
 }
 
 pub view StatusBadge(status: Status) { <span class="badge {tone(status)}">{status.label}</span> }
+
+pub view DeadlineFacts(due: Due?) {
+  if due is some(deadline) {
+    <span class="deadline">"Deadline {locale.date(deadline.day)}"</span>
+    if deadline.days_overdue > 0 {
+      <span class="deadline badge danger">
+        "{deadline.days_overdue.with_noun("day", "days")} overdue"
+      </span>
+    }
+  }
+}
 
 pub view UpdateButton(number: Int, status: Status) {
   var is_open = false

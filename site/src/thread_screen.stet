@@ -3,6 +3,7 @@ import icons { Icon }
 import extra/data_table/pagination { Pagination }
 import ../../share/complaints { removed_title }
 import ../../src/account { Me }
+import ../../src/deadlines { Due }
 import ../../src/desk
 import ../../src/removal
 import ../../src/support
@@ -12,11 +13,12 @@ import ./composer { ReplyForm }
 import ./layout { Shell }
 import ./letter { LetterCard }
 import ./removal_buttons { TakeDownButton, WithdrawButton }
-import ./status { StatusBadge, UpdateButton }
+import ./status { DeadlineFacts, StatusBadge, UpdateButton }
 import ./support_card { SupportCard }
 
 view ThreadScreen(number: Int, edit page: Int = 1) at "/complaints/{number}" in Shell {
   live thread = await Server.threads.read(number, page: @page)
+  live due = await Server.deadlines.read(number)
   live outline = await Server.tower.outline()
   live my_positions = await Server.removal.mine(number)
   live is_supporting = await Server.support.is_mine(number)
@@ -32,7 +34,7 @@ view ThreadScreen(number: Int, edit page: Int = 1) at "/complaints/{number}" in 
 
   <title>{@thread.title else removed_title}</title>
   <a class="back" href="/"><Icon name={icons.arrow_left}/>"The board"</a>
-  <Heading number={number} thread={@thread}/>
+  <Heading number={number} thread={@thread} due={@due}/>
   <div class="thread with-aside">
     <Letters
       number={number}
@@ -84,13 +86,14 @@ view ThreadScreen(number: Int, edit page: Int = 1) at "/complaints/{number}" in 
   }
 }
 
-view Heading(number: Int, thread: Discussion) {
+view Heading(number: Int, thread: Discussion, due: Due?) {
   <hgroup>
     <h1>{thread.title else removed_title}</h1>
     <p class="facts">
       if thread.title is not none { <StatusBadge status={thread.status}/> }
       <span>"No. {number}"</span>
       <span>{thread.topic.label}</span>
+      <DeadlineFacts due={due}/>
     </p>
   </hgroup>
 }
