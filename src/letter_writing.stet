@@ -1,9 +1,10 @@
 // How a steward writes to the landlord. The app mails nothing, and only keeps the record.
+import calls
 import calls { Seen }
 import time
 import zone as zones
 import server/backend { Now, ServerZone, Staff, Tx }
-import ../share/complaints { Message, Status }
+import ../share/complaints { Message, Reason, Status }
 import ../share/landlord_letters { LandlordLetter }
 import ./drafting
 import ./drafting { Draft }
@@ -63,10 +64,37 @@ fn what_changed(previewed: LandlordLetter, letter: LandlordLetter) -> Text {
       if item.households != shown.households {
         return "What the letter says of support for No. {item.complaint} has changed"
       }
+
+      if item.earlier != shown.earlier {
+        return "An earlier letter about No. {item.complaint} has been cancelled"
+      }
     }
   }
 
   "The letter has changed"
+}
+
+// All that's left of the letter is its number, its date and the reason.
+export mutation cancel(
+  _: Staff,
+  edit db: State,
+  edit tx: Tx,
+  zone: ServerZone,
+  number: Int,
+  reason: Reason,
+) {
+  letter = db.letters.get(number) else fail calls.not_found("There's no letter with that number.")
+  :sent(contents) = letter.body else fail calls.invalid("That letter has already been cancelled.")
+  db.letters.put(number, SavedLetter { ..letter, body: :cancelled(reason) })
+
+  news = update(zone.to_local(tx.now).date, number, "Letter {number} has been cancelled: {reason}")
+  for item in contents.items {
+    if db.threads.get(item.complaint)?.title is none { continue }
+    db.add_post(item.complaint, news)
+    _ = db.threads.update(item.complaint, thread => {
+      thread.deadlines.retain(it => it.letter != number)
+    })
+  }
 }
 
 fn update(day: time.Date, landlord_letter: Int, message: Message) -> Post {

@@ -59,19 +59,23 @@ table Change | reason: Str {
   agreement  | "What the letter says of support for No. 1 has changed, so nothing was recorded."
   midnight   | "The date has changed, so nothing was recorded."
   letter     | "Another letter has been recorded, so nothing was recorded."
+  cancel     | "An earlier letter about No. 2 has been cancelled, so nothing was recorded."
   fix        | "No. 2 has been marked fixed"
   removal    | "No. 2 has been removed"
 }
 
-test "nothing is recorded if the letter would differ from its preview" (change: Change) {
+test "nothing is recorded if the letter would differ from its preview" {
+  change = each(Change.all)
   play(() => {
     w = elm_street()
+    _ = send_letter(w.steward, [2])
     call = recording(w.steward, draft([1, 2]))
     match change {
       :support => w.at("301").send(Server.support.set(1, true))
       :agreement => agree_on(w.steward, 5)
       :midnight => skip(from: 1, to: 2)
       :letter => _ = send_letter(w.steward, [3])
+      :cancel => w.steward.send(Server.letter_writing.cancel(1, "Never posted"))
       :fix => w.set_status(2, :fixed)
       :removal => w.at("201").send(Server.removal.withdraw(2, 0))
     }
@@ -121,6 +125,55 @@ test "of several letters recorded at once, one gets the number and the rest are 
       expect is_recorded.count(it => it) == 1
       expect [1, 2, 3].map(number => w.updates(number).size == 1) == is_recorded
       expect w.steward.send(Server.letters.list()).letters.size == 1
+    })
+  })
+}
+
+test "a cancelled letter keeps only its number, its date and the reason, and no longer counts" {
+  play(() => {
+    w = elm_street()
+    _ = send_letter(w.steward, [3, 1, 2])
+    skip(from: 1, to: 5)
+    _ = send_letter(w.steward, [1], days: 30)
+    expect w.deadline(1) == march(15)
+    skip(from: 5, to: 20)
+    reminder = w.letter(2)
+    w.steward.send(Server.letter_writing.cancel(1, "Never posted"))
+    expect w.letter(1)
+      == LandlordLetter { number: 1, day: march(1), body: :cancelled("Never posted") }
+    for number in 1..=3 {
+      expect w.updates(number).last()
+        == (Text("Letter 1 has been cancelled: Never posted"), some(1))
+      expect w.status(number) is :raised
+    }
+
+    expect [1, 2, 3].map(number => w.deadline(number)) == [time.Date.of(2027, 4, 4), none, none]
+    expect w.letter(2) == reminder and earlier_dates(reminder) == [[march(1)]]
+    expect earlier_dates(w.preview([1, 2])) == [[march(5)], []] and w.preview([1]).number == 3
+  })
+}
+
+test "cancelling tells a fixed complaint, which stays fixed, but not a removed one" {
+  play(() => {
+    w = elm_street()
+    _ = send_letter(w.steward, [3, 1, 2])
+    w.set_status(3, :fixed)
+    w.at("201").send(Server.removal.withdraw(2, 0))
+    w.steward.send(Server.letter_writing.cancel(1, "Never posted"))
+    expect [1, 2, 3].map(number => w.updates(number).size) == [2, 1, 3] and w.status(3) is :fixed
+  })
+}
+
+test "only a steward cancels a letter, and only once, even if several try together" {
+  play(() => {
+    w = elm_street()
+    _ = send_letter(w.steward, [1])
+    call = Server.letter_writing.cancel(1, "Never posted")
+    expect w.at("102").send(call) fails e and e.kind is :forbidden
+    expect w.steward.send(Server.letter_writing.cancel(2, "What?")) fails e and e.kind is :not_found
+    simulate(only: [], () => {
+      expect tasks.map_index(3, _ => w.steward.post_call(call).status()).sorted() == [200, 400, 400]
+      expect w.updates(1).size == 2
     })
   })
 }

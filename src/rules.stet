@@ -269,11 +269,18 @@ fn tallies_only_grow(before: State, after: State, user_id: Str) -> Bool {
   })
 }
 
-// A letter is numbered next, or no page would list it.
+// A letter is numbered next, or no page would list it. Cancelling one keeps its date, and is
+// announced in each of its threads that stands.
 fn letters_stand(before: State, after: State, is_steward: Bool) -> Bool {
   after.letters.all_changes(before.letters, (number, old_letter, new_letter) => {
     letter = new_letter else return false
-    is_steward and old_letter is none and number == before.next_letter() and letter.body is :sent(_)
+    if not is_steward { return false }
+    earlier = old_letter else return number == before.next_letter() and letter.body is :sent(_)
+    (:sent(contents), :cancelled(_)) = (earlier.body, letter.body) else return false
+    letter.day == earlier.day and contents.items.all(item => {
+      next = (item.complaint, before.posts.count_under(item.complaint))
+      not is_standing(before, item.complaint) or after.posts.get(next)?.landlord_letter == number
+    })
   })
 }
 
@@ -293,9 +300,13 @@ fn deadlines_follow_letters(before: State, after: State) -> Bool {
     thread = new_thread else return false
     earlier = old_thread else return thread.deadlines.is_empty()
     if thread.status is :fixed { return thread.deadlines.is_empty() }
-    earlier.deadlines.all(it => thread.deadlines.has(it))
+    earlier.deadlines.all(it => thread.deadlines.has(it) or is_cancelled(after, it.letter))
       and thread.deadlines.all(it => earlier.deadlines.has(it) or is_newly_set(before, after, it))
   })
+}
+
+fn is_cancelled(state: State, letter: Int) -> Bool {
+  state.letters.get(letter)?.body is some(:cancelled(_))
 }
 
 fn is_newly_set(before: State, after: State, deadline: Deadline) -> Bool {

@@ -217,7 +217,7 @@ pub State is saved_state.Stored {
     proved require kept_limits
 
     kept_letters = tx.keeps_rule(
-      "only a steward records a letter, and it never changes",
+      "only a steward records a letter, and it only changes if one cancels it for all to see",
       letters_stand(before, after, is_steward),
     )
     proved require kept_letters
@@ -229,7 +229,7 @@ pub State is saved_state.Stored {
     proved require kept_totals
 
     kept_deadlines = tx.keeps_rule(
-      "only a new letter gives a deadline, and it lasts until the complaint is fixed",
+      "only a new letter gives a deadline, and it lasts until that's cancelled or the complaint is fixed",
       deadlines_follow_letters(before, after),
     )
     proved require kept_deadlines

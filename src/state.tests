@@ -556,7 +556,8 @@ fn letter(days: Int = 14, households: Int? = none) -> SavedLetter {
   SavedLetter { day: some_day, body: :sent(contents) }
 }
 
-const letters_rule = "only a steward records a letter, and it never changes"
+const letters_rule =
+  "only a steward records a letter, and it only changes if one cancels it for all to see"
 
 test "only a steward records a letter, under the next number" {
   expect verdict("sam", :steward, db => db.letters.put(1, letter())) == allowed
@@ -582,8 +583,7 @@ test "a letter shows no total that's small or false" {
     == verdict_from(supported, "sam", :steward, db => db.letters.put(1, letter(households: shown)))
 }
 
-const deadlines_rule =
-  "only a new letter gives a deadline, and it lasts until the complaint is fixed"
+const deadlines_rule = "only a new letter gives a deadline, and it lasts until that's cancelled or the complaint is fixed"
 
 fn set_deadlines(edit db: State, deadlines: [(Int, Int)]) {
   listed = deadlines.map(((number, days)) => Deadline { letter: number, day: day(days) })
@@ -625,4 +625,29 @@ test "a deadline goes when its complaint is fixed, and doesn't come back" {
   set_deadlines(edit sent, [])
   expect verdict_from(sent, "sam", :steward, db => set_deadlines(edit db, [(1, 14)]))
     == deadlines_rule
+}
+
+const cancelled = SavedLetter { day: some_day, body: :cancelled("Never posted") }
+
+fn cancel_letter(edit db: State, left: SavedLetter = cancelled, announced: Int? = 1) {
+  db.letters.put(1, left)
+  db.add_post(1, Post { ..post(0, on_floor_2, 3), signature: none, landlord_letter: announced })
+  set_deadlines(edit db, [])
+}
+
+test "a steward cancels a letter for good, and for all to see" {
+  var sent = state_with_letter()
+  redated = SavedLetter { ..cancelled, day: day(1) }
+  expect verdict_from(sent, "sam", :steward, db => cancel_letter(edit db)) == allowed
+  expect verdict_from(sent, "sam", :steward, db => cancel_letter(edit db, redated)) == letters_rule
+  expect verdict_from(sent, "sam", :steward, db => cancel_letter(edit db, letter(days: 15)))
+    == letters_rule
+  expect verdict_from(sent, "sam", :steward, db => cancel_letter(edit db, announced: none))
+    == letters_rule
+  expect verdict("sam", :steward, db => cancel_letter(edit db)) == letters_rule
+
+  cancel_letter(edit sent)
+  for again in [letter(), SavedLetter { ..cancelled, body: :cancelled("A new reason") }] {
+    expect verdict_from(sent, "sam", :steward, db => cancel_letter(edit db, again)) == letters_rule
+  }
 }
