@@ -44,6 +44,11 @@ fieldset[name=code] { display: contents }
   .screen-only, .back { display: none }
 }
 
+/* A letter is printed with none of the app around it. */
+@media print {
+  .shell:has(.paper) > header { display: none }
+}
+
 /* The look cuts a long row short, but every word of these matters. */
 .list > li > div, .list > li small { white-space: normal; overflow-wrap: anywhere }
 .list > li > small { flex: none }

@@ -1,7 +1,9 @@
+import test_tabs { css }
 import server/scenarios { anonymous }
 import ./account { joined }
-import ./elm_street { draft, elm_street, recording, send_letter }
+import ./elm_street { draft, elm_street, recording, send_letter, skip }
 import ./main { play }
+import ./removal
 import ./residents { seen_lodging }
 
 with scenarios
@@ -33,5 +35,68 @@ test "a neighbor reads letters but can't record one, and an outsider can do neit
     }
 
     expect anonymous().send(Server.letters.read(1)) fails e and e.kind is :signed_out
+  })
+}
+
+test "a neighbor follows an update's link, and prints the letter with nothing around it"
+    with test_tabs {
+  play(() => {
+    w = elm_street()
+    expect w.at("102").open_tab("/letters").is_visible("There haven't been any yet.")
+    _ = send_letter(w.steward, [3, 1, 2])
+    w.steward.send(Server.removal.take_down(1, 1, "Too long."))
+    tab = w.at("102").open_tab("/complaints/1")
+    expect not tab.is_visible("Read letter 1")
+    tab.visit("/complaints/2")
+    tab.click("Read letter 1")
+    expect tab.is_visible("Print") and not tab.is_visible("Cancel this letter")
+
+    for printer in [tab, w.steward.open_tab("/letters/1")] {
+      printer.set_printing(true)
+      expect printer.screen() == "at /letters/1\n{first_letter.lines().join(" ")}"
+    }
+  })
+}
+
+const first_letter = """
+  The tenants of 12 Elm Street
+  Tower Estates
+  Letter 1
+  March 1, 2027
+  The tenants ask you to deal with the following by March 15, 2027.
+  Complaint No. 1: Heating
+  Restore the heating
+  4 households support this.
+  Complaint No. 2: Pests
+  Send pest control
+  Complaint No. 3: Elevator
+  Repair the elevator
+  3 households support this.
+  The steward, for the tenants
+  """
+
+test "a steward cancels a letter, and the list and a later letter still give its date"
+    with test_tabs {
+  play(() => {
+    w = elm_street()
+    _ = send_letter(w.steward, [3, 1, 2])
+    skip(from: 1, to: 5)
+    _ = send_letter(w.steward, [1, 3], days: 30)
+    office = w.steward.open_tab("/letters/1")
+    office.click("Cancel this letter")
+    office.type("Reason", "Never posted")
+    office.click("Cancel it for good")
+    expect office.texts(css(".paper"))
+      == ["Letter 1 March 1, 2027 Cancelled by the steward: Never posted"]
+    expect not office.is_visible("Cancel this letter")
+
+    tab = w.at("102").open_tab("/")
+    tab.click("Letters")
+    expect tab.texts(css("main li")) == [
+      "Letter 2 About No. 1 (Heating) and No. 3 (Elevator). Deadline Apr 4, 2027. Mar 5, 2027",
+      "Letter 1 Cancelled by the steward: Never posted Mar 1, 2027",
+    ]
+    tab.click("Letter 2")
+    expect tab.count(css("p", text: "We wrote to you about this on March 1, 2027.")) == 2
   })
 }

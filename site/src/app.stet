@@ -5,6 +5,7 @@ import site
 import ./account_screen
 import ./board_screen
 import ./layout { Layout }
+import ./letters_screens
 import ./people_screen
 import ./register_screen
 import ./reset_screens

@@ -31,6 +31,7 @@ pub view Shell(children: view()) in Layout {
         <a href="/" aria-current={if_at("") else if_at("complaints") else if_at("write")}>
           <Icon name={icons.messages_square}/>"Board"
         </a>
+        <a href="/letters" aria-current={if_at("letters")}><Icon name={icons.mail}/>"Letters"</a>
         <a href="/tower" aria-current={if_at("tower")}><Icon name={icons.building_2}/>"Tower"</a>
         if @me.is_steward {
           <a href="/register" aria-current={if_at("register")}>
@@ -67,9 +68,9 @@ pub view Lobby(children: view()) in Layout { <main class="flow narrow">children(
 pub view Field(label: Str, ...input) {<div><label>{label} <input .../></label></div>}
 
 // The end of a form that's in a dialog.
-pub view DialogButtons(accept: Str, on.cancel) {
+pub view DialogButtons(accept: Str, decline: Str = "Cancel", on.cancel) {
   <footer>
-    <button type="button" on.click={on.cancel()}>"Cancel"</button>
+    <button type="button" on.click={on.cancel()}>{decline}</button>
     <button class="primary">{accept}</button>
   </footer>
 }

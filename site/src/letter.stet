@@ -30,6 +30,9 @@ pub view LetterCard(letter: Letter, outline: Outline, children: view()) {
       </div>
       <div class="buttons row screen-only">children()</div>
       <p class="message" class.removed={letter.words is not :written(_)}>{letter.words.text()}</p>
+      if letter.words is :written(_) and letter.landlord_letter is some(number) {
+        <a href="/letters/{number}">"Read letter {number}"</a>
+      }
     </div>
   </article>
 }
