@@ -4,12 +4,51 @@ import calls { Seen }
 import time
 import zone as zones
 import server/backend { Now, ServerZone, Staff, Tx }
-import ../share/complaints { Message, Reason, Status }
+import ../share/complaints { Message, Reason, Status, Topic, Words }
 import ../share/landlord_letters { LandlordLetter }
+import ./access
 import ./drafting
 import ./drafting { Draft }
-import ./rows { Deadline, Post, SavedLetter }
+import ./rows { Deadline, Letters, Post, SavedLetter, Thread }
 import ./state { State }
+
+pub data Choice { key number: Int, title: Text }
+
+// What the form starts with, and the complaints that can be picked.
+pub data Start { from: Text, to: Text, choices: List<Choice> }
+
+export query start(_: Staff, db: State) -> Start {
+  var start = Start { from: "", to: "", choices: [] }
+  for row in db.letters.all().reversed() {
+    :sent(latest) = row.value().body else continue
+    (start.from, start.to) = (latest.from, latest.to)
+    break
+  }
+
+  for row in db.threads.all().reversed() {
+    if row.value().is_unresolved() and row.value().title is some(title) {
+      start.choices.push(Choice { number: row.key(), title })
+    }
+  }
+
+  start
+}
+
+// A complaint that has been picked. `request` is what its latest letter asked, or else blank.
+pub data Subject { title: Text?, topic: Topic, status: Status, words: Words, request: Text }
+
+export query subject(steward: Staff, db: State, number: Int) -> Subject {
+  reader = access.steward(steward)
+  Thread { title, topic, status, .. } = access.thread(db, reader, number)
+  words = access.post(db, reader, number, 0).words
+  Subject { title, topic, status, words, request: latest_request(db.letters, number) else "" }
+}
+
+fn latest_request(letters: Letters, number: Int) -> Text? {
+  found = letters.all_with_key(it => it.complaint, number).reversed().limit(1).values()
+  contents = try found.first()?.body.contents()
+  contents.items.first_where(item => item.complaint == number)?.request
+}
 
 export query preview(
   _: Staff,

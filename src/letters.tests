@@ -97,6 +97,6 @@ test "a steward cancels a letter, and the list and a later letter still give its
       "Letter 1 Cancelled by the steward: Never posted Mar 1, 2027",
     ]
     tab.click("Letter 2")
-    expect tab.count(css("p", text: "We wrote to you about this on March 1, 2027.")) == 2
+    expect tab.count(css("p", text: "We also wrote about this on March 1, 2027.")) == 2
   })
 }

@@ -5,6 +5,7 @@ import site
 import ./account_screen
 import ./board_screen
 import ./layout { Layout }
+import ./letter_form
 import ./letters_screens
 import ./people_screen
 import ./register_screen

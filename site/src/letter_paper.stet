@@ -45,7 +45,7 @@ view Request(item: Item) {
     }
     if not item.earlier.is_empty() {
       dates = item.earlier.map(day => locale.date(day, :long))
-      <p class="aside">"We wrote to you about this on {locale.list(dates)}."</p>
+      <p class="aside">"We also wrote about this on {locale.list(dates)}."</p>
     }
   </div>
 }

@@ -12,6 +12,7 @@ import ./letter_paper { LetterPaper }
 
 view LettersScreen(edit page: Int = 1) at "/letters" in Shell {
   live archive = await Server.letters.list(@page)
+  live me = await Server.account.me()
 
   <title>"Letters"</title>
   <header>
@@ -19,6 +20,11 @@ view LettersScreen(edit page: Int = 1) at "/letters" in Shell {
       <h1>"Letters"</h1>
       <p>"What the steward has sent to the landlord, for the tenants."</p>
     </hgroup>
+    if @me.is_steward {
+      <a class="button primary" href="/letters/write">
+        <Icon name={icons.pen_line}/>"Write to the landlord"
+      </a>
+    }
   </header>
   if @archive.letters.is_empty() { <p class="empty">"There haven't been any yet."</p> }
   <ul class="list">
