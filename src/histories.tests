@@ -1,9 +1,10 @@
-// Draws long histories that mix posts and support with changes to the register, and compares the
-// server with model.tests after each step.
+// Draws long histories that mix posts, support and letters with changes to the register, and
+// compares the server with model.tests after each step.
 import calls { Edit, Seen }
 import random { Rng }
 import test_tabs { css }
-import server/scenarios { TestClient, kill, start }
+import time
+import server/scenarios { TestClient, kill, start, wait }
 import ../share/agreement { Agreement }
 import ../share/bylines
 import ../share/bylines { Byline }
@@ -11,9 +12,13 @@ import ../share/complaints { Status }
 import ../share/places { Place }
 import ./account { joined, signed_in }
 import ./board
+import ./deadlines
 import ./desk
+import ./elm_street { draft, earlier_dates, march, totals }
+import ./letter_writing
+import ./letters
 import ./main { play }
-import ./model { Complaint, Entry, Model }
+import ./model { Complaint, Entry, Mailing, Model }
 import ./register
 import ./removal { is_warned }
 import ./residents { move, seen_lodging }
@@ -32,6 +37,9 @@ table Step  | weight: F64 {
   withdraw  | 2.0
   take_down | 0.3
   update    | 1.0
+  letter    | 1.5
+  cancel    | 0.4
+  sleep     | 0.7
   move      | 3.0
   move_out  | 0.7
   correct   | 1.5
@@ -52,13 +60,14 @@ test "the server agrees with a plain model through a long history" (seed: u32)
   set_time_limit(5m)
   play(() => {
     var history = begin(seed)
-    for _ in 0..200 {
+    for _ in 0..220 {
       step = Step.all[history.rng.weighted(Step.all.map(it => it.weight)) else never]
       history.take_step(step)
       history.compare_board()
     }
 
     for number in 1..=history.model.complaints.size { history.compare_thread(number) }
+    history.compare_letters()
     expect Set.of(history.names).size == history.model.pens.size
   })
 }
@@ -99,6 +108,12 @@ fn History.take_step(edit self, step: Step) {
       kill()
       start([])
     }
+    :sleep => {
+      days = @rng.between(1, 3)
+      wait(24h * days)
+      @model.today += days
+    }
+    :cancel => @cancel()
     :complain => @complain(person)
     :flood => {
       for _ in 0..11 { @complain(person) }
@@ -109,6 +124,7 @@ fn History.take_step(edit self, step: Step) {
     :withdraw => @withdraw(person, number)
     :take_down => @take_down(number)
     :update => @update(number)
+    :letter => @send_letter(number)
   }
 
   if number >= 1 { @compare_thread(number) }
@@ -274,6 +290,55 @@ fn History.update(edit self, number: Int) {
   if complaint.stands() {
     complaint.entries.push(Entry { pen: none })
     complaint.status = status
+    if status is :fixed { complaint.letters_when_fixed = @model.letters.size }
+  }
+}
+
+// ## Letters to the landlord
+fn date_of(day: Int) -> time.Date { march(1).plus_days(day) else never }
+
+fn History.send_letter(edit self, number: Int) {
+  var picked = Set.of([number])
+  for _ in 0..@rng.below(3) { picked.add(@rng.between(1, @model.complaints.size)) }
+  (numbers, days) = (picked.keys().sorted(), @rng.between(1, 5))
+  written = draft(picked.keys(), days)
+  if not numbers.all(it => @model.complaints[it - 1].is_unresolved()) {
+    expect @steward().send(Server.letter_writing.preview(written)) fails e and e.kind is :invalid
+    return
+  }
+
+  previewed = @steward().send(Server.letter_writing.preview(written))
+  expect earlier_dates(previewed) == numbers.map(it => {
+    @model.letters.filter(letter => letter.counts_for(it)).map(letter => date_of(letter.day))
+  })
+
+  recording = Server.letter_writing.record(written, Seen.of(previewed))
+  expect @steward().send(recording) == @model.letters.size + 1
+  var letter = Mailing { day: @model.today, deadline: @model.today + days, totals: Map() }
+  for each_number in numbers {
+    edit complaint = @model.complaints[each_number - 1]
+    complaint.entries.push(Entry { pen: none })
+    complaint.status = :raised
+    letter.totals[each_number] = if complaint.households() < @model.needed {
+      none
+    } else {
+      some(Int(complaint.households()))
+    }
+  }
+
+  @model.letters.push(letter)
+}
+
+fn History.cancel(edit self) {
+  index = @rng.below(@model.letters.size + 1)
+  reply = @steward().post_call(Server.letter_writing.cancel(index + 1, "Never posted."))
+  may = @model.letters.get(index)?.is_cancelled == false
+  expect (reply.status() == 200) == may
+  if not may { return }
+  @model.letters[index].is_cancelled = true
+  for number in @model.letters[index].totals.keys() {
+    edit complaint = @model.complaints[number - 1]
+    if complaint.stands() { complaint.entries.push(Entry { pen: none }) }
   }
 }
 
@@ -284,6 +349,7 @@ fn History.compare_thread(edit self, number: Int) {
   expect shown.letters.size == expected.entries.size and shown.status == expected.status
   expect shown.supporters == expected.households()
     and (shown.title is not none) == expected.stands()
+  expect @steward().send(Server.deadlines.read(number))?.day == @model.deadline(number).map(date_of)
   for position, letter in shown.letters {
     entry = expected.entries[position]
     expect (letter.words is :written(_)) == entry.has_words
@@ -303,6 +369,25 @@ fn History.compare_board(self) {
   for shown in listing.complaints {
     expected = @model.complaints[shown.number - 1]
     expect (shown.byline, shown.supporters) == (expected.entries[0].byline, expected.households())
+    expect shown.due?.day == @model.deadline(shown.number).map(date_of)
+  }
+
+  overdue = @model.overdue()
+  expect listing.overdue_count == overdue.size
+  first_page = @steward().send(Server.board.list(board.Filter { shelf: :overdue })).complaints
+  expect first_page.map(it => (it.number, Int(it.due?.days_overdue else 0)))
+    == overdue[..min(15, overdue.size)]
+}
+
+fn History.compare_letters(self) {
+  for index, expected in @model.letters {
+    shown = @steward().send(Server.letters.read(index + 1))
+    expect shown.day == date_of(expected.day)
+    expect (shown.body is :cancelled(_)) == expected.is_cancelled
+    contents = shown.body.contents() else continue
+    expect contents.deadline == date_of(expected.deadline)
+    expect contents.items.map(it => it.complaint) == expected.totals.keys()
+    expect totals(shown) == expected.totals.values()
   }
 }
 

@@ -13,6 +13,7 @@ pub data Entry {
   byline: Byline = Byline {},
   households: Int = 0,
   has_words: Bool = true,
+  day: Int = 0,
 }
 
 pub data Complaint {
@@ -20,7 +21,11 @@ pub data Complaint {
   status: Status = :open,
   witnesses: List<Text>,                // who has lived where they do now since it was posted
   supporters: Map<Text, Text> = Map(),  // the apartment that each is counted under
+  letters_when_fixed: Size = 0,         // how many letters there were when it was last marked fixed
 }
+
+// `totals` has each complaint's number, and the total of support that the letter gives for it.
+pub data Mailing { day: Int, deadline: Int, totals: Map<Int, Int?>, is_cancelled: Bool = false }
 
 pub data Model {
   needed: Int,
@@ -29,6 +34,8 @@ pub data Model {
   lodgings: Map<Text, Text> = Map(),  // each neighbor's apartment
   pens: List<Pen> = [],
   complaints: List<Complaint> = [],  // The first is number 1.
+  letters: List<Mailing> = [],       // and so is the first of these
+  today: Int = 0,                    // Days are counted from the history's first.
 }
 
 // With no apartment, they move out.
@@ -99,13 +106,15 @@ fn Model.offers(self, home: Place, facts: Facts) -> List<Byline> {
   offers
 }
 
-// A history takes less than a day, so every post counts, whether or not it still has its words.
+// Each of today's posts counts, whether or not it still has its words.
 fn Model.has_reached_limit(self, writer: Str, thread: Int) -> Bool {
   is_complaint = thread > @complaints.size
   var posted = 0
   for complaint in @complaints {
     alike = if is_complaint { complaint.entries[..1] } else { complaint.entries[1..] }
-    posted += alike.count(it => it.pen is some(pen) and @pens[pen].writer == writer)
+    posted += alike.count(
+      it => it.day == @today and it.pen is some(pen) and @pens[pen].writer == writer
+    )
   }
 
   posted >= if is_complaint { 10 } else { 100 }
@@ -128,7 +137,7 @@ pub fn Model.sign(edit self, writer: Str, thread: Int, facts: Facts) -> Entry? {
   for byline in @offers(home, facts) {
     households = @crowd(@pens[index].suspects, @pens[index].bylines + [byline])
     if @needed <= households < (best?.households else 1_000) {
-      best = Entry { pen: index, byline, households }
+      best = Entry { pen: index, byline, households, day: @today }
     }
   }
 
@@ -140,3 +149,26 @@ pub fn Model.sign(edit self, writer: Str, thread: Int, facts: Facts) -> Entry? {
 pub fn Complaint.stands(self) -> Bool { @entries[0].has_words }
 
 pub fn Complaint.households(self) -> Size { Set.of(@supporters.values()).size }
+
+pub fn Complaint.is_unresolved(self) -> Bool { @stands() and @status != :fixed }
+
+pub fn Mailing.counts_for(self, number: Int) -> Bool { not @is_cancelled and @totals.has(number) }
+
+pub fn Model.deadline(self, number: Int) -> Int? {
+  complaint = @complaints[number - 1]
+  if not complaint.is_unresolved() { return none }
+  since_fixed = @letters[complaint.letters_when_fixed..]
+  since_fixed.filter(it => it.counts_for(number)).map(it => it.deadline).min()
+}
+
+// The overdue complaints' numbers, each with its days overdue, in the order that they're listed.
+pub fn Model.overdue(self) -> List<(Int, Int)> {
+  var listed = List<(Int, Int)>()
+  for day in 0..@today {
+    for number in 1..=@complaints.size {
+      if @deadline(number) == day { listed.push((number, @today - day)) }
+    }
+  }
+
+  listed
+}

@@ -4,6 +4,8 @@ import calls { ExportCall }
 import server/scenarios { Reply, TestClient, anonymous, checkpoint, wait }
 import server/two_worlds
 import ./access { signing_in }
+import ./elm_street { send_letter }
+import ./letter_writing
 import ./main { play }
 import ./people { id_of }
 import ./residents { let_in }
@@ -26,6 +28,8 @@ test "nobody can tell who wrote a complaint, not even the steward or a housemate
       () => b.cy.post_call(by_cy),
     )
     for outsider in [copy housemate, copy b.bo] { sample.reply(outsider, 1, floor_only) }
+    _ = send_letter(b.steward, [1])
+    _ = b.steward.post_call(Server.letter_writing.cancel(1, "Never posted."))
     _ = b.steward.post_call(Server.removal.take_down(1, 0, "Rude."))
   })
 }
@@ -84,6 +88,7 @@ test "nobody outside a household can tell that it's the one supporting a complai
       () => b.flo.post_call(Server.support.set(1, true)),
     )
     sample.reply(b.ann, 1, no_facts)
+    _ = send_letter(b.steward, [1])
   })
 }
 

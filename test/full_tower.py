@@ -12,6 +12,7 @@ PORT = int(os.environ["PORT"])
 NEIGHBORS = int(os.environ.get("NEIGHBORS", "100"))
 FLOOD = int(os.environ.get("FLOOD", "500"))
 COMPLAINTS = 300
+LETTERS = int(os.environ.get("LETTERS", "200"))
 DAILY_REPLIES = 100
 EVERYTHING = {"floor": "floor", "shows_stairwell": True}
 slowest = {}
@@ -69,7 +70,7 @@ def fill_the_tower():
     neighbors = [joined(f"tenant{i}@example.com") for i in range(NEIGHBORS)]
     for person, home in zip(steward.call("people/list")[1:], homes):
         steward.call("residents/place", seen=person["lodging"], household_id=home["id"])
-    return neighbors
+    return steward, neighbors
 
 
 def use_the_board(neighbors):
@@ -108,6 +109,25 @@ def flood_a_thread(flooders, reader):
     assert reader.call("removal/mine", number=2) == []
 
 
+def write_to_the_landlord(steward, reader):
+    """Each letter is as large as one can be, and is about the same complaints as all before it."""
+    asks = [{"complaint": number, "request": "🙂" * 500} for number in range(1, 21)]
+    draft = {"from": "🙂" * 300, "to": "🙂" * 300, "days": 90, "asks": asks}
+    for number in range(1, LETTERS + 1):
+        previewed = steward.call("letter_writing/preview", draft=draft)
+        assert steward.call("letter_writing/record", draft=draft, seen=previewed) == number
+
+    assert reader.call("letters/read", number=LETTERS) == previewed
+    first = previewed["body"]["sent"]["items"][0]
+    assert (first["households"], len(first["earlier"])) == (NEIGHBORS, LETTERS - 1)
+    assert len(steward.call("letter_writing/start")["choices"]) == COMPLAINTS
+    assert steward.call("letter_writing/subject", number=1)["request"] == "🙂" * 500
+    steward.call("letter_writing/cancel", number=1, reason="🙂" * 200)
+    assert reader.call("letters/list")["letters"][0] == previewed
+    assert reader.call("deadlines/read", number=1)["days_overdue"] == 0
+    assert reader.call("board/list", filter={"shelf": "overdue"})["overdue_count"] == 0
+
+
 settings = {"SMTP": "log", "ADMIN_EMAIL": "steward@example.com", "ADMIN_PASSWORD": "a-password"}
 with open("server.log", "w") as log:
     server = subprocess.Popen(
@@ -115,9 +135,10 @@ with open("server.log", "w") as log:
     )
 try:
     wait_for_log("ready")
-    neighbors = fill_the_tower()
+    steward, neighbors = fill_the_tower()
     use_the_board(neighbors)
     flood_a_thread(flooders=neighbors[1:], reader=neighbors[0])
+    write_to_the_landlord(steward, reader=neighbors[0])
 finally:
     server.terminate()
     server.wait()
