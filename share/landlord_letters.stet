@@ -22,6 +22,20 @@ pub data Item {
 }
 
 pub data Contents { from: Address, to: Address, deadline: time.Date, items: List<Item> }
+  where are_by_number(items)
+
+// So no complaint is listed twice.
+fn are_by_number(items: [Item]) -> Bool {
+  claim result == every i in 0..items.size {
+    every j in 0..i { items[j].complaint < items[i].complaint }
+  }
+
+  for i, item in items {
+    if not items[..i].all(earlier => earlier.complaint < item.complaint) { return false }
+  }
+
+  true
+}
 
 pub type Body = sent(Contents) | cancelled(Reason)
 

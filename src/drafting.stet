@@ -27,6 +27,20 @@ pub fn compose(db: State, draft: Draft, today: time.Date) -> LandlordLetter {
   LandlordLetter { number: db.next_letter(), day: today, body: :sent(contents) }
 }
 
+// Whether all of a letter's text is the steward's. The rest of it is numbers, dates and topics.
+pub spec fn has_only_words_of(letter: LandlordLetter, draft: Draft) -> Bool {
+  // A new field won't compile until it's listed here.
+  LandlordLetter { number: _, day: _, body } = letter
+  :sent(Contents { from, to, deadline: _, items }) = body else return false
+  from == draft.from
+    and to == draft.to
+    and items.size == draft.asks.size
+    and every listed in items {
+      Item { complaint, request, topic: _, households: _, earlier: _ } = listed
+      any ask in draft.asks { ask.complaint == complaint and ask.request == request }
+    }
+}
+
 fn check_picks(threads: Threads, asks: [Ask]) {
   for i, ask in asks {
     number = ask.complaint

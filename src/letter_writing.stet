@@ -9,6 +9,7 @@ import ../share/landlord_letters { LandlordLetter }
 import ./access
 import ./drafting
 import ./drafting { Draft }
+import ./letter_news
 import ./rows { Deadline, Letters, Post, SavedLetter, Thread }
 import ./state { State }
 
@@ -57,6 +58,8 @@ export query preview(
   zone: ServerZone,
   draft: Draft,
 ) -> LandlordLetter {
+  claim if succeeds { drafting.has_only_words_of(result, draft) }
+
   drafting.compose(db, draft, zone.to_local(now).date)
 }
 
@@ -69,6 +72,20 @@ export mutation record(
   draft: Draft,
   seen: Seen<LandlordLetter>,
 ) -> Int {
+  claim if succeeds { db.letter(result) == seen.value }
+  claim if succeeds and not (old db).letters.has(result) {
+    drafting.has_only_words_of(seen.value, draft)
+  }
+
+  // However much time it allows, no complaint's deadline gets later, or goes.
+  claim if succeeds {
+    every number: Int {
+      if (old db).threads.row(number)?.deadline() is some(was) {
+        db.threads.row(number)?.deadline() is some(deadline) and deadline <= was
+      }
+    }
+  }
+
   // If this were refused, a steward whose answer was lost would be led to record a second copy.
   if db.letter(seen.value.number) == seen.value { return seen.value.number }
 
@@ -81,17 +98,8 @@ export mutation record(
   deadline = Deadline { letter: letter.number, day: contents.deadline }
   date = zones.format("%b %-d, %Y", deadline.day.start_of_day())
   news = "Letter {letter.number} has been sent to the landlord, with a deadline of {date}."
-  for item in contents.items {
-    raise(edit db, item.complaint, update(letter.day, letter.number, news), deadline)
-  }
-
+  letter_news.announce(edit db, contents, :sent(deadline), update(letter.day, letter.number, news))
   letter.number
-}
-
-fn raise(edit db: State, number: Int, post: Post, deadline: Deadline) {
-  is_raised = db.threads.get(number)?.status is some(:raised)
-  db.add_post(number, Post { ..post, new_status: if is_raised { none } else { Status.raised } })
-  _ = db.threads.update(number, thread => { thread.deadlines.push(deadline) })
 }
 
 fn what_changed(previewed: LandlordLetter, letter: LandlordLetter) -> Text {
@@ -127,13 +135,7 @@ export mutation cancel(
   db.letters.put(number, SavedLetter { ..letter, body: :cancelled(reason) })
 
   news = update(zone.to_local(tx.now).date, number, "Letter {number} has been cancelled: {reason}")
-  for item in contents.items {
-    if db.threads.get(item.complaint)?.title is none { continue }
-    db.add_post(item.complaint, news)
-    _ = db.threads.update(item.complaint, thread => {
-      thread.deadlines.retain(it => it.letter != number)
-    })
-  }
+  letter_news.announce(edit db, contents, :cancelled(number), news)
 }
 
 fn update(day: time.Date, landlord_letter: Int, message: Message) -> Post {

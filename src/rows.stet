@@ -43,6 +43,11 @@ pub fn Thread.is_unresolved(self) -> Bool { @title is not none and @status is no
 
 // It's the earliest, so a reminder buys the landlord no time.
 pub fn Thread.deadline(self) -> time.Date? {
+  claim (result is none) == (@title is none or @status is :fixed or @deadlines.is_empty())
+  claim if result is some(day) {
+    @deadlines.any(it => it.day == day) and @deadlines.all(it => day <= it.day)
+  }
+
   if @is_unresolved() { @deadlines.map(it => it.day).min() } else { none }
 }
 

@@ -295,10 +295,12 @@ fn letters_hide_small_totals(before: State, after: State) -> Bool {
   })
 }
 
+// A complaint that's fixed loses all of its deadlines, so reopening it brings none back.
 fn deadlines_follow_letters(before: State, after: State) -> Bool {
   after.threads.all_changes(before.threads, (_, old_thread, new_thread) => {
     thread = new_thread else return false
     earlier = old_thread else return thread.deadlines.is_empty()
+    if thread.status == earlier.status and thread.deadlines == earlier.deadlines { return true }
     if thread.status is :fixed { return thread.deadlines.is_empty() }
     earlier.deadlines.all(it => thread.deadlines.has(it) or is_cancelled(after, it.letter))
       and thread.deadlines.all(it => earlier.deadlines.has(it) or is_newly_set(before, after, it))

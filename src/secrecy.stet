@@ -5,7 +5,11 @@ import server/backend { Now, ServerZone, Staff, User }
 import server/members
 import ./account
 import ./board
+import ./deadlines
 import ./desk
+import ./drafting { Draft }
+import ./letter_writing
+import ./letters
 import ./people
 import ./register
 import ./removal
@@ -112,7 +116,53 @@ pub fn desk_keeps_secrets(edit db: State, user: User, thread: Int?, swap: Swap) 
   proof_only(identical(before, after))
 }
 
-// The other queries have no business with the secrets at all, and these two proofs keep it so.
+pub fn preview_keeps_secrets(
+  edit db: State,
+  staff: Staff,
+  now: Now,
+  zone: ServerZone,
+  draft: Draft,
+  swap: Swap,
+) -> ProofOnly<Bool> fails nothing {
+  proved require swap.keeps_totals(db)
+  claim result
+
+  before = outcome(() => letter_writing.preview(staff, db, now, zone, draft))
+  db.swap_secrets(swap)
+  after = outcome(() => letter_writing.preview(staff, db, now, zone, draft))
+  proof_only(identical(before, after))
+}
+
+// The other queries have no business with the secrets at all, and these three proofs keep it so.
+pub fn letters_keep_secrets(
+  edit db: State,
+  user: User,
+  staff: Staff,
+  now: Now,
+  zone: ServerZone,
+  number: Int,
+  swap: Swap,
+) -> ProofOnly<Bool> fails nothing {
+  claim result
+
+  before = (
+    outcome(() => letters.read(user, db, number)),
+    outcome(() => letters.list(user, db, page: number)),
+    outcome(() => deadlines.read(user, db, now, zone, number)),
+    outcome(() => letter_writing.start(staff, db)),
+    outcome(() => letter_writing.subject(staff, db, number)),
+  )
+  db.swap_secrets(swap)
+  after = (
+    outcome(() => letters.read(user, db, number)),
+    outcome(() => letters.list(user, db, page: number)),
+    outcome(() => deadlines.read(user, db, now, zone, number)),
+    outcome(() => letter_writing.start(staff, db)),
+    outcome(() => letter_writing.subject(staff, db, number)),
+  )
+  proof_only(identical(before, after))
+}
+
 pub fn register_keeps_secrets(
   edit db: State,
   user: User,
@@ -163,7 +213,8 @@ pub fn accounts_keep_secrets(
   proof_only(identical(before, after))
 }
 
-// Nor is anything on the board or in the register sent to someone who hasn't been let in.
+// Nor is anything on the board, in a letter or in the register sent to someone who hasn't been let
+// in.
 pub fn outsiders_are_refused(
   db: State,
   user: User,
@@ -185,6 +236,9 @@ pub fn outsiders_are_refused(
     and outcome(() => support.is_mine(user, db, number)) is :refused(_)
     and outcome(() => support.why_barred(user, db, number)) is :refused(_)
     and outcome(() => desk.open(user, db, thread)) is :refused(_)
+    and outcome(() => deadlines.read(user, db, now, zone, number)) is :refused(_)
+    and outcome(() => letters.read(user, db, number)) is :refused(_)
+    and outcome(() => letters.list(user, db, page: page)) is :refused(_)
     and outcome(() => tower.homes(user, db)) is :refused(_)
     and outcome(() => tower.outline(user, db)) is :refused(_)
     and outcome(() => tower.agreement(user, db)) is :refused(_)

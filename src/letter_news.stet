@@ -1,0 +1,88 @@
+// Tells each of a letter's complaints that the letter has been sent or cancelled.
+import ../share/complaints { Status }
+import ../share/landlord_letters { Contents, Item }
+import ./rows { Deadline, Post, Thread }
+import ./state { State }
+
+pub type News = sent(Deadline) | cancelled(letter: Int)
+
+// Each complaint that hasn't been removed gets the update once, and nothing else is touched.
+pub fn announce(edit db: State, contents: Contents, news: News, update: Post) {
+  claim have_heard(old db, db, contents.items, news, update)
+
+  for done, item in contents.items {
+    invariant have_heard(old db, db, contents.items[..done], news, update)
+
+    prove not contents.items[..done].any(it => it.complaint == item.complaint)
+    prove is_untouched(old db, db, item.complaint)
+    tell(edit db, item.complaint, news, update)
+  }
+}
+
+fn tell(edit db: State, number: Int, news: News, update: Post) {
+  claim if (old db).threads.row(number)?.title is none {
+    is_untouched(old db, db, number)
+  } else {
+    has_heard(old db, db, number, news, update)
+  }
+
+  claim every other: Int { other == number or is_untouched(old db, db, other) }
+
+  thread = db.threads.get(number) else panic("a thread stays, even once it's removed")
+  if thread.title is none { return }
+  is_raising = news is :sent(_) and thread.status is not :raised
+  db.add_post(number, Post { ..update, new_status: if is_raising { Status.raised } else { none } })
+  _ = db.threads.update(number, told => match news {
+    :sent(deadline) => told.deadlines.push(deadline)
+    :cancelled(letter) => told.deadlines.retain(it => it.letter != letter)
+  })
+}
+
+// ## What the rules in state.stet are proved from
+
+spec fn have_heard(before: State, after: State, items: [Item], news: News, update: Post) -> Bool {
+  every number: Int {
+    if items.any(it => it.complaint == number) and before.threads.row(number)?.title is not none {
+      has_heard(before, after, number, news, update)
+    } else {
+      is_untouched(before, after, number)
+    }
+  }
+}
+
+spec fn is_untouched(before: State, after: State, number: Int) -> Bool {
+  identical(after.threads.row(number), before.threads.row(number))
+    and after.posts.count_in(:under(number)) == before.posts.count_in(:under(number))
+    and every at: Int {
+      identical(after.posts.row((number, at)), before.posts.row((number, at)))
+    }
+}
+
+spec fn has_heard(before: State, after: State, number: Int, news: News, update: Post) -> Bool {
+  end = before.posts.count_in(:under(number))
+  if not (0 <= end <= Int.max_value()) { return false }
+  earlier = before.threads.row(number) else return false
+  thread = after.threads.row(number) else return false
+  post = after.posts.row((number, end)) else return false
+  post == Post { ..update, new_status: post.new_status }
+    and before.posts.row((number, end)) is none
+    and (every at: Int {
+      at == end or identical(after.posts.row((number, at)), before.posts.row((number, at)))
+    })
+    and (thread.title, thread.topic, thread.active_on) == (earlier.title, earlier.topic, update.day)
+    and thread.status == (post.new_status else earlier.status)
+    and follows(earlier, thread, news)
+}
+
+spec fn follows(earlier: Thread, thread: Thread, news: News) -> Bool {
+  match news {
+    :sent(deadline) =>
+      thread.status is :raised and thread.deadlines == earlier.deadlines + [deadline]
+    :cancelled(letter) => thread.status == earlier.status
+      and if thread.status is :fixed {
+        thread.deadlines.is_empty()
+      } else {
+        thread.deadlines == earlier.deadlines.filter(it => it.letter != letter)
+      }
+  }
+}
