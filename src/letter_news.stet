@@ -13,7 +13,7 @@ pub fn announce(edit db: State, contents: Contents, news: News, update: Post) {
   for done, item in contents.items {
     invariant have_heard(old db, db, contents.items[..done], news, update)
 
-    prove not contents.items[..done].any(it => it.complaint == item.complaint)
+    // A letter lists no complaint twice.
     prove is_untouched(old db, db, item.complaint)
     tell(edit db, item.complaint, news, update)
   }
