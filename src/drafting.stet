@@ -66,6 +66,14 @@ fn item(threads: Threads, letters: Letters, ask: Ask, supporters: Int, agreed: C
     topic: threads.get(ask.complaint)?.topic else panic("the picks have been checked"),
     request: ask.request,
     households: if supporters >= agreed { supporters } else { none },
-    earlier: letters.all_with_key(it => it.complaint, ask.complaint).map(row => row.value().day),
+    earlier: dates_of_letters(letters, ask.complaint),
   }
+}
+
+// This reads each date in place, since a whole letter may be large.
+fn dates_of_letters(letters: Letters, complaint: Int) -> List<time.Date> {
+  numbers = letters.all_with_key(it => it.complaint, complaint).keys()
+  numbers.map(
+    number => letters.read(number, it => it.day) else panic("the index has just listed it")
+  )
 }
