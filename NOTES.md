@@ -63,6 +63,7 @@ There are none.
 - "From" and "To" start as in the latest letter, and a request as in that complaint's latest, even from before it was fixed. Otherwise they start blank.
 - A letter has its number, the day that it's recorded, From, To and the deadline, and is signed "The steward, for the tenants". It lists its complaints by number. Each has its topic, the request, its total of support if that's at least the agreed number, and the date of each earlier letter about it, even if two share a date.
 - A letter is previewed, and then recorded as sent. If it would now differ, even in its number or its date, or one of its complaints is now fixed or removed, nothing is recorded. The steward is told why, and keeps their text. A change that the letter wouldn't show doesn't stop it.
+- A steward who has picked a complaint is asked before they leave the form.
 - A letter that's sent again, just as it was recorded, is recorded once.
 - Recording sets each complaint to "With the landlord", and adds a steward's update that gives the letter's deadline and links to it. Taking that update down removes its words and its link, and changes neither the letter nor the deadline.
 - The app mails no letter. One prints with none of the app around it. Letters are listed newest first.

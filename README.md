@@ -1,12 +1,12 @@
 # A Neighbor Upstairs Writes
 
-A tenants' board for an apartment tower. Each post is signed with roughly where its writer lives, as in "A neighbor on floors 7–9, stairwell B". The writer chooses which facts to offer, and the app broadens them until enough households fit. Neighbors reply under a new alias in each thread, and add their household's support. An account may post 10 complaints and 100 replies a day. A steward keeps the register. NOTES.md has the rules.
+A tenants' board for an apartment tower. Each post is signed with roughly where its writer lives, as in "A neighbor on floors 7–9, stairwell B". The writer chooses which facts to offer, and the app broadens them until enough households fit. Neighbors reply under a new alias in each thread, and add their household's support. An account may post 10 complaints and 100 replies a day. A steward keeps the register, and writes letters to the landlord that leave out every byline and alias. Each letter sets a deadline, and the board shows what's overdue. NOTES.md has the rules.
 
 ## Starting it
 
     ADMIN_EMAIL=you@example.com ADMIN_PASSWORD=… stet run --watch    # needs Node 22.15 or later
 
-Open http://127.0.0.1:8081 and sign in with those, as the steward. Under Register, add the tower's floors. Tenants then create accounts (`stet run` prints the codes that it would mail), and you let them in under People. Writing opens once five households have joined. To try it with three, change the agreed number under Tower.
+Open http://127.0.0.1:8081 and sign in with those, as the steward. Under Register, add the tower's floors. Tenants then create accounts (`stet run` prints the codes that it would mail), and you let them in under People. Writing opens once five households have joined. To try it with three, change the agreed number under Tower. Once there's a complaint, write to the landlord under Letters.
 
 The checks are `stet prove --thorough` and `stet test --thorough --scripts`.
 
@@ -21,6 +21,9 @@ The checks are `stet prove --thorough` and `stet test --thorough --scripts`.
 - A complaint keeps its topic, and only a new post changes how it stands. A neighbor's post can only reopen one that's fixed. One that has been removed loses its title, and takes no more posts or support.
 - Only a steward changes the register or the agreed number, and each change adds a line to a history that's never edited. What the line says is only tested.
 - Nobody but a neighbor or a steward changes anything on the board. A change to the board never touches anyone's name or request, the register or its history.
+- Only a steward records a letter. It never changes, unless a steward cancels it, which leaves only its number, its date and a reason. Each of its complaints that hasn't been removed then gets a post that links to it. What that post says is only tested.
+- Any total of support in a letter was the true one when it was recorded, and at least the agreed number. That a large enough total is always given is only tested.
+- A complaint only gains a deadline from a new letter, and keeps it until that letter is cancelled or the complaint is fixed. Marking it fixed ends all of them. That each new letter gives one, and that cancelling ends it, is only tested.
 - Nobody sets another's name, or asks to be let in for them.
 
 **For posting a complaint or a reply** (src/writing.stet and src/fair_signing.stet). A new mutation that posts would have to claim these too.
@@ -33,9 +36,14 @@ The checks are `stet prove --thorough` and `stet test --thorough --scripts`.
 **For support** (src/support.stet):
 - A neighbor or a steward can always take back their support, even from a complaint that has been removed. That the page offers it is only tested.
 
+**For previewing and recording a letter** (src/letter_writing.stet, src/drafting.stet and src/rows.stet):
+- All of a letter's text is what the steward's form sent as From, To and the requests. The rest is numbers, dates and topics. That the form only starts with text from earlier letters, and that the page adds nothing from the board, is only tested.
+- The letter that's saved is the one that the steward's page sent back as previewed. That the page sends back what it drew, that a valid letter is taken, and that one with a fixed or removed complaint isn't, are only tested.
+- Recording a letter never makes any complaint's deadline later, or ends it. A complaint's deadline is the earliest that it has, and a fixed or removed one has none. Counting the days overdue, and the "Overdue" tab, are only tested.
+
 **For each of today's queries** (src/secrecy.stet). A new query has to be added there.
 - What one person is sent, even a steward, doesn't depend on the record of which aliases or support are anyone else's. Nor does it depend on which households support a complaint, but only on how many, or on anyone's count of posts for the day. That includes refusals. For the stewards' list of people, it's proved of each row.
-- The queries that neighbors read the board and the tower with refuse anyone who is neither a steward nor in a household.
+- The queries that neighbors read the board, the letters and the tower with refuse anyone who is neither a steward nor in a household.
 
 **Where the proofs stop.** They take the word of Stet's store and accounts, and say nothing of a call that panics, or of how long one takes. The rules are about changes, and not about rows that an earlier release saved. No rule says that a post's day is the true one. The secrecy proofs are about what a query reads, so they don't cover a mutation's reply, or a secret that a mutation copies into a post or into the accounts.
 
@@ -45,16 +53,19 @@ That every neighbor's household is in the register is checked on each change as 
 The compiler also refuses any code that sets someone's password or address for them (package.stet), since whoever could do that could sign in as a writer.
 
 ## What's only tested
-Everything else, including the whole page, and that only a steward can list people or change their accounts.
-- src/histories.tests draws histories of 200 steps, which mix posts, support and withdrawals with moves, corrections, restarts and changes to the agreed number and the band. After each step it compares the server with a plain model, and it checks the page's warning before each withdrawal and its button before each press of support. Before each complaint, it checks that the agreed number of households would get the same byline from an untouched form, unless their band is too empty.
+Everything else, including the whole page, and that only a steward can list people, change their accounts or preview a letter.
+- src/histories.tests draws histories of 220 steps, which mix posts, support, withdrawals, letters and cancellations with moves, corrections, restarts, passing days and changes to the agreed number and the band. After each step it compares the server with a plain model, and it checks the page's warning before each withdrawal and its button before each press of support. Before each complaint, it checks that the agreed number of households would get the same byline from an untouched form, unless their band is too empty.
 - src/secrecy.tests plays each scene twice, with different writers or supporters or in a different order, and compares every reply that an outsider gets. That's the check that nothing shows in what order replies were written across threads, and that nobody else's mutation shows who has reached a limit. Another test there reads the server's log.
 - src/daily_limits.tests checks that the limits start again at the tower's midnight, that a refused or repeated post adds nothing to a count, and that a refusal keeps the writer's text.
+- src/letter_form.tests and src/letters.tests read back the steward's form, the list of letters and the printout. src/deadlines.tests checks what's overdue from day to day, and at the tower's midnight.
 - src/state.tests breaks the rules on purpose, and expects the right one to object.
-- Other scenes cover screens that are out of date, people acting at once, lost replies and crashes. test/full_tower.py runs the built server with 1,000 households in the register, and floods one thread.
+- Other scenes cover screens that are out of date, people acting at once, lost replies and crashes. test/full_tower.py runs the built server with 1,000 households in the register, floods one thread, and records 200 letters of the largest size.
 
 ## What it doesn't hide
 - **Whoever can read the server's disk or its backups can tell who wrote what,** and may find words that have been withdrawn. A proxy's access log would show who posted when. So don't let the landlord host it, or a steward whom tenants wouldn't trust with that.
 - A writer's own words can give them away, and so can the moment that a post appears to someone who is watching.
+- A steward's own words in a letter can give a writer away, and so can a topic that only fits one home. A letter that gives no total for a complaint shows that fewer than the agreed number support it.
+- Cancelling a letter can't recall a printout, and leaves the update that gave its deadline. Whoever can read the disk or its backups may still find its text.
 - Anyone can count an alias's replies. One that has 100 in a day has reached its limit, so that day's other replies aren't its writer's.
 - Complaints are numbered in order, and so are a thread's posts. A post's count of households can also show whether it came before or after a change to the register, whose time is listed.
 - Aliases from the first release, whose names have two words, still show in what order they first wrote.
@@ -67,10 +78,10 @@ Everything else, including the whole page, and that only a steward can list peop
 So that a steward can't uncover supporters by moving people, a total can be a little stale. Someone who has left or been blocked still counts, and the next household in that apartment adds nothing.
 
 ## Reading the code
-Start with share/bylines.stet and src/broadening.stet, then src/rows.stet and src/state.stet. src/access.stet says who may do what, and src/secrets.stet is the only way to the tables that tie people to aliases, or count their posts. The screens are in site/src/.
+Start with share/bylines.stet and src/broadening.stet, then src/rows.stet and src/state.stet. src/access.stet says who may do what, and src/secrets.stet is the only way to the tables that tie people to aliases, or count their posts. The screens are in site/src/. A `Letter` in src/threads.stet and site/src/letter.stet is a post, and one to the landlord is a `LandlordLetter`.
 
 The page uses Stet's look, data_table, pagination, dialog, menus, tabs, combobox and icons. It leaves out these parts:
-- data_table for the board, whose rows are excerpts to read and not columns to compare.
+- data_table for the board and the list of letters, whose rows are excerpts to read and not columns to compare.
 - avatar, since a post has a thumbnail of the tower in its place.
 - relative_time, since posts deliberately have no time.
 - toasts, since each change shows where it was made.
@@ -84,4 +95,4 @@ For a hosting service, run `stet release --verify --target x86_64-linux-gnu` and
 - DATA is the folder that it saves in, which has to be on a disk that lasts. After the first start, set DATA_THERE=1, so that it won't start empty if that disk is missing. Back it up with `out/backup --from FOLDER --to NEW_FOLDER`, and never with cp.
 - ADMIN_EMAIL and ADMIN_PASSWORD add a steward. Use an address that's yours, since its mail can reset the password. If no steward can sign in, a new address adds another.
 - SMTP is the mail relay's HOST:PORT, and SMTP_LOGIN is user:password@HOST if it needs a login. MAIL_FROM is the sender's address, and SITE_URL is where a mail's links lead.
-- TZ is the tower's time zone, such as Europe/Berlin, which decides the day that a post shows, and when the daily limits start again.
+- TZ is the tower's time zone, such as Europe/Berlin, which decides the day that a post or a letter shows, when the daily limits start again, and when a complaint becomes overdue.
