@@ -1,13 +1,13 @@
 # Notes
 
 ## Open questions
-There are none.
+- **May a steward's own support stop them from marking a duplicate?** The ticket lists no such refusal. But a steward could move into an apartment, support a new complaint, mark it as the same as an old one, and see from the total whether that apartment supports the old one. So for now that marking is refused, as their press on the old one would be (see Duplicates).
 
 ## Who may do what
 - **A visitor** can create an account and sign in.
 - **A newcomer** can say which apartment they live in. They see nothing else until a steward lets them in.
 - **A neighbor** has been let into a household. They read the board, the register and the letters to the landlord, post complaints, reply, reopen a complaint that isn't fixed, give and take back support, and withdraw their own words.
-- **A steward** keeps the register, lets people in and moves them out, records the agreed number, says how a complaint stands, records and cancels letters to the landlord, takes down a post, blocks an account, and appoints other stewards. They read the board and the letters, but only write or support as a neighbor if they're in a household too.
+- **A steward** keeps the register, lets people in and moves them out, records the agreed number, says how a complaint stands, marks duplicates, records and cancels letters to the landlord, takes down a post, blocks an account, and appoints other stewards. They read the board and the letters, but only write or support as a neighbor if they're in a household too.
 
 ## Rules that always hold
 1. When I post, all the bylines under my alias, taken together, fit at least the agreed number of households.
@@ -25,6 +25,8 @@ There are none.
 13. A letter never takes a byline, an alias, a neighbor's title or words, or anyone's name from the board. Nor does it show a total of support that's under the agreed number when it's recorded.
 14. A recorded letter is the one that was previewed. It never changes, unless a steward cancels it for all to see.
 15. Recording a letter never makes a complaint's deadline later.
+16. Only a steward marks a duplicate, and both threads show that it happened.
+17. Marking a duplicate never lowers the main complaint's total, and never changes an earlier post or a recorded letter.
 
 ## Other rules
 - The tenants settle the agreed number among themselves, and a steward records it, in public.
@@ -62,15 +64,24 @@ There are none.
 - A steward picks 1 to 20 different unresolved complaints, and with each in view writes what the tenants ask, in 1 to 500 characters. "From" and "To" have 1 to 300 each. None may be blank, and line breaks are kept. They allow 1 to 90 days, starting at 14.
 - "From" and "To" start as in the latest letter, and a request as in that complaint's latest, even from before it was fixed. Otherwise they start blank.
 - A letter has its number, the day that it's recorded, From, To and the deadline, and is signed "The steward, for the tenants". It lists its complaints by number. Each has its topic, the request, its total of support if that's at least the agreed number, and the date of each earlier letter about it, even if two share a date.
-- A letter is previewed, and then recorded as sent. If it would now differ, even in its number or its date, or one of its complaints is now fixed or removed, nothing is recorded. The steward is told why, and keeps their text. A change that the letter wouldn't show doesn't stop it.
+- A letter is previewed, and then recorded as sent. If it would now differ, even in its number or its date, or one of its complaints is now fixed, removed or a duplicate, nothing is recorded. The steward is told why, and keeps their text. A change that the letter wouldn't show doesn't stop it.
 - A steward who has picked a complaint is asked before they leave the form.
 - A letter that's sent again, just as it was recorded, is recorded once.
-- Recording sets each complaint to "With the landlord", and adds a steward's update that gives the letter's deadline and links to it. Taking that update down removes its words and its link, and changes neither the letter nor the deadline.
+- Recording sets each complaint to "With the landlord", and adds a steward's update that gives the letter's deadline and links to it. If the complaint keeps an earlier deadline, the update ends by saying that it still stands. Taking that update down removes its words and its link, and changes neither the letter nor the deadline.
 - The app mails no letter. One prints with none of the app around it. Letters are listed newest first.
 - A steward can cancel a letter for good, with a reason of 1 to 200 characters. Only its number, its date and the reason remain, and its number isn't used again. It no longer counts for deadlines, for a new letter's earlier dates, or for what the form starts with.
-- Each of a cancelled letter's complaints that hasn't been removed gets an update with the reason, and keeps its status. Earlier updates and other letters stay as they were.
+- Each of a cancelled letter's complaints that hasn't been removed or marked as a duplicate gets an update with the reason, and keeps its status. Earlier updates and other letters stay as they were.
 
 ### Deadlines
 - A complaint's deadline is the earliest among its letters since it was last marked fixed. A fixed or removed complaint has none, and a reopened one has none until its next letter. Setting "Open" or "With the landlord" by hand neither gives one nor ends one.
 - The board and the thread show the deadline. From the day after it, by the day that posts show, they say how many days overdue the complaint is.
 - The board's "Overdue" tab is always longest overdue first, and then lowest number, so it offers no other order. Search and topic apply to it and to its count. Its complaints are under "Unresolved" too.
+
+### Duplicates
+- In a thread, a steward gives the main complaint's number, is shown its title, and confirms. It's for good. The two must be different and unresolved, and the duplicate must have no deadline. Otherwise nothing changes, and they're told why.
+- A duplicate is under "Closed", whatever happens to the main complaint. It shows "Same as No. 1" in place of its status and total, even once it's removed, or No. 1 is a duplicate too.
+- A duplicate takes no more replies, updates or support, and can't go in a new letter. Its posts can still be withdrawn or taken down.
+- Each of the two gets one steward's update that links to the other. Taking it down removes its words, but not its link. The main complaint keeps its title, topic, status and deadline.
+- The duplicate's support moves to the main complaint, and moves on if that becomes a duplicate. Its giver sees it as theirs there. It's then one support, even if they gave it to both, and they can take it back in either thread. Removing the duplicate doesn't change it.
+- A person or an apartment that supported both counts once. So do housemates who supported one each from different apartments, if they lived together at either press and still do. Support from before there were duplicates doesn't say who lived with its giver, so for that it's enough that they live together now.
+- Whether a steward can support a main complaint goes by the oldest of it and its duplicates. Nor can a steward who supports the newer of two complaints mark them, if they couldn't support the older. They can take back their support first, or leave it to another steward.
