@@ -2,6 +2,7 @@ import test_tabs { BrowserTab, css }
 import server/scenarios { becomes_true, kill, start, wait }
 import ./board { Filter }
 import ./elm_street { earlier_dates, elm_street, march, send_letter, skip }
+import ./letter_writing
 import ./main { play }
 import ./removal
 import ./sample { no_facts, seen_terms }
@@ -61,6 +62,31 @@ test "a reminder buys the landlord no time, and the longest overdue come first" 
     for order in board.Order.all {
       expect w.overdue(Filter { order }) == [(1, 13), (2, 13), (3, 13), (4, 1)]
     }
+  })
+}
+
+test "a reminder's update says so if an earlier deadline still stands" {
+  play(() => {
+    w = elm_street()
+    w.complain("103", :elevator, "Stuck once more", [])
+    _ = send_letter(w.steward, [1])
+    skip(from: 1, to: 20)
+    _ = (send_letter(w.steward, [1, 4], days: 7), send_letter(w.steward, [4], days: 1))
+
+    // This one's deadline is the same as the one that the complaint has.
+    _ = send_letter(w.steward, [4], days: 1)
+    w.steward.send(Server.letter_writing.cancel(2, "Never posted"))
+    expect w.updates(1).map(it => it.0) == [
+      "Letter 1 has been sent to the landlord, with a deadline of Mar 15, 2027.",
+      "Letter 2 has been sent to the landlord, with a deadline of Mar 27, 2027. The earlier deadline of Mar 15, 2027 still stands.",
+      "Letter 2 has been cancelled: Never posted",
+    ]
+    expect w.updates(4).map(it => it.0) == [
+      "Letter 2 has been sent to the landlord, with a deadline of Mar 27, 2027.",
+      "Letter 3 has been sent to the landlord, with a deadline of Mar 21, 2027.",
+      "Letter 4 has been sent to the landlord, with a deadline of Mar 21, 2027.",
+      "Letter 2 has been cancelled: Never posted",
+    ]
   })
 }
 

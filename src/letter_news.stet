@@ -1,5 +1,7 @@
 // Tells each of a letter's complaints that the letter has been sent or cancelled.
-import ../share/complaints { Status }
+import time
+import zone as zones
+import ../share/complaints { Status, Words }
 import ../share/landlord_letters { Contents, Item }
 import ./rows { Deadline, Post, Thread }
 import ./state { State }
@@ -31,12 +33,28 @@ fn tell(edit db: State, number: Int, news: News, update: Post) {
   thread = db.threads.get(number) else panic("a thread stays, even once it's removed")
   if thread.title is none { return }
   is_raising = news is :sent(_) and thread.status is not :raised
-  db.add_post(number, Post { ..update, new_status: if is_raising { Status.raised } else { none } })
+  db.add_post(number, Post {
+    ..update,
+    new_status: if is_raising { Status.raised } else { none },
+    words: words_for(thread, news, update.words),
+  })
+
   _ = db.threads.update(number, told => match news {
     :sent(deadline) => told.deadlines.push(deadline)
     :cancelled(letter) => told.deadlines.retain(it => it.letter != letter)
   })
 }
+
+// Otherwise a reminder's update would seem to contradict the top of its thread.
+fn words_for(thread: Thread, news: News, words: Words) -> Words {
+  if news is :sent(deadline) and thread.deadline() is some(kept) and kept < deadline.day {
+    return :written("{words.text()} The earlier deadline of {spelled(kept)} still stands.")
+  }
+
+  words
+}
+
+pub fn spelled(day: time.Date) -> Text { zones.format("%b %-d, %Y", day.start_of_day()) }
 
 // ## What the rules in state.stet are proved from
 
@@ -64,7 +82,7 @@ spec fn has_heard(before: State, after: State, number: Int, news: News, update: 
   earlier = before.threads.row(number) else return false
   thread = after.threads.row(number) else return false
   post = after.posts.row((number, end)) else return false
-  post == Post { ..update, new_status: post.new_status }
+  post == Post { ..update, new_status: post.new_status, words: words_for(earlier, news, update.words) }
     and before.posts.row((number, end)) is none
     and (every at: Int {
       at == end or identical(after.posts.row((number, at)), before.posts.row((number, at)))

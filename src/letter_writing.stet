@@ -2,7 +2,6 @@
 import calls
 import calls { Seen }
 import time
-import zone as zones
 import server/backend { Now, ServerZone, Staff, Tx }
 import ../share/complaints { Message, Reason, Status, Topic, Words }
 import ../share/landlord_letters { LandlordLetter }
@@ -96,7 +95,7 @@ export mutation record(
 
   contents = letter.body.contents() else panic("a new letter has its contents")
   deadline = Deadline { letter: letter.number, day: contents.deadline }
-  date = zones.format("%b %-d, %Y", deadline.day.start_of_day())
+  date = letter_news.spelled(deadline.day)
   news = "Letter {letter.number} has been sent to the landlord, with a deadline of {date}."
   letter_news.announce(edit db, contents, :sent(deadline), update(letter.day, letter.number, news))
   letter.number
