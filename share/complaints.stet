@@ -40,3 +40,6 @@ pub table Status | label: Str {
   raised         | "With the landlord"
   fixed          | "Fixed"
 }
+
+// What an update says of another complaint, when one of the two is marked as a duplicate.
+pub type Marking = same_as(main: Int) | repeated_by(duplicate: Int)

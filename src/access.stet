@@ -57,6 +57,10 @@ pub fn standing_thread(db: State, reader: Reader, number: Int) -> Thread {
     fail calls.invalid("That complaint has been removed, so nothing can be added to it.")
   }
 
+  if found.same_as is some(main) {
+    fail calls.invalid("That complaint is the same as No. {main}, so nothing can be added to it.")
+  }
+
   found
 }
 

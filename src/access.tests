@@ -71,7 +71,7 @@ fn set_up_users(name: Str) -> Customer {
     staff: [copy steward],
     staff_only: [
       "/_calls/people/* /_calls/register/* /_calls/stewarding/* /_calls/letter_writing/*",
-      "/_calls/removal/take_down",
+      "/_calls/removal/take_down /_calls/duplicates/*",
       "/_calls/residents/* except /_calls/residents/ask",
     ],
     refused: [

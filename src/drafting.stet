@@ -49,12 +49,8 @@ fn check_picks(threads: Threads, asks: [Ask]) {
       fail calls.invalid("No. {number} can only be in a letter once.")
     }
 
-    if thread.title is none {
-      fail calls.invalid("No. {number} has been removed, so leave it out of the letter.")
-    }
-
-    if thread.status is :fixed {
-      fail calls.invalid("No. {number} has been marked fixed, so leave it out of the letter.")
+    if thread.why_closed() is some(reason) {
+      fail calls.invalid("No. {number} {reason}, so leave it out of the letter.")
     }
   }
 }

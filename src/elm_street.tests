@@ -8,9 +8,11 @@ import ../share/landlord_letters { LandlordLetter }
 import ./board { Filter }
 import ./deadlines
 import ./drafting { Ask, Draft }
+import ./duplicates
 import ./letter_writing
 import ./letters
 import ./residents { let_in }
+import ./sample
 import ./sample { Walkup, floor_only, seen_terms, walkup }
 import ./stewarding
 import ./support
@@ -29,6 +31,22 @@ pub fn elm_street() -> Street {
   w.complain("301", :elevator, "Stuck again", ["202", "203", "301"])
   let_in(w.steward, "gus", "201").send(Server.support.set(1, true))
   w
+}
+
+// The same tower for scenes about duplicates, where three complaints are about the heating.
+pub fn cold_street() -> Street {
+  Walkup { steward, neighbors } = walkup()
+  w = Street { steward, neighbors }
+  w.complain("101", :heating, "No heat since Tuesday", ["101", "102"])
+  w.complain("201", :heating, "Cold radiators", ["201", "202"])
+  sample.reply(w.at("203"), 2, floor_only)
+  w.complain("301", :heating, "The boiler is off", ["301"])
+  w.complain("103", :elevator, "Stuck again", ["101", "103", "203"])
+  w
+}
+
+pub fn Street.mark(self, number: Int, same_as: Int) {
+  @steward.send(Server.duplicates.mark(number, same_as))
 }
 
 pub fn Street.complain(self, apartment: Str, topic: Topic, title: Str, supporters: [Str]) {

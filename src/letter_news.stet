@@ -8,7 +8,7 @@ import ./state { State }
 
 pub type News = sent(Deadline) | cancelled(letter: Int)
 
-// Each complaint that hasn't been removed gets the update once, and nothing else is touched.
+// Each complaint gets the update once, unless it's removed or a duplicate. Nothing else is touched.
 pub fn announce(edit db: State, contents: Contents, news: News, update: Post) {
   claim have_heard(old db, db, contents.items, news, update)
 
@@ -22,16 +22,16 @@ pub fn announce(edit db: State, contents: Contents, news: News, update: Post) {
 }
 
 fn tell(edit db: State, number: Int, news: News, update: Post) {
-  claim if (old db).threads.row(number)?.title is none {
-    is_untouched(old db, db, number)
-  } else {
+  claim if (old db).threads.row(number)?.takes_more() == true {
     has_heard(old db, db, number, news, update)
+  } else {
+    is_untouched(old db, db, number)
   }
 
   claim every other: Int { other == number or is_untouched(old db, db, other) }
 
   thread = db.threads.get(number) else panic("a thread stays, even once it's removed")
-  if thread.title is none { return }
+  if not thread.takes_more() { return }
   is_raising = news is :sent(_) and thread.status is not :raised
   db.add_post(number, Post {
     ..update,
@@ -60,7 +60,7 @@ pub fn spelled(day: time.Date) -> Text { zones.format("%b %-d, %Y", day.start_of
 
 spec fn have_heard(before: State, after: State, items: [Item], news: News, update: Post) -> Bool {
   every number: Int {
-    if items.any(it => it.complaint == number) and before.threads.row(number)?.title is not none {
+    if items.any(it => it.complaint == number) and before.threads.row(number)?.takes_more() == true {
       has_heard(before, after, number, news, update)
     } else {
       is_untouched(before, after, number)
@@ -87,7 +87,7 @@ spec fn has_heard(before: State, after: State, number: Int, news: News, update: 
     and (every at: Int {
       at == end or identical(after.posts.row((number, at)), before.posts.row((number, at)))
     })
-    and (thread.title, thread.topic, thread.active_on) == (earlier.title, earlier.topic, update.day)
+    and thread == Thread { ..earlier, status: thread.status, active_on: update.day, deadlines: thread.deadlines }
     and thread.status == (post.new_status else earlier.status)
     and follows(earlier, thread, news)
 }

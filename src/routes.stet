@@ -6,6 +6,7 @@ import ./account_mail
 import ./board
 import ./deadlines
 import ./desk
+import ./duplicates
 import ./letter_writing
 import ./letters
 import ./people
@@ -37,6 +38,7 @@ pub fn add(edit router: backend.Router) {
   board.add_routes(edit router)
   deadlines.add_routes(edit router)
   desk.add_routes(edit router)
+  duplicates.add_routes(edit router)
   letter_writing.add_routes(edit router)
   letters.add_routes(edit router)
   people.add_routes(edit router)

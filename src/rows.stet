@@ -2,7 +2,7 @@
 import time
 import server/store
 import ../share/bylines { Byline }
-import ../share/complaints { Status, Title, Topic, Words }
+import ../share/complaints { Marking, Status, Title, Topic, Words }
 import ../share/landlord_letters { Body, LandlordLetter }
 import ../share/places { Apartment, Place }
 
@@ -35,15 +35,28 @@ pub data Thread {
   status: Status,
   active_on: time.Date,
   deadlines: List<Deadline> = [],
+  same_as: Int? = none,  // the main complaint's number, if this is a duplicate
 }
 
 pub data Deadline { letter: Int, day: time.Date }
 
-pub fn Thread.is_unresolved(self) -> Bool { @title is not none and @status is not :fixed }
+// Whether posts and support may be added to it.
+pub fn Thread.takes_more(self) -> Bool { @title is not none and @same_as is none }
+
+pub fn Thread.is_unresolved(self) -> Bool { @takes_more() and @status is not :fixed }
+
+// A refusal puts this after the complaint's number.
+pub fn Thread.why_closed(self) -> Text? {
+  claim (result is none) == @is_unresolved()
+
+  if @title is none { return "has been removed" }
+  if @same_as is some(main) { return "is the same as No. {main}" }
+  if @status is :fixed { "has been marked fixed" } else { none }
+}
 
 // It's the earliest, so a reminder buys the landlord no time.
 pub fn Thread.deadline(self) -> time.Date? {
-  claim (result is none) == (@title is none or @status is :fixed or @deadlines.is_empty())
+  claim (result is none) == (@title is none or @same_as is not none or @status is :fixed or @deadlines.is_empty())
   claim if result is some(day) {
     @deadlines.any(it => it.day == day) and @deadlines.all(it => day <= it.day)
   }
@@ -66,6 +79,7 @@ pub data Post {
   new_status: Status?,
   words: Words,
   landlord_letter: Int? = none,  // the number of the letter that an update is about
+  marking: Marking? = none,
 }
 
 // ## Letters to the landlord

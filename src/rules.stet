@@ -200,12 +200,17 @@ fn is_standing(state: State, thread: Int) -> Bool {
   state.threads.get(thread) is some(found) and found.title is not none
 }
 
+fn is_duplicate(state: State, thread: Int) -> Bool {
+  state.threads.get(thread)?.same_as is not none
+}
+
 // A new post has its words, and goes at the end. A title never comes back, so a thread that stands
 // after a change also stood before it, unless it's new.
 fn posts_extend_standing_threads(before: State, after: State) -> Bool {
   after.posts.all_changes(before.posts, ((thread, position), old_post, new_post) => {
     if old_post is not none { return true }
     is_standing(after, thread)
+      and not is_duplicate(before, thread)
       and position == before.posts.count_under(thread)
       and new_post?.words is some(:written(_))
   })
@@ -213,7 +218,7 @@ fn posts_extend_standing_threads(before: State, after: State) -> Bool {
 
 fn backings_are_for_standing_threads(before: State, after: State) -> Bool {
   after.backings.all_changes(before.backings, ((_, thread), _, new_backing) => {
-    new_backing is none or is_standing(after, thread)
+    new_backing is none or (is_standing(after, thread) and not is_duplicate(after, thread))
   })
 }
 
@@ -270,7 +275,7 @@ fn tallies_only_grow(before: State, after: State, user_id: Str) -> Bool {
 }
 
 // A letter is numbered next, or no page would list it. Cancelling one keeps its date, and is
-// announced in each of its threads that stands.
+// announced in each of its threads that stands, and isn't a duplicate.
 fn letters_stand(before: State, after: State, is_steward: Bool) -> Bool {
   after.letters.all_changes(before.letters, (number, old_letter, new_letter) => {
     letter = new_letter else return false
@@ -279,7 +284,9 @@ fn letters_stand(before: State, after: State, is_steward: Bool) -> Bool {
     (:sent(contents), :cancelled(_)) = (earlier.body, letter.body) else return false
     letter.day == earlier.day and contents.items.all(item => {
       next = (item.complaint, before.posts.count_under(item.complaint))
-      not is_standing(before, item.complaint) or after.posts.get(next)?.landlord_letter == number
+      not is_standing(before, item.complaint)
+        or is_duplicate(before, item.complaint)
+        or after.posts.get(next)?.landlord_letter == number
     })
   })
 }

@@ -3,7 +3,7 @@ import time
 import server/backend { User }
 import server/store
 import ../share/bylines { Byline }
-import ../share/complaints { Status, Topic, Words }
+import ../share/complaints { Marking, Status, Topic, Words }
 import ./access
 import ./alias_names
 import ./paging
@@ -22,12 +22,14 @@ pub data Letter {
   new_status: Status?,
   words: Words,
   landlord_letter: Int?,
+  marking: Marking?,
 }
 
 pub data Discussion {
   title: Text?,  // none once the complaint has been removed
   topic: Topic,
   status: Status,
+  same_as: Int?,
   supporters: Int,
   letters: List<Letter>,  // the first post, and then one page of the replies
   page: Size,
@@ -49,6 +51,7 @@ export query read(user: User, db: State, number: Int, page: Int = 1) -> Discussi
     title: thread.title,
     topic: thread.topic,
     status: thread.status,
+    same_as: thread.same_as,
     supporters: db.supporters(number),
     letters: letters_of(db.posts, db.aliases, number, 0, 1)
       + letters_of(db.posts, db.aliases, number, replies.start + 1, replies.end + 1),
@@ -96,6 +99,7 @@ fn letters_of(posts: Posts, aliases: Aliases, number: Int, start: Size, end: Siz
       new_status: post.new_status,
       words: post.words,
       landlord_letter: post.landlord_letter,
+      marking: post.marking,
     })
   }
 

@@ -1,0 +1,141 @@
+import tasks
+import server/scenarios { kill, start }
+import ./board { Filter, Shelf }
+import ./elm_street { Street, cold_street, draft, march, recording, send_letter }
+import ./letter_writing
+import ./main { play }
+import ./removal
+import ./sample { answer, no_facts }
+import ./stewarding
+import ./support
+import ./threads { Discussion }
+
+with scenarios
+
+fn thread(w: Street, number: Int) -> Discussion { w.at("102").send(Server.threads.read(number)) }
+
+fn all_threads(w: Street) -> List<Discussion> { [1, 2, 3, 4].map(number => thread(w, number)) }
+
+fn markings(w: Street, number: Int) -> List<Marking> {
+  thread(w, number).letters.filter_map(it => it.marking)
+}
+
+// The numbers on a shelf, with the most supported first.
+fn shelved(w: Street, shelf: Shelf) -> List<Int> {
+  listing = w.at("102").send(Server.board.list(Filter { shelf, order: :support }))
+  listing.complaints.map(it => it.number)
+}
+
+test "marking closes the duplicate, adds an update to each thread, and lasts" {
+  play(() => {
+    w = cold_street()
+    earlier = all_threads(w)
+    expect w.steward.send(Server.duplicates.preview(2, 1)) == "No heat since Tuesday"
+    expect all_threads(w) == earlier
+    w.mark(2, same_as: 1)
+    marked = all_threads(w)
+    expect marked.map(it => it.same_as) == [none, some(1), none, none]
+    expect (marked[0].title, marked[0].topic, marked[0].status)
+      == (earlier[0].title, earlier[0].topic, complaints.Status.open)
+    expect marked[0].letters[..1] == earlier[0].letters and marked[0].letters.size == 2
+    expect marked[1].letters[..2] == earlier[1].letters and marked[1].letters.size == 3
+    expect markings(w, 1) == [:repeated_by(2)] and markings(w, 2) == [:same_as(1)]
+    kill()
+    start([])
+    expect all_threads(w) == marked and shelved(w, :closed) == [2]
+  })
+}
+
+test "a duplicate takes no support, update, reply or letter, but its posts can be removed" {
+  play(() => {
+    w = cold_street()
+    (reply, letter) = (answer(w.at("103"), 2, no_facts), recording(w.steward, draft([2, 3])))
+    w.mark(2, same_as: 1)
+    marked = all_threads(w)
+    closed = "That complaint is the same as No. 1, so nothing can be added to it."
+    update = Server.stewarding.update(2, calls.Seen.of(complaints.Status.open), :raised, "News.")
+    expect w.at("103").send(Server.support.set(2, true)) fails e and e.message == closed
+    expect w.steward.send(update) fails e and e.message == closed
+    expect w.at("103").send(reply) fails e and e.message == closed
+
+    left_out = "No. 2 is the same as No. 1, so leave it out of the letter."
+    expect w.steward.send(Server.letter_writing.start()).choices.map(it => it.number) == [4, 3, 1]
+    expect w.preview([2]) fails e and e.message == left_out
+    expect w.steward.send(letter) fails e and e.message == left_out
+    expect all_threads(w) == marked
+
+    w.at("203").send(Server.removal.withdraw(2, 1))
+    w.steward.send(Server.removal.take_down(2, 0, "Rude."))
+    expect thread(w, 2).letters[..2].map(it => it.words) == [:taken_down("Rude."), :withdrawn]
+  })
+}
+
+// The preview is refused just as marking is, and neither changes anything.
+fn expect_refusal(w: Street, number: Int, main: Int, reason: Str) {
+  earlier = all_threads(w)
+  expect w.steward.send(Server.duplicates.preview(number, main)) fails e
+    and e.message.starts_with(reason)
+  expect w.mark(number, same_as: main) fails e and e.message.starts_with(reason)
+  expect all_threads(w) == earlier
+}
+
+test "only a steward marks a duplicate, and only of two different unresolved complaints" {
+  play(() => {
+    w = cold_street()
+    w.mark(2, same_as: 1)
+    expect_refusal(w, 1, 1, "A complaint can't be the same as itself.")
+    expect_refusal(
+      w,
+      1,
+      2,
+      "No. 2 is the same as No. 1, and both complaints have to be unresolved.",
+    )
+    expect_refusal(w, 1, 9, "There's no complaint with that number.")
+    expect_refusal(w, 9, 1, "There's no complaint with that number.")
+    expect_refusal(w, 2, 3, "No. 2 is the same as No. 1")
+    expect_refusal(w, 2, 1, "No. 2 is the same as No. 1")
+    expect w.at("102").send(Server.duplicates.mark(3, 1)) fails e and e.kind is :forbidden
+    w.set_status(3, :fixed)
+    expect_refusal(w, 3, 1, "No. 3 has been marked fixed")
+    expect_refusal(w, 1, 3, "No. 3 has been marked fixed")
+    w.at("103").send(Server.removal.withdraw(4, 0))
+    expect_refusal(w, 4, 1, "No. 4 has been removed")
+    expect_refusal(w, 1, 4, "No. 4 has been removed")
+    expect w.updates(1).size == 1
+  })
+}
+
+test "a complaint with a deadline can only be the main one, and keeps that and its letter" {
+  play(() => {
+    w = cold_street()
+    _ = send_letter(w.steward, [1])
+    recorded = w.letter(1)
+    expect_refusal(w, 1, 2, "No. 1 has a deadline, so it can't be marked as a duplicate.")
+    w.mark(2, same_as: 1)
+    expect w.status(1) is :raised and w.deadline(1) == march(15) and w.letter(1) == recorded
+  })
+}
+
+test "a letter from before a complaint was a duplicate can be cancelled, and adds nothing to it" {
+  play(() => {
+    w = cold_street()
+    _ = send_letter(w.steward, [2, 3])
+    for status in [complaints.Status.fixed, :open] { w.set_status(2, status) }
+    w.mark(2, same_as: 1)
+    marked = thread(w, 2)
+    w.steward.send(Server.letter_writing.cancel(1, "Never posted"))
+    expect w.letter(1).body is :cancelled(_) and w.updates(3).size == 2 and thread(w, 2) == marked
+  })
+}
+
+test "of complaints that are marked at once as the same as each other, one stays unresolved" {
+  play(() => {
+    w = cold_street()
+    calls = [(1, 2), (2, 1), (2, 1)].map(((number, main)) => Server.duplicates.mark(number, main))
+    simulate(only: [], () => {
+      expect tasks.map_index(3, i => w.steward.post_call(calls[i]).status()).sorted()
+        == [200, 400, 400]
+      expect shelved(w, :closed).size == 1 and w.updates(1).size == 1 and w.updates(2).size == 1
+    })
+  })
+}
