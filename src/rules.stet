@@ -323,3 +323,53 @@ fn is_newly_set(before: State, after: State, deadline: Deadline) -> Bool {
   :sent(contents) = letter.body else return false
   not before.letters.has(deadline.letter) and contents.deadline == deadline.day
 }
+
+// The main complaint, if this is the change that marks a thread as a duplicate.
+fn newly_same_as(before: State, after: State, thread: Int) -> Int? {
+  if is_duplicate(before, thread) { none } else { after.threads.get(thread)?.same_as }
+}
+
+// What the post that a change adds to a thread says of another complaint.
+fn new_marking(before: State, after: State, thread: Int) -> Marking? {
+  after.posts.get((thread, before.posts.count_under(thread)))?.marking
+}
+
+// The main complaint isn't a duplicate itself, so following the links never goes in a circle.
+fn duplicates_are_announced(before: State, after: State, is_steward: Bool) -> Bool {
+  after.threads.all_changes(before.threads, (number, old_thread, new_thread) => {
+    if new_thread?.same_as == old_thread?.same_as { return true }
+    main = newly_same_as(before, after, number) else return false
+    duplicate = old_thread else return false
+    is_steward
+      and duplicate.is_unresolved()
+      and duplicate.deadlines.is_empty()
+      and before.threads.get(main)?.is_unresolved() == true
+      and not is_duplicate(after, main)
+      and new_marking(before, after, number) == Marking.same_as(main)
+      and new_marking(before, after, main) == Marking.repeated_by(number)
+  })
+}
+
+// No other post says that a duplicate has been marked.
+fn markings_are_true(before: State, after: State) -> Bool {
+  after.posts.all_changes(before.posts, ((thread, _), old_post, new_post) => {
+    if old_post is not none { return true }
+    match new_post?.marking {
+      some(:same_as(main)) => newly_same_as(before, after, thread) == main
+      some(:repeated_by(duplicate)) => newly_same_as(before, after, duplicate) == thread
+      none => true
+    }
+  })
+}
+
+fn marking_spoils_nothing(before: State, after: State) -> Bool {
+  after.threads.all_changes(before.threads, (number, _, _) => {
+    main = newly_same_as(before, after, number) else return true
+    (some(was), some(is_now)) =
+      (before.threads.get(main), after.threads.get(main)) else return false
+    (is_now.title, is_now.status, is_now.deadlines) == (was.title, was.status, was.deadlines)
+      and after.supporters(main) >= before.supporters(main)
+      and after.posts.all_old_rows(before.posts, _ => false)
+      and after.letters.all_changes(before.letters, (_, _, _) => false)
+  })
+}

@@ -9,6 +9,7 @@ import server/saved_state
 import server/store
 import ../share/agreement { Agreement, BandSize, CrowdSize }
 import ../share/bylines { Byline, Floors }
+import ../share/complaints { Marking }
 import ../share/landlord_letters { LandlordLetter }
 import ../share/places { Apartment, Place }
 import ./access { Reader }
@@ -233,6 +234,18 @@ pub State is saved_state.Stored {
       deadlines_follow_letters(before, after),
     )
     proved require kept_deadlines
+
+    kept_duplicates = tx.keeps_rule(
+      "only a steward marks a duplicate, for good, and both threads show it",
+      duplicates_are_announced(before, after, is_steward) and markings_are_true(before, after),
+    )
+    proved require kept_duplicates
+
+    kept_mains = tx.keeps_rule(
+      "marking a duplicate lowers no main total, and changes no earlier post or letter",
+      marking_spoils_nothing(before, after),
+    )
+    proved require kept_mains
   }
 
   // This runs after every change too, and a release tests it on the rows that it starts with.

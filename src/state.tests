@@ -651,3 +651,89 @@ test "a steward cancels a letter for good, and for all to see" {
     expect verdict_from(sent, "sam", :steward, db => cancel_letter(edit db, again)) == letters_rule
   }
 }
+
+// Bo has begun thread 2 as well.
+fn state_with_two() -> State {
+  var two = sample_state()
+  two.threads.put(2, Thread { title: "Cold", topic: :heating, status: :open, active_on: some_day })
+  add_bos_opening(edit two)
+  two
+}
+
+fn announce(edit db: State, thread: Int, marking: Marking?) {
+  db.add_post(thread, Post { ..post(0, on_floor_2, 3), signature: none, marking })
+}
+
+fn set_same_as(edit db: State, number: Int, main: Int?) {
+  _ = db.threads.update(number, thread => { thread.same_as = main })
+}
+
+// Marks a duplicate, with none of the mutation's checks.
+fn force_mark(edit db: State, number: Int = 2, main: Int = 1) {
+  announce(edit db, number, Marking.same_as(main))
+  announce(edit db, main, Marking.repeated_by(number))
+  set_same_as(edit db, number, main)
+}
+
+const duplicates_rule = "only a steward marks a duplicate, for good, and both threads show it"
+
+test "only a steward marks a duplicate, and both threads show it" {
+  two = state_with_two()
+  expect verdict_from(two, "sam", :steward, db => force_mark(edit db)) == allowed
+  expect verdict_from(two, "ann", :tenant, db => force_mark(edit db))
+    == "only a steward posts an update or closes a complaint"
+
+  (there, here) = (some(Marking.same_as(1)), some(Marking.repeated_by(2)))
+  (in_duplicate, in_main, main) = each<(Marking?, Marking?, Int?)>(
+    (there, none, some(1)),
+    (none, here, some(1)),
+    (there, none, none),
+    (none, here, none),
+  )
+  expect duplicates_rule == verdict_from(two, "sam", :steward, db => {
+    announce(edit db, 2, in_duplicate)
+    announce(edit db, 1, in_main)
+    set_same_as(edit db, 2, main)
+  })
+}
+
+test "neither complaint is fixed, and a duplicate has no deadline" {
+  var fixed = state_with_two(), due = state_with_two()
+  set_status(edit fixed, :fixed)
+  set_deadlines(edit due, [(1, 14)])
+  expect verdict_from(due, "sam", :steward, db => force_mark(edit db)) == allowed
+  expect verdict_from(due, "sam", :steward, db => force_mark(edit db, 1, 2)) == duplicates_rule
+  expect verdict_from(fixed, "sam", :steward, db => force_mark(edit db)) == duplicates_rule
+  expect verdict_from(fixed, "sam", :steward, db => force_mark(edit db, 1, 2)) == duplicates_rule
+}
+
+test "a duplicate stays one, and takes no post and no support" {
+  var marked = state_with_two()
+  force_mark(edit marked, 1, 2)
+  expect verdict_from(marked, "sam", :steward, db => set_same_as(edit db, 1, each(none, some(3))))
+    == duplicates_rule
+  expect verdict_from(marked, "sam", :steward, db => announce(edit db, 1, none)) == standing_rule
+  expect verdict_from(marked, "bo", :tenant, db => force_support(edit db, "bo", "bo"))
+    == standing_rule
+}
+
+type Spoiling = total | post | letter
+
+test "marking a duplicate lowers no main total, and changes no earlier post or letter" {
+  rule = "marking a duplicate lowers no main total, and changes no earlier post or letter"
+  spoiling = each(Spoiling.all)
+  var two = state_with_two()
+  force_support(edit two, "bo", "bo")
+  announce(edit two, 1, none)
+  expect rule == verdict_from(two, "bo", :steward, db => {
+    force_mark(edit db)
+    match spoiling {
+      :total => {
+        db.backings.remove(("bo", 1))
+        db.support.remove((1, "bo"))
+      }
+      :post => _ = db.posts.update((1, 1), it => { it.words = :taken_down("Rude.") })
+      :letter => db.letters.put(1, letter())
+    }
+  })
+}
