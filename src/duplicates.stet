@@ -28,6 +28,7 @@ export mutation mark(
   db.add_post(number, update(day, :same_as(main)))
   db.add_post(main, update(day, :repeated_by(number)))
   _ = db.threads.update(number, thread => { thread.same_as = main })
+  db.carry_support(number, main)
 }
 
 fn check_pair(db: State, steward: Reader, number: Int, main: Int) {

@@ -1,20 +1,24 @@
 import tasks
 import server/scenarios { kill, start }
 import ./board { Filter, Shelf }
-import ./elm_street { Street, cold_street, draft, march, recording, send_letter }
+import ./elm_street { Street, cold_street, draft, march, recording, send_letter, totals }
 import ./letter_writing
 import ./main { play }
 import ./removal
-import ./sample { answer, no_facts }
+import ./residents { let_in, move, seen_lodging }
+import ./sample { answer, no_facts, seen_terms }
 import ./stewarding
 import ./support
 import ./threads { Discussion }
+import ./writing
 
 with scenarios
 
 fn thread(w: Street, number: Int) -> Discussion { w.at("102").send(Server.threads.read(number)) }
 
 fn all_threads(w: Street) -> List<Discussion> { [1, 2, 3, 4].map(number => thread(w, number)) }
+
+fn total(w: Street, number: Int) -> Int { thread(w, number).supporters }
 
 fn markings(w: Street, number: Int) -> List<Marking> {
   thread(w, number).letters.filter_map(it => it.marking)
@@ -43,6 +47,7 @@ test "marking closes the duplicate, adds an update to each thread, and lasts" {
     kill()
     start([])
     expect all_threads(w) == marked and shelved(w, :closed) == [2]
+    expect total(w, 1) == 4 and shelved(w, :unresolved) == [1, 4, 3]
   })
 }
 
@@ -67,6 +72,8 @@ test "a duplicate takes no support, update, reply or letter, but its posts can b
     w.at("203").send(Server.removal.withdraw(2, 1))
     w.steward.send(Server.removal.take_down(2, 0, "Rude."))
     expect thread(w, 2).letters[..2].map(it => it.words) == [:taken_down("Rude."), :withdrawn]
+    w.at("103").send(Server.support.set(1, true))
+    expect total(w, 1) == 5
   })
 }
 
@@ -101,7 +108,7 @@ test "only a steward marks a duplicate, and only of two different unresolved com
     w.at("103").send(Server.removal.withdraw(4, 0))
     expect_refusal(w, 4, 1, "No. 4 has been removed")
     expect_refusal(w, 1, 4, "No. 4 has been removed")
-    expect w.updates(1).size == 1
+    expect total(w, 1) == 4 and w.updates(1).size == 1
   })
 }
 
@@ -113,6 +120,7 @@ test "a complaint with a deadline can only be the main one, and keeps that and i
     expect_refusal(w, 1, 2, "No. 1 has a deadline, so it can't be marked as a duplicate.")
     w.mark(2, same_as: 1)
     expect w.status(1) is :raised and w.deadline(1) == march(15) and w.letter(1) == recorded
+    expect total(w, 1) == 4 and totals(recorded) == [none]
   })
 }
 
@@ -136,6 +144,115 @@ test "of complaints that are marked at once as the same as each other, one stays
       expect tasks.map_index(3, i => w.steward.post_call(calls[i]).status()).sorted()
         == [200, 400, 400]
       expect shelved(w, :closed).size == 1 and w.updates(1).size == 1 and w.updates(2).size == 1
+    })
+  })
+}
+
+test "the main total outlasts a duplicate's removal, and a duplicate stays closed" {
+  play(() => {
+    w = cold_street()
+    w.mark(2, same_as: 1)
+    w.at("201").send(Server.removal.withdraw(2, 0))
+    expect thread(w, 2).title is none and total(w, 1) == 4 and shelved(w, :closed) == [2]
+    w.set_status(1, :fixed)
+    expect shelved(w, :closed) == [1, 2]
+    seen = seen_terms(w.at("102"), 1)
+    w.at("102").send(Server.writing.reply(1, seen, no_facts, "Cold again.", reopens: true))
+    expect total(w, 1) == 4 and shelved(w, :closed) == [2]
+    w.at("101").send(Server.removal.withdraw(1, 0))
+    expect shelved(w, :closed) == [1, 2]
+  })
+}
+
+test "support moves on when the main complaint becomes a duplicate" {
+  play(() => {
+    w = cold_street()
+    w.mark(3, same_as: 2)
+    expect total(w, 2) == 3
+    w.mark(2, same_as: 1)
+    expect total(w, 1) == 5 and thread(w, 3).same_as == 2
+  })
+}
+
+test "a letter that was previewed before a marking is refused, and the next has the new total" {
+  play(() => {
+    w = cold_street()
+    call = recording(w.steward, draft([1]))
+    expect totals(w.preview([1])) == [none]
+    w.mark(2, same_as: 1)
+    expect w.steward.send(call) fails e
+      and e.message.starts_with("What the letter says of support for No. 1 has changed")
+    expect totals(w.preview([1])) == [some(4)]
+  })
+}
+
+test "support can be taken back in any of the threads, even if it was given in several" {
+  number = each(1, 2, 3)
+  play(() => {
+    w = cold_street()
+    giver = w.at("301")
+    giver.send(Server.support.set(1, true))
+    w.mark(3, same_as: 2)
+    w.mark(2, same_as: 1)
+    w.at("101").send(Server.removal.withdraw(1, 0))
+    expect total(w, 1) == 5 and giver.send(Server.support.is_mine(number))
+    giver.send(Server.support.set(number, false))
+    expect total(w, 1) == 4 and [1, 2, 3].all(it => not giver.send(Server.support.is_mine(it)))
+  })
+}
+
+test "a household that supported both counts once, and a later press adds nothing" {
+  play(() => {
+    w = cold_street()
+    (gus, hal) = (let_in(w.steward, "gus", "101"), let_in(w.steward, "hal", "202"))
+    gus.send(Server.support.set(2, true))
+    w.mark(2, same_as: 1)
+    for giver in [w.at("201"), hal] { giver.send(Server.support.set(1, true)) }
+    expect total(w, 1) == 4
+    w.at("101").send(Server.support.set(1, false))
+    expect total(w, 1) == 4
+    gus.send(Server.support.set(1, false))
+    expect total(w, 1) == 3
+  })
+}
+
+test "so does one that moved between supporting the one and the other" {
+  (number, main) = each((2, 1), (1, 2))
+  is_same_person = each(true, false)
+  play(() => {
+    w = cold_street()
+    gus = let_in(w.steward, "gus", "101")
+    for name in ["101", "gus"] { move(w.steward, name, "302") }
+    (if is_same_person { w.at("101") } else { gus }).send(Server.support.set(2, true))
+    w.mark(number, same_as: main)
+    expect total(w, main) == 4
+  })
+}
+
+// Otherwise a steward could learn who supports what, by moving people just before marking.
+test "moving people once they've pressed doesn't change what a duplicate adds" {
+  play(() => {
+    w = cold_street()
+    move(w.steward, "201", "101")
+    w.steward.send(Server.residents.remove(seen_lodging(w.steward, "202")))
+    w.mark(2, same_as: 1)
+    expect total(w, 1) == 4
+  })
+}
+
+test "support that's given or taken back just as a duplicate is marked is counted as it was answered" {
+  play(() => {
+    w = cold_street()
+    calls = [
+      (copy w.steward, Server.duplicates.mark(2, 1)),
+      (w.at("103"), Server.support.set(2, true)),
+      (w.at("201"), Server.support.set(2, false)),
+    ]
+    simulate(only: [], () => {
+      [marked, given, taken_back] =
+        tasks.map_index(3, i => calls[i].0.post_call(calls[i].1).status()) else never
+      expect marked == 200 and taken_back == 200
+      expect total(w, 1) == if given == 200 { 4 } else { 3 }
     })
   })
 }

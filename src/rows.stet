@@ -110,8 +110,20 @@ pub data Held { current: Size, retired: List<Size> }
 // How much one person has posted as a neighbor on one day, including what has since been removed.
 pub data Tally { complaints: Size = 0, replies: Size = 0 }
 
-// One person's support for a complaint, and the household that it's counted under.
-pub data Backing { thread: Int, household_id: Text }
+// One person's support for a complaint, and the household that it's counted under. `lived_with` has
+// the ids of everyone in their home when they pressed, unless that was before there were duplicates.
+pub data Backing { thread: Int, household_id: Text, lived_with: List<Text>? = none }
+pub type Backings = store.Table<(Text, Int), Backing, store.InMemory, BackingIndexes>
+
+pub fn Backing.may_have_lived_with(self, person_id: Str) -> Bool {
+  @lived_with?.has(person_id) else true
+}
+
+pub data BackingIndexes { thread: store.Index<Int> }
+
+pub BackingIndexes is store.Indexes<(Text, Int), Backing> {
+  fn add_keys(edit self, key: (Text, Int), _backing: Backing) { @thread.add(key.1) }
+}
 
 // How many people in a household support a complaint. With none, it has no row.
 pub type Backers = Size where it >= 1

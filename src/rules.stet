@@ -118,26 +118,37 @@ fn posts_are_honest(before: State, after: State, user_id: Str) -> Bool {
 }
 
 // Support is counted under its giver's household, or along with a housemate's. Once given, it's
-// never moved.
+// only ever moved from a duplicate to its main complaint.
 fn backings_are_own(before: State, after: State, user_id: Str) -> Bool {
   after.backings.all_changes(before.backings, ((backer, thread), old_backing, new_backing) => {
+    if newly_same_as(before, after, thread) is some(main) {
+      return after.backings.has((backer, main))
+    }
+
     backing = new_backing else return backer == user_id
-    home_id = before.residents.get(user_id)?.household_id else return false
-    is_with_housemate = before.people_in(home_id).any(id => {
+    home_id = before.residents.get(backer)?.household_id
+    is_with_housemate = home_id is some(home) and before.people_in(home).any(id => {
       before.backings.get((id, thread))?.household_id == backing.household_id
     })
 
-    backer == user_id
+    carried = carried_to(before, after, backer, thread)
+    (backer == user_id or carried is not none)
       and old_backing is none
       and backing.thread == thread
-      and (backing.household_id == home_id or is_with_housemate)
+      and (backing.household_id == (carried?.household_id else home_id) or is_with_housemate)
   })
+}
+
+// Someone's support of the complaint that this change marks as a duplicate of `main`.
+fn carried_to(before: State, after: State, backer: Str, main: Int) -> Backing? {
+  :repeated_by(duplicate) = try new_marking(before, after, main) else return none
+  before.backings.get((backer, duplicate))
 }
 
 // Wherever they've moved, a press adds nothing if someone in the same household supports already.
 fn housemates_count_once(before: State, after: State) -> Bool {
   after.backings.all_changes(before.backings, ((backer, thread), _, new_backing) => {
-    if new_backing is none { return true }
+    if new_backing is none or carried_to(before, after, backer, thread) is not none { return true }
     resident = before.residents.get(backer) else return false
     not before.people_in(resident.household_id).any(id => before.backings.has((id, thread)))
       or after.supporters(thread) == before.supporters(thread)
@@ -147,7 +158,7 @@ fn housemates_count_once(before: State, after: State) -> Bool {
 // Everyone in the giver's household was there when the complaint was posted.
 fn backings_are_from_before(before: State, after: State) -> Bool {
   after.backings.all_changes(before.backings, ((backer, thread), _, new_backing) => {
-    if new_backing is none { return true }
+    if new_backing is none or carried_to(before, after, backer, thread) is not none { return true }
     resident = before.residents.get(backer) else return false
     opener = before.posts.get((thread, 0))?.signature else return false
     everyone = before.residents.all_with_key(it => it.household, resident.household_id).values()
@@ -369,6 +380,7 @@ fn marking_spoils_nothing(before: State, after: State) -> Bool {
       (before.threads.get(main), after.threads.get(main)) else return false
     (is_now.title, is_now.status, is_now.deadlines) == (was.title, was.status, was.deadlines)
       and after.supporters(main) >= before.supporters(main)
+      and after.backings.count_by(it => it.thread, number) == 0
       and after.posts.all_old_rows(before.posts, _ => false)
       and after.letters.all_changes(before.letters, (_, _, _) => false)
   })

@@ -1,6 +1,6 @@
 // The only way to the tables that tie people to their aliases, their support and their tallies.
-// Those are private to this module, keys and all, and these functions only ever return what's under
-// the caller's id.
+// Those are private to this module, keys and all, and its `pub` functions only ever return what's
+// under the caller's id.
 part of state
 
 pub fn State.held_by(self, reader: Reader, thread: Int) -> Held? {
@@ -56,15 +56,55 @@ pub fn State.back(edit self, tx: saved_state.Tx, thread: Int, home_id: Str) {
   if @backings.has((tx.user_id, thread)) { return }
   joined = @people_in(home_id).filter_map(id => @backings.get((id, thread))?.household_id).min()
   household_id = joined else home_id
-  backers = @support.get((thread, household_id)) else 0
-  if joined is not none and backers == 0 { panic("an invariant counts each backing") }
-  @backings.insert((tx.user_id, thread), Backing { thread, household_id })
-  @support.put((thread, household_id), backers + 1)
+  if joined is not none and not @support.has((thread, household_id)) {
+    panic("an invariant counts each backing")
+  }
+
+  @add_backing(tx.user_id, Backing { thread, household_id, lived_with: @people_in(home_id) })
 }
 
 pub fn State.stop_backing(edit self, tx: saved_state.Tx, thread: Int) {
-  backing = @backings.get((tx.user_id, thread)) else return
-  @backings.remove((tx.user_id, thread))
+  @remove_backing(tx.user_id, thread)
+}
+
+// Moves all of a duplicate's support to the main complaint. Someone who supports both counts once.
+pub fn State.carry_support(edit self, duplicate: Int, main: Int) {
+  earlier = copy self
+  for (giver, _) in earlier.backings.all_with_key(it => it.thread, duplicate).keys() {
+    given = earlier.backings.get((giver, duplicate)) else panic("the index has just listed it")
+    @remove_backing(giver, duplicate)
+    if @backings.has((giver, main)) { continue }
+    household_id = earlier.housemates_support(giver, given, main) else given.household_id
+    @add_backing(giver, Backing { ..given, thread: main, household_id })
+  }
+}
+
+// The apartment that a housemate's support of the main complaint is counted under, since they may
+// have moved house between their presses. People who only came together after both had pressed
+// stay apart, or a steward could find the supporters by moving them just before marking.
+fn State.housemates_support(self, giver: Str, given: Backing, main: Int) -> Text? {
+  home_id = try @residents.get(giver)?.household_id
+  @people_in(home_id)
+    .filter_map(id => {
+      theirs = try @backings.get((id, main))
+      if given.may_have_lived_with(id) or theirs.may_have_lived_with(giver) {
+        theirs.household_id
+      } else {
+        none
+      }
+    })
+    .min()
+}
+
+fn State.add_backing(edit self, giver: Str, backing: Backing) {
+  key = (backing.thread, copy backing.household_id)
+  @backings.insert((giver, backing.thread), backing)
+  @support.put(key, (@support.get(key) else 0) + 1)
+}
+
+fn State.remove_backing(edit self, giver: Str, thread: Int) {
+  backing = @backings.get((giver, thread)) else return
+  @backings.remove((giver, thread))
   key = (backing.thread, backing.household_id)
   backers = @support.get(key) else panic("an invariant counts each backing")
   if backers == 1 { @support.remove(key) } else { @support.put(key, backers - 1) }

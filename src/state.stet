@@ -16,8 +16,8 @@ import ./access { Reader }
 import ./broadening
 import ./roles { Role }
 import ./rows {
-  Alias, Backers, Backing, Deadline, Held, Household, Letters, Post, RegisterChange, Resident,
-  ResidentIndexes, Tally, Thread,
+  Alias, Backers, Backing, Backings, Deadline, Held, Household, Letters, Post, RegisterChange,
+  Resident, ResidentIndexes, Tally, Thread,
 }
 
 // A form shows the message that follows each `where`.
@@ -45,9 +45,9 @@ pub type State {
 
   // Even the keys of these are secret, which a `Private` row's aren't. So they aren't `pub`, and
   // other modules have to go through secrets.stet.
-  holders: store.Table<(Text, Int), Held> = store.Table(),      // by account id and thread
-  backings: store.Table<(Text, Int), Backing> = store.Table(),  // by account id and thread
-  support: store.Table<(Int, Text), Backers> = store.Table(),   // by thread and household id
+  holders: store.Table<(Text, Int), Held> = store.Table(),     // by account id and thread
+  backings: Backings = store.Table(),                          // by account id and thread
+  support: store.Table<(Int, Text), Backers> = store.Table(),  // by thread and household id
 
   // By account id and day. Earlier days are kept, since the clock or the time zone may be put back.
   tallies: store.Table<(Text, time.Date), Tally> = store.Table(),
@@ -242,7 +242,7 @@ pub State is saved_state.Stored {
     proved require kept_duplicates
 
     kept_mains = tx.keeps_rule(
-      "marking a duplicate lowers no main total, and changes no earlier post or letter",
+      "marking moves all support, lowers no main total, and changes no earlier post or letter",
       marking_spoils_nothing(before, after),
     )
     proved require kept_mains
@@ -342,6 +342,13 @@ pub fn State.next_thread(self) -> Int { @threads.size() + 1 }
 pub fn State.next_letter(self) -> Int { @letters.size() + 1 }
 
 pub fn State.letter(self, number: Int) -> LandlordLetter? { @letters.get(number)?.numbered(number) }
+
+// The complaint that this one's support counts toward. That's itself, unless it's a duplicate.
+pub fn main_of(threads: store.Table<Int, Thread>, number: Int) -> Int {
+  var main = number
+  while threads.get(main)?.same_as is some(next) { main = next }
+  main
+}
 
 // Adds a post to the end of a thread.
 pub fn State.add_post(edit self, number: Int, take post: Post) {

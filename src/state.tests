@@ -717,14 +717,38 @@ test "a duplicate stays one, and takes no post and no support" {
     == standing_rule
 }
 
-type Spoiling = total | post | letter
+test "only marking moves another's support, and none is lost, made up or put under another home" {
+  var two = state_with_two()
+  force_support(edit two, "cy", "cy")
+  (given, expected) = each<((Str, Str)?, Str)>(
+    (some(("cy", "cy")), allowed),
+    (none, backing_rule),
+    (some(("cy", "101")), backing_rule),
+    (some(("di", "di")), backing_rule),
+  )
+  expect expected == verdict_from(two, "sam", :steward, db => {
+    force_mark(edit db, 1, 2)
+    if given?.0 == "di" { db.carry_support(1, 2) } else { db.remove_backing("cy", 1) }
+    if given is some((giver, household_id)) {
+      db.add_backing(giver, Backing { thread: 2, household_id })
+    }
+  })
 
-test "marking a duplicate lowers no main total, and changes no earlier post or letter" {
-  rule = "marking a duplicate lowers no main total, and changes no earlier post or letter"
+  expect verdict_from(two, "sam", :steward, db => db.carry_support(1, 2)) == backing_rule
+}
+
+type Spoiling = total | left_behind | post | letter
+
+test "marking moves all support, lowers no main total, and changes no earlier post or letter" {
+  rule = "marking moves all support, lowers no main total, and changes no earlier post or letter"
   spoiling = each(Spoiling.all)
   var two = state_with_two()
   force_support(edit two, "bo", "bo")
   announce(edit two, 1, none)
+  if spoiling is :left_behind {
+    two.add_backing("cy", Backing { thread: 2, household_id: "cy" })
+  }
+
   expect rule == verdict_from(two, "bo", :steward, db => {
     force_mark(edit db)
     match spoiling {
@@ -732,6 +756,7 @@ test "marking a duplicate lowers no main total, and changes no earlier post or l
         db.backings.remove(("bo", 1))
         db.support.remove((1, "bo"))
       }
+      :left_behind => {}
       :post => _ = db.posts.update((1, 1), it => { it.words = :taken_down("Rude.") })
       :letter => db.letters.put(1, letter())
     }

@@ -6,7 +6,7 @@ import ./state { State }
 
 // This says nothing of housemates, whose support is their own business.
 export query is_mine(user: User, db: State, number: Int) -> Bool {
-  db.is_backed_by(access.reader(db, user), number)
+  db.is_backed_by(access.reader(db, user), state.main_of(db.threads, number))
 }
 
 // Why the user can't support a complaint that other neighbors can, if that's so.
@@ -21,7 +21,7 @@ export mutation set(user: User, edit db: State, edit tx: Tx, number: Int, is_sup
   spec can_read =
     (access.is_steward(user) or (old db).residents.has(user.id)) and (old db).threads.has(number)
   claim if can_read and not is_supporting {
-    succeeds and not db.has_support_from(tx.user_id, number)
+    succeeds and not db.has_support_from(tx.user_id, state.main_of(db.threads, number))
   }
 
   if is_supporting {
@@ -34,6 +34,6 @@ export mutation set(user: User, edit db: State, edit tx: Tx, number: Int, is_sup
     db.back(tx, number, neighbor.household_id)
   } else {
     _ = access.thread(db, access.reader(db, user), number)
-    db.stop_backing(tx, number)
+    db.stop_backing(tx, state.main_of(db.threads, number))
   }
 }
