@@ -28,6 +28,8 @@ export mutation mark(
   db.add_post(number, update(day, :same_as(main)))
   db.add_post(main, update(day, :repeated_by(number)))
   _ = db.threads.update(number, thread => { thread.same_as = main })
+  oldest = min(db.oldest_of(number), db.threads.get(main)?.oldest_duplicate else number)
+  _ = db.threads.update(main, thread => { thread.oldest_duplicate = oldest })
   db.carry_support(number, main)
 }
 
@@ -40,6 +42,10 @@ fn check_pair(db: State, steward: Reader, number: Int, main: Int) {
   _ = unresolved(db, steward, main)
   if duplicate.deadline() is not none {
     fail calls.invalid("No. {number} has a deadline, so it can't be marked as a duplicate.")
+  }
+
+  if access.bar_to_marking(db, steward, number, main) is some(reason) {
+    fail calls.forbidden(reason)
   }
 }
 

@@ -240,6 +240,48 @@ test "moving people once they've pressed doesn't change what a duplicate adds" {
   })
 }
 
+// A total that didn't rise would tell them that 102 supports No. 1.
+test "a steward can't find a supporter by supporting a new complaint, and then marking" {
+  (number, main) = each((5, 1), (1, 5))
+  play(() => {
+    w = cold_street()
+    move(w.steward, "admin", "102")
+    w.complain("203", :heating, "Still cold", [])
+    w.steward.send(Server.support.set(5, true))
+    reason = "You support No. 5, and as a steward you can't support No. 1."
+    expect_refusal(w, number, main, reason)
+    w.steward.send(Server.residents.remove(seen_lodging(w.steward, "admin")))
+    expect_refusal(w, number, main, reason)
+    w.steward.send(Server.support.set(5, false))
+    w.mark(number, same_as: main)
+    expect total(w, main) == 2
+  })
+}
+
+test "nor by marking an old complaint as the same as a new one, and then pressing" {
+  play(() => {
+    w = cold_street()
+    move(w.steward, "admin", "102")
+    for title in ["Still cold", "Colder"] { w.complain("203", :heating, title, []) }
+    w.mark(1, same_as: 5)
+    w.mark(5, same_as: 6)
+    reason = w.steward.send(Server.support.why_barred(6)) else never
+    expect reason.starts_with("A steward can't support this, since it has a duplicate")
+    expect w.steward.send(Server.support.set(6, true)) fails e and e.message == reason
+  })
+}
+
+test "a steward who lived there before both complaints marks them, whichever they support" {
+  play(() => {
+    w = cold_street()
+    move(w.steward, "admin", "302")
+    for title in ["Still cold", "Colder"] { w.complain("203", :heating, title, ["203"]) }
+    w.steward.send(Server.support.set(each(5, 6), true))
+    w.mark(6, same_as: 5)
+    expect total(w, 5) == 2 and w.steward.send(Server.support.why_barred(5)) is none
+  })
+}
+
 test "support that's given or taken back just as a duplicate is marked is counted as it was answered" {
   play(() => {
     w = cold_street()

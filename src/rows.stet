@@ -36,6 +36,7 @@ pub data Thread {
   active_on: time.Date,
   deadlines: List<Deadline> = [],
   same_as: Int? = none,  // the main complaint's number, if this is a duplicate
+  oldest_duplicate: Int? = none,  // the lowest number among its duplicates, and theirs
 }
 
 pub data Deadline { letter: Int, day: time.Date }

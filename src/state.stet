@@ -167,7 +167,8 @@ pub State is saved_state.Stored {
 
     kept_probes = tx.keeps_rule(
       "a steward only supports a complaint if nobody has joined their household since",
-      not is_steward or backings_are_from_before(before, after),
+      (not is_steward or backings_are_from_before(before, after))
+        and marking_hides_supporters(before, after, tx.user_id),
     )
     proved require kept_probes
 
@@ -357,6 +358,11 @@ pub fn State.add_post(edit self, number: Int, take post: Post) {
   deadlines: List<Deadline> = if status is :fixed { [] } else { thread.deadlines }
   @threads.put(number, Thread { ..thread, status, active_on: post.day, deadlines })
   @posts.insert((number, @posts.count_under(number)), post)
+}
+
+// The lowest number among a complaint and all those whose support counts toward it.
+pub fn State.oldest_of(self, thread: Int) -> Int {
+  min(thread, @threads.get(thread)?.oldest_duplicate else thread)
 }
 
 // Whether everyone in a household was already there when a complaint was posted.

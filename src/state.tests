@@ -673,6 +673,7 @@ fn force_mark(edit db: State, number: Int = 2, main: Int = 1) {
   announce(edit db, number, Marking.same_as(main))
   announce(edit db, main, Marking.repeated_by(number))
   set_same_as(edit db, number, main)
+  _ = db.threads.update(main, thread => { thread.oldest_duplicate = number })
 }
 
 const duplicates_rule = "only a steward marks a duplicate, for good, and both threads show it"
@@ -735,6 +736,27 @@ test "only marking moves another's support, and none is lost, made up or put und
   })
 
   expect verdict_from(two, "sam", :steward, db => db.carry_support(1, 2)) == backing_rule
+}
+
+test "marking doesn't let a steward's support reach a complaint from before they moved in" {
+  rule = "a steward only supports a complaint if nobody has joined their household since"
+  (since, expected) = each((0, allowed), (1, rule))
+  var two = state_with_two()
+  two.residents.put("sam", Resident { household_id: "di", since })
+  var marked = copy two
+  force_mark(edit marked, 1, 2)
+  support = Backing { thread: 2, household_id: "di" }
+  expect verdict_from(marked, "sam", :steward, db => db.add_backing("sam", support)) == expected
+  expect rule == verdict_from(marked, "sam", :steward, db => {
+    _ = db.threads.update(2, thread => { thread.oldest_duplicate = none })
+  })
+
+  two.add_backing("sam", support)
+  (number, main) = each((2, 1), (1, 2))
+  expect expected == verdict_from(two, "sam", :steward, db => {
+    force_mark(edit db, number, main)
+    db.carry_support(number, main)
+  })
 }
 
 type Spoiling = total | left_behind | post | letter
