@@ -30,6 +30,7 @@ pub data Summary {
   title: Text?,  // none once the complaint has been removed
   topic: Topic,
   status: Status,
+  same_as: Int?,
   byline: Byline,
   excerpt: Text,
   replies: Int,
@@ -135,6 +136,7 @@ fn summary(posts: Posts, found: Found) -> Summary {
     title: thread.title,
     topic: thread.topic,
     status: thread.status,
+    same_as: thread.same_as,
     byline: (opening.signature else panic("a neighbor begins each thread")).byline,
     excerpt: opening.words.text().first_bytes(400),
     replies: posts.count_under(number) - 1,

@@ -183,3 +183,14 @@ test "a steward's text outlasts a wrong click, an outage and another steward's l
     expect tab.value(request_field(2)) == "Send pest control" and tab.value("To") == "Tower Estates"
   })
 }
+
+test "a complaint that's marked as a duplicate once it's picked says so, and is refused" {
+  play(() => {
+    w = elm_street()
+    tab = filled_in(w, [1, 2])
+    w.mark(2, same_as: 1)
+    expect becomes_true(5s, () => tab.texts(css(".complaint .badge")) == ["Open", "Same as No. 1"])
+    tab.click("Preview the letter")
+    expect tab.screen().contains("No. 2 is the same as No. 1, so leave it out of the letter.")
+  })
+}

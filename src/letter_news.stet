@@ -60,7 +60,8 @@ pub fn spelled(day: time.Date) -> Text { zones.format("%b %-d, %Y", day.start_of
 
 spec fn have_heard(before: State, after: State, items: [Item], news: News, update: Post) -> Bool {
   every number: Int {
-    if items.any(it => it.complaint == number) and before.threads.row(number)?.takes_more() == true {
+    if items.any(it => it.complaint == number)
+        and before.threads.row(number)?.takes_more() == true {
       has_heard(before, after, number, news, update)
     } else {
       is_untouched(before, after, number)
@@ -82,12 +83,21 @@ spec fn has_heard(before: State, after: State, number: Int, news: News, update: 
   earlier = before.threads.row(number) else return false
   thread = after.threads.row(number) else return false
   post = after.posts.row((number, end)) else return false
-  post == Post { ..update, new_status: post.new_status, words: words_for(earlier, news, update.words) }
+  post == Post {
+    ..update,
+    new_status: post.new_status,
+    words: words_for(earlier, news, update.words),
+  }
     and before.posts.row((number, end)) is none
     and (every at: Int {
       at == end or identical(after.posts.row((number, at)), before.posts.row((number, at)))
     })
-    and thread == Thread { ..earlier, status: thread.status, active_on: update.day, deadlines: thread.deadlines }
+    and thread == Thread {
+      ..earlier,
+      status: thread.status,
+      active_on: update.day,
+      deadlines: thread.deadlines,
+    }
     and thread.status == (post.new_status else earlier.status)
     and follows(earlier, thread, news)
 }

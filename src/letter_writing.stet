@@ -35,13 +35,27 @@ export query start(_: Staff, db: State) -> Start {
 }
 
 // A complaint that has been picked. `request` is what its latest letter asked, or else blank.
-pub data Subject { title: Text?, topic: Topic, status: Status, words: Words, request: Text }
+pub data Subject {
+  title: Text?,
+  topic: Topic,
+  status: Status,
+  same_as: Int?,
+  words: Words,
+  request: Text,
+}
 
 export query subject(steward: Staff, db: State, number: Int) -> Subject {
   reader = access.steward(steward)
-  Thread { title, topic, status, .. } = access.thread(db, reader, number)
+  Thread { title, topic, status, same_as, .. } = access.thread(db, reader, number)
   words = access.post(db, reader, number, 0).words
-  Subject { title, topic, status, words, request: latest_request(db.letters, number) else "" }
+  Subject {
+    title,
+    topic,
+    status,
+    same_as,
+    words,
+    request: latest_request(db.letters, number) else "",
+  }
 }
 
 fn latest_request(letters: Letters, number: Int) -> Text? {

@@ -35,7 +35,7 @@ pub data Thread {
   status: Status,
   active_on: time.Date,
   deadlines: List<Deadline> = [],
-  same_as: Int? = none,  // the main complaint's number, if this is a duplicate
+  same_as: Int? = none,           // the main complaint's number, if this is a duplicate
   oldest_duplicate: Int? = none,  // the lowest number among its duplicates, and theirs
 }
 
@@ -57,7 +57,8 @@ pub fn Thread.why_closed(self) -> Text? {
 
 // It's the earliest, so a reminder buys the landlord no time.
 pub fn Thread.deadline(self) -> time.Date? {
-  claim (result is none) == (@title is none or @same_as is not none or @status is :fixed or @deadlines.is_empty())
+  claim (result is none)
+    == (@title is none or @same_as is not none or @status is :fixed or @deadlines.is_empty())
   claim if result is some(day) {
     @deadlines.any(it => it.day == day) and @deadlines.all(it => day <= it.day)
   }
@@ -112,7 +113,8 @@ pub data Held { current: Size, retired: List<Size> }
 pub data Tally { complaints: Size = 0, replies: Size = 0 }
 
 // One person's support for a complaint, and the household that it's counted under. `lived_with` has
-// the ids of everyone in their home when they pressed, unless that was before there were duplicates.
+// the ids of everyone in their home when they pressed, unless that was before there were
+// duplicates.
 pub data Backing { thread: Int, household_id: Text, lived_with: List<Text>? = none }
 pub type Backings = store.Table<(Text, Int), Backing, store.InMemory, BackingIndexes>
 

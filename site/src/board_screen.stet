@@ -10,7 +10,7 @@ import ../../src/tower { Outline }
 import ./board_guide { BoardGuide }
 import ./byline_mark { BylineMark }
 import ./layout { Shell }
-import ./status { DeadlineFacts, StatusBadge }
+import ./status { DeadlineFacts, Standing }
 
 view BoardScreen(
   edit shelf: Shelf = :unresolved,
@@ -136,7 +136,11 @@ view ComplaintRow(complaint: Summary, outline: Outline) {
         " {complaint.excerpt}"
       </p>
       <p class="facts muted">
-        if complaint.title is not none { <StatusBadge status={complaint.status}/> }
+        <Standing
+          status={complaint.status}
+          same_as={complaint.same_as}
+          is_removed={complaint.title is none}
+        />
         <span>"No. {complaint.number}"</span>
         <span>{complaint.topic.label}</span>
         <span>{complaint.replies.with_noun("reply", "replies")}</span>
@@ -144,9 +148,11 @@ view ComplaintRow(complaint: Summary, outline: Outline) {
         <DeadlineFacts due={complaint.due}/>
       </p>
     </div>
-    <p class="tally" class.unsupported={complaint.supporters == 0}>
-      <strong>{complaint.supporters}</strong>
-      {if complaint.supporters == 1 { " household in support" } else { " households in support" }}
-    </p>
+    if complaint.same_as is none {
+      <p class="tally" class.unsupported={complaint.supporters == 0}>
+        <strong>{complaint.supporters}</strong>
+        {if complaint.supporters == 1 { " household in support" } else { " households in support" }}
+      </p>
+    }
   </li>
 }

@@ -33,6 +33,17 @@ pub view LetterCard(letter: Letter, outline: Outline, children: view()) {
       if letter.words is :written(_) and letter.landlord_letter is some(number) {
         <a href="/letters/{number}">"Read letter {number}"</a>
       }
+
+      // This stays if the words are taken down, since both threads have to show that it happened.
+      match letter.marking {
+        some(:same_as(main)) => <a href="/complaints/{main}">
+          "Read the main complaint, No. {main}"
+        </a>
+        some(:repeated_by(duplicate)) => <a href="/complaints/{duplicate}">
+          "Read the duplicate, No. {duplicate}"
+        </a>
+        none => {}
+      }
     </div>
   </article>
 }

@@ -10,7 +10,7 @@ import ../../src/drafting { Draft }
 import ../../src/letter_writing { Choice, Subject }
 import ./layout { Field, Shell }
 import ./letter_paper { LetterPaper }
-import ./status { StatusBadge }
+import ./status { Standing }
 
 // This doesn't follow the server, so what's recorded is what the steward asked to see.
 data Preview { draft: Draft, letter: LandlordLetter }
@@ -109,7 +109,7 @@ fn as_option(choice: Choice) -> Option {
   Option { value: "{choice.number}", label: "No. {choice.number}: {choice.title}" }
 }
 
-// A complaint stays here if it's fixed or removed meanwhile, until the steward takes it out.
+// A complaint stays here if it's closed meanwhile, until the steward takes it out.
 view Pick(number: Int) {
   live subject = Server.letter_writing.subject(number)
 
@@ -135,7 +135,11 @@ view Complaint(number: Int, subject: Subject) {
   <div class="complaint">
     <h2>{subject.title else removed_title}</h2>
     <p class="facts muted">
-      if subject.title is not none { <StatusBadge status={subject.status}/> }
+      <Standing
+        status={subject.status}
+        same_as={subject.same_as}
+        is_removed={subject.title is none}
+      />
       <span>"No. {number}"</span>
       <span>{subject.topic.label}</span>
     </p>

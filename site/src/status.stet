@@ -16,6 +16,15 @@ table tone(status: Status) -> Literal {
 
 pub view StatusBadge(status: Status) { <span class="badge {tone(status)}">{status.label}</span> }
 
+// How a complaint stands, in a list of them.
+pub view Standing(status: Status, same_as: Int?, is_removed: Bool) {
+  if same_as is some(main) {
+    <span class="badge">"Same as No. {main}"</span>
+  } else if not is_removed {
+    <StatusBadge status={status}/>
+  }
+}
+
 pub view DeadlineFacts(due: Due?) {
   if due is some(deadline) {
     <span class="deadline">"Deadline {locale.date(deadline.day)}"</span>

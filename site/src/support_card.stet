@@ -5,15 +5,20 @@ import ../../src/support
 pub view SupportCard(
   number: Int,
   households: Int,
+  same_as: Int?,
   is_supporting: Bool,
   may_support: Bool,
   why_barred: Text?,
 ) {
   <section class="support card stack">
-    <p class="tally">
-      <strong>{households}</strong>
-      {if households == 1 { " household supports this" } else { " households support this" }}
-    </p>
+    if same_as is some(main) {
+      <p class="muted">"Support for this now counts toward No. {main}."</p>
+    } else {
+      <p class="tally">
+        <strong>{households}</strong>
+        {if households == 1 { " household supports this" } else { " households support this" }}
+      </p>
+    }
     if may_support and not is_supporting and why_barred is some(reason) {
       <small class="muted screen-only">{reason}</small>
     } else if may_support or is_supporting {

@@ -10,6 +10,7 @@ import ../../src/support
 import ../../src/threads { Discussion, Letter }
 import ../../src/tower { Outline }
 import ./composer { ReplyForm }
+import ./duplicate_button { DuplicateButton }
 import ./layout { Shell }
 import ./letter { LetterCard }
 import ./removal_buttons { TakeDownButton, WithdrawButton }
@@ -24,7 +25,7 @@ view ThreadScreen(number: Int, edit page: Int = 1) at "/complaints/{number}" in 
   live is_supporting = await Server.support.is_mine(number)
   live why_barred = await Server.support.why_barred(number)
   live me = await Server.account.me()
-  live is_standing = @thread.title is not none
+  live is_standing = @thread.title is not none and @thread.same_as is none
   var is_replying = false
 
   // Until they ask, nothing tells someone who looks over a reader's shoulder which posts are
@@ -47,11 +48,15 @@ view ThreadScreen(number: Int, edit page: Int = 1) at "/complaints/{number}" in 
       <SupportCard
         number={number}
         households={@thread.supporters}
+        same_as={@thread.same_as}
         is_supporting={@is_supporting}
         may_support={@me.is_neighbor and @is_standing}
         why_barred={@why_barred}
       />
-      if @me.is_steward and @is_standing { <UpdateButton number={number} status={@thread.status}/> }
+      if @me.is_steward and @is_standing {
+        <UpdateButton number={number} status={@thread.status}/>
+        <DuplicateButton number={number}/>
+      }
     </aside>
     <div class="stack">
       <Letters
@@ -90,7 +95,11 @@ view Heading(number: Int, thread: Discussion, due: Due?) {
   <hgroup>
     <h1>{thread.title else removed_title}</h1>
     <p class="facts">
-      if thread.title is not none { <StatusBadge status={thread.status}/> }
+      if thread.same_as is some(main) {
+        <a class="badge" href="/complaints/{main}">"Same as No. {main}"</a>
+      } else if thread.title is not none {
+        <StatusBadge status={thread.status}/>
+      }
       <span>"No. {number}"</span>
       <span>{thread.topic.label}</span>
       <DeadlineFacts due={due}/>
