@@ -1,5 +1,5 @@
-// Draws long histories that mix posts, support and letters with changes to the register, and
-// compares the server with model.tests after each step.
+// Draws long histories that mix posts, support, letters and duplicates with changes to the
+// register, and compares the server with model.tests after each step.
 import calls { Edit, Seen }
 import random { Rng }
 import test_tabs { css }
@@ -14,6 +14,7 @@ import ./account { joined, signed_in }
 import ./board
 import ./deadlines
 import ./desk
+import ./duplicates
 import ./elm_street { draft, earlier_dates, march, totals }
 import ./letter_writing
 import ./letters
@@ -39,6 +40,7 @@ table Step  | weight: F64 {
   update    | 1.0
   letter    | 1.5
   cancel    | 0.4
+  mark      | 1.5
   sleep     | 0.7
   move      | 3.0
   move_out  | 0.7
@@ -60,7 +62,7 @@ test "the server agrees with a plain model through a long history" (seed: u32)
   set_time_limit(5m)
   play(() => {
     var history = begin(seed)
-    for _ in 0..220 {
+    for _ in 0..230 {
       step = Step.all[history.rng.weighted(Step.all.map(it => it.weight)) else never]
       history.take_step(step)
       history.compare_board()
@@ -125,6 +127,7 @@ fn History.take_step(edit self, step: Step) {
     :take_down => @take_down(number)
     :update => @update(number)
     :letter => @send_letter(number)
+    :mark => @mark(number)
   }
 
   if number >= 1 { @compare_thread(number) }
@@ -200,7 +203,7 @@ fn History.complain(edit self, person: Str) {
 fn History.reply(edit self, person: Str, number: Int) {
   (facts, reopens) = (@rng.choice(bylines.every_choice) else never, @rng.chance(0.3))
   call = Server.writing.reply(number, @terms(person, number), facts, "Here too.", reopens)
-  expected = if @model.complaints[number - 1].stands() {
+  expected = if @model.complaints[number - 1].takes_more() {
     @model.sign(person, number, facts)
   } else {
     none
@@ -216,10 +219,11 @@ fn History.support(edit self, person: Str, number: Int) {
   is_supporting = @rng.chance(0.7)
   client = @client(person)
   household = @model.household_of(person)
-  edit complaint = @model.complaints[number - 1]
-  is_prying = person == "admin" and not household.all(it => complaint.witnesses.has(it))
+  is_prying = person == "admin" and @model.would_pry(person, number)
+  takes_more = @model.complaints[number - 1].takes_more()
+  edit complaint = @model.complaints[@model.main_of(number) - 1]
   may_read = person == "admin" or @model.lodgings.has(person)
-  may_give = @model.lodgings.has(person) and complaint.stands() and not is_prying
+  may_give = @model.lodgings.has(person) and takes_more and not is_prying
   button = support_button(client, number)
   if may_read and complaint.supporters.has(person) {
     expect button == "Take back my support"
@@ -231,6 +235,7 @@ fn History.support(edit self, person: Str, number: Int) {
   expect (client.post_call(Server.support.set(number, is_supporting)).status() == 200) == may
   if not may { return }
   if is_supporting {
+    if not complaint.supporters.has(person) { complaint.homes_at_press[person] = household }
     joined = household.filter_map(it => copy complaint.supporters.get(it)).min()
     _ = complaint.supporters.get_or_insert(
       person,
@@ -286,12 +291,26 @@ fn History.update(edit self, number: Int) {
     (Seen.of(@model.complaints[number - 1].status), @rng.choice(Status.all) else never)
   reply = @steward().post_call(Server.stewarding.update(number, seen, status, "News."))
   edit complaint = @model.complaints[number - 1]
-  expect (reply.status() == 200) == complaint.stands()
-  if complaint.stands() {
+  expect (reply.status() == 200) == complaint.takes_more()
+  if complaint.takes_more() {
     complaint.entries.push(Entry { pen: none })
     complaint.status = status
     if status is :fixed { complaint.letters_when_fixed = @model.letters.size }
   }
+}
+
+// The other complaint may be one that doesn't exist.
+fn History.mark(edit self, recent: Int) {
+  other = @rng.between(1, @model.complaints.size + 1)
+  is_recent_the_main = other <= @model.complaints.size and @rng.chance(0.7)
+  (number, main) = if is_recent_the_main { (other, recent) } else { (recent, other) }
+  earlier = @model.complaints.map(it => it.households())
+  may = @model.mark("admin", number, main)
+  expect (@steward().post_call(Server.duplicates.mark(number, main)).status() == 200) == may
+  if not may { return }
+  for each_number in [number, main] { @compare_thread(each_number) }
+  total = @steward().send(Server.threads.read(main)).supporters
+  expect earlier[main - 1] <= total <= earlier[main - 1] + earlier[number - 1]
 }
 
 // ## Letters to the landlord
@@ -338,7 +357,7 @@ fn History.cancel(edit self) {
   @model.letters[index].is_cancelled = true
   for number in @model.letters[index].totals.keys() {
     edit complaint = @model.complaints[number - 1]
-    if complaint.stands() { complaint.entries.push(Entry { pen: none }) }
+    if complaint.takes_more() { complaint.entries.push(Entry { pen: none }) }
   }
 }
 
@@ -349,6 +368,7 @@ fn History.compare_thread(edit self, number: Int) {
   expect shown.letters.size == expected.entries.size and shown.status == expected.status
   expect shown.supporters == expected.households()
     and (shown.title is not none) == expected.stands()
+    and shown.same_as == expected.same_as
   expect @steward().send(Server.deadlines.read(number))?.day == @model.deadline(number).map(date_of)
   for position, letter in shown.letters {
     entry = expected.entries[position]
@@ -363,7 +383,7 @@ fn History.compare_thread(edit self, number: Int) {
 
 fn History.compare_board(self) {
   listing = @steward().send(Server.board.list(board.Filter {}))
-  closed = @model.complaints.count(it => it.status is :fixed or not it.stands())
+  closed = @model.complaints.count(it => not it.is_unresolved())
   expect (listing.unresolved_count, listing.closed_count)
     == (@model.complaints.size - closed, closed)
   for shown in listing.complaints {

@@ -22,6 +22,8 @@ pub data Complaint {
   witnesses: List<Text>,                // who has lived where they do now since it was posted
   supporters: Map<Text, Text> = Map(),  // the apartment that each is counted under
   letters_when_fixed: Size = 0,         // how many letters there were when it was last marked fixed
+  homes_at_press: Map<Text, List<Text>> = Map(),  // who each supporter lived with when they pressed
+  same_as: Int? = none,
 }
 
 // `totals` has each complaint's number, and the total of support that the letter gives for it.
@@ -150,7 +152,51 @@ pub fn Complaint.stands(self) -> Bool { @entries[0].has_words }
 
 pub fn Complaint.households(self) -> Size { Set.of(@supporters.values()).size }
 
-pub fn Complaint.is_unresolved(self) -> Bool { @stands() and @status != :fixed }
+pub fn Complaint.takes_more(self) -> Bool { @stands() and @same_as is none }
+
+pub fn Complaint.is_unresolved(self) -> Bool { @takes_more() and @status != :fixed }
+
+// The complaint that this one's support counts toward.
+pub fn Model.main_of(self, number: Int) -> Int {
+  if @complaints[number - 1].same_as is some(main) { @main_of(main) } else { number }
+}
+
+// A complaint and all of its duplicates, with the oldest first.
+fn Model.family_of(self, number: Int) -> List<Int> {
+  List.filled_by(@complaints.size, it => it + 1).filter(it => @main_of(it) == number)
+}
+
+// Whether a steward's press could tell them something about a household that isn't their own.
+pub fn Model.would_pry(self, steward: Str, number: Int) -> Bool {
+  @family_of(number).any(each_number => {
+    not @household_of(steward).all(it => @complaints[each_number - 1].witnesses.has(it))
+  })
+}
+
+// Returns false if it has to be refused.
+pub fn Model.mark(edit self, steward: Str, number: Int, main: Int) -> Bool {
+  if number == main or main > @complaints.size or @deadline(number) is not none { return false }
+  if not [number, main].all(it => @complaints[it - 1].is_unresolved()) { return false }
+  [older, newer] = [number, main].sorted_by(it => @family_of(it)[0]) else never
+  may_support_older = @lodgings.has(steward) and not @would_pry(steward, older)
+  if @complaints[newer - 1].supporters.has(steward) and not may_support_older { return false }
+
+  (duplicate, was) = (copy @complaints[number - 1], copy @complaints[main - 1])
+  for person, apartment in duplicate.supporters {
+    if was.supporters.has(person) { continue }
+    home_then = duplicate.homes_at_press.get(person) else never
+    joined = @household_of(person)
+      .filter(it => home_then.has(it) or was.homes_at_press.get(it)?.has(person) == true)
+      .filter_map(it => copy was.supporters.get(it))
+    @complaints[main - 1].supporters[person] = joined.min() else apartment
+    @complaints[main - 1].homes_at_press[person] = home_then
+  }
+
+  for each_number in [number, main] { @complaints[each_number - 1].entries.push(Entry { pen: none }) }
+  @complaints[number - 1].same_as = main
+  @complaints[number - 1].supporters = Map()
+  true
+}
 
 pub fn Mailing.counts_for(self, number: Int) -> Bool { not @is_cancelled and @totals.has(number) }
 

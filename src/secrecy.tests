@@ -4,6 +4,7 @@ import calls { ExportCall }
 import server/scenarios { Reply, TestClient, anonymous, checkpoint, wait }
 import server/two_worlds
 import ./access { signing_in }
+import ./duplicates
 import ./elm_street { send_letter }
 import ./letter_writing
 import ./main { play }
@@ -89,6 +90,23 @@ test "nobody outside a household can tell that it's the one supporting a complai
     )
     sample.reply(b.ann, 1, no_facts)
     _ = send_letter(b.steward, [1])
+  })
+}
+
+test "nor once that complaint has been marked as a duplicate" {
+  set_time_limit(5m)
+  two_worlds.run(play, except: signing_in, worlds => {
+    b = block()
+    for _ in 1..=2 { _ = sample.complain(b.ann, no_facts) }
+    b.ann.send(Server.support.set(1, true))
+    _ = worlds.secretly_either(
+      owner: b.di,
+      outsiders: [copy b.steward, copy b.ann],
+      () => b.di.post_call(Server.support.set(2, true)),
+      () => b.flo.post_call(Server.support.set(2, true)),
+    )
+    _ = b.steward.send(Server.duplicates.preview(2, 1))
+    b.steward.send(Server.duplicates.mark(2, 1))
   })
 }
 

@@ -128,6 +128,23 @@ def write_to_the_landlord(steward, reader):
     assert reader.call("board/list", filter={"shelf": "overdue"})["overdue_count"] == 0
 
 
+def mark_duplicates(steward, neighbors):
+    """Everyone's support is carried along a chain of all the complaints that have no deadline."""
+    for number in (COMPLAINTS, COMPLAINTS - 1):
+        for neighbor in neighbors:
+            neighbor.call("support/set", number=number, is_supporting=True)
+    for number in range(COMPLAINTS, 20, -1):
+        pair = {"number": number, "main": number - 1}
+        assert steward.call("duplicates/preview", **pair) == f"Radiator {number - 2}"
+        steward.call("duplicates/mark", **pair)
+
+    reader = neighbors[0]
+    assert reader.call("board/list", filter={"shelf": "closed"})["closed_count"] == COMPLAINTS - 20
+    assert reader.call("support/is_mine", number=COMPLAINTS)
+    reader.call("support/set", number=COMPLAINTS, is_supporting=False)
+    assert reader.call("threads/read", number=20)["supporters"] == NEIGHBORS - 1
+
+
 settings = {"SMTP": "log", "ADMIN_EMAIL": "steward@example.com", "ADMIN_PASSWORD": "a-password"}
 with open("server.log", "w") as log:
     server = subprocess.Popen(
@@ -139,6 +156,7 @@ try:
     use_the_board(neighbors)
     flood_a_thread(flooders=neighbors[1:], reader=neighbors[0])
     write_to_the_landlord(steward, reader=neighbors[0])
+    mark_duplicates(steward, neighbors)
 finally:
     server.terminate()
     server.wait()
