@@ -23,14 +23,16 @@ export mutation mark(
   number: Int,
   main: Int,
 ) {
+  // The rules only know who is asking by `tx`.
+  if steward.id != tx.user_id { panic("a change is made for its caller") }
   check_pair(db, access.steward(steward), number, main)
-  day = zone.to_local(tx.now).date
-  db.add_post(number, update(day, :same_as(main)))
-  db.add_post(main, update(day, :repeated_by(number)))
-  _ = db.threads.update(number, thread => { thread.same_as = main })
-  oldest = min(db.oldest_of(number), db.threads.get(main)?.oldest_duplicate else number)
-  _ = db.threads.update(main, thread => { thread.oldest_duplicate = oldest })
   db.carry_support(number, main)
+  day = zone.to_local(tx.now).date
+  oldest = min(db.oldest_of(number), db.threads.get(main)?.oldest_duplicate else number)
+  db.add_post(number, update(day, :same_as(main)))
+  _ = db.threads.update(number, thread => { thread.same_as = main })
+  db.add_post(main, update(day, :repeated_by(number)))
+  _ = db.threads.update(main, thread => { thread.oldest_duplicate = oldest })
 }
 
 fn check_pair(db: State, steward: Reader, number: Int, main: Int) {

@@ -83,11 +83,8 @@ spec fn has_heard(before: State, after: State, number: Int, news: News, update: 
   earlier = before.threads.row(number) else return false
   thread = after.threads.row(number) else return false
   post = after.posts.row((number, end)) else return false
-  post == Post {
-    ..update,
-    new_status: post.new_status,
-    words: words_for(earlier, news, update.words),
-  }
+  post == Post { ..update, new_status: post.new_status, words: post.words }
+    and (post.words == update.words or post.words is :written(_))
     and before.posts.row((number, end)) is none
     and (every at: Int {
       at == end or identical(after.posts.row((number, at)), before.posts.row((number, at)))

@@ -19,9 +19,9 @@ pub data Entry {
 pub data Complaint {
   entries: List<Entry> = [],
   status: Status = :open,
-  witnesses: List<Text>,                // who has lived where they do now since it was posted
+  witnesses: List<Text>,  // who has lived where they do now since it was posted
   supporters: Map<Text, Text> = Map(),  // the apartment that each is counted under
-  letters_when_fixed: Size = 0,         // how many letters there were when it was last marked fixed
+  letters_when_fixed: Size = 0,  // how many letters there were when it was last marked fixed
   homes_at_press: Map<Text, List<Text>> = Map(),  // who each supporter lived with when they pressed
   same_as: Int? = none,
 }
@@ -192,7 +192,10 @@ pub fn Model.mark(edit self, steward: Str, number: Int, main: Int) -> Bool {
     @complaints[main - 1].homes_at_press[person] = home_then
   }
 
-  for each_number in [number, main] { @complaints[each_number - 1].entries.push(Entry { pen: none }) }
+  for each_number in [number, main] {
+    @complaints[each_number - 1].entries.push(Entry { pen: none })
+  }
+
   @complaints[number - 1].same_as = main
   @complaints[number - 1].supporters = Map()
   true

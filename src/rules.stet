@@ -127,22 +127,37 @@ fn backings_are_own(before: State, after: State, user_id: Str) -> Bool {
 
     backing = new_backing else return backer == user_id
     home_id = before.residents.get(backer)?.household_id
-    is_with_housemate = home_id is some(home) and before.people_in(home).any(id => {
-      before.backings.get((id, thread))?.household_id == backing.household_id
-    })
-
     carried = carried_to(before, after, backer, thread)
     (backer == user_id or carried is not none)
       and old_backing is none
       and backing.thread == thread
-      and (backing.household_id == (carried?.household_id else home_id) or is_with_housemate)
+      and (backing.household_id == (carried?.household_id else home_id)
+        or is_with_housemate(before, backer, thread, backing.household_id))
   })
+}
+
+// Whether the support of someone who lives with this person is counted under that household.
+fn is_with_housemate(state: State, person_id: Str, thread: Int, household_id: Str) -> Bool {
+  home_id = state.residents.get(person_id)?.household_id else return false
+  state.people_in(home_id).any(id => state.backings.get((id, thread))?.household_id == household_id)
 }
 
 // Someone's support of the complaint that this change marks as a duplicate of `main`.
 fn carried_to(before: State, after: State, backer: Str, main: Int) -> Backing? {
   :repeated_by(duplicate) = try new_marking(before, after, main) else return none
   before.backings.get((backer, duplicate))
+}
+
+// A complaint's total is its number of rows in `support`, whose key is the household.
+fn is_support_counted(before: State, after: State) -> Bool {
+  after.backings.totals_match(
+    before.backings,
+    key: backing => (backing.thread, copy backing.household_id),
+    amount: _ => 1,
+    totals: after.support,
+    totals_before: before.support,
+    total: backers => backers,
+  )
 }
 
 // Wherever they've moved, a press adds nothing if someone in the same household supports already.
@@ -362,7 +377,8 @@ fn newly_same_as(before: State, after: State, thread: Int) -> Int? {
 
 // What the post that a change adds to a thread says of another complaint.
 fn new_marking(before: State, after: State, thread: Int) -> Marking? {
-  after.posts.get((thread, before.posts.count_under(thread)))?.marking
+  next = (thread, before.posts.count_under(thread))
+  if before.posts.has(next) { none } else { after.posts.get(next)?.marking }
 }
 
 // The main complaint isn't a duplicate itself, so following the links never goes in a circle.
@@ -401,7 +417,7 @@ fn marking_spoils_nothing(before: State, after: State) -> Bool {
     (is_now.title, is_now.status, is_now.deadlines) == (was.title, was.status, was.deadlines)
       and after.supporters(main) >= before.supporters(main)
       and after.backings.count_by(it => it.thread, number) == 0
-      and after.posts.all_old_rows(before.posts, _ => false)
+      and after.posts.all_changes(before.posts, (_, old_post, _) => old_post is none)
       and after.letters.all_changes(before.letters, (_, _, _) => false)
   })
 }

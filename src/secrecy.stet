@@ -8,6 +8,7 @@ import ./board
 import ./deadlines
 import ./desk
 import ./drafting { Draft }
+import ./duplicates
 import ./letter_writing
 import ./letters
 import ./people
@@ -130,6 +131,22 @@ pub fn preview_keeps_secrets(
   before = outcome(() => letter_writing.preview(staff, db, now, zone, draft))
   db.swap_secrets(swap)
   after = outcome(() => letter_writing.preview(staff, db, now, zone, draft))
+  proof_only(identical(before, after))
+}
+
+pub fn pair_keeps_secrets(
+  edit db: State,
+  staff: Staff,
+  number: Int,
+  main: Int,
+  swap: Swap,
+) -> ProofOnly<Bool> fails nothing {
+  claim result
+
+  if swap.person_id == staff.id { return proof_only(true) }
+  before = outcome(() => duplicates.preview(staff, db, number, main))
+  db.swap_secrets(swap)
+  after = outcome(() => duplicates.preview(staff, db, number, main))
   proof_only(identical(before, after))
 }
 

@@ -69,20 +69,40 @@ pub fn State.stop_backing(edit self, tx: saved_state.Tx, thread: Int) {
 
 // Moves all of a duplicate's support to the main complaint. Someone who supports both counts once.
 pub fn State.carry_support(edit self, duplicate: Int, main: Int) {
+  require duplicate != main
+
+  // Housemates are looked up in this, so the order of the givers makes no difference.
   earlier = copy self
-  for (giver, _) in earlier.backings.all_with_key(it => it.thread, duplicate).keys() {
-    given = earlier.backings.get((giver, duplicate)) else panic("the index has just listed it")
+  keys = earlier.backings.all_with_key(it => it.thread, duplicate).keys()
+  for done, (giver, _) in keys {
+    invariant others_stay(old self, self, duplicate, main)
+    invariant @total(main) >= (old self).total(main)
+    invariant every id: Text {
+      if keys[..done].any(it => it.0 == id) {
+        is_carried(old self, self, id, duplicate, main)
+      } else {
+        identical(@backings.row((id, duplicate)), earlier.backings.row((id, duplicate)))
+          and identical(@backings.row((id, main)), earlier.backings.row((id, main)))
+      }
+    }
+
+    given = @backings.get((giver, duplicate)) else panic("the index has just listed it")
+    if given.thread != duplicate { panic("a backing is saved under its own thread") }
     @remove_backing(giver, duplicate)
     if @backings.has((giver, main)) { continue }
     household_id = earlier.housemates_support(giver, given, main) else given.household_id
     @add_backing(giver, Backing { ..given, thread: main, household_id })
   }
+
+  if @backings.count_by(it => it.thread, duplicate) > 0 { panic("the index listed them all") }
 }
 
 // The apartment that a housemate's support of the main complaint is counted under, since they may
 // have moved house between their presses. People who only came together after both had pressed
 // stay apart, or a steward could find the supporters by moving them just before marking.
 fn State.housemates_support(self, giver: Str, given: Backing, main: Int) -> Text? {
+  claim if result is some(household_id) { is_with_housemate(self, giver, main, household_id) }
+
   home_id = try @residents.get(giver)?.household_id
   @people_in(home_id)
     .filter_map(id => {
@@ -97,17 +117,54 @@ fn State.housemates_support(self, giver: Str, given: Backing, main: Int) -> Text
 }
 
 fn State.add_backing(edit self, giver: Str, backing: Backing) {
+  claim @backings.differs_only_at(old @backings, (giver, backing.thread))
+  claim identical(@backings.row((giver, backing.thread)), some(backing))
+  claim @total(backing.thread) >= (old self).total(backing.thread)
+
   key = (backing.thread, copy backing.household_id)
   @backings.insert((giver, backing.thread), backing)
   @support.put(key, (@support.get(key) else 0) + 1)
 }
 
 fn State.remove_backing(edit self, giver: Str, thread: Int) {
+  claim @backings.differs_only_at(old @backings, (giver, thread))
+  claim @backings.row((giver, thread)) is none
+  claim every other: Int {
+    (old @backings).row((giver, thread))?.thread == other
+      or @total(other) == (old self).total(other)
+  }
+
   backing = @backings.get((giver, thread)) else return
   @backings.remove((giver, thread))
   key = (backing.thread, backing.household_id)
   backers = @support.get(key) else panic("an invariant counts each backing")
   if backers == 1 { @support.remove(key) } else { @support.put(key, backers - 1) }
+}
+
+// The same as `supporters`, for a proof.
+spec fn State.total(self, thread: Int) -> Int { @support.count_in(:under(thread)) }
+
+// Whether one person's support has left the duplicate, and the main complaint has it once.
+spec fn is_carried(before: State, after: State, giver: Str, duplicate: Int, main: Int) -> Bool {
+  (was, is_now) = (before.backings.row((giver, main)), after.backings.row((giver, main)))
+  after.backings.row((giver, duplicate)) is none
+    and if was is none and before.backings.row((giver, duplicate)) is some(given) {
+      is_now is some(moved)
+        and moved.thread == main
+        and (moved.household_id == given.household_id
+          or is_with_housemate(before, giver, main, moved.household_id))
+    } else {
+      identical(is_now, was)
+    }
+}
+
+// Whether the support of all other complaints is as it was.
+spec fn others_stay(before: State, after: State, duplicate: Int, main: Int) -> Bool {
+  every giver: Text, thread: Int {
+    thread == duplicate
+      or thread == main
+      or identical(after.backings.row((giver, thread)), before.backings.row((giver, thread)))
+  }
 }
 
 // Any change at all to one person's aliases and support in one thread, and whole other tables of

@@ -167,8 +167,7 @@ pub State is saved_state.Stored {
 
     kept_probes = tx.keeps_rule(
       "a steward only supports a complaint if nobody has joined their household since",
-      (not is_steward or backings_are_from_before(before, after))
-        and marking_hides_supporters(before, after, tx.user_id),
+      not is_steward or backings_are_from_before(before, after),
     )
     proved require kept_probes
 
@@ -247,11 +246,17 @@ pub State is saved_state.Stored {
       marking_spoils_nothing(before, after),
     )
     proved require kept_mains
+
+    kept_hidden = tx.keeps_rule(
+      "marking never joins a steward's support to a complaint that they couldn't support",
+      marking_hides_supporters(before, after, tx.user_id),
+    )
+    proved require kept_hidden
   }
 
   // This runs after every change too, and a release tests it on the rows that it starts with.
   fn invariants(before: State, after: State, edit checks: saved_state.Checks) {
-    State { households, residents, aliases, backings, support, .. } = after
+    State { households, residents, aliases, .. } = after
     has_household = residents.all_new_values(
       before.residents,
       it => it.household_id,
@@ -271,17 +276,10 @@ pub State is saved_state.Stored {
     kept_numbers = checks.keeps_rule("aliases are numbered from 0, with no gaps", is_numbered)
     proved require kept_numbers
 
-    // A complaint's total is its number of rows in `support`, whose key is the household.
-    is_counted = backings.totals_match(
-      before.backings,
-      key: backing => (backing.thread, copy backing.household_id),
-      amount: _ => 1,
-      totals: support,
-      totals_before: before.support,
-      total: backers => backers,
+    kept_support = checks.keeps_rule(
+      "a household counts once, and only while it supports",
+      is_support_counted(before, after),
     )
-    kept_support =
-      checks.keeps_rule("a household counts once, and only while it supports", is_counted)
     proved require kept_support
   }
 }
@@ -346,8 +344,16 @@ pub fn State.letter(self, number: Int) -> LandlordLetter? { @letters.get(number)
 
 // The complaint that this one's support counts toward. That's itself, unless it's a duplicate.
 pub fn main_of(threads: store.Table<Int, Thread>, number: Int) -> Int {
+  claim threads.row(result)?.same_as is none
+  claim result == number or threads.row(number)?.same_as is not none
+
   var main = number
-  while threads.get(main)?.same_as is some(next) { main = next }
+  while threads.get(main)?.same_as is some(next) {
+    invariant main == number or threads.row(number)?.same_as is not none
+
+    main = next
+  }
+
   main
 }
 
@@ -367,6 +373,12 @@ pub fn State.oldest_of(self, thread: Int) -> Int {
 
 // Whether everyone in a household was already there when a complaint was posted.
 pub fn State.all_lived_there_before(self, household_id: Str, thread: Int) -> Bool {
+  claim if result {
+    every id: Text {
+      @residents.row(id)?.household_id != household_id or is_settled_since(self, id, thread)
+    }
+  }
+
   opener = @posts.get((thread, 0))?.signature else return false
   @people_in(household_id).all(id => @residents.get(id) is some(it) and it.since <= opener.alias)
 }

@@ -739,14 +739,17 @@ test "only marking moves another's support, and none is lost, made up or put und
 }
 
 test "marking doesn't let a steward's support reach a complaint from before they moved in" {
-  rule = "a steward only supports a complaint if nobody has joined their household since"
-  (since, expected) = each((0, allowed), (1, rule))
+  rule = "marking never joins a steward's support to a complaint that they couldn't support"
+  (since, of_pressing, expected) = each(
+    (0, allowed, allowed),
+    (1, "a steward only supports a complaint if nobody has joined their household since", rule),
+  )
   var two = state_with_two()
   two.residents.put("sam", Resident { household_id: "di", since })
   var marked = copy two
   force_mark(edit marked, 1, 2)
   support = Backing { thread: 2, household_id: "di" }
-  expect verdict_from(marked, "sam", :steward, db => db.add_backing("sam", support)) == expected
+  expect verdict_from(marked, "sam", :steward, db => db.add_backing("sam", support)) == of_pressing
   expect rule == verdict_from(marked, "sam", :steward, db => {
     _ = db.threads.update(2, thread => { thread.oldest_duplicate = none })
   })
