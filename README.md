@@ -1,6 +1,6 @@
 # A Neighbor Upstairs Writes
 
-A tenants' board for an apartment tower. Each post is signed with roughly where its writer lives, as in "A neighbor on floors 7–9, stairwell B". The writer chooses which facts to offer, and the app broadens them until enough households fit. Neighbors reply under a new alias in each thread, and add their household's support. An account may post 10 complaints and 100 replies a day. A steward keeps the register, and writes letters to the landlord that leave out every byline and alias. Each letter sets a deadline, and the board shows what's overdue. NOTES.md has the rules.
+A tenants' board for an apartment tower. Each post is signed with roughly where its writer lives, as in "A neighbor on floors 7–9, stairwell B". The writer chooses which facts to offer, and the app broadens them until enough households fit. Neighbors reply under a new alias in each thread, and add their household's support. An account may post 10 complaints and 100 replies a day. A steward keeps the register, and writes letters to the landlord that leave out every byline and alias. Each letter sets a deadline, and the board shows what's overdue. When several complaints are about the same thing, a steward marks the rest as duplicates of one, which then has all their support. NOTES.md has the rules.
 
 ## Starting it
 
@@ -15,13 +15,16 @@ The checks are `stet prove --thorough` and `stet test --thorough --scripts`.
 - When someone posts, all the bylines under their alias, taken together, fit at least the agreed number of households. An empty apartment isn't counted, and none is counted twice. A household that's added, joins or is corrected onto a floor gives no cover to an older alias.
 - A byline is true of its writer's home. An alias belongs to one person and one thread. Only they can post under it, and not once they've moved.
 - A new alias is saved with its thread and its first post, which its name is made from, and those never change. That different ones give different names is only tested.
-- An apartment counts once in support of a complaint, and only while someone who is counted under it hasn't taken their support back. A press never raises the total if a housemate supports already, even from an earlier home. Two people who both pressed before they moved in together still count as two. Nobody gives or takes back another's support. A steward only gives it if everyone in their household was there when the complaint was posted.
+- An apartment counts once in support of a complaint, and only while someone who is counted under it hasn't taken their support back. A press never raises the total if a housemate supports already, even from an earlier home. Two people who both pressed before they moved in together still count as two. Nobody gives or takes back another's support, and it only moves from a duplicate to its main complaint. A steward only gives it if everyone in their household was there when the complaint and its oldest duplicate were posted.
 - No account posts more than 10 complaints or 100 replies as a neighbor that show the same day. A count only changes when its own account posts, and never goes down.
 - Nobody rewrites a post. Only its writer can withdraw its words, and only a steward can take them down or post an update.
 - A complaint keeps its topic, and only a new post changes how it stands. A neighbor's post can only reopen one that's fixed. One that has been removed loses its title, and takes no more posts or support.
+- Only a steward marks a duplicate, and it's for good. The two complaints are different and unresolved, and the duplicate has no deadline. Each gets a post that links to the other, and the duplicate then takes no more posts or support. That the page shows those links, and that a valid marking is taken, are only tested.
+- Marking never lowers the main complaint's total, changes its title, topic, status or deadline, or changes an earlier post or a letter. Each of the duplicate's supporters then supports the main complaint, under the same apartment or a housemate's, and a person or an apartment that supported both counts once. That none is left behind is also checked on every call. That housemates who moved between their presses count once is only tested.
+- A steward who supports the newer of two complaints only marks them if they could support the older.
 - Only a steward changes the register or the agreed number, and each change adds a line to a history that's never edited. What the line says is only tested.
 - Nobody but a neighbor or a steward changes anything on the board. A change to the board never touches anyone's name or request, the register or its history.
-- Only a steward records a letter. It never changes, unless a steward cancels it, which leaves only its number, its date and a reason. Each of its complaints that hasn't been removed then gets a post that links to it. What that post says is only tested.
+- Only a steward records a letter. It never changes, unless a steward cancels it, which leaves only its number, its date and a reason. Each of its complaints that isn't removed or a duplicate then gets a post that links to it. What that post says is only tested.
 - Any total of support in a letter was the true one when it was recorded, and at least the agreed number. That a large enough total is always given is only tested.
 - A complaint only gains a deadline from a new letter, and keeps it until that letter is cancelled or the complaint is fixed. Marking it fixed ends all of them. That each new letter gives one, and that cancelling ends it, is only tested.
 - Nobody sets another's name, or asks to be let in for them.
@@ -34,12 +37,12 @@ The checks are `stet prove --thorough` and `stet test --thorough --scripts`.
 - A neighbor's complaint is taken if enough households have joined, their count for the day is under 10, and how it would be signed hasn't changed since they looked. That other valid requests are taken is only tested.
 
 **For support** (src/support.stet):
-- A neighbor or a steward can always take back their support, even from a complaint that has been removed. That the page offers it is only tested.
+- A neighbor or a steward can always take back their support, even from a complaint that has been removed. That the page offers it, and that taking it back from a duplicate finds the right main complaint, are only tested.
 
 **For previewing and recording a letter** (src/letter_writing.stet, src/drafting.stet and src/rows.stet):
 - All of a letter's text is what the steward's form sent as From, To and the requests. The rest is numbers, dates and topics. That the form only starts with text from earlier letters, and that the page adds nothing from the board, is only tested.
-- The letter that's saved is the one that the steward's page sent back as previewed. That the page sends back what it drew, that a valid letter is taken, and that one with a fixed or removed complaint isn't, are only tested.
-- Recording a letter never makes any complaint's deadline later, or ends it. A complaint's deadline is the earliest that it has, and a fixed or removed one has none. Counting the days overdue, and the "Overdue" tab, are only tested.
+- The letter that's saved is the one that the steward's page sent back as previewed. That the page sends back what it drew, that a valid letter is taken, and that one with a fixed or removed complaint or a duplicate isn't, are only tested.
+- Recording a letter never makes any complaint's deadline later, or ends it. A complaint's deadline is the earliest that it has, and a fixed or removed one has none. Counting the days overdue, the "Overdue" tab, and what an update says of an earlier deadline are only tested.
 
 **For each of today's queries** (src/secrecy.stet). A new query has to be added there.
 - What one person is sent, even a steward, doesn't depend on the record of which aliases or support are anyone else's. Nor does it depend on which households support a complaint, but only on how many, or on anyone's count of posts for the day. That includes refusals. For the stewards' list of people, it's proved of each row.
@@ -53,13 +56,14 @@ That every neighbor's household is in the register is checked on each change as 
 The compiler also refuses any code that sets someone's password or address for them (package.stet), since whoever could do that could sign in as a writer.
 
 ## What's only tested
-Everything else, including the whole page, and that only a steward can list people, change their accounts or preview a letter.
-- src/histories.tests draws histories of 220 steps, which mix posts, support, withdrawals, letters and cancellations with moves, corrections, restarts, passing days and changes to the agreed number and the band. After each step it compares the server with a plain model, and it checks the page's warning before each withdrawal and its button before each press of support. Before each complaint, it checks that the agreed number of households would get the same byline from an untouched form, unless their band is too empty.
+Everything else, including the whole page, and that only a steward can list people, change their accounts, or preview a letter or a marking.
+- src/histories.tests draws histories of 230 steps, which mix posts, support, withdrawals, duplicates, letters and cancellations with moves, corrections, restarts, passing days and changes to the agreed number and the band. After each step it compares the server with a plain model, and it checks the page's warning before each withdrawal and its button before each press of support. Before each complaint, it checks that the agreed number of households would get the same byline from an untouched form, unless their band is too empty.
 - src/secrecy.tests plays each scene twice, with different writers or supporters or in a different order, and compares every reply that an outsider gets. That's the check that nothing shows in what order replies were written across threads, and that nobody else's mutation shows who has reached a limit. Another test there reads the server's log.
 - src/daily_limits.tests checks that the limits start again at the tower's midnight, that a refused or repeated post adds nothing to a count, and that a refusal keeps the writer's text.
 - src/letter_form.tests and src/letters.tests read back the steward's form, the list of letters and the printout. src/deadlines.tests checks what's overdue from day to day, and at the tower's midnight.
+- src/duplicates.tests checks the totals after a marking, including for households that have moved, and each refusal. src/duplicate_screens.tests reads back the steward's dialog, the board and both threads.
 - src/state.tests breaks the rules on purpose, and expects the right one to object.
-- Other scenes cover screens that are out of date, people acting at once, lost replies and crashes. test/full_tower.py runs the built server with 1,000 households in the register, floods one thread, and records 200 letters of the largest size.
+- Other scenes cover screens that are out of date, people acting at once, lost replies and crashes. test/full_tower.py runs the built server with 1,000 households in the register, floods one thread, records 200 letters of the largest size, and marks a chain of 280 duplicates.
 
 ## What it doesn't hide
 - **Whoever can read the server's disk or its backups can tell who wrote what,** and may find words that have been withdrawn. A proxy's access log would show who posted when. So don't let the landlord host it, or a steward whom tenants wouldn't trust with that.
@@ -74,8 +78,12 @@ Everything else, including the whole page, and that only a steward can list peop
 - Each alias is counted by itself. In a thread where nearly everyone on a floor has written, a reader who knows who has an account can rule people out, and even name a writer. If all three accounts on floor 2 have signed "floor 2", a fourth alias that's one of 4 households on floors 1–2 is the account on floor 1.
 - A steward is trusted to record the agreed number and keep a true register. One who lets in made-up neighbors makes every crowd smaller than it looks.
 - Whoever is in a household can tell whether it supports a complaint, by pressing support and watching the total. A steward can't try that from apartment to apartment with their own account. They still can with a second account or a willing tenant's, or for a household that they entered or made up before the complaint was posted. Each such move is listed in the register's history.
+- A household counts once, so a marking shows how many supported both complaints. If each had one supporter and the total stays at one, readers may guess that the same household wrote both.
 
 So that a steward can't uncover supporters by moving people, a total can be a little stale. Someone who has left or been blocked still counts, and the next household in that apartment adds nothing.
+
+## A duplicate is for good
+A duplicate stays closed whatever happens to the main complaint, even its removal, and its support stays there too. So if the main complaint's writer withdraws it, or it's taken down, someone has to post the problem again, and neighbors have to support it again. A marking that was a mistake can't be undone either.
 
 ## Reading the code
 Start with share/bylines.stet and src/broadening.stet, then src/rows.stet and src/state.stet. src/access.stet says who may do what, and src/secrets.stet is the only way to the tables that tie people to aliases, or count their posts. The screens are in site/src/. A `Letter` in src/threads.stet and site/src/letter.stet is a post, and one to the landlord is a `LandlordLetter`.
