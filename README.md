@@ -11,44 +11,78 @@ Open http://127.0.0.1:8081 and sign in with those, as the steward. Under Registe
 The checks are `stet prove --thorough` and `stet test --thorough --scripts`.
 
 ## What's proved
-**For every mutation, including any that's added later** (src/state.stet and src/rules.stet):
-- When someone posts, all the bylines under their alias, taken together, fit at least the agreed number of households. An empty apartment isn't counted, and none is counted twice. A household that's added, joins or is corrected onto a floor gives no cover to an older alias.
-- A byline is true of its writer's home. An alias belongs to one person and one thread. Only they can post under it, and not once they've moved.
-- A new alias is saved with its thread and its first post, which its name is made from, and those never change. That different ones give different names is only tested.
-- An apartment counts once in support of a complaint, and only while someone who is counted under it hasn't taken their support back. A press never raises the total if a housemate supports already, even from an earlier home. Two people who both pressed before they moved in together still count as two. Nobody gives or takes back another's support, and it only moves from a duplicate to its main complaint. A steward only gives it if everyone in their household was there when the complaint and its oldest duplicate were posted.
-- No account posts more than 10 complaints or 100 replies as a neighbor that show the same day. A count only changes when its own account posts, and never goes down.
+These rules are proved of the server. **The page is only tested,** including that it draws what the server sent, and sends back what it drew. Most of the rules say what can't happen, so **that a valid request is accepted is only tested,** unless a rule says otherwise.
+
+### For every change, including any kind that's added later
+These are in src/state.stet and src/rules.stet.
+
+**Bylines and aliases**
+- When someone posts, all the bylines under their alias, taken together, fit at least the agreed number of households. Only households that are on the board count, once each, and only if they've been in the same place since the alias was first used.
+- A byline is true of its writer's home.
+- An alias belongs to one person and one thread. Only they can post under it, and not once they've moved.
+- An alias is named after its thread and its first post, which never change. That no two aliases get the same name is only tested.
+
+**Posts**
+- Only a neighbor or a steward changes anything on the board. Doing so leaves no mark on anyone's name, their request to be let in, the register or its history.
+- No account posts more than 10 complaints or 100 replies as a neighbor that show the same day. Only its own posts change its count, which never goes down.
 - Nobody rewrites a post. Only its writer can withdraw its words, and only a steward can take them down or post an update.
-- A complaint keeps its topic, and only a new post changes how it stands. A neighbor's post can only reopen one that's fixed. One that has been removed loses its title, and takes no more posts or support.
-- Only a steward marks a duplicate, and it's for good. The two complaints are different and unresolved, and the duplicate has no deadline. Each gets a post that links to the other, and the duplicate then takes no more posts or support. That the page shows those links, and that a valid marking is taken, are only tested.
-- Marking never lowers the main complaint's total, changes its title, topic, status or deadline, or changes an earlier post or a letter. Each of the duplicate's supporters then supports the main complaint, under the same apartment or a housemate's, and a person or an apartment that supported both counts once. That none is left behind is also checked on every call. That housemates who moved between their presses count once is only tested.
-- A steward who supports the newer of two complaints only marks them if they could support the older.
+- A complaint keeps its topic, and only a new post changes its status. All that a neighbor's post can do is reopen one that's fixed.
+- A complaint that has been removed loses its title, and takes no more posts or support.
+
+**Support**
+- Nobody gives or takes back another's support. It only ever moves from a duplicate to its main complaint.
+- A household counts once in support of a complaint. What's proved is that no apartment is counted twice, that one only counts while someone's support is saved under it, and that a press adds nothing if a present housemate supports already. After a move, one household can still count as two, or two as one (REVIEWS.md). That any other press raises the total, and that the board and the thread give that total, are only tested.
+- A steward only adds their support if everyone in their household was there when the complaint, and its oldest duplicate, were posted.
+
+**Duplicates**
+- Only a steward marks a duplicate, and it's for good. The two complaints are different and unresolved, and the duplicate has no deadline.
+- Each of the two gets a post that links to the other. The duplicate then takes no more posts or support.
+- Marking never lowers the main complaint's total, or changes its title, topic, status or deadline. Nor does it change an earlier post or a letter.
+- The duplicate's supporters then support the main complaint, each under the same apartment as before or a housemate's. That none is left behind is checked on every call.
+- A household that supported both counts once. What's proved is that no person or apartment is counted twice. For people who have moved it's only tested, and REVIEWS.md has a case that fails.
+- A steward who supports the newer of two complaints can only mark them if they could support the older. Another steward still can.
+
+**Letters and deadlines**
+- Only a steward records a letter. It never changes, unless a steward cancels it, which leaves only its number, its date and a reason.
+- When a letter is cancelled, each of its complaints gets a post that links to it, unless the complaint has been removed or is a duplicate. What that post says is only tested.
+- A total of support in a letter is what the complaint had when the letter was recorded, and at least the agreed number. That a large enough total is always given is only tested.
+- A complaint only gains a deadline from a new letter. It keeps it until that letter is cancelled, or the complaint is fixed or removed. Reopening it brings no deadline back. That each new letter gives one, and that cancelling ends it, are only tested.
+
+**The register and accounts**
 - Only a steward changes the register or the agreed number, and each change adds a line to a history that's never edited. What the line says is only tested.
-- Nobody but a neighbor or a steward changes anything on the board. A change to the board never touches anyone's name or request, the register or its history.
-- Only a steward records a letter. It never changes, unless a steward cancels it, which leaves only its number, its date and a reason. Each of its complaints that isn't removed or a duplicate then gets a post that links to it. What that post says is only tested.
-- Any total of support in a letter was the true one when it was recorded, and at least the agreed number. That a large enough total is always given is only tested.
-- A complaint only gains a deadline from a new letter, and keeps it until that letter is cancelled or the complaint is fixed. Marking it fixed ends all of them. That each new letter gives one, and that cancelling ends it, is only tested.
 - Nobody sets another's name, or asks to be let in for them.
 
-**For posting a complaint or a reply** (src/writing.stet and src/fair_signing.stet). A new mutation that posts would have to claim these too.
-- The byline that's saved shows only facts that the writer chose, and no other safe choice fits fewer households. Along with the alias's earlier bylines it may say more, if the bands have been redrawn. Bands are counted from the register's lowest floor. Which of two equal bylines is given is only tested.
-- The post is saved under the byline and the alias that the writer's page sent back as shown, or under a new alias if that's what it said. That a writer keeps their alias for as long as it's safe is only tested. The previews that the server sends have those same bylines. That the page draws them, and sends back what it drew, is only tested.
-- A writer who goes on under an alias is first offered a byline that adds nothing to what it has shown. That the form starts with that choice is only tested.
-- A thread's posts are turned into what readers are sent with their words, bylines and counts as saved, and no more than 101 at once. Which page is fetched, what a post's bylines are said to add up to, and the board's excerpts are only tested.
-- A neighbor's complaint is taken if enough households have joined, their count for the day is under 10, and how it would be signed hasn't changed since they looked. That other valid requests are taken is only tested.
+### For today's ways of writing and reading
+New code would need its own proofs of these.
 
-**For support** (src/support.stet):
-- A neighbor or a steward can always take back their support, even from a complaint that has been removed. That the page offers it, and that taking it back from a duplicate finds the right main complaint, are only tested.
+**Posting a complaint or a reply** (src/writing.stet, src/fair_signing.stet and src/desk.stet)
+- A byline shows only facts that its writer chose, and no other safe byline of those facts fits fewer households. If the bands have been redrawn, it may say more when it's read along with the alias's earlier bylines. Which of two equal bylines is given is only tested.
+- Bands are counted from the register's lowest floor.
+- A post is saved under the byline and the alias that its writer was shown, or under a new alias if they were told to expect one. That they keep an alias for as long as it's safe is only tested.
+- A writer who goes on under an alias is first offered a byline that adds nothing to what it has shown.
+- A neighbor's complaint is accepted if enough households have joined, they've posted fewer than 10 that day, and how it would be signed hasn't changed since they looked.
 
-**For previewing and recording a letter** (src/letter_writing.stet, src/drafting.stet and src/rows.stet):
-- All of a letter's text is what the steward's form sent as From, To and the requests. The rest is numbers, dates and topics. That the form only starts with text from earlier letters, and that the page adds nothing from the board, is only tested.
-- The letter that's saved is the one that the steward's page sent back as previewed. That the page sends back what it drew, that a valid letter is taken, and that one with a fixed or removed complaint or a duplicate isn't, are only tested.
-- Recording a letter never makes any complaint's deadline later, or ends it. A complaint's deadline is the earliest that it has, and a fixed or removed one has none. Counting the days overdue, the "Overdue" tab, and what an update says of an earlier deadline are only tested.
+**Reading a thread** (src/threads.stet)
+- Posts are sent with the words, bylines and counts of households that were saved, and no more than 101 at once. Which posts are on a page, what an alias's bylines are said to add up to, and the board's excerpts are only tested.
 
-**For each of today's queries** (src/secrecy.stet). A new query has to be added there.
-- What one person is sent, even a steward, doesn't depend on the record of which aliases or support are anyone else's. Nor does it depend on which households support a complaint, but only on how many, or on anyone's count of posts for the day. That includes refusals. For the stewards' list of people, it's proved of each row.
-- The queries that neighbors read the board, the letters and the tower with refuse anyone who is neither a steward nor in a household.
+**Taking back support** (src/support.stet)
+- A neighbor or a steward can always take back their support, even from a complaint that has been removed. That doing so in a duplicate's thread finds the right main complaint is only tested.
 
-**Where the proofs stop.** They take the word of Stet's store and accounts, and say nothing of a call that panics, or of how long one takes. The rules are about changes, and not about rows that an earlier release saved. No rule says that a post's day is the true one. The secrecy proofs are about what a query reads, so they don't cover a mutation's reply, or a secret that a mutation copies into a post or into the accounts.
+**Previewing and recording a letter** (src/letter_writing.stet, src/drafting.stet and src/rows.stet)
+- A letter's only text is the From, the To and the requests that the steward sent. The rest is numbers, dates and topics. That the form starts with nothing but text from earlier letters is only tested.
+- The letter that's recorded is the one that was previewed. That it can't include a complaint that's fixed, removed or a duplicate is only tested.
+- A complaint's deadline is the earliest that it has, and recording a letter never makes that later or ends it. Counting the days overdue, the "Overdue" tab, and what an update says of an earlier deadline are only tested.
+
+**Keeping secrets** (src/secrecy.stet)
+- Nothing that a person looks up, even a steward, depends on the record of which aliases are anyone else's, who else supports a complaint, or how much anyone has posted that day. Only the totals of support show. That holds for refusals too, and for each row of the stewards' list of people.
+- Someone who is neither a steward nor in a household is refused the board, the letters and the tower. A steward who has moved out is still a steward.
+
+### Where the proofs stop
+- **They don't stop anyone from working out a secret from what's public.** In particular, a steward can find a complaint's supporters by moving accounts and watching its total, in spite of the rules above. See REVIEWS.md, and "What it doesn't hide" below.
+- The proofs of secrecy are about looking things up. They don't cover the reply to a change, or a secret that a change copies into a post or an account.
+- The rules are about changes, and not about what an earlier release saved.
+- No rule says that a post's day is the true one.
+- The proofs trust Stet's store and accounts. They say nothing of a call that panics, or of how long one takes.
 
 ## What's checked
 That every neighbor's household is in the register is checked on each change as the server runs, and isn't proved. A new release also checks that on the rows that it starts with, along with the totals of support and the numbering of aliases.
@@ -77,7 +111,7 @@ Everything else, including the whole page, and that only a steward can list peop
 - A broad byline can hint that a narrow one was too small. A first form starts on a band, which gives everyone in it the same byline, but a very empty band can still be telling: its few households are broadened to "in the building" while the others aren't. The writer is warned, and may still post.
 - Each alias is counted by itself. In a thread where nearly everyone on a floor has written, a reader who knows who has an account can rule people out, and even name a writer. If all three accounts on floor 2 have signed "floor 2", a fourth alias that's one of 4 households on floors 1–2 is the account on floor 1.
 - A steward is trusted to record the agreed number and keep a true register. One who lets in made-up neighbors makes every crowd smaller than it looks.
-- Whoever is in a household can tell whether it supports a complaint, by pressing support and watching the total. A steward can't try that from apartment to apartment with their own account. They still can with a second account or a willing tenant's, or for a household that they entered or made up before the complaint was posted. Each such move is listed in the register's history.
+- Whoever is in a household can tell whether it supports a complaint, by pressing support and watching the total. A steward isn't meant to be able to try that with their own account, though REVIEWS.md has three bugs that let them. They can also do it with a second account or a willing tenant's, or for a household that they entered or made up before the complaint was posted. Each such move is listed in the register's history.
 - A household counts once, so a marking shows how many supported both complaints. If each had one supporter and the total stays at one, readers may guess that the same household wrote both.
 
 So that a steward can't uncover supporters by moving people, a total can be a little stale. Someone who has left or been blocked still counts, and the next household in that apartment adds nothing.
