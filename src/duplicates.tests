@@ -4,8 +4,10 @@ import ./board { Filter, Shelf }
 import ./elm_street { Street, cold_street, draft, march, recording, send_letter, totals }
 import ./letter_writing
 import ./main { play }
+import ./people { give_role }
 import ./removal
 import ./residents { let_in, move, seen_lodging }
+import ./sample
 import ./sample { answer, no_facts, seen_terms }
 import ./stewarding
 import ./support
@@ -237,6 +239,21 @@ test "moving people once they've pressed doesn't change what a duplicate adds" {
     w.steward.send(Server.residents.remove(seen_lodging(w.steward, "202")))
     w.mark(2, same_as: 1)
     expect total(w, 1) == 4
+  })
+}
+
+// A total that only rose in one of the two would tell them whether 102 supports No. 5.
+test "a steward can't find a supporter by pressing on a new complaint that another steward marks" {
+  supporter = each("102", "203")
+  play(() => {
+    w = cold_street()
+    w.complain("101", :heating, "Still cold", ["101", supporter])
+    give_role(w.steward, "301", :steward)
+    move(w.steward, "admin", "102")
+    number = sample.complain(w.steward, no_facts)
+    pressed = w.steward.post_call(Server.support.set(number, true))
+    w.at("301").send(Server.duplicates.mark(number, 5))
+    expect total(w, 5) == 2 and pressed.status() == 403
   })
 }
 

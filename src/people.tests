@@ -10,6 +10,10 @@ pub fn id_of(steward: TestClient, name: Str) -> Text {
   copy (everyone.first_where(it => it.email == "{name}@example.com") else panic("not listed")).id
 }
 
+pub fn give_role(steward: TestClient, name: Str, role: Role) {
+  steward.send(Server.people.set_role(id_of(steward, name), role))
+}
+
 test "a steward appoints another, removes them, and blocks them" with scenarios, test_tabs {
   play(() => {
     (ann, office) = (joined("ann"), signed_in("admin").open_tab("/people"))
