@@ -170,12 +170,10 @@ fn housemates_count_once(before: State, after: State) -> Bool {
   })
 }
 
-// Everyone in the giver's household was there when the complaint and its duplicates were posted.
-fn backings_are_from_before(before: State, after: State) -> Bool {
+// Any support that's new to a complaint has only moved there from a duplicate.
+fn adds_no_support(before: State, after: State) -> Bool {
   after.backings.all_changes(before.backings, ((backer, thread), _, new_backing) => {
-    if new_backing is none or carried_to(before, after, backer, thread) is not none { return true }
-    is_settled_since(before, backer, thread)
-      and is_settled_since(before, backer, before.oldest_of(thread))
+    new_backing is none or carried_to(before, after, backer, thread) is not none
   })
 }
 

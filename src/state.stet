@@ -166,8 +166,8 @@ pub State is saved_state.Stored {
     proved require kept_once
 
     kept_probes = tx.keeps_rule(
-      "a steward only supports a complaint if nobody has joined their household since",
-      not is_steward or backings_are_from_before(before, after),
+      "a steward never adds support",
+      not is_steward or adds_no_support(before, after),
     )
     proved require kept_probes
 

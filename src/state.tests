@@ -325,14 +325,18 @@ test "a press doesn't raise the total if a housemate supports, even from an earl
   })
 }
 
-test "a steward only supports a complaint if nobody has joined their household since" {
-  rule = "a steward only supports a complaint if nobody has joined their household since"
-  (role, since, expected) =
-    each((Role.steward, 0, allowed), (Role.steward, 1, rule), (Role.tenant, 1, allowed))
-  var joined = sample_state()
-  joined.residents.put("sam", Resident { household_id: "bo", since: 0 })
-  joined.residents.put(each("sam", "gus"), Resident { household_id: "bo", since })
-  expect verdict_from(joined, "sam", role, db => force_support(edit db, "sam", "bo")) == expected
+test "a steward never adds support, but can take it back" {
+  rule = "a steward never adds support"
+  expect verdict("bo", :steward, db => force_support(edit db, "bo", "bo")) == rule
+
+  var supported = sample_state()
+  force_support(edit supported, "bo", "bo")
+  expect verdict_from(supported, "bo", :steward, db => db.remove_backing("bo", 1)) == allowed
+
+  // Nor can they add theirs to a housemate's, where it would keep the household in the total.
+  supported.residents.put("sam", Resident { household_id: "bo", since: 0 })
+  backing = Backing { thread: 1, household_id: "bo" }
+  expect verdict_from(supported, "sam", :steward, db => db.add_backing("sam", backing)) == rule
 }
 
 test "a household counts only while someone in it supports" {
@@ -469,11 +473,13 @@ test "someone who has moved out can't withdraw a post or take back support" {
 
 type Mark = name | request | history | register
 
-test "posting or supporting leaves no mark on an account or the register" {
+test "posting or changing support leaves no mark on an account or the register" {
   (is_post, mark) = (each(true, false), each(Mark.name, Mark.request, Mark.history, Mark.register))
   rule = "a change to the board leaves no mark on an account or the register"
-  expect rule == verdict("bo", :steward, db => {
-    if is_post { join_in(edit db, "bo", on_floor_2, 3) } else { force_support(edit db, "bo", "bo") }
+  var supported = sample_state()
+  force_support(edit supported, "bo", "bo")
+  expect rule == verdict_from(supported, "bo", :steward, db => {
+    if is_post { join_in(edit db, "bo", on_floor_2, 3) } else { db.remove_backing("bo", 1) }
     match mark {
       :name => db.names.put("bo", "Bo, who has written")
       :request => db.requests.put("bo", "202")
@@ -740,16 +746,14 @@ test "only marking moves another's support, and none is lost, made up or put und
 
 test "marking doesn't let a steward's support reach a complaint from before they moved in" {
   rule = "marking never joins a steward's support to a complaint that they couldn't support"
-  (since, of_pressing, expected) = each(
-    (0, allowed, allowed),
-    (1, "a steward only supports a complaint if nobody has joined their household since", rule),
-  )
+  (since, expected) = each((0, allowed), (1, rule))
   var two = state_with_two()
   two.residents.put("sam", Resident { household_id: "di", since })
   var marked = copy two
   force_mark(edit marked, 1, 2)
   support = Backing { thread: 2, household_id: "di" }
-  expect verdict_from(marked, "sam", :steward, db => db.add_backing("sam", support)) == of_pressing
+  expect verdict_from(marked, "sam", :steward, db => db.add_backing("sam", support))
+    == "a steward never adds support"
   expect rule == verdict_from(marked, "sam", :steward, db => {
     _ = db.threads.update(2, thread => { thread.oldest_duplicate = none })
   })
