@@ -1,13 +1,10 @@
 # Notes
 
-## Open questions
-- **May a steward's own support stop them from marking a duplicate?** The ticket lists no such refusal. But a steward could move into an apartment, support a new complaint, mark it as the same as an old one, and see from the total whether that apartment supports the old one. So for now that marking is refused, as their press on the old one would be (see Duplicates).
-
 ## Who may do what
 - **A visitor** can create an account and sign in.
 - **A newcomer** can say which apartment they live in. They see nothing else until a steward lets them in.
 - **A neighbor** has been let into a household. They read the board, the register and the letters to the landlord, post complaints, reply, reopen a complaint that isn't fixed, give and take back support, and withdraw their own words.
-- **A steward** keeps the register, lets people in and moves them out, records the agreed number, says how a complaint stands, marks duplicates, records and cancels letters to the landlord, takes down a post, blocks an account, and appoints other stewards. They read the board and the letters, but only write or support as a neighbor if they're in a household too.
+- **A steward** keeps the register, lets people in and moves them out, records the agreed number, says how a complaint stands, marks duplicates, records and cancels letters to the landlord, takes down a post, blocks an account, and appoints other stewards. They read the board and the letters, but only write as a neighbor if they're in a household too, and never add support.
 
 ## Rules that always hold
 1. When I post, all the bylines under my alias, taken together, fit at least the agreed number of households.
@@ -27,6 +24,7 @@
 15. Recording a letter never makes a complaint's deadline later.
 16. Only a steward marks a duplicate, and both threads show that it happened.
 17. Marking a duplicate never lowers the main complaint's total, and never changes an earlier post or a recorded letter.
+18. A steward never adds support, and no move or change of role changes a total.
 
 ## Other rules
 - The tenants settle the agreed number among themselves, and a steward records it, in public.
@@ -54,7 +52,7 @@
 - Each member of a household has their own aliases, and is shown only their own support. Someone whose press doesn't raise the total can still work out that a housemate has pressed, or someone who lived there before.
 - Nothing lists a person's own posts, even for them, since that screen would connect their aliases. Within one thread they can ask to have theirs marked, and a printout never has the marks.
 - No move changes a total, or a steward could find the supporters by moving people. Support stays with the apartment that it was given from, even if its giver moves, leaves or is blocked. A housemate who presses later is counted along with them, and doesn't raise the total.
-- A steward can only support complaints that were posted since anyone, including themselves, last joined their household. On any other they see why, in place of the button. They can take back support that they gave before, even if they're no longer in a household.
+- A steward sees why they can't add support, in place of the button, whether or not they're in a household. Their housemates can add theirs. Support that they gave earlier still counts, and they can take it back.
 - Neighbors see which apartments are on the board, but only stewards and housemates see names.
 - Blocking an account also takes it out of its household. A steward can't block or demote themselves.
 - An apartment is known by its name, whatever its capitals. It can't be removed while someone in it is on the board.
@@ -84,4 +82,4 @@
 - Each of the two gets one steward's update that links to the other. Taking it down removes its words, but not its link. The main complaint keeps its title, topic, status and deadline.
 - The duplicate's support moves to the main complaint, and moves on if that becomes a duplicate. Its giver sees it as theirs there. It's then one support, even if they gave it to both, and they can take it back in either thread. Removing the duplicate doesn't change it.
 - A person or an apartment that supported both counts once. So do housemates who supported one each from different apartments, if they lived together at either press and still do. Support from before there were duplicates doesn't say who lived with its giver, so for that it's enough that they live together now.
-- Whether a steward can support a main complaint goes by the oldest of it and its duplicates. Nor can a steward who supports the newer of two complaints mark them, if they couldn't support the older. They can take back their support first, or leave it to another steward.
+- Marking is never refused because of anyone's support.

@@ -66,24 +66,9 @@ pub fn standing_thread(db: State, reader: Reader, number: Int) -> Thread {
 
 // A press that doesn't raise a total shows that the household has pressed already. A steward can
 // put their own account in any household, or anyone in theirs, and so find every supporter.
-pub fn bar_to_support(db: State, user: User, household_id: Str, number: Int) -> Text? {
+pub fn bar_to_support(user: User) -> Text? {
   if not is_steward(user) { return none }
-  if not db.all_lived_there_before(household_id, number) {
-    return "A steward can only support complaints that were posted since anyone last joined their household."
-  }
-
-  if db.all_lived_there_before(household_id, db.oldest_of(number)) { return none }
-  "A steward can't support this, since it has a duplicate that was posted before someone joined their household."
-}
-
-// Marking joins a steward's support of a new complaint to an old one's, so the total would tell
-// them as much as pressing on the old one.
-pub fn bar_to_marking(db: State, steward: Reader, one: Int, other: Int) -> Text? {
-  (older, newer) = if db.oldest_of(one) < db.oldest_of(other) { (one, other) } else { (other, one) }
-  if not db.is_backed_by(steward, newer) { return none }
-  home_id = db.residents.get(steward.id)?.household_id
-  if home_id is some(id) and db.all_lived_there_before(id, db.oldest_of(older)) { return none }
-  "You support No. {newer}, and as a steward you can't support No. {older}. Take back your support first, or ask another steward."
+  "A steward can't add support, since watching the total could show them who else has."
 }
 
 pub fn post(db: State, _reader: Reader, number: Int, position: Int) -> Post {

@@ -23,16 +23,12 @@ export mutation mark(
   number: Int,
   main: Int,
 ) {
-  // The rules only know who is asking by `tx`.
-  if steward.id != tx.user_id { panic("a change is made for its caller") }
   check_pair(db, access.steward(steward), number, main)
   db.carry_support(number, main)
   day = zone.to_local(tx.now).date
-  oldest = min(db.oldest_of(number), db.threads.get(main)?.oldest_duplicate else number)
   db.add_post(number, update(day, :same_as(main)))
   _ = db.threads.update(number, thread => { thread.same_as = main })
   db.add_post(main, update(day, :repeated_by(number)))
-  _ = db.threads.update(main, thread => { thread.oldest_duplicate = oldest })
 }
 
 fn check_pair(db: State, steward: Reader, number: Int, main: Int) {
@@ -44,10 +40,6 @@ fn check_pair(db: State, steward: Reader, number: Int, main: Int) {
   _ = unresolved(db, steward, main)
   if duplicate.deadline() is not none {
     fail calls.invalid("No. {number} has a deadline, so it can't be marked as a duplicate.")
-  }
-
-  if access.bar_to_marking(db, steward, number, main) is some(reason) {
-    fail calls.forbidden(reason)
   }
 }
 

@@ -257,45 +257,27 @@ test "a steward can't find a supporter by pressing on a new complaint that anoth
   })
 }
 
-// A total that didn't rise would tell them that 102 supports No. 1.
-test "a steward can't find a supporter by supporting a new complaint, and then marking" {
-  (number, main) = each((5, 1), (1, 5))
+test "a steward's earlier support never stops a marking, and still counts until they take it back" {
+  (number, main) = each((6, 5), (5, 6))
   play(() => {
     w = cold_street()
-    move(w.steward, "admin", "102")
-    w.complain("203", :heating, "Still cold", [])
-    w.steward.send(Server.support.set(5, true))
-    reason = "You support No. 5, and as a steward you can't support No. 1."
-    expect_refusal(w, number, main, reason)
-    w.steward.send(Server.residents.remove(seen_lodging(w.steward, "admin")))
-    expect_refusal(w, number, main, reason)
-    w.steward.send(Server.support.set(5, false))
-    w.mark(number, same_as: main)
+    w.complain("101", :heating, "Still cold", ["101"])
+    w.complain("201", :heating, "Colder", ["102", "201"])
+    give_role(w.steward, "102", :steward)
+    _ = let_in(w.steward, "gus", "102")
+    expect total(w, 5) == 1 and total(w, 6) == 2
+
+    steward = w.at("102")
+    _ = steward.send(Server.duplicates.preview(number, main))
+    steward.send(Server.duplicates.mark(number, main))
+    expect total(w, main) == 3
+    steward.send(Server.support.set(main, false))
+    expect steward.send(Server.support.set(main, true)) fails e and e.kind is :forbidden
     expect total(w, main) == 2
-  })
-}
 
-test "nor by marking an old complaint as the same as a new one, and then pressing" {
-  play(() => {
-    w = cold_street()
-    move(w.steward, "admin", "102")
-    for title in ["Still cold", "Colder"] { w.complain("203", :heating, title, []) }
-    w.mark(1, same_as: 5)
-    w.mark(5, same_as: 6)
-    reason = w.steward.send(Server.support.why_barred(6)) else never
-    expect reason.starts_with("A steward can't support this, since it has a duplicate")
-    expect w.steward.send(Server.support.set(6, true)) fails e and e.message == reason
-  })
-}
-
-test "a steward who lived there before both complaints marks them, whichever they support" {
-  play(() => {
-    w = cold_street()
-    move(w.steward, "admin", "302")
-    for title in ["Still cold", "Colder"] { w.complain("203", :heating, title, ["203"]) }
-    w.steward.send(Server.support.set(each(5, 6), true))
-    w.mark(6, same_as: 5)
-    expect total(w, 5) == 2 and w.steward.send(Server.support.why_barred(5)) is none
+    give_role(w.steward, "102", :tenant)
+    steward.send(Server.support.set(main, true))
+    expect total(w, main) == 3
   })
 }
 

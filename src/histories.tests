@@ -196,7 +196,7 @@ fn History.complain(edit self, person: Str) {
   expected = @model.sign(person, number, facts)
   expect (@client(person).post_call(call).status() == 200) == (expected is not none)
   entry = expected else return
-  @model.complaints.push(Complaint { entries: [entry], witnesses: @model.lodgings.keys() })
+  @model.complaints.push(Complaint { entries: [entry] })
   @compare_thread(number)
 }
 
@@ -219,11 +219,10 @@ fn History.support(edit self, person: Str, number: Int) {
   is_supporting = @rng.chance(0.7)
   client = @client(person)
   household = @model.household_of(person)
-  is_prying = person == "admin" and @model.would_pry(person, number)
   takes_more = @model.complaints[number - 1].takes_more()
   edit complaint = @model.complaints[@model.main_of(number) - 1]
   may_read = person == "admin" or @model.lodgings.has(person)
-  may_give = @model.lodgings.has(person) and takes_more and not is_prying
+  may_give = @model.lodgings.has(person) and takes_more and person != "admin"
   button = support_button(client, number)
   if may_read and complaint.supporters.has(person) {
     expect button == "Take back my support"
@@ -305,7 +304,7 @@ fn History.mark(edit self, recent: Int) {
   is_recent_the_main = other <= @model.complaints.size and @rng.chance(0.7)
   (number, main) = if is_recent_the_main { (other, recent) } else { (recent, other) }
   earlier = @model.complaints.map(it => it.households())
-  may = @model.mark("admin", number, main)
+  may = @model.mark(number, main)
   expect (@steward().post_call(Server.duplicates.mark(number, main)).status() == 200) == may
   if not may { return }
   for each_number in [number, main] { @compare_thread(each_number) }

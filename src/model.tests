@@ -19,7 +19,6 @@ pub data Entry {
 pub data Complaint {
   entries: List<Entry> = [],
   status: Status = :open,
-  witnesses: List<Text>,  // who has lived where they do now since it was posted
   supporters: Map<Text, Text> = Map(),  // the apartment that each is counted under
   letters_when_fixed: Size = 0,  // how many letters there were when it was last marked fixed
   homes_at_press: Map<Text, List<Text>> = Map(),  // who each supporter lived with when they pressed
@@ -44,7 +43,6 @@ pub data Model {
 pub fn Model.move(edit self, person: Str, apartment: Text?) {
   if @lodgings.get(person) == apartment { return }
   for edit pen in @pens { pen.suspects.retain(it => it != person) }
-  for edit complaint in @complaints { complaint.witnesses.retain(it => it != person) }
   if apartment is some(new_one) {
     @lodgings[person] = new_one
   } else {
@@ -161,26 +159,10 @@ pub fn Model.main_of(self, number: Int) -> Int {
   if @complaints[number - 1].same_as is some(main) { @main_of(main) } else { number }
 }
 
-// A complaint and all of its duplicates, with the oldest first.
-fn Model.family_of(self, number: Int) -> List<Int> {
-  List.filled_by(@complaints.size, it => it + 1).filter(it => @main_of(it) == number)
-}
-
-// Whether a steward's press could tell them something about a household that isn't their own.
-pub fn Model.would_pry(self, steward: Str, number: Int) -> Bool {
-  @family_of(number).any(each_number => {
-    not @household_of(steward).all(it => @complaints[each_number - 1].witnesses.has(it))
-  })
-}
-
 // Returns false if it has to be refused.
-pub fn Model.mark(edit self, steward: Str, number: Int, main: Int) -> Bool {
+pub fn Model.mark(edit self, number: Int, main: Int) -> Bool {
   if number == main or main > @complaints.size or @deadline(number) is not none { return false }
   if not [number, main].all(it => @complaints[it - 1].is_unresolved()) { return false }
-  [older, newer] = [number, main].sorted_by(it => @family_of(it)[0]) else never
-  may_support_older = @lodgings.has(steward) and not @would_pry(steward, older)
-  if @complaints[newer - 1].supporters.has(steward) and not may_support_older { return false }
-
   (duplicate, was) = (copy @complaints[number - 1], copy @complaints[main - 1])
   for person, apartment in duplicate.supporters {
     if was.supporters.has(person) { continue }

@@ -35,9 +35,10 @@ pub data Thread {
   status: Status,
   active_on: time.Date,
   deadlines: List<Deadline> = [],
-  same_as: Int? = none,           // the main complaint's number, if this is a duplicate
-  oldest_duplicate: Int? = none,  // the lowest number among its duplicates, and theirs
+  same_as: Int? = none,  // the main complaint's number, if this is a duplicate
 }
+
+pub Thread is store.Row { removed = ["oldest_duplicate"] }
 
 pub data Deadline { letter: Int, day: time.Date }
 

@@ -177,28 +177,6 @@ fn adds_no_support(before: State, after: State) -> Bool {
   })
 }
 
-fn is_settled_since(state: State, person_id: Str, thread: Int) -> Bool {
-  resident = state.residents.get(person_id) else return false
-  opener = state.posts.get((thread, 0))?.signature else return false
-  everyone = state.residents.all_with_key(it => it.household, resident.household_id).values()
-  everyone.all(it => it.since <= opener.alias)
-}
-
-// Nor does a steward get round that by marking. A main complaint is as old as its oldest duplicate,
-// and a steward who supports the newer of the two has to be free to support the older.
-fn marking_hides_supporters(before: State, after: State, user_id: Str) -> Bool {
-  after.threads.all_changes(before.threads, (number, _, _) => {
-    if after.oldest_of(number) > before.oldest_of(number) { return false }
-    main = newly_same_as(before, after, number) else return true
-    oldest = min(before.oldest_of(number), before.oldest_of(main))
-    after.oldest_of(main) == oldest and [number, main].all(thread => {
-      before.oldest_of(thread) == oldest
-        or not before.backings.has((user_id, thread))
-        or is_settled_since(before, user_id, oldest)
-    })
-  })
-}
-
 // Every new post is signed with an alias, and no complaint is given any status but open.
 fn speaks_only_as_neighbor(before: State, after: State) -> Bool {
   after.posts.all_new_values(

@@ -72,13 +72,12 @@ pub fn marks_keep_secrets(edit db: State, user: User, number: Int, swap: Swap) -
   proof_only(identical(before, after))
 }
 
-pub fn bar_keeps_secrets(edit db: State, user: User, number: Int, swap: Swap) -> ProofOnly<Bool>
-    fails nothing {
+pub fn bar_keeps_secrets(edit db: State, user: User, swap: Swap) -> ProofOnly<Bool> fails nothing {
   claim result
 
-  before = outcome(() => support.why_barred(user, db, number))
+  before = outcome(() => support.why_barred(user, db))
   db.swap_secrets(swap)
-  after = outcome(() => support.why_barred(user, db, number))
+  after = outcome(() => support.why_barred(user, db))
   proof_only(identical(before, after))
 }
 
@@ -143,7 +142,6 @@ pub fn pair_keeps_secrets(
 ) -> ProofOnly<Bool> fails nothing {
   claim result
 
-  if swap.person_id == staff.id { return proof_only(true) }
   before = outcome(() => duplicates.preview(staff, db, number, main))
   db.swap_secrets(swap)
   after = outcome(() => duplicates.preview(staff, db, number, main))
@@ -251,7 +249,7 @@ pub fn outsiders_are_refused(
     and outcome(() => removal.mine(user, db, number)) is :refused(_)
     and outcome(() => removal.would_expose(user, db, number, position)) is :refused(_)
     and outcome(() => support.is_mine(user, db, number)) is :refused(_)
-    and outcome(() => support.why_barred(user, db, number)) is :refused(_)
+    and outcome(() => support.why_barred(user, db)) is :refused(_)
     and outcome(() => desk.open(user, db, thread)) is :refused(_)
     and outcome(() => deadlines.read(user, db, now, zone, number)) is :refused(_)
     and outcome(() => letters.read(user, db, number)) is :refused(_)

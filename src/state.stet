@@ -246,12 +246,6 @@ pub State is saved_state.Stored {
       marking_spoils_nothing(before, after),
     )
     proved require kept_mains
-
-    kept_hidden = tx.keeps_rule(
-      "marking never joins a steward's support to a complaint that they couldn't support",
-      marking_hides_supporters(before, after, tx.user_id),
-    )
-    proved require kept_hidden
   }
 
   // This runs after every change too, and a release tests it on the rows that it starts with.
@@ -364,23 +358,6 @@ pub fn State.add_post(edit self, number: Int, take post: Post) {
   deadlines: List<Deadline> = if status is :fixed { [] } else { thread.deadlines }
   @threads.put(number, Thread { ..thread, status, active_on: post.day, deadlines })
   @posts.insert((number, @posts.count_under(number)), post)
-}
-
-// The lowest number among a complaint and all those whose support counts toward it.
-pub fn State.oldest_of(self, thread: Int) -> Int {
-  min(thread, @threads.get(thread)?.oldest_duplicate else thread)
-}
-
-// Whether everyone in a household was already there when a complaint was posted.
-pub fn State.all_lived_there_before(self, household_id: Str, thread: Int) -> Bool {
-  claim if result {
-    every id: Text {
-      @residents.row(id)?.household_id != household_id or is_settled_since(self, id, thread)
-    }
-  }
-
-  opener = @posts.get((thread, 0))?.signature else return false
-  @people_in(household_id).all(id => @residents.get(id) is some(it) and it.since <= opener.alias)
 }
 
 // The lowest floor in the register, and the highest.

@@ -679,7 +679,6 @@ fn force_mark(edit db: State, number: Int = 2, main: Int = 1) {
   announce(edit db, number, Marking.same_as(main))
   announce(edit db, main, Marking.repeated_by(number))
   set_same_as(edit db, number, main)
-  _ = db.threads.update(main, thread => { thread.oldest_duplicate = number })
 }
 
 const duplicates_rule = "only a steward marks a duplicate, for good, and both threads show it"
@@ -744,23 +743,12 @@ test "only marking moves another's support, and none is lost, made up or put und
   expect verdict_from(two, "sam", :steward, db => db.carry_support(1, 2)) == backing_rule
 }
 
-test "marking doesn't let a steward's support reach a complaint from before they moved in" {
-  rule = "marking never joins a steward's support to a complaint that they couldn't support"
-  (since, expected) = each((0, allowed), (1, rule))
+test "a steward's earlier support moves with the rest when they mark a duplicate" {
   var two = state_with_two()
-  two.residents.put("sam", Resident { household_id: "di", since })
-  var marked = copy two
-  force_mark(edit marked, 1, 2)
-  support = Backing { thread: 2, household_id: "di" }
-  expect verdict_from(marked, "sam", :steward, db => db.add_backing("sam", support))
-    == "a steward never adds support"
-  expect rule == verdict_from(marked, "sam", :steward, db => {
-    _ = db.threads.update(2, thread => { thread.oldest_duplicate = none })
-  })
-
-  two.add_backing("sam", support)
+  two.residents.put("sam", Resident { household_id: "di", since: 1 })
+  two.add_backing("sam", Backing { thread: 2, household_id: "di" })
   (number, main) = each((2, 1), (1, 2))
-  expect expected == verdict_from(two, "sam", :steward, db => {
+  expect allowed == verdict_from(two, "sam", :steward, db => {
     force_mark(edit db, number, main)
     db.carry_support(number, main)
   })

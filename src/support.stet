@@ -9,10 +9,10 @@ export query is_mine(user: User, db: State, number: Int) -> Bool {
   db.is_backed_by(access.reader(db, user), state.main_of(db.threads, number))
 }
 
-// Why the user can't support a complaint that other neighbors can, if that's so.
-export query why_barred(user: User, db: State, number: Int) -> Text? {
-  if access.is_only_a_steward(db, user) { return none }
-  access.bar_to_support(db, user, access.neighbor(db, user).household_id, number)
+// Why the user can't add support as other neighbors can, if that's so.
+export query why_barred(user: User, db: State) -> Text? {
+  _ = access.reader(db, user)
+  access.bar_to_support(user)
 }
 
 // It takes the new value and doesn't toggle, since the screen may be out of date.
@@ -25,12 +25,9 @@ export mutation set(user: User, edit db: State, edit tx: Tx, number: Int, is_sup
   }
 
   if is_supporting {
+    if access.bar_to_support(user) is some(reason) { fail calls.forbidden(reason) }
     neighbor = access.neighbor(db, user)
     _ = access.standing_thread(db, neighbor.reader, number)
-    if access.bar_to_support(db, user, neighbor.household_id, number) is some(reason) {
-      fail calls.forbidden(reason)
-    }
-
     db.back(tx, number, neighbor.household_id)
   } else {
     _ = access.thread(db, access.reader(db, user), number)

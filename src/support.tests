@@ -3,6 +3,7 @@ import test_tabs { BrowserTab, css }
 import server/scenarios { TestClient, becomes_true }
 import ./account { joined }
 import ./main { play }
+import ./people { give_role }
 import ./removal
 import ./residents { let_in, move, seen_lodging }
 import ./sample
@@ -83,78 +84,68 @@ test "a household that has moved to another apartment still counts once" {
   })
 }
 
-// A press that didn't raise the total would tell them that the household had pressed already.
-test "a steward can't find the supporters by moving their own account and pressing" {
-  play(() => {
-    b = block()
-    _ = sample.complain(b.ann, no_facts)
-    b.di.send(Server.support.set(1, true))
-    for apartment in ["101", "102"] {
-      move(b.steward, "admin", apartment)
-      expect b.steward.send(Server.support.set(1, true)) fails e
-        and e.message.starts_with("A steward can only support complaints that were posted since")
-      expect households(b.steward) == 1
-    }
-  })
-}
-
-test "nor by moving a neighbor in with themselves and pressing" {
-  play(() => {
-    b = block()
-    move(b.steward, "admin", "404")
-    _ = sample.complain(b.ann, no_facts)
-    b.di.send(Server.support.set(1, true))
-    for name in ["di", "bo"] {
-      move(b.steward, name, "404")
-      expect b.steward.send(Server.support.set(1, true)) fails e and e.kind is :forbidden
-      move(b.steward, name, "102")
-    }
-
-    b.steward.send(Server.support.set(1, true))
-    expect households(b.steward) == 2
-  })
-}
-
-test "a steward supports what's posted once they've moved in, and a newcomer anything" {
-  play(() => {
-    b = block()
-    move(b.steward, "admin", "404")
-    _ = sample.complain(b.ann, no_facts)
-    for neighbor in [copy b.steward, let_in(b.steward, "gus", "102")] {
-      neighbor.send(Server.support.set(1, true))
-    }
-
-    expect households(b.bo) == 2
-    move(b.steward, "admin", "401")
-    b.steward.send(Server.support.set(1, false))
-    expect households(b.bo) == 1
-  })
-}
-
 const steward_reason =
-  "A steward can only support complaints that were posted since anyone last joined their household."
+  "A steward can't add support, since watching the total could show them who else has."
 
-test "a steward who can't support a complaint sees why, in place of the button" with test_tabs {
+fn expect_barred(steward: TestClient, number: Int) {
+  earlier = steward.send(Server.threads.read(number)).supporters
+  expect steward.send(Server.support.set(number, true)) fails e
+    and e.kind is :forbidden
+    and e.message == steward_reason
+
+  tab = steward.open_tab("/complaints/{number}")
+  expect card(tab) == ["{earlier}"] and tab.is_visible(steward_reason)
+  tab.close()
+}
+
+// A press that didn't raise the total would tell them that the household had pressed already.
+test "a steward can't add support, wherever they live, but their housemate can" with test_tabs {
   play(() => {
     w = walkup()
-    _ = sample.complain(w.at("101"), no_facts)
     move(w.steward, "admin", "302")
-    tab = w.steward.open_tab("/complaints/1")
-    expect card(tab) == ["0"] and tab.is_visible(steward_reason)
-
+    gus = let_in(w.steward, "gus", "302")
     _ = sample.complain(w.at("101"), no_facts)
-    tab.visit("/complaints/2")
+    for apartment in ["101", "102"] { w.at(apartment).send(Server.support.set(1, true)) }
+    expect_barred(w.steward, 1)
+    expect_barred(w.steward, sample.complain(w.steward, no_facts))
+
+    tab = gus.open_tab("/complaints/1")
     expect not tab.is_visible(steward_reason)
     tab.click("Add my support")
-    expect card(tab) == ["1", "Take back my support"]
-    _ = let_in(w.steward, "gus", "302")
-    tab.reload()
+    expect card(tab) == ["3", "Take back my support"]
+
+    move(w.steward, "admin", "102")
+    expect_barred(w.steward, 1)
+    expect_barred(w.steward, sample.complain(w.steward, no_facts))
+    w.steward.send(Server.residents.remove(seen_lodging(w.steward, "admin")))
+    expect_barred(w.steward, 1)
+  })
+}
+
+test "a steward who takes back their earlier support then sees why they can't add it"
+    with test_tabs {
+  play(() => {
+    b = block()
+    _ = sample.complain(b.ann, no_facts)
+    b.bo.send(Server.support.set(1, true))
+    give_role(b.steward, "bo", :steward)
+    tab = b.bo.open_tab("/complaints/1")
+    expect card(tab) == ["1", "Take back my support"] and not tab.is_visible(steward_reason)
     tab.click("Take back my support")
     expect card(tab) == ["0"] and tab.is_visible(steward_reason)
 
     // It would show who had printed the page.
     tab.set_printing(true)
     expect not tab.is_visible(steward_reason)
+  })
+}
+
+test "a newcomer can support a complaint from before they came" {
+  play(() => {
+    b = block()
+    _ = sample.complain(b.ann, no_facts)
+    let_in(b.steward, "gus", "102").send(Server.support.set(1, true))
+    expect households(b.bo) == 1
   })
 }
 
@@ -184,15 +175,12 @@ test "support can be taken back from a removed complaint, but not added" with te
 test "a steward can take back support with no household, but not a tenant who left" with test_tabs {
   play(() => {
     b = block()
-    move(b.steward, "admin", "404")
     _ = sample.complain(b.ann, no_facts)
-    for giver in [copy b.steward, copy b.bo] { giver.send(Server.support.set(1, true)) }
-    for name in ["admin", "bo"] {
-      b.steward.send(Server.residents.remove(seen_lodging(b.steward, name)))
-    }
-
+    for giver in [copy b.cy, copy b.bo] { giver.send(Server.support.set(1, true)) }
+    give_role(b.steward, "cy", :steward)
+    for name in ["cy", "bo"] { b.cy.send(Server.residents.remove(seen_lodging(b.cy, name))) }
     expect b.bo.send(Server.support.set(1, false)) fails e and e.code == "not_let_in"
-    tab = b.steward.open_tab("/complaints/1")
+    tab = b.cy.open_tab("/complaints/1")
     expect card(tab) == ["2", "Take back my support"]
     tab.click("Take back my support")
     expect card(tab) == ["1"]
@@ -204,10 +192,7 @@ test "only a neighbor gives support, and only to a complaint that exists" with t
     b = block()
     expect b.bo.send(Server.support.set(1, true)) fails e and e.kind is :not_found
     _ = sample.complain(b.ann, no_facts)
-    expect not b.steward.open_tab("/complaints/1").is_visible("Add my support")
-    for outsider in [joined("mal"), copy b.steward] {
-      expect outsider.send(Server.support.set(1, true)) fails e and e.code == "not_let_in"
-    }
+    expect joined("mal").send(Server.support.set(1, true)) fails e and e.code == "not_let_in"
   })
 }
 

@@ -7,7 +7,7 @@ pub view SupportCard(
   households: Int,
   same_as: Int?,
   is_supporting: Bool,
-  may_support: Bool,
+  is_standing: Bool,
   why_barred: Text?,
 ) {
   <section class="support card stack">
@@ -19,9 +19,9 @@ pub view SupportCard(
         {if households == 1 { " household supports this" } else { " households support this" }}
       </p>
     }
-    if may_support and not is_supporting and why_barred is some(reason) {
+    if is_standing and not is_supporting and why_barred is some(reason) {
       <small class="muted screen-only">{reason}</small>
-    } else if may_support or is_supporting {
+    } else if is_standing or is_supporting {
       <button
         class="screen-only"
         class.primary={not is_supporting}

@@ -23,7 +23,7 @@ view ThreadScreen(number: Int, edit page: Int = 1) at "/complaints/{number}" in 
   live outline = await Server.tower.outline()
   live my_positions = await Server.removal.mine(number)
   live is_supporting = await Server.support.is_mine(number)
-  live why_barred = await Server.support.why_barred(number)
+  live why_barred = await Server.support.why_barred()
   live me = await Server.account.me()
   live is_standing = @thread.title is not none and @thread.same_as is none
   var is_replying = false
@@ -50,7 +50,7 @@ view ThreadScreen(number: Int, edit page: Int = 1) at "/complaints/{number}" in 
         households={@thread.supporters}
         same_as={@thread.same_as}
         is_supporting={@is_supporting}
-        may_support={@me.is_neighbor and @is_standing}
+        is_standing={@is_standing}
         why_barred={@why_barred}
       />
       if @me.is_steward and @is_standing {
