@@ -30,3 +30,21 @@ test "a steward can't find an old supporter by moving in with them, and then mar
   db.remove_backing("sam", 1)
   expect db.supporters(1) == 3
 }
+
+type Person = ann | bo | cy | di | ed
+type Flat = a | b | c
+type Number = Int where 1 <= it <= 2
+
+// Otherwise a steward could learn who supports what, by moving people just before marking.
+test "if nobody moved until all had pressed, a marking counts the apartments that pressed" (
+  homes: [Flat; 5],
+  presses: List<(Person, Number, Bool)>,
+  later_homes: [Flat; 5],
+) {
+  var db = State {}
+  for person in Person.all { db.lodge(person.name, homes[Int(person)].name) }
+  for (person, thread, is_old) in presses { db.press(person.name, thread, is_old: is_old) }
+  for person in Person.all { db.lodge(person.name, later_homes[Int(person)].name) }
+  db.carry_support(2, 1)
+  expect db.supporters(1) == Set.of(presses.map(it => homes[Int(it.0)])).size
+}
