@@ -119,8 +119,8 @@ pub data Tally { complaints: Size = 0, replies: Size = 0 }
 pub data Backing { thread: Int, household_id: Text, lived_with: List<Text>? = none }
 pub type Backings = store.Table<(Text, Int), Backing, store.InMemory, BackingIndexes>
 
-pub fn Backing.may_have_lived_with(self, person_id: Str) -> Bool {
-  @lived_with?.has(person_id) else true
+pub fn Backing.was_given_with(self, person_id: Str) -> Bool {
+  @lived_with is some(home) and home.has(person_id)
 }
 
 pub data BackingIndexes { thread: store.Index<Int> }

@@ -107,7 +107,7 @@ fn State.housemates_support(self, giver: Str, given: Backing, main: Int) -> Text
   @people_in(home_id)
     .filter_map(id => {
       theirs = try @backings.get((id, main))
-      if given.may_have_lived_with(id) or theirs.may_have_lived_with(giver) {
+      if given.was_given_with(id) or theirs.was_given_with(giver) {
         theirs.household_id
       } else {
         none
