@@ -231,6 +231,40 @@ test "so does one that moved between supporting the one and the other" {
   })
 }
 
+// Ann in 101 supports No. 5, and Gus in 102 supports No. 6. She moves in, and supports that too.
+fn move_ann_in(w: Street, gus_supports_both: Bool = false) {
+  w.complain("201", :heating, "Still cold", ["101"])
+  w.complain("201", :heating, "Colder", ["102"])
+  if gus_supports_both { w.at("102").send(Server.support.set(5, true)) }
+  move(w.steward, "101", "102")
+  w.at("101").send(Server.support.set(6, true))
+}
+
+test "housemates who count as one on the duplicate add nothing if either supports the main one" {
+  (number, main) = each((6, 5), (5, 6))
+  play(() => {
+    w = cold_street()
+    move_ann_in(w)
+    expect total(w, 5) == 1 and total(w, 6) == 1
+    w.mark(number, same_as: main)
+    expect total(w, main) == 1
+    w.at("101").send(Server.support.set(main, false))
+    expect total(w, main) == 1
+    w.at("102").send(Server.support.set(main, false))
+    expect total(w, main) == 0
+  })
+}
+
+test "nor do they lower the main total, if they count as two there" {
+  play(() => {
+    w = cold_street()
+    move_ann_in(w, gus_supports_both: true)
+    expect total(w, 5) == 2
+    w.mark(6, same_as: 5)
+    expect total(w, 5) == 2
+  })
+}
+
 // Otherwise a steward could learn who supports what, by moving people just before marking.
 test "moving people once they've pressed doesn't change what a duplicate adds" {
   play(() => {
