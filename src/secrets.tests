@@ -1,5 +1,6 @@
 // What a marking does to the totals. These tests work on the rows, since no call can give support
 // as it was saved before there were duplicates.
+import random
 
 fn State.lodge(edit self, person: Str, apartment: Str) {
   @residents.put(person, Resident { household_id: apartment, since: 0 })
@@ -47,4 +48,52 @@ test "if nobody moved until all had pressed, a marking counts the apartments tha
   for person in Person.all { db.lodge(person.name, later_homes[Int(person)].name) }
   db.carry_support(2, 1)
   expect db.supporters(1) == Set.of(presses.map(it => homes[Int(it.0)])).size
+}
+
+test "whatever moves came before it, a marking counts no household twice, and joins no strangers" (
+  seed: u32,
+) {
+  var db = State {}, rng = random.new(seed)
+  for _ in 0..300 {
+    (person, thread) = (Person.all[rng.below(5)].name, rng.below(3))
+    match rng.below(12) {
+      0..=3 => db.lodge(person, Flat.all[rng.below(3)].name)
+      4..=8 => db.press(person, thread, is_old: rng.chance(0.2))
+      9 => db.remove_backing(person, thread)
+      10 => db.residents.remove(person)
+      else => db.expect_fair_marking(thread, (thread + 1) % 3)
+    }
+  }
+}
+
+fn State.expect_fair_marking(edit self, duplicate: Int, main: Int) {
+  before = copy self
+  @carry_support(duplicate, main)
+  expect @supporters(main) >= before.supporters(main)
+
+  everyone = Person.all.map(it => Text(it.name))
+  for giver in everyone {
+    given = before.backings.get((giver, duplicate)) else continue
+    if before.backings.has((giver, main)) { continue }
+    apartment = @backings.get((giver, main))?.household_id else never
+    housemates = everyone.filter(it => it != giver and before.share_a_home(giver, it, duplicate))
+    if housemates.is_empty() { expect apartment == given.household_id }
+    for other in housemates {
+      if before.backings.get((other, duplicate))?.household_id != given.household_id { continue }
+      if before.backings.has((other, main)) {
+        expect before.support.has((main, apartment))
+      } else {
+        expect @backings.get((other, main))?.household_id == apartment
+      }
+    }
+  }
+}
+
+// Whether they live together, or did when either pressed on this complaint.
+fn State.share_a_home(self, one: Str, other: Str, thread: Int) -> Bool {
+  [(one, other), (other, one)].any(((a, b)) => {
+    home = @residents.get(a)?.household_id
+    (home is not none and home == @residents.get(b)?.household_id)
+      or @backings.get((a, thread))?.lived_with?.has(b) == true
+  })
 }
