@@ -82,4 +82,5 @@
 - Each of the two gets one steward's update that links to the other. Taking it down removes its words, but not its link. The main complaint keeps its title, topic, status and deadline.
 - The duplicate's support moves to the main complaint, and moves on if that becomes a duplicate. Its giver sees it as theirs there. It's then one support, even if they gave it to both, and they can take it back in either thread. Removing the duplicate doesn't change it.
 - A person or an apartment that supported both counts once. So do housemates who supported one each from different apartments, if they lived together at either press and still do. Support from before there were duplicates doesn't say who lived with its giver, so it only joins a housemate's if that was given since, while they lived together.
+- Housemates who count as one on the duplicate stay one, and add nothing if either supports the main complaint. For this they're housemates if they live together, or did when either pressed. Someone who only had the apartment before or after them isn't one.
 - Marking is never refused because of anyone's support.

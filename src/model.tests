@@ -159,6 +159,36 @@ pub fn Model.main_of(self, number: Int) -> Int {
   if @complaints[number - 1].same_as is some(main) { @main_of(main) } else { number }
 }
 
+fn Complaint.pressed_with(self, person: Str, other: Str) -> Bool {
+  @supporters.has(person) and @homes_at_press.get(person)?.has(other) == true
+}
+
+// A supporter, the housemates who count as one with them, and theirs.
+fn Model.counting_as_one(self, complaint: Complaint, person: Str) -> List<Text> {
+  var group: List<Text> = [person]
+  for _ in 0..complaint.supporters.size {
+    group = complaint.supporters.keys().filter(other => {
+      complaint.supporters.get(other) == complaint.supporters.get(person) and group.any(it => {
+        @household_of(it).has(other)
+          or complaint.pressed_with(it, other)
+          or complaint.pressed_with(other, it)
+      })
+    })
+  }
+
+  group
+}
+
+// The apartment that the main complaint counts one of the duplicate's supporters under, through
+// their own support or a housemate's.
+fn Model.counted_on(self, main: Complaint, duplicate: Complaint, person: Str) -> Text? {
+  if main.supporters.get(person) is some(own) { return own }
+  @household_of(person)
+    .filter(it => duplicate.pressed_with(person, it) or main.pressed_with(it, person))
+    .filter_map(it => copy main.supporters.get(it))
+    .min()
+}
+
 // Returns false if it has to be refused.
 pub fn Model.mark(edit self, number: Int, main: Int) -> Bool {
   if number == main or main > @complaints.size or @deadline(number) is not none { return false }
@@ -166,12 +196,9 @@ pub fn Model.mark(edit self, number: Int, main: Int) -> Bool {
   (duplicate, was) = (copy @complaints[number - 1], copy @complaints[main - 1])
   for person, apartment in duplicate.supporters {
     if was.supporters.has(person) { continue }
-    home_then = duplicate.homes_at_press.get(person) else never
-    joined = @household_of(person)
-      .filter(it => home_then.has(it) or was.homes_at_press.get(it)?.has(person) == true)
-      .filter_map(it => copy was.supporters.get(it))
+    joined = @counting_as_one(duplicate, person).filter_map(it => @counted_on(was, duplicate, it))
     @complaints[main - 1].supporters[person] = joined.min() else apartment
-    @complaints[main - 1].homes_at_press[person] = home_then
+    @complaints[main - 1].homes_at_press[person] = duplicate.homes_at_press.get(person) else never
   }
 
   for each_number in [number, main] {

@@ -119,14 +119,13 @@ pub data Tally { complaints: Size = 0, replies: Size = 0 }
 pub data Backing { thread: Int, household_id: Text, lived_with: List<Text>? = none }
 pub type Backings = store.Table<(Text, Int), Backing, store.InMemory, BackingIndexes>
 
-pub fn Backing.was_given_with(self, person_id: Str) -> Bool {
-  @lived_with is some(home) and home.has(person_id)
-}
-
-pub data BackingIndexes { thread: store.Index<Int> }
+pub data BackingIndexes { thread: store.Index<Int>, household: store.Index<(Int, Text)> }
 
 pub BackingIndexes is store.Indexes<(Text, Int), Backing> {
-  fn add_keys(edit self, key: (Text, Int), _backing: Backing) { @thread.add(key.1) }
+  fn add_keys(edit self, key: (Text, Int), backing: Backing) {
+    @thread.add(key.1)
+    @household.add((key.1, copy backing.household_id))
+  }
 }
 
 // How many people in a household support a complaint. With none, it has no row.

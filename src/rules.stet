@@ -126,13 +126,24 @@ fn backings_are_own(before: State, after: State, user_id: Str) -> Bool {
     }
 
     backing = new_backing else return backer == user_id
-    home_id = before.residents.get(backer)?.household_id
-    carried = carried_to(before, after, backer, thread)
-    (backer == user_id or carried is not none)
-      and old_backing is none
-      and backing.thread == thread
-      and (backing.household_id == (carried?.household_id else home_id)
+    if old_backing is not none or backing.thread != thread { return false }
+    if carried_to(before, after, backer, thread) is some(given) {
+      return backing.household_id == given.household_id
+        or may_join(before, backer, given, thread, backing.household_id)
+    }
+
+    backer == user_id
+      and (backing.household_id == before.residents.get(backer)?.household_id
         or is_with_housemate(before, backer, thread, backing.household_id))
+  })
+}
+
+// Whether the main complaint counts this giver's housemate under that household, or someone who
+// counts as one with them on the duplicate, or that person's housemate.
+fn may_join(state: State, giver: Str, given: Backing, main: Int, household_id: Str) -> Bool {
+  (state.counted_with(given) + [Text(giver)]).any(id => {
+    state.backings.get((id, main))?.household_id == household_id
+      or is_with_housemate(state, id, main, household_id)
   })
 }
 

@@ -90,29 +90,66 @@ pub fn State.carry_support(edit self, duplicate: Int, main: Int) {
     if given.thread != duplicate { panic("a backing is saved under its own thread") }
     @remove_backing(giver, duplicate)
     if @backings.has((giver, main)) { continue }
-    household_id = earlier.housemates_support(giver, given, main) else given.household_id
+    household_id = earlier.household_on_main(giver, given, main) else given.household_id
     @add_backing(giver, Backing { ..given, thread: main, household_id })
   }
 
   if @backings.count_by(it => it.thread, duplicate) > 0 { panic("the index listed them all") }
 }
 
+// The apartment that the main complaint already counts this giver's household under, if any.
+fn State.household_on_main(self, giver: Str, given: Backing, main: Int) -> Text? {
+  claim if result is some(household_id) { may_join(self, giver, given, main, household_id) }
+
+  @housemates_counted_with(giver, given)
+    .filter_map(id => {
+      @backings.get((id, main))?.household_id else @housemates_support(id, given.thread, main)
+    })
+    .min()
+}
+
+// Everyone whose support of a complaint is counted under the same apartment as this.
+fn State.counted_with(self, given: Backing) -> List<Text> {
+  key = (given.thread, copy given.household_id)
+  @backings.all_with_key(it => it.household, key).keys().map(((giver, _)) => copy giver)
+}
+
+// Those of them who are one household with the giver, including a housemate's housemates. That
+// leaves out someone who only had the apartment before or after.
+fn State.housemates_counted_with(self, giver: Str, given: Backing) -> List<Text> {
+  claim result.all(id => id == giver or @counted_with(given).has(id))
+
+  var found: List<Text> = [giver], others = @counted_with(given).filter(id => id != giver)
+  while others.find_where(id => found.any(it => @are_housemates(id, it, given.thread)))
+      is some(at) {
+    found.push(others.swap_remove(at))
+  }
+
+  found
+}
+
+// Whether two people live together, or did when either pressed.
+fn State.are_housemates(self, one: Str, other: Str, thread: Int) -> Bool {
+  home_id = @residents.get(one)?.household_id
+  (home_id is not none and home_id == @residents.get(other)?.household_id)
+    or @pressed_with(one, thread, other)
+    or @pressed_with(other, thread, one)
+}
+
+fn State.pressed_with(self, giver: Str, thread: Int, housemate: Str) -> Bool {
+  @backings.get((giver, thread))?.lived_with?.has(housemate) == true
+}
+
 // The apartment that a housemate's support of the main complaint is counted under, since they may
 // have moved house between their presses. People who only came together after both had pressed
 // stay apart, or a steward could find the supporters by moving them just before marking.
-fn State.housemates_support(self, giver: Str, given: Backing, main: Int) -> Text? {
+fn State.housemates_support(self, giver: Str, duplicate: Int, main: Int) -> Text? {
   claim if result is some(household_id) { is_with_housemate(self, giver, main, household_id) }
 
   home_id = try @residents.get(giver)?.household_id
   @people_in(home_id)
-    .filter_map(id => {
-      theirs = try @backings.get((id, main))
-      if given.was_given_with(id) or theirs.was_given_with(giver) {
-        theirs.household_id
-      } else {
-        none
-      }
-    })
+    .filter(id => @pressed_with(giver, duplicate, id) or @pressed_with(id, main, giver))
+    .filter_map(id => @backings.get((id, main))?.household_id)
     .min()
 }
 
@@ -152,7 +189,7 @@ spec fn is_carried(before: State, after: State, giver: Str, duplicate: Int, main
       is_now is some(moved)
         and moved.thread == main
         and (moved.household_id == given.household_id
-          or is_with_housemate(before, giver, main, moved.household_id))
+          or may_join(before, giver, given, main, moved.household_id))
     } else {
       identical(is_now, was)
     }

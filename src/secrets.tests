@@ -32,6 +32,22 @@ test "a steward can't find an old supporter by moving in with them, and then mar
   expect db.supporters(1) == 3
 }
 
+// Ann supports No. 2 from 101. She then lives in 102, and supports No. 1 from there.
+test "a housemate who counts as one with someone adds nothing, but the apartment's next tenant does" {
+  (is_housemate, total) = each((true, 1), (false, 2))
+  var db = State {}
+  db.lodge("ann", "101")
+  db.press("ann", 2)
+  if not is_housemate { db.lodge("ann", "102") }
+  db.lodge("hal", "101")
+  db.press("hal", 2)
+  db.lodge("ann", "102")
+  db.press("ann", 1)
+  expect db.supporters(2) == 1
+  db.carry_support(2, 1)
+  expect db.supporters(1) == total
+}
+
 type Person = ann | bo | cy | di | ed
 type Flat = a | b | c
 type Number = Int where 1 <= it <= 2

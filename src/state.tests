@@ -743,6 +743,19 @@ test "only marking moves another's support, and none is lost, made up or put und
   expect verdict_from(two, "sam", :steward, db => db.carry_support(1, 2)) == backing_rule
 }
 
+test "moved support only goes under another's apartment if the two counted as one" {
+  (apartment, expected) = each(("cy", allowed), ("di", backing_rule))
+  var two = state_with_two()
+  two.add_backing("ann", Backing { thread: 1, household_id: "ann" })
+  two.add_backing("ann", Backing { thread: 2, household_id: "cy" })
+  two.add_backing("di", Backing { thread: 2, household_id: apartment })
+  expect expected == verdict_from(two, "sam", :steward, db => {
+    force_mark(edit db)
+    for giver in ["ann", "di"] { db.remove_backing(giver, 2) }
+    db.add_backing("di", Backing { thread: 1, household_id: "ann" })
+  })
+}
+
 test "a steward's earlier support moves with the rest when they mark a duplicate" {
   var two = state_with_two()
   two.residents.put("sam", Resident { household_id: "di", since: 1 })
