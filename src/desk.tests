@@ -9,7 +9,7 @@ import ./main { play }
 import ./register
 import ./residents { let_in, move }
 import ./sample
-import ./sample { band_only, block, floor_only, no_facts, signatures, walkup }
+import ./sample { band_only, block, floor_only, no_facts, signatures, tall_walkup, walkup }
 import ./tower { agree_on }
 
 with scenarios, test_tabs
@@ -46,6 +46,36 @@ test "everyone's complaint starts on a band, so an untouched form singles nobody
 
       tab.close()
     }
+  })
+}
+
+// The byline that the form shows, whether it warns, and whether it says that less is safer.
+fn advice(tab: BrowserTab) -> (Text, Bool, Bool) {
+  says = tab.texts(css(".verdict .alert")).join("")
+  (verdict(tab)[0], says.contains("might rule them out"), says.contains("Showing less is safer"))
+}
+
+test "the only household in its band is warned whatever it offers, and isn't told to show less" {
+  play(() => {
+    w = tall_walkup()
+    alone = w.at("401").open_tab("/write")
+    for detail in ["A band", "My floor", "No floor"] {
+      alone.click(detail)
+      expect advice(alone) == ("A neighbor in the building", true, false)
+    }
+
+    other = w.at("101").open_tab("/write")
+    other.click("No floor")
+    expect advice(other) == ("A neighbor in the building", false, false)
+  })
+}
+
+test "a writer is told that showing less is safer when it is" {
+  play(() => {
+    tab = walkup().at("301").open_tab("/write")
+    expect advice(tab) == ("A neighbor on floors 1–3", false, false)
+    tab.click("My floor")
+    expect advice(tab) == ("A neighbor on floors 1–3", true, true)
   })
 }
 

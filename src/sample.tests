@@ -49,11 +49,15 @@ pub fn block() -> Block {
 // to fit 3 households, and a band is 3 floors. Each neighbor is named after their apartment.
 pub data Walkup { steward: TestClient, neighbors: Map<Text, TestClient> }
 
-pub fn walkup() -> Walkup {
+pub fn walkup() -> Walkup { walkup_of(3, ["101", "102", "103", "201", "202", "203", "301"]) }
+
+// The same with floors 1 to 6, where 401 is the only household in its band.
+pub fn tall_walkup() -> Walkup { walkup_of(6, ["101", "102", "103", "201", "202", "203", "401"]) }
+
+pub fn walkup_of(floors: Int, joined: List<Text>) -> Walkup {
   steward = signed_in("admin")
-  steward.send(Server.register.add_floors(1, 3, "A", 3))
+  steward.send(Server.register.add_floors(1, floors, "A", 3))
   tower.agree_on(steward, 3)
-  joined: List<Text> = ["101", "102", "103", "201", "202", "203", "301"]
   Walkup { neighbors: Map.of(joined, it => (copy it, let_in(steward, it, it))), steward }
 }
 
