@@ -1,5 +1,6 @@
 // Writing through the page. sample.tests has a plan of the tower.
 import calls { Edit }
+import random
 import test_tabs { BrowserTab, css }
 import server/scenarios { TestClient, becomes_true, wait }
 import ../share/agreement { Agreement }
@@ -76,6 +77,51 @@ test "a writer is told that showing less is safer when it is" {
     expect advice(tab) == ("A neighbor on floors 1–3", false, false)
     tab.click("My floor")
     expect advice(tab) == ("A neighbor on floors 1–3", true, true)
+  })
+}
+
+// What the form for a complaint says of each choice.
+fn all_advice(writer: TestClient) -> Map<Facts, (Text, Bool, Bool)> {
+  tab = writer.open_tab("/write")
+  var said = Map<Facts, (Text, Bool, Bool)>()
+  for shows_stairwell in [false, true] {
+    if shows_stairwell { tab.click("My stairwell") }
+    for index, label in ["My floor", "A band", "No floor"] {
+      tab.click(label)
+      said[Facts { floor: bylines.FloorDetail.all[index], shows_stairwell }] = advice(tab)
+    }
+  }
+
+  tab.close()
+  said
+}
+
+test "in any tower, a writer is warned of a rare byline, and only sent to one that's safe" (
+  seed: u32,
+) {
+  set_time_limit(5m)
+  play(() => {
+    steward = signed_in("admin")
+    steward.send(Server.register.add_floors(1, 6, "A, B", 2))
+    agree_on(steward, 3)
+    var rng = random.new(seed), homes = steward.send(Server.tower.homes())
+    rng.shuffle(edit homes)
+    neighbors = homes[..rng.between(4, 9)].map(home => let_in(steward, home.id, home.id))
+    forms = neighbors.map(it => all_advice(it))
+    for form in forms {
+      (usual_byline, is_usual_warned, _) = form.get(band_only) else never
+      for facts, (byline, is_warned, says_less_is_safer) in form {
+        is_rare = forms.count(other => other.get(facts)?.0 == byline) < 3
+        expect is_warned == (is_rare or (is_usual_warned and byline == usual_byline))
+        expect says_less_is_safer
+          == (is_warned and form.any((less, said) => {
+            Int(less.floor) >= Int(facts.floor)
+              and less.shows_stairwell <= facts.shows_stairwell
+              and said.0 != byline
+              and not said.1
+          }))
+      }
+    }
   })
 }
 
