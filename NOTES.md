@@ -38,7 +38,7 @@
 - An alias's name has three words, and comes only from its thread and the position of its first post there. No two aliases have the same name. Those from the first release keep their two-word names, since replies may quote them.
 - If an alias no longer fits enough households, or its writer's home has changed in the register, their next reply in that thread gets a new alias. They're told first.
 - A writer offers their floor, its band or no floor, and their stairwell or not. The form starts on a band with no stairwell, or in a thread where they've written, on no more than they've shown there, even if the bands have been redrawn since. If they're getting a new alias there, it starts on the kinds of fact that their last one showed. Of two bylines that fit equally many households, the more detailed is given.
-- A writer is warned when too few households would be given the same byline for the same choice. They may still post.
+- A writer is warned when too few households would be given the same byline for the same choice. If a band with no stairwell is warned about, so is every choice that gives the same byline. They may still post. They're only told that showing less is safer if a choice that shows less gives a different byline, with no warning.
 - If the bands have been redrawn, offering the new one can narrow what an alias has shown, even to one floor. The writer sees that before they post, and enough households still have to fit.
 - A writer is warned if their text has their apartment or a part of their name in it, as whole words, but may still post it. A part that has two or more Chinese, Japanese or Thai characters is found anywhere in the text. Drafts aren't stored on the device, so a writer is asked before they leave one.
 - A complaint keeps the topic that it was posted with. It is open, with the landlord, or fixed. A steward's updates are signed "the steward", and never with a name.

@@ -13,6 +13,12 @@ pub type FloorDetail = floor | band | hidden
 // The most that a writer is willing to show.
 pub data Facts { floor: FloorDetail, shows_stairwell: Bool }
 
+// Whether this shows no more than `other` does.
+pub fn Facts.is_within(self, other: Facts) -> Bool {
+  (@floor == other.floor or @floor is :hidden or other.floor is :floor)
+    and (other.shows_stairwell or not @shows_stairwell)
+}
+
 pub const every_choice: List<Facts> = FloorDetail.all.flat_map(floor => {
   [Facts { floor, shows_stairwell: true }, Facts { floor, shows_stairwell: false }]
 })

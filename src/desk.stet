@@ -11,7 +11,14 @@ import ./signing { Pen, Terms }
 import ./state { State }
 
 // What would come of one choice of facts. `too_narrow` has the bylines that were passed over.
-pub data Preview { facts: Facts, chosen: Candidate, too_narrow: List<Candidate>, is_telling: Bool }
+// `is_less_safer` says that showing less would get the writer out of a telling byline.
+pub data Preview {
+  facts: Facts,
+  chosen: Candidate,
+  too_narrow: List<Candidate>,
+  is_telling: Bool,
+  is_less_safer: Bool = false,
+}
 
 pub data Offer {
   terms: Terms,
@@ -56,7 +63,7 @@ export query open(user: User, db: State, thread: Int?) -> Desk {
   band = pen.cover.bands.around(writer.home.floor)
   :open(Offer {
     terms: pen.terms(db, writer),
-    previews,
+    previews: compared(previews),
     usual_facts: shown.map(it => facts_in(it, band)) else first_facts,
     counted: db.households_behind(pen.alias),
     retired_alias: if pen.is_new {
@@ -77,6 +84,25 @@ fn preview(pen: Pen, writer: Neighbor, facts: Facts) -> Preview? {
 
   too_narrow.sort_by(candidate => candidate.households)
   Preview { facts, chosen, too_narrow, is_telling: pen.cover.is_telling(chosen, facts) }
+}
+
+// Readers only see the byline. So if an untouched form's is telling, it's just as telling when it
+// comes from another choice, and a choice is only safer if it gives a different one.
+fn compared(previews: [Preview]) -> List<Preview> {
+  telling = previews.first_where(it => it.facts == first_facts and it.is_telling)?.chosen.byline
+  warned = previews.map(it => {
+    Preview { ..it, is_telling: it.is_telling or it.chosen.byline == telling }
+  })
+
+  warned.map(it => {
+    has_way_out = warned.any(other => {
+      other.facts.is_within(it.facts)
+        and other.chosen.byline != it.chosen.byline
+        and not other.is_telling
+    })
+
+    Preview { ..it, is_less_safer: it.is_telling and has_way_out }
+  })
 }
 
 // The most that can be offered without adding to `shown`. The writer's band may have been redrawn

@@ -96,10 +96,9 @@ fn all_advice(writer: TestClient) -> Map<Facts, (Text, Bool, Bool)> {
   said
 }
 
-test "in any tower, a writer is warned of a rare byline, and only sent to one that's safe" (
-  seed: u32,
-) {
+test "in any tower, a writer is warned of a rare byline, and only sent to one that's safe" {
   set_time_limit(5m)
+  seed = each(0..24)
   play(() => {
     steward = signed_in("admin")
     steward.send(Server.register.add_floors(1, 6, "A, B", 2))

@@ -72,7 +72,10 @@ view Verdict(offer: Offer, preview: Preview) {
     if preview.is_telling {
       <p class="alert warning">
         <Icon name={icons.triangle_alert}/>
-        "Some of those households could have signed more exactly, so a sharp reader might rule them out. Showing less is safer."
+        <span>
+          "Some of those households could have signed more exactly, so a sharp reader might rule them out."
+          if preview.is_less_safer { " Showing less is safer." }
+        </span>
       </p>
     }
   </div>
