@@ -1,9 +1,16 @@
-import test_tabs { css, open_tab }
-import server/scenarios { TestClient, becomes_true, wait }
+import test_tabs { BrowserTab, css, open_tab }
+import server/scenarios { TestClient, becomes_true, kill, start, wait }
 import ./account { join_by_form, joined, signed_in }
+import ./board
+import ./letters
 import ./main { play }
-import ./people { id_of }
+import ./people { give_role, id_of }
 import ./register
+import ./removal
+import ./sample
+import ./sample { no_facts, walkup }
+import ./support
+import ./threads
 import ./tower
 
 pub fn seen_lodging(steward: TestClient, name: Str) -> Seen<Lodging> {
@@ -64,6 +71,63 @@ test "a steward moves a neighbor, and then moves them out" with scenarios, test_
     office.click("They've moved out")
     office.click("Move out")
     expect ann.send(Server.tower.homes()) fails e and e.code == "not_let_in"
+  })
+}
+
+// Opens the dialog that asks whether someone has moved out.
+fn asked_about(steward: TestClient, name: Str) -> BrowserTab {
+  office = steward.open_tab("/people")
+  office.click("Change {name}@example.com")
+  office.click("They've moved out")
+  office
+}
+
+fn is_steward(client: TestClient) -> Bool { client.send(Server.account.me()).is_steward }
+
+fn expect_shut_out(leaver: TestClient) {
+  expect leaver.send(Server.board.list(board.Filter {})) fails e and e.code == "not_let_in"
+  expect leaver.send(Server.letters.list()) fails e and e.code == "not_let_in"
+  expect leaver.send(Server.people.list()) fails e and e.kind is :forbidden
+  expect leaver.send(Server.removal.take_down(1, 0, "Rude.")) fails e and e.kind is :forbidden
+}
+
+test "a steward whom another moves out loses the board, and comes back as a tenant"
+    with scenarios, test_tabs {
+  play(() => {
+    w = walkup()
+    leaver = w.at("201")
+    _ = sample.complain(w.at("101"), no_facts)
+    leaver.send(Server.support.set(1, true))
+    give_role(w.steward, "201", :steward)
+    move(w.steward, "201", "302")
+    expect is_steward(leaver)
+    left_open = leaver.open_tab("/complaints/1")
+
+    office = asked_about(w.steward, "201")
+    said = office.texts(css("dialog")).join("")
+    office.click("Move out")
+    expect_shut_out(leaver)
+    expect said.contains("They'll stop being a steward")
+    expect becomes_true(15s, () => left_open.is_visible("Which apartment is yours?"))
+    kill()
+    start([])
+    expect_shut_out(leaver)
+    expect w.steward.send(Server.threads.read(1)).supporters == 1
+
+    move(w.steward, "201", "201")
+    expect leaver.send(Server.support.is_mine(1)) and not is_steward(leaver)
+  })
+}
+
+test "a steward who moves themselves out is told that they'll stay one, and does"
+    with scenarios, test_tabs {
+  play(() => {
+    steward = steward_of_two()
+    move(steward, "admin", "7A")
+    office = asked_about(steward, "admin")
+    expect office.has_text(css("dialog"), "You'll stay a steward")
+    office.click("Move out")
+    expect is_steward(steward) and not steward.send(Server.account.me()).is_neighbor
   })
 }
 
