@@ -59,6 +59,20 @@ spec fn no_crowd_gains_a_household(before: State, after: State) -> Bool {
   }
 }
 
+// A steward needs no household to read the board, so leaving one isn't enough.
+fn leavers_lose_the_board(
+  before: State,
+  after: State,
+  accounts: members.Members,
+  user_id: Str,
+) -> Bool {
+  after.residents.all_changes(before.residents, (id, _, resident) => {
+    if resident is not none or id == user_id { return true }
+    member = accounts.get(id) else return true
+    member.role < Role.steward.rank() or member.disabled
+  })
+}
+
 // Each new post's byline is part of what its alias has shown, and enough households fit all of
 // that.
 fn has_enough_cover(before: State, after: State) -> Bool {

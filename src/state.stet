@@ -129,6 +129,12 @@ pub State is saved_state.Stored {
       proved require no_crowd_gains_a_household(before, after)
     }
 
+    // This is only checked, since a proof can't follow what a change does to an account.
+    tx.guard_rule(
+      "whoever is moved out by someone else can't go on as a steward",
+      leavers_lose_the_board(before, after, tx.members, tx.user_id),
+    )
+
     kept_cover = tx.keeps_rule(
       "an alias's bylines, taken together, fit enough households when posted",
       has_enough_cover(before, after) and aliases_forget_nothing(before, after),

@@ -105,6 +105,29 @@ test "only a steward changes the register, and only on the record" {
   }
 }
 
+test "whoever is moved out by someone else can't go on as a steward" {
+  rule = "whoever is moved out by someone else can't go on as a steward"
+  (role, is_blocked, expected) = each<(Role, Bool, Text?)>(
+    (Role.tenant, false, none),
+    (Role.steward, false, some(rule)),
+    (Role.steward, true, none),
+  )
+  var tx = saved_state.fake_tx("sam", Moment.epoch(), Role.steward.rank()), before = sample_state()
+  id = members.add_account(edit tx, "gus", members.no_password(), database).to_member().id
+  members.set_role(edit tx, id, role.rank(), members.allowed_by_app(), database)
+  if is_blocked {
+    members.disable(edit tx, id, members.allowed_by_app(), database)
+  }
+
+  before.residents.put(id, Resident { household_id: "101", since: 0 })
+
+  var after = copy before
+  after.residents.remove(id)
+  add_to_history(edit after)
+  saved_state.run_rules(before, after, edit tx)
+  expect tx.broken_rule.map(it => it.text()) == expected
+}
+
 const arrivals_rule = "a household or a resident is saved with when it came to its place"
 
 test "an arrival is dated neither early nor late" {
