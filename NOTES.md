@@ -1,5 +1,8 @@
 # Notes
 
+## Open questions
+- **Should blocking a steward end their stewardship too?** The ticket only asks that of moving out. So for now a steward who is blocked and then unblocked has lost their household, but is still a steward, and can read the board. To prevent that, choose "Remove as steward" before "Unblock".
+
 ## Who may do what
 - **A visitor** can create an account and sign in.
 - **A newcomer** can say which apartment they live in. They see nothing else until a steward lets them in.
@@ -15,7 +18,7 @@
 6. A household counts once in support of a complaint, and only I can give or take back my support.
 7. Nobody rewrites a post. Its writer can withdraw its words, or a steward can take them down, and everyone sees that it happened.
 8. Only a steward changes the register or the agreed number, and every change is listed for all neighbors to see.
-9. Someone who hasn't been let in, or has moved out, can't read or write anything on the board, or read a letter or the list of them.
+9. Someone who hasn't been let in, or has moved out, can't read or write anything on the board, or read a letter or the list of them, unless they're a steward. Once another steward has moved me out, I'm not one until I'm appointed again.
 10. No account posts more than 10 complaints or 100 replies as a neighbor in a day.
 11. Nobody else, even a steward, is shown my count, or that I've reached a limit.
 12. For as long as I'm on the board, I can take back any support that I've given.
@@ -54,6 +57,7 @@
 - No move changes a total, or a steward could find the supporters by moving people. Support stays with the apartment that it was given from, even if its giver moves, leaves or is blocked. A housemate who presses later is counted along with them, and doesn't raise the total.
 - A steward sees why they can't add support, in place of the button, whether or not they're in a household. Their housemates can add theirs. Support that they gave earlier still counts, and they can take it back.
 - Neighbors see which apartments are on the board, but only stewards and housemates see names.
+- A steward who is moved out by another stops being a steward, and one who moves themselves out stays one. The dialog says which. If the person's role has changed since they were shown, nothing is saved. Changing apartments changes no role, and nor does turning away a steward who has no household.
 - Blocking an account also takes it out of its household. A steward can't block or demote themselves.
 - An apartment is known by its name, whatever its capitals. It can't be removed while someone in it is on the board.
 - The register holds up to 1,000 households, on floors 0 (the ground floor) to 200.

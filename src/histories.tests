@@ -20,6 +20,7 @@ import ./letter_writing
 import ./letters
 import ./main { play }
 import ./model { Complaint, Entry, Mailing, Model }
+import ./people { give_role }
 import ./register
 import ./removal { is_warned }
 import ./residents { move, seen_lodging }
@@ -44,6 +45,7 @@ table Step  | weight: F64 {
   sleep     | 0.7
   move      | 3.0
   move_out  | 0.7
+  role      | 1.0
   correct   | 1.5
   add       | 0.5
   remove    | 0.5
@@ -51,8 +53,8 @@ table Step  | weight: F64 {
   restart   | 0.1
 }
 
-// The steward is "admin", and moves in and out like anyone else.
-const people: List<Text> = ["admin", "ann", "bo", "cy", "di", "ed", "flo", "gus", "hal", "ivy"]
+// The first steward is "admin", who moves in and out like anyone else, and appoints others.
+const everyone: List<Text> = ["admin", "ann", "bo", "cy", "di", "ed", "flo", "gus", "hal", "ivy"]
 
 // `names` has the name that each of the model's pens was first seen under.
 data History { rng: Rng, clients: Map<Text, TestClient>, model: Model, names: List<Text> = [] }
@@ -66,6 +68,7 @@ test "the server agrees with a plain model through a long history" (seed: u32)
       step = Step.all[history.rng.weighted(Step.all.map(it => it.weight)) else never]
       history.take_step(step)
       history.compare_board()
+      history.compare_stewards()
     }
 
     for number in 1..=history.model.complaints.size { history.compare_thread(number) }
@@ -76,23 +79,23 @@ test "the server agrees with a plain model through a long history" (seed: u32)
 
 fn begin(seed: u32) -> History {
   clients = Map.of(
-    people,
+    everyone,
     name => (copy name, if name == "admin" { signed_in(name) } else { joined(name) }),
   )
   var history = History {
     rng: random.new(seed),
     clients,
-    model: Model { needed: 5, band_floors: 3 },
+    model: Model { needed: 5, band_floors: 3, stewards: Set.of([Text("admin")]) },
   }
 
   for _ in 0..12 { history.add_home() }
-  for person in people { history.move(person) }
+  for person in everyone { history.move(person) }
   history.agree()
   history
 }
 
 fn History.take_step(edit self, step: Step) {
-  person = @rng.choice(people) else never
+  person = @rng.choice(everyone) else never
 
   // Most steps go to the latest few complaints, so that people come back to their aliases.
   number = @model.complaints.size - min(@rng.below(6), @rng.below(6))
@@ -100,8 +103,9 @@ fn History.take_step(edit self, step: Step) {
     :move => @move(person)
     :move_out => {
       @steward().send(Server.residents.remove(seen_lodging(@steward(), person)))
-      @model.move(person, none)
+      @model.move_out(person, steward: "admin")
     }
+    :role => @change_role(person)
     :correct => @correct()
     :add => @add_home()
     :remove => @remove_home()
@@ -173,6 +177,13 @@ fn History.move(edit self, person: Str) {
   @model.move(person, apartment)
 }
 
+fn History.change_role(edit self, person: Str) {
+  if person == "admin" { return }
+  is_appointed = not @model.stewards.has(person)
+  give_role(@steward(), person, if is_appointed { :steward } else { :tenant })
+  if is_appointed { @model.stewards.add(person) } else { _ = @model.stewards.swap_remove(person) }
+}
+
 fn History.agree(edit self) {
   earlier = Agreement { households: @model.needed, band_floors: @model.band_floors }
   @model.needed = @rng.choice([3, 3, 3, 4, 4, 6]) else never
@@ -220,9 +231,9 @@ fn History.support(edit self, person: Str, number: Int) {
   client = @client(person)
   household = @model.household_of(person)
   takes_more = @model.complaints[number - 1].takes_more()
+  may_read = @model.may_read(person)
   edit complaint = @model.complaints[@model.main_of(number) - 1]
-  may_read = person == "admin" or @model.lodgings.has(person)
-  may_give = @model.lodgings.has(person) and takes_more and person != "admin"
+  may_give = @model.lodgings.has(person) and takes_more and not @model.stewards.has(person)
   button = support_button(client, number)
   if may_read and complaint.supporters.has(person) {
     expect button == "Take back my support"
@@ -260,7 +271,7 @@ fn History.withdraw(edit self, person: Str, number: Int) {
   own = List
     .filled_by(entries.size, it => it)
     .filter(it => entries[it].pen is some(pen) and @model.pens[pen].writer == person)
-  may_read = person == "admin" or @model.lodgings.has(person)
+  may_read = @model.may_read(person)
   client = @clients.get(person) else never
   if may_read { expect client.send(Server.removal.mine(number)) == own }
 
@@ -396,6 +407,12 @@ fn History.compare_board(self) {
   first_page = @steward().send(Server.board.list(board.Filter { shelf: :overdue })).complaints
   expect first_page.map(it => (it.number, Int(it.due?.days_overdue else 0)))
     == overdue[..min(15, overdue.size)]
+}
+
+fn History.compare_stewards(self) {
+  for it in @steward().send(Server.people.list()) {
+    expect (it.lodging.role is :steward) == @model.stewards.has(it.email.cut('@').0)
+  }
 }
 
 fn History.compare_letters(self) {

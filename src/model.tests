@@ -33,6 +33,7 @@ pub data Model {
   band_floors: Int,
   homes: Map<Text, Place> = Map(),    // by apartment
   lodgings: Map<Text, Text> = Map(),  // each neighbor's apartment
+  stewards: Set<Text>,
   pens: List<Pen> = [],
   complaints: List<Complaint> = [],  // The first is number 1.
   letters: List<Mailing> = [],       // and so is the first of these
@@ -49,6 +50,14 @@ pub fn Model.move(edit self, person: Str, apartment: Text?) {
     _ = @lodgings.swap_remove(person)
   }
 }
+
+// A steward who is moved out by another stops being one.
+pub fn Model.move_out(edit self, person: Str, steward: Str) {
+  if person != steward and @lodgings.has(person) { _ = @stewards.swap_remove(person) }
+  @move(person, none)
+}
+
+pub fn Model.may_read(self, person: Str) -> Bool { @stewards.has(person) or @lodgings.has(person) }
 
 pub fn Model.correct(edit self, apartment: Str, place: Place) {
   if @homes.get(apartment) == place { return }

@@ -9,7 +9,6 @@ import server/members
 import ./account
 import ./residents
 import ./residents { Lodging }
-import ./roles
 import ./roles { Role }
 import ./state { database, State }
 
@@ -32,7 +31,6 @@ pub data Person {
   email: Text,
   apartment: Text,
   lodging: Lodging,
-  role: Role,
   is_blocked: Bool,
   is_me: Bool,
 }
@@ -45,20 +43,22 @@ export query list(steward: Staff) -> List<Person> {
 }
 
 pub fn describe(steward: Staff, db: State, member: members.Member) -> Person {
-  lodging = residents.lodging_of(db, member.id)
+  lodging = residents.lodging_of(db, member)
   Person {
     id: member.id,
     name: account.name_of(db, member.id),
     email: member.name,
     apartment: db.households.get(lodging.household_id else "")?.apartment else "",
     lodging,
-    role: roles.with_rank(member.role),
     is_blocked: member.disabled,
     is_me: member.id == steward.id,
   }
 }
 
-export mutation set_role(steward: Staff, edit _db: State, edit tx: Tx, id: Text, role: Role) {
+export mutation set_role(steward: Staff, edit db: State, edit tx: Tx, id: Text, role: Role) {
+  // If a total changed, the steward would learn that this person had supported the complaint.
+  claim identical(db, old db)
+
   members.set_role(edit tx, id, role.rank(), members.as_staff(steward), database)
 }
 

@@ -1,3 +1,4 @@
+import tasks
 import test_tabs { BrowserTab, css, open_tab }
 import server/scenarios { TestClient, becomes_true, kill, start, wait }
 import ./account { join_by_form, joined, signed_in }
@@ -128,6 +129,57 @@ test "a steward who moves themselves out is told that they'll stay one, and does
     expect office.has_text(css("dialog"), "You'll stay a steward")
     office.click("Move out")
     expect is_steward(steward) and not steward.send(Server.account.me()).is_neighbor
+  })
+}
+
+test "a restart doesn't make the first steward one again, once another has moved them out"
+    with scenarios {
+  play(() => {
+    w = walkup()
+    _ = sample.complain(w.at("101"), no_facts)
+    move(w.steward, "admin", "302")
+    give_role(w.steward, "201", :steward)
+    w.at("201").send(Server.residents.remove(seen_lodging(w.steward, "admin")))
+    kill()
+    start([])
+    expect_shut_out(signed_in("admin"))
+  })
+}
+
+test "a steward with no household stays one, even if they're turned away" with scenarios {
+  play(() => {
+    (steward, ann) = (steward_of_two(), joined("ann"))
+    give_role(steward, "ann", :steward)
+    ann.send(Server.residents.ask("7A"))
+    steward.send(Server.residents.remove(seen_lodging(steward, "ann")))
+    expect is_steward(ann) and ann.send(Server.account.me()).asked_for is none
+  })
+}
+
+test "someone who is appointed while the dialog is open isn't moved out unawares"
+    with scenarios, test_tabs {
+  play(() => {
+    steward = steward_of_two()
+    ann = let_in(steward, "ann", "7A")
+    office = asked_about(steward, "ann")
+    expect not office.has_text(css("dialog"), "steward")
+    give_role(steward, "ann", :steward)
+    office.click("Move out")
+    expect is_steward(ann) and ann.send(Server.account.me()).is_neighbor
+  })
+}
+
+test "two stewards who move each other out at once leave one standing" with scenarios {
+  play(() => {
+    first = steward_of_two()
+    move(first, "admin", "7A")
+    stewards = [copy first, let_in(first, "ann", "7B")]
+    give_role(first, "ann", :steward)
+    calls = ["ann", "admin"].map(name => Server.residents.remove(seen_lodging(first, name)))
+    simulate(only: [], () => {
+      _ = tasks.map_index(2, i => stewards[i].post_call(calls[i]))
+      expect stewards.count(it => is_steward(it)) == 1
+    })
   })
 }
 

@@ -49,10 +49,14 @@ pub fn block() -> Block {
 // to fit 3 households, and a band is 3 floors. Each neighbor is named after their apartment.
 pub data Walkup { steward: TestClient, neighbors: Map<Text, TestClient> }
 
-pub fn walkup() -> Walkup { walkup_of(3, ["101", "102", "103", "201", "202", "203", "301"]) }
+pub fn walkup() -> Walkup {
+  walkup_of(3, ["101", "102", "103", "201", "202", "203", "301"])
+}
 
 // The same with floors 1 to 6, where 401 is the only household in its band.
-pub fn tall_walkup() -> Walkup { walkup_of(6, ["101", "102", "103", "201", "202", "203", "401"]) }
+pub fn tall_walkup() -> Walkup {
+  walkup_of(6, ["101", "102", "103", "201", "202", "203", "401"])
+}
 
 pub fn walkup_of(floors: Int, joined: List<Text>) -> Walkup {
   steward = signed_in("admin")

@@ -73,7 +73,7 @@ view NewcomerRow(person: Person, on.place) {
 view PersonName(person: Person) {
   <span class="row">
     {person.name}
-    if person.role is :steward { <span class="badge primary">"Steward"</span> }
+    if person.lodging.role is :steward { <span class="badge primary">"Steward"</span> }
     if person.is_blocked { <span class="badge danger">"Blocked"</span> }
   </span>
 }

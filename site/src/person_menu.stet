@@ -6,6 +6,16 @@ import widgets/menus { Menu, MenuItem }
 import ../../src/people { Person }
 import ../../src/residents
 
+fn what_moving_out_does(person: Person) -> Str {
+  if person.is_me {
+    "You'll stay a steward, so you can still read the board, but you won't be able to write as a neighbor."
+  } else if person.lodging.role is :steward {
+    "They'll stop being a steward, and will no longer be able to read the board or write on it."
+  } else {
+    "They'll no longer be able to read the board or write on it."
+  }
+}
+
 pub view PersonMenu(person: Person, on.place) {
   live decision = calls.deciding_on(person.lodging)
 
@@ -14,7 +24,7 @@ pub view PersonMenu(person: Person, on.place) {
 
     is_sure = await dialog.confirm(
       "Has {person.name} moved out?",
-      detail: "They'll no longer be able to read the board or write on it.",
+      detail: what_moving_out_does(person),
       accept: "Move out",
       is_destructive: true,
     )
@@ -51,7 +61,7 @@ pub view PersonMenu(person: Person, on.place) {
       <MenuItem on.click={move_out()}>"They've moved out"</MenuItem>
     }
     if not person.is_me {
-      if person.role is :steward {
+      if person.lodging.role is :steward {
         <MenuItem on.click={await Server.people.set_role(person.id, :tenant)}>
           "Remove as steward"
         </MenuItem>
