@@ -1,15 +1,18 @@
 import calls { Seen }
-import test_tabs { css }
-import server/scenarios { TestClient }
+import test_tabs { BrowserTab, css }
+import server/scenarios { TestClient, wait }
 import ../share/complaints { Status }
 import ./board { Filter }
 import ./main { play }
 import ./residents { let_in, seen_lodging }
 import ./sample
-import ./sample { answer, block, floor_only, no_facts, signatures, stairwell_only }
+import ./sample {
+  Walkup, answer, block, floor_only, no_facts, signatures, stairwell_only, walkup_of,
+}
 import ./stewarding
 import ./support
 import ./tower { agree_on }
+import ./threads
 
 with scenarios
 
@@ -103,13 +106,25 @@ test "a post under a retired alias can still be withdrawn" {
   })
 }
 
-// Returns whether they're warned when they press Withdraw. They don't go through with it.
-pub fn is_warned(writer: TestClient, number: Int, position: Int) -> Bool {
+// Presses Withdraw, and leaves the dialog open.
+fn about_to_withdraw(writer: TestClient, number: Int, position: Int) -> BrowserTab {
   tab = writer.open_tab("/complaints/{number}")
   tab.click("Mark my posts")
   tab.click("Withdraw post {position + 1}")
   expect tab.is_visible("Withdraw this post?")
-  has_warning = tab.has_text(css("dialog"), "withdrawing it could point to you")
+  tab
+}
+
+fn shows_warning(tab: BrowserTab) -> Bool {
+  tab.texts(css("dialog")).any(it => it.contains("withdrawing it could point to you"))
+}
+
+fn confirm(tab: BrowserTab) { tab.click(css("dialog button", text: "Withdraw")) }
+
+// Returns whether they're warned when they press Withdraw. They don't go through with it.
+pub fn is_warned(writer: TestClient, number: Int, position: Int) -> Bool {
+  tab = about_to_withdraw(writer, number, position)
+  has_warning = shows_warning(tab)
   tab.close()
   has_warning
 }
@@ -124,5 +139,33 @@ test "the last of a byline's crowd is warned before withdrawing" with test_tabs 
     }
 
     expect is_warned(b.ann, 1, 0)
+  })
+}
+
+// 401 has posted as "on floor 4", which just three households fit.
+fn posted_from_floor_4() -> Walkup {
+  w = walkup_of(6, ["101", "102", "103", "201", "202", "203", "401", "402", "403"])
+  _ = sample.complain(w.at("401"), floor_only)
+  w
+}
+
+fn is_withdrawn(w: Walkup) -> Bool {
+  w.steward.send(Server.threads.read(1)).letters[0].words is :withdrawn
+}
+
+test "a writer whose crowd shrinks while the dialog is open is warned, and asked again"
+    with test_tabs {
+  goes_on = each(true, false)
+  play(() => {
+    w = posted_from_floor_4()
+    tab = about_to_withdraw(w.at("401"), 1, 0)
+    expect not shows_warning(tab)
+    w.steward.send(Server.residents.remove(seen_lodging(w.steward, "402")))
+    confirm(tab)
+    expect not is_withdrawn(w) and shows_warning(tab)
+
+    wait(1s)
+    if goes_on { confirm(tab) } else { tab.click(css("dialog button", text: "Cancel")) }
+    expect is_withdrawn(w) == goes_on and not tab.is_visible("Withdraw this post?")
   })
 }
