@@ -35,7 +35,22 @@ export query would_expose(user: User, db: State, number: Int, position: Int) -> 
   broadening.count_fitting(db.homes_behind(alias), shown) < db.agreed_households
 }
 
-export mutation withdraw(user: User, edit db: State, number: Int, position: Int) {
+// `was_warned` says that the writer confirmed with the warning in front of them.
+export mutation withdraw(
+  user: User,
+  edit db: State,
+  number: Int,
+  position: Int,
+  was_warned: Bool = false,
+) {
+  // Nobody is left among fewer than the agreed number without a warning.
+  claim if succeeds and not was_warned {
+    db.posts.row((number, position))?.signature is some(signature)
+      and db.aliases.row(signature.alias) is some(alias)
+      and (old db).homes_behind(signature.alias).count(home => alias.shown.fits(home))
+        >= db.agreed_households
+  }
+
   post = access.own_post(db, access.reader(db, user), number, position)
   replace_words(edit db, number, position, post, :withdrawn)
 }

@@ -1,10 +1,13 @@
-import calls { Seen }
+import calls { Edit, Seen }
 import test_tabs { BrowserTab, css }
 import server/scenarios { TestClient, wait }
 import ../share/complaints { Status }
+import ../share/places { Place }
 import ./board { Filter }
 import ./main { play }
-import ./residents { let_in, seen_lodging }
+import ./people { id_of }
+import ./register
+import ./residents { let_in, move, seen_lodging }
 import ./sample
 import ./sample {
   Walkup, answer, block, floor_only, no_facts, signatures, stairwell_only, walkup_of,
@@ -167,5 +170,51 @@ test "a writer whose crowd shrinks while the dialog is open is warned, and asked
     wait(1s)
     if goes_on { confirm(tab) } else { tab.click(css("dialog button", text: "Cancel")) }
     expect is_withdrawn(w) == goes_on and not tab.is_visible("Withdraw this post?")
+  })
+}
+
+table Change       | thins_the_crowd: Bool {
+  move_out         | true
+  move_away        | true
+  move_next_door   | true
+  block            | true
+  correct          | true
+  raise_the_number | true
+  move_out_other   | false
+  let_in           | false
+}
+
+fn make_change(steward: TestClient, change: Change) {
+  match change {
+    :move_out => steward.send(Server.residents.remove(seen_lodging(steward, "402")))
+    :move_away => move(steward, "402", "501")
+    :move_next_door => move(steward, "402", "403")
+    :block => steward.send(Server.people.set_blocked(id_of(steward, "402"), true))
+    :correct => {
+      (was, is_now) = (Place { floor: 4, stairwell: "A" }, Place { floor: 5, stairwell: "A" })
+      _ = steward.send(Server.register.correct("402", Edit.of(was, is_now)))
+    }
+    :raise_the_number => agree_on(steward, 4)
+    :move_out_other => steward.send(Server.residents.remove(seen_lodging(steward, "101")))
+    :let_in => _ = let_in(steward, "gus", "402")
+  }
+}
+
+test "any change that leaves too few stops a withdrawal, even one on its way, and no other does"
+    with test_tabs {
+  (change, is_on_its_way) = (each(Change.all), each(false, true))
+  play(() => {
+    w = posted_from_floor_4()
+    tab = about_to_withdraw(w.at("401"), 1, 0)
+    if is_on_its_way {
+      tab.set_network(:late_request(5s))
+      confirm(tab)
+    }
+
+    make_change(w.steward, change)
+    if not is_on_its_way { confirm(tab) }
+    wait(30s)
+    expect shows_warning(tab) == change.thins_the_crowd
+    expect is_withdrawn(w) == not change.thins_the_crowd
   })
 }
