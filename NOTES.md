@@ -28,6 +28,7 @@
 16. Only a steward marks a duplicate, and both threads show that it happened.
 17. Marking a duplicate never lowers the main complaint's total, and never changes an earlier post or a recorded letter.
 18. A steward never adds support, and no move or change of role changes a total.
+19. A withdrawal that would leave me among fewer than the agreed number never goes through without a warning.
 
 ## Other rules
 - The tenants settle the agreed number among themselves, and a steward records it, in public.
@@ -45,7 +46,7 @@
 - If the bands have been redrawn, offering the new one can narrow what an alias has shown, even to one floor. The writer sees that before they post, and enough households still have to fit.
 - A writer is warned if their text has their apartment or a part of their name in it, as whole words, but may still post it. A part that has two or more Chinese, Japanese or Thai characters is found anywhere in the text. Drafts aren't stored on the device, so a writer is asked before they leave one.
 - A complaint keeps the topic that it was posted with. It is open, with the landlord, or fixed. A steward's updates are signed "the steward", and never with a name.
-- A writer who is about to withdraw a post is warned if its alias no longer fits the agreed number of households, since only those who are still on the board could withdraw it. They may still do so.
+- A writer who is about to withdraw a post is warned if its alias no longer fits the agreed number of households, since only those who are still on the board could withdraw it. They may still do so. If that comes about while their dialog is open, nothing is withdrawn until they've seen the warning and confirmed again.
 - The byline of a post that has been withdrawn or taken down still shows, and still counts.
 - A complaint whose first post has gone loses its title too, and takes no more replies or support. Support can still be taken back, and its total follows.
 - A thread shows its first post and 100 replies at a time, and a printout has the page that's showing. Someone who replies is taken to the last page.

@@ -277,12 +277,18 @@ fn History.withdraw(edit self, person: Str, number: Int) {
 
   position = @rng.choice(own + [@rng.below(entries.size)]) else never
   may = may_read and own.has(position) and entries[position].has_words
+  is_exposing = may and not @model.has_cover(@model.pens[entries[position].pen else never])
   if may and @model.lodgings.has(person) {
-    pen = @model.pens[entries[position].pen else never]
-    expect is_warned(client, number, position) == not @model.has_cover(pen)
+    expect is_warned(client, number, position) == is_exposing
   }
 
-  expect (client.post_call(Server.removal.withdraw(number, position)).status() == 200) == may
+  if is_exposing {
+    expect client.send(Server.removal.withdraw(number, position)) fails e
+      and e.code == "needs_warning"
+  }
+
+  call = Server.removal.withdraw(number, position, was_warned: is_exposing)
+  expect (client.post_call(call).status() == 200) == may
   if may {
     @model.complaints[number - 1].entries[position].has_words = false
   }

@@ -25,10 +25,13 @@ fn positions_of(posts: store.Table<(Int, Int), Post>, number: Int, held: Held?) 
   positions
 }
 
+export query would_expose(user: User, db: State, number: Int, position: Int) -> Bool {
+  is_exposing(db, access.own_post(db, access.reader(db, user), number, position))
+}
+
 // Only someone who is still on the board can withdraw a post, so doing that rules out everyone who
 // has left. This says whether it would leave the writer among fewer than the agreed number.
-export query would_expose(user: User, db: State, number: Int, position: Int) -> Bool {
-  post = access.own_post(db, access.reader(db, user), number, position)
+fn is_exposing(db: State, post: Post) -> Bool {
   alias = post.signature?.alias else panic("it's signed by the user")
   shown =
     db.aliases.get(alias)?.shown else panic("an alias is saved with its first post, and stays")
@@ -52,6 +55,11 @@ export mutation withdraw(
   }
 
   post = access.own_post(db, access.reader(db, user), number, position)
+  if not was_warned and is_exposing(db, post) {
+    fail calls.invalid("Withdrawing this could point to you, so it wasn't withdrawn.")
+      .with_code("needs_warning")
+  }
+
   replace_words(edit db, number, position, post, :withdrawn)
 }
 

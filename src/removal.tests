@@ -105,7 +105,8 @@ test "a post under a retired alias can still be withdrawn" {
     agree_on(b.steward, 4)
     sample.reply(b.ann, 1, no_facts)
     expect b.ann.send(Server.removal.mine(1)) == [1, 2]
-    b.ann.send(Server.removal.withdraw(1, 1))
+    expect b.ann.send(Server.removal.withdraw(1, 1)) fails e and e.code == "needs_warning"
+    b.ann.send(Server.removal.withdraw(1, 1, was_warned: true))
   })
 }
 
@@ -141,7 +142,10 @@ test "the last of a byline's crowd is warned before withdrawing" with test_tabs 
       b.steward.send(Server.residents.remove(seen_lodging(b.steward, name)))
     }
 
-    expect is_warned(b.ann, 1, 0)
+    tab = about_to_withdraw(b.ann, 1, 0)
+    expect shows_warning(tab)
+    confirm(tab)
+    expect tab.texts(css(".message")) == ["Withdrawn by its writer."]
   })
 }
 
@@ -170,6 +174,17 @@ test "a writer whose crowd shrinks while the dialog is open is warned, and asked
     wait(1s)
     if goes_on { confirm(tab) } else { tab.click(css("dialog button", text: "Cancel")) }
     expect is_withdrawn(w) == goes_on and not tab.is_visible("Withdraw this post?")
+  })
+}
+
+test "the second click of a double click doesn't confirm the warning" with test_tabs {
+  play(() => {
+    w = posted_from_floor_4()
+    tab = about_to_withdraw(w.at("401"), 1, 0)
+    w.steward.send(Server.residents.remove(seen_lodging(w.steward, "402")))
+    tab.double_click(css("dialog button", text: "Withdraw"))
+    wait(1s)
+    expect not is_withdrawn(w) and shows_warning(tab)
   })
 }
 

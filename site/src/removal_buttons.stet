@@ -14,22 +14,29 @@ fn consequence(position: Int) -> Str {
 
 const exposure = "Too few households on the board still fit its byline, and only they can withdraw a post, so withdrawing it could point to you."
 
+fn confirm_withdrawal(position: Int, is_warning: Bool) -> Bool {
+  await dialog.confirm(
+    "Withdraw this post?",
+    detail: if is_warning { "{exposure} {consequence(position)}" } else { consequence(position) },
+    accept: "Withdraw",
+    is_destructive: true,
+  )
+}
+
 pub view WithdrawButton(number: Int, position: Int) {
   action withdraw() {
     skip if running
 
-    would_expose = await Server.removal.would_expose(number, position)
-    is_sure = await dialog.confirm(
-      "Withdraw this post?",
-      detail: if would_expose {
-        "{exposure} {consequence(position)}"
-      } else {
-        consequence(position)
-      },
-      accept: "Withdraw",
-      is_destructive: true,
-    )
-    if is_sure { await Server.removal.withdraw(number, position) }
+    is_warning = await Server.removal.would_expose(number, position)
+    if not await confirm_withdrawal(position, is_warning) { return }
+    await Server.removal.withdraw(number, position, was_warned: is_warning) catch error {
+      if error.code != "needs_warning" { fail error }
+
+      // The register changed while they were deciding.
+      if await confirm_withdrawal(position, is_warning: true) {
+        await Server.removal.withdraw(number, position, was_warned: true)
+      }
+    }
   }
 
   <button class="small" aria-label="Withdraw post {position + 1}" on.click={withdraw()}>
