@@ -39,6 +39,18 @@ fieldset[name=code] { display: contents }
   .with-aside { grid-template-columns: minmax(0, 1fr) 18rem }
 }
 
+/* Between a phone, whose links are at the bottom, and a wide window, a steward's need their own row. */
+@media screen and (48rem < width < 66rem) {
+  .many-links { flex-wrap: wrap; row-gap: 0.25rem; height: auto; padding-block: 0.5rem }
+  .many-links > nav { order: 1; flex: 1 0 100%; flex-wrap: wrap }
+  .many-links + main { --below-bar: 6.25rem }
+}
+
+/* On a small phone, the count of newcomers would run into the next link. */
+@media (width < 24rem) {
+  .many-links .badge { inset-inline: auto 0 }
+}
+
 /* A thread can be printed for the landlord, with no trace of who printed it. */
 @media print {
   .screen-only, .back { display: none }

@@ -25,7 +25,7 @@ pub view Shell(children: view()) in Layout {
   task live { await Server.follow_changes() }
 
   <div class="shell">
-    <header>
+    <header class.many-links={@me.is_steward}>
       <a class="brand" href="/"><Icon name={icons.building}/>"A Neighbor Upstairs"</a>
       <nav>
         <a href="/" aria-current={if_at("") else if_at("complaints") else if_at("write")}>
