@@ -145,6 +145,21 @@ def mark_duplicates(steward, neighbors):
     assert reader.call("threads/read", number=20)["supporters"] == NEIGHBORS - 1
 
 
+def thin_a_crowd(steward, neighbors):
+    """A steward is moved out, and the withdrawal of a post that they gave cover to is stopped."""
+    writer, leaver = neighbors[0], neighbors[1]
+    crowd = writer.call("threads/read", number=1)["letters"][0]["writer"]["households"]
+    steward.call("people/set_role", id=steward.call("people/list")[2]["id"], role="steward")
+    leaver.call("support/set", 403, number=3, is_supporting=True)
+    for person in steward.call("people/list")[2 : 2 + crowd - 49]:
+        steward.call("residents/remove", seen=person["lodging"])
+
+    leaver.call("board/list", 403, filter={})
+    writer.call("removal/withdraw", 400, number=1, position=0)
+    writer.call("removal/withdraw", number=1, position=0, was_warned=True)
+    assert writer.call("threads/read", number=1)["supporters"] == NEIGHBORS
+
+
 settings = {"SMTP": "log", "ADMIN_EMAIL": "steward@example.com", "ADMIN_PASSWORD": "a-password"}
 with open("server.log", "w") as log:
     server = subprocess.Popen(
@@ -157,6 +172,7 @@ try:
     flood_a_thread(flooders=neighbors[1:], reader=neighbors[0])
     write_to_the_landlord(steward, reader=neighbors[0])
     mark_duplicates(steward, neighbors)
+    thin_a_crowd(steward, neighbors)
 finally:
     server.terminate()
     server.wait()
