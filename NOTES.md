@@ -18,7 +18,7 @@
 6. A household counts once in support of a complaint, and only I can give or take back my support.
 7. Nobody rewrites a post. Its writer can withdraw its words, or a steward can take them down, and everyone sees that it happened.
 8. Only a steward changes the register or the agreed number, and every change is listed for all neighbors to see.
-9. Someone who hasn't been let in, or has moved out, can't read or write anything on the board, or read a letter or the list of them, unless they're a steward. Once another steward has moved me out, I'm not one until I'm appointed again.
+9. Someone who hasn't been let in, or has moved out, can't read or write anything on the board, or read a letter or the list of them, unless they're a steward. Once another steward has moved me out, I can't either until I'm let in or appointed again.
 10. No account posts more than 10 complaints or 100 replies as a neighbor in a day.
 11. Nobody else, even a steward, is shown my count, or that I've reached a limit.
 12. For as long as I'm on the board, I can take back any support that I've given.

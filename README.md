@@ -1,6 +1,6 @@
 # A Neighbor Upstairs Writes
 
-A tenants' board for an apartment tower. Each post is signed with roughly where its writer lives, as in "A neighbor on floors 7–9, stairwell B". The writer chooses which facts to offer, and the app broadens them until enough households fit. Neighbors reply under a new alias in each thread, and add their household's support. An account may post 10 complaints and 100 replies a day. A steward keeps the register, and writes letters to the landlord that leave out every byline and alias. Each letter sets a deadline, and the board shows what's overdue. When several complaints are about the same thing, a steward marks the rest as duplicates of one, which then has all their support. NOTES.md has the rules.
+A tenants' board for an apartment tower. Each post is signed with roughly where its writer lives, as in "A neighbor on floors 7–9, stairwell B". The writer chooses which facts to offer, and the app broadens them until enough households fit. Neighbors reply under a new alias in each thread, and add their household's support. An account may post 10 complaints and 100 replies a day. A steward keeps the register, adds no support, and writes letters to the landlord that leave out every byline and alias. Each letter sets a deadline, and the board shows what's overdue. When several complaints are about the same thing, a steward marks the rest as duplicates of one, which then has all their support. NOTES.md has the rules.
 
 ## Starting it
 
@@ -31,16 +31,16 @@ These are in src/state.stet and src/rules.stet.
 
 **Support**
 - Nobody gives or takes back another's support. It only ever moves from a duplicate to its main complaint.
-- A household counts once in support of a complaint. What's proved is that no apartment is counted twice, that one only counts while someone's support is saved under it, and that a press adds nothing if a present housemate supports already. After a move, one household can still count as two, or two as one (REVIEWS.md). That any other press raises the total, and that the board and the thread give that total, are only tested.
-- A steward only adds their support if everyone in their household was there when the complaint, and its oldest duplicate, were posted.
+- A household counts once in support of a complaint. What's proved is that no apartment is counted twice, that one only counts while someone's support is saved under it, and that a press adds nothing if a present housemate supports already. After a move, one household can still count as two, or two as one (see "Other limits"). That any other press raises the total, and that the board and the thread give that total, are only tested.
+- A steward never adds support. That their housemates can is only tested.
+- No change to the register, such as a move, changes a total.
 
 **Duplicates**
 - Only a steward marks a duplicate, and it's for good. The two complaints are different and unresolved, and the duplicate has no deadline.
 - Each of the two gets a post that links to the other. The duplicate then takes no more posts or support.
 - Marking never lowers the main complaint's total, or changes its title, topic, status or deadline. Nor does it change an earlier post or a letter.
-- The duplicate's supporters then support the main complaint, each under the same apartment as before or a housemate's. That none is left behind is checked on every call.
-- A household that supported both counts once. What's proved is that no person or apartment is counted twice. For people who have moved it's only tested, and REVIEWS.md has a case that fails.
-- A steward who supports the newer of two complaints can only mark them if they could support the older. Another steward still can.
+- The duplicate's supporters then support the main complaint, each under the same apartment as before, or one that it already had for their housemate, for someone who counted as one with them on the duplicate, or for that person's housemate. That none is left behind is checked on every call.
+- A household that supported both counts once. What's proved is that no person or apartment is counted twice. For people who have moved it's only tested, including that housemates who count as one on the duplicate add nothing if either supports the main complaint.
 
 **Letters and deadlines**
 - Only a steward records a letter. It never changes, unless a steward cancels it, which leaves only its number, its date and a reason.
@@ -68,6 +68,12 @@ New code would need its own proofs of these.
 **Taking back support** (src/support.stet)
 - A neighbor or a steward can always take back their support, even from a complaint that has been removed. That doing so in a duplicate's thread finds the right main complaint is only tested.
 
+**Giving someone a role** (src/people.stet)
+- Appointing or removing a steward changes nothing on the board, and so no total.
+
+**Withdrawing a post** (src/removal.stet)
+- If fewer than the agreed number of households still fit an alias, its post is only withdrawn by a call that says that the writer was warned. That the page only says so once it has shown the warning is only tested.
+
 **Previewing and recording a letter** (src/letter_writing.stet, src/drafting.stet and src/rows.stet)
 - A letter's only text is the From, the To and the requests that the steward sent. The rest is numbers, dates and topics. That the form starts with nothing but text from earlier letters is only tested.
 - The letter that's recorded is the one that was previewed. That it can't include a complaint that's fixed, removed or a duplicate is only tested.
@@ -75,10 +81,10 @@ New code would need its own proofs of these.
 
 **Keeping secrets** (src/secrecy.stet)
 - Nothing that a person looks up, even a steward, depends on the record of which aliases are anyone else's, who else supports a complaint, or how much anyone has posted that day. Only the totals of support show. That holds for refusals too, and for each row of the stewards' list of people.
-- Someone who is neither a steward nor in a household is refused the board, the letters and the tower. A steward who has moved out is still a steward.
+- Someone who is neither a steward nor in a household is refused the board, the letters and the tower.
 
 ### Where the proofs stop
-- **They don't stop anyone from working out a secret from what's public.** In particular, a steward can find a complaint's supporters by moving accounts and watching its total, in spite of the rules above. See REVIEWS.md, and "What it doesn't hide" below.
+- **They don't stop anyone from working out a secret from what's public.** In particular, a steward can still learn something of who supports a complaint, from their earlier support or through another account. See "What it doesn't hide" below.
 - The proofs of secrecy are about looking things up. They don't cover the reply to a change, or a secret that a change copies into a post or an account.
 - The rules are about changes, and not about what an earlier release saved.
 - No rule says that a post's day is the true one.
@@ -87,20 +93,26 @@ New code would need its own proofs of these.
 ## What's checked
 That every neighbor's household is in the register is checked on each change as the server runs, and isn't proved. A new release also checks that on the rows that it starts with, along with the totals of support and the numbering of aliases.
 
+Each change is also checked for leaving someone a steward when another has moved them out, unless their account is blocked. That isn't proved either.
+
 The compiler also refuses any code that sets someone's password or address for them (package.stet), since whoever could do that could sign in as a writer.
 
 ## What's only tested
 Everything else, including the whole page, and that only a steward can list people, change their accounts, or preview a letter or a marking.
-- src/histories.tests draws histories of 230 steps, which mix posts, support, withdrawals, duplicates, letters and cancellations with moves, corrections, restarts, passing days and changes to the agreed number and the band. After each step it compares the server with a plain model, and it checks the page's warning before each withdrawal and its button before each press of support. Before each complaint, it checks that the agreed number of households would get the same byline from an untouched form, unless their band is too empty.
+- src/histories.tests draws histories of 230 steps, which mix posts, support, withdrawals, duplicates, letters and cancellations with moves, changes of role, corrections, restarts, passing days and changes to the agreed number and the band. After each step it compares the server with a plain model, and it checks the page's warning before each withdrawal and its button before each press of support. Before each complaint, it checks that the agreed number of households would get the same byline from an untouched form, unless their band is too empty.
 - src/secrecy.tests plays each scene twice, with different writers or supporters or in a different order, and compares every reply that an outsider gets. That's the check that nothing shows in what order replies were written across threads, and that nobody else's mutation shows who has reached a limit. Another test there reads the server's log.
 - src/daily_limits.tests checks that the limits start again at the tower's midnight, that a refused or repeated post adds nothing to a count, and that a refusal keeps the writer's text.
 - src/letter_form.tests and src/letters.tests read back the steward's form, the list of letters and the printout. src/deadlines.tests checks what's overdue from day to day, and at the tower's midnight.
 - src/duplicates.tests checks the totals after a marking, including for households that have moved, and each refusal. src/duplicate_screens.tests reads back the steward's dialog, the board and both threads.
+- src/secrets.tests draws moves, presses and markings, including support from before there were duplicates, and checks which apartment each giver ends up under.
+- src/desk.tests draws 24 towers, and checks the warning and "Showing less is safer" for each choice on each neighbor's form for a complaint.
+- src/removal.tests changes the register in eight ways while a withdrawal's dialog is open, or its request is on its way. src/residents.tests checks who stays a steward after a move, and what the dialog says.
+- src/top_bar.tests measures the top bar in Chromium, at widths from 320 to 1,280 pixels.
 - src/state.tests breaks the rules on purpose, and expects the right one to object.
-- Other scenes cover screens that are out of date, people acting at once, lost replies and crashes. test/full_tower.py runs the built server with 1,000 households in the register, floods one thread, records 200 letters of the largest size, and marks a chain of 280 duplicates.
+- Other scenes cover screens that are out of date, people acting at once, lost replies and crashes. test/full_tower.py runs the built server with 1,000 households in the register, floods one thread, records 200 letters of the largest size, marks a chain of 280 duplicates, and moves out a steward.
 
 ## What it doesn't hide
-- **Whoever can read the server's disk or its backups can tell who wrote what,** and may find words that have been withdrawn. A proxy's access log would show who posted when. So don't let the landlord host it, or a steward whom tenants wouldn't trust with that.
+- **Whoever can read the server's disk or its backups can tell who wrote what,** and may find words that have been withdrawn, though the dialog says that they go for good. A proxy's access log would show who posted when. So don't let the landlord host it, or a steward whom tenants wouldn't trust with that.
 - A writer's own words can give them away, and so can the moment that a post appears to someone who is watching.
 - A steward's own words in a letter can give a writer away, and so can a topic that only fits one home. A letter that gives no total for a complaint shows that fewer than the agreed number support it.
 - Cancelling a letter can't recall a printout, and leaves the update that gave its deadline. Whoever can read the disk or its backups may still find its text.
@@ -108,13 +120,24 @@ Everything else, including the whole page, and that only a steward can list peop
 - Complaints are numbered in order, and so are a thread's posts. A post's count of households can also show whether it came before or after a change to the register, whose time is listed.
 - Aliases from the first release, whose names have two words, still show in what order they first wrote.
 - A byline is counted when it's posted. Its crowd can shrink afterward, as people move out. Withdrawing the post then shows that its writer is one of those who stayed, so they're warned first.
-- A broad byline can hint that a narrow one was too small. A first form starts on a band, which gives everyone in it the same byline, but a very empty band can still be telling: its few households are broadened to "in the building" while the others aren't. The writer is warned, and may still post.
-- Each alias is counted by itself. In a thread where nearly everyone on a floor has written, a reader who knows who has an account can rule people out, and even name a writer. If all three accounts on floor 2 have signed "floor 2", a fourth alias that's one of 4 households on floors 1–2 is the account on floor 1.
-- A steward is trusted to record the agreed number and keep a true register. One who lets in made-up neighbors makes every crowd smaller than it looks.
-- Whoever is in a household can tell whether it supports a complaint, by pressing support and watching the total. A steward isn't meant to be able to try that with their own account, though REVIEWS.md has three bugs that let them. They can also do it with a second account or a willing tenant's, or for a household that they entered or made up before the complaint was posted. Each such move is listed in the register's history.
+- A broad byline can hint that a narrow one was too small. A first form starts on a band, which gives everyone in it the same byline, but a very empty band can still be telling: its few households are broadened to "in the building" while the others aren't. The writer is warned on every choice that gives that byline, and may still post. A rare byline that names only a stairwell can be telling in the same way, and isn't warned about under "No floor".
+- Each alias is counted by itself. In a thread where nearly everyone on a floor has written, a reader who knows who has an account can rule people out, and even name a writer. If all three accounts on floor 2 have signed "floor 2", a fourth alias that's one of 4 households on floors 1–2 is the account on floor 1, who gets no warning.
+- A steward is trusted to record the agreed number and keep a true register. One who lets in made-up neighbors makes every crowd smaller than it looks, and so does one who moves their own account onto a floor, or corrects other apartments onto it. A byline can then name one household, and its writer isn't told that their cover has only just arrived.
+- A steward can appoint any account, even an outsider's with no household. It can then read the board and everyone's name, address and apartment, and the register's history doesn't list the appointment.
+- Whoever is in a household can tell whether it supports a complaint, by pressing support and watching the total. So an apartment's next tenant can list what the last one supported.
+- **A steward can still learn something from their earlier support.** They can't add any, but what they gave before they were a steward, or under an earlier release, still counts. If a marking doesn't raise the total, or taking it back doesn't lower it, then someone who is counted with them supports too. They can move into an apartment to learn that of presses made while they're there. One who left support on complaints from several apartments can later mark those as duplicates, to test each apartment.
+- **A steward can also learn it through another account,** whether a second of their own or a willing tenant's. By moving that through the apartments and pressing in each, they can list any complaint's supporters. Each such move is listed in the register's history.
 - A household counts once, so a marking shows how many supported both complaints. If each had one supporter and the total stays at one, readers may guess that the same household wrote both.
 
-So that a steward can't uncover supporters by moving people, a total can be a little stale. Someone who has left or been blocked still counts, and the next household in that apartment adds nothing.
+## Other limits
+These are the rest of what REVIEWS.md found, and has the details of.
+- So that a steward can't uncover supporters by moving people, a total can be stale. Someone who has left or been blocked still counts, and the next household in that apartment adds nothing. So a letter can count tenants who have all left.
+- Moves can leave a total too high or too low. If Ann supports from 101, moves in with Gus and then leaves, his press makes their household count as two. If she's put in 102 by mistake while its tenant presses, and then put back, the two households count as one.
+- The warning about a writer's own words misses a name whose parts are one character each, such as "林 誠". It also misses a name or an apartment that's run together with Chinese or Korean text, as in "我住在7B室", "我是Ann。" or "저는 김민수입니다".
+- A writer who showed a band in a thread, and then moves to another band, starts their next reply there on "No floor" and not on "A band". That byline can stand out.
+- Correcting only the capitals of a stairwell's name changes nothing, and the steward isn't told.
+- The reason for taking down a post or cancelling a letter can never be changed or removed, even if it names someone.
+- Marking a complaint fixed by mistake ends its deadline for good, even if it's reopened the same day.
 
 ## A duplicate is for good
 A duplicate stays closed whatever happens to the main complaint, even its removal, and its support stays there too. So if the main complaint's writer withdraws it, or it's taken down, someone has to post the problem again, and neighbors have to support it again. A marking that was a mistake can't be undone either.

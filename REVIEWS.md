@@ -1,5 +1,7 @@
 # Reviews
 
+Bugs 1, 2, 4, 5, 7, 8 and 9 have since been fixed, and a steward can no longer add support. README.md gives what remains as limits.
+
 ## 2027-01-09, of 3d3c876
 
 I ran the built server, and the page in scenes and in Chromium. These all held up:
