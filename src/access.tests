@@ -3,13 +3,13 @@ import server/scenarios { anonymous }
 import server/two_worlds
 import ./account { joined, signed_in }
 import ./elm_street
+import ./everyday { agree_on, id_of, let_in }
 import ./main { play }
-import ./people { id_of }
 import ./register
 import ./removal
-import ./residents { let_in }
 import ./sample
-import ./tower { agree_on }
+import ./people
+import ./residents
 
 // This fails if a user can see or change what's another's, or use what's only for stewards. It
 // finds each export by itself.

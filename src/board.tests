@@ -2,10 +2,10 @@ import calls { Seen }
 import test_tabs { css }
 import server/scenarios { becomes_true, wait }
 import ./account { signed_in }
+import ./everyday { agree_on }
 import ./main { play }
 import ./sample
 import ./sample { block, everything, floor_only, no_facts }
-import ./tower { agree_on }
 import ./writing
 
 with scenarios, test_tabs

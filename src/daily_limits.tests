@@ -4,15 +4,14 @@ import test_tabs
 import server/scenarios { TestClient, kill, start, wait }
 import ../share/complaints { Status }
 import ./board
+import ./everyday { agree_on, let_in, move, move_out }
 import ./main { play }
 import ./removal
-import ./residents { let_in, move, seen_lodging }
 import ./sample
 import ./sample { answer, block, complaint, no_facts, signatures, walkup }
 import ./stewarding
 import ./support
 import ./threads
-import ./tower { agree_on }
 
 with scenarios
 
@@ -124,7 +123,7 @@ test "a count lasts until the tower's midnight, even for someone who leaves and 
     kill()
     start(["TZ=HST10"])  // It's just after 23:00 there.
     post_complaints(b.ann, 10)
-    b.steward.send(Server.residents.remove(seen_lodging(b.steward, "ann")))
+    move_out(b.steward, "ann")
     move(b.steward, "ann", "201")
     wait(55m)
     expect_complaints_left(b.ann, 0)

@@ -3,15 +3,14 @@ import calls { Edit }
 import random
 import test_tabs { BrowserTab, css }
 import server/scenarios { TestClient, becomes_true, wait }
-import ../share/agreement { Agreement }
 import ./account { joined, signed_in }
 import ./board
+import ./everyday { agree_on, let_in, move }
 import ./main { play }
 import ./register
-import ./residents { let_in, move }
 import ./sample
 import ./sample { band_only, block, floor_only, no_facts, signatures, tall_walkup, walkup }
-import ./tower { agree_on }
+import ./tower
 
 with scenarios, test_tabs
 
@@ -175,8 +174,7 @@ test "a writer sees their byline broaden, and is posted under the one that they 
 fn lowest_neighbors(lowest: Int, band_floors: Int) -> List<TestClient> {
   steward = signed_in("admin")
   steward.send(Server.register.add_floors(lowest, lowest + 5, "A", 3))
-  agreed = Edit.of(steward.send(Server.tower.agreement()), Agreement { households: 3, band_floors })
-  _ = steward.send(Server.register.agree(agreed))
+  agree_on(steward, 3, band_floors: band_floors)
   steward.send(Server.tower.homes())[..6].map(home => let_in(steward, home.id, home.id))
 }
 
@@ -227,11 +225,9 @@ test "a reply starts from what its alias has shown, and is counted along with th
 test "a reply that's left as it starts shows nothing new, even once the bands have changed" {
   play(() => {
     b = block()
-    (low, high) =
-      (Agreement { households: 3, band_floors: 2 }, Agreement { households: 3, band_floors: 4 })
-    _ = b.steward.send(Server.register.agree(Edit.of(low, high)))
+    agree_on(b.steward, 3, band_floors: 4)
     number = sample.complain(b.ann, band_only)
-    _ = b.steward.send(Server.register.agree(Edit.of(high, low)))
+    agree_on(b.steward, 3, band_floors: 2)
     tab = b.ann.open_tab("/complaints/{number}")
     tab.click("Write a reply")
     tab.type("Your reply", "Still cold.")

@@ -1,9 +1,9 @@
 import server/scenarios { TestClient, kill, start }
 import ./elm_street { draft, elm_street, march, totals }
+import ./everyday { agree_on }
 import ./main { play }
 import ./removal
 import ./sample
-import ./tower { agree_on }
 
 with scenarios
 

@@ -2,11 +2,10 @@ import tasks
 import server/scenarios { kill, start }
 import ./board { Filter, Shelf }
 import ./elm_street { Street, cold_street, draft, march, recording, send_letter, totals }
+import ./everyday { give_role, let_in, move, move_out }
 import ./letter_writing
 import ./main { play }
-import ./people { give_role }
 import ./removal
-import ./residents { let_in, move, seen_lodging }
 import ./sample
 import ./sample { answer, no_facts, seen_terms }
 import ./stewarding
@@ -270,7 +269,7 @@ test "moving people once they've pressed doesn't change what a duplicate adds" {
   play(() => {
     w = cold_street()
     move(w.steward, "201", "101")
-    w.steward.send(Server.residents.remove(seen_lodging(w.steward, "202")))
+    move_out(w.steward, "202")
     w.mark(2, same_as: 1)
     expect total(w, 1) == 4
   })

@@ -9,9 +9,9 @@ import ./board { Filter }
 import ./deadlines
 import ./drafting { Ask, Draft }
 import ./duplicates
+import ./everyday { let_in }
 import ./letter_writing
 import ./letters
-import ./residents { let_in }
 import ./sample
 import ./sample { Walkup, floor_only, seen_terms, walkup }
 import ./stewarding

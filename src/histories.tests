@@ -16,20 +16,20 @@ import ./deadlines
 import ./desk
 import ./duplicates
 import ./elm_street { draft, earlier_dates, march, totals }
+import ./everyday { give_role, move, move_out }
 import ./letter_writing
 import ./letters
 import ./main { play }
 import ./model { Complaint, Entry, Mailing, Model }
-import ./people { give_role }
 import ./register
 import ./removal { is_warned }
-import ./residents { move, seen_lodging }
 import ./signing { Terms }
 import ./stewarding
 import ./support
 import ./threads
 import ./tower
 import ./writing
+import ./people
 
 table Step  | weight: F64 {
   complain  | 1.0
@@ -102,7 +102,7 @@ fn History.take_step(edit self, step: Step) {
   match step {
     :move => @move(person)
     :move_out => {
-      @steward().send(Server.residents.remove(seen_lodging(@steward(), person)))
+      move_out(@steward(), person)
       @model.move_out(person, steward: "admin")
     }
     :role => @change_role(person)

@@ -3,12 +3,12 @@ import server/scenarios { kill, start }
 import ./elm_street {
   draft, earlier_dates, elm_street, march, recording, send_letter, skip, totals,
 }
+import ./everyday { agree_on }
 import ./letters
 import ./main { play }
 import ./removal
 import ./support
 import ./threads
-import ./tower { agree_on }
 
 with scenarios
 

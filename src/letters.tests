@@ -2,9 +2,9 @@ import test_tabs { css }
 import server/scenarios { anonymous }
 import ./account { joined }
 import ./elm_street { draft, elm_street, recording, send_letter, skip }
+import ./everyday { move_out }
 import ./main { play }
 import ./removal
-import ./residents { seen_lodging }
 
 with scenarios
 
@@ -28,7 +28,7 @@ test "a neighbor reads letters but can't record one, and an outsider can do neit
     expect w.at("102").send(Server.letters.read(2)) fails e and e.kind is :not_found
     expect w.at("102").send(recording(w.steward, draft([1]))) fails e and e.kind is :forbidden
 
-    w.steward.send(Server.residents.remove(seen_lodging(w.steward, "103")))
+    move_out(w.steward, "103")
     for outsider in [joined("newcomer"), w.at("103")] {
       expect outsider.send(Server.letters.read(1)) fails e and e.code == "not_let_in"
       expect outsider.send(Server.letters.list()) fails e and e.code == "not_let_in"

@@ -2,17 +2,9 @@ import tasks
 import test_tabs { css }
 import server/scenarios { TestClient }
 import ./account { joined, signed_in }
+import ./everyday { block_account, id_of }
 import ./main { play }
 import ./people
-
-pub fn id_of(steward: TestClient, name: Str) -> Text {
-  everyone = steward.send(Server.people.list())
-  copy (everyone.first_where(it => it.email == "{name}@example.com") else panic("not listed")).id
-}
-
-pub fn give_role(steward: TestClient, name: Str, role: Role) {
-  steward.send(Server.people.set_role(id_of(steward, name), role))
-}
 
 test "a steward appoints another, removes them, and blocks them" with scenarios, test_tabs {
   play(() => {
@@ -53,7 +45,7 @@ test "a steward can block another, even the first, but not themselves" with scen
     (ann, first) = (joined("ann"), signed_in("admin"))
     ann_id = id_of(first, "ann")
     first.send(Server.people.set_role(ann_id, :steward))
-    ann.send(Server.people.set_blocked(id_of(ann, "admin"), true))
+    block_account(ann, "admin")
     expect first.send(Server.people.list()) fails e and e.kind is :signed_out
     expect ann.send(Server.people.set_blocked(ann_id, true)) fails e and e.kind is :forbidden
     expect ann.send(Server.people.set_role(ann_id, :tenant)) fails e and e.kind is :forbidden

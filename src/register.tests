@@ -1,8 +1,8 @@
 import test_tabs { css }
 import server/scenarios { TestClient }
 import ./account { joined, signed_in }
+import ./everyday { let_in }
 import ./main { play }
-import ./residents { let_in }
 
 test "the tower is drawn from the top floor down, by stairwell" with scenarios, test_tabs {
   play(() => {

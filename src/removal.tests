@@ -4,17 +4,15 @@ import server/scenarios { TestClient, wait }
 import ../share/complaints { Status }
 import ../share/places { Place }
 import ./board { Filter }
+import ./everyday { agree_on, block_account, let_in, move, move_out }
 import ./main { play }
-import ./people { id_of }
 import ./register
-import ./residents { let_in, move, seen_lodging }
 import ./sample
 import ./sample {
   Walkup, answer, block, floor_only, no_facts, signatures, stairwell_only, walkup_of,
 }
 import ./stewarding
 import ./support
-import ./tower { agree_on }
 import ./threads
 
 with scenarios
@@ -138,9 +136,7 @@ test "the last of a byline's crowd is warned before withdrawing" with test_tabs 
   play(() => {
     b = block()
     _ = sample.complain(b.ann, floor_only)
-    for name in ["bo", "cy"] {
-      b.steward.send(Server.residents.remove(seen_lodging(b.steward, name)))
-    }
+    for name in ["bo", "cy"] { move_out(b.steward, name) }
 
     tab = about_to_withdraw(b.ann, 1, 0)
     expect shows_warning(tab)
@@ -167,7 +163,7 @@ test "a writer whose crowd shrinks while the dialog is open is warned, and asked
     w = posted_from_floor_4()
     tab = about_to_withdraw(w.at("401"), 1, 0)
     expect not shows_warning(tab)
-    w.steward.send(Server.residents.remove(seen_lodging(w.steward, "402")))
+    move_out(w.steward, "402")
     confirm(tab)
     expect not is_withdrawn(w) and shows_warning(tab)
 
@@ -181,7 +177,7 @@ test "the second click of a double click doesn't confirm the warning" with test_
   play(() => {
     w = posted_from_floor_4()
     tab = about_to_withdraw(w.at("401"), 1, 0)
-    w.steward.send(Server.residents.remove(seen_lodging(w.steward, "402")))
+    move_out(w.steward, "402")
     tab.double_click(css("dialog button", text: "Withdraw"))
     wait(1s)
     expect not is_withdrawn(w) and shows_warning(tab)
@@ -201,16 +197,16 @@ table Change       | thins_the_crowd: Bool {
 
 fn make_change(steward: TestClient, change: Change) {
   match change {
-    :move_out => steward.send(Server.residents.remove(seen_lodging(steward, "402")))
+    :move_out => move_out(steward, "402")
     :move_away => move(steward, "402", "501")
     :move_next_door => move(steward, "402", "403")
-    :block => steward.send(Server.people.set_blocked(id_of(steward, "402"), true))
+    :block => block_account(steward, "402")
     :correct => {
       (was, is_now) = (Place { floor: 4, stairwell: "A" }, Place { floor: 5, stairwell: "A" })
       _ = steward.send(Server.register.correct("402", Edit.of(was, is_now)))
     }
     :raise_the_number => agree_on(steward, 4)
-    :move_out_other => steward.send(Server.residents.remove(seen_lodging(steward, "101")))
+    :move_out_other => move_out(steward, "101")
     :let_in => _ = let_in(steward, "gus", "402")
   }
 }

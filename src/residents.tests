@@ -3,9 +3,10 @@ import test_tabs { BrowserTab, css, open_tab }
 import server/scenarios { TestClient, becomes_true, kill, start, wait }
 import ./account { join_by_form, joined, signed_in }
 import ./board
+import ./everyday
+import ./everyday { block_account, give_role, let_in, move, seen_lodging }
 import ./letters
 import ./main { play }
-import ./people { give_role, id_of }
 import ./register
 import ./removal
 import ./sample
@@ -13,22 +14,7 @@ import ./sample { no_facts, walkup }
 import ./support
 import ./threads
 import ./tower
-
-pub fn seen_lodging(steward: TestClient, name: Str) -> Seen<Lodging> {
-  id = id_of(steward, name)
-  Seen.of((steward.send(Server.people.list()).first_where(it => it.id == id) else never).lodging)
-}
-
-pub fn move(steward: TestClient, name: Str, apartment: Str) {
-  steward.send(Server.residents.place(seen_lodging(steward, name), apartment.lower_ascii()))
-}
-
-// Has someone join, and lets them into an apartment that's in the register.
-pub fn let_in(steward: TestClient, name: Str, apartment: Str) -> TestClient {
-  newcomer = joined(name)
-  move(steward, name, apartment)
-  newcomer
-}
+import ./people
 
 // Signs the steward in, with two apartments in the register.
 fn steward_of_two() -> TestClient {
@@ -139,7 +125,7 @@ test "a restart doesn't make the first steward one again, once another has moved
     _ = sample.complain(w.at("101"), no_facts)
     move(w.steward, "admin", "302")
     give_role(w.steward, "201", :steward)
-    w.at("201").send(Server.residents.remove(seen_lodging(w.steward, "admin")))
+    everyday.move_out(w.at("201"), "admin")
     kill()
     start([])
     expect_shut_out(signed_in("admin"))
@@ -151,7 +137,7 @@ test "a steward with no household stays one, even if they're turned away" with s
     (steward, ann) = (steward_of_two(), joined("ann"))
     give_role(steward, "ann", :steward)
     ann.send(Server.residents.ask("7A"))
-    steward.send(Server.residents.remove(seen_lodging(steward, "ann")))
+    everyday.move_out(steward, "ann")
     expect is_steward(ann) and ann.send(Server.account.me()).asked_for is none
   })
 }
@@ -225,7 +211,7 @@ test "someone who is blocked no longer puts their household on the board" with s
   play(() => {
     steward = steward_of_two()
     _ = let_in(steward, "ann", "7A")
-    steward.send(Server.people.set_blocked(id_of(steward, "ann"), true))
+    block_account(steward, "ann")
     expect not steward.send(Server.tower.homes()).any(home => home.is_on_board)
     expect move(steward, "ann", "7A") fails e and e.message.contains("blocked")
   })

@@ -7,15 +7,13 @@
 //               stairwell A     |  stairwell B
 import calls { Edit, ExportCall, Seen }
 import server/scenarios { TestClient }
-import ../share/agreement { Agreement }
 import ../share/bylines { Facts }
 import ./account { signed_in }
 import ./desk
+import ./everyday { agree_on, let_in }
 import ./register
-import ./residents { let_in }
 import ./signing { Terms }
 import ./threads
-import ./tower
 import ./writing
 
 pub data Block {
@@ -31,9 +29,7 @@ pub data Block {
 pub fn block() -> Block {
   steward = signed_in("admin")
   steward.send(Server.register.add_floors(1, 4, "A, B", 2))
-  agreed =
-    Edit.of(steward.send(Server.tower.agreement()), Agreement { households: 3, band_floors: 2 })
-  _ = steward.send(Server.register.agree(agreed))
+  agree_on(steward, 3, band_floors: 2)
   Block {
     ann: let_in(steward, "ann", "201"),
     bo: let_in(steward, "bo", "202"),
@@ -61,7 +57,7 @@ pub fn tall_walkup() -> Walkup {
 pub fn walkup_of(floors: Int, joined: List<Text>) -> Walkup {
   steward = signed_in("admin")
   steward.send(Server.register.add_floors(1, floors, "A", 3))
-  tower.agree_on(steward, 3)
+  agree_on(steward, 3)
   Walkup { neighbors: Map.of(joined, it => (copy it, let_in(steward, it, it))), steward }
 }
 

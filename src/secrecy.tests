@@ -6,13 +6,11 @@ import server/two_worlds
 import ./access { signing_in }
 import ./duplicates
 import ./elm_street { send_letter }
+import ./everyday { agree_on, id_of, let_in }
 import ./letter_writing
 import ./main { play }
-import ./people { id_of }
-import ./residents { let_in }
 import ./sample
 import ./sample { answer, block, complaint, floor_only, no_facts }
-import ./tower { agree_on }
 
 with scenarios
 

@@ -1,7 +1,7 @@
 import test_tabs { css }
 import server/scenarios { becomes_true, wait }
+import ./everyday { move }
 import ./main { play }
-import ./residents { move }
 import ./sample
 import ./sample { block, no_facts, seen_terms, signatures }
 import ./threads

@@ -2,10 +2,9 @@ import tasks
 import test_tabs { BrowserTab, css }
 import server/scenarios { TestClient, becomes_true }
 import ./account { joined }
+import ./everyday { give_role, let_in, move, move_out }
 import ./main { play }
-import ./people { give_role }
 import ./removal
-import ./residents { let_in, move, seen_lodging }
 import ./sample
 import ./sample { block, no_facts, walkup }
 import ./threads
@@ -61,7 +60,7 @@ test "moving someone changes no total, and doesn't let them count twice" {
     for neighbor in [copy b.di, copy b.bo] { neighbor.send(Server.support.set(1, true)) }
     move(b.steward, "di", "104")
     b.di.send(Server.support.set(1, true))
-    b.steward.send(Server.residents.remove(seen_lodging(b.steward, "bo")))
+    move_out(b.steward, "bo")
     expect households(b.ann) == 2
     b.di.send(Server.support.set(1, false))
     expect households(b.ann) == 1
@@ -117,7 +116,7 @@ test "a steward can't add support, wherever they live, but their housemate can" 
     move(w.steward, "admin", "102")
     expect_barred(w.steward, 1)
     expect_barred(w.steward, sample.complain(w.steward, no_facts))
-    w.steward.send(Server.residents.remove(seen_lodging(w.steward, "admin")))
+    move_out(w.steward, "admin")
     expect_barred(w.steward, 1)
   })
 }
@@ -178,7 +177,7 @@ test "a steward can take back support with no household, but not a tenant who le
     _ = sample.complain(b.ann, no_facts)
     for giver in [copy b.cy, copy b.bo] { giver.send(Server.support.set(1, true)) }
     give_role(b.steward, "cy", :steward)
-    for name in ["cy", "bo"] { b.cy.send(Server.residents.remove(seen_lodging(b.cy, name))) }
+    for name in ["cy", "bo"] { move_out(b.cy, name) }
     expect b.bo.send(Server.support.set(1, false)) fails e and e.code == "not_let_in"
     tab = b.cy.open_tab("/complaints/1")
     expect card(tab) == ["2", "Take back my support"]

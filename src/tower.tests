@@ -2,15 +2,9 @@ import calls { Edit, Seen }
 import test_tabs { css }
 import server/scenarios { TestClient }
 import ./account { joined, signed_in }
+import ./everyday { agree_on, block_account, let_in, move, move_out }
 import ./main { play }
-import ./people { id_of }
 import ./register
-import ./residents { let_in, move, seen_lodging }
-
-pub fn agree_on(steward: TestClient, households: Int) {
-  agreed = steward.send(Server.tower.agreement())
-  _ = steward.send(Server.register.agree(Edit.of(agreed, Agreement { ..agreed, households })))
-}
 
 test "a household with two accounts is on the board once" with scenarios, test_tabs {
   play(() => {
@@ -51,8 +45,8 @@ test "neighbors see every change to the register, with no names" with scenarios,
     (ann, _, _) =
       (let_in(steward, "ann", "101"), let_in(steward, "bo", "201"), let_in(steward, "cy", "201"))
     move(steward, "bo", "202")
-    steward.send(Server.residents.remove(seen_lodging(steward, "bo")))
-    steward.send(Server.people.set_blocked(id_of(steward, "cy"), true))
+    move_out(steward, "bo")
+    block_account(steward, "cy")
     agree_on(steward, 4)
 
     tab = ann.open_tab("/tower")

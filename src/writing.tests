@@ -3,15 +3,14 @@ import tasks
 import server/scenarios { anonymous, kill, start }
 import ../share/places { Place }
 import ./account { joined, signed_in }
+import ./everyday { agree_on, let_in, move, move_out }
 import ./main { play }
 import ./register
-import ./residents { let_in, move, seen_lodging }
 import ./sample
 import ./sample {
   answer, band_only, block, complaint, everything, floor_only, no_facts, signatures, stairwell_only,
 }
 import ./threads
-import ./tower { agree_on }
 
 with scenarios
 
@@ -127,7 +126,7 @@ type Upset =
 
 fn upset(b: sample.Block, what: Upset) {
   match what {
-    :neighbor_leaves => b.steward.send(Server.residents.remove(seen_lodging(b.steward, "bo")))
+    :neighbor_leaves => move_out(b.steward, "bo")
     :neighbor_is_replaced => {
       _ = let_in(b.steward, "gus", "202")
       upset(b, :neighbor_leaves)
@@ -217,7 +216,7 @@ test "only a neighbor writes, and only a neighbor or a steward reads" {
     b = block()
     number = sample.complain(b.ann, no_facts)
     (complaining, replying) = (complaint(b.flo, no_facts), answer(b.flo, number, no_facts))
-    b.steward.send(Server.residents.remove(seen_lodging(b.steward, "flo")))
+    move_out(b.steward, "flo")
     for outsider in [joined("mal"), copy b.flo, copy b.steward] {
       expect outsider.send(complaining) fails e and e.code == "not_let_in"
       expect outsider.send(replying) fails e and e.code == "not_let_in"
