@@ -4,13 +4,12 @@ import test_tabs
 import server/scenarios { TestClient, kill, start, wait }
 import ../share/complaints { Status }
 import ./board
-import ./everyday { agree_on, let_in, move, move_out }
+import ./everyday { agree_on, give_support, let_in, move, move_out }
 import ./main { play }
 import ./removal
 import ./sample
 import ./sample { answer, block, complaint, no_facts, signatures, walkup }
 import ./stewarding
-import ./support
 import ./threads
 
 with scenarios
@@ -53,7 +52,7 @@ test "an eleventh complaint stays in its form until the next day" with test_tabs
     expect tab.is_visible(no_more_complaints) and tab.value("What's wrong?") == "Mice"
     expect tab.value("Tell your neighbors more") == "In the bin room."
     sample.reply(writer, 1, no_facts)
-    writer.send(Server.support.set(1, true))
+    give_support(writer, 1)
 
     wait(24h)
     tab.click("Post the complaint")

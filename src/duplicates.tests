@@ -2,7 +2,9 @@ import tasks
 import server/scenarios { kill, start }
 import ./board { Filter, Shelf }
 import ./elm_street { Street, cold_street, draft, march, recording, send_letter, totals }
-import ./everyday { give_role, let_in, move, move_out }
+import ./everyday {
+  give_role, give_support, let_in, move, move_out, support_total, take_back_support,
+}
 import ./letter_writing
 import ./main { play }
 import ./removal
@@ -19,7 +21,7 @@ fn thread(w: Street, number: Int) -> Discussion { w.at("102").send(Server.thread
 
 fn all_threads(w: Street) -> List<Discussion> { [1, 2, 3, 4].map(number => thread(w, number)) }
 
-fn total(w: Street, number: Int) -> Int { thread(w, number).supporters }
+fn total(w: Street, number: Int) -> Int { support_total(w.at("102"), number) }
 
 fn markings(w: Street, number: Int) -> List<Marking> {
   thread(w, number).letters.filter_map(it => it.marking)
@@ -60,7 +62,7 @@ test "a duplicate takes no support, update, reply or letter, but its posts can b
     marked = all_threads(w)
     closed = "That complaint is the same as No. 1, so nothing can be added to it."
     update = Server.stewarding.update(2, calls.Seen.of(complaints.Status.open), :raised, "News.")
-    expect w.at("103").send(Server.support.set(2, true)) fails e and e.message == closed
+    expect give_support(w.at("103"), 2) fails e and e.message == closed
     expect w.steward.send(update) fails e and e.message == closed
     expect w.at("103").send(reply) fails e and e.message == closed
 
@@ -73,7 +75,7 @@ test "a duplicate takes no support, update, reply or letter, but its posts can b
     w.at("203").send(Server.removal.withdraw(2, 1))
     w.steward.send(Server.removal.take_down(2, 0, "Rude."))
     expect thread(w, 2).letters[..2].map(it => it.words) == [:taken_down("Rude."), :withdrawn]
-    w.at("103").send(Server.support.set(1, true))
+    give_support(w.at("103"), 1)
     expect total(w, 1) == 5
   })
 }
@@ -192,12 +194,12 @@ test "support can be taken back in any of the threads, even if it was given in s
   play(() => {
     w = cold_street()
     giver = w.at("301")
-    giver.send(Server.support.set(1, true))
+    give_support(giver, 1)
     w.mark(3, same_as: 2)
     w.mark(2, same_as: 1)
     w.at("101").send(Server.removal.withdraw(1, 0))
     expect total(w, 1) == 5 and giver.send(Server.support.is_mine(number))
-    giver.send(Server.support.set(number, false))
+    take_back_support(giver, number)
     expect total(w, 1) == 4 and [1, 2, 3].all(it => not giver.send(Server.support.is_mine(it)))
   })
 }
@@ -206,13 +208,13 @@ test "a household that supported both counts once, and a later press adds nothin
   play(() => {
     w = cold_street()
     (gus, hal) = (let_in(w.steward, "gus", "101"), let_in(w.steward, "hal", "202"))
-    gus.send(Server.support.set(2, true))
+    give_support(gus, 2)
     w.mark(2, same_as: 1)
-    for giver in [w.at("201"), hal] { giver.send(Server.support.set(1, true)) }
+    for giver in [w.at("201"), hal] { give_support(giver, 1) }
     expect total(w, 1) == 4
-    w.at("101").send(Server.support.set(1, false))
+    take_back_support(w.at("101"), 1)
     expect total(w, 1) == 4
-    gus.send(Server.support.set(1, false))
+    take_back_support(gus, 1)
     expect total(w, 1) == 3
   })
 }
@@ -224,7 +226,7 @@ test "so does one that moved between supporting the one and the other" {
     w = cold_street()
     gus = let_in(w.steward, "gus", "101")
     for name in ["101", "gus"] { move(w.steward, name, "302") }
-    (if is_same_person { w.at("101") } else { gus }).send(Server.support.set(2, true))
+    give_support(if is_same_person { w.at("101") } else { gus }, 2)
     w.mark(number, same_as: main)
     expect total(w, main) == 4
   })
@@ -234,9 +236,9 @@ test "so does one that moved between supporting the one and the other" {
 fn move_ann_in(w: Street, gus_supports_both: Bool = false) {
   w.complain("201", :heating, "Still cold", ["101"])
   w.complain("201", :heating, "Colder", ["102"])
-  if gus_supports_both { w.at("102").send(Server.support.set(5, true)) }
+  if gus_supports_both { give_support(w.at("102"), 5) }
   move(w.steward, "101", "102")
-  w.at("101").send(Server.support.set(6, true))
+  give_support(w.at("101"), 6)
 }
 
 test "housemates who count as one on the duplicate add nothing if either supports the main one" {
@@ -247,9 +249,9 @@ test "housemates who count as one on the duplicate add nothing if either support
     expect total(w, 5) == 1 and total(w, 6) == 1
     w.mark(number, same_as: main)
     expect total(w, main) == 1
-    w.at("101").send(Server.support.set(main, false))
+    take_back_support(w.at("101"), main)
     expect total(w, main) == 1
-    w.at("102").send(Server.support.set(main, false))
+    take_back_support(w.at("102"), main)
     expect total(w, main) == 0
   })
 }
@@ -304,12 +306,12 @@ test "a steward's earlier support never stops a marking, and still counts until 
     _ = steward.send(Server.duplicates.preview(number, main))
     steward.send(Server.duplicates.mark(number, main))
     expect total(w, main) == 3
-    steward.send(Server.support.set(main, false))
-    expect steward.send(Server.support.set(main, true)) fails e and e.kind is :forbidden
+    take_back_support(steward, main)
+    expect give_support(steward, main) fails e and e.kind is :forbidden
     expect total(w, main) == 2
 
     give_role(w.steward, "102", :tenant)
-    steward.send(Server.support.set(main, true))
+    give_support(steward, main)
     expect total(w, main) == 3
   })
 }

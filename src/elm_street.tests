@@ -9,13 +9,12 @@ import ./board { Filter }
 import ./deadlines
 import ./drafting { Ask, Draft }
 import ./duplicates
-import ./everyday { let_in }
+import ./everyday { give_support, let_in }
 import ./letter_writing
 import ./letters
 import ./sample
 import ./sample { Walkup, floor_only, seen_terms, walkup }
 import ./stewarding
-import ./support
 import ./threads
 import ./writing
 
@@ -29,7 +28,7 @@ pub fn elm_street() -> Street {
   w.complain("101", :heating, "No heat since Tuesday", ["101", "102", "103", "201"])
   w.complain("201", :pests, "Mice in my kitchen", ["201", "202"])
   w.complain("301", :elevator, "Stuck again", ["202", "203", "301"])
-  let_in(w.steward, "gus", "201").send(Server.support.set(1, true))
+  give_support(let_in(w.steward, "gus", "201"), 1)
   w
 }
 
@@ -53,7 +52,7 @@ pub fn Street.complain(self, apartment: Str, topic: Topic, title: Str, supporter
   (writer, message) = (@at(apartment), Text("It's bad on {topic.name} days."))
   seen = seen_terms(writer, none)
   number = writer.send(Server.writing.complain(seen, floor_only, topic, title, message))
-  for supporter in supporters { @at(supporter).send(Server.support.set(number, true)) }
+  for supporter in supporters { give_support(@at(supporter), number) }
 }
 
 pub fn Street.set_status(self, number: Int, status: Status) {

@@ -8,6 +8,8 @@ import ./people { Person }
 import ./register
 import ./residents { Lodging }
 import ./roles { Role }
+import ./support
+import ./threads
 import ./tower
 
 // ## Accounts and the register
@@ -52,4 +54,18 @@ pub fn agree_on(steward: TestClient, households: Int, band_floors: Int? = none) 
   earlier = steward.send(Server.tower.agreement())
   agreed = Agreement { households, band_floors: band_floors else earlier.band_floors }
   _ = steward.send(Server.register.agree(Edit.of(earlier, agreed)))
+}
+
+// ## Support
+
+pub fn give_support(supporter: TestClient, number: Int) {
+  supporter.send(Server.support.set(number, true))
+}
+
+pub fn take_back_support(supporter: TestClient, number: Int) {
+  supporter.send(Server.support.set(number, false))
+}
+
+pub fn support_total(reader: TestClient, number: Int) -> Int {
+  reader.send(Server.threads.read(number)).supporters
 }

@@ -16,7 +16,7 @@ import ./deadlines
 import ./desk
 import ./duplicates
 import ./elm_street { draft, earlier_dates, march, totals }
-import ./everyday { give_role, move, move_out }
+import ./everyday { give_role, move, move_out, support_total }
 import ./letter_writing
 import ./letters
 import ./main { play }
@@ -325,7 +325,7 @@ fn History.mark(edit self, recent: Int) {
   expect (@steward().post_call(Server.duplicates.mark(number, main)).status() == 200) == may
   if not may { return }
   for each_number in [number, main] { @compare_thread(each_number) }
-  total = @steward().send(Server.threads.read(main)).supporters
+  total = support_total(@steward(), main)
   expect earlier[main - 1] <= total <= earlier[main - 1] + earlier[number - 1]
 }
 

@@ -3,11 +3,11 @@ import test_tabs { BrowserTab, css, role }
 import server/scenarios { becomes_true, wait }
 import ./drafting { Ask, Draft }
 import ./elm_street { Street, draft, elm_street, recording, requests, send_letter, skip }
+import ./everyday { give_support }
 import ./letter_writing
 import ./letters
 import ./main { play }
 import ./removal
-import ./support
 
 with scenarios, test_tabs
 
@@ -97,7 +97,7 @@ test "a steward whose preview is out of date is told why, and keeps their text" 
     w = elm_street()
     tab = filled_in(w, [1, 2])
     tab.click("Preview the letter")
-    w.at("301").send(Server.support.set(1, true))
+    give_support(w.at("301"), 1)
     wait(5s)
     tab.click("Record it as sent")
     expect tab.has_text(role(:alert), "support for No. 1 has changed, so nothing was recorded")

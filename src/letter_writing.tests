@@ -3,11 +3,10 @@ import server/scenarios { kill, start }
 import ./elm_street {
   draft, earlier_dates, elm_street, march, recording, send_letter, skip, totals,
 }
-import ./everyday { agree_on }
+import ./everyday { agree_on, give_support, take_back_support }
 import ./letters
 import ./main { play }
 import ./removal
-import ./support
 import ./threads
 
 with scenarios
@@ -45,7 +44,7 @@ test "a letter keeps its totals, whatever happens to the support or the agreed n
   play(() => {
     w = elm_street()
     _ = send_letter(w.steward, [3, 1, 2])
-    w.at("102").send(Server.support.set(1, false))
+    take_back_support(w.at("102"), 1)
     agree_on(w.steward, 5)
     kill()
     start([])
@@ -71,7 +70,7 @@ test "nothing is recorded if the letter would differ from its preview" {
     _ = send_letter(w.steward, [2])
     call = recording(w.steward, draft([1, 2]))
     match change {
-      :support => w.at("301").send(Server.support.set(1, true))
+      :support => give_support(w.at("301"), 1)
       :agreement => agree_on(w.steward, 5)
       :midnight => skip(from: 1, to: 2)
       :letter => _ = send_letter(w.steward, [3])
@@ -91,7 +90,7 @@ test "a change that the letter wouldn't show doesn't stop it" {
   play(() => {
     w = elm_street()
     call = recording(w.steward, draft([1, 2]))
-    w.at("202").send(Server.support.set(2, false))
+    take_back_support(w.at("202"), 2)
     w.set_status(1, :raised)
     expect w.steward.send(call) == 1
   })

@@ -4,7 +4,7 @@ import server/scenarios { TestClient, wait }
 import ../share/complaints { Status }
 import ../share/places { Place }
 import ./board { Filter }
-import ./everyday { agree_on, block_account, let_in, move, move_out }
+import ./everyday { agree_on, block_account, give_support, let_in, move, move_out }
 import ./main { play }
 import ./register
 import ./sample
@@ -12,7 +12,6 @@ import ./sample {
   Walkup, answer, block, floor_only, no_facts, signatures, stairwell_only, walkup_of,
 }
 import ./stewarding
-import ./support
 import ./threads
 
 with scenarios
@@ -70,7 +69,7 @@ test "a complaint that has been withdrawn takes nothing more" {
     b.ann.send(Server.removal.withdraw(1, 0))
     closed = "That complaint has been removed, so nothing can be added to it."
     expect b.cy.send(late_reply) fails e and e.message == closed
-    expect b.cy.send(Server.support.set(1, true)) fails e and e.message == closed
+    expect give_support(b.cy, 1) fails e and e.message == closed
     expect b.steward.send(
       Server.stewarding.update(1, Seen.of(Status.open), :fixed, "Done.")
     ) fails e and e.message == closed

@@ -4,7 +4,9 @@ import server/scenarios { TestClient, becomes_true, kill, start, wait }
 import ./account { join_by_form, joined, signed_in }
 import ./board
 import ./everyday
-import ./everyday { block_account, give_role, let_in, move, seen_lodging }
+import ./everyday {
+  block_account, give_role, give_support, let_in, move, seen_lodging, support_total,
+}
 import ./letters
 import ./main { play }
 import ./register
@@ -12,7 +14,6 @@ import ./removal
 import ./sample
 import ./sample { no_facts, walkup }
 import ./support
-import ./threads
 import ./tower
 import ./people
 
@@ -84,7 +85,7 @@ test "a steward whom another moves out loses the board, and comes back as a tena
     w = walkup()
     leaver = w.at("201")
     _ = sample.complain(w.at("101"), no_facts)
-    leaver.send(Server.support.set(1, true))
+    give_support(leaver, 1)
     give_role(w.steward, "201", :steward)
     move(w.steward, "201", "302")
     expect is_steward(leaver)
@@ -99,7 +100,7 @@ test "a steward whom another moves out loses the board, and comes back as a tena
     kill()
     start([])
     expect_shut_out(leaver)
-    expect w.steward.send(Server.threads.read(1)).supporters == 1
+    expect support_total(w.steward, 1) == 1
 
     move(w.steward, "201", "201")
     expect leaver.send(Server.support.is_mine(1)) and not is_steward(leaver)

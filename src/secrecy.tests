@@ -6,7 +6,7 @@ import server/two_worlds
 import ./access { signing_in }
 import ./duplicates
 import ./elm_street { send_letter }
-import ./everyday { agree_on, id_of, let_in }
+import ./everyday { agree_on, give_support, id_of, let_in }
 import ./letter_writing
 import ./main { play }
 import ./sample
@@ -96,7 +96,7 @@ test "nor once that complaint has been marked as a duplicate" {
   two_worlds.run(play, except: signing_in, worlds => {
     b = block()
     for _ in 1..=2 { _ = sample.complain(b.ann, no_facts) }
-    b.ann.send(Server.support.set(1, true))
+    give_support(b.ann, 1)
     _ = worlds.secretly_either(
       owner: b.di,
       outsiders: [copy b.steward, copy b.ann],
@@ -138,7 +138,7 @@ test "the server's log doesn't name a writer, even one whose first try was refus
     since = checkpoint()
     expect b.ann.send(out_of_date) fails _
     number = sample.complain(b.ann, floor_only)
-    b.ann.send(Server.support.set(number, true))
+    give_support(b.ann, number)
     b.ann.send(Server.removal.withdraw(number, 0))
     wait(5m)
     expect not since.log_lines().any(line => line.contains(ann_id[..8]) or line.contains("ann@"))

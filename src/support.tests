@@ -2,16 +2,15 @@ import tasks
 import test_tabs { BrowserTab, css }
 import server/scenarios { TestClient, becomes_true }
 import ./account { joined }
-import ./everyday { give_role, let_in, move, move_out }
+import ./everyday {
+  give_role, give_support, let_in, move, move_out, support_total, take_back_support,
+}
 import ./main { play }
 import ./removal
 import ./sample
 import ./sample { block, no_facts, walkup }
-import ./threads
 
 with scenarios
-
-fn households(reader: TestClient) -> Int { reader.send(Server.threads.read(1)).supporters }
 
 // The total, and any button under it.
 fn card(tab: BrowserTab) -> List<Text> { tab.texts(css(".support strong, .support button")) }
@@ -28,7 +27,7 @@ test "a household counts once, for as long as anyone in it supports the complain
     // Gus isn't told what Di has done.
     gus.visit("/complaints/1")
     gus.click("Add my support")
-    b.bo.send(Server.support.set(1, true))
+    give_support(b.bo, 1)
     expect becomes_true(5s, () => gus.texts(css(".tally")) == ["2 households support this"])
     scenarios.wait(1s)
     di.click("Take back my support")
@@ -44,10 +43,10 @@ test "housemates who press at once, and twice, still count once" {
     _ = sample.complain(b.ann, no_facts)
     home = [copy b.di, let_in(b.steward, "gus", "101")]
     simulate(only: [], () => {
-      _ = tasks.map_index(4, i => home[i % 2].send(Server.support.set(1, true)))
-      expect households(b.bo) == 1
-      _ = tasks.map_index(4, i => home[i % 2].send(Server.support.set(1, false)))
-      expect households(b.bo) == 0
+      _ = tasks.map_index(4, i => give_support(home[i % 2], 1))
+      expect support_total(b.bo, 1) == 1
+      _ = tasks.map_index(4, i => take_back_support(home[i % 2], 1))
+      expect support_total(b.bo, 1) == 0
     })
   })
 }
@@ -57,13 +56,13 @@ test "moving someone changes no total, and doesn't let them count twice" {
   play(() => {
     b = block()
     _ = sample.complain(b.ann, no_facts)
-    for neighbor in [copy b.di, copy b.bo] { neighbor.send(Server.support.set(1, true)) }
+    for neighbor in [copy b.di, copy b.bo] { give_support(neighbor, 1) }
     move(b.steward, "di", "104")
-    b.di.send(Server.support.set(1, true))
+    give_support(b.di, 1)
     move_out(b.steward, "bo")
-    expect households(b.ann) == 2
-    b.di.send(Server.support.set(1, false))
-    expect households(b.ann) == 1
+    expect support_total(b.ann, 1) == 2
+    take_back_support(b.di, 1)
+    expect support_total(b.ann, 1) == 1
   })
 }
 
@@ -72,14 +71,14 @@ test "a household that has moved to another apartment still counts once" {
     b = block()
     gus = let_in(b.steward, "gus", "101")
     _ = sample.complain(b.ann, no_facts)
-    b.di.send(Server.support.set(1, true))
+    give_support(b.di, 1)
     for name in ["di", "gus"] { move(b.steward, name, "104") }
-    gus.send(Server.support.set(1, true))
-    expect households(b.ann) == 1
-    b.di.send(Server.support.set(1, false))
-    expect households(b.ann) == 1
-    gus.send(Server.support.set(1, false))
-    expect households(b.ann) == 0
+    give_support(gus, 1)
+    expect support_total(b.ann, 1) == 1
+    take_back_support(b.di, 1)
+    expect support_total(b.ann, 1) == 1
+    take_back_support(gus, 1)
+    expect support_total(b.ann, 1) == 0
   })
 }
 
@@ -87,8 +86,8 @@ const steward_reason =
   "A steward can't add support, since watching the total could show them who else has."
 
 fn expect_barred(steward: TestClient, number: Int) {
-  earlier = steward.send(Server.threads.read(number)).supporters
-  expect steward.send(Server.support.set(number, true)) fails e
+  earlier = support_total(steward, number)
+  expect give_support(steward, number) fails e
     and e.kind is :forbidden
     and e.message == steward_reason
 
@@ -104,7 +103,7 @@ test "a steward can't add support, wherever they live, but their housemate can" 
     move(w.steward, "admin", "302")
     gus = let_in(w.steward, "gus", "302")
     _ = sample.complain(w.at("101"), no_facts)
-    for apartment in ["101", "102"] { w.at(apartment).send(Server.support.set(1, true)) }
+    for apartment in ["101", "102"] { give_support(w.at(apartment), 1) }
     expect_barred(w.steward, 1)
     expect_barred(w.steward, sample.complain(w.steward, no_facts))
 
@@ -126,7 +125,7 @@ test "a steward who takes back their earlier support then sees why they can't ad
   play(() => {
     b = block()
     _ = sample.complain(b.ann, no_facts)
-    b.bo.send(Server.support.set(1, true))
+    give_support(b.bo, 1)
     give_role(b.steward, "bo", :steward)
     tab = b.bo.open_tab("/complaints/1")
     expect card(tab) == ["1", "Take back my support"] and not tab.is_visible(steward_reason)
@@ -143,8 +142,8 @@ test "a newcomer can support a complaint from before they came" {
   play(() => {
     b = block()
     _ = sample.complain(b.ann, no_facts)
-    let_in(b.steward, "gus", "102").send(Server.support.set(1, true))
-    expect households(b.bo) == 1
+    give_support(let_in(b.steward, "gus", "102"), 1)
+    expect support_total(b.bo, 1) == 1
   })
 }
 
@@ -153,7 +152,7 @@ test "support can be taken back from a removed complaint, but not added" with te
   play(() => {
     w = walkup()
     _ = sample.complain(w.at("101"), no_facts)
-    for apartment in ["102", "201"] { w.at(apartment).send(Server.support.set(1, true)) }
+    for apartment in ["102", "201"] { give_support(w.at(apartment), 1) }
     if is_withdrawn {
       w.at("101").send(Server.removal.withdraw(1, 0))
     } else {
@@ -165,7 +164,7 @@ test "support can be taken back from a removed complaint, but not added" with te
     tab.click("Take back my support")
     expect card(tab) == ["1"] and card(w.at("103").open_tab("/complaints/1")) == ["1"]
     for apartment in ["102", "103"] {
-      expect w.at(apartment).send(Server.support.set(1, true)) fails e
+      expect give_support(w.at(apartment), 1) fails e
         and e.message.starts_with("That complaint has been removed")
     }
   })
@@ -175,10 +174,10 @@ test "a steward can take back support with no household, but not a tenant who le
   play(() => {
     b = block()
     _ = sample.complain(b.ann, no_facts)
-    for giver in [copy b.cy, copy b.bo] { giver.send(Server.support.set(1, true)) }
+    for giver in [copy b.cy, copy b.bo] { give_support(giver, 1) }
     give_role(b.steward, "cy", :steward)
     for name in ["cy", "bo"] { move_out(b.cy, name) }
-    expect b.bo.send(Server.support.set(1, false)) fails e and e.code == "not_let_in"
+    expect take_back_support(b.bo, 1) fails e and e.code == "not_let_in"
     tab = b.cy.open_tab("/complaints/1")
     expect card(tab) == ["2", "Take back my support"]
     tab.click("Take back my support")
@@ -189,9 +188,9 @@ test "a steward can take back support with no household, but not a tenant who le
 test "only a neighbor gives support, and only to a complaint that exists" with test_tabs {
   play(() => {
     b = block()
-    expect b.bo.send(Server.support.set(1, true)) fails e and e.kind is :not_found
+    expect give_support(b.bo, 1) fails e and e.kind is :not_found
     _ = sample.complain(b.ann, no_facts)
-    expect joined("mal").send(Server.support.set(1, true)) fails e and e.code == "not_let_in"
+    expect give_support(joined("mal"), 1) fails e and e.code == "not_let_in"
   })
 }
 
@@ -199,11 +198,9 @@ test "the board shows each complaint's households, and can put the most first" w
   play(() => {
     b = block()
     for title in ["Mice", "No heat", "A leak"] { _ = sample.complain(b.ann, no_facts, title) }
-    for neighbor in [copy b.di, let_in(b.steward, "gus", "101")] {
-      neighbor.send(Server.support.set(2, true))
-    }
+    for neighbor in [copy b.di, let_in(b.steward, "gus", "101")] { give_support(neighbor, 2) }
 
-    for neighbor in [copy b.bo, copy b.cy] { neighbor.send(Server.support.set(1, true)) }
+    for neighbor in [copy b.bo, copy b.cy] { give_support(neighbor, 1) }
     tab = b.ed.open_tab("/")
     expect tab.texts(css("li .tally"))
       == ["0 households in support", "1 household in support", "2 households in support"]

@@ -1,9 +1,9 @@
 import test_tabs { css }
 import server/scenarios
+import ./everyday { give_support }
 import ./main { play }
 import ./sample
 import ./sample { block, everything, floor_only, no_facts }
-import ./support
 
 with scenarios, test_tabs
 
@@ -78,7 +78,7 @@ test "a printed thread has no trace of who printed it" {
   play(() => {
     b = block()
     _ = sample.complain(b.ann, floor_only)
-    b.ann.send(Server.support.set(1, true))
+    give_support(b.ann, 1)
     (writer, reader) = (b.ann.open_tab("/complaints/1"), b.flo.open_tab("/complaints/1"))
     writer.click("Mark my posts")
     writer.click("Write a reply")
