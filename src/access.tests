@@ -2,7 +2,6 @@ import server/access_test { Customer }
 import server/scenarios { anonymous }
 import server/two_worlds
 import ./account { joined, signed_in }
-import ./elm_street
 import ./everyday { agree_on, id_of, let_in }
 import ./main { play }
 import ./register
@@ -10,6 +9,7 @@ import ./removal
 import ./sample
 import ./people
 import ./residents
+import ./sample_letters { send_letter }
 
 // This fails if a user can see or change what's another's, or use what's only for stewards. It
 // finds each export by itself.
@@ -61,7 +61,7 @@ fn set_up_users(name: Str) -> Customer {
   number = sample.complain(user, sample.everything, name)
   for writer in [copy user, copy leaver] { sample.reply(writer, number, sample.everything) }
   user.send(Server.removal.withdraw(number, 1))
-  _ = elm_street.send_letter(steward, [number])
+  _ = send_letter(steward, [number])
   newcomer = joined("new-{name}")
   newcomer.send(Server.residents.ask(name))
   expect signed_out.post("/_calls/sign_out", "").status() == 204

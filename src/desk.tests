@@ -1,4 +1,4 @@
-// Writing through the page. sample.tests has a plan of the tower.
+// Writing through the page. sample.tests has a plan of the block.
 import calls { Edit }
 import random
 import test_tabs { BrowserTab, css }

@@ -1,9 +1,10 @@
 import server/scenarios { TestClient, kill, start }
-import ./elm_street { draft, elm_street, march, totals }
 import ./everyday { agree_on }
 import ./main { play }
 import ./removal
 import ./sample
+import ./sample { elm_street }
+import ./sample_letters { march, totals }
 
 with scenarios
 

@@ -1,16 +1,16 @@
 // Scenes of the steward's dialog for marking a duplicate, and of how one is shown.
 import test_tabs { BrowserTab, css }
 import server/scenarios { wait }
-import ./elm_street { Street, cold_street }
 import ./main { play }
 import ./removal
+import ./sample { Walkup, cold_street }
 
 with scenarios, test_tabs
 
 const number_field = "The main complaint's number"
 
 // Opens the dialog in No. 2, and gives it a number.
-fn asking(w: Street, main: Str) -> BrowserTab {
+fn asking(w: Walkup, main: Str) -> BrowserTab {
   tab = w.steward.open_tab("/complaints/2")
   tab.click("Mark as a duplicate")
   tab.type(number_field, main)

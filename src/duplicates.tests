@@ -1,7 +1,6 @@
 import tasks
 import server/scenarios { kill, start }
 import ./board { Filter, Shelf }
-import ./elm_street { Street, cold_street, draft, march, recording, send_letter, totals }
 import ./everyday {
   give_role, give_support, let_in, move, move_out, support_total, take_back_support,
 }
@@ -9,7 +8,8 @@ import ./letter_writing
 import ./main { play }
 import ./removal
 import ./sample
-import ./sample { answer, no_facts, seen_terms }
+import ./sample { Walkup, answer, cold_street, no_facts, seen_terms }
+import ./sample_letters { draft, march, recording, send_letter, totals }
 import ./stewarding
 import ./support
 import ./threads { Discussion }
@@ -17,18 +17,18 @@ import ./writing
 
 with scenarios
 
-fn thread(w: Street, number: Int) -> Discussion { w.at("102").send(Server.threads.read(number)) }
+fn thread(w: Walkup, number: Int) -> Discussion { w.at("102").send(Server.threads.read(number)) }
 
-fn all_threads(w: Street) -> List<Discussion> { [1, 2, 3, 4].map(number => thread(w, number)) }
+fn all_threads(w: Walkup) -> List<Discussion> { [1, 2, 3, 4].map(number => thread(w, number)) }
 
-fn total(w: Street, number: Int) -> Int { support_total(w.at("102"), number) }
+fn total(w: Walkup, number: Int) -> Int { support_total(w.at("102"), number) }
 
-fn markings(w: Street, number: Int) -> List<Marking> {
+fn markings(w: Walkup, number: Int) -> List<Marking> {
   thread(w, number).letters.filter_map(it => it.marking)
 }
 
 // The numbers on a shelf, with the most supported first.
-fn shelved(w: Street, shelf: Shelf) -> List<Int> {
+fn shelved(w: Walkup, shelf: Shelf) -> List<Int> {
   listing = w.at("102").send(Server.board.list(Filter { shelf, order: :support }))
   listing.complaints.map(it => it.number)
 }
@@ -81,7 +81,7 @@ test "a duplicate takes no support, update, reply or letter, but its posts can b
 }
 
 // The preview is refused just as marking is, and neither changes anything.
-fn expect_refusal(w: Street, number: Int, main: Int, reason: Str) {
+fn expect_refusal(w: Walkup, number: Int, main: Int, reason: Str) {
   earlier = all_threads(w)
   expect w.steward.send(Server.duplicates.preview(number, main)) fails e
     and e.message.starts_with(reason)
@@ -233,7 +233,7 @@ test "so does one that moved between supporting the one and the other" {
 }
 
 // Ann in 101 supports No. 5, and Gus in 102 supports No. 6. She moves in, and supports that too.
-fn move_ann_in(w: Street, gus_supports_both: Bool = false) {
+fn move_ann_in(w: Walkup, gus_supports_both: Bool = false) {
   w.complain("201", :heating, "Still cold", ["101"])
   w.complain("201", :heating, "Colder", ["102"])
   if gus_supports_both { give_support(w.at("102"), 5) }

@@ -15,7 +15,6 @@ import ./board
 import ./deadlines
 import ./desk
 import ./duplicates
-import ./elm_street { draft, earlier_dates, march, totals }
 import ./everyday { give_role, move, move_out, support_total }
 import ./letter_writing
 import ./letters
@@ -23,6 +22,7 @@ import ./main { play }
 import ./model { Complaint, Entry, Mailing, Model }
 import ./register
 import ./removal { is_warned }
+import ./sample_letters { draft, earlier_dates, march, totals }
 import ./signing { Terms }
 import ./stewarding
 import ./support

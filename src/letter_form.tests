@@ -2,12 +2,13 @@
 import test_tabs { BrowserTab, css, role }
 import server/scenarios { becomes_true, wait }
 import ./drafting { Ask, Draft }
-import ./elm_street { Street, draft, elm_street, recording, requests, send_letter, skip }
 import ./everyday { give_support }
 import ./letter_writing
 import ./letters
 import ./main { play }
 import ./removal
+import ./sample { Walkup, elm_street }
+import ./sample_letters { recording, requests, send_letter, skip }
 
 with scenarios, test_tabs
 
@@ -18,7 +19,7 @@ fn pick(tab: BrowserTab, number: Int) {
 
 fn request_field(number: Int) -> Text { "What the tenants ask about No. {number}" }
 
-fn filled_in(w: Street, complaints: [Int]) -> BrowserTab {
+fn filled_in(w: Walkup, complaints: [Int]) -> BrowserTab {
   tab = w.steward.open_tab("/letters/write")
   for number in complaints {
     pick(tab, number)
@@ -30,7 +31,7 @@ fn filled_in(w: Street, complaints: [Int]) -> BrowserTab {
   tab
 }
 
-fn letter_count(w: Street) -> Int { w.steward.send(Server.letters.list()).letters.size }
+fn letter_count(w: Walkup) -> Int { w.steward.send(Server.letters.list()).letters.size }
 
 test "a steward picks complaints, writes with each in view, previews and records" {
   play(() => {
@@ -84,7 +85,7 @@ test "the form starts as the latest letters that haven't been cancelled" {
 }
 
 // From, To and each request.
-fn starting_text(w: Street, complaints: [Int]) -> List<Text> {
+fn starting_text(w: Walkup, complaints: [Int]) -> List<Text> {
   tab = w.steward.open_tab("/letters/write")
   for number in complaints { pick(tab, number) }
   values = [tab.value("From"), tab.value("To")] + complaints.map(it => tab.value(request_field(it)))

@@ -1,12 +1,11 @@
 import tasks
 import server/scenarios { kill, start }
-import ./elm_street {
-  draft, earlier_dates, elm_street, march, recording, send_letter, skip, totals,
-}
 import ./everyday { agree_on, give_support, take_back_support }
 import ./letters
 import ./main { play }
 import ./removal
+import ./sample { elm_street }
+import ./sample_letters { draft, earlier_dates, march, recording, send_letter, skip, totals }
 import ./threads
 
 with scenarios

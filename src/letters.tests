@@ -1,10 +1,11 @@
 import test_tabs { css }
 import server/scenarios { anonymous }
 import ./account { joined }
-import ./elm_street { draft, elm_street, recording, send_letter, skip }
 import ./everyday { move_out }
 import ./main { play }
 import ./removal
+import ./sample { elm_street }
+import ./sample_letters { draft, recording, send_letter, skip }
 
 with scenarios
 

@@ -5,12 +5,12 @@ import server/scenarios { Reply, TestClient, anonymous, checkpoint, wait }
 import server/two_worlds
 import ./access { signing_in }
 import ./duplicates
-import ./elm_street { send_letter }
 import ./everyday { agree_on, give_support, id_of, let_in }
 import ./letter_writing
 import ./main { play }
 import ./sample
 import ./sample { answer, block, complaint, floor_only, no_facts }
+import ./sample_letters { send_letter }
 
 with scenarios
 
