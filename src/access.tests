@@ -2,11 +2,10 @@ import server/access_test { Customer }
 import server/scenarios { anonymous }
 import server/two_worlds
 import ./account { joined, signed_in }
-import ./everyday { agree_on, id_of, let_in }
+import ./everyday { agree_on, complain, everything, id_of, let_in, reply }
 import ./main { play }
 import ./register
 import ./removal
-import ./sample
 import ./people
 import ./residents
 import ./sample_letters { send_letter }
@@ -58,8 +57,8 @@ fn set_up_users(name: Str) -> Customer {
   })
 
   [user, signed_out, leaver, _] = neighbors else never
-  number = sample.complain(user, sample.everything, name)
-  for writer in [copy user, copy leaver] { sample.reply(writer, number, sample.everything) }
+  number = complain(user, everything, name)
+  for writer in [copy user, copy leaver] { reply(writer, number, everything) }
   user.send(Server.removal.withdraw(number, 1))
   _ = send_letter(steward, [number])
   newcomer = joined("new-{name}")

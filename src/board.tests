@@ -2,10 +2,9 @@ import calls { Seen }
 import test_tabs { css }
 import server/scenarios { becomes_true, wait }
 import ./account { signed_in }
-import ./everyday { agree_on }
+import ./everyday { agree_on, complain, everything, floor_only, no_facts, reply, seen_terms }
 import ./main { play }
-import ./sample
-import ./sample { block, everything, floor_only, no_facts }
+import ./sample { block }
 import ./writing
 
 with scenarios, test_tabs
@@ -15,14 +14,14 @@ test "the board lists each complaint, with the last one written on first" {
     b = block()
     tab = b.flo.open_tab("/")
     expect tab.is_visible("There are no complaints here.")
-    leak = sample.complain(b.di, everything, "A leak")
-    _ = sample.complain(b.ann, floor_only, "No heat")
-    _ = sample.complain(b.ed, no_facts, "Mice")
+    leak = complain(b.di, everything, "A leak")
+    _ = complain(b.ann, floor_only, "No heat")
+    _ = complain(b.ed, no_facts, "Mice")
     expect becomes_true(5s, () => tab.texts(css("li h2")) == ["Mice", "No heat", "A leak"])
 
     tab.close()
     wait(24h)
-    sample.reply(b.bo, leak, no_facts)
+    reply(b.bo, leak, no_facts)
     later = b.flo.open_tab("/")
     expect later.texts(css("li .excerpt")) == [
       "A neighbor on floors 1–2, stairwell A writes: It's cold.",
@@ -40,9 +39,9 @@ test "the board lists each complaint, with the last one written on first" {
 test "a reader searches, picks a topic, and turns the page" {
   play(() => {
     b = block()
-    for i in 1..=8 { _ = sample.complain(b.ann, no_facts, "Radiator {i}") }
-    for i in 9..=16 { _ = sample.complain(b.di, no_facts, "Radiator {i}") }
-    seen = sample.seen_terms(b.bo, none)
+    for i in 1..=8 { _ = complain(b.ann, no_facts, "Radiator {i}") }
+    for i in 9..=16 { _ = complain(b.di, no_facts, "Radiator {i}") }
+    seen = seen_terms(b.bo, none)
     _ = b.bo.send(Server.writing.complain(seen, no_facts, :pests, "Mice", "By the café's bins."))
 
     tab = b.cy.open_tab("/")

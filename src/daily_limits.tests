@@ -4,11 +4,12 @@ import test_tabs
 import server/scenarios { TestClient, kill, start, wait }
 import ../share/complaints { Status }
 import ./board
-import ./everyday { agree_on, give_support, let_in, move, move_out }
+import ./everyday {
+  agree_on, complain, complaint, give_support, let_in, move, move_out, no_facts, reply, signatures,
+}
 import ./main { play }
 import ./removal
-import ./sample
-import ./sample { answer, block, complaint, no_facts, signatures, walkup }
+import ./sample { block, walkup }
 import ./stewarding
 import ./threads
 
@@ -21,16 +22,16 @@ const no_more_replies =
   "You've reached the limit of 100 replies in a day. You can post again tomorrow."
 
 fn post_complaints(writer: TestClient, count: Int) {
-  for _ in 0..count { _ = sample.complain(writer, no_facts) }
+  for _ in 0..count { _ = complain(writer, no_facts) }
 }
 
 fn post_replies(writer: TestClient, number: Int, count: Int) {
-  for _ in 0..count { sample.reply(writer, number, no_facts) }
+  for _ in 0..count { reply(writer, number, no_facts) }
 }
 
 fn expect_complaints_left(writer: TestClient, count: Int) {
   post_complaints(writer, count)
-  expect sample.complain(writer, no_facts) fails e and e.message == no_more_complaints
+  expect complain(writer, no_facts) fails e and e.message == no_more_complaints
 }
 
 test "an eleventh complaint stays in its form until the next day" with test_tabs {
@@ -51,7 +52,7 @@ test "an eleventh complaint stays in its form until the next day" with test_tabs
     tab.click("Post the complaint")
     expect tab.is_visible(no_more_complaints) and tab.value("What's wrong?") == "Mice"
     expect tab.value("Tell your neighbors more") == "In the bin room."
-    sample.reply(writer, 1, no_facts)
+    reply(writer, 1, no_facts)
     give_support(writer, 1)
 
     wait(24h)
@@ -70,7 +71,7 @@ test "a hundred replies are all that one account gets, across threads" with test
     post_replies(writer, 2, 40)
     writer.send(Server.removal.withdraw(1, 1))
     for number in 1..=3 {
-      expect sample.reply(writer, number, no_facts) fails e and e.message == no_more_replies
+      expect reply(writer, number, no_facts) fails e and e.message == no_more_replies
     }
 
     tab = writer.open_tab("/complaints/3")
@@ -94,7 +95,7 @@ test "a steward's updates aren't limited or counted, but what they write as a ne
     for _ in 0..101 { w.steward.send(update) }
     expect w.steward.send(Server.threads.read(1, page: 2)).letters.last()?.position == 101
     post_replies(w.steward, 2, 100)
-    expect sample.reply(w.steward, 2, no_facts) fails e and e.message == no_more_replies
+    expect reply(w.steward, 2, no_facts) fails e and e.message == no_more_replies
     w.steward.send(update)
   })
 }

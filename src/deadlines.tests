@@ -1,10 +1,11 @@
 import test_tabs { BrowserTab, css }
 import server/scenarios { becomes_true, kill, start, wait }
 import ./board { Filter }
+import ./everyday { no_facts, seen_terms }
 import ./letter_writing
 import ./main { play }
 import ./removal
-import ./sample { elm_street, no_facts, seen_terms }
+import ./sample { elm_street }
 import ./sample_letters { earlier_dates, march, send_letter, skip }
 import ./writing
 

@@ -5,11 +5,10 @@ import test_tabs { BrowserTab, css }
 import server/scenarios { TestClient, becomes_true, wait }
 import ./account { joined, signed_in }
 import ./board
-import ./everyday { agree_on, let_in, move }
+import ./everyday { agree_on, band_only, complain, floor_only, let_in, move, no_facts, signatures }
 import ./main { play }
 import ./register
-import ./sample
-import ./sample { band_only, block, floor_only, no_facts, signatures, tall_walkup, walkup }
+import ./sample { block, tall_walkup, walkup }
 import ./tower
 
 with scenarios, test_tabs
@@ -200,7 +199,7 @@ test "a band's ends are named as the drawing labels them" {
 test "a reply starts from what its alias has shown, and is counted along with that" {
   play(() => {
     b = block()
-    number = sample.complain(b.cy, band_only)
+    number = complain(b.cy, band_only)
     _ = let_in(b.steward, "gus", "103")
     tab = b.cy.open_tab("/complaints/{number}")
     tab.click("Write a reply")
@@ -226,7 +225,7 @@ test "a reply that's left as it starts shows nothing new, even once the bands ha
   play(() => {
     b = block()
     agree_on(b.steward, 3, band_floors: 4)
-    number = sample.complain(b.ann, band_only)
+    number = complain(b.ann, band_only)
     agree_on(b.steward, 3, band_floors: 2)
     tab = b.ann.open_tab("/complaints/{number}")
     tab.click("Write a reply")
@@ -240,7 +239,7 @@ test "a reply that's left as it starts shows nothing new, even once the bands ha
 test "if the byline changes while someone is writing, their first press posts nothing" {
   play(() => {
     b = block()
-    number = sample.complain(b.ann, floor_only)
+    number = complain(b.ann, floor_only)
     tab = b.ann.open_tab("/complaints/{number}")
     tab.click("Write a reply")
     tab.type("Your reply", "Still cold.")
@@ -301,7 +300,7 @@ test "a writer is asked before they leave what they haven't posted, and only the
   )
   play(() => {
     b = block()
-    _ = sample.complain(b.di, no_facts)
+    _ = complain(b.di, no_facts)
     tab = b.ann.open_tab(path)
     if path == "/write" { fill_in(tab, "") } else { tab.click("Write a reply") }
     tab.type(field, "A long story.")

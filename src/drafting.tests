@@ -1,9 +1,8 @@
 import server/scenarios { TestClient, kill, start }
-import ./everyday { agree_on }
+import ./everyday { agree_on, complain, no_facts }
 import ./main { play }
 import ./removal
-import ./sample
-import ./sample { elm_street }
+import ./sample { elm_street, walkup }
 import ./sample_letters { march, totals }
 
 with scenarios
@@ -88,9 +87,9 @@ fn is_taken(
 
 test "a draft is taken up to each of its limits, and no further" {
   play(() => {
-    w = sample.walkup()
+    w = walkup()
     for _, writer in w.neighbors {
-      for _ in 0..3 { _ = sample.complain(writer, sample.no_facts) }
+      for _ in 0..3 { _ = complain(writer, no_facts) }
     }
 
     expect [0, 1, 20, 21].map(it => is_taken(w.steward, complaints: it))

@@ -2,13 +2,13 @@ import tasks
 import server/scenarios { kill, start }
 import ./board { Filter, Shelf }
 import ./everyday {
-  give_role, give_support, let_in, move, move_out, support_total, take_back_support,
+  answer, complain, give_role, give_support, let_in, move, move_out, no_facts, seen_terms,
+  support_total, take_back_support,
 }
 import ./letter_writing
 import ./main { play }
 import ./removal
-import ./sample
-import ./sample { Walkup, answer, cold_street, no_facts, seen_terms }
+import ./sample { Walkup, cold_street }
 import ./sample_letters { draft, march, recording, send_letter, totals }
 import ./stewarding
 import ./support
@@ -285,7 +285,7 @@ test "a steward can't find a supporter by pressing on a new complaint that anoth
     w.complain("101", :heating, "Still cold", ["101", supporter])
     give_role(w.steward, "301", :steward)
     move(w.steward, "admin", "102")
-    number = sample.complain(w.steward, no_facts)
+    number = complain(w.steward, no_facts)
     pressed = w.steward.post_call(Server.support.set(number, true))
     w.at("301").send(Server.duplicates.mark(number, 5))
     expect total(w, 5) == 2 and pressed.status() == 403

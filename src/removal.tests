@@ -4,13 +4,13 @@ import server/scenarios { TestClient, wait }
 import ../share/complaints { Status }
 import ../share/places { Place }
 import ./board { Filter }
-import ./everyday { agree_on, block_account, give_support, let_in, move, move_out }
+import ./everyday {
+  agree_on, answer, block_account, complain, floor_only, give_support, let_in, move, move_out,
+  no_facts, reply, signatures, stairwell_only,
+}
 import ./main { play }
 import ./register
-import ./sample
-import ./sample {
-  Walkup, answer, block, floor_only, no_facts, signatures, stairwell_only, walkup_of,
-}
+import ./sample { Walkup, block, walkup_of }
 import ./stewarding
 import ./threads
 
@@ -19,9 +19,9 @@ with scenarios
 test "a writer's posts are only marked when they ask, and they can withdraw one" with test_tabs {
   play(() => {
     b = block()
-    _ = sample.complain(b.ann, no_facts)
-    sample.reply(b.cy, 1, floor_only)
-    sample.reply(b.bo, 1, no_facts)
+    _ = complain(b.ann, no_facts)
+    reply(b.cy, 1, floor_only)
+    reply(b.bo, 1, no_facts)
     tab = b.cy.open_tab("/complaints/1")
     expect tab.screen() == b.flo.open_tab("/complaints/1").screen()
 
@@ -34,7 +34,7 @@ test "a writer's posts are only marked when they ask, and they can withdraw one"
     expect tab.texts(css(".message")) == ["It's cold.", "Withdrawn by its writer.", "Here too."]
 
     // Readers have seen "floor 2", so the stairwell still can't be added to it.
-    sample.reply(b.cy, 1, stairwell_only)
+    reply(b.cy, 1, stairwell_only)
     expect signatures(b.ann, 1)[3] == "Brisk Slate Heron in the building: 3"
   })
 }
@@ -42,7 +42,7 @@ test "a writer's posts are only marked when they ask, and they can withdraw one"
 test "a complaint that's taken down loses its title, and shows why" with test_tabs {
   play(() => {
     b = block()
-    _ = sample.complain(b.ann, no_facts, "Flo is noisy")
+    _ = complain(b.ann, no_facts, "Flo is noisy")
     office = b.steward.open_tab("/complaints/1")
     office.click("Take down post 1")
     office.type("Reason", "It named a neighbor.")
@@ -63,8 +63,8 @@ test "a complaint that's taken down loses its title, and shows why" with test_ta
 test "a complaint that has been withdrawn takes nothing more" {
   play(() => {
     b = block()
-    _ = sample.complain(b.ann, no_facts)
-    sample.reply(b.bo, 1, no_facts)
+    _ = complain(b.ann, no_facts)
+    reply(b.bo, 1, no_facts)
     late_reply = answer(b.cy, 1, no_facts)
     b.ann.send(Server.removal.withdraw(1, 0))
     closed = "That complaint has been removed, so nothing can be added to it."
@@ -82,8 +82,8 @@ test "a complaint that has been withdrawn takes nothing more" {
 test "nobody withdraws another's post, even a housemate or a steward" {
   play(() => {
     b = block()
-    _ = sample.complain(b.ann, no_facts)
-    sample.reply(b.bo, 1, no_facts)
+    _ = complain(b.ann, no_facts)
+    reply(b.bo, 1, no_facts)
     for other in [copy b.bo, let_in(b.steward, "gus", "201"), copy b.steward] {
       expect other.send(Server.removal.withdraw(1, 0)) fails e
         and e.message == "You can only withdraw your own posts."
@@ -97,10 +97,10 @@ test "nobody withdraws another's post, even a housemate or a steward" {
 test "a post under a retired alias can still be withdrawn" {
   play(() => {
     b = block()
-    _ = sample.complain(b.di, no_facts)
-    sample.reply(b.ann, 1, floor_only)
+    _ = complain(b.di, no_facts)
+    reply(b.ann, 1, floor_only)
     agree_on(b.steward, 4)
-    sample.reply(b.ann, 1, no_facts)
+    reply(b.ann, 1, no_facts)
     expect b.ann.send(Server.removal.mine(1)) == [1, 2]
     expect b.ann.send(Server.removal.withdraw(1, 1)) fails e and e.code == "needs_warning"
     b.ann.send(Server.removal.withdraw(1, 1, was_warned: true))
@@ -134,7 +134,7 @@ pub fn is_warned(writer: TestClient, number: Int, position: Int) -> Bool {
 test "the last of a byline's crowd is warned before withdrawing" with test_tabs {
   play(() => {
     b = block()
-    _ = sample.complain(b.ann, floor_only)
+    _ = complain(b.ann, floor_only)
     for name in ["bo", "cy"] { move_out(b.steward, name) }
 
     tab = about_to_withdraw(b.ann, 1, 0)
@@ -147,7 +147,7 @@ test "the last of a byline's crowd is warned before withdrawing" with test_tabs 
 // 401 has posted as "on floor 4", which just three households fit.
 fn posted_from_floor_4() -> Walkup {
   w = walkup_of(6, ["101", "102", "103", "201", "202", "203", "401", "402", "403"])
-  _ = sample.complain(w.at("401"), floor_only)
+  _ = complain(w.at("401"), floor_only)
   w
 }
 

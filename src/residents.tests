@@ -5,14 +5,14 @@ import ./account { join_by_form, joined, signed_in }
 import ./board
 import ./everyday
 import ./everyday {
-  block_account, give_role, give_support, let_in, move, seen_lodging, support_total,
+  block_account, complain, give_role, give_support, let_in, move, no_facts, seen_lodging,
+  support_total,
 }
 import ./letters
 import ./main { play }
 import ./register
 import ./removal
-import ./sample
-import ./sample { no_facts, walkup }
+import ./sample { walkup }
 import ./support
 import ./tower
 import ./people
@@ -84,7 +84,7 @@ test "a steward whom another moves out loses the board, and comes back as a tena
   play(() => {
     w = walkup()
     leaver = w.at("201")
-    _ = sample.complain(w.at("101"), no_facts)
+    _ = complain(w.at("101"), no_facts)
     give_support(leaver, 1)
     give_role(w.steward, "201", :steward)
     move(w.steward, "201", "302")
@@ -123,7 +123,7 @@ test "a restart doesn't make the first steward one again, once another has moved
     with scenarios {
   play(() => {
     w = walkup()
-    _ = sample.complain(w.at("101"), no_facts)
+    _ = complain(w.at("101"), no_facts)
     move(w.steward, "admin", "302")
     give_role(w.steward, "201", :steward)
     everyday.move_out(w.at("201"), "admin")

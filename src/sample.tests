@@ -2,20 +2,17 @@
 import calls { ExportCall, Seen }
 import time
 import server/scenarios { TestClient }
-import ../share/bylines { Facts }
 import ../share/complaints { Status, Topic }
 import ../share/landlord_letters { LandlordLetter }
 import ./account { signed_in }
 import ./board { Filter }
 import ./deadlines
-import ./desk
 import ./duplicates
-import ./everyday { agree_on, give_support, let_in }
+import ./everyday { agree_on, floor_only, give_support, let_in, reply, seen_terms }
 import ./letter_writing
 import ./letters
 import ./register
 import ./sample_letters { draft }
-import ./signing { Terms }
 import ./stewarding
 import ./threads
 import ./writing
@@ -145,42 +142,4 @@ pub fn Walkup.deadline(self, number: Int) -> time.Date? {
 pub fn Walkup.overdue(self, filter: Filter = Filter {}) -> List<(Int, Int)> {
   listing = @at("102").send(Server.board.list(Filter { ..filter, shelf: :overdue }))
   listing.complaints.map(it => (it.number, Int(it.due?.days_overdue else never)))
-}
-
-// ## Writing
-
-pub const everything = Facts { floor: :floor, shows_stairwell: true }
-pub const floor_only = Facts { floor: :floor, shows_stairwell: false }
-pub const band_only = Facts { floor: :band, shows_stairwell: false }
-pub const stairwell_only = Facts { floor: :hidden, shows_stairwell: true }
-pub const no_facts = Facts { floor: :hidden, shows_stairwell: false }
-
-pub fn seen_terms(writer: TestClient, thread: Int?) -> Seen<Terms> {
-  :open(offer) = writer.send(Server.desk.open(thread)) else panic("they can't write")
-  Seen.of(offer.terms)
-}
-
-// The call that the writer's page would make now, to be sent then or later.
-pub fn complaint(writer: TestClient, facts: Facts, title: Str = "No heat") -> ExportCall<Int> {
-  Server.writing.complain(seen_terms(writer, none), facts, :heating, title, "It's cold.")
-}
-
-pub fn answer(writer: TestClient, number: Int, facts: Facts) -> ExportCall<()> {
-  Server.writing.reply(number, seen_terms(writer, number), facts, "Here too.")
-}
-
-pub fn complain(writer: TestClient, facts: Facts, title: Str = "No heat") -> Int {
-  writer.send(complaint(writer, facts, title))
-}
-
-pub fn reply(writer: TestClient, number: Int, facts: Facts) {
-  writer.send(answer(writer, number, facts))
-}
-
-// Each post's alias, its byline, and how many households it fitted.
-pub fn signatures(reader: TestClient, number: Int) -> List<Text> {
-  reader.send(Server.threads.read(number)).letters.map(letter => {
-    writer = letter.writer else return "the steward"
-    "{writer.alias} {writer.byline.whereabouts()}: {writer.households}"
-  })
 }

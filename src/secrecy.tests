@@ -5,11 +5,13 @@ import server/scenarios { Reply, TestClient, anonymous, checkpoint, wait }
 import server/two_worlds
 import ./access { signing_in }
 import ./duplicates
-import ./everyday { agree_on, give_support, id_of, let_in }
+import ./everyday {
+  agree_on, answer, complain, complaint, floor_only, give_support, id_of, let_in, no_facts, reply,
+  signatures,
+}
 import ./letter_writing
 import ./main { play }
-import ./sample
-import ./sample { answer, block, complaint, floor_only, no_facts }
+import ./sample { block }
 import ./sample_letters { send_letter }
 
 with scenarios
@@ -26,7 +28,7 @@ test "nobody can tell who wrote a complaint, not even the steward or a housemate
       () => b.ann.post_call(by_ann),
       () => b.cy.post_call(by_cy),
     )
-    for outsider in [copy housemate, copy b.bo] { sample.reply(outsider, 1, floor_only) }
+    for outsider in [copy housemate, copy b.bo] { reply(outsider, 1, floor_only) }
     _ = send_letter(b.steward, [1])
     _ = b.steward.post_call(Server.letter_writing.cancel(1, "Never posted."))
     _ = b.steward.post_call(Server.removal.take_down(1, 0, "Rude."))
@@ -37,7 +39,7 @@ test "nobody can tell whether aliases in two threads are the same person's" {
   set_time_limit(5m)
   two_worlds.run(play, except: signing_in, worlds => {
     b = block()
-    _ = (sample.complain(b.ann, floor_only), sample.complain(b.di, no_facts))
+    _ = (complain(b.ann, floor_only), complain(b.di, no_facts))
     (by_ann, by_bo) = (answer(b.ann, 2, floor_only), answer(b.bo, 2, floor_only))
     _ = worlds.secretly_either(
       owner: b.ann,
@@ -54,7 +56,7 @@ test "nobody can tell in what order a day's replies were written in different th
   set_time_limit(5m)
   two_worlds.run(play, except: signing_in, worlds => {
     b = block()
-    for _ in 1..=3 { _ = sample.complain(b.di, no_facts) }
+    for _ in 1..=3 { _ = complain(b.di, no_facts) }
     in_one_sitting = [1, 2, 3].map(number => (copy b.ann, answer(b.ann, number, floor_only)))
     scattered = [(copy b.bo, 3), (copy b.ann, 1), (copy b.cy, 2)].map(((writer, number)) => {
       (copy writer, answer(writer, number, floor_only))
@@ -66,7 +68,7 @@ test "nobody can tell in what order a day's replies were written in different th
       () => send_in_order(in_one_sitting),
       () => send_in_order(scattered),
     )
-    expect [1, 2, 3].all(number => sample.signatures(b.di, number).size == 2)
+    expect [1, 2, 3].all(number => signatures(b.di, number).size == 2)
   })
 }
 
@@ -79,14 +81,14 @@ test "nobody outside a household can tell that it's the one supporting a complai
   set_time_limit(5m)
   two_worlds.run(play, except: signing_in, worlds => {
     b = block()
-    _ = sample.complain(b.ann, no_facts)
+    _ = complain(b.ann, no_facts)
     _ = worlds.secretly_either(
       owner: b.di,
       outsiders: [copy b.steward, copy b.ann],
       () => b.di.post_call(Server.support.set(1, true)),
       () => b.flo.post_call(Server.support.set(1, true)),
     )
-    sample.reply(b.ann, 1, no_facts)
+    reply(b.ann, 1, no_facts)
     _ = send_letter(b.steward, [1])
   })
 }
@@ -95,7 +97,7 @@ test "nor once that complaint has been marked as a duplicate" {
   set_time_limit(5m)
   two_worlds.run(play, except: signing_in, worlds => {
     b = block()
-    for _ in 1..=2 { _ = sample.complain(b.ann, no_facts) }
+    for _ in 1..=2 { _ = complain(b.ann, no_facts) }
     give_support(b.ann, 1)
     _ = worlds.secretly_either(
       owner: b.di,
@@ -125,8 +127,8 @@ test "nobody can tell that someone has reached a limit, not even the steward or 
       },
       () => b.cy.post_call(by_cy),
     )
-    _ = sample.complain(housemate, floor_only)
-    sample.reply(housemate, 1, floor_only)
+    _ = complain(housemate, floor_only)
+    reply(housemate, 1, floor_only)
   })
 }
 
@@ -137,7 +139,7 @@ test "the server's log doesn't name a writer, even one whose first try was refus
     agree_on(b.steward, 4)
     since = checkpoint()
     expect b.ann.send(out_of_date) fails _
-    number = sample.complain(b.ann, floor_only)
+    number = complain(b.ann, floor_only)
     give_support(b.ann, number)
     b.ann.send(Server.removal.withdraw(number, 0))
     wait(5m)

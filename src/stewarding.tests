@@ -1,9 +1,8 @@
 import test_tabs { css }
 import server/scenarios { becomes_true, wait }
-import ./everyday { move }
+import ./everyday { complain, move, no_facts, seen_terms, signatures }
 import ./main { play }
-import ./sample
-import ./sample { block, no_facts, seen_terms, signatures }
+import ./sample { block }
 import ./threads
 import ./writing
 
@@ -12,7 +11,7 @@ with scenarios
 test "a steward says that a complaint is fixed, and a neighbor reopens it" with test_tabs {
   play(() => {
     b = block()
-    for title in ["No heat", "Mice"] { _ = sample.complain(b.ann, no_facts, title) }
+    for title in ["No heat", "Mice"] { _ = complain(b.ann, no_facts, title) }
     office = b.steward.open_tab("/complaints/1")
     office.click("Post an update")
     office.type("How it stands", "fixed")
@@ -40,7 +39,7 @@ test "a reply changes how a complaint stands only to reopen one that's fixed" {
   (status, reopens) = each((Status.fixed, false), (Status.raised, true))
   play(() => {
     b = block()
-    _ = sample.complain(b.ann, no_facts)
+    _ = complain(b.ann, no_facts)
     b.steward.send(Server.stewarding.update(1, Seen.of(Status.open), status, "News."))
     b.bo.send(Server.writing.reply(1, seen_terms(b.bo, 1), no_facts, "Thanks.", reopens))
     expect b.bo.send(Server.threads.read(1)).status == status
@@ -50,7 +49,7 @@ test "a reply changes how a complaint stands only to reopen one that's fixed" {
 test "an update is refused from a neighbor, and from a screen that's out of date" {
   play(() => {
     b = block()
-    _ = sample.complain(b.ann, no_facts)
+    _ = complain(b.ann, no_facts)
     fixing = Server.stewarding.update(1, Seen.of(Status.open), :fixed, "Done.")
     expect b.ann.send(fixing) fails e and e.kind is :forbidden
     b.steward.send(Server.stewarding.update(1, Seen.of(Status.open), :raised, "I've written."))
@@ -62,7 +61,7 @@ test "a steward who lives in the tower has an alias that their updates don't use
   play(() => {
     b = block()
     move(b.steward, "admin", "404")
-    _ = sample.complain(b.steward, no_facts)
+    _ = complain(b.steward, no_facts)
     b.steward.send(Server.stewarding.update(1, Seen.of(Status.open), :raised, "I've written."))
     expect signatures(b.ann, 1) == ["Quiet Amber Wren in the building: 7", "the steward"]
   })

@@ -3,12 +3,12 @@ import test_tabs { BrowserTab, css }
 import server/scenarios { TestClient, becomes_true }
 import ./account { joined }
 import ./everyday {
-  give_role, give_support, let_in, move, move_out, support_total, take_back_support,
+  complain, give_role, give_support, let_in, move, move_out, no_facts, support_total,
+  take_back_support,
 }
 import ./main { play }
 import ./removal
-import ./sample
-import ./sample { block, no_facts, walkup }
+import ./sample { block, walkup }
 
 with scenarios
 
@@ -18,7 +18,7 @@ fn card(tab: BrowserTab) -> List<Text> { tab.texts(css(".support strong, .suppor
 test "a household counts once, for as long as anyone in it supports the complaint" with test_tabs {
   play(() => {
     b = block()
-    _ = sample.complain(b.ann, no_facts)
+    _ = complain(b.ann, no_facts)
     (di, gus) = (b.di.open_tab("/complaints/1"), let_in(b.steward, "gus", "101").open_tab("/"))
     expect di.texts(css(".tally")) == ["0 households support this"]
     di.click("Add my support")
@@ -40,7 +40,7 @@ test "a household counts once, for as long as anyone in it supports the complain
 test "housemates who press at once, and twice, still count once" {
   play(() => {
     b = block()
-    _ = sample.complain(b.ann, no_facts)
+    _ = complain(b.ann, no_facts)
     home = [copy b.di, let_in(b.steward, "gus", "101")]
     simulate(only: [], () => {
       _ = tasks.map_index(4, i => give_support(home[i % 2], 1))
@@ -55,7 +55,7 @@ test "housemates who press at once, and twice, still count once" {
 test "moving someone changes no total, and doesn't let them count twice" {
   play(() => {
     b = block()
-    _ = sample.complain(b.ann, no_facts)
+    _ = complain(b.ann, no_facts)
     for neighbor in [copy b.di, copy b.bo] { give_support(neighbor, 1) }
     move(b.steward, "di", "104")
     give_support(b.di, 1)
@@ -70,7 +70,7 @@ test "a household that has moved to another apartment still counts once" {
   play(() => {
     b = block()
     gus = let_in(b.steward, "gus", "101")
-    _ = sample.complain(b.ann, no_facts)
+    _ = complain(b.ann, no_facts)
     give_support(b.di, 1)
     for name in ["di", "gus"] { move(b.steward, name, "104") }
     give_support(gus, 1)
@@ -102,10 +102,10 @@ test "a steward can't add support, wherever they live, but their housemate can" 
     w = walkup()
     move(w.steward, "admin", "302")
     gus = let_in(w.steward, "gus", "302")
-    _ = sample.complain(w.at("101"), no_facts)
+    _ = complain(w.at("101"), no_facts)
     for apartment in ["101", "102"] { give_support(w.at(apartment), 1) }
     expect_barred(w.steward, 1)
-    expect_barred(w.steward, sample.complain(w.steward, no_facts))
+    expect_barred(w.steward, complain(w.steward, no_facts))
 
     tab = gus.open_tab("/complaints/1")
     expect not tab.is_visible(steward_reason)
@@ -114,7 +114,7 @@ test "a steward can't add support, wherever they live, but their housemate can" 
 
     move(w.steward, "admin", "102")
     expect_barred(w.steward, 1)
-    expect_barred(w.steward, sample.complain(w.steward, no_facts))
+    expect_barred(w.steward, complain(w.steward, no_facts))
     move_out(w.steward, "admin")
     expect_barred(w.steward, 1)
   })
@@ -124,7 +124,7 @@ test "a steward who takes back their earlier support then sees why they can't ad
     with test_tabs {
   play(() => {
     b = block()
-    _ = sample.complain(b.ann, no_facts)
+    _ = complain(b.ann, no_facts)
     give_support(b.bo, 1)
     give_role(b.steward, "bo", :steward)
     tab = b.bo.open_tab("/complaints/1")
@@ -141,7 +141,7 @@ test "a steward who takes back their earlier support then sees why they can't ad
 test "a newcomer can support a complaint from before they came" {
   play(() => {
     b = block()
-    _ = sample.complain(b.ann, no_facts)
+    _ = complain(b.ann, no_facts)
     give_support(let_in(b.steward, "gus", "102"), 1)
     expect support_total(b.bo, 1) == 1
   })
@@ -151,7 +151,7 @@ test "support can be taken back from a removed complaint, but not added" with te
   is_withdrawn = each(false, true)
   play(() => {
     w = walkup()
-    _ = sample.complain(w.at("101"), no_facts)
+    _ = complain(w.at("101"), no_facts)
     for apartment in ["102", "201"] { give_support(w.at(apartment), 1) }
     if is_withdrawn {
       w.at("101").send(Server.removal.withdraw(1, 0))
@@ -173,7 +173,7 @@ test "support can be taken back from a removed complaint, but not added" with te
 test "a steward can take back support with no household, but not a tenant who left" with test_tabs {
   play(() => {
     b = block()
-    _ = sample.complain(b.ann, no_facts)
+    _ = complain(b.ann, no_facts)
     for giver in [copy b.cy, copy b.bo] { give_support(giver, 1) }
     give_role(b.steward, "cy", :steward)
     for name in ["cy", "bo"] { move_out(b.cy, name) }
@@ -189,7 +189,7 @@ test "only a neighbor gives support, and only to a complaint that exists" with t
   play(() => {
     b = block()
     expect give_support(b.bo, 1) fails e and e.kind is :not_found
-    _ = sample.complain(b.ann, no_facts)
+    _ = complain(b.ann, no_facts)
     expect give_support(joined("mal"), 1) fails e and e.code == "not_let_in"
   })
 }
@@ -197,7 +197,7 @@ test "only a neighbor gives support, and only to a complaint that exists" with t
 test "the board shows each complaint's households, and can put the most first" with test_tabs {
   play(() => {
     b = block()
-    for title in ["Mice", "No heat", "A leak"] { _ = sample.complain(b.ann, no_facts, title) }
+    for title in ["Mice", "No heat", "A leak"] { _ = complain(b.ann, no_facts, title) }
     for neighbor in [copy b.di, let_in(b.steward, "gus", "101")] { give_support(neighbor, 2) }
 
     for neighbor in [copy b.bo, copy b.cy] { give_support(neighbor, 1) }

@@ -1,18 +1,17 @@
 import test_tabs { css }
 import server/scenarios
-import ./everyday { give_support }
+import ./everyday { complain, everything, floor_only, give_support, no_facts, reply }
 import ./main { play }
-import ./sample
-import ./sample { block, everything, floor_only, no_facts }
+import ./sample { block }
 
 with scenarios, test_tabs
 
 test "a thread shows each post's byline, alias and crowd, and lights that part of the tower" {
   play(() => {
     b = block()
-    number = sample.complain(b.ann, floor_only)
-    sample.reply(b.ed, number, everything)
-    sample.reply(b.ann, number, no_facts)
+    number = complain(b.ann, floor_only)
+    reply(b.ed, number, everything)
+    reply(b.ann, number, no_facts)
     tab = b.steward.open_tab("/")
     tab.click("No heat")
     expect tab.texts(css(".letter h2")) == [
@@ -42,9 +41,9 @@ test "a thread shows each post's byline, alias and crowd, and lights that part o
 test "a long thread comes a page at a time, and a writer is taken to their reply" {
   play(() => {
     b = block()
-    _ = sample.complain(b.ann, no_facts)
-    sample.reply(b.ann, 1, floor_only)
-    for _ in 2..=100 { sample.reply(b.bo, 1, no_facts) }
+    _ = complain(b.ann, no_facts)
+    reply(b.ann, 1, floor_only)
+    for _ in 2..=100 { reply(b.bo, 1, no_facts) }
     tab = b.ann.open_tab("/complaints/1")
     expect tab.count(css(".letter")) == 101 and not tab.is_visible("Next page")
 
@@ -77,7 +76,7 @@ test "a link to a complaint that doesn't exist says so" {
 test "a printed thread has no trace of who printed it" {
   play(() => {
     b = block()
-    _ = sample.complain(b.ann, floor_only)
+    _ = complain(b.ann, floor_only)
     give_support(b.ann, 1)
     (writer, reader) = (b.ann.open_tab("/complaints/1"), b.flo.open_tab("/complaints/1"))
     writer.click("Mark my posts")
@@ -92,7 +91,7 @@ test "a post's day is the one in the server's time zone" {
     b = block()
     scenarios.kill()
     scenarios.start(["TZ=HST10"])
-    _ = sample.complain(b.ann, no_facts)
+    _ = complain(b.ann, no_facts)
     expect b.bo.open_tab("/complaints/1").has_text(css(".letter .facts"), "Feb 28, 2027")
   })
 }

@@ -3,13 +3,14 @@ import tasks
 import server/scenarios { anonymous, kill, start }
 import ../share/places { Place }
 import ./account { joined, signed_in }
-import ./everyday { agree_on, let_in, move, move_out }
+import ./everyday
+import ./everyday {
+  agree_on, answer, band_only, complaint, everything, floor_only, let_in, move, move_out, no_facts,
+  signatures, stairwell_only,
+}
 import ./main { play }
 import ./register
-import ./sample
-import ./sample {
-  answer, band_only, block, complaint, everything, floor_only, no_facts, signatures, stairwell_only,
-}
+import ./sample { Block, block }
 import ./threads
 
 with scenarios
@@ -17,11 +18,11 @@ with scenarios
 test "each writer gets the most specific byline that fits enough households" {
   play(() => {
     b = block()
-    number = sample.complain(b.ann, everything)
-    sample.reply(b.di, number, everything)
-    sample.reply(b.ed, number, everything)
-    sample.reply(b.flo, number, floor_only)
-    sample.reply(b.bo, number, band_only)
+    number = everyday.complain(b.ann, everything)
+    everyday.reply(b.di, number, everything)
+    everyday.reply(b.ed, number, everything)
+    everyday.reply(b.flo, number, floor_only)
+    everyday.reply(b.bo, number, band_only)
     expect signatures(b.steward, number) == [
       "Quiet Amber Wren on floor 2: 3",
       "Brisk Slate Heron on floors 1–2, stairwell A: 3",
@@ -35,13 +36,13 @@ test "each writer gets the most specific byline that fits enough households" {
 test "an alias lasts through one thread, and its bylines are counted together" {
   play(() => {
     b = block()
-    first = sample.complain(b.cy, floor_only)
-    sample.reply(b.cy, first, stairwell_only)
+    first = everyday.complain(b.cy, floor_only)
+    everyday.reply(b.cy, first, stairwell_only)
     expect signatures(b.di, first)
       == ["Quiet Amber Wren on floor 2: 3", "Quiet Amber Wren in the building: 3"]
 
-    second = sample.complain(b.cy, stairwell_only)
-    sample.reply(b.cy, second, floor_only)
+    second = everyday.complain(b.cy, stairwell_only)
+    everyday.reply(b.cy, second, floor_only)
     expect signatures(b.di, second)
       == ["Gentle Olive Finch in stairwell B: 3", "Gentle Olive Finch in the building: 3"]
   })
@@ -51,8 +52,8 @@ test "three people in one household count as one, and each has their own alias" 
   play(() => {
     b = block()
     (gus, _) = (let_in(b.steward, "gus", "101"), let_in(b.steward, "hal", "101"))
-    number = sample.complain(b.di, floor_only)
-    sample.reply(gus, number, floor_only)
+    number = everyday.complain(b.di, floor_only)
+    everyday.reply(gus, number, floor_only)
     expect signatures(b.di, number)
       == ["Quiet Amber Wren on floors 1–2: 4", "Brisk Slate Heron on floors 1–2: 4"]
   })
@@ -66,19 +67,19 @@ test "nobody can write until enough households have joined" {
     expect b.ann.send(call) fails e
       and e.message.starts_with("Only 6 households have joined, and a byline has to fit 7.")
     agree_on(b.steward, 6)
-    expect sample.complain(b.ann, no_facts) == 1
+    expect everyday.complain(b.ann, no_facts) == 1
   })
 }
 
 test "a household that joins later gives no cover to an older alias" {
   play(() => {
     b = block()
-    number = sample.complain(b.ann, floor_only)
+    number = everyday.complain(b.ann, floor_only)
     _ = let_in(b.steward, "gus", "204")
     b.steward.send(Server.register.add("205", 2, "A"))
     _ = let_in(b.steward, "hal", "205")
-    sample.reply(b.ann, number, everything)
-    sample.reply(b.bo, number, everything)
+    everyday.reply(b.ann, number, everything)
+    everyday.reply(b.bo, number, everything)
     expect signatures(b.di, number)[1..]
       == ["Quiet Amber Wren on floor 2: 3", "Merry Indigo Swift on floor 2, stairwell A: 3"]
   })
@@ -87,10 +88,10 @@ test "a household that joins later gives no cover to an older alias" {
 test "nor does one that's corrected onto its floor" {
   play(() => {
     b = block()
-    number = sample.complain(b.ann, floor_only)
+    number = everyday.complain(b.ann, floor_only)
     moving = Edit.of(Place { floor: 1, stairwell: "A" }, Place { floor: 2, stairwell: "A" })
     _ = b.steward.send(Server.register.correct("101", moving))
-    sample.reply(b.ann, number, everything)
+    everyday.reply(b.ann, number, everything)
     expect signatures(b.di, number)[1] == "Quiet Amber Wren on floor 2: 3"
   })
 }
@@ -98,9 +99,9 @@ test "nor does one that's corrected onto its floor" {
 test "a writer who moves gets a new alias, even if the old one's bylines are still true" {
   play(() => {
     b = block()
-    number = sample.complain(b.ann, no_facts)
+    number = everyday.complain(b.ann, no_facts)
     move(b.steward, "ann", "204")
-    sample.reply(b.ann, number, no_facts)
+    everyday.reply(b.ann, number, no_facts)
     expect signatures(b.di, number)[1] == "Brisk Slate Heron in the building: 6"
   })
 }
@@ -108,11 +109,11 @@ test "a writer who moves gets a new alias, even if the old one's bylines are sti
 test "saving the register as it already is costs nobody their alias" {
   play(() => {
     b = block()
-    number = sample.complain(b.ann, floor_only)
+    number = everyday.complain(b.ann, floor_only)
     move(b.steward, "ann", "201")
     place = Place { floor: 2, stairwell: "A" }
     _ = b.steward.send(Server.register.correct("201", Edit.of(place, place)))
-    sample.reply(b.ann, number, floor_only)
+    everyday.reply(b.ann, number, floor_only)
     expect signatures(b.di, number)[1] == "Quiet Amber Wren on floor 2: 3"
   })
 }
@@ -124,7 +125,7 @@ type Upset =
   | writer_moves
   | floor_is_corrected
 
-fn upset(b: sample.Block, what: Upset) {
+fn upset(b: Block, what: Upset) {
   match what {
     :neighbor_leaves => move_out(b.steward, "bo")
     :neighbor_is_replaced => {
@@ -150,11 +151,11 @@ test "an alias that's no longer safe or true is retired, once its writer has bee
   )
   play(() => {
     b = block()
-    number = sample.complain(b.ann, floor_only)
+    number = everyday.complain(b.ann, floor_only)
     from_old_screen = answer(b.ann, number, floor_only)
     upset(b, what)
     expect b.ann.send(from_old_screen) fails e and e.code == "changed_elsewhere"
-    sample.reply(b.ann, number, floor_only)
+    everyday.reply(b.ann, number, floor_only)
     expect signatures(b.di, number)
       == ["Quiet Amber Wren on floor 2: 3", "Brisk Slate Heron {expected}"]
   })
@@ -173,7 +174,7 @@ test "a post isn't given a narrower byline than its writer saw" {
 test "two replies sent at once can't each give away half of a home" {
   play(() => {
     b = block()
-    number = sample.complain(b.cy, no_facts)
+    number = everyday.complain(b.cy, no_facts)
     replies = [answer(b.cy, number, floor_only), answer(b.cy, number, stairwell_only)]
     simulate(only: [], () => {
       _ = tasks.map_index(2, i => b.cy.post_call(replies[i]))
@@ -204,7 +205,7 @@ test "a complaint is posted once through a crash, and its alias outlasts a resta
     expect same_call.send(call) == 1
     kill()
     start([])
-    sample.reply(b.cy, 1, stairwell_only)
+    everyday.reply(b.cy, 1, stairwell_only)
     expect signatures(b.di, 1)
       == ["Quiet Amber Wren on floor 2: 3", "Quiet Amber Wren in the building: 3"]
     expect b.di.send(Server.threads.read(2)) fails e and e.kind is :not_found
@@ -214,7 +215,7 @@ test "a complaint is posted once through a crash, and its alias outlasts a resta
 test "only a neighbor writes, and only a neighbor or a steward reads" {
   play(() => {
     b = block()
-    number = sample.complain(b.ann, no_facts)
+    number = everyday.complain(b.ann, no_facts)
     (complaining, replying) = (complaint(b.flo, no_facts), answer(b.flo, number, no_facts))
     move_out(b.steward, "flo")
     for outsider in [joined("mal"), copy b.flo, copy b.steward] {
@@ -224,6 +225,6 @@ test "only a neighbor writes, and only a neighbor or a steward reads" {
 
     expect b.flo.send(Server.threads.read(number)) fails e and e.code == "not_let_in"
     expect anonymous().send(Server.threads.read(number)) fails e and e.kind is :signed_out
-    expect sample.reply(b.ann, 99, no_facts) fails e and e.kind is :not_found
+    expect everyday.reply(b.ann, 99, no_facts) fails e and e.kind is :not_found
   })
 }
