@@ -72,7 +72,7 @@ test "a Chinese, Japanese or Thai name is found in the middle of a sentence" {
   expect find("ฉันชื่อปูค่ะ", "ปู ใจดี", "7B") == ["ปู"]
 }
 
-test "any other name, and an apartment, is only found as whole words" {
+test "an apartment, or a name that is written with spaces, is only found as whole words" {
   expect find("The planning meeting", "Ann Lee", "7B").is_empty()
   expect find("The planning meeting", "Ann 王芳", "7B").is_empty()
   expect find("国王来了", "王 芳", "7B").is_empty() and find("DNA子供", "A子", "7B").is_empty()

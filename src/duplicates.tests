@@ -219,7 +219,7 @@ test "a household that supported both counts once, and a later press adds nothin
   })
 }
 
-test "so does one that moved between supporting the one and the other" {
+test "a household that moved between supporting the duplicate and the main one counts once" {
   (number, main) = each((2, 1), (1, 2))
   is_same_person = each(true, false)
   play(() => {
@@ -256,7 +256,7 @@ test "housemates who count as one on the duplicate add nothing if either support
   })
 }
 
-test "nor do they lower the main total, if they count as two there" {
+test "housemates who count as one on the duplicate, and two on the main one, don't lower its total" {
   play(() => {
     w = cold_street()
     move_ann_in(w, gus_supports_both: true)

@@ -1,5 +1,5 @@
 // The towers that scenes are played in. everyday.tests has what people do there.
-import calls { ExportCall, Seen }
+import calls { Seen }
 import time
 import server/scenarios { TestClient }
 import ../share/complaints { Status, Topic }

@@ -93,7 +93,7 @@ test "nobody outside a household can tell that it's the one supporting a complai
   })
 }
 
-test "nor once that complaint has been marked as a duplicate" {
+test "nobody outside a household can tell that its support has moved from a duplicate" {
   set_time_limit(5m)
   two_worlds.run(play, except: signing_in, worlds => {
     b = block()
@@ -147,7 +147,7 @@ test "the server's log doesn't name a writer, even one whose first try was refus
   })
 }
 
-test "nor does it say that anyone has reached a limit" {
+test "the server's log doesn't say that anyone has reached a limit" {
   play(() => {
     b = block()
     (ann_id, call) = (id_of(b.steward, "ann"), complaint(b.ann, floor_only))

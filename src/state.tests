@@ -726,7 +726,7 @@ test "only a steward marks a duplicate, and both threads show it" {
   })
 }
 
-test "neither complaint is fixed, and a duplicate has no deadline" {
+test "a marking is refused if either complaint is fixed, or the duplicate has a deadline" {
   var fixed = state_with_two(), due = state_with_two()
   set_status(edit fixed, :fixed)
   set_deadlines(edit due, [(1, 14)])

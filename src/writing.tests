@@ -85,7 +85,7 @@ test "a household that joins later gives no cover to an older alias" {
   })
 }
 
-test "nor does one that's corrected onto its floor" {
+test "a household that's corrected onto an older alias's floor gives it no cover" {
   play(() => {
     b = block()
     number = everyday.complain(b.ann, floor_only)
