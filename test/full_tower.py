@@ -49,12 +49,17 @@ def wait_for_log(pattern):
     raise TimeoutError(pattern)
 
 
+def mailed_code(email):
+    """A mail's text is indented under its heading, but other lines of the log may come between."""
+    heading = rf'mail: not sent, to "{re.escape(email)}".*\n'
+    return wait_for_log(heading + r"(?:.*\n)*?.* mail:   (\S+)\n")[1]
+
+
 def joined(email):
     client = Client()
     details = {"name": "A tenant", "email": email, "password": "a-password"}
     client.call("account/join", **details)
-    code = wait_for_log(rf'to "{email}".*\n.*mail: +(\S+)')[1]
-    client.call("account/join", code=code, **details)
+    client.call("account/join", code=mailed_code(email), **details)
     return client
 
 
