@@ -2,9 +2,12 @@ import calls { Seen }
 import test_tabs { css }
 import server/scenarios { becomes_true, wait }
 import ./account { signed_in }
-import ./everyday { agree_on, complain, everything, floor_only, no_facts, reply, seen_terms }
+import ./everyday {
+  agree_on, complain, everything, floor_only, give_support, no_facts, reply, seen_terms,
+  take_back_support,
+}
 import ./main { play }
-import ./sample { block }
+import ./sample { block, quiet_street }
 import ./writing
 
 with scenarios, test_tabs
@@ -33,6 +36,31 @@ test "the board lists each complaint, with the last one written on first" {
       "Open No. 3 Heating 0 replies Mar 1, 2027",
       "Open No. 2 Heating 0 replies Mar 1, 2027",
     ]
+  })
+}
+
+test "a reply moves a complaint up in either order but isn't searched, and support moves none" {
+  play(() => {
+    w = quiet_street()
+    for number in 1..=3 { give_support(w.at("101"), number) }
+    tab = w.at("102").open_tab("/")
+    tab.type("Order", "support")
+    expect tab.texts(css("li h2")) == ["Stuck again", "Mice", "No heat"]
+
+    tab.close()
+    wait(24h)
+    writer = w.at("202")
+    writer.send(Server.writing.reply(1, seen_terms(writer, 1), no_facts, "Cockroaches"))
+    give_support(writer, 2)
+    take_back_support(writer, 2)
+    later = w.at("102").open_tab("/")
+    for order in ["support", "latest"] {
+      later.type("Order", order)
+      expect later.texts(css("li h2")) == ["No heat", "Stuck again", "Mice"]
+    }
+
+    later.type("Search", "cockroaches")
+    expect becomes_true(2s, () => later.is_visible("No complaint matches that."))
   })
 }
 

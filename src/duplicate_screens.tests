@@ -3,7 +3,7 @@ import test_tabs { BrowserTab, css }
 import server/scenarios { wait }
 import ./main { play }
 import ./removal
-import ./sample { Walkup, cold_street }
+import ./sample { Walkup, cold_street, quiet_street }
 
 with scenarios, test_tabs
 
@@ -58,6 +58,42 @@ test "the board counts a duplicate as closed, and shows neither its status nor a
     tab.reload()
     expect tab.texts(css("li h2, li .badge, li .tally"))
       == ["A complaint that was removed", "Same as No. 1"]
+  })
+}
+
+// No. 2 is a duplicate of No. 1, and it and No. 3 have been withdrawn.
+fn with_two_withdrawn() -> Walkup {
+  w = quiet_street()
+  w.mark(2, same_as: 1)
+  w.at("201").send(Server.removal.withdraw(2, 0))
+  w.at("301").send(Server.removal.withdraw(3, 0))
+  w
+}
+
+test "a removed complaint only has a badge if it's a duplicate, and that only links from its thread" {
+  play(() => {
+    tab = with_two_withdrawn().at("102").open_tab("/complaints/2")
+    expect tab.texts(css("h1, hgroup .badge")) == ["A complaint that was removed", "Same as No. 1"]
+    expect tab.attribute("Same as No. 1", "href") == "/complaints/1"
+    tab.visit("/complaints/3")
+    expect tab.texts(css("h1, hgroup .badge")) == ["A complaint that was removed"]
+
+    tab.visit("/?shelf=closed")
+    expect tab.texts(css("li .facts"))
+      == ["No. 3 Elevator 0 replies Mar 1, 2027", "Same as No. 1 No. 2 Pests 1 reply Mar 1, 2027"]
+    expect tab.texts(css("li .badge")) == ["Same as No. 1"] and tab.count(css("li .facts a")) == 0
+  })
+}
+
+test "a steward only gets their buttons, and why they can't add support, where more can be added" {
+  play(() => {
+    w = with_two_withdrawn()
+    for number in 1..=3 {
+      tab = w.steward.open_tab("/complaints/{number}")
+      for text in ["A steward can't add support", "Post an update", "Mark as a duplicate"] {
+        expect tab.screen().contains(text) == (number == 1)
+      }
+    }
   })
 }
 

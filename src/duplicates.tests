@@ -8,7 +8,7 @@ import ./everyday {
 import ./letter_writing
 import ./main { play }
 import ./removal
-import ./sample { Walkup, cold_street }
+import ./sample { Walkup, cold_street, quiet_street }
 import ./sample_letters { draft, march, recording, send_letter, totals }
 import ./stewarding
 import ./support
@@ -229,6 +229,34 @@ test "a household that moved between supporting the duplicate and the main one c
     give_support(if is_same_person { w.at("101") } else { gus }, 2)
     w.mark(number, same_as: main)
     expect total(w, main) == 4
+  })
+}
+
+test "housemates who supported one each from different apartments count as two once they part" {
+  (anns_last_home, expected) = each(("303", 2), ("302", 1))
+  play(() => {
+    w = quiet_street()
+    (ann, gus) = (w.at("101"), let_in(w.steward, "gus", "101"))
+    give_support(ann, 1)
+    for name in ["101", "gus"] { move(w.steward, name, "302") }
+    give_support(gus, 2)
+    move(w.steward, "101", anns_last_home)
+    w.mark(2, same_as: 1)
+    expect total(w, 1) == expected
+  })
+}
+
+test "housemates who count as one on the duplicate stay one even once they part" {
+  play(() => {
+    w = quiet_street()
+    (ann, gus) = (w.at("202"), w.at("102"))
+    give_support(ann, 1)
+    give_support(gus, 2)
+    move(w.steward, "202", "102")
+    give_support(ann, 2)
+    move(w.steward, "202", "303")
+    w.mark(2, same_as: 1)
+    expect total(w, 1) == 1
   })
 }
 

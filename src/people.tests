@@ -2,9 +2,11 @@ import tasks
 import test_tabs { css }
 import server/scenarios { TestClient }
 import ./account { joined, signed_in }
-import ./everyday { block_account, id_of }
+import ./everyday { answer, block_account, give_role, give_support, id_of, no_facts, support_total }
 import ./main { play }
 import ./people
+import ./sample { quiet_street }
+import ./desk
 
 test "a steward appoints another, removes them, and blocks them" with scenarios, test_tabs {
   play(() => {
@@ -27,6 +29,23 @@ test "a steward appoints another, removes them, and blocks them" with scenarios,
     office.click("Change ann@example.com")
     office.click("Unblock")
     expect signed_in("ann").send(Server.account.profile()).name == "ann"
+  })
+}
+
+test "a steward who is blocked and unblocked is still one, with no household" with scenarios {
+  play(() => {
+    w = quiet_street()
+    give_support(w.at("201"), 1)
+    give_role(w.steward, "201", :steward)
+    block_account(w.steward, "201")
+    expect w.at("201").send(Server.account.me()) fails e and e.kind is :signed_out
+
+    w.steward.send(Server.people.set_blocked(id_of(w.steward, "201"), false))
+    unblocked = signed_in("201")
+    me = unblocked.send(Server.account.me())
+    expect me.is_steward and not me.is_neighbor and support_total(unblocked, 1) == 1
+    expect unblocked.send(Server.desk.open(1)) is :closed(_)
+    expect unblocked.send(answer(w.at("202"), 1, no_facts)) fails e and e.code == "not_let_in"
   })
 }
 

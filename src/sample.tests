@@ -73,6 +73,15 @@ pub fn walkup_of(floors: Int, joined: List<Text>) -> Walkup {
   Walkup { neighbors: Map.of(joined, it => (copy it, let_in(steward, it, it))), steward }
 }
 
+// A walkup with three complaints, by 103, 201 and 301, that nobody supports yet.
+pub fn quiet_street() -> Walkup {
+  w = walkup()
+  w.complain("103", :heating, "No heat", [])
+  w.complain("201", :pests, "Mice", [])
+  w.complain("301", :elevator, "Stuck again", [])
+  w
+}
+
 // A walkup for scenes about letters, with three open complaints that 4, 2 and 3 households support.
 pub fn elm_street() -> Walkup {
   w = walkup()

@@ -8,7 +8,7 @@ import ./everyday {
 }
 import ./main { play }
 import ./removal
-import ./sample { block, walkup }
+import ./sample { block, quiet_street, walkup }
 
 with scenarios
 
@@ -144,6 +144,17 @@ test "a newcomer can support a complaint from before they came" {
     _ = complain(b.ann, no_facts)
     give_support(let_in(b.steward, "gus", "102"), 1)
     expect support_total(b.bo, 1) == 1
+  })
+}
+
+test "a complaint that's fixed still takes support, and stays fixed" with test_tabs {
+  play(() => {
+    w = quiet_street()
+    for apartment in ["101", "103", "203"] { give_support(w.at(apartment), 1) }
+    w.set_status(1, :fixed)
+    tab = w.at("102").open_tab("/complaints/1")
+    tab.click("Add my support")
+    expect card(tab) == ["4", "Take back my support"] and w.status(1) is :fixed
   })
 }
 

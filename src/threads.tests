@@ -2,7 +2,7 @@ import test_tabs { css }
 import server/scenarios
 import ./everyday { complain, everything, floor_only, give_support, no_facts, reply }
 import ./main { play }
-import ./sample { block }
+import ./sample { block, quiet_street }
 
 with scenarios, test_tabs
 
@@ -62,6 +62,21 @@ test "a long thread comes a page at a time, and a writer is taken to their reply
     expect tab.is_visible("You have 3 posts here.") and tab.is_visible("Withdraw post 102")
     tab.click("Previous page")
     expect tab.count(css(".letter")) == 101 and tab.is_visible("Withdraw post 2")
+  })
+}
+
+test "asking for a page that a thread doesn't have gives the nearest one" {
+  play(() => {
+    w = quiet_street()
+    for index in 0..101 {
+      reply(w.at(if index % 2 == 0 { "101" } else { "102" }), 1, no_facts)
+    }
+
+    positions = [99, 0].map(page => {
+      w.at("202").send(Server.threads.read(1, page: page)).letters.map(it => it.position)
+    })
+
+    expect positions[0] == [0, 101] and positions[1] == List.filled_by(101, it => it)
   })
 }
 
