@@ -34,7 +34,7 @@ pub data Summary {
   byline: Byline,
   excerpt: Text,
   replies: Int,
-  supporters: Int,
+  support_total: Int,
   active_on: time.Date,
   due: Due?,
 }
@@ -54,7 +54,7 @@ const page_size = 15
 type Posts = store.Table<(Int, Int), Post>
 
 // A complaint that matches the search and the topic.
-data Found { number: Int, thread: Thread, supporters: Int, due: Due? }
+data Found { number: Int, thread: Thread, support_total: Int, due: Due? }
 
 fn Found.days_overdue(self) -> Size { @due?.days_overdue else 0 }
 
@@ -72,7 +72,12 @@ export query list(user: User, db: State, now: Now, zone: ServerZone, filter: Fil
   _ = access.reader(db, user)
   today = zone.to_local(now).date
   found = matching(db.threads, db.posts, filter).map(((number, thread)) => {
-    Found { number, thread, supporters: db.supporters(number), due: deadlines.due(thread, today) }
+    Found {
+      number,
+      thread,
+      support_total: db.support_total(number),
+      due: deadlines.due(thread, today),
+    }
   })
 
   arrange(found, db.posts, filter)
@@ -100,7 +105,7 @@ fn arrange(take found: List<Found>, posts: Posts, filter: Filter) -> Listing {
   } else {
     // Of two complaints that are otherwise equal, the one that was last written on comes first.
     found.sort_with((a, b) => a.thread.active_on > b.thread.active_on)
-    if filter.order is :support { found.sort_by(it => -it.supporters) }
+    if filter.order is :support { found.sort_by(it => -it.support_total) }
   }
 
   page = paging.page(filter.page, found.size, page_size)
@@ -129,7 +134,7 @@ fn has_words(posts: Posts, number: Int, thread: Thread, words: [Text]) -> Bool {
 }
 
 fn summary(posts: Posts, found: Found) -> Summary {
-  Found { number, thread, supporters, due } = found
+  Found { number, thread, support_total, due } = found
   opening = opening_of(posts, number)
   Summary {
     number,
@@ -140,7 +145,7 @@ fn summary(posts: Posts, found: Found) -> Summary {
     byline: (opening.signature else panic("a neighbor begins each thread")).byline,
     excerpt: opening.words.text().first_bytes(400),
     replies: posts.count_under(number) - 1,
-    supporters,
+    support_total,
     active_on: thread.active_on,
     due,
   }

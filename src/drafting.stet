@@ -19,7 +19,7 @@ pub fn compose(db: State, draft: Draft, today: time.Date) -> LandlordLetter {
   asks = draft.asks.sorted_by(ask => ask.complaint)
   check_picks(db.threads, asks)
   items = asks.map(ask => {
-    item(db.threads, db.letters, ask, db.supporters(ask.complaint), db.agreed_households)
+    item(db.threads, db.letters, ask, db.support_total(ask.complaint), db.agreed_households)
   })
 
   deadline = today.plus_days(draft.days) else panic("today is far from the calendar's end")
@@ -56,12 +56,12 @@ fn check_picks(threads: Threads, asks: [Ask]) {
 }
 
 // A small total would tell the landlord that someone stands alone.
-fn item(threads: Threads, letters: Letters, ask: Ask, supporters: Int, agreed: CrowdSize) -> Item {
+fn item(threads: Threads, letters: Letters, ask: Ask, total: Int, agreed: CrowdSize) -> Item {
   Item {
     complaint: ask.complaint,
     topic: threads.get(ask.complaint)?.topic else panic("the picks have been checked"),
     request: ask.request,
-    households: if supporters >= agreed { supporters } else { none },
+    households: if total >= agreed { total } else { none },
     earlier: dates_of_letters(letters, ask.complaint),
   }
 }

@@ -193,14 +193,14 @@ test "support can be taken back in any of the threads, even if it was given in s
   number = each(1, 2, 3)
   play(() => {
     w = cold_street()
-    giver = w.at("301")
-    give_support(giver, 1)
+    supporter = w.at("301")
+    give_support(supporter, 1)
     w.mark(3, same_as: 2)
     w.mark(2, same_as: 1)
     w.at("101").send(Server.removal.withdraw(1, 0))
-    expect total(w, 1) == 5 and giver.send(Server.support.is_mine(number))
-    take_back_support(giver, number)
-    expect total(w, 1) == 4 and [1, 2, 3].all(it => not giver.send(Server.support.is_mine(it)))
+    expect total(w, 1) == 5 and supporter.send(Server.support.is_mine(number))
+    take_back_support(supporter, number)
+    expect total(w, 1) == 4 and [1, 2, 3].all(it => not supporter.send(Server.support.is_mine(it)))
   })
 }
 
@@ -210,7 +210,7 @@ test "a household that supported both counts once, and a later press adds nothin
     (gus, hal) = (let_in(w.steward, "gus", "101"), let_in(w.steward, "hal", "202"))
     give_support(gus, 2)
     w.mark(2, same_as: 1)
-    for giver in [w.at("201"), hal] { give_support(giver, 1) }
+    for supporter in [w.at("201"), hal] { give_support(supporter, 1) }
     expect total(w, 1) == 4
     take_back_support(w.at("101"), 1)
     expect total(w, 1) == 4

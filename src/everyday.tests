@@ -109,5 +109,5 @@ pub fn take_back_support(supporter: TestClient, number: Int) {
 }
 
 pub fn support_total(reader: TestClient, number: Int) -> Int {
-  reader.send(Server.threads.read(number)).supporters
+  reader.send(Server.threads.read(number)).support_total
 }

@@ -382,7 +382,7 @@ fn History.compare_thread(edit self, number: Int) {
   (shown, expected) =
     (@steward().send(Server.threads.read(number)), copy @model.complaints[number - 1])
   expect shown.letters.size == expected.entries.size and shown.status == expected.status
-  expect shown.supporters == expected.households()
+  expect shown.support_total == expected.households()
     and (shown.title is not none) == expected.stands()
     and shown.same_as == expected.same_as
   expect @steward().send(Server.deadlines.read(number))?.day == @model.deadline(number).map(date_of)
@@ -404,7 +404,8 @@ fn History.compare_board(self) {
     == (@model.complaints.size - closed, closed)
   for shown in listing.complaints {
     expected = @model.complaints[shown.number - 1]
-    expect (shown.byline, shown.supporters) == (expected.entries[0].byline, expected.households())
+    expect (shown.byline, shown.support_total)
+      == (expected.entries[0].byline, expected.households())
     expect shown.due?.day == @model.deadline(shown.number).map(date_of)
   }
 

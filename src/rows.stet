@@ -113,20 +113,23 @@ pub data Held { current: Size, retired: List<Size> }
 // How much one person has posted as a neighbor on one day, including what has since been removed.
 pub data Tally { complaints: Size = 0, replies: Size = 0 }
 
-// One person's support for a complaint, and the household that it's counted under. `lived_with` has
-// the ids of everyone in their home when they pressed, unless that was before there were
-// duplicates.
-pub data Backing { thread: Int, household_id: Text, lived_with: List<Text>? = none }
-pub type Backings = store.Table<(Text, Int), Backing, store.InMemory, BackingIndexes>
+// One person's support for a complaint. `counted_under` is the id of an apartment in the register.
+// `lived_with` has the ids of everyone in their home when they pressed, unless that was before
+// there were duplicates.
+pub data Support { thread: Int, counted_under: Text, lived_with: List<Text>? = none }
 
-pub data BackingIndexes { thread: store.Index<Int>, household: store.Index<(Int, Text)> }
+pub Support is store.Row { counted_under as "household_id" }
 
-pub BackingIndexes is store.Indexes<(Text, Int), Backing> {
-  fn add_keys(edit self, key: (Text, Int), backing: Backing) {
+pub type Supports = store.Table<(Text, Int), Support, store.InMemory, SupportIndexes>
+
+pub data SupportIndexes { thread: store.Index<Int>, apartment: store.Index<(Int, Text)> }
+
+pub SupportIndexes is store.Indexes<(Text, Int), Support> {
+  fn add_keys(edit self, key: (Text, Int), support: Support) {
     @thread.add(key.1)
-    @household.add((key.1, copy backing.household_id))
+    @apartment.add((key.1, copy support.counted_under))
   }
 }
 
-// How many people in a household support a complaint. With none, it has no row.
-pub type Backers = Size where it >= 1
+// How many of a complaint's supporters are counted under one apartment. With none, it has no row.
+pub type SupporterCount = Size where it >= 1

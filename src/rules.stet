@@ -14,8 +14,8 @@ fn is_board_unchanged(before: State, after: State) -> Bool {
     and after.posts.all_changes(before.posts, (_, _, _) => false)
     and after.aliases.all_changes(before.aliases, (_, _, _) => false)
     and after.holders.all_changes(before.holders, (_, _, _) => false)
-    and after.backings.all_changes(before.backings, (_, _, _) => false)
-    and after.support.all_changes(before.support, (_, _, _) => false)
+    and after.supports.all_changes(before.supports, (_, _, _) => false)
+    and after.supporter_counts.all_changes(before.supporter_counts, (_, _, _) => false)
 }
 
 // Whether people's names, their requests and the register's history are all as they were.
@@ -131,32 +131,32 @@ fn posts_are_honest(before: State, after: State, user_id: Str) -> Bool {
   })
 }
 
-// Support is counted under its giver's household, or along with a housemate's. Once given, it's
+// Support is counted under its supporter's household, or along with a housemate's. Once given, it's
 // only ever moved from a duplicate to its main complaint.
-fn backings_are_own(before: State, after: State, user_id: Str) -> Bool {
-  after.backings.all_changes(before.backings, ((backer, thread), old_backing, new_backing) => {
+fn supports_are_own(before: State, after: State, user_id: Str) -> Bool {
+  after.supports.all_changes(before.supports, ((supporter, thread), old_support, new_support) => {
     if newly_same_as(before, after, thread) is some(main) {
-      return after.backings.has((backer, main))
+      return after.supports.has((supporter, main))
     }
 
-    backing = new_backing else return backer == user_id
-    if old_backing is not none or backing.thread != thread { return false }
-    if carried_to(before, after, backer, thread) is some(given) {
-      return backing.household_id == given.household_id
-        or may_join(before, backer, given, thread, backing.household_id)
+    support = new_support else return supporter == user_id
+    if old_support is not none or support.thread != thread { return false }
+    if carried_to(before, after, supporter, thread) is some(given) {
+      return support.counted_under == given.counted_under
+        or may_join(before, supporter, given, thread, support.counted_under)
     }
 
-    backer == user_id
-      and (backing.household_id == before.residents.get(backer)?.household_id
-        or is_with_housemate(before, backer, thread, backing.household_id))
+    supporter == user_id
+      and (support.counted_under == before.residents.get(supporter)?.household_id
+        or is_with_housemate(before, supporter, thread, support.counted_under))
   })
 }
 
-// Whether the main complaint counts this giver's housemate under that household, or someone who
+// Whether the main complaint counts this supporter's housemate under that household, or someone who
 // counts as one with them on the duplicate, or that person's housemate.
-fn may_join(state: State, giver: Str, given: Backing, main: Int, household_id: Str) -> Bool {
-  (state.counted_with(given) + [Text(giver)]).any(id => {
-    state.backings.get((id, main))?.household_id == household_id
+fn may_join(state: State, supporter: Str, given: Support, main: Int, household_id: Str) -> Bool {
+  (state.counted_with(given) + [Text(supporter)]).any(id => {
+    state.supports.get((id, main))?.counted_under == household_id
       or is_with_housemate(state, id, main, household_id)
   })
 }
@@ -164,41 +164,45 @@ fn may_join(state: State, giver: Str, given: Backing, main: Int, household_id: S
 // Whether the support of someone who lives with this person is counted under that household.
 fn is_with_housemate(state: State, person_id: Str, thread: Int, household_id: Str) -> Bool {
   home_id = state.residents.get(person_id)?.household_id else return false
-  state.people_in(home_id).any(id => state.backings.get((id, thread))?.household_id == household_id)
+  state.people_in(home_id)
+    .any(id => state.supports.get((id, thread))?.counted_under == household_id)
 }
 
 // Someone's support of the complaint that this change marks as a duplicate of `main`.
-fn carried_to(before: State, after: State, backer: Str, main: Int) -> Backing? {
+fn carried_to(before: State, after: State, supporter: Str, main: Int) -> Support? {
   :repeated_by(duplicate) = try new_marking(before, after, main) else return none
-  before.backings.get((backer, duplicate))
+  before.supports.get((supporter, duplicate))
 }
 
-// A complaint's total is its number of rows in `support`, whose key is the household.
+// A complaint's total is its number of rows in `supporter_counts`, whose key is the apartment.
 fn is_support_counted(before: State, after: State) -> Bool {
-  after.backings.totals_match(
-    before.backings,
-    key: backing => (backing.thread, copy backing.household_id),
+  after.supports.totals_match(
+    before.supports,
+    key: support => (support.thread, copy support.counted_under),
     amount: _ => 1,
-    totals: after.support,
-    totals_before: before.support,
-    total: backers => backers,
+    totals: after.supporter_counts,
+    totals_before: before.supporter_counts,
+    total: count => count,
   )
 }
 
 // Wherever they've moved, a press adds nothing if someone in the same household supports already.
 fn housemates_count_once(before: State, after: State) -> Bool {
-  after.backings.all_changes(before.backings, ((backer, thread), _, new_backing) => {
-    if new_backing is none or carried_to(before, after, backer, thread) is not none { return true }
-    resident = before.residents.get(backer) else return false
-    not before.people_in(resident.household_id).any(id => before.backings.has((id, thread)))
-      or after.supporters(thread) == before.supporters(thread)
+  after.supports.all_changes(before.supports, ((supporter, thread), _, new_support) => {
+    if new_support is none or carried_to(before, after, supporter, thread) is not none {
+      return true
+    }
+
+    resident = before.residents.get(supporter) else return false
+    not before.people_in(resident.household_id).any(id => before.supports.has((id, thread)))
+      or after.support_total(thread) == before.support_total(thread)
   })
 }
 
 // Any support that's new to a complaint has only moved there from a duplicate.
 fn adds_no_support(before: State, after: State) -> Bool {
-  after.backings.all_changes(before.backings, ((backer, thread), _, new_backing) => {
-    new_backing is none or carried_to(before, after, backer, thread) is not none
+  after.supports.all_changes(before.supports, ((supporter, thread), _, new_support) => {
+    new_support is none or carried_to(before, after, supporter, thread) is not none
   })
 }
 
@@ -263,9 +267,9 @@ fn posts_extend_standing_threads(before: State, after: State) -> Bool {
   })
 }
 
-fn backings_are_for_standing_threads(before: State, after: State) -> Bool {
-  after.backings.all_changes(before.backings, ((_, thread), _, new_backing) => {
-    new_backing is none or (is_standing(after, thread) and not is_duplicate(after, thread))
+fn supports_are_for_standing_threads(before: State, after: State) -> Bool {
+  after.supports.all_changes(before.supports, ((_, thread), _, new_support) => {
+    new_support is none or (is_standing(after, thread) and not is_duplicate(after, thread))
   })
 }
 
@@ -344,7 +348,7 @@ fn letters_hide_small_totals(before: State, after: State) -> Bool {
     :sent(contents) = letter.body else return true
     contents.items.all(item => {
       shown = item.households else return true
-      shown >= before.agreed_households and shown == before.supporters(item.complaint)
+      shown >= before.agreed_households and shown == before.support_total(item.complaint)
     })
   })
 }
@@ -416,8 +420,8 @@ fn marking_spoils_nothing(before: State, after: State) -> Bool {
     (some(was), some(is_now)) =
       (before.threads.get(main), after.threads.get(main)) else return false
     (is_now.title, is_now.status, is_now.deadlines) == (was.title, was.status, was.deadlines)
-      and after.supporters(main) >= before.supporters(main)
-      and after.backings.count_by(it => it.thread, number) == 0
+      and after.support_total(main) >= before.support_total(main)
+      and after.supports.count_by(it => it.thread, number) == 0
       and after.posts.all_changes(before.posts, (_, old_post, _) => old_post is none)
       and after.letters.all_changes(before.letters, (_, _, _) => false)
   })

@@ -39,87 +39,91 @@ pub fn State.set_own_tally(edit self, tx: saved_state.Tx, day: time.Date, tally:
 }
 
 // How many households support a complaint.
-pub fn State.supporters(self, thread: Int) -> Int { @support.count_under(thread) }
+pub fn State.support_total(self, thread: Int) -> Int { @supporter_counts.count_under(thread) }
 
-pub fn State.is_backed_by(self, reader: Reader, thread: Int) -> Bool {
-  @backings.has((reader.id, thread))
+pub fn State.is_supported_by(self, reader: Reader, thread: Int) -> Bool {
+  @supports.has((reader.id, thread))
 }
 
 // The same, of anyone. Only a claim can call this.
 pub spec fn State.has_support_from(self, person_id: Str, thread: Int) -> Bool {
-  @backings.row((person_id, thread)) is not none
+  @supports.row((person_id, thread)) is not none
 }
 
 // Support stays where it was given, so a housemate's may be counted under an earlier home. The
 // caller's then joins it there.
-pub fn State.back(edit self, tx: saved_state.Tx, thread: Int, home_id: Str) {
-  if @backings.has((tx.user_id, thread)) { return }
-  joined = @people_in(home_id).filter_map(id => @backings.get((id, thread))?.household_id).min()
+pub fn State.give_support(edit self, tx: saved_state.Tx, thread: Int, home_id: Str) {
+  if @supports.has((tx.user_id, thread)) { return }
+  joined = @people_in(home_id).filter_map(id => @supports.get((id, thread))?.counted_under).min()
   household_id = joined else home_id
-  if joined is not none and not @support.has((thread, household_id)) {
-    panic("an invariant counts each backing")
+  if joined is not none and not @supporter_counts.has((thread, household_id)) {
+    panic("an invariant counts each support")
   }
 
-  @add_backing(tx.user_id, Backing { thread, household_id, lived_with: @people_in(home_id) })
+  @insert_support(tx.user_id, Support {
+    thread,
+    counted_under: household_id,
+    lived_with: @people_in(home_id),
+  })
 }
 
-pub fn State.stop_backing(edit self, tx: saved_state.Tx, thread: Int) {
-  @remove_backing(tx.user_id, thread)
+pub fn State.take_back_support(edit self, tx: saved_state.Tx, thread: Int) {
+  @remove_support(tx.user_id, thread)
 }
 
 // Moves all of a duplicate's support to the main complaint. Someone who supports both counts once.
 pub fn State.carry_support(edit self, duplicate: Int, main: Int) {
   require duplicate != main
 
-  // Housemates are looked up in this, so the order of the givers makes no difference.
+  // Housemates are looked up in this, so the order of the supporters makes no difference.
   earlier = copy self
-  keys = earlier.backings.all_with_key(it => it.thread, duplicate).keys()
-  for done, (giver, _) in keys {
+  keys = earlier.supports.all_with_key(it => it.thread, duplicate).keys()
+  for done, (supporter, _) in keys {
     invariant others_stay(old self, self, duplicate, main)
     invariant @total(main) >= (old self).total(main)
     invariant every id: Text {
       if keys[..done].any(it => it.0 == id) {
         is_carried(old self, self, id, duplicate, main)
       } else {
-        identical(@backings.row((id, duplicate)), earlier.backings.row((id, duplicate)))
-          and identical(@backings.row((id, main)), earlier.backings.row((id, main)))
+        identical(@supports.row((id, duplicate)), earlier.supports.row((id, duplicate)))
+          and identical(@supports.row((id, main)), earlier.supports.row((id, main)))
       }
     }
 
-    given = @backings.get((giver, duplicate)) else panic("the index has just listed it")
-    if given.thread != duplicate { panic("a backing is saved under its own thread") }
-    @remove_backing(giver, duplicate)
-    if @backings.has((giver, main)) { continue }
-    household_id = earlier.household_on_main(giver, given, main) else given.household_id
-    @add_backing(giver, Backing { ..given, thread: main, household_id })
+    given = @supports.get((supporter, duplicate)) else panic("the index has just listed it")
+    if given.thread != duplicate { panic("a support is saved under its own thread") }
+    @remove_support(supporter, duplicate)
+    if @supports.has((supporter, main)) { continue }
+    household_id = earlier.household_on_main(supporter, given, main) else given.counted_under
+    @insert_support(supporter, Support { ..given, thread: main, counted_under: household_id })
   }
 
-  if @backings.count_by(it => it.thread, duplicate) > 0 { panic("the index listed them all") }
+  if @supports.count_by(it => it.thread, duplicate) > 0 { panic("the index listed them all") }
 }
 
-// The apartment that the main complaint already counts this giver's household under, if any.
-fn State.household_on_main(self, giver: Str, given: Backing, main: Int) -> Text? {
-  claim if result is some(household_id) { may_join(self, giver, given, main, household_id) }
+// The apartment that the main complaint already counts this supporter's household under, if any.
+fn State.household_on_main(self, supporter: Str, given: Support, main: Int) -> Text? {
+  claim if result is some(household_id) { may_join(self, supporter, given, main, household_id) }
 
-  @housemates_counted_with(giver, given)
+  @housemates_counted_with(supporter, given)
     .filter_map(id => {
-      @backings.get((id, main))?.household_id else @housemates_support(id, given.thread, main)
+      @supports.get((id, main))?.counted_under else @housemates_support(id, given.thread, main)
     })
     .min()
 }
 
 // Everyone whose support of a complaint is counted under the same apartment as this.
-fn State.counted_with(self, given: Backing) -> List<Text> {
-  key = (given.thread, copy given.household_id)
-  @backings.all_with_key(it => it.household, key).keys().map(((giver, _)) => copy giver)
+fn State.counted_with(self, given: Support) -> List<Text> {
+  key = (given.thread, copy given.counted_under)
+  @supports.all_with_key(it => it.apartment, key).keys().map(((supporter, _)) => copy supporter)
 }
 
-// Those of them who are one household with the giver, including a housemate's housemates. That
+// Those of them who are one household with the supporter, including a housemate's housemates. That
 // leaves out someone who only had the apartment before or after.
-fn State.housemates_counted_with(self, giver: Str, given: Backing) -> List<Text> {
-  claim result.all(id => id == giver or @counted_with(given).has(id))
+fn State.housemates_counted_with(self, supporter: Str, given: Support) -> List<Text> {
+  claim result.all(id => id == supporter or @counted_with(given).has(id))
 
-  var found: List<Text> = [giver], others = @counted_with(given).filter(id => id != giver)
+  var found: List<Text> = [supporter], others = @counted_with(given).filter(id => id != supporter)
   while others.find_where(id => found.any(it => @are_housemates(id, it, given.thread)))
       is some(at) {
     found.push(others.swap_remove(at))
@@ -136,60 +140,60 @@ fn State.are_housemates(self, one: Str, other: Str, thread: Int) -> Bool {
     or @pressed_with(other, thread, one)
 }
 
-fn State.pressed_with(self, giver: Str, thread: Int, housemate: Str) -> Bool {
-  @backings.get((giver, thread))?.lived_with?.has(housemate) == true
+fn State.pressed_with(self, supporter: Str, thread: Int, housemate: Str) -> Bool {
+  @supports.get((supporter, thread))?.lived_with?.has(housemate) == true
 }
 
 // The apartment that a housemate's support of the main complaint is counted under, since they may
 // have moved house between their presses. People who only came together after both had pressed
 // stay apart, or a steward could find the supporters by moving them just before marking.
-fn State.housemates_support(self, giver: Str, duplicate: Int, main: Int) -> Text? {
-  claim if result is some(household_id) { is_with_housemate(self, giver, main, household_id) }
+fn State.housemates_support(self, supporter: Str, duplicate: Int, main: Int) -> Text? {
+  claim if result is some(household_id) { is_with_housemate(self, supporter, main, household_id) }
 
-  home_id = try @residents.get(giver)?.household_id
+  home_id = try @residents.get(supporter)?.household_id
   @people_in(home_id)
-    .filter(id => @pressed_with(giver, duplicate, id) or @pressed_with(id, main, giver))
-    .filter_map(id => @backings.get((id, main))?.household_id)
+    .filter(id => @pressed_with(supporter, duplicate, id) or @pressed_with(id, main, supporter))
+    .filter_map(id => @supports.get((id, main))?.counted_under)
     .min()
 }
 
-fn State.add_backing(edit self, giver: Str, backing: Backing) {
-  claim @backings.differs_only_at(old @backings, (giver, backing.thread))
-  claim identical(@backings.row((giver, backing.thread)), some(backing))
-  claim @total(backing.thread) >= (old self).total(backing.thread)
+fn State.insert_support(edit self, supporter: Str, support: Support) {
+  claim @supports.differs_only_at(old @supports, (supporter, support.thread))
+  claim identical(@supports.row((supporter, support.thread)), some(support))
+  claim @total(support.thread) >= (old self).total(support.thread)
 
-  key = (backing.thread, copy backing.household_id)
-  @backings.insert((giver, backing.thread), backing)
-  @support.put(key, (@support.get(key) else 0) + 1)
+  key = (support.thread, copy support.counted_under)
+  @supports.insert((supporter, support.thread), support)
+  @supporter_counts.put(key, (@supporter_counts.get(key) else 0) + 1)
 }
 
-fn State.remove_backing(edit self, giver: Str, thread: Int) {
-  claim @backings.differs_only_at(old @backings, (giver, thread))
-  claim @backings.row((giver, thread)) is none
+fn State.remove_support(edit self, supporter: Str, thread: Int) {
+  claim @supports.differs_only_at(old @supports, (supporter, thread))
+  claim @supports.row((supporter, thread)) is none
   claim every other: Int {
-    (old @backings).row((giver, thread))?.thread == other
+    (old @supports).row((supporter, thread))?.thread == other
       or @total(other) == (old self).total(other)
   }
 
-  backing = @backings.get((giver, thread)) else return
-  @backings.remove((giver, thread))
-  key = (backing.thread, backing.household_id)
-  backers = @support.get(key) else panic("an invariant counts each backing")
-  if backers == 1 { @support.remove(key) } else { @support.put(key, backers - 1) }
+  support = @supports.get((supporter, thread)) else return
+  @supports.remove((supporter, thread))
+  key = (support.thread, support.counted_under)
+  count = @supporter_counts.get(key) else panic("an invariant counts each support")
+  if count == 1 { @supporter_counts.remove(key) } else { @supporter_counts.put(key, count - 1) }
 }
 
-// The same as `supporters`, for a proof.
-spec fn State.total(self, thread: Int) -> Int { @support.count_in(:under(thread)) }
+// The same as `support_total`, for a proof.
+spec fn State.total(self, thread: Int) -> Int { @supporter_counts.count_in(:under(thread)) }
 
 // Whether one person's support has left the duplicate, and the main complaint has it once.
-spec fn is_carried(before: State, after: State, giver: Str, duplicate: Int, main: Int) -> Bool {
-  (was, is_now) = (before.backings.row((giver, main)), after.backings.row((giver, main)))
-  after.backings.row((giver, duplicate)) is none
-    and if was is none and before.backings.row((giver, duplicate)) is some(given) {
+spec fn is_carried(before: State, after: State, supporter: Str, duplicate: Int, main: Int) -> Bool {
+  (was, is_now) = (before.supports.row((supporter, main)), after.supports.row((supporter, main)))
+  after.supports.row((supporter, duplicate)) is none
+    and if was is none and before.supports.row((supporter, duplicate)) is some(given) {
       is_now is some(moved)
         and moved.thread == main
-        and (moved.household_id == given.household_id
-          or may_join(before, giver, given, main, moved.household_id))
+        and (moved.counted_under == given.counted_under
+          or may_join(before, supporter, given, main, moved.counted_under))
     } else {
       identical(is_now, was)
     }
@@ -197,10 +201,13 @@ spec fn is_carried(before: State, after: State, giver: Str, duplicate: Int, main
 
 // Whether the support of all other complaints is as it was.
 spec fn others_stay(before: State, after: State, duplicate: Int, main: Int) -> Bool {
-  every giver: Text, thread: Int {
+  every supporter: Text, thread: Int {
     thread == duplicate
       or thread == main
-      or identical(after.backings.row((giver, thread)), before.backings.row((giver, thread)))
+      or identical(
+        after.supports.row((supporter, thread)),
+        before.supports.row((supporter, thread)),
+      )
   }
 }
 
@@ -210,15 +217,15 @@ pub data Swap {
   person_id: Text,
   thread: Int,
   held: Held?,
-  backing: Backing?,
-  support: store.Table<(Int, Text), Backers>,
+  support: Support?,
+  supporter_counts: store.Table<(Int, Text), SupporterCount>,
   tallies: store.Table<(Text, time.Date), Tally>,
 }
 
 // The totals are public, so they're all that has to stay the same.
 pub spec fn Swap.keeps_totals(self, db: State) -> Bool {
   every thread: Int {
-    @support.count_in(:under(thread)) == db.support.count_in(:under(thread))
+    @supporter_counts.count_in(:under(thread)) == db.supporter_counts.count_in(:under(thread))
   }
 }
 
@@ -226,7 +233,7 @@ pub spec fn Swap.keeps_totals(self, db: State) -> Bool {
 pub fn State.swap_secrets(edit self, swap: Swap) {
   key = (copy swap.person_id, swap.thread)
   if swap.held is some(held) { @holders.put(key, held) } else { @holders.remove(key) }
-  if swap.backing is some(backing) { @backings.put(key, backing) } else { @backings.remove(key) }
-  @support = copy swap.support
+  if swap.support is some(support) { @supports.put(key, support) } else { @supports.remove(key) }
+  @supporter_counts = copy swap.supporter_counts
   @tallies = copy swap.tallies
 }

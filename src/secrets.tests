@@ -6,13 +6,13 @@ fn State.lodge(edit self, person: Str, apartment: Str) {
   @residents.put(person, Resident { household_id: apartment, since: 0 })
 }
 
-// Old support is from before there were duplicates, and doesn't say who lived with its giver.
+// Old support is from before there were duplicates, and doesn't say who lived with its supporter.
 fn State.press(edit self, person: Str, thread: Int, is_old: Bool = false) {
-  if @backings.has((person, thread)) { return }
+  if @supports.has((person, thread)) { return }
   home_id = @residents.get(person)?.household_id else return
-  @back(saved_state.fake_tx(person, Moment.epoch()), thread, home_id)
+  @give_support(saved_state.fake_tx(person, Moment.epoch()), thread, home_id)
   if is_old {
-    _ = @backings.update((person, thread), it => { it.lived_with = none })
+    _ = @supports.update((person, thread), it => { it.lived_with = none })
   }
 }
 
@@ -23,13 +23,13 @@ test "a steward can't find an old supporter by moving in with them, and then mar
   for tenant in ["101", "102", "201", "203"] { db.lodge(tenant, tenant) }
   for person in ["sam", "101"] { db.press(person, 1, is_old: true) }
   for person in ["201", supporter] { db.press(person, 2, is_old: true) }
-  expect db.supporters(1) == 2 and db.supporters(2) == 2
+  expect db.support_total(1) == 2 and db.support_total(2) == 2
 
   db.lodge("sam", "102")
   db.carry_support(2, 1)
-  expect db.supporters(1) == 4
-  db.remove_backing("sam", 1)
-  expect db.supporters(1) == 3
+  expect db.support_total(1) == 4
+  db.remove_support("sam", 1)
+  expect db.support_total(1) == 3
 }
 
 // Ann supports No. 2 from 101. She then lives in 102, and supports No. 1 from there.
@@ -43,9 +43,9 @@ test "a housemate who counts as one with someone adds nothing, but the apartment
   db.press("hal", 2)
   db.lodge("ann", "102")
   db.press("ann", 1)
-  expect db.supporters(2) == 1
+  expect db.support_total(2) == 1
   db.carry_support(2, 1)
-  expect db.supporters(1) == total
+  expect db.support_total(1) == total
 }
 
 type Person = ann | bo | cy | di | ed
@@ -63,7 +63,7 @@ test "if nobody moved until all had pressed, a marking counts the apartments tha
   for (person, thread, is_old) in presses { db.press(person.name, thread, is_old: is_old) }
   for person in Person.all { db.lodge(person.name, later_homes[Int(person)].name) }
   db.carry_support(2, 1)
-  expect db.supporters(1) == Set.of(presses.map(it => homes[Int(it.0)])).size
+  expect db.support_total(1) == Set.of(presses.map(it => homes[Int(it.0)])).size
 }
 
 test "whatever moves came before it, a marking counts no household twice, and joins no strangers" (
@@ -75,7 +75,7 @@ test "whatever moves came before it, a marking counts no household twice, and jo
     match rng.below(12) {
       0..=3 => db.lodge(person, Flat.all[rng.below(3)].name)
       4..=8 => db.press(person, thread, is_old: rng.chance(0.2))
-      9 => db.remove_backing(person, thread)
+      9 => db.remove_support(person, thread)
       10 => db.residents.remove(person)
       else => db.expect_fair_marking(thread, (thread + 1) % 3)
     }
@@ -85,21 +85,22 @@ test "whatever moves came before it, a marking counts no household twice, and jo
 fn State.expect_fair_marking(edit self, duplicate: Int, main: Int) {
   before = copy self
   @carry_support(duplicate, main)
-  expect @supporters(main) >= before.supporters(main)
+  expect @support_total(main) >= before.support_total(main)
 
   everyone = Person.all.map(it => Text(it.name))
-  for giver in everyone {
-    given = before.backings.get((giver, duplicate)) else continue
-    if before.backings.has((giver, main)) { continue }
-    apartment = @backings.get((giver, main))?.household_id else never
-    housemates = everyone.filter(it => it != giver and before.share_a_home(giver, it, duplicate))
-    if housemates.is_empty() { expect apartment == given.household_id }
+  for supporter in everyone {
+    given = before.supports.get((supporter, duplicate)) else continue
+    if before.supports.has((supporter, main)) { continue }
+    apartment = @supports.get((supporter, main))?.counted_under else never
+    housemates =
+      everyone.filter(it => it != supporter and before.share_a_home(supporter, it, duplicate))
+    if housemates.is_empty() { expect apartment == given.counted_under }
     for other in housemates {
-      if before.backings.get((other, duplicate))?.household_id != given.household_id { continue }
-      if before.backings.has((other, main)) {
-        expect before.support.has((main, apartment))
+      if before.supports.get((other, duplicate))?.counted_under != given.counted_under { continue }
+      if before.supports.has((other, main)) {
+        expect before.supporter_counts.has((main, apartment))
       } else {
-        expect @backings.get((other, main))?.household_id == apartment
+        expect @supports.get((other, main))?.counted_under == apartment
       }
     }
   }
@@ -110,6 +111,6 @@ fn State.share_a_home(self, one: Str, other: Str, thread: Int) -> Bool {
   [(one, other), (other, one)].any(((a, b)) => {
     home = @residents.get(a)?.household_id
     (home is not none and home == @residents.get(b)?.household_id)
-      or @backings.get((a, thread))?.lived_with?.has(b) == true
+      or @supports.get((a, thread))?.lived_with?.has(b) == true
   })
 }

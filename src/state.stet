@@ -16,8 +16,8 @@ import ./access { Reader }
 import ./broadening
 import ./roles { Role }
 import ./rows {
-  Alias, Backers, Backing, Backings, Deadline, Held, Household, Letters, Post, RegisterChange,
-  Resident, ResidentIndexes, Tally, Thread,
+  Alias, Deadline, Held, Household, Letters, Post, RegisterChange, Resident, ResidentIndexes,
+  Support, SupporterCount, Supports, Tally, Thread,
 }
 
 // A form shows the message that follows each `where`.
@@ -45,15 +45,21 @@ pub type State {
 
   // Even the keys of these are secret, which a `Private` row's aren't. So they aren't `pub`, and
   // other modules have to go through secrets.stet.
-  holders: store.Table<(Text, Int), Held> = store.Table(),     // by account id and thread
-  backings: Backings = store.Table(),                          // by account id and thread
-  support: store.Table<(Int, Text), Backers> = store.Table(),  // by thread and household id
+  holders: store.Table<(Text, Int), Held> = store.Table(),  // by account id and thread
+  supports: Supports = store.Table(),                       // by account id and thread
+
+  // By thread and the apartment that they're counted under.
+  supporter_counts: store.Table<(Int, Text), SupporterCount> = store.Table(),
 
   // By account id and day. Earlier days are kept, since the clock or the time zone may be put back.
   tallies: store.Table<(Text, time.Date), Tally> = store.Table(),
 }
 
-pub State is store.Tables
+// Earlier releases saved these two tables under other names.
+pub State is store.Tables {
+  supports as "backings"
+  supporter_counts as "support"
+}
 
 pub const database = saved_state.Database<State>.new()
 
@@ -88,8 +94,8 @@ pub State is saved_state.Stored {
       aliases: _,
       letters: _,
       holders: _,
-      backings: _,
-      support: _,
+      supports: _,
+      supporter_counts: _,
       tallies: _,
     } = after
 
@@ -159,11 +165,11 @@ pub State is saved_state.Stored {
     )
     proved require kept_honest
 
-    kept_backings = tx.keeps_rule(
+    kept_own_support = tx.keeps_rule(
       "a neighbor gives only their own support, from their own household",
-      backings_are_own(before, after, tx.user_id),
+      supports_are_own(before, after, tx.user_id),
     )
-    proved require kept_backings
+    proved require kept_own_support
 
     kept_once = tx.keeps_rule(
       "a press doesn't raise the total if a housemate supports already",
@@ -192,7 +198,7 @@ pub State is saved_state.Stored {
     kept_standing = tx.keeps_rule(
       "posts and support are only added to a complaint that stands",
       posts_extend_standing_threads(before, after)
-        and backings_are_for_standing_threads(before, after),
+        and supports_are_for_standing_threads(before, after),
     )
     proved require kept_standing
 

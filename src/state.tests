@@ -295,39 +295,39 @@ test "nobody rewrites a post" {
 }
 
 // Records support for thread 1, with none of the mutation's checks.
-fn force_support(edit db: State, backer: Str, household_id: Str) {
-  db.backings.put((backer, 1), Backing { thread: 1, household_id })
-  db.support.put((1, household_id), 1)
+fn force_support(edit db: State, supporter: Str, household_id: Str) {
+  db.supports.put((supporter, 1), Support { thread: 1, counted_under: household_id })
+  db.supporter_counts.put((1, household_id), 1)
 }
 
-const backing_rule = "a neighbor gives only their own support, from their own household"
+const own_support_rule = "a neighbor gives only their own support, from their own household"
 
 test "a neighbor gives only their own support, from their own household" {
   expect verdict("bo", db => force_support(edit db, "bo", "bo")) == allowed
-  expect verdict("bo", db => force_support(edit db, "cy", each("bo", "cy"))) == backing_rule
-  expect verdict("bo", db => force_support(edit db, "bo", "101")) == backing_rule
-  expect verdict("sam", db => force_support(edit db, "sam", "101")) == backing_rule
-  expect backing_rule == verdict("bo", db => {
-    db.backings.put(("bo", 1), Backing { thread: 2, household_id: "bo" })
-    db.support.put((2, "bo"), 1)
+  expect verdict("bo", db => force_support(edit db, "cy", each("bo", "cy"))) == own_support_rule
+  expect verdict("bo", db => force_support(edit db, "bo", "101")) == own_support_rule
+  expect verdict("sam", db => force_support(edit db, "sam", "101")) == own_support_rule
+  expect own_support_rule == verdict("bo", db => {
+    db.supports.put(("bo", 1), Support { thread: 2, counted_under: "bo" })
+    db.supporter_counts.put((2, "bo"), 1)
   })
 }
 
-test "only its giver takes support back, and it doesn't follow them when they move" {
+test "only the supporter takes their support back, and it doesn't follow them when they move" {
   var moved = sample_state()
   force_support(edit moved, "bo", "101")
   (user_id, role, expected) = each(
     ("bo", Role.tenant, allowed),
-    ("cy", Role.tenant, backing_rule),
-    ("sam", Role.steward, backing_rule),
+    ("cy", Role.tenant, own_support_rule),
+    ("sam", Role.steward, own_support_rule),
   )
   expect expected == verdict_from(moved, user_id, role, db => {
-    db.backings.remove(("bo", 1))
-    db.support.remove((1, "101"))
+    db.supports.remove(("bo", 1))
+    db.supporter_counts.remove((1, "101"))
   })
 
-  expect backing_rule == verdict_from(moved, "bo", :tenant, db => {
-    db.support.remove((1, "101"))
+  expect own_support_rule == verdict_from(moved, "bo", :tenant, db => {
+    db.supporter_counts.remove((1, "101"))
     force_support(edit db, "bo", "bo")
   })
 }
@@ -341,10 +341,10 @@ test "a press doesn't raise the total if a housemate supports, even from an earl
   expect verdict_from(moved, "cy", :tenant, db => force_support(edit db, "cy", "cy")) == allowed
 
   // Only a housemate's support may be joined.
-  (user_id, expected) = each(("gus", allowed), ("cy", backing_rule))
+  (user_id, expected) = each(("gus", allowed), ("cy", own_support_rule))
   expect expected == verdict_from(moved, user_id, :tenant, db => {
     force_support(edit db, user_id, "101")
-    db.support.put((1, "101"), 2)
+    db.supporter_counts.put((1, "101"), 2)
   })
 }
 
@@ -354,20 +354,20 @@ test "a steward never adds support, but can take it back" {
 
   var supported = sample_state()
   force_support(edit supported, "bo", "bo")
-  expect verdict_from(supported, "bo", :steward, db => db.remove_backing("bo", 1)) == allowed
+  expect verdict_from(supported, "bo", :steward, db => db.remove_support("bo", 1)) == allowed
 
   // Nor can they add theirs to a housemate's, where it would keep the household in the total.
   supported.residents.put("sam", Resident { household_id: "bo", since: 0 })
-  backing = Backing { thread: 1, household_id: "bo" }
-  expect verdict_from(supported, "sam", :steward, db => db.add_backing("sam", backing)) == rule
+  support = Support { thread: 1, counted_under: "bo" }
+  expect verdict_from(supported, "sam", :steward, db => db.insert_support("sam", support)) == rule
 }
 
 test "a household counts only while someone in it supports" {
   rule = "a household counts once, and only while it supports"
-  expect verdict("bo", db => db.support.put((1, "101"), 1)) == rule
+  expect verdict("bo", db => db.supporter_counts.put((1, "101"), 1)) == rule
   expect rule == verdict("bo", db => {
     force_support(edit db, "bo", "bo")
-    db.support.put((1, "cy"), 1)
+    db.supporter_counts.put((1, "cy"), 1)
   })
 }
 
@@ -489,8 +489,8 @@ test "someone who has moved out can't withdraw a post or take back support" {
   withdrawn = Post { ..post(0, on_floor_2, 3), words: :withdrawn }
   expect verdict_from(left, "ann", :tenant, db => remove_opening(edit db, withdrawn)) == rule
   expect rule == verdict_from(left, "ann", :tenant, db => {
-    db.backings.remove(("ann", 1))
-    db.support.remove((1, "ann"))
+    db.supports.remove(("ann", 1))
+    db.supporter_counts.remove((1, "ann"))
   })
 }
 
@@ -502,7 +502,7 @@ test "posting or changing support leaves no mark on an account or the register" 
   var supported = sample_state()
   force_support(edit supported, "bo", "bo")
   expect rule == verdict_from(supported, "bo", :steward, db => {
-    if is_post { join_in(edit db, "bo", on_floor_2, 3) } else { db.remove_backing("bo", 1) }
+    if is_post { join_in(edit db, "bo", on_floor_2, 3) } else { db.remove_support("bo", 1) }
     match mark {
       :name => db.names.put("bo", "Bo, who has written")
       :request => db.requests.put("bo", "202")
@@ -751,38 +751,38 @@ test "only marking moves another's support, and none is lost, made up or put und
   force_support(edit two, "cy", "cy")
   (given, expected) = each<((Str, Str)?, Str)>(
     (some(("cy", "cy")), allowed),
-    (none, backing_rule),
-    (some(("cy", "101")), backing_rule),
-    (some(("di", "di")), backing_rule),
+    (none, own_support_rule),
+    (some(("cy", "101")), own_support_rule),
+    (some(("di", "di")), own_support_rule),
   )
   expect expected == verdict_from(two, "sam", :steward, db => {
     force_mark(edit db, 1, 2)
-    if given?.0 == "di" { db.carry_support(1, 2) } else { db.remove_backing("cy", 1) }
-    if given is some((giver, household_id)) {
-      db.add_backing(giver, Backing { thread: 2, household_id })
+    if given?.0 == "di" { db.carry_support(1, 2) } else { db.remove_support("cy", 1) }
+    if given is some((supporter, household_id)) {
+      db.insert_support(supporter, Support { thread: 2, counted_under: household_id })
     }
   })
 
-  expect verdict_from(two, "sam", :steward, db => db.carry_support(1, 2)) == backing_rule
+  expect verdict_from(two, "sam", :steward, db => db.carry_support(1, 2)) == own_support_rule
 }
 
 test "moved support only goes under another's apartment if the two counted as one" {
-  (apartment, expected) = each(("cy", allowed), ("di", backing_rule))
+  (apartment, expected) = each(("cy", allowed), ("di", own_support_rule))
   var two = state_with_two()
-  two.add_backing("ann", Backing { thread: 1, household_id: "ann" })
-  two.add_backing("ann", Backing { thread: 2, household_id: "cy" })
-  two.add_backing("di", Backing { thread: 2, household_id: apartment })
+  two.insert_support("ann", Support { thread: 1, counted_under: "ann" })
+  two.insert_support("ann", Support { thread: 2, counted_under: "cy" })
+  two.insert_support("di", Support { thread: 2, counted_under: apartment })
   expect expected == verdict_from(two, "sam", :steward, db => {
     force_mark(edit db)
-    for giver in ["ann", "di"] { db.remove_backing(giver, 2) }
-    db.add_backing("di", Backing { thread: 1, household_id: "ann" })
+    for supporter in ["ann", "di"] { db.remove_support(supporter, 2) }
+    db.insert_support("di", Support { thread: 1, counted_under: "ann" })
   })
 }
 
 test "a steward's earlier support moves with the rest when they mark a duplicate" {
   var two = state_with_two()
   two.residents.put("sam", Resident { household_id: "di", since: 1 })
-  two.add_backing("sam", Backing { thread: 2, household_id: "di" })
+  two.insert_support("sam", Support { thread: 2, counted_under: "di" })
   (number, main) = each((2, 1), (1, 2))
   expect allowed == verdict_from(two, "sam", :steward, db => {
     force_mark(edit db, number, main)
@@ -799,15 +799,15 @@ test "marking moves all support, lowers no main total, and changes no earlier po
   force_support(edit two, "bo", "bo")
   announce(edit two, 1, none)
   if spoiling is :left_behind {
-    two.add_backing("cy", Backing { thread: 2, household_id: "cy" })
+    two.insert_support("cy", Support { thread: 2, counted_under: "cy" })
   }
 
   expect rule == verdict_from(two, "bo", :steward, db => {
     force_mark(edit db)
     match spoiling {
       :total => {
-        db.backings.remove(("bo", 1))
-        db.support.remove((1, "bo"))
+        db.supports.remove(("bo", 1))
+        db.supporter_counts.remove((1, "bo"))
       }
       :left_behind => {}
       :post => _ = db.posts.update((1, 1), it => { it.words = :taken_down("Rude.") })

@@ -6,7 +6,7 @@ import ./state { State }
 
 // This says nothing of housemates, whose support is their own business.
 export query is_mine(user: User, db: State, number: Int) -> Bool {
-  db.is_backed_by(access.reader(db, user), state.main_of(db.threads, number))
+  db.is_supported_by(access.reader(db, user), state.main_of(db.threads, number))
 }
 
 // Why the user can't add support as other neighbors can, if that's so.
@@ -28,9 +28,9 @@ export mutation set(user: User, edit db: State, edit tx: Tx, number: Int, is_sup
     if access.bar_to_support(user) is some(reason) { fail calls.forbidden(reason) }
     neighbor = access.neighbor(db, user)
     _ = access.standing_thread(db, neighbor.reader, number)
-    db.back(tx, number, neighbor.household_id)
+    db.give_support(tx, number, neighbor.household_id)
   } else {
     _ = access.thread(db, access.reader(db, user), number)
-    db.stop_backing(tx, state.main_of(db.threads, number))
+    db.take_back_support(tx, state.main_of(db.threads, number))
   }
 }

@@ -185,7 +185,7 @@ test "a steward can take back support with no household, but not a tenant who le
   play(() => {
     b = block()
     _ = complain(b.ann, no_facts)
-    for giver in [copy b.cy, copy b.bo] { give_support(giver, 1) }
+    for supporter in [copy b.cy, copy b.bo] { give_support(supporter, 1) }
     give_role(b.steward, "cy", :steward)
     for name in ["cy", "bo"] { move_out(b.cy, name) }
     expect take_back_support(b.bo, 1) fails e and e.code == "not_let_in"

@@ -30,7 +30,7 @@ pub data Discussion {
   topic: Topic,
   status: Status,
   same_as: Int?,
-  supporters: Int,
+  support_total: Int,
   letters: List<Letter>,  // the first post, and then one page of the replies
   page: Size,
   page_count: Size,
@@ -52,7 +52,7 @@ export query read(user: User, db: State, number: Int, page: Int = 1) -> Discussi
     topic: thread.topic,
     status: thread.status,
     same_as: thread.same_as,
-    supporters: db.supporters(number),
+    support_total: db.support_total(number),
     letters: letters_of(db.posts, db.aliases, number, 0, 1)
       + letters_of(db.posts, db.aliases, number, replies.start + 1, replies.end + 1),
     page: replies.number,

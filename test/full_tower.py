@@ -90,7 +90,7 @@ def use_the_board(neighbors):
     listing = neighbors[0].call("board/list", filter={"search": "cold", "order": "support"})
     assert listing["unresolved_count"] == COMPLAINTS
     first = listing["complaints"][0]
-    assert (first["number"], first["supporters"]) == (1, NEIGHBORS), first
+    assert (first["number"], first["support_total"]) == (1, NEIGHBORS), first
     writer = neighbors[0].call("threads/read", number=1)["letters"][0]["writer"]
     assert writer["households"] >= 50, writer
 
@@ -147,7 +147,7 @@ def mark_duplicates(steward, neighbors):
     assert reader.call("board/list", filter={"shelf": "closed"})["closed_count"] == COMPLAINTS - 20
     assert reader.call("support/is_mine", number=COMPLAINTS)
     reader.call("support/set", number=COMPLAINTS, is_supporting=False)
-    assert reader.call("threads/read", number=20)["supporters"] == NEIGHBORS - 1
+    assert reader.call("threads/read", number=20)["support_total"] == NEIGHBORS - 1
 
 
 def thin_a_crowd(steward, neighbors):
@@ -162,7 +162,7 @@ def thin_a_crowd(steward, neighbors):
     leaver.call("board/list", 403, filter={})
     writer.call("removal/withdraw", 400, number=1, position=0)
     writer.call("removal/withdraw", number=1, position=0, was_warned=True)
-    assert writer.call("threads/read", number=1)["supporters"] == NEIGHBORS
+    assert writer.call("threads/read", number=1)["support_total"] == NEIGHBORS
 
 
 settings = {"SMTP": "log", "ADMIN_EMAIL": "steward@example.com", "ADMIN_PASSWORD": "a-password"}

@@ -149,9 +149,10 @@ view ComplaintRow(complaint: Summary, outline: Outline) {
       </p>
     </div>
     if complaint.same_as is none {
-      <p class="tally" class.unsupported={complaint.supporters == 0}>
-        <strong>{complaint.supporters}</strong>
-        {if complaint.supporters == 1 { " household in support" } else { " households in support" }}
+      total = complaint.support_total
+      <p class="tally" class.unsupported={total == 0}>
+        <strong>{total}</strong>
+        {if total == 1 { " household in support" } else { " households in support" }}
       </p>
     }
   </li>

@@ -4,7 +4,7 @@ import ../../src/support
 
 pub view SupportCard(
   number: Int,
-  households: Int,
+  total: Int,
   same_as: Int?,
   is_supporting: Bool,
   is_standing: Bool,
@@ -15,8 +15,8 @@ pub view SupportCard(
       <p class="muted">"Support for this now counts toward No. {main}."</p>
     } else {
       <p class="tally">
-        <strong>{households}</strong>
-        {if households == 1 { " household supports this" } else { " households support this" }}
+        <strong>{total}</strong>
+        {if total == 1 { " household supports this" } else { " households support this" }}
       </p>
     }
     if is_standing and not is_supporting and why_barred is some(reason) {

@@ -47,7 +47,7 @@ view ThreadScreen(number: Int, edit page: Int = 1) at "/complaints/{number}" in 
     <aside class="stack">
       <SupportCard
         number={number}
-        households={@thread.supporters}
+        total={@thread.support_total}
         same_as={@thread.same_as}
         is_supporting={@is_supporting}
         is_standing={@is_standing}
