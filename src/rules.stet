@@ -131,7 +131,7 @@ fn posts_are_honest(before: State, after: State, user_id: Str) -> Bool {
   })
 }
 
-// Support is counted under its supporter's household, or along with a housemate's. Once given, it's
+// Support is counted under its supporter's apartment, or along with a housemate's. Once given, it's
 // only ever moved from a duplicate to its main complaint.
 fn supports_are_own(before: State, after: State, user_id: Str) -> Bool {
   after.supports.all_changes(before.supports, ((supporter, thread), old_support, new_support) => {
@@ -152,20 +152,19 @@ fn supports_are_own(before: State, after: State, user_id: Str) -> Bool {
   })
 }
 
-// Whether the main complaint counts this supporter's housemate under that household, or someone who
+// Whether the main complaint counts this supporter's housemate under that apartment, or someone who
 // counts as one with them on the duplicate, or that person's housemate.
-fn may_join(state: State, supporter: Str, given: Support, main: Int, household_id: Str) -> Bool {
-  (state.counted_with(given) + [Text(supporter)]).any(id => {
-    state.supports.get((id, main))?.counted_under == household_id
-      or is_with_housemate(state, id, main, household_id)
+fn may_join(state: State, supporter: Str, given: Support, main: Int, apartment: Str) -> Bool {
+  (state.supporters_under(given.thread, given.counted_under) + [Text(supporter)]).any(id => {
+    state.supports.get((id, main))?.counted_under == apartment
+      or is_with_housemate(state, id, main, apartment)
   })
 }
 
-// Whether the support of someone who lives with this person is counted under that household.
-fn is_with_housemate(state: State, person_id: Str, thread: Int, household_id: Str) -> Bool {
+// Whether the support of someone who lives with this person is counted under that apartment.
+fn is_with_housemate(state: State, person_id: Str, thread: Int, apartment: Str) -> Bool {
   home_id = state.residents.get(person_id)?.household_id else return false
-  state.people_in(home_id)
-    .any(id => state.supports.get((id, thread))?.counted_under == household_id)
+  state.people_in(home_id).any(id => state.supports.get((id, thread))?.counted_under == apartment)
 }
 
 // Someone's support of the complaint that this change marks as a duplicate of `main`.

@@ -2,6 +2,7 @@
 // synced to a log on disk before the reply is sent.
 part rules
 part secrets
+part support_counting
 
 import time
 import server/members
@@ -44,7 +45,7 @@ pub type State {
   pub letters: Letters = store.Table(),                      // numbered from 1
 
   // Even the keys of these are secret, which a `Private` row's aren't. So they aren't `pub`, and
-  // other modules have to go through secrets.stet.
+  // other modules have to go through secrets.stet or support_counting.stet.
   holders: store.Table<(Text, Int), Held> = store.Table(),  // by account id and thread
   supports: Supports = store.Table(),                       // by account id and thread
 
