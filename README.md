@@ -143,7 +143,7 @@ These are the rest of what REVIEWS.md found, and has the details of.
 A duplicate stays closed whatever happens to the main complaint, even its removal, and its support stays there too. So if the main complaint's writer withdraws it, or it's taken down, someone has to post the problem again, and neighbors have to support it again. A marking that was a mistake can't be undone either.
 
 ## Reading the code
-Start with share/bylines.stet and src/broadening.stet, then src/rows.stet and src/state.stet. src/access.stet says who may do what, and src/secrets.stet is the only way to the tables that tie people to aliases, or count their posts. The screens are in site/src/. A `Letter` in src/threads.stet and site/src/letter.stet is a post, and one to the landlord is a `LandlordLetter`.
+Start with share/bylines.stet and src/broadening.stet, then src/rows.stet and src/state.stet. src/access.stet says who may do what, and src/secrets.stet is the only way to the tables that tie people to aliases, or count their posts. The screens are in site/src/.
 
 The page uses Stet's look, data_table, pagination, dialog, menus, tabs, combobox and icons. It leaves out these parts:
 - data_table for the board and the list of letters, whose rows are excerpts to read and not columns to compare.

@@ -93,7 +93,7 @@ test "a steward's updates aren't limited or counted, but what they write as a ne
     expect_complaints_left(w.steward, 10)
     update = Server.stewarding.update(1, Seen.of(Status.open), :open, "News.")
     for _ in 0..101 { w.steward.send(update) }
-    expect w.steward.send(Server.threads.read(1, page: 2)).letters.last()?.position == 101
+    expect w.steward.send(Server.threads.read(1, page: 2)).posts.last()?.position == 101
     post_replies(w.steward, 2, 100)
     expect reply(w.steward, 2, no_facts) fails e and e.message == no_more_replies
     w.steward.send(update)

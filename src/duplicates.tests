@@ -24,7 +24,7 @@ fn all_threads(w: Walkup) -> List<Discussion> { [1, 2, 3, 4].map(number => threa
 fn total(w: Walkup, number: Int) -> Int { support_total(w.at("102"), number) }
 
 fn markings(w: Walkup, number: Int) -> List<Marking> {
-  thread(w, number).letters.filter_map(it => it.marking)
+  thread(w, number).posts.filter_map(it => it.marking)
 }
 
 // The numbers on a shelf, with the most supported first.
@@ -44,8 +44,8 @@ test "marking closes the duplicate, adds an update to each thread, and lasts" {
     expect marked.map(it => it.same_as) == [none, some(1), none, none]
     expect (marked[0].title, marked[0].topic, marked[0].status)
       == (earlier[0].title, earlier[0].topic, complaints.Status.open)
-    expect marked[0].letters[..1] == earlier[0].letters and marked[0].letters.size == 2
-    expect marked[1].letters[..2] == earlier[1].letters and marked[1].letters.size == 3
+    expect marked[0].posts[..1] == earlier[0].posts and marked[0].posts.size == 2
+    expect marked[1].posts[..2] == earlier[1].posts and marked[1].posts.size == 3
     expect markings(w, 1) == [:repeated_by(2)] and markings(w, 2) == [:same_as(1)]
     kill()
     start([])
@@ -74,7 +74,7 @@ test "a duplicate takes no support, update, reply or letter, but its posts can b
 
     w.at("203").send(Server.removal.withdraw(2, 1))
     w.steward.send(Server.removal.take_down(2, 0, "Rude."))
-    expect thread(w, 2).letters[..2].map(it => it.words) == [:taken_down("Rude."), :withdrawn]
+    expect thread(w, 2).posts[..2].map(it => it.words) == [:taken_down("Rude."), :withdrawn]
     give_support(w.at("103"), 1)
     expect total(w, 1) == 5
   })

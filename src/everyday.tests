@@ -92,8 +92,8 @@ pub fn reply(writer: TestClient, number: Int, facts: Facts) {
 
 // Each post's alias, its byline, and how many households it fitted.
 pub fn signatures(reader: TestClient, number: Int) -> List<Text> {
-  reader.send(Server.threads.read(number)).letters.map(letter => {
-    writer = letter.writer else return "the steward"
+  reader.send(Server.threads.read(number)).posts.map(post => {
+    writer = post.writer else return "the steward"
     "{writer.alias} {writer.byline.whereabouts()}: {writer.households}"
   })
 }

@@ -381,16 +381,16 @@ fn History.cancel(edit self) {
 fn History.compare_thread(edit self, number: Int) {
   (shown, expected) =
     (@steward().send(Server.threads.read(number)), copy @model.complaints[number - 1])
-  expect shown.letters.size == expected.entries.size and shown.status == expected.status
+  expect shown.posts.size == expected.entries.size and shown.status == expected.status
   expect shown.support_total == expected.households()
     and (shown.title is not none) == expected.stands()
     and shown.same_as == expected.same_as
   expect @steward().send(Server.deadlines.read(number))?.day == @model.deadline(number).map(date_of)
-  for position, letter in shown.letters {
+  for position, post in shown.posts {
     entry = expected.entries[position]
-    expect (letter.words is :written(_)) == entry.has_words
-    expect (letter.writer is none) == (entry.pen is none)
-    (some(writer), some(pen)) = (letter.writer, entry.pen) else continue
+    expect (post.words is :written(_)) == entry.has_words
+    expect (post.writer is none) == (entry.pen is none)
+    (some(writer), some(pen)) = (post.writer, entry.pen) else continue
     if pen == @names.size { @names.push(writer.alias) }
     expect (writer.alias, writer.byline, writer.households)
       == (@names[pen], entry.byline, entry.households)

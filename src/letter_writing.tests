@@ -34,7 +34,7 @@ test "a second letter gives the first one's date, and its update changes no stat
     expect send_letter(w.steward, [1, 3]) == 2
     expect earlier_dates(w.letter(2)) == [[march(1)], []]
     expect earlier_dates(w.preview([1, 2, 3])) == [[march(1), march(3)], [march(1)], [march(3)]]
-    posts = w.steward.send(Server.threads.read(1)).letters
+    posts = w.steward.send(Server.threads.read(1)).posts
     expect posts.map(it => it.new_status) == [none, some(Status.raised), none]
   })
 }

@@ -26,7 +26,7 @@ test "a writer's posts are only marked when they ask, and they can withdraw one"
     expect tab.screen() == b.flo.open_tab("/complaints/1").screen()
 
     tab.click("Mark my posts")
-    expect tab.texts(css(".letter:has(.yours) strong")) == ["Brisk Slate Heron"]
+    expect tab.texts(css(".post:has(.yours) strong")) == ["Brisk Slate Heron"]
     expect not tab.is_visible("Withdraw post 1") and not tab.is_visible("Take down post 2")
     expect tab.is_visible("You have 1 post here.")
     tab.click("Withdraw post 2")
@@ -152,7 +152,7 @@ fn posted_from_floor_4() -> Walkup {
 }
 
 fn is_withdrawn(w: Walkup) -> Bool {
-  w.steward.send(Server.threads.read(1)).letters[0].words is :withdrawn
+  w.steward.send(Server.threads.read(1)).posts[0].words is :withdrawn
 }
 
 test "a writer whose crowd shrinks while the dialog is open is warned, and asked again"

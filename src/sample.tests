@@ -139,7 +139,7 @@ pub fn Walkup.status(self, number: Int) -> Status {
 
 // Each of the steward's updates in a thread, and the letter that it's about.
 pub fn Walkup.updates(self, number: Int) -> List<(Text, Int?)> {
-  posts = @at("102").send(Server.threads.read(number)).letters
+  posts = @at("102").send(Server.threads.read(number)).posts
   posts.filter(it => it.writer is none).map(it => (it.words.text(), it.landlord_letter))
 }
 

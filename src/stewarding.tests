@@ -17,7 +17,7 @@ test "a steward says that a complaint is fixed, and a neighbor reopens it" with 
     office.type("How it stands", "fixed")
     office.type("What has happened?", "The pump was replaced.")
     office.click("Post the update")
-    expect office.texts(css(".letter h2"))[1] == "The steward writes"
+    expect office.texts(css(".post h2"))[1] == "The steward writes"
 
     tab = b.bo.open_tab("/")
     expect tab.texts(css("[role=tab]")) == ["Unresolved 1", "Overdue 0", "Closed 1"]
@@ -31,7 +31,7 @@ test "a steward says that a complaint is fixed, and a neighbor reopens it" with 
     tab.click("It isn't fixed, so reopen it")
     tab.click("Post the reply")
     expect tab.texts(css("hgroup .badge")) == ["Open"]
-    expect tab.texts(css(".letter .badge")) == ["Fixed", "Open"]
+    expect tab.texts(css(".post .badge")) == ["Fixed", "Open"]
   })
 }
 

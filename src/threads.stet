@@ -14,8 +14,8 @@ import ./state { State }
 // many fitted that. `is_opener` says that this alias began the thread.
 pub data Writer { alias: Text, byline: Byline, together: Byline, households: Size, is_opener: Bool }
 
-// A post, and not a letter to the landlord. `writer` is none for a steward's update.
-pub data Letter {
+// A post as every reader is shown it. `writer` is none for a steward's update.
+pub data ShownPost {
   key position: Int,
   day: time.Date,
   writer: Writer?,
@@ -31,7 +31,7 @@ pub data Discussion {
   status: Status,
   same_as: Int?,
   support_total: Int,
-  letters: List<Letter>,  // the first post, and then one page of the replies
+  posts: List<ShownPost>,  // the first post, and then one page of the replies
   page: Size,
   page_count: Size,
 }
@@ -43,7 +43,7 @@ type Aliases = store.Table<Int, Alias>
 
 export query read(user: User, db: State, number: Int, page: Int = 1) -> Discussion {
   // However much is written, a reader is only sent the first post and a hundred replies at once.
-  claim if succeeds { result.letters.size <= 101 }
+  claim if succeeds { result.posts.size <= 101 }
 
   thread = access.thread(db, access.reader(db, user), number)
   replies = paging.page(page, db.posts.count_under(number) - 1, page_size)
@@ -53,31 +53,37 @@ export query read(user: User, db: State, number: Int, page: Int = 1) -> Discussi
     status: thread.status,
     same_as: thread.same_as,
     support_total: db.support_total(number),
-    letters: letters_of(db.posts, db.aliases, number, 0, 1)
-      + letters_of(db.posts, db.aliases, number, replies.start + 1, replies.end + 1),
+    posts: shown_posts(db.posts, db.aliases, number, 0, 1)
+      + shown_posts(db.posts, db.aliases, number, replies.start + 1, replies.end + 1),
     page: replies.number,
     page_count: replies.count,
   }
 }
 
 // A thread's posts from position `start` up to `end`.
-fn letters_of(posts: Posts, aliases: Aliases, number: Int, start: Size, end: Size) -> List<Letter> {
+fn shown_posts(
+  posts: Posts,
+  aliases: Aliases,
+  number: Int,
+  start: Size,
+  end: Size,
+) -> List<ShownPost> {
   require start <= end
   claim result.size == end - start
-  claim every i, letter in result {
-    letter.position == start + i and shows(letter, posts.row((number, start + i)), aliases)
+  claim every i, shown in result {
+    shown.position == start + i and shows(shown, posts.row((number, start + i)), aliases)
   }
 
   opener = posts.get((number, 0))?.signature?.alias
-  var letters = List<Letter>(), shown = Map<Int, Byline>()
+  var listed = List<ShownPost>(), so_far = Map<Int, Byline>()
   for row in posts.all().under(number).limit(start) {
-    if row.value().signature is some(signature) { _ = add_byline(edit shown, signature) }
+    if row.value().signature is some(signature) { _ = add_byline(edit so_far, signature) }
   }
 
   for position in start..end {
-    invariant letters.size == position - start
-    invariant every i, letter in letters {
-      letter.position == start + i and shows(letter, posts.row((number, start + i)), aliases)
+    invariant listed.size == position - start
+    invariant every i, shown in listed {
+      shown.position == start + i and shows(shown, posts.row((number, start + i)), aliases)
     }
 
     post = posts.get((number, position)) else panic("a thread's positions have no gaps")
@@ -86,13 +92,13 @@ fn letters_of(posts: Posts, aliases: Aliases, number: Int, start: Size, end: Siz
       writer = Writer {
         alias: alias_names.name_of(aliases, signature.alias),
         byline: signature.byline,
-        together: add_byline(edit shown, signature),
+        together: add_byline(edit so_far, signature),
         households: signature.households,
         is_opener: signature.alias == opener,
       }
     }
 
-    letters.push(Letter {
+    listed.push(ShownPost {
       position,
       day: post.day,
       writer,
@@ -103,21 +109,21 @@ fn letters_of(posts: Posts, aliases: Aliases, number: Int, start: Size, end: Siz
     })
   }
 
-  letters
+  listed
 }
 
 // Adds a post's byline to what each alias has shown so far, and returns that for its own.
-fn add_byline(edit shown: Map<Int, Byline>, signature: Signature) -> Byline {
-  together = signature.byline.together_with(shown.get(signature.alias) else Byline {})
+fn add_byline(edit so_far: Map<Int, Byline>, signature: Signature) -> Byline {
+  together = signature.byline.together_with(so_far.get(signature.alias) else Byline {})
     else panic("an alias's bylines are all true of one home")
-  shown[signature.alias] = together
+  so_far[signature.alias] = together
   together
 }
 
-// Whether a letter has the words and the signature that its post was saved with.
-spec fn shows(letter: Letter, saved: Post?, aliases: Aliases) -> Bool {
+// Whether a post is shown with the words and the signature that it was saved with.
+spec fn shows(shown: ShownPost, saved: Post?, aliases: Aliases) -> Bool {
   post = saved else return false
-  letter.words == post.words and match (letter.writer, post.signature) {
+  shown.words == post.words and match (shown.writer, post.signature) {
     (some(writer), some(signature)) => writer.byline == signature.byline
       and writer.households == signature.households
       and writer.alias == alias_names.name_of(aliases, signature.alias)

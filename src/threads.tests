@@ -14,23 +14,23 @@ test "a thread shows each post's byline, alias and crowd, and lights that part o
     reply(b.ann, number, no_facts)
     tab = b.steward.open_tab("/")
     tab.click("No heat")
-    expect tab.texts(css(".letter h2")) == [
+    expect tab.texts(css(".post h2")) == [
       "A neighbor on floor 2 writes",
       "A neighbor in stairwell B writes",
       "A neighbor in the building writes",
     ]
-    expect tab.texts(css(".letter .facts")) == [
+    expect tab.texts(css(".post .facts")) == [
       "Quiet Amber Wren One of 3 households Mar 1, 2027",
       "Brisk Slate Heron One of 3 households Mar 1, 2027",
       "Quiet Amber Wren, who began this One of 3 households on floor 2 Mar 1, 2027",
     ]
-    expect tab.texts(css(".letter .message")) == ["It's cold.", "Here too.", "Here too."]
-    letters = [
-      css(".thread > .letter .glow"),
-      css(".stack > .letter:nth-child(1) .glow"),
-      css(".stack > .letter:nth-child(2) .glow"),
+    expect tab.texts(css(".post .message")) == ["It's cold.", "Here too.", "Here too."]
+    glows = [
+      css(".thread > .post .glow"),
+      css(".stack > .post:nth-child(1) .glow"),
+      css(".stack > .post:nth-child(2) .glow"),
     ]
-    expect letters.map(glow => tab.attribute(glow, "style") else "") == [
+    expect glows.map(glow => tab.attribute(glow, "style") else "") == [
       "--bottom: 1; --height: 1; --left: 0; --width: 2;",
       "--bottom: 0; --height: 4; --left: 1; --width: 1;",
       "--bottom: 0; --height: 4; --left: 0; --width: 2;",
@@ -45,23 +45,23 @@ test "a long thread comes a page at a time, and a writer is taken to their reply
     reply(b.ann, 1, floor_only)
     for _ in 2..=100 { reply(b.bo, 1, no_facts) }
     tab = b.ann.open_tab("/complaints/1")
-    expect tab.count(css(".letter")) == 101 and not tab.is_visible("Next page")
+    expect tab.count(css(".post")) == 101 and not tab.is_visible("Next page")
 
     tab.click("Write a reply")
     tab.click("No floor")
     tab.type("Your reply", "Still cold.")
     tab.click("Post the reply")
-    expect tab.texts(css(".letter .message")) == ["It's cold.", "Still cold."]
+    expect tab.texts(css(".post .message")) == ["It's cold.", "Still cold."]
 
     // A byline on an earlier page still counts.
-    expect tab.texts(css(".letter .facts")) == [
+    expect tab.texts(css(".post .facts")) == [
       "Quiet Amber Wren One of 6 households Mar 1, 2027",
       "Quiet Amber Wren, who began this One of 3 households on floor 2 Mar 1, 2027",
     ]
     tab.click("Mark my posts")
     expect tab.is_visible("You have 3 posts here.") and tab.is_visible("Withdraw post 102")
     tab.click("Previous page")
-    expect tab.count(css(".letter")) == 101 and tab.is_visible("Withdraw post 2")
+    expect tab.count(css(".post")) == 101 and tab.is_visible("Withdraw post 2")
   })
 }
 
@@ -73,7 +73,7 @@ test "asking for a page that a thread doesn't have gives the nearest one" {
     }
 
     positions = [99, 0].map(page => {
-      w.at("202").send(Server.threads.read(1, page: page)).letters.map(it => it.position)
+      w.at("202").send(Server.threads.read(1, page: page)).posts.map(it => it.position)
     })
 
     expect positions[0] == [0, 101] and positions[1] == List.filled_by(101, it => it)
@@ -107,6 +107,6 @@ test "a post's day is the one in the server's time zone" {
     scenarios.kill()
     scenarios.start(["TZ=HST10"])
     _ = complain(b.ann, no_facts)
-    expect b.bo.open_tab("/complaints/1").has_text(css(".letter .facts"), "Feb 28, 2027")
+    expect b.bo.open_tab("/complaints/1").has_text(css(".post .facts"), "Feb 28, 2027")
   })
 }

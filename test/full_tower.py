@@ -91,7 +91,7 @@ def use_the_board(neighbors):
     assert listing["unresolved_count"] == COMPLAINTS
     first = listing["complaints"][0]
     assert (first["number"], first["support_total"]) == (1, NEIGHBORS), first
-    writer = neighbors[0].call("threads/read", number=1)["letters"][0]["writer"]
+    writer = neighbors[0].call("threads/read", number=1)["posts"][0]["writer"]
     assert writer["households"] >= 50, writer
 
 
@@ -110,7 +110,7 @@ def flood_a_thread(flooders, reader):
     size = len(json.dumps(thread, ensure_ascii=False).encode())
     assert size < 2_000_000, size
     last = reader.call("threads/read", number=2, page=thread["page_count"])
-    assert last["letters"][-1]["position"] == FLOOD
+    assert last["posts"][-1]["position"] == FLOOD
     assert reader.call("removal/mine", number=2) == []
 
 
@@ -153,7 +153,7 @@ def mark_duplicates(steward, neighbors):
 def thin_a_crowd(steward, neighbors):
     """A steward is moved out, and the withdrawal of a post that they gave cover to is stopped."""
     writer, leaver = neighbors[0], neighbors[1]
-    crowd = writer.call("threads/read", number=1)["letters"][0]["writer"]["households"]
+    crowd = writer.call("threads/read", number=1)["posts"][0]["writer"]["households"]
     steward.call("people/set_role", id=steward.call("people/list")[2]["id"], role="steward")
     leaver.call("support/set", 403, number=3, is_supporting=True)
     for person in steward.call("people/list")[2 : 2 + crowd - 49]:

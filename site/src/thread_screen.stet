@@ -7,12 +7,12 @@ import ../../src/deadlines { Due }
 import ../../src/desk
 import ../../src/removal
 import ../../src/support
-import ../../src/threads { Discussion, Letter }
+import ../../src/threads { Discussion, ShownPost }
 import ../../src/tower { Outline }
 import ./composer { ReplyForm }
 import ./duplicate_button { DuplicateButton }
 import ./layout { Shell }
-import ./letter { LetterCard }
+import ./post_card { PostCard }
 import ./removal_buttons { TakeDownButton, WithdrawButton }
 import ./status { DeadlineFacts, StatusBadge, UpdateButton }
 import ./support_card { SupportCard }
@@ -37,13 +37,7 @@ view ThreadScreen(number: Int, edit page: Int = 1) at "/complaints/{number}" in 
   <a class="back" href="/"><Icon name={icons.arrow_left}/>"The board"</a>
   <Heading number={number} thread={@thread} due={@due}/>
   <div class="thread with-aside">
-    <Letters
-      number={number}
-      letters={@thread.letters[..1]}
-      outline={@outline}
-      marked={@marked}
-      me={@me}
-    />
+    <Posts number={number} posts={@thread.posts[..1]} outline={@outline} marked={@marked} me={@me}/>
     <aside class="stack">
       <SupportCard
         number={number}
@@ -59,9 +53,9 @@ view ThreadScreen(number: Int, edit page: Int = 1) at "/complaints/{number}" in 
       }
     </aside>
     <div class="stack">
-      <Letters
+      <Posts
         number={number}
-        letters={@thread.letters[1..]}
+        posts={@thread.posts[1..]}
         outline={@outline}
         marked={@marked}
         me={@me}
@@ -107,20 +101,20 @@ view Heading(number: Int, thread: Discussion, due: Due?) {
   </hgroup>
 }
 
-view Letters(number: Int, letters: [Letter], outline: Outline, marked: [Int], me: Me) {
-  for letter in letters {
-    has_words = letter.words is :written(_)
-    <LetterCard letter={letter} outline={outline}>
-      if marked.has(letter.position) {
+view Posts(number: Int, posts: [ShownPost], outline: Outline, marked: [Int], me: Me) {
+  for post in posts {
+    has_words = post.words is :written(_)
+    <PostCard post={post} outline={outline}>
+      if marked.has(post.position) {
         <span class="badge primary yours">"Yours"</span>
         if has_words {
-          <WithdrawButton number={number} position={letter.position}/>
+          <WithdrawButton number={number} position={post.position}/>
         }
       }
       if me.is_steward and has_words {
-        <TakeDownButton number={number} position={letter.position}/>
+        <TakeDownButton number={number} position={post.position}/>
       }
-    </LetterCard>
+    </PostCard>
   }
 }
 

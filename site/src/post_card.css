@@ -1,4 +1,4 @@
-.letter { display: flex; gap: 1.1rem; align-items: start }
+.post { display: flex; gap: 1.1rem; align-items: start }
 .sheet { display: flex; flex: 1; flex-wrap: wrap; gap: 0.75rem; align-items: start; min-width: 0 }
 .signature { flex: 1 1 16rem }
 .buttons:empty { display: none }
