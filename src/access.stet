@@ -50,8 +50,8 @@ pub fn thread(db: State, _reader: Reader, number: Int) -> Thread {
   db.threads.get(number) else fail calls.not_found("There's no complaint with that number.")
 }
 
-// A thread that may be added to.
-pub fn standing_thread(db: State, reader: Reader, number: Int) -> Thread {
+// Refuses a thread unless `Thread.takes_more`, and says why.
+pub fn thread_taking_more(db: State, reader: Reader, number: Int) -> Thread {
   found = thread(db, reader, number)
   if found.title is none {
     fail calls.invalid("That complaint has been removed, so nothing can be added to it.")

@@ -383,7 +383,7 @@ fn History.compare_thread(edit self, number: Int) {
     (@steward().send(Server.threads.read(number)), copy @model.complaints[number - 1])
   expect shown.posts.size == expected.entries.size and shown.status == expected.status
   expect shown.support_total == expected.households()
-    and (shown.title is not none) == expected.stands()
+    and (shown.title is not none) == expected.has_title()
     and shown.same_as == expected.same_as
   expect @steward().send(Server.deadlines.read(number))?.day == @model.deadline(number).map(date_of)
   for position, post in shown.posts {

@@ -155,11 +155,11 @@ pub fn Model.sign(edit self, writer: Str, thread: Int, facts: Facts) -> Entry? {
   entry
 }
 
-pub fn Complaint.stands(self) -> Bool { @entries[0].has_words }
+pub fn Complaint.has_title(self) -> Bool { @entries[0].has_words }
 
 pub fn Complaint.households(self) -> Size { Set.of(@supporters.values()).size }
 
-pub fn Complaint.takes_more(self) -> Bool { @stands() and @same_as is none }
+pub fn Complaint.takes_more(self) -> Bool { @has_title() and @same_as is none }
 
 pub fn Complaint.is_unresolved(self) -> Bool { @takes_more() and @status != :fixed }
 

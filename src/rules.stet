@@ -214,7 +214,7 @@ fn speaks_only_as_neighbor(before: State, after: State) -> Bool {
   ) and after.threads.all_new_values(before.threads, thread => thread.status, it => it is :open)
 }
 
-fn posts_stand(before: State, after: State, user_id: Str, is_steward: Bool) -> Bool {
+fn posts_are_not_rewritten(before: State, after: State, user_id: Str, is_steward: Bool) -> Bool {
   after.posts.all_changes(before.posts, ((thread, _), old_post, new_post) => {
     earlier = old_post else return true
     post = new_post else return false
@@ -231,9 +231,9 @@ fn posts_stand(before: State, after: State, user_id: Str, is_steward: Bool) -> B
 }
 
 // A title is never changed, and goes just when its first post's words do.
-fn titles_stand(before: State, after: State) -> Bool {
+fn titles_are_not_rewritten(before: State, after: State) -> Bool {
   goes_with_words = after.posts.all_changes(before.posts, ((number, position), _, post) => {
-    position != 0 or post?.words is some(:written(_)) or not is_standing(after, number)
+    position != 0 or post?.words is some(:written(_)) or not has_title(after, number)
   })
 
   goes_with_words
@@ -246,7 +246,8 @@ fn titles_stand(before: State, after: State) -> Bool {
     })
 }
 
-fn is_standing(state: State, thread: Int) -> Bool {
+// Whether a complaint exists, and hasn't been removed.
+fn has_title(state: State, thread: Int) -> Bool {
   state.threads.get(thread) is some(found) and found.title is not none
 }
 
@@ -254,21 +255,21 @@ fn is_duplicate(state: State, thread: Int) -> Bool {
   state.threads.get(thread)?.same_as is not none
 }
 
-// A new post has its words, and goes at the end. A title never comes back, so a thread that stands
-// after a change also stood before it, unless it's new.
-fn posts_extend_standing_threads(before: State, after: State) -> Bool {
+// A new post has its words, and goes at the end. A title never comes back, so a thread that has one
+// after a change also had it before, unless it's new.
+fn posts_extend_threads_taking_more(before: State, after: State) -> Bool {
   after.posts.all_changes(before.posts, ((thread, position), old_post, new_post) => {
     if old_post is not none { return true }
-    is_standing(after, thread)
+    has_title(after, thread)
       and not is_duplicate(before, thread)
       and position == before.posts.count_under(thread)
       and new_post?.words is some(:written(_))
   })
 }
 
-fn supports_are_for_standing_threads(before: State, after: State) -> Bool {
+fn supports_are_for_threads_taking_more(before: State, after: State) -> Bool {
   after.supports.all_changes(before.supports, ((_, thread), _, new_support) => {
-    new_support is none or (is_standing(after, thread) and not is_duplicate(after, thread))
+    new_support is none or (has_title(after, thread) and not is_duplicate(after, thread))
   })
 }
 
@@ -325,8 +326,8 @@ fn tallies_only_grow(before: State, after: State, user_id: Str) -> Bool {
 }
 
 // A letter is numbered next, or no page would list it. Cancelling one keeps its date, and is
-// announced in each of its threads that stands, and isn't a duplicate.
-fn letters_stand(before: State, after: State, is_steward: Bool) -> Bool {
+// announced in each of its threads that's neither removed nor a duplicate.
+fn letters_are_not_rewritten(before: State, after: State, is_steward: Bool) -> Bool {
   after.letters.all_changes(before.letters, (number, old_letter, new_letter) => {
     letter = new_letter else return false
     if not is_steward { return false }
@@ -334,7 +335,7 @@ fn letters_stand(before: State, after: State, is_steward: Bool) -> Bool {
     (:sent(contents), :cancelled(_)) = (earlier.body, letter.body) else return false
     letter.day == earlier.day and contents.items.all(item => {
       next = (item.complaint, before.posts.count_under(item.complaint))
-      not is_standing(before, item.complaint)
+      not has_title(before, item.complaint)
         or is_duplicate(before, item.complaint)
         or after.posts.get(next)?.landlord_letter == number
     })

@@ -192,16 +192,17 @@ pub State is saved_state.Stored {
 
     kept_posts = tx.keeps_rule(
       "nobody rewrites a post, and only its writer or a steward removes its words",
-      posts_stand(before, after, tx.user_id, is_steward) and titles_stand(before, after),
+      posts_are_not_rewritten(before, after, tx.user_id, is_steward)
+        and titles_are_not_rewritten(before, after),
     )
     proved require kept_posts
 
-    kept_standing = tx.keeps_rule(
-      "posts and support are only added to a complaint that stands",
-      posts_extend_standing_threads(before, after)
-        and supports_are_for_standing_threads(before, after),
+    kept_adding = tx.keeps_rule(
+      "posts and support are only added to a complaint that's neither removed nor a duplicate",
+      posts_extend_threads_taking_more(before, after)
+        and supports_are_for_threads_taking_more(before, after),
     )
-    proved require kept_standing
+    proved require kept_adding
 
     kept_threads = tx.keeps_rule(
       "a complaint keeps its topic, and only a post that says so changes how it stands",
@@ -232,7 +233,7 @@ pub State is saved_state.Stored {
 
     kept_letters = tx.keeps_rule(
       "only a steward records a letter, and it only changes if one cancels it for all to see",
-      letters_stand(before, after, is_steward),
+      letters_are_not_rewritten(before, after, is_steward),
     )
     proved require kept_letters
 

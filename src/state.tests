@@ -406,27 +406,28 @@ fn remove_opening(edit db: State, emptied: Post) {
   _ = db.threads.update(1, thread => { thread.title = none })
 }
 
-const standing_rule = "posts and support are only added to a complaint that stands"
+const adding_rule =
+  "posts and support are only added to a complaint that's neither removed nor a duplicate"
 
 test "a complaint that has been removed takes no post and no support" {
   var removed = sample_state()
   remove_opening(edit removed, Post { ..post(0, on_floor_2, 3), words: :withdrawn })
   update = Post { ..post(0, on_floor_2, 3), signature: none }
   expect verdict_from(removed, "bo", :tenant, db => join_in(edit db, "bo", on_floor_2, 3))
-    == standing_rule
-  expect verdict_from(removed, "sam", :steward, db => db.add_post(1, update)) == standing_rule
+    == adding_rule
+  expect verdict_from(removed, "sam", :steward, db => db.add_post(1, update)) == adding_rule
   expect verdict_from(removed, "bo", :tenant, db => force_support(edit db, "bo", "bo"))
-    == standing_rule
+    == adding_rule
 }
 
 test "a post goes at the end of a thread that exists, and has its words" {
   update = Post { ..post(0, on_floor_2, 3), signature: none }
   for key in [(1, -1), (1, 2), (2, 0)] {
-    expect verdict("sam", :steward, db => db.posts.put(key, update)) == standing_rule
+    expect verdict("sam", :steward, db => db.posts.put(key, update)) == adding_rule
   }
 
   expect verdict("sam", :steward, db => db.add_post(1, Post { ..update, words: :withdrawn }))
-    == standing_rule
+    == adding_rule
 }
 
 const thread_rule =
@@ -741,9 +742,9 @@ test "a duplicate stays one, and takes no post and no support" {
   force_mark(edit marked, 1, 2)
   expect verdict_from(marked, "sam", :steward, db => set_same_as(edit db, 1, each(none, some(3))))
     == duplicates_rule
-  expect verdict_from(marked, "sam", :steward, db => announce(edit db, 1, none)) == standing_rule
+  expect verdict_from(marked, "sam", :steward, db => announce(edit db, 1, none)) == adding_rule
   expect verdict_from(marked, "bo", :tenant, db => force_support(edit db, "bo", "bo"))
-    == standing_rule
+    == adding_rule
 }
 
 test "only marking moves another's support, and none is lost, made up or put under another home" {

@@ -18,7 +18,7 @@ export mutation update(
   status: Status,
   message: Message,
 ) {
-  thread = access.standing_thread(db, access.steward(steward), number)
+  thread = access.thread_taking_more(db, access.steward(steward), number)
   seen.check_unchanged(thread.status)
   new_status = if status == thread.status { none } else { some(status) }
   db.add_post(number, Post {

@@ -27,7 +27,7 @@ export mutation set(user: User, edit db: State, edit tx: Tx, number: Int, is_sup
   if is_supporting {
     if access.bar_to_support(user) is some(reason) { fail calls.forbidden(reason) }
     neighbor = access.neighbor(db, user)
-    _ = access.standing_thread(db, neighbor.reader, number)
+    _ = access.thread_taking_more(db, neighbor.reader, number)
     db.give_support(tx, number, neighbor.household_id)
   } else {
     _ = access.thread(db, access.reader(db, user), number)

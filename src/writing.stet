@@ -58,7 +58,7 @@ export mutation reply(
   }
 
   writer = access.neighbor(db, user)
-  thread = access.standing_thread(db, writer.reader, number)
+  thread = access.thread_taking_more(db, writer.reader, number)
   day = zone.to_local(tx.now).date
   daily_limits.count_reply(edit db, tx, day)
   signature = sign(edit db, tx, writer, number, seen, facts)

@@ -10,7 +10,7 @@ import ../../src/tower { Outline }
 import ./board_guide { BoardGuide }
 import ./byline_mark { BylineMark }
 import ./layout { Shell }
-import ./status { DeadlineFacts, Standing }
+import ./status { ComplaintBadge, DeadlineFacts }
 
 view BoardScreen(
   edit shelf: Shelf = :unresolved,
@@ -136,7 +136,7 @@ view ComplaintRow(complaint: Summary, outline: Outline) {
         " {complaint.excerpt}"
       </p>
       <p class="facts muted">
-        <Standing
+        <ComplaintBadge
           status={complaint.status}
           same_as={complaint.same_as}
           is_removed={complaint.title is none}

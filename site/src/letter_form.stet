@@ -10,7 +10,7 @@ import ../../src/drafting { Draft }
 import ../../src/letter_writing { Choice, Subject }
 import ./layout { Field, Shell }
 import ./letter_paper { LetterPaper }
-import ./status { Standing }
+import ./status { ComplaintBadge }
 
 // This doesn't follow the server, so what's recorded is what the steward asked to see.
 data Preview { draft: Draft, letter: LandlordLetter }
@@ -135,7 +135,7 @@ view Complaint(number: Int, subject: Subject) {
   <div class="complaint">
     <h2>{subject.title else removed_title}</h2>
     <p class="facts muted">
-      <Standing
+      <ComplaintBadge
         status={subject.status}
         same_as={subject.same_as}
         is_removed={subject.title is none}

@@ -16,10 +16,20 @@ table tone(status: Status) -> Literal {
 
 pub view StatusBadge(status: Status) { <span class="badge {tone(status)}">{status.label}</span> }
 
-// How a complaint stands, in a list of them.
-pub view Standing(status: Status, same_as: Int?, is_removed: Bool) {
+// A duplicate's badge names its main complaint. Any other that has been removed has no badge.
+pub view ComplaintBadge(
+  status: Status,
+  same_as: Int?,
+  is_removed: Bool,
+  links_to_main: Bool = false,
+) {
   if same_as is some(main) {
-    <span class="badge">"Same as No. {main}"</span>
+    label = Text("Same as No. {main}")
+    if links_to_main {
+      <a class="badge" href="/complaints/{main}">{label}</a>
+    } else {
+      <span class="badge">{label}</span>
+    }
   } else if not is_removed {
     <StatusBadge status={status}/>
   }

@@ -7,7 +7,7 @@ pub view SupportCard(
   total: Int,
   same_as: Int?,
   is_supporting: Bool,
-  is_standing: Bool,
+  takes_more: Bool,
   why_barred: Text?,
 ) {
   <section class="support card stack">
@@ -19,9 +19,9 @@ pub view SupportCard(
         {if total == 1 { " household supports this" } else { " households support this" }}
       </p>
     }
-    if is_standing and not is_supporting and why_barred is some(reason) {
+    if takes_more and not is_supporting and why_barred is some(reason) {
       <small class="muted screen-only">{reason}</small>
-    } else if is_standing or is_supporting {
+    } else if takes_more or is_supporting {
       <button
         class="screen-only"
         class.primary={not is_supporting}

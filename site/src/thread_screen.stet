@@ -14,7 +14,7 @@ import ./duplicate_button { DuplicateButton }
 import ./layout { Shell }
 import ./post_card { PostCard }
 import ./removal_buttons { TakeDownButton, WithdrawButton }
-import ./status { DeadlineFacts, StatusBadge, UpdateButton }
+import ./status { ComplaintBadge, DeadlineFacts, UpdateButton }
 import ./support_card { SupportCard }
 
 view ThreadScreen(number: Int, edit page: Int = 1) at "/complaints/{number}" in Shell {
@@ -25,7 +25,7 @@ view ThreadScreen(number: Int, edit page: Int = 1) at "/complaints/{number}" in 
   live is_supporting = await Server.support.is_mine(number)
   live why_barred = await Server.support.why_barred()
   live me = await Server.account.me()
-  live is_standing = @thread.title is not none and @thread.same_as is none
+  live takes_more = @thread.title is not none and @thread.same_as is none
   var is_replying = false
 
   // Until they ask, nothing tells someone who looks over a reader's shoulder which posts are
@@ -44,10 +44,10 @@ view ThreadScreen(number: Int, edit page: Int = 1) at "/complaints/{number}" in 
         total={@thread.support_total}
         same_as={@thread.same_as}
         is_supporting={@is_supporting}
-        is_standing={@is_standing}
+        takes_more={@takes_more}
         why_barred={@why_barred}
       />
-      if @me.is_steward and @is_standing {
+      if @me.is_steward and @takes_more {
         <UpdateButton number={number} status={@thread.status}/>
         <DuplicateButton number={number}/>
       }
@@ -65,7 +65,7 @@ view ThreadScreen(number: Int, edit page: Int = 1) at "/complaints/{number}" in 
       }
       if @me.is_neighbor {
         <div class="row screen-only">
-          if @is_standing and not @is_replying {
+          if @takes_more and not @is_replying {
             <button on.click={@is_replying = true}>
               <Icon name={icons.reply}/>"Write a reply"
             </button>
@@ -89,11 +89,12 @@ view Heading(number: Int, thread: Discussion, due: Due?) {
   <hgroup>
     <h1>{thread.title else removed_title}</h1>
     <p class="facts">
-      if thread.same_as is some(main) {
-        <a class="badge" href="/complaints/{main}">"Same as No. {main}"</a>
-      } else if thread.title is not none {
-        <StatusBadge status={thread.status}/>
-      }
+      <ComplaintBadge
+        status={thread.status}
+        same_as={thread.same_as}
+        is_removed={thread.title is none}
+        links_to_main
+      />
       <span>"No. {number}"</span>
       <span>{thread.topic.label}</span>
       <DeadlineFacts due={due}/>
