@@ -60,8 +60,12 @@ pub fn board_keeps_secrets(
   proof_only(identical(before, after))
 }
 
-pub fn marks_keep_secrets(edit db: State, user: User, number: Int, swap: Swap) -> ProofOnly<Bool>
-    fails nothing {
+pub fn own_posts_and_support_keep_secrets(
+  edit db: State,
+  user: User,
+  number: Int,
+  swap: Swap,
+) -> ProofOnly<Bool> fails nothing {
   proved require swap.keeps_totals(db)
   claim result
 

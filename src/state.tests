@@ -495,16 +495,17 @@ test "someone who has moved out can't withdraw a post or take back support" {
   })
 }
 
-type Mark = name | request | history | register
+type Trace = name | request | history | register
 
 test "posting or changing support leaves no mark on an account or the register" {
-  (is_post, mark) = (each(true, false), each(Mark.name, Mark.request, Mark.history, Mark.register))
+  (is_post, trace_left) =
+    (each(true, false), each(Trace.name, Trace.request, Trace.history, Trace.register))
   rule = "a change to the board leaves no mark on an account or the register"
   var supported = sample_state()
   force_support(edit supported, "bo", "bo")
   expect rule == verdict_from(supported, "bo", :steward, db => {
     if is_post { join_in(edit db, "bo", on_floor_2, 3) } else { db.remove_support("bo", 1) }
-    match mark {
+    match trace_left {
       :name => db.names.put("bo", "Bo, who has written")
       :request => db.requests.put("bo", "202")
       :history => add_to_history(edit db)

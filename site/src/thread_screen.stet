@@ -30,14 +30,20 @@ view ThreadScreen(number: Int, edit page: Int = 1) at "/complaints/{number}" in 
 
   // Until they ask, nothing tells someone who looks over a reader's shoulder which posts are
   // theirs.
-  var is_marking = false
-  live marked: List<Int> = if @is_marking { @my_positions } else { [] }
+  var shows_mine = false
+  live shown_as_mine: List<Int> = if @shows_mine { @my_positions } else { [] }
 
   <title>{@thread.title else removed_title}</title>
   <a class="back" href="/"><Icon name={icons.arrow_left}/>"The board"</a>
   <Heading number={number} thread={@thread} due={@due}/>
   <div class="thread with-aside">
-    <Posts number={number} posts={@thread.posts[..1]} outline={@outline} marked={@marked} me={@me}/>
+    <Posts
+      number={number}
+      posts={@thread.posts[..1]}
+      outline={@outline}
+      shown_as_mine={@shown_as_mine}
+      me={@me}
+    />
     <aside class="stack">
       <SupportCard
         number={number}
@@ -57,7 +63,7 @@ view ThreadScreen(number: Int, edit page: Int = 1) at "/complaints/{number}" in 
         number={number}
         posts={@thread.posts[1..]}
         outline={@outline}
-        marked={@marked}
+        shown_as_mine={@shown_as_mine}
         me={@me}
       />
       if @thread.page_count > 1 {
@@ -70,7 +76,7 @@ view ThreadScreen(number: Int, edit page: Int = 1) at "/complaints/{number}" in 
               <Icon name={icons.reply}/>"Write a reply"
             </button>
           }
-          <MarkingSwitch is_on={edit @is_marking} count={@marked.size}/>
+          <MyPostsSwitch is_on={edit @shows_mine} count={@shown_as_mine.size}/>
         </div>
       }
     </div>
@@ -102,11 +108,11 @@ view Heading(number: Int, thread: Discussion, due: Due?) {
   </hgroup>
 }
 
-view Posts(number: Int, posts: [ShownPost], outline: Outline, marked: [Int], me: Me) {
+view Posts(number: Int, posts: [ShownPost], outline: Outline, shown_as_mine: [Int], me: Me) {
   for post in posts {
     has_words = post.words is :written(_)
     <PostCard post={post} outline={outline}>
-      if marked.has(post.position) {
+      if shown_as_mine.has(post.position) {
         <span class="badge primary yours">"Yours"</span>
         if has_words {
           <WithdrawButton number={number} position={post.position}/>
@@ -119,7 +125,7 @@ view Posts(number: Int, posts: [ShownPost], outline: Outline, marked: [Int], me:
   }
 }
 
-view MarkingSwitch(edit is_on: Bool, count: Int) {
+view MyPostsSwitch(edit is_on: Bool, count: Int) {
   <small class="muted end" role="status">
     if @is_on { "You have {count.with_noun("post", "posts")} here." }
   </small>
