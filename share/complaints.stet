@@ -23,6 +23,10 @@ pub fn Words.text(self) -> Text {
 // What's shown in place of the title of a complaint whose first post has gone.
 pub const removed_title = "A complaint that was removed"
 
+// The page shows this in place of the button, and the server gives it if a steward presses anyway.
+pub const why_stewards_add_no_support =
+  "A steward can't add support, since watching the total could show them who else has."
+
 pub table Topic | label: Str {
   heating       | "Heating"
   water         | "Water and damp"

@@ -1,6 +1,7 @@
 // Who may see and do what. Queries and mutations start here, and don't test the user themselves.
 import calls { CallError }
 import server/backend { Staff, User }
+import ../share/complaints
 import ../share/places { Place }
 import ./roles { Role }
 import ./rows { Post, Thread }
@@ -46,6 +47,14 @@ pub fn neighbor(db: State, user: User) -> Neighbor {
   }
 }
 
+// A neighbor who may add support, which a steward may not. A press that doesn't raise a total shows
+// that the household has pressed already, and a steward can put their own account in any household,
+// or anyone in theirs.
+pub fn supporter(db: State, user: User) -> Neighbor {
+  if is_steward(user) { fail calls.forbidden(complaints.why_stewards_add_no_support) }
+  neighbor(db, user)
+}
+
 pub fn thread(db: State, _reader: Reader, number: Int) -> Thread {
   db.threads.get(number) else fail calls.not_found("There's no complaint with that number.")
 }
@@ -62,13 +71,6 @@ pub fn thread_taking_more(db: State, reader: Reader, number: Int) -> Thread {
   }
 
   found
-}
-
-// A press that doesn't raise a total shows that the household has pressed already. A steward can
-// put their own account in any household, or anyone in theirs, and so find every supporter.
-pub fn bar_to_support(user: User) -> Text? {
-  if not is_steward(user) { return none }
-  "A steward can't add support, since watching the total could show them who else has."
 }
 
 pub fn post(db: State, _reader: Reader, number: Int, position: Int) -> Post {

@@ -76,15 +76,6 @@ pub fn own_posts_and_support_keep_secrets(
   proof_only(identical(before, after))
 }
 
-pub fn bar_keeps_secrets(edit db: State, user: User, swap: Swap) -> ProofOnly<Bool> fails nothing {
-  claim result
-
-  before = outcome(() => support.why_barred(user, db))
-  db.swap_secrets(swap)
-  after = outcome(() => support.why_barred(user, db))
-  proof_only(identical(before, after))
-}
-
 pub fn warning_keeps_secrets(
   edit db: State,
   user: User,
@@ -253,7 +244,6 @@ pub fn outsiders_are_refused(
     and outcome(() => removal.mine(user, db, number)) is :refused(_)
     and outcome(() => removal.would_expose(user, db, number, position)) is :refused(_)
     and outcome(() => support.is_mine(user, db, number)) is :refused(_)
-    and outcome(() => support.why_barred(user, db)) is :refused(_)
     and outcome(() => desk.open(user, db, thread)) is :refused(_)
     and outcome(() => deadlines.read(user, db, now, zone, number)) is :refused(_)
     and outcome(() => letters.read(user, db, number)) is :refused(_)

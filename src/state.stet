@@ -178,11 +178,11 @@ pub State is saved_state.Stored {
     )
     proved require kept_once
 
-    kept_probes = tx.keeps_rule(
+    kept_no_steward_support = tx.keeps_rule(
       "a steward never adds support",
       not is_steward or adds_no_support(before, after),
     )
-    proved require kept_probes
+    proved require kept_no_steward_support
 
     kept_updates = tx.keeps_rule(
       "only a steward posts an update or closes a complaint",

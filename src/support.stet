@@ -1,5 +1,4 @@
 // Adding a household's weight to a complaint. Others are only ever shown the number of households.
-import calls
 import server/backend { Tx, User }
 import ./access
 import ./state { State }
@@ -7,12 +6,6 @@ import ./state { State }
 // This says nothing of housemates, whose support is their own business.
 export query is_mine(user: User, db: State, number: Int) -> Bool {
   db.is_supported_by(access.reader(db, user), state.main_of(db.threads, number))
-}
-
-// Why the user can't add support as other neighbors can, if that's so.
-export query why_barred(user: User, db: State) -> Text? {
-  _ = access.reader(db, user)
-  access.bar_to_support(user)
 }
 
 // It takes the new value and doesn't toggle, since the screen may be out of date.
@@ -25,8 +18,7 @@ export mutation set(user: User, edit db: State, edit tx: Tx, number: Int, is_sup
   }
 
   if is_supporting {
-    if access.bar_to_support(user) is some(reason) { fail calls.forbidden(reason) }
-    neighbor = access.neighbor(db, user)
+    neighbor = access.supporter(db, user)
     _ = access.thread_taking_more(db, neighbor.reader, number)
     db.give_support(tx, number, neighbor.household_id)
   } else {

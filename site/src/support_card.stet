@@ -1,5 +1,6 @@
 // How many households are behind a complaint, and the button to join them.
 import icons { Icon }
+import ../../share/complaints { why_stewards_add_no_support }
 import ../../src/support
 
 pub view SupportCard(
@@ -8,7 +9,7 @@ pub view SupportCard(
   same_as: Int?,
   is_supporting: Bool,
   takes_more: Bool,
-  why_barred: Text?,
+  is_steward: Bool,
 ) {
   <section class="support card stack">
     if same_as is some(main) {
@@ -19,8 +20,8 @@ pub view SupportCard(
         {if total == 1 { " household supports this" } else { " households support this" }}
       </p>
     }
-    if takes_more and not is_supporting and why_barred is some(reason) {
-      <small class="muted screen-only">{reason}</small>
+    if takes_more and not is_supporting and is_steward {
+      <small class="muted screen-only">{why_stewards_add_no_support}</small>
     } else if takes_more or is_supporting {
       <button
         class="screen-only"

@@ -23,7 +23,6 @@ view ThreadScreen(number: Int, edit page: Int = 1) at "/complaints/{number}" in 
   live outline = await Server.tower.outline()
   live my_positions = await Server.removal.mine(number)
   live is_supporting = await Server.support.is_mine(number)
-  live why_barred = await Server.support.why_barred()
   live me = await Server.account.me()
   live takes_more = @thread.title is not none and @thread.same_as is none
   var is_replying = false
@@ -51,7 +50,7 @@ view ThreadScreen(number: Int, edit page: Int = 1) at "/complaints/{number}" in 
         same_as={@thread.same_as}
         is_supporting={@is_supporting}
         takes_more={@takes_more}
-        why_barred={@why_barred}
+        is_steward={@me.is_steward}
       />
       if @me.is_steward and @takes_more {
         <UpdateButton number={number} status={@thread.status}/>
