@@ -1,28 +1,27 @@
-// The rules that every change has to follow, whichever mutation made it. `State.rules` lists them.
+// The rules that every change has to follow, whichever mutation made it. `State.rules` lists them,
+// and state.tests breaks them, under the same headings as here.
 part of state
+
+// ## Accounts
+
+fn sets_only_own_name(before: State, after: State, user_id: Str) -> Bool {
+  after.names.all_changes(before.names, (member_id, _, _) => member_id == user_id)
+}
+
+// A steward can also remove a request, by letting someone in or turning them away.
+fn asks_only_for_self(before: State, after: State, user_id: Str, is_steward: Bool) -> Bool {
+  after.requests.all_changes(before.requests, (member_id, _, request) => {
+    member_id == user_id or (is_steward and request is none)
+  })
+}
+
+// ## The register
 
 // Whether the households, who is in them, and what's agreed are all as they were.
 fn is_register_unchanged(before: State, after: State) -> Bool {
   before.agreement() == after.agreement()
     and after.households.all_changes(before.households, (_, _, _) => false)
     and after.residents.all_changes(before.residents, (_, _, _) => false)
-}
-
-// Whether the posts, the support, and who is behind them are all as they were.
-fn is_board_unchanged(before: State, after: State) -> Bool {
-  after.threads.all_changes(before.threads, (_, _, _) => false)
-    and after.posts.all_changes(before.posts, (_, _, _) => false)
-    and after.aliases.all_changes(before.aliases, (_, _, _) => false)
-    and after.holders.all_changes(before.holders, (_, _, _) => false)
-    and after.supports.all_changes(before.supports, (_, _, _) => false)
-    and after.supporter_counts.all_changes(before.supporter_counts, (_, _, _) => false)
-}
-
-// Whether people's names, their requests and the register's history are all as they were.
-fn are_records_unchanged(before: State, after: State) -> Bool {
-  after.names.all_changes(before.names, (_, _, _) => false)
-    and after.requests.all_changes(before.requests, (_, _, _) => false)
-    and after.history.all_changes(before.history, (_, _, _) => false)
 }
 
 // Only a steward adds a line, with the true time. It's numbered next, or no page would list it.
@@ -72,6 +71,8 @@ fn leavers_lose_the_board(
     member.role < Role.steward.rank() or member.disabled
   })
 }
+
+// ## Bylines and aliases
 
 // Each new post's byline is part of what its alias has shown, and enough households fit all of
 // that.
@@ -131,6 +132,8 @@ fn posts_are_honest(before: State, after: State, user_id: Str) -> Bool {
   })
 }
 
+// ## Support
+
 // Support is counted under its supporter's apartment, or along with a housemate's. Once given, it's
 // only ever moved from a duplicate to its main complaint.
 fn supports_are_own(before: State, after: State, user_id: Str) -> Bool {
@@ -173,18 +176,6 @@ fn carried_to(before: State, after: State, supporter: Str, main: Int) -> Support
   before.supports.get((supporter, duplicate))
 }
 
-// A complaint's total is its number of rows in `supporter_counts`, whose key is the apartment.
-fn is_support_counted(before: State, after: State) -> Bool {
-  after.supports.totals_match(
-    before.supports,
-    key: support => (support.thread, copy support.counted_under),
-    amount: _ => 1,
-    totals: after.supporter_counts,
-    totals_before: before.supporter_counts,
-    total: count => count,
-  )
-}
-
 // Wherever they've moved, a press adds nothing if someone in the same household supports already.
 fn housemates_count_once(before: State, after: State) -> Bool {
   after.supports.all_changes(before.supports, ((supporter, thread), _, new_support) => {
@@ -204,6 +195,20 @@ fn adds_no_support(before: State, after: State) -> Bool {
     new_support is none or carried_to(before, after, supporter, thread) is not none
   })
 }
+
+// A complaint's total is its number of rows in `supporter_counts`, whose key is the apartment.
+fn is_support_counted(before: State, after: State) -> Bool {
+  after.supports.totals_match(
+    before.supports,
+    key: support => (support.thread, copy support.counted_under),
+    amount: _ => 1,
+    totals: after.supporter_counts,
+    totals_before: before.supporter_counts,
+    total: count => count,
+  )
+}
+
+// ## Posts and complaints
 
 // Every new post is signed with an alias, and no complaint is given any status but open.
 fn speaks_only_as_neighbor(before: State, after: State) -> Bool {
@@ -251,10 +256,6 @@ fn has_title(state: State, thread: Int) -> Bool {
   state.threads.get(thread) is some(found) and found.title is not none
 }
 
-fn is_duplicate(state: State, thread: Int) -> Bool {
-  state.threads.get(thread)?.same_as is not none
-}
-
 // A new post has its words, and goes at the end. A title never comes back, so a thread that has one
 // after a change also had it before, unless it's new.
 fn posts_extend_threads_taking_more(before: State, after: State) -> Bool {
@@ -297,6 +298,27 @@ fn statuses_are_as_posted(before: State, after: State) -> Bool {
   })
 }
 
+// ## Any change to the board
+
+// Whether the posts, the support, and who is behind them are all as they were.
+fn is_board_unchanged(before: State, after: State) -> Bool {
+  after.threads.all_changes(before.threads, (_, _, _) => false)
+    and after.posts.all_changes(before.posts, (_, _, _) => false)
+    and after.aliases.all_changes(before.aliases, (_, _, _) => false)
+    and after.holders.all_changes(before.holders, (_, _, _) => false)
+    and after.supports.all_changes(before.supports, (_, _, _) => false)
+    and after.supporter_counts.all_changes(before.supporter_counts, (_, _, _) => false)
+}
+
+// Whether people's names, their requests and the register's history are all as they were.
+fn are_records_unchanged(before: State, after: State) -> Bool {
+  after.names.all_changes(before.names, (_, _, _) => false)
+    and after.requests.all_changes(before.requests, (_, _, _) => false)
+    and after.history.all_changes(before.history, (_, _, _) => false)
+}
+
+// ## Daily limits
+
 // A neighbor's post comes by itself, and adds one to their tally for the day that it shows.
 fn posts_are_within_limits(before: State, after: State, user_id: Str) -> Bool {
   after.posts.all_changes(before.posts, ((thread, _), old_post, new_post) => {
@@ -324,6 +346,8 @@ fn tallies_only_grow(before: State, after: State, user_id: Str) -> Bool {
       and tally.replies >= earlier.replies
   })
 }
+
+// ## Letters and deadlines
 
 // A letter is numbered next, or no page would list it. Cancelling one keeps its date, and is
 // announced in each of its threads that's neither removed nor a duplicate.
@@ -373,6 +397,12 @@ fn is_newly_set(before: State, after: State, deadline: Deadline) -> Bool {
   letter = after.letters.get(deadline.letter) else return false
   :sent(contents) = letter.body else return false
   not before.letters.has(deadline.letter) and contents.deadline == deadline.day
+}
+
+// ## Duplicates
+
+fn is_duplicate(state: State, thread: Int) -> Bool {
+  state.threads.get(thread)?.same_as is not none
 }
 
 // The main complaint, if this is the change that marks a thread as a duplicate.

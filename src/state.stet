@@ -79,13 +79,13 @@ pub State is saved_state.Stored {
   staff_role = Role.steward.rank()  // The lowest rank for an export that takes `Staff`.
 
   // This runs after every change, whichever mutation, job or sign-up made it. If a rule is broken,
-  // nothing is saved.
+  // nothing is saved. rules.stet spells each one out, under the same headings.
   fn rules(before: State, after: State, edit tx: saved_state.Tx) {
     // A new table won't compile until it's listed here.
     State {
-      names,
-      requests,
-      history,
+      names: _,
+      requests: _,
+      history: _,
       posts: _,
       threads: _,
       agreed_households: _,
@@ -102,23 +102,28 @@ pub State is saved_state.Stored {
 
     is_steward = tx.role >= Role.steward.rank()
 
-    only_own_name = names.all_changes(before.names, (member_id, _, _) => member_id == tx.user_id)
-    kept_name = tx.keeps_rule("nobody sets someone else's name", only_own_name)
-    proved require kept_name
+    // ## Accounts
 
-    only_own_request = requests.all_changes(before.requests, (member_id, _, request) => {
-      member_id == tx.user_id or (is_steward and request is none)
-    })
+    kept_own_name = tx.keeps_rule(
+      "nobody sets someone else's name",
+      sets_only_own_name(before, after, tx.user_id),
+    )
+    proved require kept_own_name
 
-    kept_request = tx.keeps_rule("nobody asks to be let in for someone else", only_own_request)
-    proved require kept_request
+    kept_own_request = tx.keeps_rule(
+      "nobody asks to be let in for someone else",
+      asks_only_for_self(before, after, tx.user_id, is_steward),
+    )
+    proved require kept_own_request
+
+    // ## The register
 
     is_same_register = is_register_unchanged(before, after)
     kept_register =
       tx.keeps_rule("only a steward changes the register", is_steward or is_same_register)
     proved require kept_register
 
-    is_recorded = is_same_register or history.size() > before.history.size()
+    is_recorded = is_same_register or after.history.size() > before.history.size()
     kept_history = tx.keeps_rule(
       "every change to the register is added to its history, and stays there",
       is_recorded and history_only_grows(before, after, tx.now, is_steward),
@@ -142,6 +147,8 @@ pub State is saved_state.Stored {
       leavers_lose_the_board(before, after, tx.members, tx.user_id),
     )
 
+    // ## Bylines and aliases
+
     kept_cover = tx.keeps_rule(
       "an alias's bylines, taken together, fit enough households when posted",
       has_enough_cover(before, after) and aliases_forget_nothing(before, after),
@@ -154,17 +161,20 @@ pub State is saved_state.Stored {
     )
     proved require kept_aliases
 
-    kept_names = tx.keeps_rule(
+    kept_alias_names = tx.keeps_rule(
       "an alias is named after its first post, and keeps that name",
       aliases_keep_their_names(before, after),
     )
-    proved require kept_names
+    proved require kept_alias_names
 
     kept_honest = tx.keeps_rule(
       "a neighbor posts under their own alias, with a byline that's true",
       posts_are_honest(before, after, tx.user_id),
     )
     proved require kept_honest
+
+    // ## Support
+    // More about it is under "Posts and complaints", under "Duplicates", and in `invariants`.
 
     kept_own_support = tx.keeps_rule(
       "a neighbor gives only their own support, from their own household",
@@ -183,6 +193,8 @@ pub State is saved_state.Stored {
       not is_steward or adds_no_support(before, after),
     )
     proved require kept_no_steward_support
+
+    // ## Posts and complaints
 
     kept_updates = tx.keeps_rule(
       "only a steward posts an update or closes a complaint",
@@ -210,6 +222,8 @@ pub State is saved_state.Stored {
     )
     proved require kept_threads
 
+    // ## Any change to the board
+
     is_same_board = is_board_unchanged(before, after)
     kept_out = tx.keeps_rule(
       "only a neighbor or a steward changes anything on the board",
@@ -224,6 +238,8 @@ pub State is saved_state.Stored {
     )
     proved require kept_unmarked
 
+    // ## Daily limits
+
     kept_limits = tx.keeps_rule(
       "no account posts more than 10 complaints or 100 replies in a day",
       posts_are_within_limits(before, after, tx.user_id)
@@ -231,23 +247,27 @@ pub State is saved_state.Stored {
     )
     proved require kept_limits
 
+    // ## Letters and deadlines
+
     kept_letters = tx.keeps_rule(
       "only a steward records a letter, and it only changes if one cancels it for all to see",
       letters_are_not_rewritten(before, after, is_steward),
     )
     proved require kept_letters
 
-    kept_totals = tx.keeps_rule(
+    kept_letter_totals = tx.keeps_rule(
       "a letter only shows a total of support that's true, and is at least the agreed number",
       letters_hide_small_totals(before, after),
     )
-    proved require kept_totals
+    proved require kept_letter_totals
 
     kept_deadlines = tx.keeps_rule(
       "only a new letter gives a deadline, and it lasts until that's cancelled or the complaint is fixed",
       deadlines_follow_letters(before, after),
     )
     proved require kept_deadlines
+
+    // ## Duplicates
 
     kept_duplicates = tx.keeps_rule(
       "only a steward marks a duplicate, for good, and both threads show it",
@@ -284,11 +304,11 @@ pub State is saved_state.Stored {
     kept_numbers = checks.keeps_rule("aliases are numbered from 0, with no gaps", is_numbered)
     proved require kept_numbers
 
-    kept_support = checks.keeps_rule(
+    kept_counts = checks.keeps_rule(
       "a household counts once, and only while it supports",
       is_support_counted(before, after),
     )
-    proved require kept_support
+    proved require kept_counts
   }
 }
 

@@ -1,5 +1,5 @@
 // These tests break each rule in `State.rules` on purpose. The mutations never do, so nothing else
-// would notice if a rule were weakened or removed.
+// would notice if a rule were weakened or removed. They have the same headings as rules.stet.
 
 import ../share/complaints { Status, Title, Words }
 import ../share/landlord_letters { Contents, Item }
@@ -62,11 +62,21 @@ fn verdict_from(before: State, user_id: Str, role: Role, make_edit: fn(edit Stat
 
 const allowed = "allowed"
 
+// ## Accounts
+
 test "nobody sets someone else's name" {
   expect verdict("ann", db => db.names.put("ann", "Ann")) == allowed
   expect verdict("bo", each(Role.tenant, Role.steward), db => db.names.put("ann", "Ann"))
     == "nobody sets someone else's name"
 }
+
+test "nobody asks to be let in for someone else" {
+  expect verdict("ann", db => db.requests.put("ann", "101")) == allowed
+  expect verdict("sam", each(Role.tenant, Role.steward), db => db.requests.put("ann", "101"))
+    == "nobody asks to be let in for someone else"
+}
+
+// ## The register
 
 // Like `verdict`, but adds a line to the register's history as well.
 fn verdict_on_record(role: Role, make_edit: fn(edit State)) -> Text {
@@ -169,18 +179,14 @@ test "a line of history is a steward's, has the true time, and is numbered next"
   expect verdict("sam", role, db => db.history.put(number, line)) == history_rule
 }
 
-test "nobody asks to be let in for someone else" {
-  expect verdict("ann", db => db.requests.put("ann", "101")) == allowed
-  expect verdict("sam", each(Role.tenant, Role.steward), db => db.requests.put("ann", "101"))
-    == "nobody asks to be let in for someone else"
-}
-
 test "every neighbor's household is in the register" {
   rule = "every neighbor's household is in the register"
   homeless = Resident { household_id: "9", since: 1 }
   expect verdict_on_record(:steward, db => db.households.remove("bo")) == rule
   expect verdict_on_record(:steward, db => db.residents.put("ann", homeless)) == rule
 }
+
+// ## Bylines and aliases
 
 // Adds a reply to thread 1 under a new alias, with none of the mutations' checks.
 fn join_in(edit db: State, user_id: Str, byline: Byline, households: Size) {
@@ -281,18 +287,7 @@ test "an alias is named after its first post, and keeps that name" {
   }
 }
 
-const posts_rule = "nobody rewrites a post, and only its writer or a steward removes its words"
-
-test "nobody rewrites a post" {
-  (user_id, role) = each(("ann", Role.tenant), ("sam", Role.steward))
-  title: Title? = each(none, some("All is well"))
-  reworded = Post { ..post(0, on_floor_2, 3), words: :written("It's fine.") }
-  expect verdict(user_id, role, db => db.posts.remove((1, 0))) == posts_rule
-  expect verdict(user_id, role, db => db.posts.put((1, 0), reworded)) == posts_rule
-  expect posts_rule == verdict(user_id, role, db => {
-    _ = db.threads.update(1, thread => { thread.title = title })
-  })
-}
+// ## Support
 
 // Records support for thread 1, with none of the mutation's checks.
 fn force_support(edit db: State, supporter: Str, household_id: Str) {
@@ -371,6 +366,8 @@ test "a household counts only while someone in it supports" {
   })
 }
 
+// ## Posts and complaints
+
 test "only a steward posts an update or closes a complaint" {
   update = Post { ..post(0, on_floor_2, 3), signature: none }
   (role, expected) = each(
@@ -382,6 +379,19 @@ test "only a steward posts an update or closes a complaint" {
     == verdict("ann", role, db => db.add_post(1, Post { ..update, new_status: Status.fixed }))
   expect verdict("ann", db => set_status(edit db, :fixed))
     == "only a steward posts an update or closes a complaint"
+}
+
+const posts_rule = "nobody rewrites a post, and only its writer or a steward removes its words"
+
+test "nobody rewrites a post" {
+  (user_id, role) = each(("ann", Role.tenant), ("sam", Role.steward))
+  title: Title? = each(none, some("All is well"))
+  reworded = Post { ..post(0, on_floor_2, 3), words: :written("It's fine.") }
+  expect verdict(user_id, role, db => db.posts.remove((1, 0))) == posts_rule
+  expect verdict(user_id, role, db => db.posts.put((1, 0), reworded)) == posts_rule
+  expect posts_rule == verdict(user_id, role, db => {
+    _ = db.threads.update(1, thread => { thread.title = title })
+  })
 }
 
 test "only its writer withdraws a post, only a steward takes one down, and its byline stays" {
@@ -482,6 +492,8 @@ fn add_bos_opening(edit db: State) {
   db.tallies.put(("bo", some_day), Tally { complaints: 1 })
 }
 
+// ## Any change to the board
+
 test "someone who has moved out can't withdraw a post or take back support" {
   var left = sample_state()
   force_support(edit left, "ann", "ann")
@@ -516,6 +528,8 @@ test "posting or changing support leaves no mark on an account or the register" 
     }
   })
 }
+
+// ## Daily limits
 
 const limits_rule = "no account posts more than 10 complaints or 100 replies in a day"
 
@@ -577,6 +591,8 @@ test "a tally only changes when its own account posts, and never goes down" {
     if tally is some(changed) { db.tallies.put((id, other_day), changed) }
   })
 }
+
+// ## Letters and deadlines
 
 fn day(number: Int) -> time.Date { some_day.plus_days(number) else never }
 
@@ -682,6 +698,8 @@ test "a steward cancels a letter for good, and for all to see" {
     expect verdict_from(sent, "sam", :steward, db => cancel_letter(edit db, again)) == letters_rule
   }
 }
+
+// ## Duplicates
 
 // Bo has begun thread 2 as well.
 fn state_with_two() -> State {
