@@ -1,11 +1,10 @@
 // How a steward marks a complaint as the same as another, which is then the main one.
 import calls
-import time
 import server/backend { ServerZone, Staff, Tx }
 import ../share/complaints { Marking, Message, Title }
 import ./access
 import ./access { Reader }
-import ./rows { Post, Thread }
+import ./rows { Thread, stewards_update }
 import ./state { State }
 
 // The main complaint's title, for the steward to confirm. It's refused if marking would be.
@@ -26,9 +25,10 @@ export mutation mark(
   check_pair(db, access.steward(steward), number, main)
   db.carry_support(number, main)
   day = zone.to_local(tx.now).date
-  db.add_post(number, update(day, :same_as(main)))
+  (in_duplicate, in_main) = (Marking.same_as(main), Marking.repeated_by(number))
+  db.add_post(number, stewards_update(day, message_about(in_duplicate), marking: in_duplicate))
   _ = db.threads.update(number, thread => { thread.same_as = main })
-  db.add_post(main, update(day, :repeated_by(number)))
+  db.add_post(main, stewards_update(day, message_about(in_main), marking: in_main))
 }
 
 fn check_pair(db: State, steward: Reader, number: Int, main: Int) {
@@ -53,13 +53,11 @@ fn unresolved(db: State, steward: Reader, number: Int) -> Thread {
 }
 
 // It gives no title, since that has to go if its writer withdraws it.
-fn update(day: time.Date, marking: Marking) -> Post {
-  message: Message = match marking {
+fn message_about(marking: Marking) -> Message {
+  match marking {
     :same_as(main) =>
       "This has been marked as the same as No. {main}, and its support counts there."
     :repeated_by(duplicate) =>
       "No. {duplicate} has been marked as the same as this, and its support counts here."
   }
-
-  Post { day, signature: none, new_status: none, words: :written(message), marking }
 }

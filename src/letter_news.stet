@@ -1,29 +1,36 @@
 // Tells each of a letter's complaints that the letter has been sent or cancelled.
 import time
 import zone as zones
-import ../share/complaints { Status, Words }
+import ../share/complaints { Message, Reason, Status }
 import ../share/landlord_letters { Contents, Item }
-import ./rows { Deadline, Post, Thread }
+import ./rows { Deadline, Post, Thread, stewards_update }
 import ./state { State }
 
-pub type News = sent(Deadline) | cancelled(letter: Int)
+pub type News = sent(Deadline) | cancelled(letter: Int, reason: Reason)
 
-// Each complaint gets the update once, unless it's removed or a duplicate. Nothing else is touched.
-pub fn announce(edit db: State, contents: Contents, news: News, update: Post) {
-  claim have_heard(old db, db, contents.items, news, update)
-
-  for done, item in contents.items {
-    invariant have_heard(old db, db, contents.items[..done], news, update)
-
-    // A letter lists no complaint twice.
-    prove is_untouched(old db, db, item.complaint)
-    tell(edit db, item.complaint, news, update)
+fn News.letter(self) -> Int {
+  match self {
+    :sent(deadline) => deadline.letter
+    :cancelled(letter, _) => letter
   }
 }
 
-fn tell(edit db: State, number: Int, news: News, update: Post) {
+// Each complaint gets one update, unless it's removed or a duplicate. Nothing else is touched.
+pub fn announce(edit db: State, contents: Contents, news: News, day: time.Date) {
+  claim have_heard(old db, db, contents.items, news, day)
+
+  for done, item in contents.items {
+    invariant have_heard(old db, db, contents.items[..done], news, day)
+
+    // A letter lists no complaint twice.
+    prove is_untouched(old db, db, item.complaint)
+    tell(edit db, item.complaint, news, day)
+  }
+}
+
+fn tell(edit db: State, number: Int, news: News, day: time.Date) {
   claim if (old db).threads.row(number)?.takes_more() == true {
-    has_heard(old db, db, number, news, update)
+    has_heard(old db, db, number, news, day)
   } else {
     is_untouched(old db, db, number)
   }
@@ -33,36 +40,51 @@ fn tell(edit db: State, number: Int, news: News, update: Post) {
   thread = db.threads.get(number) else panic("a thread stays, even once it's removed")
   if not thread.takes_more() { return }
   is_raising = news is :sent(_) and thread.status is not :raised
-  db.add_post(number, Post {
-    ..update,
+  update = stewards_update(
+    day,
+    message_about(news, thread),
     new_status: if is_raising { Status.raised } else { none },
-    words: words_for(thread, news, update.words),
-  })
+    landlord_letter: news.letter(),
+  )
 
+  db.add_post(number, update)
   _ = db.threads.update(number, told => match news {
     :sent(deadline) => told.deadlines.push(deadline)
-    :cancelled(letter) => told.deadlines.retain(it => it.letter != letter)
+    :cancelled(letter, _) => told.deadlines.retain(it => it.letter != letter)
   })
 }
 
-// Otherwise a reminder's update would seem to contradict the top of its thread.
-fn words_for(thread: Thread, news: News, words: Words) -> Words {
-  if news is :sent(deadline) and thread.deadline() is some(kept) and kept < deadline.day {
-    return :written("{words.text()} The earlier deadline of {spelled(kept)} still stands.")
+// A reminder mentions a deadline that it leaves in force, or it would seem to contradict the top of
+// its thread.
+fn message_about(news: News, thread: Thread) -> Message {
+  text: Text = match news {
+    :sent(Deadline { letter, day }) => {
+      reminder: Text = if thread.deadline() is some(kept) and kept < day {
+        " The earlier deadline of {spelled(kept)} still stands."
+      } else {
+        ""
+      }
+
+      "Letter {letter} has been sent to the landlord, with a deadline of {spelled(day)}.{reminder}"
+    }
+    :cancelled(letter, reason) => "Letter {letter} has been cancelled: {reason}"
   }
 
-  words
+  // The prover can't show that this is a `Message`, so that's tested as it runs. It can't fail,
+  // since the text has fixed words, and its only long part is a reason of up to 200 characters.
+  // allow(slow-guard): a text this short is quick to test.
+  text
 }
 
-pub fn spelled(day: time.Date) -> Text { zones.format("%b %-d, %Y", day.start_of_day()) }
+fn spelled(day: time.Date) -> Text { zones.format("%b %-d, %Y", day.start_of_day()) }
 
 // ## What the rules in state.stet are proved from
 
-spec fn have_heard(before: State, after: State, items: [Item], news: News, update: Post) -> Bool {
+spec fn have_heard(before: State, after: State, items: [Item], news: News, day: time.Date) -> Bool {
   every number: Int {
     if items.any(it => it.complaint == number)
         and before.threads.row(number)?.takes_more() == true {
-      has_heard(before, after, number, news, update)
+      has_heard(before, after, number, news, day)
     } else {
       is_untouched(before, after, number)
     }
@@ -77,24 +99,26 @@ spec fn is_untouched(before: State, after: State, number: Int) -> Bool {
     }
 }
 
-spec fn has_heard(before: State, after: State, number: Int, news: News, update: Post) -> Bool {
+spec fn has_heard(before: State, after: State, number: Int, news: News, day: time.Date) -> Bool {
   end = before.posts.count_in(:under(number))
   if not (0 <= end <= Int.max_value()) { return false }
   earlier = before.threads.row(number) else return false
   thread = after.threads.row(number) else return false
   post = after.posts.row((number, end)) else return false
-  post == Post { ..update, new_status: post.new_status, words: post.words }
-    and (post.words == update.words or post.words is :written(_))
+  post == Post {
+    day,
+    signature: none,
+    new_status: post.new_status,
+    words: post.words,
+    landlord_letter: news.letter(),
+  }
+    and post.words is :written(_)
     and before.posts.row((number, end)) is none
     and (every at: Int {
       at == end or identical(after.posts.row((number, at)), before.posts.row((number, at)))
     })
-    and thread == Thread {
-      ..earlier,
-      status: thread.status,
-      active_on: update.day,
-      deadlines: thread.deadlines,
-    }
+    and thread
+      == Thread { ..earlier, status: thread.status, active_on: day, deadlines: thread.deadlines }
     and thread.status == (post.new_status else earlier.status)
     and follows(earlier, thread, news)
 }
@@ -103,7 +127,7 @@ spec fn follows(earlier: Thread, thread: Thread, news: News) -> Bool {
   match news {
     :sent(deadline) =>
       thread.status is :raised and thread.deadlines == earlier.deadlines + [deadline]
-    :cancelled(letter) => thread.status == earlier.status
+    :cancelled(letter, _) => thread.status == earlier.status
       and if thread.status is :fixed {
         thread.deadlines.is_empty()
       } else {

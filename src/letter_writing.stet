@@ -1,15 +1,14 @@
 // How a steward writes to the landlord. The app mails nothing, and only keeps the record.
 import calls
 import calls { Seen }
-import time
 import server/backend { Now, ServerZone, Staff, Tx }
-import ../share/complaints { Message, Reason, Status, Topic, Words }
+import ../share/complaints { Reason, Status, Topic, Words }
 import ../share/landlord_letters { LandlordLetter }
 import ./access
 import ./drafting
 import ./drafting { Draft }
 import ./letter_news
-import ./rows { Deadline, Letters, Post, SavedLetter, Thread }
+import ./rows { Deadline, Letters, SavedLetter, Thread }
 import ./state { State }
 
 pub data Choice { key number: Int, title: Text }
@@ -109,9 +108,7 @@ export mutation record(
 
   contents = letter.body.contents() else panic("a new letter has its contents")
   deadline = Deadline { letter: letter.number, day: contents.deadline }
-  date = letter_news.spelled(deadline.day)
-  news = "Letter {letter.number} has been sent to the landlord, with a deadline of {date}."
-  letter_news.announce(edit db, contents, :sent(deadline), update(letter.day, letter.number, news))
+  letter_news.announce(edit db, contents, :sent(deadline), letter.day)
   letter.number
 }
 
@@ -146,11 +143,5 @@ export mutation cancel(
   letter = db.letters.get(number) else fail calls.not_found("There's no letter with that number.")
   :sent(contents) = letter.body else fail calls.invalid("That letter has already been cancelled.")
   db.letters.put(number, SavedLetter { ..letter, body: :cancelled(reason) })
-
-  news = update(zone.to_local(tx.now).date, number, "Letter {number} has been cancelled: {reason}")
-  letter_news.announce(edit db, contents, :cancelled(number), news)
-}
-
-fn update(day: time.Date, landlord_letter: Int, message: Message) -> Post {
-  Post { day, signature: none, new_status: none, words: :written(message), landlord_letter }
+  letter_news.announce(edit db, contents, :cancelled(number, reason), zone.to_local(tx.now).date)
 }

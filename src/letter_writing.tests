@@ -1,4 +1,5 @@
 import tasks
+import time
 import server/scenarios { kill, start }
 import ./everyday { agree_on, give_support, take_back_support }
 import ./letters

@@ -2,7 +2,7 @@
 import time
 import server/store
 import ../share/bylines { Byline }
-import ../share/complaints { Marking, Status, Title, Topic, Words }
+import ../share/complaints { Marking, Message, Status, Title, Topic, Words }
 import ../share/landlord_letters { Body, LandlordLetter }
 import ../share/places { Apartment, Place }
 
@@ -83,6 +83,17 @@ pub data Post {
   words: Words,
   landlord_letter: Int? = none,  // the number of the letter that an update is about
   marking: Marking? = none,
+}
+
+// Every post that's signed "the steward" is made here.
+pub fn stewards_update(
+  day: time.Date,
+  message: Message,
+  new_status: Status? = none,
+  landlord_letter: Int? = none,
+  marking: Marking? = none,
+) -> Post {
+  Post { day, signature: none, new_status, words: :written(message), landlord_letter, marking }
 }
 
 // ## Letters to the landlord

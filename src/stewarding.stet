@@ -4,7 +4,7 @@ import calls { Seen }
 import server/backend { ServerZone, Staff, Tx }
 import ../share/complaints { Message, Status }
 import ./access
-import ./rows { Post }
+import ./rows { stewards_update }
 import ./state { State }
 
 // Adds a note to a complaint, and says how it now stands.
@@ -21,10 +21,6 @@ export mutation update(
   thread = access.thread_taking_more(db, access.steward(steward), number)
   seen.check_unchanged(thread.status)
   new_status = if status == thread.status { none } else { some(status) }
-  db.add_post(number, Post {
-    day: zone.to_local(tx.now).date,
-    signature: none,
-    new_status,
-    words: :written(message),
-  })
+  day = zone.to_local(tx.now).date
+  db.add_post(number, stewards_update(day, message, new_status: new_status))
 }
