@@ -2,23 +2,19 @@
 import server/backend { User }
 import ../share/bylines
 import ../share/bylines { Byline, Facts, Floors }
+import ../share/places { Place }
 import ./access
-import ./access { Neighbor }
 import ./alias_names
-import ./broadening { Candidate }
+import ./broadening { Candidate, Cover }
 import ./signing
-import ./signing { Pen, Terms }
+import ./signing { Terms }
 import ./state { State }
 
 // What would come of one choice of facts. `too_narrow` has the bylines that were passed over.
-// `is_less_safer` says that showing less would get the writer out of a telling byline.
-pub data Preview {
-  facts: Facts,
-  chosen: Candidate,
-  too_narrow: List<Candidate>,
-  is_telling: Bool,
-  is_less_safer: Bool = false,
-}
+pub data Preview { facts: Facts, chosen: Candidate, too_narrow: List<Candidate>, warning: Warning? }
+
+// Either kind says that a reader might rule out some of the households that the byline fits.
+pub type Warning = safer_to_show_less | no_safer_choice
 
 pub data Offer {
   terms: Terms,
@@ -55,15 +51,15 @@ export query open(user: User, db: State, thread: Int?) -> Desk {
   writer = access.neighbor(db, user)
   number = thread else db.next_thread()
   pen = signing.pen_for(db, writer, number)
-  previews = bylines.every_choice.filter_map(facts => preview(pen, writer, facts))
-  if previews.is_empty() { return :closed(pen.why_too_few()) }
+  choices = bylines.every_choice.filter_map(facts => try_choice(pen.cover, writer.home, facts))
+  if choices.is_empty() { return :closed(pen.why_too_few()) }
 
   latest = db.held_by(writer.reader, number)?.current
   shown = if latest is some(alias) { db.aliases.get(alias)?.shown } else { none }
   band = pen.cover.bands.around(writer.home.floor)
   :open(Offer {
     terms: pen.terms(db, writer),
-    previews: compared(previews),
+    previews: choices.map(it => preview(pen.cover, writer.home, it, choices)),
     usual_facts: shown.map(it => facts_in(it, band)) else first_facts,
     counted: db.households_behind(pen.alias),
     retired_alias: if pen.is_new {
@@ -74,34 +70,51 @@ export query open(user: User, db: State, thread: Int?) -> Desk {
   })
 }
 
-fn preview(pen: Pen, writer: Neighbor, facts: Facts) -> Preview? {
-  chosen = try pen.cover.choose(writer.home, facts)
+// One choice of facts, taken by itself. `is_telling` is what `Cover.is_telling` says of it.
+data Choice { facts: Facts, chosen: Candidate, is_telling: Bool }
+
+fn try_choice(cover: Cover, home: Place, facts: Facts) -> Choice? {
+  chosen = try cover.choose(home, facts)
+  Choice { facts, chosen, is_telling: cover.is_telling(chosen, facts) }
+}
+
+fn preview(cover: Cover, home: Place, picked: Choice, choices: [Choice]) -> Preview {
+  Preview {
+    facts: picked.facts,
+    chosen: picked.chosen,
+    too_narrow: passed_over(cover, home, picked.facts),
+    warning: warning_for(picked, choices),
+  }
+}
+
+// The bylines that these facts could give but that fit too few households, the narrowest first.
+fn passed_over(cover: Cover, home: Place, facts: Facts) -> List<Candidate> {
   var too_narrow = List<Candidate>()
-  for candidate in pen.cover.candidates(writer.home, facts) {
+  for candidate in cover.candidates(home, facts) {
     is_listed = too_narrow.any(other => other.together == candidate.together)
-    if candidate.households < pen.cover.needed and not is_listed { too_narrow.push(candidate) }
+    if candidate.households < cover.needed and not is_listed { too_narrow.push(candidate) }
   }
 
   too_narrow.sort_by(candidate => candidate.households)
-  Preview { facts, chosen, too_narrow, is_telling: pen.cover.is_telling(chosen, facts) }
+  too_narrow
 }
 
-// Readers only see the byline. So if an untouched form's is telling, it's just as telling when it
-// comes from another choice, and a choice is only safer if it gives a different one.
-fn compared(previews: [Preview]) -> List<Preview> {
-  telling = previews.first_where(it => it.facts == first_facts and it.is_telling)?.chosen.byline
-  warned = previews.map(it => {
-    Preview { ..it, is_telling: it.is_telling or it.chosen.byline == telling }
+// Readers only see the byline, so showing less is only safer if it gives a different one.
+fn warning_for(picked: Choice, choices: [Choice]) -> Warning? {
+  if not needs_warning(picked, choices) { return none }
+  has_way_out = choices.any(other => {
+    other.facts.is_within(picked.facts)
+      and other.chosen.byline != picked.chosen.byline
+      and not needs_warning(other, choices)
   })
 
-  warned.map(it => {
-    has_way_out = warned.any(other => {
-      other.facts.is_within(it.facts)
-        and other.chosen.byline != it.chosen.byline
-        and not other.is_telling
-    })
+  if has_way_out { :safer_to_show_less } else { :no_safer_choice }
+}
 
-    Preview { ..it, is_less_safer: it.is_telling and has_way_out }
+// If an untouched form's byline is telling, it gives as much away when another choice leads to it.
+fn needs_warning(picked: Choice, choices: [Choice]) -> Bool {
+  picked.is_telling or choices.any(it => {
+    it.facts == first_facts and it.is_telling and it.chosen.byline == picked.chosen.byline
   })
 }
 

@@ -69,12 +69,12 @@ view Verdict(offer: Offer, preview: Preview) {
         }
       </ul>
     }
-    if preview.is_telling {
+    if preview.warning is some(warning) {
       <p class="alert warning">
         <Icon name={icons.triangle_alert}/>
         <span>
           "Some of those households could have signed more exactly, so a sharp reader might rule them out."
-          if preview.is_less_safer { " Showing less is safer." }
+          if warning is :safer_to_show_less { " Showing less is safer." }
         </span>
       </p>
     }
