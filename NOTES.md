@@ -34,7 +34,7 @@ These are the ones that neither SPEC.md nor README.md gives.
 - An apartment is known by its name, whatever its capitals. It can't be removed while someone in it is on the board.
 
 ### Bylines and aliases
-- The agreed number is from 3 to 50. A band has from 2 to 10 floors, and starts at 3. Floors that are left over at the top join the band below.
+- The agreed number is from 3 to 50, and nobody can write until that many households have joined. A band has from 2 to 10 floors, and starts at 3. Floors that are left over at the top join the band below.
 - Floor 0 is "the ground floor" by itself, and "G" in a range, as in "floors G–2".
 - An alias's name has three words, unless it's from the first release.
 - If an alias no longer fits enough households, or its writer's home has changed in the register, their next reply in that thread gets a new alias. They're told first.
@@ -56,7 +56,7 @@ These are the ones that neither SPEC.md nor README.md gives.
 - A letter has its number, the day that it's recorded, From, To and the deadline, and is signed "The steward, for the tenants". It lists its complaints by number. Each has its topic, the request, any total of support that may be shown, and the date of each earlier letter about it, even if two share a date.
 - If a letter would now differ from its preview, even in its number or its date, or one of its complaints is no longer unresolved, nothing is recorded. The steward is told why, and keeps their text. One that's sent again, just as it was recorded, is recorded once.
 - Recording sets each complaint to "With the landlord", and adds a steward's update that gives the letter's deadline and links to it. If the complaint keeps an earlier deadline, the update ends by saying that it still stands. Taking that update down removes only its words and its link.
-- A letter prints with none of the app around it. Letters are listed newest first.
+- The app mails no letter, and one prints with none of the app around it. Letters are listed newest first.
 - Cancelling a letter takes a reason of 1 to 200 characters, which each complaint's update gives, and changes no status. The letter's number isn't used again, and it no longer counts for a new letter's earlier dates, or for what the form starts with.
 
 ### Deadlines
@@ -66,6 +66,6 @@ These are the ones that neither SPEC.md nor README.md gives.
 ### Duplicates
 - In a thread, a steward gives the main complaint's number, is shown its title, and confirms. If the two can't be marked, they're told why, and nobody's support is ever the reason.
 - A duplicate shows "Same as No. 1" in place of its status and total, even once it's removed, or No. 1 is a duplicate too. Its posts can still be withdrawn or taken down.
-- The duplicate's support moves on if its main complaint becomes a duplicate. Someone who supported both then has one support, which they see as theirs, and can take back, in either thread.
+- The duplicate's support moves on if its main complaint becomes a duplicate. A supporter sees it as theirs, and can take it back, in either thread. It's one support, even if they gave it to both.
 - Housemates who supported one each from different apartments count once if they live together now, and also did at either press. Support from before there were duplicates doesn't say who lived with its giver, so only the other press can show that.
 - Housemates who count as one on the duplicate stay one, and add nothing if either supports the main complaint. For this it's enough that they live together now, or did at either press. Someone who only had the apartment before or after them isn't a housemate.

@@ -47,7 +47,7 @@ The app saves everything in the folder data/. To start again, stop it and delete
 - Only a steward marks a duplicate, and it's for good. The two complaints are different and unresolved, and the duplicate has no deadline.
 - Each of the two gets a post that links to the other. The duplicate then takes no more posts or support.
 - Marking never lowers the main complaint's total, or changes its title, topic, status or deadline. Nor does it change an earlier post or a letter.
-- Support that moves to the main complaint counts no person twice. It stays under its apartment, or joins one that's counted there already. That has to be the apartment of a housemate's support, of someone who was counted with them on the duplicate, or of that person's housemate.
+- The duplicate's supporters then support the main complaint, once each. Each stays under the same apartment, or joins support that's there already. They can only join that of a housemate, of someone who was counted with them on the duplicate, or of that person's housemate.
 
 **Letters and deadlines**
 - Only a steward records a letter. It never changes, unless a steward cancels it, which leaves only its number, its date and a reason. Each of its complaints then gets a post that links to it, unless the complaint has been removed or is a duplicate.
@@ -100,7 +100,7 @@ A new release also checks the first of those on the data that it starts with, al
 `stet test --thorough --scripts` tests everything else. That includes **the whole page,** even that it draws what the server sent, sends back what it drew, and shows a warning before it says that it has. It also includes **that a valid request is accepted,** unless a rule above says so. These are the main things that the proofs leave to the tests.
 - **Bylines and aliases.** The tests check which of two equal bylines is given, when a writer is warned, that they keep an alias for as long as it's safe, and that no two aliases get the same name.
 - **Posts.** They check which posts are on a page, what an alias's bylines are said to add up to, the board's order and excerpts, and that a refused or repeated post adds nothing to a day's count.
-- **Support.** They check that a new household's press raises the total, that the board and the thread give that total, and that a steward's housemates can add theirs.
+- **Support.** They check when a press raises the total, that the board and the thread give that total, and that a steward's housemates can add theirs.
 - **Duplicates.** They check a marking's total when people have moved, and that taking back support in a duplicate's thread finds the right main complaint.
 - **Letters.** They check that one gives every total that's large enough, that it can't include a complaint that's fixed, removed or a duplicate, that the form starts with only earlier letters' text, and what each update says.
 - **Deadlines.** They check that each letter gives one, that cancelling ends it, and what's overdue.
